@@ -1,0 +1,17 @@
+# Notes
+
+## Open questions about the spec
+- **Does an array ever narrow again?** The spec only converts "when a different kind of value arrives", so overwriting the one float among integers leaves the array mixed. Only an array with no elements takes a narrower storage.
+- **Does a site learn that its arrays go sparse?** Here it doesn't. Going sparse converts and copies nothing, so there is nothing to skip, and starting sparse would slow every later array's loops.
+- **Which wins, "narrowest" or "remembers"?** Remembering. Once one of a site's arrays has turned mixed, its later arrays start mixed, even if they only ever hold bytes.
+
+## Rules that must always hold
+1. An element reads back with exactly the value and type that I stored, whatever happened to the array since.
+2. A gap is never mistaken for zero, nor zero for a gap.
+3. One write at a distant index never allocates the space in between.
+4. A conversion during a loop never skips or repeats an element.
+5. An array's storage is only widened when a value doesn't fit it, and no further than needed.
+6. Once an array has been converted, later arrays from the same site don't pay for that conversion.
+7. An array that I can still reach is never freed.
+
+## Other rules
