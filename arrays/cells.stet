@@ -1,0 +1,100 @@
+// A run of values in one of the four storages. It knows nothing of gaps.
+
+import ../value { Value }
+import ./storage { Storage }
+
+pub type Cells = bytes(List<u8>) | floats(List<F64>) | ints(List<Int>) | mixed(List<Value>)
+
+pub fn Cells.new(storage: Storage) -> Cells {
+  match storage {
+    :bytes => :bytes([])
+    :floats => :floats([])
+    :ints => :ints([])
+    :mixed => :mixed([])
+  }
+}
+
+pub fn Cells.storage(self) -> Storage {
+  match self {
+    :bytes(_) => :bytes
+    :floats(_) => :floats
+    :ints(_) => :ints
+    :mixed(_) => :mixed
+  }
+}
+
+pub fn Cells.count(self) -> Size {
+  match self {
+    :bytes(items) => items.size
+    :floats(items) => items.size
+    :ints(items) => items.size
+    :mixed(items) => items.size
+  }
+}
+
+pub inline fn Cells.get(self, index: Int) -> Value? {
+  match self {
+    :bytes(items) => :int(try items.get(index))
+    :floats(items) => :float(try items.get(index))
+    :ints(items) => :int(try items.get(index))
+    :mixed(items) => try items.get(index)
+  }
+}
+
+// Overwrites a cell, or returns false if there's no such cell or the value doesn't fit.
+pub inline fn Cells.try_set(edit self, index: Int, value: Value) -> Bool {
+  claim result == (0 <= index < (old self).count() and (old self).storage().fits(value))
+  claim @storage() == (old self).storage() and @count() == (old self).count()
+  claim every at: Int {
+    identical(@get(at), if result and at == index { some(value) } else { (old self).get(at) })
+  }
+
+  match edit self {
+    :bytes(items) if value is :int(n) and 0 <= n <= 255 and 0 <= index < items.size => {
+      items[index] = u8(n)
+    }
+    :floats(items) if value is :float(x) and 0 <= index < items.size => items[index] = x
+    :ints(items) if value is :int(n) and 0 <= index < items.size => items[index] = n
+    :mixed(items) if 0 <= index < items.size => items[index] = value
+    else => return false
+  }
+
+  true
+}
+
+// Adds a cell at the end, or returns false if the value doesn't fit.
+pub inline fn Cells.try_push(edit self, value: Value) -> Bool {
+  spec end = (old self).count()
+
+  claim result == (old self).storage().fits(value)
+  claim @storage() == (old self).storage() and @count() == end + Int(result)
+  claim every at: Int {
+    identical(@get(at), if result and at == end { some(value) } else { (old self).get(at) })
+  }
+
+  match edit self {
+    :bytes(items) if value is :int(n) and 0 <= n <= 255 => items.push(u8(n))
+    :floats(items) if value is :float(x) => items.push(x)
+    :ints(items) if value is :int(n) => items.push(n)
+    :mixed(items) => items.push(value)
+    else => return false
+  }
+
+  true
+}
+
+// Converts the cells to a wider storage, if the value doesn't fit the one that they have.
+pub fn Cells.widen_for(edit self, value: Value) {
+  claim @storage() == (old self).storage().widened_for(value)
+  claim @count() == (old self).count()
+  claim every at: Int { identical(@get(at), (old self).get(at)) }
+
+  if @storage().fits(value) { return }
+  self = match self {
+    :bytes(items) if value is :int(_) => :ints(items.map(n => Int(n)))
+    :bytes(items) => :mixed(items.map(n => Value.int(n)))
+    :floats(items) => :mixed(items.map(x => Value.float(x)))
+    :ints(items) => :mixed(items.map(n => Value.int(n)))
+    :mixed(_) => return
+  }
+}

@@ -1,0 +1,21 @@
+import ./samples { is_same, tricky_values }
+import ./storage { narrowest_for }
+
+test "any two values read back exactly after a conversion" {
+  first = each(tricky_values)
+  second = each(tricky_values)
+  var cells = Cells.new(narrowest_for(first))
+  expect cells.try_push(first)
+  cells.widen_for(second)
+  expect cells.try_push(second)
+  expect cells.get(0) is some(a) and is_same(a, first)
+  expect cells.get(1) is some(b) and is_same(b, second)
+  expect cells.get(2) is none and cells.get(-1) is none
+}
+
+test "a value that doesn't fit is refused, and not cut down" {
+  var cells = Cells.bytes([7])
+  expect not cells.try_set(0, :int(256)) and not cells.try_push(:float(1.0))
+  expect not cells.try_set(1, :int(1))
+  expect cells == :bytes([7])
+}

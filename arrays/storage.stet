@@ -1,0 +1,57 @@
+// The four ways to store elements, and which values each of them can hold.
+
+import ../value { Value }
+
+pub table Storage | bytes_per_element: Int {
+  bytes           | 1
+  floats          | 8
+  ints            | 8
+  mixed           | 16
+}
+
+// Floats can't hold an integer, even a small one, because it would read back as a float.
+pub fn Storage.fits(self, value: Value) -> Bool {
+  match self {
+    :bytes => value is :int(0..=255)
+    :floats => value is :float(_)
+    :ints => value is :int(_)
+    :mixed => true
+  }
+}
+
+pub fn narrowest_for(value: Value) -> Storage {
+  claim result.fits(value)
+  claim every other: Storage {
+    if other.fits(value) { result.bytes_per_element <= other.bytes_per_element }
+  }
+
+  match value {
+    :int(0..=255) => :bytes
+    :int(_) => :ints
+    :float(_) => :floats
+    :gap | :bool(_) | :text(_) | :array(_) => :mixed
+  }
+}
+
+// Whether this storage can hold every value that the other can.
+pub table Storage.covers(self, other: Storage) -> Bool {
+  :mixed  | _               => true
+  :ints   | :bytes or :ints => true
+  :bytes  | :bytes          => true
+  :floats | :floats         => true
+  _       | _               => false
+}
+
+// Returns the narrowest storage that can hold this one's values and the new value too.
+pub fn Storage.widened_for(self, value: Value) -> Storage {
+  claim result.fits(value) and result.covers(self)
+  claim every held: Value {
+    if @fits(held) { result.fits(held) }
+  }
+
+  claim every other: Storage {
+    if other.fits(value) and other.covers(self) { other.covers(result) }
+  }
+
+  if @fits(value) { self } else if self is :bytes and value is :int(_) { :ints } else { :mixed }
+}

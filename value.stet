@@ -1,0 +1,10 @@
+// The values that scripts work with.
+
+// A gap is what an array has wherever nothing is stored. Storing one removes the element.
+pub type Value = gap | bool(Bool) | int(Int) | float(F64) | text(TextId) | array(ArrayId)
+
+// Refers to a text that a machine keeps. Equal texts have equal ids.
+pub type TextId = distinct Int
+
+// Refers to an array in a machine. The generation tells it from earlier arrays in the same slot.
+pub data ArrayId { slot: u32, generation: u32 }
