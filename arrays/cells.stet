@@ -98,3 +98,23 @@ pub fn Cells.widen_for(edit self, value: Value) {
     :mixed(_) => return
   }
 }
+
+// Drops cells from the end, or adds ones whose contents mean nothing.
+pub fn Cells.resize(edit self, count: Size) {
+  claim @storage() == (old self).storage() and @count() == count
+  claim every at in 0..min(count, (old self).count()) { identical(@get(at), (old self).get(at)) }
+
+  match edit self {
+    :bytes(items) => resize_list(edit items, count, 0)
+    :floats(items) => resize_list(edit items, count, 0.0)
+    :ints(items) => resize_list(edit items, count, 0)
+    :mixed(items) => resize_list(edit items, count, :gap)
+  }
+}
+
+fn resize_list<T: Copy + Owned>(edit items: List<T>, size: Size, filler: T) {
+  if size > items.size { return items.grow_to(size, filler) }
+  is_large_cut = size < items.size / 2
+  items.truncate(size)
+  if is_large_cut { items.shrink_to_fit() }
+}

@@ -1,0 +1,116 @@
+// Elements that lie close together, with a cell for each index up to the last of them.
+//
+// Every bit pattern of a byte, an integer or a float is a value that a script may store, so none is
+// free to mean "gap". Gaps are kept in a bit set instead, which costs nothing until there is one.
+
+import bitset { BitSet }
+
+import ../value { Value }
+import ./cells { Cells }
+import ./storage { Storage, narrowest_for }
+
+pub type Dense { cells: Cells, gaps: BitSet, gap_count: Int }
+  claim every at: Int {
+    if @gaps.has(at) { at < @cells.count() - 1 }
+  }
+
+pub fn Dense.new(storage: Storage) -> Dense {
+  claim result.storage() == storage and result.cell_count() == 0
+
+  Dense { cells: Cells.new(storage), gaps: BitSet.new(), gap_count: 0 }
+}
+
+pub fn Dense.storage(self) -> Storage { @cells.storage() }
+pub fn Dense.cell_count(self) -> Size { @cells.count() }
+pub fn Dense.element_count(self) -> Int { @cells.count() - @gap_count }
+
+// Returns none past the last cell.
+pub inline fn Dense.get(self, index: Int) -> Value? {
+  if @gaps.has(index) { :gap } else { @cells.get(index) }
+}
+
+// The quick way to replace an element. It returns false, and changes nothing, if more is needed.
+pub inline fn Dense.try_replace(edit self, index: Int, value: Value) -> Bool {
+  claim @storage() == (old self).storage() and @cell_count() == (old self).cell_count()
+  claim if result { 0 <= index < @cell_count() }
+  claim every at: Int {
+    identical(@get(at), if result and at == index { some(value) } else { (old self).get(at) })
+  }
+
+  value is not :gap and not @gaps.has(index) and @cells.try_set(index, value)
+}
+
+// The quick way to add an element after the last one. It returns false, and changes nothing, if
+// more is needed.
+pub inline fn Dense.try_push(edit self, value: Value) -> Bool {
+  spec end = (old self).cell_count()
+
+  claim @storage() == (old self).storage() and @cell_count() == end + Int(result)
+  claim every at: Int {
+    identical(@get(at), if result and at == end { some(value) } else { (old self).get(at) })
+  }
+
+  value is not :gap and @cells.try_push(value)
+}
+
+// Stores an element, converting the storage and adding cells up to the index as needed.
+pub fn Dense.put(edit self, index: Size, value: Value) {
+  require value is not :gap
+  claim @cell_count() == max((old self).cell_count(), index + 1)
+  claim @storage() == (old self).storage_after(value)
+  tested claim every at: Int {
+    identical(@get(at) else :gap, if at == index { value } else { (old self).get(at) else :gap })
+  }
+
+  end = @cells.count()
+  if end == 0 and not @cells.storage().fits(value) { @cells = Cells.new(narrowest_for(value)) }
+  @cells.widen_for(value)
+  if index >= end {
+    @cells.resize(index + 1)
+    if index > end { @gap_count += @gaps.add_range(end, index) }
+  } else if @gaps.remove(index) {
+    @gap_count -= 1
+  }
+
+  if not @cells.try_set(index, value) { panic("the cells were just made to fit") }
+}
+
+// With no elements there's nothing to keep, so the new value alone decides.
+pub spec fn Dense.storage_after(self, value: Value) -> Storage {
+  if @storage().fits(value) {
+    @storage()
+  } else if @cell_count() == 0 {
+    narrowest_for(value)
+  } else {
+    @storage().widened_for(value)
+  }
+}
+
+// Leaves a gap in place of an element.
+pub fn Dense.remove(edit self, index: Size) {
+  require index < @cell_count()
+  claim @storage() == (old self).storage() and @cell_count() <= (old self).cell_count()
+  tested claim every at: Int {
+    identical(@get(at) else :gap, if at == index { :gap } else { (old self).get(at) else :gap })
+  }
+
+  if index == @cells.count() - 1 { return @truncate(index) }
+  if @gaps.add(index) { @gap_count += 1 }
+}
+
+// Removes the elements from an index on, and the cells of any gaps that would be left at the end.
+pub fn Dense.truncate(edit self, from: Size) {
+  require from <= @cell_count()
+  claim @storage() == (old self).storage() and @cell_count() <= from
+  tested claim every at: Int {
+    identical(@get(at) else :gap, if at >= from { :gap } else { (old self).get(at) else :gap })
+  }
+
+  var end = from
+  while end > 0 and @gaps.has(end - 1) { end -= 1 }
+  for index in end..@cells.count() {
+    if @gaps.remove(index) { @gap_count -= 1 }
+  }
+
+  @cells.resize(end)
+}
