@@ -15,3 +15,4 @@
 7. An array that I can still reach is never freed.
 
 ## Other rules
+- A write that skips more than 64 indexes makes an array sparse, and so does having elements in fewer than one cell in 8 (past the first 64 cells). It turns dense again when its far elements would fill one cell in 4.

@@ -1,0 +1,115 @@
+// An array that can hold any value at any index.
+//
+// The elements near its start are dense. It becomes sparse when it also has outliers, which leaves
+// the dense part as it was, so a distant write costs the same however large the array is.
+
+import ../value { Value }
+import ./dense { Dense }
+import ./outliers { Element, Outliers }
+import ./storage { Storage }
+
+// The largest Int is left out, so that the length of any array is an Int too.
+pub type Index = Int where 0 <= it < Int.max_value()
+pub type Length = Int where 0 <= it
+
+// A write that would skip more indexes than this doesn't get a cell.
+const max_skip = 64
+
+// The dense part is given up when fewer than one cell in 8 has an element, and outliers join it
+// when they would fill one in 4. The distance between the two keeps an array from going back and
+// forth with each write.
+const max_cells_per_element = 8
+const cells_per_joining_outlier = 4
+
+// The outliers all lie past the dense part's cells, and below the length.
+pub type Array { dense: Dense, outliers: Outliers, pub readonly length: Length }
+
+pub fn Array.new(storage: Storage) -> Array {
+  Array { dense: Dense.new(storage), outliers: Outliers.new(), length: 0 }
+}
+
+pub fn Array.storage(self) -> Storage { @dense.storage() }
+pub fn Array.cell_count(self) -> Size { @dense.cell_count() }
+pub fn Array.outlier_count(self) -> Int { @outliers.count() }
+
+pub inline fn Array.get(self, index: Int) -> Value { @dense.get(index) else @outliers.get(index) }
+
+// Returns the first element at or after an index. A loop that keeps only an index can't lose its
+// place, whatever happens to the storage between two calls.
+pub inline fn Array.first_from(self, from: Length) -> Element? {
+  var index = from
+  while @dense.get(index) is some(value) {
+    if value is not :gap { return Element { index, value } }
+    index += 1
+  }
+
+  @outliers.first_from(index)
+}
+
+// Does what `set` does, if that only takes replacing an element or adding one to the end of a dense
+// array. Otherwise it returns false and changes nothing.
+pub inline fn Array.try_set(edit self, index: Int, value: Value) -> Bool {
+  if @dense.try_replace(index, value) { return true }
+  if index != @length or index != @dense.cell_count() or not @dense.try_push(value) { return false }
+  @length += 1
+  true
+}
+
+// Stores a value, or removes the element if the value is a gap. Either way, the length grows to
+// include the index.
+pub fn Array.set(edit self, index: Index, value: Value) {
+  is_distant = index - @end() > max_skip
+  @length = max(@length, index + 1)
+  if value is :gap {
+    if index < @dense.cell_count() { @dense.remove(index) } else { @outliers.remove(index) }
+  } else if @belongs_in_dense(index) {
+    @dense.put(index, value)
+  } else {
+    @outliers.put(index, value)
+  }
+
+  if not is_distant { @rebalance() }
+}
+
+// Removes the elements from `length` on, or adds gaps, which take no memory.
+pub fn Array.resize(edit self, length: Length) {
+  @length = length
+  @outliers.truncate(length)
+  if length < @dense.cell_count() { @dense.truncate(length) }
+  @rebalance()
+}
+
+// Returns the index after the last element, which is less than the length if gaps follow it.
+fn Array.end(self) -> Length {
+  if @outliers.last_index() is some(last) { last + 1 } else { @dense.cell_count() }
+}
+
+fn Array.belongs_in_dense(self, index: Index) -> Bool {
+  cell_count = @dense.cell_count()
+  if index < cell_count { return true }
+  if @outliers.first_index() is some(first) and first <= index { return false }
+  index - cell_count <= max_skip and not is_thin(index + 1, @dense.element_count() + 1)
+}
+
+fn is_thin(cell_count: Int, element_count: Int) -> Bool {
+  cell_count > element_count * max_cells_per_element + max_skip
+}
+
+// Keeps the memory in proportion to the number of elements, and as many as it can of them dense.
+fn Array.rebalance(edit self) {
+  if is_thin(@dense.cell_count(), @dense.element_count()) { @give_up_cells() }
+  last = @outliers.last_index() else return
+  if last - @dense.cell_count() < @outliers.count() * cells_per_joining_outlier { @join_outliers() }
+}
+
+fn Array.give_up_cells(edit self) {
+  dense = replace(edit @dense, Dense.new(@dense.storage()))
+  for index in 0..dense.cell_count() {
+    if dense.get(index) is some(value) and value is not :gap { @outliers.put(index, value) }
+  }
+}
+
+fn Array.join_outliers(edit self) {
+  outliers = replace(edit @outliers, Outliers.new())
+  outliers.each((index, value) => @dense.put(index, value))
+}
