@@ -3,7 +3,7 @@
 // The elements near its start are dense. It becomes sparse when it also has outliers, which leaves
 // the dense part as it was, so a distant write costs the same however large the array is.
 
-import ../value { Value }
+import ../value { ArrayId, Value }
 import ./dense { Dense }
 import ./outliers { Element, Outliers }
 import ./storage { Storage }
@@ -46,10 +46,24 @@ pub inline fn Array.first_from(self, from: Length) -> Element? {
   @outliers.first_from(index)
 }
 
-// Does what `set` does, if that only takes replacing an element or adding one to the end of a dense
-// array. Otherwise it returns false and changes nothing.
-pub inline fn Array.try_set(edit self, index: Int, value: Value) -> Bool {
-  if @dense.try_replace(index, value) { return true }
+// Visits each array that this one holds. Narrow storage can't hold any, so it isn't read.
+pub fn Array.each_child(self, visit: fn(ArrayId)) {
+  if @storage() is :mixed {
+    for index in 0..@dense.cell_count() {
+      if @dense.get(index) is some(:array(child)) { visit(child) }
+    }
+  }
+
+  @outliers.each((_, value) => if value is :array(child) { visit(child) })
+}
+
+// These two do what `set` does in the commonest cases, and otherwise return false and change
+// nothing.
+pub inline fn Array.try_replace(edit self, index: Int, value: Value) -> Bool {
+  @dense.try_replace(index, value)
+}
+
+pub inline fn Array.try_append(edit self, index: Int, value: Value) -> Bool {
   if index != @length or index != @dense.cell_count() or not @dense.try_push(value) { return false }
   @length += 1
   true

@@ -98,7 +98,8 @@ test "an array agrees with a hash map" (seed: u64, start: Storage) {
       for n in 0..(rng.choice([1, 10, 120]) else 1) {
         index = first + n * stride
         if index < 0 { break }
-        if not array.try_set(index, value) { array.set(index, value) }
+        is_done = array.try_replace(index, value) or array.try_append(index, value)
+        if not is_done { array.set(index, value) }
         model.set(index, value)
       }
     }

@@ -1,30 +1,72 @@
-// All of a machine's arrays, and the sites that they came from.
+// All of a machine's arrays, and the sites that they came from. Arrays that can't be reached any
+// more are freed by marking and sweeping.
 
 import hint
+
 import ../value { ArrayId, Value }
 import ./array { Array, Index, Length }
 import ./site { Site }
 
-type Slot { array: Array, site: u32? }
+// Weight is a rough measure of memory, in which an element is 1.
+const array_weight = 8
 
-pub type Heap { slots: List<Slot> = [], pub readonly sites: List<Site> }
+// A collection waits until this much weight has been added, or as much as the last one kept if
+// that's more. So its cost is in proportion to the work that the script has done.
+const min_allowance = 1 << 16
+
+// A slot that reaches this generation isn't used again, since starting over would revive old ids.
+const last_generation: u32 = 0xffff_ffff
+
+// A slot is only `reached` during a collection.
+type State = vacant | in_use | reached
+
+type Slot { array: Array, site: u32?, generation: u32, state: State }
+
+pub type Heap {
+  slots: List<Slot> = [],
+  vacant: List<u32> = [],
+  // How many times the host is keeping the array in each slot, for those that it keeps at all.
+  kept: Map<u32, Int> = Map(),
+  // The weight that can still be added before a collection is due.
+  allowance: Int = min_allowance,
+  pub readonly sites: List<Site>,
+  pub readonly array_count: Int = 0,
+}
 
 pub fn Heap.new(site_count: Size) -> Heap { Heap { sites: List.filled(site_count, Site.new()) } }
 
 // Creates an empty array. One that the host asks for has no site, and starts as bytes.
 pub fn Heap.create(edit self, site: u32?) -> ArrayId {
   storage = if site is some(number) { @sites[number].create() } else { :bytes }
-  slot = u32.of(@slots.size) else panic("2^32 arrays would take hundreds of gigabytes")
-  @slots.push(Slot { array: Array.new(storage), site })
-  ArrayId { slot, generation: 0 }
+  number = @vacant.pop() else @add_slot()
+  edit slot = @slots[number]
+  slot.array = Array.new(storage)
+  slot.site = site
+  slot.state = :in_use
+  @allowance -= array_weight
+  @array_count += 1
+  ArrayId { slot: number, generation: slot.generation }
+}
+
+fn Heap.add_slot(edit self) -> u32 {
+  number = u32.of(@slots.size) else panic("2^32 arrays would take hundreds of gigabytes")
+  @slots.push(Slot { array: Array.new(:bytes), site: none, generation: 0, state: :vacant })
+  number
+}
+
+// The other methods trust their ids, so one that comes from the host has to pass this first.
+pub fn Heap.has(self, id: ArrayId) -> Bool {
+  @slots.get(id.slot) is some(slot) and slot.state is :in_use and slot.generation == id.generation
 }
 
 pub inline fn Heap.array(self, id: ArrayId) -> read Array { @slots[id.slot].array }
 
 pub inline fn Heap.set(edit self, id: ArrayId, index: Index, value: Value) {
-  if not @slots[id.slot].array.try_set(index, value) {
-    @change(id, (edit array) => array.set(index, value))
-  }
+  edit array = @slots[id.slot].array
+  if array.try_replace(index, value) { return }
+  @allowance -= 1
+  if array.try_append(index, value) { return }
+  @change(id, (edit changed) => changed.set(index, value))
 }
 
 pub fn Heap.resize(edit self, id: ArrayId, length: Length) {
@@ -40,4 +82,62 @@ fn Heap.change(edit self, id: ArrayId, apply: fn(edit Array)) {
   apply(edit slot.array)
   after = slot.array.storage()
   if after != before and slot.site is some(site) { @sites[site].learn(after, had_elements) }
+}
+
+// Stops an array from being freed until it has been released as many times as it was kept.
+pub fn Heap.keep(edit self, id: ArrayId) { @kept.increment(id.slot) }
+
+// Returns false if the array wasn't being kept.
+pub fn Heap.release(edit self, id: ArrayId) -> Bool {
+  edit count = @kept.get(id.slot) else return false
+  count -= 1
+  if count == 0 { _ = @kept.swap_remove(id.slot) }
+  true
+}
+
+pub fn Heap.is_collection_due(self) -> Bool { @allowance < 0 }
+
+// Frees every array that can't be reached from the roots or from a kept array.
+pub fn Heap.collect(edit self, roots: [Value]) {
+  hint.no_inline()
+  live_weight = @mark(roots)
+  @sweep()
+  @allowance = max(min_allowance, live_weight + roots.size + @slots.size)
+}
+
+// Returns the weight of the arrays that it reaches. It keeps a list and doesn't recurse, because a
+// script can nest arrays to any depth.
+fn Heap.mark(edit self, roots: [Value]) -> Int {
+  var pending = @kept.keys(), weight = 0
+  for root in roots {
+    if root is :array(id) { pending.push(id.slot) }
+  }
+
+  while pending.pop() is some(number) {
+    edit slot = @slots[number]
+    if slot.state is :reached { continue }
+    slot.state = :reached
+    weight += array_weight + slot.array.cell_count() + slot.array.outlier_count()
+    slot.array.each_child(child => pending.push(child.slot))
+  }
+
+  weight
+}
+
+fn Heap.sweep(edit self) {
+  // Going backward leaves the lowest slots to be reused first.
+  for number in reverse 0..@slots.size {
+    edit slot = @slots[number]
+    match slot.state {
+      :vacant => {}
+      :reached => slot.state = :in_use
+      :in_use => {
+        slot.array = Array.new(:bytes)
+        slot.state = :vacant
+        slot.generation += 1
+        if slot.generation < last_generation { @vacant.push(u32(number)) }
+        @array_count -= 1
+      }
+    }
+  }
 }

@@ -56,3 +56,56 @@ test "a site that fills one array at a time converts at most twice" (arrays: Lis
 
   expect heap.sites[0].conversions <= 2
 }
+
+test "a collection keeps what's reachable, through cells and outliers, and frees cycles" {
+  var heap = Heap.new(1)
+  near = heap.create_with(0, [:int(1)])
+  far = heap.create_with(0, [:int(2)])
+  root = heap.create_with(0, [:array(near)])
+  heap.set(near, 1 << 40, :array(far))
+  cycle = heap.create(0)
+  heap.set(cycle, 0, :array(cycle))
+  heap.collect([:int(3), :array(root)])
+  expect [near, far, root].all(id => heap.has(id)) and not heap.has(cycle)
+  expect heap.array(far).get(0) == :int(2) and heap.array_count == 3
+}
+
+test "an array isn't kept alive by a cell that has become a gap" {
+  var heap = Heap.new(1)
+  child = heap.create(0)
+  parent = heap.create_with(0, [:array(child), :int(1)])
+  heap.set(parent, 0, :gap)
+  heap.collect([:array(parent)])
+  expect not heap.has(child)
+}
+
+test "a freed array isn't mistaken for the one that takes its slot" {
+  var heap = Heap.new(1)
+  freed = heap.create_with(0, [:int(1)])
+  heap.collect([])
+  fresh = heap.create(0)
+  expect fresh.slot == freed.slot and heap.has(fresh) and not heap.has(freed)
+  expect heap.array(fresh).length == 0
+}
+
+test "a slot is retired before its generation can wrap around" {
+  var heap = Heap.new(1)
+  _ = heap.create(0)
+  heap.slots[0].generation = last_generation - 1
+  heap.collect([])
+  expect heap.create(0).slot == 1
+}
+
+test "an array that was kept twice has to be released twice" {
+  var heap = Heap.new(1)
+  id = heap.create(0)
+  heap.keep(id)
+  heap.keep(id)
+  expect heap.release(id)
+  heap.collect([])
+  expect heap.has(id)
+  expect heap.release(id)
+  expect not heap.release(id)
+  heap.collect([])
+  expect not heap.has(id)
+}
