@@ -8,3 +8,16 @@ pub type TextId = distinct Int
 
 // Refers to an array in a machine. The generation tells it from earlier arrays in the same slot.
 pub data ArrayId { slot: u32, generation: u32 }
+
+pub type Type = gap | bool | int | float | text | array
+
+pub fn type_of(value: Value) -> Type {
+  match value {
+    :gap => :gap
+    :bool(_) => :bool
+    :int(_) => :int
+    :float(_) => :float
+    :text(_) => :text
+    :array(_) => :array
+  }
+}
