@@ -1,4 +1,4 @@
-// What can go wrong while a script runs.
+// What can go wrong when a program is loaded, and when it runs.
 
 import ./value { Type }
 
@@ -7,6 +7,9 @@ pub type Fault =
   | not_a_number(Type)
   | overflow
   | division_by_zero
+  | unknown_function
+  | wrong_argument_count
+  | unknown_text
 
 Fault is Shown {
   fn text(self) -> Text {
@@ -15,6 +18,30 @@ Fault is Shown {
       :not_a_number(found) => "expected a number but found {found.name}"
       :overflow => "the result doesn't fit in a 64-bit integer"
       :division_by_zero => "an integer was divided by zero"
+      :unknown_function => "the program has no such function"
+      :wrong_argument_count => "it was given the wrong number of arguments"
+      :unknown_text => "the text is from another machine"
+    }
+  }
+}
+
+// Names the function that was running when the fault came.
+pub data CallFailed { function: Text, fault: Fault }
+
+CallFailed is Shown {
+  fn text(self) -> Text { "in {@function}: {@fault}" }
+}
+
+pub type Mistake = duplicate_function | duplicate_parameter(Text) | unknown_variable(Text)
+
+pub data InvalidProgram { function: Text, mistake: Mistake }
+
+InvalidProgram is Shown {
+  fn text(self) -> Text {
+    match @mistake {
+      :duplicate_function => "two functions are named {@function}"
+      :duplicate_parameter(name) => "{@function} has two parameters named {name}"
+      :unknown_variable(name) => "{@function} reads {name}, and never assigns it"
     }
   }
 }

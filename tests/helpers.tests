@@ -1,0 +1,10 @@
+import morph { Machine, Value }
+import morph/script { Expr, Statement, function, give_back }
+
+// Runs statements as the body of a function with no parameters.
+pub fn run(body: [Statement]) -> Value {
+  var machine = Machine.new([function("main", [], body)])
+  machine.call("main")
+}
+
+pub fn value_of(expr: Expr) -> Value { run([give_back(expr)]) }
