@@ -32,7 +32,11 @@ CallFailed is Shown {
   fn text(self) -> Text { "in {@function}: {@fault}" }
 }
 
-pub type Mistake = duplicate_function | duplicate_parameter(Text) | unknown_variable(Text)
+pub type Mistake =
+  | duplicate_function
+  | duplicate_parameter(Text)
+  | unknown_variable(Text)
+  | leave_outside_loop
 
 pub data InvalidProgram { function: Text, mistake: Mistake }
 
@@ -42,6 +46,7 @@ InvalidProgram is Shown {
       :duplicate_function => "two functions are named {@function}"
       :duplicate_parameter(name) => "{@function} has two parameters named {name}"
       :unknown_variable(name) => "{@function} reads {name}, and never assigns it"
+      :leave_outside_loop => "{@function} has a leave_loop that isn't in a loop"
     }
   }
 }

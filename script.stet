@@ -6,9 +6,14 @@
 
 pub module
 
+import ./value
+
+pub type Type = value.Type
+
 pub data Function { name: Text, parameters: List<Text>, body: List<Statement> }
 
 pub type Arithmetic = add | subtract | multiply | divide | remainder
+pub type Comparison = less | at_most | greater | at_least | equal
 
 pub type Expr =
   | gap
@@ -18,8 +23,19 @@ pub type Expr =
   | text(Text)
   | local(Text)
   | arithmetic(Arithmetic, Expr, Expr)
+  | compare(Comparison, Expr, Expr)
+  | type_test(Expr, Type)
+  | negated(Expr)
+  | both(Expr, Expr)
+  | either(Expr, Expr)
 
-pub type Statement = assign(Text, Expr) | give_back(Expr)
+pub type Statement =
+  | assign(Text, Expr)
+  | give_back(Expr)
+  | when(Expr, List<Statement>, List<Statement>)
+  | repeat_while(Expr, List<Statement>)
+  | for_range(Text, Expr, Expr, List<Statement>)
+  | leave_loop
 
 // A function that reaches the end of its body gives back a gap.
 pub fn function(
@@ -52,7 +68,48 @@ pub fn Expr.divided_by(take self, take other: Expr) -> Expr { :arithmetic(:divid
 // Takes only integers, and has the sign of the first.
 pub fn Expr.remainder(take self, take other: Expr) -> Expr { :arithmetic(:remainder, self, other) }
 
+// These take only numbers, and compare an integer with a float exactly.
+pub fn Expr.is_less_than(take self, take other: Expr) -> Expr { :compare(:less, self, other) }
+pub fn Expr.is_at_most(take self, take other: Expr) -> Expr { :compare(:at_most, self, other) }
+pub fn Expr.is_greater_than(take self, take other: Expr) -> Expr { :compare(:greater, self, other) }
+pub fn Expr.is_at_least(take self, take other: Expr) -> Expr { :compare(:at_least, self, other) }
+
+// Takes any two values. 1 equals 1.0, a gap equals only a gap, and an array only itself.
+pub fn Expr.equals(take self, take other: Expr) -> Expr { :compare(:equal, self, other) }
+pub fn Expr.has_type(take self, wanted: Type) -> Expr { :type_test(self, wanted) }
+
+// Conditions have to be bools. The second of two is only evaluated if it's needed.
+pub fn negated(take condition: Expr) -> Expr { :negated(condition) }
+pub fn both(take first: Expr, take second: Expr) -> Expr { :both(first, second) }
+pub fn either(take first: Expr, take second: Expr) -> Expr { :either(first, second) }
+
 pub fn assign(take name: Text, take value: Expr) -> Statement { :assign(name, value) }
 
 // Returns from the function.
 pub fn give_back(take value: Expr) -> Statement { :give_back(value) }
+
+pub fn when(
+  take condition: Expr,
+  take then: List<Statement>,
+  take otherwise: List<Statement> = [],
+) -> Statement {
+  :when(condition, then, otherwise)
+}
+
+pub fn repeat_while(take condition: Expr, take body: List<Statement>) -> Statement {
+  :repeat_while(condition, body)
+}
+
+// Runs the body with the variable set to each integer from `start` to just before `end`. The range
+// is worked out once, and assigning to the variable doesn't change which comes next.
+pub fn for_range(
+  take variable: Text,
+  take start: Expr,
+  take end: Expr,
+  take body: List<Statement>,
+) -> Statement {
+  :for_range(variable, start, end, body)
+}
+
+// Ends the innermost loop.
+pub fn leave_loop() -> Statement { :leave_loop }

@@ -1,6 +1,6 @@
 // The register code that programs are compiled to.
 
-import ../value { Value }
+import ../value { Type, Value }
 
 // A position in the running function's frame.
 pub type Register = u32
@@ -17,6 +17,29 @@ pub type Instruction =
   | divide(Register, Register, Register)
   | remainder(Register, Register, Register)
   | give_back(Register)
+  | jump(Address)
+  // These jump if the answer to their test is the Bool.
+  | jump_if(Register, Bool, Address)
+  | jump_if_less(Register, Register, Bool, Address)
+  | jump_if_at_most(Register, Register, Bool, Address)
+  | jump_if_equal(Register, Register, Bool, Address)
+  | jump_if_type(Register, Type, Bool, Address)
+  // Takes a variable, a counter and an end. Unless the counter has reached the end, it copies the
+  // counter to the variable, adds one to it, and jumps to the loop's body.
+  | next_in_range(Register, Register, Register, Address)
+
+pub fn Instruction.set_target(edit self, target: Address) {
+  match edit self {
+    :jump(address)
+      | :jump_if(_, _, address)
+      | :jump_if_less(_, _, _, address)
+      | :jump_if_at_most(_, _, _, address)
+      | :jump_if_equal(_, _, _, address)
+      | :jump_if_type(_, _, _, address)
+      | :next_in_range(_, _, _, address) => address = target
+    else => panic("only a jump has a target")
+  }
+}
 
 pub data Routine {
   name: Text,

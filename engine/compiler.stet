@@ -6,7 +6,19 @@ import ./code { Address, Code, Instruction, Register, Routine }
 import ./frame_layout { FrameLayout }
 import ./texts { Texts }
 
-type Compiler { code: Code, texts: Texts, layout: FrameLayout }
+// The addresses of jumps that are waiting to be told where they go.
+type Jumps = List<Address>
+
+// The target that a jump has until then.
+const unknown: Address = 0xffff_ffff
+
+type Compiler {
+  code: Code,
+  texts: Texts,
+  layout: FrameLayout,
+  // The jumps out of each loop that's being compiled, with the innermost last.
+  loop_exits: List<Jumps> = [],
+}
 
 pub fn compile(functions: [Function]) -> (Code, Texts) fails InvalidProgram {
   var compiler = Compiler { code: Code {}, texts: Texts.new(), layout: FrameLayout.new() }
@@ -45,18 +57,99 @@ fn Compiler.function(edit self, function: Function) fails Mistake {
   })
 }
 
-fn Compiler.block(edit self, statements: [Statement]) {
+fn Compiler.block(edit self, statements: [Statement]) fails Mistake {
   for statement in statements { @statement(statement) }
 }
 
-fn Compiler.statement(edit self, statement: Statement) {
+fn Compiler.statement(edit self, statement: Statement) fails Mistake {
   in_use = @layout.temporaries_in_use
   match statement {
     :assign(name, value) => @evaluate_into(@layout.variable_to_assign(name), value)
     :give_back(value) => @emit(:give_back(@operand(value)))
+    :when(condition, then, otherwise) => {
+      to_otherwise = @branch(condition, false)
+      @block(then)
+      to_end: Jumps = if otherwise.is_empty() { [] } else { @emit_jump(:jump(unknown)) }
+      @land(to_otherwise)
+      @block(otherwise)
+      @land(to_end)
+    }
+    :repeat_while(condition, body) => {
+      start = @loop_body(body)
+      @close_loop(@branch(condition, true), start)
+    }
+    :for_range(name, first, end, body) => {
+      variable = @layout.variable_to_assign(name)
+      counter = @temporary_with(first)
+      limit = @temporary_with(end)
+      start = @loop_body(body)
+      @close_loop(@emit_jump(:next_in_range(variable, counter, limit, unknown)), start)
+    }
+    :leave_loop => {
+      jump = @emit_jump(:jump(unknown))
+      edit exits = @loop_exits.last() else fail Mistake.leave_outside_loop
+      exits.append(jump)
+    }
   }
 
   @layout.free_temporaries(in_use)
+}
+
+// A loop's test comes after its body, so that each pass takes only one jump. This emits a jump to
+// the test and then the body, and returns the body's address.
+fn Compiler.loop_body(edit self, body: [Statement]) -> Address fails Mistake {
+  to_test = @emit_jump(:jump(unknown))
+  start = @next_address()
+  @loop_exits.push([])
+  @block(body)
+  @land(to_test)
+  start
+}
+
+fn Compiler.close_loop(edit self, repeats: Jumps, start: Address) {
+  @aim(repeats, start)
+  @land(@loop_exits.pop() else panic("loop_body opened the loop"))
+}
+
+// Emits code that jumps if the condition is `wanted`, and otherwise carries on.
+fn Compiler.branch(edit self, condition: Expr, wanted: Bool) -> Jumps {
+  in_use = @layout.temporaries_in_use
+  jumps = match condition {
+    :compare(comparison, left, right) => {
+      a = @operand(left)
+      b = @operand(right)
+      @emit_jump(match comparison {
+        :less => :jump_if_less(a, b, wanted, unknown)
+        :at_most => :jump_if_at_most(a, b, wanted, unknown)
+        :greater => :jump_if_less(b, a, wanted, unknown)
+        :at_least => :jump_if_at_most(b, a, wanted, unknown)
+        :equal => :jump_if_equal(a, b, wanted, unknown)
+      })
+    }
+    :type_test(value, kind) => @emit_jump(:jump_if_type(@operand(value), kind, wanted, unknown))
+    :negated(inner) => @branch(inner, not wanted)
+    :both(first, second) => @branch_on_pair(first, second, false, wanted)
+    :either(first, second) => @branch_on_pair(first, second, true, wanted)
+    else => @emit_jump(:jump_if(@operand(condition), wanted, unknown))
+  }
+
+  @layout.free_temporaries(in_use)
+  jumps
+}
+
+// If the first condition is `decisive`, that's the pair's answer, and the second is skipped.
+fn Compiler.branch_on_pair(
+  edit self,
+  first: Expr,
+  second: Expr,
+  decisive: Bool,
+  wanted: Bool,
+) -> Jumps {
+  decided = @branch(first, decisive)
+  jumps = @branch(second, wanted)
+  if decisive == wanted { return decided + jumps }
+  @land(decided)
+  jumps
 }
 
 // Returns a register that will have the expression's value. A variable needs no copy, because no
@@ -69,12 +162,14 @@ fn Compiler.operand(edit self, expr: Expr) -> Register {
     :float(x) => @layout.constant(:float(x))
     :text(contents) => @layout.constant(:text(@texts.intern(contents)))
     :local(name) => @layout.variable_to_read(name)
-    else => {
-      register = @layout.temporary()
-      @evaluate_into(register, expr)
-      register
-    }
+    else => @temporary_with(expr)
   }
+}
+
+fn Compiler.temporary_with(edit self, expr: Expr) -> Register {
+  register = @layout.temporary()
+  @evaluate_into(register, expr)
+  register
 }
 
 // The expression may read the variable that `to` belongs to, so `to` is only written at the end.
@@ -93,6 +188,14 @@ fn Compiler.evaluate_into(edit self, to: Register, expr: Expr) {
         :remainder => :remainder(to, a, b)
       })
     }
+    :compare(_, _, _) | :type_test(_, _) | :negated(_) | :both(_, _) | :either(_, _) => {
+      if_false = @branch(expr, false)
+      @evaluate_into(to, :bool(true))
+      to_end = @emit_jump(:jump(unknown))
+      @land(if_false)
+      @evaluate_into(to, :bool(false))
+      @land(to_end)
+    }
   }
 
   @layout.free_temporaries(in_use)
@@ -100,3 +203,16 @@ fn Compiler.evaluate_into(edit self, to: Register, expr: Expr) {
 
 fn Compiler.next_address(self) -> Address { u32(@code.instructions.size) }
 fn Compiler.emit(edit self, instruction: Instruction) { @code.instructions.push(instruction) }
+
+fn Compiler.emit_jump(edit self, jump: Instruction) -> Jumps {
+  address = @next_address()
+  @emit(jump)
+  [address]
+}
+
+fn Compiler.aim(edit self, jumps: Jumps, target: Address) {
+  for address in jumps { @code.instructions[address].set_target(target) }
+}
+
+// Aims jumps at the next instruction that will be emitted.
+fn Compiler.land(edit self, jumps: Jumps) { @aim(jumps, @next_address()) }
