@@ -7,9 +7,12 @@ pub type Fault =
   | not_a_number(Type)
   | overflow
   | division_by_zero
+  | bad_index(Int)
   | unknown_function
   | wrong_argument_count
   | unknown_text
+  | unknown_array
+  | not_kept
 
 Fault is Shown {
   fn text(self) -> Text {
@@ -18,9 +21,12 @@ Fault is Shown {
       :not_a_number(found) => "expected a number but found {found.name}"
       :overflow => "the result doesn't fit in a 64-bit integer"
       :division_by_zero => "an integer was divided by zero"
+      :bad_index(index) => "{index} can't be an index"
       :unknown_function => "the program has no such function"
       :wrong_argument_count => "it was given the wrong number of arguments"
       :unknown_text => "the text is from another machine"
+      :unknown_array => "the array has been freed, or is from another machine"
+      :not_kept => "the array was released more times than it was kept"
     }
   }
 }

@@ -3,9 +3,13 @@
 
 pub module
 
+import ./arrays/heap { Heap }
+import ./arrays/outliers
+import ./arrays/storage as storages
 import ./engine/code { Code }
 import ./engine/compiler
 import ./engine/interpreter
+import ./engine/operators { as_array, check_index }
 import ./engine/texts { Texts }
 import ./fault as faults
 import ./script { Function }
@@ -16,16 +20,25 @@ pub type ArrayId = values.ArrayId
 pub type Value = values.Value
 pub type Type = values.Type
 pub type TextId = values.TextId
+pub type Storage = storages.Storage
+pub type Element = outliers.Element
 pub type Fault = faults.Fault
 pub type CallFailed = faults.CallFailed
 pub type Mistake = faults.Mistake
 pub type InvalidProgram = faults.InvalidProgram
 
-pub type Machine { code: Code, texts: Texts }
+// How an array is stored just now. Each of its first `cell_count` indexes has a cell in `storage`,
+// and any elements past those are outliers, which are kept one by one.
+pub data Layout { storage: Storage, cell_count: Int, outlier_count: Int }
+
+pub fn Layout.is_sparse(self) -> Bool { @outlier_count > 0 }
+
+// Values that refer to an array or a text only make sense in the machine that they came from.
+pub type Machine { code: Code, texts: Texts, heap: Heap }
 
 pub fn Machine.new(program: [Function]) -> Machine fails InvalidProgram {
   (code, texts) = compiler.compile(program)
-  Machine { code, texts }
+  Machine { code, texts, heap: Heap.new(0) }
 }
 
 // Runs one of the program's functions, and returns what it gives back.
@@ -33,6 +46,69 @@ pub fn Machine.call(edit self, function: Str, arguments: [Value] = []) -> Value 
   number = @check_call(function, arguments) catch fault { fail CallFailed { function, fault } }
   interpreter.run(@code, number, arguments)
 }
+
+// Creates an array, which is kept until it's released.
+pub fn Machine.new_array(edit self, items: [Value] = []) -> Value fails Fault {
+  for item in items { @check(item) }
+  if @heap.is_collection_due() { @heap.collect(items) }
+  id = @heap.create(none)
+  for index, item in items { @heap.set(id, index, item) }
+  @heap.keep(id)
+  :array(id)
+}
+
+pub fn Machine.length(self, array: Value) -> Int fails Fault { @heap.array(@id_of(array)).length }
+
+// Returns a gap if nothing is stored at the index. If the element is an array, it's only sure to
+// last while this one holds it, unless you `keep` it.
+pub fn Machine.get(self, array: Value, index: Int) -> Value fails Fault {
+  @heap.array(@id_of(array)).get(check_index(index))
+}
+
+// Stores a value, or removes the element if it's a gap. The length grows to include the index.
+pub fn Machine.set(edit self, array: Value, index: Int, value: Value) fails Fault {
+  id = @id_of(array)
+  @check(value)
+  @heap.set(id, check_index(index), value)
+}
+
+// Lists the elements in order of index, without the gaps.
+pub fn Machine.elements(self, array: Value) -> List<Element> fails Fault {
+  source = @heap.array(@id_of(array))
+  var elements = List<Element>(), from = 0
+  while source.first_from(from) is some(element) {
+    elements.push(element)
+    from = element.index + 1
+  }
+
+  elements
+}
+
+pub fn Machine.layout(self, array: Value) -> Layout fails Fault {
+  source = @heap.array(@id_of(array))
+  Layout {
+    storage: source.storage(),
+    cell_count: source.cell_count(),
+    outlier_count: source.outlier_count(),
+  }
+}
+
+// Stops an array, and all that it holds, from being freed until a matching `release`. Both do
+// nothing to a value that isn't an array.
+pub fn Machine.keep(edit self, value: Value) fails Fault {
+  if value is :array(_) { @heap.keep(@id_of(value)) }
+}
+
+pub fn Machine.release(edit self, value: Value) fails Fault {
+  if value is :array(_) and not @heap.release(@id_of(value)) { fail Fault.not_kept }
+}
+
+// Frees every array that can't be reached from a kept one. The machine also does that by itself, as
+// arrays are created.
+pub fn Machine.collect(edit self) { @heap.collect([]) }
+
+// Counts the arrays that haven't been freed yet.
+pub fn Machine.array_count(self) -> Int { @heap.array_count }
 
 // Returns the value that stands for a text. The machine keeps each distinct text for good.
 pub fn Machine.text(edit self, contents: Str) -> Value { :text(@texts.intern(contents)) }
@@ -53,4 +129,11 @@ fn Machine.check_call(self, function: Str, arguments: [Value]) -> u32 fails Faul
 // Every value from the host passes through here, so the rest of the machine can trust its ids.
 fn Machine.check(self, value: Value) fails Fault {
   if value is :text(id) and @texts.get(id) is none { fail Fault.unknown_text }
+  if value is :array(id) and not @heap.has(id) { fail Fault.unknown_array }
+}
+
+fn Machine.id_of(self, array: Value) -> ArrayId fails Fault {
+  id = as_array(array)
+  @check(array)
+  id
 }

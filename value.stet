@@ -7,7 +7,9 @@ pub type Value = gap | bool(Bool) | int(Int) | float(F64) | text(TextId) | array
 pub type TextId = distinct Int
 
 // Refers to an array in a machine. The generation tells it from earlier arrays in the same slot.
-pub data ArrayId { slot: u32, generation: u32 }
+pub type ArrayId { internal slot: u32, internal generation: u32 }
+
+ArrayId is Equal
 
 pub type Type = gap | bool | int | float | text | array
 

@@ -3,8 +3,9 @@
 
 import hint
 
+import ../arrays/array { Index }
 import ../fault { Fault }
-import ../value { Value, type_of }
+import ../value { ArrayId, Value, type_of }
 
 pub inline fn as_int(value: Value) -> Int fails Fault {
   :int(n) = value else fail Fault.wrong_type(:int, type_of(value))
@@ -14,6 +15,15 @@ pub inline fn as_int(value: Value) -> Int fails Fault {
 pub inline fn as_bool(value: Value) -> Bool fails Fault {
   :bool(truth) = value else fail Fault.wrong_type(:bool, type_of(value))
   truth
+}
+
+pub inline fn as_array(value: Value) -> ArrayId fails Fault {
+  :array(id) = value else fail Fault.wrong_type(:array, type_of(value))
+  id
+}
+
+pub inline fn check_index(index: Int) -> Index fails Fault {
+  Index.of(index) else fail Fault.bad_index(index)
 }
 
 inline fn as_float(value: Value) -> F64 fails Fault {
