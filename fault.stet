@@ -8,6 +8,7 @@ pub type Fault =
   | overflow
   | division_by_zero
   | bad_index(Int)
+  | bad_length(Int)
   | unknown_function
   | wrong_argument_count
   | unknown_text
@@ -22,6 +23,7 @@ Fault is Shown {
       :overflow => "the result doesn't fit in a 64-bit integer"
       :division_by_zero => "an integer was divided by zero"
       :bad_index(index) => "{index} can't be an index"
+      :bad_length(length) => "{length} can't be a length"
       :unknown_function => "the program has no such function"
       :wrong_argument_count => "it was given the wrong number of arguments"
       :unknown_text => "the text is from another machine"

@@ -33,18 +33,48 @@ pub data Layout { storage: Storage, cell_count: Int, outlier_count: Int }
 
 pub fn Layout.is_sparse(self) -> Bool { @outlier_count > 0 }
 
+// A place in the program that creates arrays.
+pub data Site {
+  function: Text,
+  label: Text,
+  // The storage that its next array will start with.
+  storage: Storage,
+  arrays_created: Int,
+  // How many times one of its arrays had to copy its elements to a wider storage.
+  conversions: Int,
+}
+
 // Values that refer to an array or a text only make sense in the machine that they came from.
 pub type Machine { code: Code, texts: Texts, heap: Heap }
 
 pub fn Machine.new(program: [Function]) -> Machine fails InvalidProgram {
   (code, texts) = compiler.compile(program)
-  Machine { code, texts, heap: Heap.new(0) }
+  heap = Heap.new(code.sites.size)
+  Machine { code, texts, heap }
 }
 
-// Runs one of the program's functions, and returns what it gives back.
+// Runs one of the program's functions, and returns what it gives back. If that's an array, it's
+// kept until it's released. A fault leaves the changes that were made before it.
 pub fn Machine.call(edit self, function: Str, arguments: [Value] = []) -> Value fails CallFailed {
   number = @check_call(function, arguments) catch fault { fail CallFailed { function, fault } }
-  interpreter.run(@code, number, arguments)
+  answer = interpreter.run(@code, edit @heap, number, arguments)
+  if answer is :array(id) { @heap.keep(id) }
+  answer
+}
+
+// Lists what each of the program's creation sites has learned. That lasts from call to call.
+pub fn Machine.sites(self) -> List<Site> {
+  List.filled_by(@code.sites.size, number => {
+    name = @code.sites[number]
+    learned = @heap.sites[number]
+    Site {
+      function: name.function,
+      label: name.label,
+      storage: learned.storage,
+      arrays_created: learned.arrays_created,
+      conversions: learned.conversions,
+    }
+  })
 }
 
 // Creates an array, which is kept until it's released.

@@ -28,6 +28,10 @@ pub type Expr =
   | negated(Expr)
   | both(Expr, Expr)
   | either(Expr, Expr)
+  | array_of(List<Expr>, Text)
+  | element(Expr, Expr)
+  | length_of(Expr)
+  | pop_from(Expr)
 
 pub type Statement =
   | assign(Text, Expr)
@@ -36,6 +40,10 @@ pub type Statement =
   | repeat_while(Expr, List<Statement>)
   | for_range(Text, Expr, Expr, List<Statement>)
   | leave_loop
+  | evaluate(Expr)
+  | set(Expr, Expr, Expr)
+  | push(Expr, Expr)
+  | resize(Expr, Expr)
 
 // A function that reaches the end of its body gives back a gap.
 pub fn function(
@@ -82,6 +90,31 @@ pub fn Expr.has_type(take self, wanted: Type) -> Expr { :type_test(self, wanted)
 pub fn negated(take condition: Expr) -> Expr { :negated(condition) }
 pub fn both(take first: Expr, take second: Expr) -> Expr { :both(first, second) }
 pub fn either(take first: Expr, take second: Expr) -> Expr { :either(first, second) }
+
+// Creates an array. Each place where this appears in a program is a site, which learns the storage
+// that its arrays turn into. The label is only for finding it in `Machine.sites`.
+pub fn new_array(take label: Text = "") -> Expr { :array_of([], label) }
+pub fn array_of(take items: List<Expr>, take label: Text = "") -> Expr { :array_of(items, label) }
+
+// Reads an element, which is a gap if nothing is stored there. A negative index is a fault.
+pub fn Expr.at(take self, take index: Expr) -> Expr { :element(self, index) }
+pub fn Expr.length(take self) -> Expr { :length_of(self) }
+
+// Shortens an array by one, and gives what was at its end. An empty array gives a gap.
+pub fn Expr.pop(take self) -> Expr { :pop_from(self) }
+
+// Stores a value, or removes the element if it's a gap. The length grows to include the index.
+pub fn Expr.set(take self, take index: Expr, take item: Expr) -> Statement {
+  :set(self, index, item)
+}
+
+pub fn Expr.push(take self, take item: Expr) -> Statement { :push(self, item) }
+
+// Cuts an array short, or lengthens it with gaps, which take no memory.
+pub fn Expr.resize(take self, take length: Expr) -> Statement { :resize(self, length) }
+
+// Evaluates an expression for its effects, and drops its value.
+pub fn evaluate(take expr: Expr) -> Statement { :evaluate(expr) }
 
 pub fn assign(take name: Text, take value: Expr) -> Statement { :assign(name, value) }
 

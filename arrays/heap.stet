@@ -73,6 +73,15 @@ pub fn Heap.resize(edit self, id: ArrayId, length: Length) {
   @change(id, (edit array) => array.resize(length))
 }
 
+// Shortens an array by one, and returns what was at its end, or a gap if it's empty.
+pub fn Heap.pop(edit self, id: ArrayId) -> Value {
+  length = @array(id).length
+  if length == 0 { return :gap }
+  last = @array(id).get(length - 1)
+  @resize(id, length - 1)
+  last
+}
+
 // Every change that might convert an array goes through here, so that its site hears of it.
 fn Heap.change(edit self, id: ArrayId, apply: fn(edit Array)) {
   hint.no_inline()

@@ -16,6 +16,15 @@ pub type Instruction =
   | multiply(Register, Register, Register)
   | divide(Register, Register, Register)
   | remainder(Register, Register, Register)
+  // The number is the site's.
+  | new_array(Register, u32)
+  // In these, the array comes before the index, the value or the length.
+  | get(Register, Register, Register)
+  | length(Register, Register)
+  | pop(Register, Register)
+  | set(Register, Register, Register)
+  | push(Register, Register)
+  | resize(Register, Register)
   | give_back(Register)
   | jump(Address)
   // These jump if the answer to their test is the Bool.
@@ -50,8 +59,11 @@ pub data Routine {
   frame: List<Value>,
 }
 
+pub data SiteName { function: Text, label: Text }
+
 pub data Code {
   instructions: List<Instruction> = [],
   routines: List<Routine> = [],
   routine_numbers: Map<Text, u32> = Map(),
+  sites: List<SiteName> = [],
 }

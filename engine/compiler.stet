@@ -2,7 +2,7 @@
 
 import ../fault { InvalidProgram, Mistake }
 import ../script { Expr, Function, Statement }
-import ./code { Address, Code, Instruction, Register, Routine }
+import ./code { Address, Code, Instruction, Register, Routine, SiteName }
 import ./frame_layout { FrameLayout }
 import ./texts { Texts }
 
@@ -15,6 +15,7 @@ const unknown: Address = 0xffff_ffff
 type Compiler {
   code: Code,
   texts: Texts,
+  function_name: Text = "",
   layout: FrameLayout,
   // The jumps out of each loop that's being compiled, with the innermost last.
   loop_exits: List<Jumps> = [],
@@ -40,6 +41,7 @@ pub fn compile(functions: [Function]) -> (Code, Texts) fails InvalidProgram {
 }
 
 fn Compiler.function(edit self, function: Function) fails Mistake {
+  @function_name = function.name
   @layout = FrameLayout.new()
   for position, name in function.parameters {
     if @layout.variable_to_assign(name) != position { fail Mistake.duplicate_parameter(name) }
@@ -66,6 +68,10 @@ fn Compiler.statement(edit self, statement: Statement) fails Mistake {
   match statement {
     :assign(name, value) => @evaluate_into(@layout.variable_to_assign(name), value)
     :give_back(value) => @emit(:give_back(@operand(value)))
+    :evaluate(expr) => _ = @operand(expr)
+    :set(array, index, item) => @emit(:set(@operand(array), @operand(index), @operand(item)))
+    :push(array, item) => @emit(:push(@operand(array), @operand(item)))
+    :resize(array, length) => @emit(:resize(@operand(array), @operand(length)))
     :when(condition, then, otherwise) => {
       to_otherwise = @branch(condition, false)
       @block(then)
@@ -196,9 +202,26 @@ fn Compiler.evaluate_into(edit self, to: Register, expr: Expr) {
       @evaluate_into(to, :bool(false))
       @land(to_end)
     }
+    :array_of(items, label) => @array_into(to, items, label)
+    :element(array, index) => @emit(:get(to, @operand(array), @operand(index)))
+    :length_of(array) => @emit(:length(to, @operand(array)))
+    :pop_from(array) => @emit(:pop(to, @operand(array)))
   }
 
   @layout.free_temporaries(in_use)
+}
+
+fn Compiler.array_into(edit self, to: Register, items: [Expr], label: Str) {
+  array = if items.is_empty() { to } else { @layout.temporary() }
+  @emit(:new_array(array, u32(@code.sites.size)))
+  @code.sites.push(SiteName { function: @function_name, label })
+  in_use = @layout.temporaries_in_use
+  for item in items {
+    @emit(:push(array, @operand(item)))
+    @layout.free_temporaries(in_use)
+  }
+
+  if array != to { @emit(:move(to, array)) }
 }
 
 fn Compiler.next_address(self) -> Address { u32(@code.instructions.size) }

@@ -3,7 +3,7 @@
 
 import hint
 
-import ../arrays/array { Index }
+import ../arrays/array { Index, Length }
 import ../fault { Fault }
 import ../value { ArrayId, Value, type_of }
 
@@ -24,6 +24,13 @@ pub inline fn as_array(value: Value) -> ArrayId fails Fault {
 
 pub inline fn check_index(index: Int) -> Index fails Fault {
   Index.of(index) else fail Fault.bad_index(index)
+}
+
+pub inline fn as_index(value: Value) -> Index fails Fault { check_index(as_int(value)) }
+
+pub fn as_length(value: Value) -> Length fails Fault {
+  length = as_int(value)
+  Length.of(length) else fail Fault.bad_length(length)
 }
 
 inline fn as_float(value: Value) -> F64 fails Fault {

@@ -8,3 +8,10 @@ pub fn run(body: [Statement]) -> Value {
 }
 
 pub fn value_of(expr: Expr) -> Value { run([give_back(expr)]) }
+
+// Runs statements that give back an array, and returns what's at each of its indexes.
+pub fn items_of(body: [Statement]) -> List<Value> {
+  var machine = Machine.new([function("main", [], body)])
+  array = machine.call("main")
+  List.filled_by(machine.length(array), index => machine.get(array, index))
+}

@@ -1,0 +1,102 @@
+import morph { CallFailed, Machine, Site }
+import morph/script {
+  array_of, assign, bool, evaluate, float, for_range, function, gap, give_back, int, local,
+  new_array,
+}
+
+import ./helpers { items_of, run, value_of }
+
+const xs = local("xs")
+
+test "each element keeps its value and type as the array is converted" {
+  items = items_of([
+    assign("xs", array_of([int(1), gap(), int(0)])),
+    xs.push(int((1 << 53) + 1)),
+    xs.set(int(5), float(1.0)),
+    xs.push(bool(false)),
+    give_back(xs),
+  ])
+
+  expect items == [:int(1), :gap, :int(0), :int((1 << 53) + 1), :gap, :float(1.0), :bool(false)]
+}
+
+test "a literal can read the variable that it's assigned to" {
+  expect items_of([assign("xs", int(1)), assign("xs", array_of([xs, xs])), give_back(xs)])
+    == [:int(1), :int(1)]
+}
+
+test "two variables can share one array" {
+  expect items_of([
+    assign("xs", new_array()),
+    assign("ys", xs),
+    local("ys").push(int(1)),
+    give_back(xs),
+  ]) == [:int(1)]
+  expect value_of(new_array().equals(new_array())) == :bool(false)
+}
+
+test "popping and resizing move the end, and leave gaps where there was nothing" {
+  items = items_of([
+    assign("xs", array_of([int(1), int(2), int(3)])),
+    xs.resize(int(2)),
+    xs.resize(int(3)),
+    evaluate(xs.length()),
+    give_back(array_of([xs.pop(), xs.pop(), xs.length(), xs.pop(), xs.pop(), xs.length()])),
+  ])
+
+  expect items == [:gap, :int(2), :int(1), :int(1), :gap, :int(0)]
+}
+
+test "a bad index, length or array is a fault" {
+  expect value_of(new_array().at(int(-1))) fails CallFailed { fault: :bad_index(-1), .. }
+  expect value_of(new_array().at(float(0.0))) fails CallFailed {
+    fault: :wrong_type(:int, :float),
+    ..,
+  }
+
+  expect value_of(gap().length()) fails CallFailed { fault: :wrong_type(:array, :gap), .. }
+  expect run([new_array().resize(int(-1))]) fails CallFailed { fault: :bad_length(-1), .. }
+  expect run([
+    assign("xs", new_array()),
+    xs.set(int(Int.max_value() - 1), int(1)),
+    xs.push(int(2)),
+  ]) fails CallFailed { fault: :bad_index(_), .. }
+}
+
+test "a site learns from one call for the next, and each site learns alone" {
+  var machine = Machine.new([
+    function("pair", ["x"], [give_back(array_of([int(1), local("x")], "pair"))]),
+    function("single", [], [give_back(array_of([int(1)]))]),
+  ])
+
+  expect machine.layout(machine.call("pair", [:int(2)])).storage == :bytes
+  for _ in 0..10 { _ = machine.call("pair", [:int(1000)]) }
+  expect machine.layout(machine.call("pair", [:int(2)])).storage == :ints
+  expect machine.layout(machine.call("single")).storage == :bytes
+  expect machine.sites() == [
+    Site { function: "pair", label: "pair", storage: :ints, arrays_created: 12, conversions: 1 },
+    Site { function: "single", label: "", storage: :bytes, arrays_created: 1, conversions: 0 },
+  ]
+}
+
+test "a script's garbage is freed as it runs, and what it still holds isn't" {
+  var machine = Machine.new([
+    function(
+      "churn",
+      [],
+      [
+        assign("xs", array_of([array_of([int(7)])])),
+        for_range("i", int(0), int(20_000), [
+          assign("pair", array_of([xs, array_of([local("i")])])),
+        ]),
+        give_back(array_of([xs.at(int(0)).at(int(0)), local("pair").at(int(1)).at(int(0))])),
+      ],
+    ),
+  ])
+
+  answer = machine.call("churn")
+  expect machine.array_count() < 10_000
+  machine.collect()
+  expect machine.elements(answer).map(element => element.value) == [:int(7), :int(19_999)]
+  expect machine.array_count() == 1
+}
