@@ -39,6 +39,7 @@ pub type Statement =
   | when(Expr, List<Statement>, List<Statement>)
   | repeat_while(Expr, List<Statement>)
   | for_range(Text, Expr, Expr, List<Statement>)
+  | for_each(Text, Text, Expr, List<Statement>)
   | leave_loop
   | evaluate(Expr)
   | set(Expr, Expr, Expr)
@@ -142,6 +143,17 @@ pub fn for_range(
   take body: List<Statement>,
 ) -> Statement {
   :for_range(variable, start, end, body)
+}
+
+// Runs the body for each element in order of index, and skips the gaps. The body may change the
+// array: each pass takes the first element that is then after the last one's index.
+pub fn for_each(
+  take index: Text,
+  take item: Text,
+  take array: Expr,
+  take body: List<Statement>,
+) -> Statement {
+  :for_each(index, item, array, body)
 }
 
 // Ends the innermost loop.

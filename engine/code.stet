@@ -36,6 +36,9 @@ pub type Instruction =
   // Takes a variable, a counter and an end. Unless the counter has reached the end, it copies the
   // counter to the variable, adds one to it, and jumps to the loop's body.
   | next_in_range(Register, Register, Register, Address)
+  // Takes variables for an index and an item, an array, and the index to search from. If it finds
+  // an element, it sets the variables, moves the search past it, and jumps to the loop's body.
+  | next_element(Register, Register, Register, Register, Address)
 
 pub fn Instruction.set_target(edit self, target: Address) {
   match edit self {
@@ -45,7 +48,8 @@ pub fn Instruction.set_target(edit self, target: Address) {
       | :jump_if_at_most(_, _, _, address)
       | :jump_if_equal(_, _, _, address)
       | :jump_if_type(_, _, _, address)
-      | :next_in_range(_, _, _, address) => address = target
+      | :next_in_range(_, _, _, address)
+      | :next_element(_, _, _, _, address) => address = target
     else => panic("only a jump has a target")
   }
 }

@@ -91,6 +91,14 @@ fn Compiler.statement(edit self, statement: Statement) fails Mistake {
       start = @loop_body(body)
       @close_loop(@emit_jump(:next_in_range(variable, counter, limit, unknown)), start)
     }
+    :for_each(index_name, item_name, source, body) => {
+      index = @layout.variable_to_assign(index_name)
+      item = @layout.variable_to_assign(item_name)
+      array = @temporary_with(source)
+      cursor = @temporary_with(:int(0))
+      start = @loop_body(body)
+      @close_loop(@emit_jump(:next_element(index, item, array, cursor, unknown)), start)
+    }
     :leave_loop => {
       jump = @emit_jump(:jump(unknown))
       edit exits = @loop_exits.last() else fail Mistake.leave_outside_loop

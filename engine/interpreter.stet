@@ -80,6 +80,15 @@ fn run_frame(
           next = body
         }
       }
+      :next_element(index, item, array, cursor, body) => {
+        source = heap.array(as_array(registers[array]))
+        if source.first_from(as_int(registers[cursor])) is some(element) {
+          registers[index] = :int(element.index)
+          registers[item] = element.value
+          registers[cursor] = :int(element.index + 1)
+          next = body
+        }
+      }
     }
   }
 }

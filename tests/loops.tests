@@ -1,0 +1,74 @@
+// A conversion during a loop never skips or repeats an element.
+
+import morph { Layout, Machine, Value }
+import morph/script {
+  Statement, assign, bool, float, for_each, for_range, function, gap, give_back, int, local,
+  new_array, when,
+}
+
+const xs = local("xs")
+
+data Walk { indexes: List<Value>, items: List<Value>, layout: Layout }
+
+// Fills xs with the bytes 0 to 99, runs `setup`, and then loops over xs. When the loop is at the
+// index `trigger`, it runs `change`.
+fn walk(setup: [Statement], trigger: Int, change: [Statement]) -> Walk {
+  fill = for_range("n", int(0), int(100), [xs.push(local("n"))])
+  visit = for_each("index", "item", xs, [
+    local("indexes").push(local("index")),
+    local("items").push(local("item")),
+    when(local("index").equals(int(trigger)), copy change),
+  ])
+
+  var machine =
+    Machine.new([function("walk", ["xs", "indexes", "items"], [fill] + setup + [visit])])
+  arrays = List.filled_by(3, _ => machine.new_array())
+  _ = machine.call("walk", arrays)
+  Walk {
+    indexes: machine.elements(arrays[1]).map(element => element.value),
+    items: machine.elements(arrays[2]).map(element => element.value),
+    layout: machine.layout(arrays[0]),
+  }
+}
+
+fn counting(start: Int, end: Int) -> List<Value> {
+  List.filled_by(end - start, n => Value.int(start + n))
+}
+
+test "a loop carries on through a conversion to ints or to mixed" {
+  trigger = each(0, 50, 99)
+  to_ints = walk([], trigger, [xs.set(int(0), int(1000))])
+  expect to_ints.items == counting(0, 100) and to_ints.layout.storage == :ints
+  to_mixed = walk([], trigger, [xs.set(int(0), float(0.5))])
+  expect to_mixed.items == counting(0, 100) and to_mixed.layout.storage == :mixed
+}
+
+test "a loop sees what's written ahead of it, with its type" {
+  seen = walk([], 10, [xs.set(int(99), float(99.0)), xs.push(bool(true))])
+  expect seen.items == counting(0, 99) + [Value.float(99.0), :bool(true)]
+}
+
+test "a loop carries on when its array turns sparse, and leaps the gap" {
+  seen = walk([], 50, [xs.set(int(1 << 60), int(7))])
+  expect seen.indexes == counting(0, 100) + [Value.int(1 << 60)] and seen.layout.is_sparse()
+}
+
+test "a loop carries on when its array gives up its cells" {
+  seen = walk([], 50, [for_range("n", int(0), int(97), [xs.set(local("n"), gap())])])
+  expect seen.items == counting(0, 51) + counting(97, 100) and seen.layout.cell_count == 0
+}
+
+test "a loop that's among the outliers carries on when they turn dense" {
+  setup = [xs.set(int(300), int(300)), xs.set(int(301), int(301))]
+  seen = walk(setup, 300, [for_range("n", int(100), int(300), [xs.set(local("n"), int(0))])])
+  expect seen.items == counting(0, 100) + counting(300, 302) and not seen.layout.is_sparse()
+}
+
+test "a loop ends when its array is cut short" {
+  expect walk([], 50, [xs.resize(int(10))]).items == counting(0, 51)
+}
+
+test "a loop isn't moved by assigning to its variables" {
+  seen = walk([], 50, [assign("xs", new_array()), assign("index", int(0))])
+  expect seen.indexes == counting(0, 100)
+}
