@@ -18,3 +18,4 @@
 - A write that skips more than 64 indexes makes an array sparse, and so does having elements in fewer than one cell in 8 (past the first 64 cells). It turns dense again when its far elements would fill one cell in 4.
 - A site only moves one way along bytes, floats, ints, mixed. One that makes both integer and float arrays starts them as ints, and each float array switches for free at its first element.
 - An array's length is one more than the highest index that has been written, even with a gap, until it's resized. Reading past it gives a gap.
+- Nothing limits a script's time, memory or depth of calls.

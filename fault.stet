@@ -44,6 +44,8 @@ pub type Mistake =
   | duplicate_function
   | duplicate_parameter(Text)
   | unknown_variable(Text)
+  | unknown_function(Text)
+  | wrong_argument_count(Text)
   | leave_outside_loop
 
 pub data InvalidProgram { function: Text, mistake: Mistake }
@@ -54,6 +56,8 @@ InvalidProgram is Shown {
       :duplicate_function => "two functions are named {@function}"
       :duplicate_parameter(name) => "{@function} has two parameters named {name}"
       :unknown_variable(name) => "{@function} reads {name}, and never assigns it"
+      :unknown_function(name) => "{@function} calls {name}, which isn't in the program"
+      :wrong_argument_count(name) => "{@function} gives {name} the wrong number of arguments"
       :leave_outside_loop => "{@function} has a leave_loop that isn't in a loop"
     }
   }

@@ -32,6 +32,7 @@ pub type Expr =
   | element(Expr, Expr)
   | length_of(Expr)
   | pop_from(Expr)
+  | call(Text, List<Expr>)
 
 pub type Statement =
   | assign(Text, Expr)
@@ -113,6 +114,9 @@ pub fn Expr.push(take self, take item: Expr) -> Statement { :push(self, item) }
 
 // Cuts an array short, or lengthens it with gaps, which take no memory.
 pub fn Expr.resize(take self, take length: Expr) -> Statement { :resize(self, length) }
+
+// Calls one of the program's functions. Arrays are passed by reference.
+pub fn call(take name: Text, take arguments: List<Expr> = []) -> Expr { :call(name, arguments) }
 
 // Evaluates an expression for its effects, and drops its value.
 pub fn evaluate(take expr: Expr) -> Statement { :evaluate(expr) }

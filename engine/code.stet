@@ -25,6 +25,8 @@ pub type Instruction =
   | set(Register, Register, Register)
   | push(Register, Register)
   | resize(Register, Register)
+  // Takes the routine's number, and where the registers of its arguments start in Code.arguments.
+  | call(Register, u32, u32)
   | give_back(Register)
   | jump(Address)
   // These jump if the answer to their test is the Bool.
@@ -67,6 +69,7 @@ pub data SiteName { function: Text, label: Text }
 
 pub data Code {
   instructions: List<Instruction> = [],
+  arguments: List<Register> = [],
   routines: List<Routine> = [],
   routine_numbers: Map<Text, u32> = Map(),
   sites: List<SiteName> = [],

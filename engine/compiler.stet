@@ -15,6 +15,7 @@ const unknown: Address = 0xffff_ffff
 type Compiler {
   code: Code,
   texts: Texts,
+  parameter_counts: List<Size>,
   function_name: Text = "",
   layout: FrameLayout,
   // The jumps out of each loop that's being compiled, with the innermost last.
@@ -22,7 +23,13 @@ type Compiler {
 }
 
 pub fn compile(functions: [Function]) -> (Code, Texts) fails InvalidProgram {
-  var compiler = Compiler { code: Code {}, texts: Texts.new(), layout: FrameLayout.new() }
+  var compiler = Compiler {
+    code: Code {},
+    texts: Texts.new(),
+    parameter_counts: functions.map(function => function.parameters.size),
+    layout: FrameLayout.new(),
+  }
+
   for number, function in functions {
     if compiler.code.routine_numbers.has(function.name) {
       fail InvalidProgram { function: function.name, mistake: :duplicate_function }
@@ -126,7 +133,7 @@ fn Compiler.close_loop(edit self, repeats: Jumps, start: Address) {
 }
 
 // Emits code that jumps if the condition is `wanted`, and otherwise carries on.
-fn Compiler.branch(edit self, condition: Expr, wanted: Bool) -> Jumps {
+fn Compiler.branch(edit self, condition: Expr, wanted: Bool) -> Jumps fails Mistake {
   in_use = @layout.temporaries_in_use
   jumps = match condition {
     :compare(comparison, left, right) => {
@@ -158,7 +165,7 @@ fn Compiler.branch_on_pair(
   second: Expr,
   decisive: Bool,
   wanted: Bool,
-) -> Jumps {
+) -> Jumps fails Mistake {
   decided = @branch(first, decisive)
   jumps = @branch(second, wanted)
   if decisive == wanted { return decided + jumps }
@@ -168,7 +175,7 @@ fn Compiler.branch_on_pair(
 
 // Returns a register that will have the expression's value. A variable needs no copy, because no
 // expression can assign to it.
-fn Compiler.operand(edit self, expr: Expr) -> Register {
+fn Compiler.operand(edit self, expr: Expr) -> Register fails Mistake {
   match expr {
     :gap => @layout.constant(:gap)
     :bool(truth) => @layout.constant(:bool(truth))
@@ -180,14 +187,14 @@ fn Compiler.operand(edit self, expr: Expr) -> Register {
   }
 }
 
-fn Compiler.temporary_with(edit self, expr: Expr) -> Register {
+fn Compiler.temporary_with(edit self, expr: Expr) -> Register fails Mistake {
   register = @layout.temporary()
   @evaluate_into(register, expr)
   register
 }
 
 // The expression may read the variable that `to` belongs to, so `to` is only written at the end.
-fn Compiler.evaluate_into(edit self, to: Register, expr: Expr) {
+fn Compiler.evaluate_into(edit self, to: Register, expr: Expr) fails Mistake {
   in_use = @layout.temporaries_in_use
   match expr {
     :gap | :bool(_) | :int(_) | :float(_) | :text(_) | :local(_) => @emit(:move(to, @operand(expr)))
@@ -214,12 +221,13 @@ fn Compiler.evaluate_into(edit self, to: Register, expr: Expr) {
     :element(array, index) => @emit(:get(to, @operand(array), @operand(index)))
     :length_of(array) => @emit(:length(to, @operand(array)))
     :pop_from(array) => @emit(:pop(to, @operand(array)))
+    :call(name, arguments) => @call_into(to, name, arguments)
   }
 
   @layout.free_temporaries(in_use)
 }
 
-fn Compiler.array_into(edit self, to: Register, items: [Expr], label: Str) {
+fn Compiler.array_into(edit self, to: Register, items: [Expr], label: Str) fails Mistake {
   array = if items.is_empty() { to } else { @layout.temporary() }
   @emit(:new_array(array, u32(@code.sites.size)))
   @code.sites.push(SiteName { function: @function_name, label })
@@ -230,6 +238,15 @@ fn Compiler.array_into(edit self, to: Register, items: [Expr], label: Str) {
   }
 
   if array != to { @emit(:move(to, array)) }
+}
+
+fn Compiler.call_into(edit self, to: Register, name: Str, arguments: [Expr]) fails Mistake {
+  number = @code.routine_numbers.get(name) else fail Mistake.unknown_function(name)
+  if arguments.size != @parameter_counts[number] { fail Mistake.wrong_argument_count(name) }
+  var registers = List<Register>()
+  for argument in arguments { registers.push(@operand(argument)) }
+  @emit(:call(to, number, u32(@code.arguments.size)))
+  @code.arguments.append(registers)
 }
 
 fn Compiler.next_address(self) -> Address { u32(@code.instructions.size) }

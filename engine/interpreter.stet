@@ -3,28 +3,66 @@
 import ../arrays/heap { Heap }
 import ../fault { CallFailed, Fault }
 import ../value { Value, type_of }
-import ./code { Code, Instruction }
+import ./code { Address, Code, Instruction, Register }
 import ./operators {
   as_array, as_bool, as_index, as_int, as_length, check_index, is_at_most, is_equal, is_less,
 }
 
-pub fn run(code: Code, edit heap: Heap, routine_number: u32, arguments: [Value]) -> Value
+// A call in progress. Its registers start at `base` in the stack.
+type Frame { routine: u32, base: Size, next: Address }
+
+// A frame that's waiting for a call, and the register that will get the answer.
+type Caller { frame: Frame, to: Register }
+
+// Why a frame stopped running. Each of these needs more of the stack than the frame's own part.
+type Pause = call(Register, u32, u32) | give_back(Register) | collect
+
+// Script calls don't use the native stack, so only memory limits their depth.
+pub fn run(code: Code, edit heap: Heap, routine: u32, arguments: [Value]) -> Value
     fails CallFailed {
-  routine = code.routines[routine_number]
-  var registers = copy routine.frame
-  registers[..arguments.size].copy_from(arguments)
-  run_frame(code.instructions, routine.start, edit registers, edit heap) catch fault {
-    fail CallFailed { function: routine.name, fault }
+  var stack = copy code.routines[routine].frame, callers = List<Caller>()
+  var frame = Frame { routine, base: 0, next: code.routines[routine].start }
+  stack[..arguments.size].copy_from(arguments)
+  loop {
+    pause = run_frame(
+      code.instructions,
+      edit frame.next,
+      edit stack[frame.base..],
+      edit heap,
+    ) catch fault {
+      fail CallFailed { function: code.routines[frame.routine].name, fault }
+    }
+
+    match pause {
+      :call(to, number, first_argument) => {
+        callee = code.routines[number]
+        base = stack.size
+        stack.extend(callee.frame)
+        for position in 0..callee.parameter_count {
+          stack[base + position] = stack[frame.base + code.arguments[first_argument + position]]
+        }
+
+        callers.push(Caller { frame, to })
+        frame = Frame { routine: number, base, next: callee.start }
+      }
+      :give_back(register) => {
+        answer = stack[frame.base + register]
+        caller = callers.pop() else return answer
+        stack.truncate(frame.base)
+        frame = caller.frame
+        stack[frame.base + caller.to] = answer
+      }
+      :collect => heap.collect(stack)
+    }
   }
 }
 
-fn run_frame(
+inline fn run_frame(
   instructions: [Instruction],
-  start: Int,
+  edit next: Address,
   edit registers: [Value],
   edit heap: Heap,
-) -> Value fails Fault {
-  var next = start
+) -> Pause fails Fault {
   loop {
     instruction = instructions[next]
     next += 1
@@ -36,8 +74,8 @@ fn run_frame(
       :divide(to, a, b) => registers[to] = operators.divide(registers[a], registers[b])
       :remainder(to, a, b) => registers[to] = operators.remainder(registers[a], registers[b])
       :new_array(to, site) => {
-        if heap.is_collection_due() { heap.collect(registers) }
         registers[to] = :array(heap.create(site))
+        if heap.is_collection_due() { return :collect }
       }
       :get(to, array, index) => {
         registers[to] = heap.array(as_array(registers[array])).get(as_index(registers[index]))
@@ -53,24 +91,23 @@ fn run_frame(
       }
       :resize(array, length) =>
         heap.resize(as_array(registers[array]), as_length(registers[length]))
-      :give_back(value) => return registers[value]
+      :call(to, number, first_argument) => return :call(to, number, first_argument)
+      :give_back(value) => return :give_back(value)
       :jump(target) => next = target
-      :jump_if(condition, wanted, target) => if as_bool(registers[condition]) == wanted {
-        next = target
+      :jump_if(condition, wanted, target) => {
+        if as_bool(registers[condition]) == wanted { next = target }
       }
-      :jump_if_less(a, b, wanted, target) => if is_less(registers[a], registers[b]) == wanted {
-        next = target
+      :jump_if_less(a, b, wanted, target) => {
+        if is_less(registers[a], registers[b]) == wanted { next = target }
       }
-      :jump_if_at_most(a, b, wanted, target) => if is_at_most(registers[a], registers[b])
-          == wanted {
-        next = target
+      :jump_if_at_most(a, b, wanted, target) => {
+        if is_at_most(registers[a], registers[b]) == wanted { next = target }
       }
-      :jump_if_equal(a, b, wanted, target) => if is_equal(registers[a], registers[b]) == wanted {
-        next = target
+      :jump_if_equal(a, b, wanted, target) => {
+        if is_equal(registers[a], registers[b]) == wanted { next = target }
       }
-      :jump_if_type(value, kind, wanted, target) => if (type_of(registers[value]) == kind)
-          == wanted {
-        next = target
+      :jump_if_type(value, kind, wanted, target) => {
+        if (type_of(registers[value]) == kind) == wanted { next = target }
       }
       :next_in_range(variable, counter, end, body) => {
         count = as_int(registers[counter])

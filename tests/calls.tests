@@ -1,0 +1,83 @@
+import morph { CallFailed, InvalidProgram, Machine }
+import morph/script {
+  array_of, assign, call, evaluate, for_each, for_range, function, give_back, int, local, new_array,
+  when,
+}
+
+import ./helpers { run }
+
+const n = local("n")
+
+test "a function can call itself" {
+  var machine = Machine.new([
+    function(
+      "fibonacci",
+      ["n"],
+      [
+        when(n.is_less_than(int(2)), [give_back(n)]),
+        give_back(call("fibonacci", [n.minus(int(1))]).plus(call("fibonacci", [n.minus(int(2))]))),
+      ],
+    ),
+  ])
+
+  expect machine.call("fibonacci", [:int(15)]) == :int(610)
+}
+
+test "arguments keep their order, and each call has fresh variables" {
+  var machine = Machine.new([
+    function("main", [], [give_back(call("minus", [int(10), call("minus", [int(3), int(2)])]))]),
+    function(
+      "minus",
+      ["a", "b"],
+      [
+        when(local("answer").has_type(:gap), [assign("answer", local("a").minus(local("b")))]),
+        give_back(local("answer")),
+      ],
+    ),
+  ])
+
+  expect machine.call("main") == :int(9)
+}
+
+test "a fault names the innermost function, and leaves the machine usable" {
+  var machine = Machine.new([
+    function("outer", ["xs", "n"], [local("xs").push(n), give_back(call("inner", [n]))]),
+    function("inner", ["n"], [give_back(int(6).divided_by(n))]),
+  ])
+
+  xs = machine.new_array()
+  expect machine.call("outer", [xs, :int(0)]) fails CallFailed { function: "inner", .. }
+  expect machine.call("outer", [xs, :int(2)]) == :int(3) and machine.length(xs) == 2
+}
+
+test "an array that only a waiting caller's loop holds isn't freed" {
+  var machine = Machine.new([
+    function(
+      "main",
+      [],
+      [
+        assign("n", int(0)),
+        for_each("_", "item", array_of([int(1), int(2)]), [
+          evaluate(call("churn")),
+          assign("n", n.plus(local("item"))),
+        ]),
+        give_back(n),
+      ],
+    ),
+    function("churn", [], [for_range("i", int(0), int(10_000), [evaluate(new_array())])]),
+  ])
+
+  expect machine.call("main") == :int(3)
+}
+
+test "a bad call is found when the program is loaded" {
+  expect run([evaluate(call("missing"))]) fails InvalidProgram {
+    mistake: :unknown_function("missing"),
+    ..,
+  }
+
+  expect run([evaluate(call("main", [int(1)]))]) fails InvalidProgram {
+    mistake: :wrong_argument_count("main"),
+    ..,
+  }
+}
