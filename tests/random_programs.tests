@@ -1,0 +1,166 @@
+// Runs random programs on the machine and on its plain version, and compares all that they leave.
+
+import morph { Machine, Value }
+import random { Rng }
+import morph/script {
+  Arithmetic, Comparison, Expr, Function, Statement, Type, array_of, assign, bool, both, call,
+  either, evaluate, float, for_each, for_range, function, gap, give_back, int, leave_loop, local,
+  negated, repeat_while, text, when,
+}
+
+import ./plain { PlainArray, PlainMachine, PlainValue }
+
+// Programs mostly use each variable for one type, so that few of them stop early with a fault: xs
+// and ys are arrays, i and j are integers, and v is anything.
+type Writer { rng: Rng, may_call: Bool }
+
+fn Writer.pick<T: Copy + Owned>(edit self, choices: [T]) -> T { choices[@rng.below(choices.size)] }
+fn Writer.array(edit self) -> Expr { local(@pick(["xs", "ys"])) }
+
+fn Writer.index(edit self) -> Expr {
+  match @rng.below(7) {
+    0 | 1 => int(@rng.below(6))
+    2 => int(@pick([70, 100, 1 << 40]))
+    3 => @array().length()
+    4 => local("i").times(int(@pick([1, 3, 70])))
+    else => local(@pick(["i", "j"]))
+  }
+}
+
+fn Writer.number(edit self, depth: Int) -> Expr {
+  match @rng.below(if depth > 0 { 5 } else { 3 }) {
+    0 => int(@pick([1, 2, 255, 256, -1, (1 << 53) + 1]))
+    1 => float(@pick([0.0, -0.0, 0.5, 1.0]))
+    2 => @index()
+    3 => @index().remainder(int(7))
+    else => :arithmetic(
+      @pick([Arithmetic.add, :subtract, :multiply, :divide]),
+      @number(depth - 1),
+      @number(depth - 1),
+    )
+  }
+}
+
+fn Writer.condition(edit self, depth: Int) -> Expr {
+  match @rng.below(if depth > 0 { 7 } else { 4 }) {
+    0 => bool(@rng.below(2) == 0)
+    1 => :compare(@pick(Comparison.all), @number(depth - 1), @number(depth - 1))
+    2 => @any(depth - 1).equals(@any(depth - 1))
+    3 => @any(depth - 1).has_type(@pick(Type.all))
+    4 => negated(@condition(depth - 1))
+    5 => both(@condition(depth - 1), @condition(depth - 1))
+    else => either(@condition(depth - 1), @condition(depth - 1))
+  }
+}
+
+fn Writer.any(edit self, depth: Int) -> Expr {
+  match @rng.below(if depth > 0 { 12 } else { 8 }) {
+    0 => @pick([gap(), gap(), text("a"), text("b")])
+    1 => @pick([local("v"), local("v"), local("xs")])
+    2 => @array().at(@index())
+    3 => @array().pop()
+    8 => @condition(depth)
+    9 => @literal(depth - 1)
+    10 if @may_call => call("helper", [@array(), @literal(depth - 1), @any(depth - 1)])
+    else => @number(depth)
+  }
+}
+
+fn Writer.literal(edit self, depth: Int) -> Expr {
+  array_of(List.filled_by(@rng.below(4), _ => @any(depth)))
+}
+
+fn Writer.statement(edit self, depth: Int, is_in_loop: Bool) -> Statement {
+  match @rng.below(if depth > 0 { 16 } else { 10 }) {
+    0 => assign("v", @any(2))
+    1 => if @rng.below(4) == 0 { assign("ys", @literal(1)) } else { assign("j", @index()) }
+    2 => if @rng.below(3) == 0 { @array().resize(@index()) } else { evaluate(@any(2)) }
+    3 if is_in_loop =>
+      when(@condition(1), [@pick([leave_loop(), leave_loop(), give_back(local("v"))])])
+    4 | 5 => @array().push(@any(2))
+    6 if @rng.below(20) == 0 => @any(0).set(@any(0), @any(0))
+    10 | 11 => when(@condition(2), @block(depth - 1, is_in_loop), @block(depth - 1, is_in_loop))
+    12 => repeat_while(@condition(2), @loop_body(depth - 1))
+    13 => for_range("i", int(0), @index(), @loop_body(depth - 1))
+    14 | 15 => for_each("j", "v", @array(), @loop_body(depth - 1))
+    else => @array().set(@index(), @any(1))
+  }
+}
+
+fn Writer.block(edit self, depth: Int, is_in_loop: Bool) -> List<Statement> {
+  List.filled_by(@rng.below(4), _ => @statement(depth, is_in_loop))
+}
+
+// Each pass uses up some of the call's fuel, so that every loop ends.
+fn Writer.loop_body(edit self, depth: Int) -> List<Statement> {
+  fuel = local("fuel")
+  [assign("fuel", fuel.minus(int(1))), when(fuel.is_less_than(int(0)), [leave_loop()])]
+    + @block(depth, true)
+}
+
+fn Writer.function(edit self, name: Str, fuel: Int, size: Int) -> Function {
+  var body: List<Statement> = [assign("fuel", int(fuel)), assign("i", int(1)), assign("j", int(2))]
+  for _ in 0..size { body.push(@statement(2, false)) }
+  body.push(give_back(array_of(["ys", "v", "i", "j"].map(variable => local(variable)))))
+  function(name, ["xs", "ys", "v"], body)
+}
+
+// `paired` has the arrays that were already compared, which checks that the same ones are shared.
+fn expect_same(
+  machine: Machine,
+  value: Value,
+  plain: PlainMachine,
+  expected: PlainValue,
+  edit paired: Map<Int, Value>,
+) {
+  match expected {
+    :gap => expect value == :gap
+    :bool(truth) => expect value == :bool(truth)
+    :int(n) => expect value == :int(n)
+    // Which NaN a calculation gives is up to the compiler.
+    :float(x) => expect value is :float(y) and (x.bits() == y.bits() or (x.is_nan() and y.is_nan()))
+    :text(contents) => expect machine.read_text(value) == contents
+    :array(id) => {
+      if paired.get(id) is some(partner) {
+        expect value == partner
+        return
+      }
+
+      paired[id] = value
+      array = plain.arrays[id]
+      elements = machine.elements(value)
+      expect machine.length(value) == array.length
+      expect elements.map(element => element.index) == array.elements.keys().sorted()
+      for element in elements {
+        item = array.elements.get(element.index) else panic("the indexes are the same")
+        expect_same(machine, element.value, plain, item, edit paired)
+      }
+    }
+  }
+}
+
+test "the machine agrees with its plain version" (seed: u64) {
+  var writer = Writer { rng: random.new(seed), may_call: false }
+  helper = writer.function("helper", 3, 3)
+  writer.may_call = true
+  program = [helper, writer.function("main", 80, 10)]
+  var machine = Machine.new(program)
+  var plain = PlainMachine { program: copy program, arrays: [PlainArray {}, PlainArray {}] }
+  xs = machine.new_array()
+  ys = machine.new_array()
+
+  // The second call starts with what the sites learned in the first, and reuses its freed slots.
+  for _ in 0..2 {
+    answer: Value? = machine.call("main", [xs, ys, :gap]) catch _ { none }
+    expected: PlainValue? = plain.call("main", [:array(0), :array(1), :gap]) catch _ { none }
+    machine.collect()
+    var paired = Map<Int, Value>()
+    expect_same(machine, xs, plain, :array(0), edit paired)
+    expect_same(machine, ys, plain, :array(1), edit paired)
+    expect (answer is none) == (expected is none)
+    if answer is some(value) and expected is some(plain_value) {
+      expect_same(machine, value, plain, plain_value, edit paired)
+      machine.release(value)
+    }
+  }
+}
