@@ -23,3 +23,17 @@ pub fn type_of(value: Value) -> Type {
     :array(_) => :array
   }
 }
+
+// A whole float gets a ".0", so that it doesn't look like an integer.
+Value is Shown {
+  fn text(self) -> Text {
+    match self {
+      :gap => "gap"
+      :bool(truth) => "{truth}"
+      :int(n) => "{n}"
+      :float(x) => if "{x}".bytes.all(c => c.is_digit() or c == '-') { "{x}.0" } else { "{x}" }
+      :text(id) => "text #{Int(id)}"
+      :array(id) => "array #{id.slot}"
+    }
+  }
+}
