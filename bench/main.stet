@@ -1,0 +1,155 @@
+// Times the machine on large arrays, and checks each answer. Its arguments are the number of
+// elements and, optionally, the name of the one workload to run.
+
+import morph { Machine, Value }
+import morph/script {
+  Expr, Function, Statement, array_of, assign, call, float, for_each, for_range, function, gap,
+  give_back, int, local, new_array, repeat_while, text, when,
+}
+
+// The workloads' sums have to fit in an Int.
+type ElementCount = Int where 1 <= it <= 1 << 30
+
+const n = local("n")
+const i = local("i")
+const xs = local("xs")
+const total = local("total")
+
+// Each workload starts with an empty array in xs and 0 in total, and has to leave `expected` there.
+data Workload { name: Text, body: List<Statement>, expected: Int }
+
+fn each_index(take body: List<Statement>) -> Statement { for_range("i", int(0), n, body) }
+fn add(amount: Expr) -> Statement { assign("total", total.plus(amount)) }
+fn add_elements() -> Statement { for_each("i", "x", xs, [add(local("x"))]) }
+
+fn workloads(size: Int) -> List<Workload> {
+  sum = size * (size - 1) / 2
+  [
+    Workload { name: "loop", body: [each_index([add(i)])], expected: sum },
+    Workload {
+      name: "bytes",
+      body: [each_index([xs.push(int(3))]), add_elements()],
+      expected: 3 * size,
+    },
+    Workload { name: "ints", body: [each_index([xs.push(i)]), add_elements()], expected: sum },
+    Workload {
+      name: "floats",
+      body: [
+        each_index([xs.push(float(0.5))]),
+        for_each("i", "x", xs, [when(local("x").is_less_than(float(1.0)), [add(int(1))])]),
+      ],
+      expected: size,
+    },
+    Workload {
+      name: "mixed",
+      body: [
+        each_index([xs.push(i)]),
+        xs.set(int(0), float(0.5)),
+        xs.set(int(0), int(0)),
+        add_elements(),
+      ],
+      expected: sum,
+    },
+    Workload {
+      name: "indexed",
+      body: [
+        each_index([xs.push(int(1))]),
+        each_index([xs.set(i, xs.at(i).plus(int(1)))]),
+        each_index([add(xs.at(i))]),
+      ],
+      expected: 2 * size,
+    },
+    Workload {
+      name: "stack",
+      body: [each_index([xs.push(i)]), each_index([add(xs.pop())])],
+      expected: sum,
+    },
+    Workload {
+      name: "queue",
+      body: [
+        each_index([xs.push(i), when(i.is_at_least(int(100)), [xs.set(i.minus(int(100)), gap())])]),
+        for_each("i", "x", xs, [add(int(1))]),
+      ],
+      expected: min(size, 100),
+    },
+    Workload {
+      name: "backward",
+      body: [each_index([xs.set(n.minus(i), int(3))]), add_elements()],
+      expected: 3 * size,
+    },
+    Workload {
+      name: "sparse",
+      body: [
+        each_index([
+          xs.set(i.times(int(2_654_435_761)).remainder(int(1 << 32)).times(int(1 << 20)), i),
+        ]),
+        add_elements(),
+      ],
+      expected: sum,
+    },
+    Workload {
+      name: "garbage",
+      body: [each_index([add(array_of([int(1), int(1000), i]).at(int(2)))])],
+      expected: sum,
+    },
+    Workload {
+      name: "nested",
+      body: [
+        each_index([assign("xs", array_of([xs]))]),
+        repeat_while(xs.length().equals(int(1)), [assign("xs", xs.at(int(0))), add(int(1))]),
+      ],
+      expected: size,
+    },
+    Workload { name: "calls", body: [each_index([add(call("depth", [int(0)]))])], expected: 0 },
+    Workload { name: "recursion", body: [add(call("depth", [n]))], expected: size },
+  ]
+}
+
+fn program(body: [Statement]) -> List<Function> {
+  [
+    function(
+      "main",
+      ["n"],
+      [assign("xs", new_array()), assign("total", int(0))] + body + [give_back(total)],
+    ),
+    function(
+      "depth",
+      ["n"],
+      [
+        when(n.equals(int(0)), [give_back(n)]),
+        give_back(call("depth", [n.minus(int(1))]).plus(int(1))),
+      ],
+    ),
+  ]
+}
+
+fn main() -> u8 {
+  arguments = Env.args()
+  size = ElementCount.of(arguments.first()?.to_int() else 0) else {
+    Log.line("usage: bench ELEMENTS [WORKLOAD]")
+    return 2
+  }
+
+  chosen = workloads(size).filter(each => arguments.size < 2 or arguments[1] == each.name)
+  if chosen.is_empty() {
+    Log.line("there's no such workload")
+    return 2
+  }
+
+  for workload in chosen {
+    var machine = Machine.new(program(workload.body))
+    start = Clock.monotonic()
+    answer = machine.call("main", [:int(size)])
+    nanoseconds = (Clock.monotonic() - start).float_seconds() * 1e9 / F64(size)
+    if answer != :int(workload.expected) {
+      Log.line("{workload.name} gave {answer}, and not {workload.expected}")
+      return 1
+    }
+
+    Console.print(
+      "{workload.name.pad_end(10)} {nanoseconds.to_fixed(1).pad_start(7)} ns per element"
+    )
+  }
+
+  0
+}
