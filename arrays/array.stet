@@ -57,16 +57,23 @@ pub fn Array.each_child(self, visit: fn(ArrayId)) {
   @outliers.each((_, value) => if value is :array(child) { visit(child) })
 }
 
-// These two do what `set` does in the commonest cases, and otherwise return false and change
-// nothing.
+// The three try_ methods are quick ways to make the commonest changes. They never convert the
+// array, and if more is needed they change nothing and return false or none.
 pub inline fn Array.try_replace(edit self, index: Int, value: Value) -> Bool {
   @dense.try_replace(index, value)
 }
 
-pub inline fn Array.try_append(edit self, index: Int, value: Value) -> Bool {
-  if index != @length or index != @dense.cell_count() or not @dense.try_push(value) { return false }
+pub inline fn Array.try_push(edit self, value: Value) -> Bool {
+  if @length != @dense.cell_count() or not @dense.try_push(value) { return false }
   @length += 1
   true
+}
+
+pub inline fn Array.try_pop(edit self) -> Value? {
+  if @length != @dense.cell_count() { return none }
+  last = try @dense.try_pop()
+  @length -= 1
+  last
 }
 
 // Stores a value, or removes the element if the value is a gap. Either way, the length grows to

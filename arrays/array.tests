@@ -90,6 +90,12 @@ test "an array agrees with a hash map" (seed: u64, start: Storage) {
   for _ in 0..12 {
     first = rng.choice([0, rng.below(100), rng.below(400), array.cell_count(), 1 << 40]) else 0
     if rng.below(8) == 0 {
+      for _ in 0..rng.below(100) {
+        last = array.try_pop() else break
+        expect is_same(last, model.elements.get(model.length - 1) else :gap)
+        model.resize(model.length - 1)
+      }
+    } else if rng.below(8) == 0 {
       array.resize(first)
       model.resize(first)
     } else {
@@ -98,7 +104,8 @@ test "an array agrees with a hash map" (seed: u64, start: Storage) {
       for n in 0..(rng.choice([1, 10, 120]) else 1) {
         index = first + n * stride
         if index < 0 { break }
-        is_done = array.try_replace(index, value) or array.try_append(index, value)
+        is_done =
+          array.try_replace(index, value) or (index == array.length and array.try_push(value))
         if not is_done { array.set(index, value) }
         model.set(index, value)
       }

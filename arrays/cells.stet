@@ -83,6 +83,15 @@ pub inline fn Cells.try_push(edit self, value: Value) -> Bool {
   true
 }
 
+pub inline fn Cells.pop(edit self) -> Value? {
+  match edit self {
+    :bytes(items) => :int(try items.pop())
+    :floats(items) => :float(try items.pop())
+    :ints(items) => :int(try items.pop())
+    :mixed(items) => items.pop()
+  }
+}
+
 // Converts the cells to a wider storage, if the value doesn't fit the one that they have.
 pub fn Cells.widen_for(edit self, value: Value) {
   claim @storage() == (old self).storage().widened_for(value)

@@ -53,6 +53,11 @@ pub inline fn Dense.try_push(edit self, value: Value) -> Bool {
   value is not :gap and @cells.try_push(value)
 }
 
+// The quick way to remove the last element, which only works if there are no gaps.
+pub inline fn Dense.try_pop(edit self) -> Value? {
+  if @gap_count == 0 { @cells.pop() } else { none }
+}
+
 // Stores an element, converting the storage and adding cells up to the index as needed.
 pub fn Dense.put(edit self, index: Size, value: Value) {
   require value is not :gap

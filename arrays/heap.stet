@@ -1,8 +1,6 @@
 // All of a machine's arrays, and the sites that they came from. Arrays that can't be reached any
 // more are freed by marking and sweeping.
 
-import hint
-
 import ../value { ArrayId, Value }
 import ./array { Array, Index, Length }
 import ./site { Site }
@@ -65,8 +63,17 @@ pub inline fn Heap.set(edit self, id: ArrayId, index: Index, value: Value) {
   edit array = @slots[id.slot].array
   if array.try_replace(index, value) { return }
   @allowance -= 1
-  if array.try_append(index, value) { return }
+  if index == array.length and array.try_push(value) { return }
   @change(id, (edit changed) => changed.set(index, value))
+}
+
+// Returns false if the array already has the greatest length that there is.
+pub inline fn Heap.push(edit self, id: ArrayId, value: Value) -> Bool {
+  @allowance -= 1
+  if @slots[id.slot].array.try_push(value) { return true }
+  index = Index.of(@array(id).length) else return false
+  @change(id, (edit changed) => changed.set(index, value))
+  true
 }
 
 pub fn Heap.resize(edit self, id: ArrayId, length: Length) {
@@ -74,7 +81,8 @@ pub fn Heap.resize(edit self, id: ArrayId, length: Length) {
 }
 
 // Shortens an array by one, and returns what was at its end, or a gap if it's empty.
-pub fn Heap.pop(edit self, id: ArrayId) -> Value {
+pub inline fn Heap.pop(edit self, id: ArrayId) -> Value {
+  if @slots[id.slot].array.try_pop() is some(last) { return last }
   length = @array(id).length
   if length == 0 { return :gap }
   last = @array(id).get(length - 1)
@@ -84,7 +92,6 @@ pub fn Heap.pop(edit self, id: ArrayId) -> Value {
 
 // Every change that might convert an array goes through here, so that its site hears of it.
 fn Heap.change(edit self, id: ArrayId, apply: fn(edit Array)) {
-  hint.no_inline()
   edit slot = @slots[id.slot]
   before = slot.array.storage()
   had_elements = slot.array.cell_count() > 0
@@ -108,7 +115,6 @@ pub fn Heap.is_collection_due(self) -> Bool { @allowance < 0 }
 
 // Frees every array that can't be reached from the roots or from a kept array.
 pub fn Heap.collect(edit self, roots: [Value]) {
-  hint.no_inline()
   live_weight = @mark(roots)
   @sweep()
   @allowance = max(min_allowance, live_weight + roots.size + @slots.size)

@@ -4,9 +4,7 @@ import ../arrays/heap { Heap }
 import ../fault { CallFailed, Fault }
 import ../value { Value, type_of }
 import ./code { Address, Code, Instruction, Register }
-import ./operators {
-  as_array, as_bool, as_index, as_int, as_length, check_index, is_at_most, is_equal, is_less,
-}
+import ./operators { as_array, as_bool, as_index, as_int, as_length, is_at_most, is_equal, is_less }
 
 // A call in progress. Its registers start at `base` in the stack.
 type Frame { routine: u32, base: Size, next: Address }
@@ -86,8 +84,9 @@ inline fn run_frame(
         heap.set(as_array(registers[array]), as_index(registers[index]), registers[item])
       }
       :push(array, item) => {
-        id = as_array(registers[array])
-        heap.set(id, check_index(heap.array(id).length), registers[item])
+        if not heap.push(as_array(registers[array]), registers[item]) {
+          fail Fault.bad_index(Int.max_value())
+        }
       }
       :resize(array, length) =>
         heap.resize(as_array(registers[array]), as_length(registers[length]))

@@ -1,8 +1,6 @@
 // Arithmetic and comparisons on values. Two integers give an integer, and a float on either side
 // gives a float.
 
-import hint
-
 import ../arrays/array { Index, Length }
 import ../fault { Fault }
 import ../value { ArrayId, Value, type_of }
@@ -96,7 +94,6 @@ type Order = less | equal | greater | unordered
 
 // Compares two values that aren't both integers or both floats.
 fn compare_unlike(a: Value, b: Value) -> Order fails Fault {
-  hint.no_inline()
   if a is :int(n) and b is :float(x) { return compare_exactly(n, x) }
   if a is :float(x) and b is :int(n) { return opposite(compare_exactly(n, x)) }
   fail Fault.not_a_number(type_of(if a is :int(_) | :float(_) { b } else { a }))
