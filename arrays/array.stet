@@ -71,6 +71,7 @@ pub inline fn Array.try_push(edit self, value: Value) -> Bool {
 
 pub inline fn Array.try_pop(edit self) -> Value? {
   if @length != @dense.cell_count() { return none }
+  if is_thin(@length - 1, @dense.element_count() - 1) { return none }
   last = try @dense.try_pop()
   @length -= 1
   last

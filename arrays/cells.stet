@@ -84,6 +84,14 @@ pub inline fn Cells.try_push(edit self, value: Value) -> Bool {
 }
 
 pub inline fn Cells.pop(edit self) -> Value? {
+  spec last = (old self).count() - 1
+
+  claim identical(result, (old self).get(last))
+  claim @storage() == (old self).storage() and @count() == max(last, 0)
+  claim every at: Int {
+    identical(@get(at), if at == last { none } else { (old self).get(at) })
+  }
+
   match edit self {
     :bytes(items) => :int(try items.pop())
     :floats(items) => :float(try items.pop())

@@ -29,6 +29,8 @@ pub inline fn Dense.get(self, index: Int) -> Value? {
   if @gaps.has(index) { :gap } else { @cells.get(index) }
 }
 
+pub spec fn Dense.value_at(self, index: Int) -> Value { @get(index) else :gap }
+
 // The quick way to replace an element. It returns false, and changes nothing, if more is needed.
 pub inline fn Dense.try_replace(edit self, index: Int, value: Value) -> Bool {
   claim @storage() == (old self).storage() and @cell_count() == (old self).cell_count()
@@ -53,9 +55,23 @@ pub inline fn Dense.try_push(edit self, value: Value) -> Bool {
   value is not :gap and @cells.try_push(value)
 }
 
-// The quick way to remove the last element, which only works if there are no gaps.
+// The quick way to remove the last element. It returns none, and changes nothing, if there isn't
+// one or a gap comes just before it.
 pub inline fn Dense.try_pop(edit self) -> Value? {
-  if @gap_count == 0 { @cells.pop() } else { none }
+  spec last = (old self).cell_count() - 1
+
+  claim @storage() == (old self).storage()
+  claim if result is not none {
+    identical(result, (old self).get(last)) and @cell_count() == last
+  } else {
+    @cell_count() == last + 1
+  }
+
+  claim every at: Int {
+    identical(@get(at), if result is not none and at == last { none } else { (old self).get(at) })
+  }
+
+  if @gaps.has(@cells.count() - 2) { none } else { @cells.pop() }
 }
 
 // Stores an element, converting the storage and adding cells up to the index as needed.
@@ -63,8 +79,8 @@ pub fn Dense.put(edit self, index: Size, value: Value) {
   require value is not :gap
   claim @cell_count() == max((old self).cell_count(), index + 1)
   claim @storage() == (old self).storage_after(value)
-  tested claim every at: Int {
-    identical(@get(at) else :gap, if at == index { value } else { (old self).get(at) else :gap })
+  claim every at: Int {
+    identical(@value_at(at), if at == index { value } else { (old self).value_at(at) })
   }
 
   end = @cells.count()
@@ -72,7 +88,8 @@ pub fn Dense.put(edit self, index: Size, value: Value) {
   @cells.widen_for(value)
   if index >= end {
     @cells.resize(index + 1)
-    if index > end { @gap_count += @gaps.add_range(end, index) }
+    add_gaps(edit @gaps, end, index)
+    @gap_count += index - end
   } else if @gaps.remove(index) {
     @gap_count -= 1
   }
@@ -95,8 +112,8 @@ pub spec fn Dense.storage_after(self, value: Value) -> Storage {
 pub fn Dense.remove(edit self, index: Size) {
   require index < @cell_count()
   claim @storage() == (old self).storage() and @cell_count() <= (old self).cell_count()
-  tested claim every at: Int {
-    identical(@get(at) else :gap, if at == index { :gap } else { (old self).get(at) else :gap })
+  claim every at: Int {
+    identical(@value_at(at), if at == index { :gap } else { (old self).value_at(at) })
   }
 
   if index == @cells.count() - 1 { return @truncate(index) }
@@ -107,15 +124,45 @@ pub fn Dense.remove(edit self, index: Size) {
 pub fn Dense.truncate(edit self, from: Size) {
   require from <= @cell_count()
   claim @storage() == (old self).storage() and @cell_count() <= from
-  tested claim every at: Int {
-    identical(@get(at) else :gap, if at >= from { :gap } else { (old self).get(at) else :gap })
+  claim every at: Int {
+    identical(@value_at(at), if at >= from { :gap } else { (old self).value_at(at) })
   }
 
   var end = from
-  while end > 0 and @gaps.has(end - 1) { end -= 1 }
-  for index in end..@cells.count() {
-    if @gaps.remove(index) { @gap_count -= 1 }
+  while end > 0 and @gaps.has(end - 1) {
+    invariant every at in end..from { @gaps.has(at) }
+
+    end -= 1
   }
 
+  @gap_count -= remove_gaps(edit @gaps, end, @cells.count())
   @cells.resize(end)
+}
+
+fn add_gaps(edit gaps: BitSet, from: Size, to: Size) {
+  claim every at: Int { gaps.has(at) == (from <= at < to or (old gaps).has(at)) }
+
+  for index in from..to {
+    invariant every at: Int {
+      gaps.has(at) == (from <= at < min(index, to) or (old gaps).has(at))
+    }
+
+    gaps.add(index)
+  }
+}
+
+// Returns how many there were.
+fn remove_gaps(edit gaps: BitSet, from: Size, to: Size) -> Int {
+  claim every at: Int { gaps.has(at) == (not from <= at < to and (old gaps).has(at)) }
+
+  var count = 0
+  for index in from..to {
+    invariant every at: Int {
+      gaps.has(at) == (not from <= at < min(index, to) and (old gaps).has(at))
+    }
+
+    count += Int(gaps.remove(index))
+  }
+
+  count
 }

@@ -2,12 +2,7 @@
 
 import ../value { Value }
 
-pub table Storage | bytes_per_element: Int {
-  bytes           | 1
-  floats          | 8
-  ints            | 8
-  mixed           | 16
-}
+pub type Storage = bytes | floats | ints | mixed
 
 // Floats can't hold an integer, even a small one, because it would read back as a float.
 pub fn Storage.fits(self, value: Value) -> Bool {
@@ -22,7 +17,7 @@ pub fn Storage.fits(self, value: Value) -> Bool {
 pub fn narrowest_for(value: Value) -> Storage {
   claim result.fits(value)
   claim every other: Storage {
-    if other.fits(value) { result.bytes_per_element <= other.bytes_per_element }
+    if other.fits(value) { other.covers(result) }
   }
 
   match value {
@@ -40,6 +35,10 @@ pub table Storage.covers(self, other: Storage) -> Bool {
   :bytes  | :bytes          => true
   :floats | :floats         => true
   _       | _               => false
+}
+
+claim every wide: Storage, narrow: Storage, value: Value {
+  if wide.covers(narrow) and narrow.fits(value) { wide.fits(value) }
 }
 
 // Returns the narrowest storage that can hold this one's values and the new value too.
