@@ -9,9 +9,10 @@ import ../value { Value }
 import ./cells { Cells }
 import ./storage { Storage, narrowest_for }
 
+// The last cell always has an element, and the contents of a gap's cell mean nothing.
 pub type Dense { cells: Cells, gaps: BitSet, gap_count: Int }
   claim every at: Int {
-    if @gaps.has(at) { at < @cells.count() - 1 }
+    if @gaps.has(at) { at < @cells.count() - 1 } else { @cells.get(at) is not some(:gap) }
   }
 
 pub fn Dense.new(storage: Storage) -> Dense {

@@ -13,5 +13,5 @@ test "the map is dropped with its last element" {
   outliers.truncate(9)
   expect outliers.count() == 1
   outliers.remove(3)
-  expect outliers.is_empty()
+  expect outliers.map is none
 }
