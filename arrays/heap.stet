@@ -35,6 +35,9 @@ pub fn Heap.new(site_count: Size) -> Heap { Heap { sites: List.filled(site_count
 
 // Creates an empty array. One that the host asks for has no site, and starts as bytes.
 pub fn Heap.create(edit self, site: u32?) -> ArrayId {
+  claim @has(result) and @array(result).length == 0
+  claim if site is some(number) { @array(result).storage() == (old self).sites[number].storage }
+
   storage = if site is some(number) { @sites[number].create() } else { :bytes }
   number = @vacant.pop() else @add_slot()
   edit slot = @slots[number]
@@ -60,6 +63,9 @@ pub fn Heap.has(self, id: ArrayId) -> Bool {
 pub inline fn Heap.array(self, id: ArrayId) -> read Array { @slots[id.slot].array }
 
 pub inline fn Heap.set(edit self, id: ArrayId, index: Index, value: Value) {
+  claim @has_stored(old self, id, index, value) and @has_changed_only(old self, id)
+  claim @has_told_site(old self, id)
+
   edit array = @slots[id.slot].array
   if array.try_replace(index, value) { return }
   @allowance -= 1
@@ -69,6 +75,12 @@ pub inline fn Heap.set(edit self, id: ArrayId, index: Index, value: Value) {
 
 // Returns false if the array already has the greatest length that there is.
 pub inline fn Heap.push(edit self, id: ArrayId, value: Value) -> Bool {
+  spec end = (old self).array(id).length
+
+  claim result == (end < Int.max_value())
+  claim if result { @has_stored(old self, id, end, value) }
+  claim @has_changed_only(old self, id) and @has_told_site(old self, id)
+
   @allowance -= 1
   if @slots[id.slot].array.try_push(value) { return true }
   index = Index.of(@array(id).length) else return false
@@ -77,11 +89,20 @@ pub inline fn Heap.push(edit self, id: ArrayId, value: Value) -> Bool {
 }
 
 pub fn Heap.resize(edit self, id: ArrayId, length: Length) {
+  claim @has_resized(old self, id, length) and @has_changed_only(old self, id)
+  claim @has_told_site(old self, id)
+
   @change(id, (edit array) => array.resize(length))
 }
 
 // Shortens an array by one, and returns what was at its end, or a gap if it's empty.
 pub inline fn Heap.pop(edit self, id: ArrayId) -> Value {
+  spec before = (old self).array(id)
+
+  claim identical(result, before.get(before.length - 1))
+  claim @has_resized(old self, id, max(before.length - 1, 0)) and @has_changed_only(old self, id)
+  claim @has_told_site(old self, id)
+
   if @slots[id.slot].array.try_pop() is some(last) { return last }
   length = @array(id).length
   if length == 0 { return :gap }
@@ -155,4 +176,32 @@ fn Heap.sweep(edit self) {
       }
     }
   }
+}
+
+// The claims above compare the heap with what it was before, in these terms.
+
+spec fn Heap.has_stored(self, before: Heap, id: ArrayId, index: Int, value: Value) -> Bool {
+  @array(id).length == max(before.array(id).length, index + 1) and every at: Int {
+    identical(@array(id).get(at), if at == index { value } else { before.array(id).get(at) })
+  }
+}
+
+spec fn Heap.has_resized(self, before: Heap, id: ArrayId, length: Int) -> Bool {
+  @array(id).length == length and every at: Int {
+    identical(@array(id).get(at), if at >= length { :gap } else { before.array(id).get(at) })
+  }
+}
+
+spec fn Heap.has_changed_only(self, before: Heap, id: ArrayId) -> Bool {
+  @slots.size == before.slots.size
+    and every number, slot in @slots { number == id.slot or identical(slot, before.slots[number]) }
+}
+
+// If the array has turned into ints or mixed, its site's next array will start at least that wide.
+spec fn Heap.has_told_site(self, before: Heap, id: ArrayId) -> Bool {
+  became = @array(id).storage()
+  site = @slots[id.slot].site else return true
+  became == before.array(id).storage()
+    or became is :bytes | :floats
+    or @sites[site].storage.covers(became)
 }

@@ -27,6 +27,8 @@ pub fn Site.learn(edit self, became: Storage, had_elements: Bool) {
     if became == target or (old @storage).covers(target) { @storage.covers(target) }
   }
 
+  claim if became is :floats { @storage is not :bytes }
+
   // It never starts arrays in a storage that none of them needed.
   claim @storage == became or @storage == old @storage
 

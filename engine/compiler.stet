@@ -133,6 +133,7 @@ fn Compiler.close_loop(edit self, repeats: Jumps, start: Address) {
 }
 
 // Emits code that jumps if the condition is `wanted`, and otherwise carries on.
+// allow(may-not-terminate): within three calls, the recursion is on a part of the expression.
 fn Compiler.branch(edit self, condition: Expr, wanted: Bool) -> Jumps fails Mistake {
   in_use = @layout.temporaries_in_use
   jumps = match condition {
