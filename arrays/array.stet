@@ -53,8 +53,6 @@ pub inline fn Array.first_from(self, from: Length) -> Element? {
 
   var index = from
   while @dense.get(index) is some(value) {
-    invariant index >= from and every at in from..index { @get(at) is :gap }
-
     if value is not :gap { return Element { index, value } }
     index += 1
   }

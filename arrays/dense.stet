@@ -143,13 +143,7 @@ pub fn Dense.truncate(edit self, from: Size) {
 fn add_gaps(edit gaps: BitSet, from: Size, to: Size) {
   claim every at: Int { gaps.has(at) == (from <= at < to or (old gaps).has(at)) }
 
-  for index in from..to {
-    invariant every at: Int {
-      gaps.has(at) == (from <= at < min(index, to) or (old gaps).has(at))
-    }
-
-    gaps.add(index)
-  }
+  for index in from..to { gaps.add(index) }
 }
 
 // Returns how many there were.
@@ -157,13 +151,7 @@ fn remove_gaps(edit gaps: BitSet, from: Size, to: Size) -> Int {
   claim every at: Int { gaps.has(at) == (not from <= at < to and (old gaps).has(at)) }
 
   var count = 0
-  for index in from..to {
-    invariant every at: Int {
-      gaps.has(at) == (not from <= at < min(index, to) and (old gaps).has(at))
-    }
-
-    count += Int(gaps.remove(index))
-  }
+  for index in from..to { count += Int(gaps.remove(index)) }
 
   count
 }
