@@ -53,16 +53,32 @@ test "growing adds gaps, and doesn't bring back what was cut off" {
 }
 
 // The plain version: a hash map, with no storages at all.
-type Model { elements: Map<Int, Value> = Map(), length: Int = 0 }
+type Model { elements: Map<Int, Value> = Map(), length: Int = 0, ever_stored: List<Value> = [] }
 
 fn Model.set(edit self, index: Int, value: Value) {
   if value is :gap { _ = @elements.swap_remove(index) } else { @elements[index] = value }
+  if value is not :gap and not @ever_stored.any(each => is_same(each, value)) {
+    @ever_stored.push(value)
+  }
+
   @length = max(@length, index + 1)
 }
 
 fn Model.resize(edit self, length: Int) {
   @elements.retain((index, _) => index < length)
   @length = length
+}
+
+// Whether the values that were stored give an array a reason to have changed to this storage.
+fn Model.calls_for(self, storage: Storage) -> Bool {
+  values = @ever_stored
+  match storage {
+    :bytes => values.any(value => value is :int(0..=255))
+    :floats => values.any(value => value is :float(_))
+    :ints => values.any(value => value is :int(n) and not 0 <= n <= 255)
+    :mixed =>
+      not values.all(value => value is :int(_)) and not values.all(value => value is :float(_))
+  }
 }
 
 fn expect_same(array: Array, model: Model) {
@@ -112,5 +128,6 @@ test "an array agrees with a hash map" (seed: u64, start: Storage) {
     }
 
     expect_same(array, model)
+    expect array.storage() == start or model.calls_for(array.storage())
   }
 }
