@@ -62,3 +62,15 @@ test "released arrays are freed without being asked" {
   for _ in 0..20_000 { machine.release(machine.new_array()) }
   expect machine.array_count() < 10_000
 }
+
+test "a collection that comes while an array is being created spares its items" {
+  var machine = Machine.new([])
+  first = machine.new_array()
+  var chain = first
+  for _ in 0..20_000 {
+    machine.release(chain)
+    chain = machine.new_array([chain])
+  }
+
+  expect machine.array_count() == 20_001 and machine.length(first) == 0
+}
