@@ -19,3 +19,5 @@
 - A site only moves one way along bytes, floats, ints, mixed. One that makes both integer and float arrays starts them as ints, and each float array switches for free at its first element.
 - An array's length is one more than the highest index that has been written, even with a gap, until it's resized. Reading past it gives a gap.
 - Nothing limits a script's time, memory or depth of calls.
+- Loading a program recurses over its expressions. One nested 100,000 deep loads, and one a million deep overflows the native stack.
+- Popping doesn't give an array's spare memory back. Resizing it to less than half does, apart from a bit for each index if it has had gaps.
