@@ -41,6 +41,15 @@ pub inline fn Cells.get(self, index: Int) -> Value? {
   }
 }
 
+pub inline fn Cells.prefetch(self, index: Int) {
+  match self {
+    :bytes(items) => items.prefetch(index)
+    :floats(items) => items.prefetch(index)
+    :ints(items) => items.prefetch(index)
+    :mixed(items) => items.prefetch(index)
+  }
+}
+
 // Overwrites a cell, or returns false if there's no such cell or the value doesn't fit.
 pub inline fn Cells.try_set(edit self, index: Int, value: Value) -> Bool {
   claim result == (0 <= index < (old self).count() and (old self).storage().fits(value))

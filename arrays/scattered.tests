@@ -1,0 +1,60 @@
+import random
+
+import ./samples { is_same, tricky_values }
+
+fn expect_same(scattered: Scattered, model: Map<Int, Value>) {
+  var visited = List<Int>()
+  scattered.each((index, _) => visited.push(index))
+  expect visited.sorted() == model.keys().sorted() and scattered.count == model.size
+  for index, value in model { expect is_same(scattered.get(index), value) }
+}
+
+test "indexes that all want one bucket overflow, and are still found" {
+  var scattered = Scattered.new(16), model = Map<Int, Value>(), index = 0
+  while model.size < 30 {
+    index += 1
+    if scattered.bucket_for(hash_of(index)) != 0 { continue }
+    expect scattered.put(index, :int(index))
+    model[index] = :int(index)
+  }
+
+  expect scattered.overflow.size == 30 - bucket_size
+  expect_same(scattered, model)
+
+  // The bucket now has room, which mustn't hide the ones that overflowed.
+  for early in model.keys()[..bucket_size] {
+    expect scattered.remove(early)
+    _ = model.swap_remove(early)
+  }
+
+  expect not scattered.put(index, :float(0.5))
+  model[index] = :float(0.5)
+  expect_same(scattered, model)
+}
+
+test "a table shrinks as it's emptied" {
+  var scattered = Scattered.new()
+  for n in 0..1000 { _ = scattered.put(n << 20, :int(1)) }
+  for n in 1..1000 { expect scattered.remove(n << 20) }
+  expect scattered.buckets.size < 4 and scattered.get(0) == :int(1)
+}
+
+test "a table agrees with a Map" (seed: u64) {
+  var rng = random.new(seed), scattered = Scattered.new(), model = Map<Int, Value>()
+  for removals_in_8 in [1, 7, 3] {
+    for _ in 0..200 {
+      index = rng.below(150) << 30
+      value = if rng.below(200) == 0 { rng.choice(tricky_values) else :gap } else { :int(7) }
+      expect is_same(scattered.get(index), model.get(index) else :gap)
+      if rng.below(8) < removals_in_8 {
+        expect scattered.remove(index) == (model.swap_remove(index) is not none)
+      } else {
+        is_new = not scattered.try_replace(index, value) and scattered.put(index, value)
+        expect is_new == not model.has(index)
+        model[index] = value
+      }
+    }
+
+    expect_same(scattered, model)
+  }
+}
