@@ -104,14 +104,7 @@ pub fn Machine.set(edit self, array: Value, index: Int, value: Value) fails Faul
 
 // Lists the elements in order of index, without the gaps.
 pub fn Machine.elements(self, array: Value) -> List<Element> fails Fault {
-  source = @heap.array(@id_of(array))
-  var elements = List<Element>(), from = 0
-  while source.first_from(from) is some(element) {
-    elements.push(element)
-    from = element.index + 1
-  }
-
-  elements
+  @heap.array(@id_of(array)).elements()
 }
 
 pub fn Machine.layout(self, array: Value) -> Layout fails Fault {

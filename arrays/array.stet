@@ -22,14 +22,14 @@ const max_cells_per_element = 8
 const cells_per_joining_outlier = 4
 
 pub type Array { dense: Dense, outliers: Outliers, pub readonly length: Length }
-  claim @dense.cell_count() <= @length
-  claim every at: Int {
+  tested claim @dense.cell_count() <= @length
+  tested claim every at: Int {
     if @outliers.get(at) is not :gap { @dense.cell_count() <= at < @length }
   }
 
 pub fn Array.new(storage: Storage) -> Array {
-  claim result.length == 0 and result.storage() == storage
-  claim every at: Int { result.get(at) is :gap }
+  tested claim result.length == 0 and result.storage() == storage
+  tested claim every at: Int { result.get(at) is :gap }
 
   Array { dense: Dense.new(storage), outliers: Outliers.new(), length: 0 }
 }
@@ -42,12 +42,13 @@ pub inline fn Array.get(self, index: Int) -> Value { @dense.get(index) else @out
 
 // Returns the first element at or after an index. A loop that keeps only an index can't lose its
 // place, whatever happens to the storage between two calls.
-pub inline fn Array.first_from(self, from: Length) -> Element? {
-  claim if result is some(found) {
+pub inline fn Array.first_from(edit self, from: Length) -> Element? {
+  tested claim @has_same_contents(old self)
+  tested claim if result is some(found) {
     found.index >= from and found.value is not :gap and identical(found.value, @get(found.index))
   }
 
-  claim every at: Int {
+  tested claim every at: Int {
     if at >= from and @get(at) is not :gap { result is some(found) and found.index <= at }
   }
 
@@ -60,6 +61,20 @@ pub inline fn Array.first_from(self, from: Length) -> Element? {
   @outliers.first_from(index)
 }
 
+// Lists the elements in order of index.
+pub fn Array.elements(self) -> List<Element> {
+  var elements = List<Element>()
+  for index in 0..@dense.cell_count() {
+    if @dense.get(index) is some(value) and value is not :gap {
+      elements.push(Element { index, value })
+    }
+  }
+
+  @outliers.each((index, value) => elements.push(Element { index, value }))
+  elements[@dense.element_count()..].sort_by_int(element => element.index)
+  elements
+}
+
 // Visits each array that this one holds. Narrow storage can't hold any, so it isn't read.
 pub fn Array.each_child(self, visit: fn(ArrayId)) {
   if @storage() is :mixed {
@@ -68,24 +83,25 @@ pub fn Array.each_child(self, visit: fn(ArrayId)) {
     }
   }
 
-  @outliers.each_value(value => if value is :array(child) { visit(child) })
+  @outliers.each((_, value) => if value is :array(child) { visit(child) })
 }
 
 // The three try_ methods are quick ways to make the commonest changes. They never convert the
 // array, and if more is needed they change nothing and return false or none.
 pub inline fn Array.try_replace(edit self, index: Int, value: Value) -> Bool {
-  claim @length == old @length and @storage() == (old self).storage()
-  claim if result { index < @length }
-  claim every at: Int {
+  tested claim @length == old @length and @storage() == (old self).storage()
+  tested claim if result { index < @length }
+  tested claim every at: Int {
     identical(@get(at), if result and at == index { value } else { (old self).get(at) })
   }
 
-  @dense.try_replace(index, value)
+  if index < @dense.cell_count() { return @dense.try_replace(index, value) }
+  @outliers.try_replace(index, value)
 }
 
 pub inline fn Array.try_push(edit self, value: Value) -> Bool {
-  claim @length == old @length + Int(result) and @storage() == (old self).storage()
-  claim every at: Int {
+  tested claim @length == old @length + Int(result) and @storage() == (old self).storage()
+  tested claim every at: Int {
     identical(@get(at), if result and at == old @length { value } else { (old self).get(at) })
   }
 
@@ -95,9 +111,10 @@ pub inline fn Array.try_push(edit self, value: Value) -> Bool {
 }
 
 pub inline fn Array.try_pop(edit self) -> Value? {
-  claim @length == old @length - Int(result is not none) and @storage() == (old self).storage()
-  claim if result is some(last) { identical(last, (old self).get(@length)) }
-  claim every at: Int {
+  tested claim @length == old @length - Int(result is not none)
+    and @storage() == (old self).storage()
+  tested claim if result is some(last) { identical(last, (old self).get(@length)) }
+  tested claim every at: Int {
     identical(@get(at), if at >= @length { :gap } else { (old self).get(at) })
   }
 
@@ -111,13 +128,13 @@ pub inline fn Array.try_pop(edit self) -> Value? {
 // Stores a value, or removes the element if the value is a gap. Either way, the length grows to
 // include the index.
 pub fn Array.set(edit self, index: Index, value: Value) {
-  claim @length == max(old @length, index + 1)
-  claim every at: Int {
+  tested claim @length == max(old @length, index + 1)
+  tested claim every at: Int {
     identical(@get(at), if at == index { value } else { (old self).get(at) })
   }
 
   // A write that skips more than 64 indexes past the last element adds no cells, and converts none.
-  claim if index > 64 and every at: Int { at < index - 65 or (old self).get(at) is :gap } {
+  tested claim if index > 64 and every at: Int { at < index - 65 or (old self).get(at) is :gap } {
     @cell_count() == (old self).cell_count() and @storage() == (old self).storage()
   }
 
@@ -136,8 +153,8 @@ pub fn Array.set(edit self, index: Index, value: Value) {
 
 // Removes the elements from `length` on, or adds gaps, which take no memory.
 pub fn Array.resize(edit self, length: Length) {
-  claim @length == length
-  claim every at: Int {
+  tested claim @length == length
+  tested claim every at: Int {
     identical(@get(at), if at >= length { :gap } else { (old self).get(at) })
   }
 
@@ -149,7 +166,7 @@ pub fn Array.resize(edit self, length: Length) {
 
 // Returns the index after the last element, which is less than the length if gaps follow it.
 fn Array.end(self) -> Length {
-  claim result >= @dense.cell_count() and (result == 0 or @get(result - 1) is not :gap)
+  tested claim result >= @dense.cell_count() and (result == 0 or @get(result - 1) is not :gap)
 
   if @outliers.last_index() is some(last) { last + 1 } else { @dense.cell_count() }
 }
@@ -167,7 +184,7 @@ fn is_thin(cell_count: Int, element_count: Int) -> Bool {
 
 // Keeps the memory in proportion to the number of elements, and as many as it can of them dense.
 fn Array.rebalance(edit self) {
-  claim @has_same_contents(old self)
+  tested claim @has_same_contents(old self)
 
   if is_thin(@dense.cell_count(), @dense.element_count()) { @give_up_cells() }
   last = @outliers.last_index() else return
@@ -175,26 +192,19 @@ fn Array.rebalance(edit self) {
 }
 
 fn Array.give_up_cells(edit self) {
-  claim @has_same_contents(old self)
+  tested claim @has_same_contents(old self)
 
   dense = replace(edit @dense, Dense.new(@dense.storage()))
   for index in 0..dense.cell_count() {
-    invariant every at: Int {
-      identical(
-        @outliers.get(at),
-        if 0 <= at < index { dense.value_at(at) } else { (old @outliers).get(at) },
-      )
-    }
-
     if dense.get(index) is some(value) and value is not :gap { @outliers.put(index, value) }
   }
 }
 
 fn Array.join_outliers(edit self) {
-  claim @has_same_contents(old self)
+  tested claim @has_same_contents(old self)
 
   outliers = replace(edit @outliers, Outliers.new())
-  outliers.copy_into(edit @dense)
+  outliers.move_into(edit @dense)
 }
 
 spec fn Array.has_same_contents(self, other: Array) -> Bool {

@@ -81,20 +81,20 @@ fn Model.calls_for(self, storage: Storage) -> Bool {
   }
 }
 
-fn expect_same(array: Array, model: Model) {
+fn expect_same(edit array: Array, model: Model) {
   expect array.length == model.length
   var from = 0
   for index in model.elements.keys().sorted() {
     stored = model.elements.get(index) else panic("it's a key")
-    expect array.first_from(from) is some(next)
-      and next.index == index
-      and is_same(next.value, stored)
+    found = array.first_from(from)
+    expect found is some(next) and next.index == index and is_same(next.value, stored)
     expect is_same(array.get(index), stored)
     expect model.elements.has(index + 1) or array.get(index + 1) == :gap
     from = index + 1
   }
 
   expect array.first_from(from) is none
+  expect array.elements().map(element => element.index) == model.elements.keys().sorted()
   expect array.dense.element_count() + array.outlier_count() == model.elements.size
   expect array.cell_count() <= 8 * model.elements.size + 64
 }
@@ -127,7 +127,7 @@ test "an array agrees with a hash map" (seed: u64, start: Storage) {
       }
     }
 
-    expect_same(array, model)
+    expect_same(edit array, model)
     expect array.storage() == start or model.calls_for(array.storage())
   }
 }

@@ -3,6 +3,7 @@
 
 import ../value { ArrayId, Value }
 import ./array { Array, Index, Length }
+import ./outliers { Element }
 import ./site { Site }
 
 // Weight is a rough measure of memory, in which an element is 1.
@@ -35,8 +36,10 @@ pub fn Heap.new(site_count: Size) -> Heap { Heap { sites: List.filled(site_count
 
 // Creates an empty array. One that the host asks for has no site, and starts as bytes.
 pub fn Heap.create(edit self, site: u32?) -> ArrayId {
-  claim @has(result) and @array(result).length == 0
-  claim if site is some(number) { @array(result).storage() == (old self).sites[number].storage }
+  tested claim @has(result) and @array(result).length == 0
+  tested claim if site is some(number) {
+    @array(result).storage() == (old self).sites[number].storage
+  }
 
   storage = if site is some(number) { @sites[number].create() } else { :bytes }
   number = @vacant.pop() else @add_slot()
@@ -62,9 +65,13 @@ pub fn Heap.has(self, id: ArrayId) -> Bool {
 
 pub inline fn Heap.array(self, id: ArrayId) -> read Array { @slots[id.slot].array }
 
+pub inline fn Heap.first_from(edit self, id: ArrayId, from: Length) -> Element? {
+  @slots[id.slot].array.first_from(from)
+}
+
 pub inline fn Heap.set(edit self, id: ArrayId, index: Index, value: Value) {
-  claim @has_stored(old self, id, index, value) and @has_changed_only(old self, id)
-  claim @has_told_site(old self, id)
+  tested claim @has_stored(old self, id, index, value) and @has_changed_only(old self, id)
+  tested claim @has_told_site(old self, id)
 
   edit array = @slots[id.slot].array
   if array.try_replace(index, value) { return }
@@ -77,9 +84,9 @@ pub inline fn Heap.set(edit self, id: ArrayId, index: Index, value: Value) {
 pub inline fn Heap.push(edit self, id: ArrayId, value: Value) -> Bool {
   spec end = (old self).array(id).length
 
-  claim result == (end < Int.max_value())
-  claim if result { @has_stored(old self, id, end, value) }
-  claim @has_changed_only(old self, id) and @has_told_site(old self, id)
+  tested claim result == (end < Int.max_value())
+  tested claim if result { @has_stored(old self, id, end, value) }
+  tested claim @has_changed_only(old self, id) and @has_told_site(old self, id)
 
   @allowance -= 1
   if @slots[id.slot].array.try_push(value) { return true }
@@ -89,8 +96,8 @@ pub inline fn Heap.push(edit self, id: ArrayId, value: Value) -> Bool {
 }
 
 pub fn Heap.resize(edit self, id: ArrayId, length: Length) {
-  claim @has_resized(old self, id, length) and @has_changed_only(old self, id)
-  claim @has_told_site(old self, id)
+  tested claim @has_resized(old self, id, length) and @has_changed_only(old self, id)
+  tested claim @has_told_site(old self, id)
 
   @change(id, (edit array) => array.resize(length))
 }
@@ -99,9 +106,10 @@ pub fn Heap.resize(edit self, id: ArrayId, length: Length) {
 pub inline fn Heap.pop(edit self, id: ArrayId) -> Value {
   spec before = (old self).array(id)
 
-  claim identical(result, before.get(before.length - 1))
-  claim @has_resized(old self, id, max(before.length - 1, 0)) and @has_changed_only(old self, id)
-  claim @has_told_site(old self, id)
+  tested claim identical(result, before.get(before.length - 1))
+  tested claim @has_resized(old self, id, max(before.length - 1, 0))
+    and @has_changed_only(old self, id)
+  tested claim @has_told_site(old self, id)
 
   if @slots[id.slot].array.try_pop() is some(last) { return last }
   length = @array(id).length

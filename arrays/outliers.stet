@@ -1,124 +1,115 @@
-// The elements of a sparse array that lie too far out to be given cells, in order of index.
-
-import sorted { SortedMap }
+// The elements of a sparse array that lie too far out to be given cells.
 
 import ../value { Value }
 import ./dense { Dense }
+import ./far { Far }
 
 pub data Element { index: Int, value: Value }
 
-// Most arrays have no outliers, so the map is boxed and only exists while it has some.
-pub type Outliers { map: Box<SortedMap<Int, Value>>? }
-  claim if @map is some(map) {
-    map.is_valid() and every entry in map.entries() { entry.value is not :gap }
-  }
+// Most arrays have no outliers, so they're boxed, and the box only exists while there are some.
+pub type Outliers { far: Box<Far>? }
 
 pub fn Outliers.new() -> Outliers {
   claim every at: Int { result.get(at) is :gap }
 
-  Outliers { map: none }
+  Outliers { far: none }
 }
 
 pub fn Outliers.count(self) -> Int {
-  if @map is some(map) { map.size } else { 0 }
+  if @far is some(far) { far.count() } else { 0 }
 }
 
-pub fn Outliers.get(self, index: Int) -> Value {
-  map = @map else return :gap
-  map.get(index) else :gap
+pub inline fn Outliers.get(self, index: Int) -> Value {
+  if @far is some(far) { far.get(index) } else { :gap }
 }
 
-pub fn Outliers.first_from(self, index: Int) -> Element? {
-  claim if result is some(found) {
+// The quick way to replace an element. It returns false, and changes nothing, if more is needed.
+pub inline fn Outliers.try_replace(edit self, index: Int, value: Value) -> Bool {
+  tested claim every at: Int {
+    identical(@get(at), if result and at == index { value } else { (old self).get(at) })
+  }
+
+  value is not :gap and edit @far is some(far) and far.try_replace(index, value)
+}
+
+// This edits only the bookkeeping that makes the next search quick.
+pub inline fn Outliers.first_from(edit self, index: Int) -> Element? {
+  tested claim every at: Int { identical(@get(at), (old self).get(at)) }
+  tested claim if result is some(found) {
     found.index >= index and found.value is not :gap and identical(found.value, @get(found.index))
   }
 
-  claim every at: Int {
+  tested claim every at: Int {
     if at >= index and @get(at) is not :gap { result is some(found) and found.index <= at }
   }
 
-  map = try @map
-  entry = try map.iter().at_least(index).first()
-  Element { index: entry.key, value: entry.value }
+  edit far = @far else return none
+  found = try far.first_from(index)
+  Element { index: found, value: far.get(found) }
 }
 
 pub fn Outliers.first_index(self) -> Int? {
-  claim every at: Int {
+  tested claim every at: Int {
     if @get(at) is not :gap { result is some(first) and first <= at }
   }
 
-  (try @map).first()?.key
+  (try @far).first
 }
 
 pub fn Outliers.last_index(self) -> Int? {
-  claim if result is some(last) { @get(last) is not :gap }
-  claim every at: Int {
+  tested claim if result is some(last) { @get(last) is not :gap }
+  tested claim every at: Int {
     if @get(at) is not :gap { result is some(last) and at <= last }
   }
 
-  (try @map).last()?.key
+  (try @far).last
 }
 
-pub fn Outliers.each_value(self, visit: fn(Value)) {
-  map = @map else return
-  for entry in map.iter() { visit(entry.value) }
+// Visits the elements in no particular order.
+pub fn Outliers.each(self, visit: fn(Int, Value)) {
+  if @far is some(far) { far.each(visit) }
 }
 
-pub fn Outliers.copy_into(self, edit dense: Dense) {
-  claim every at: Int {
+// They go in order of index, since the first one may choose the storage.
+pub fn Outliers.move_into(take self, edit dense: Dense) {
+  tested claim every at: Int {
     identical(
       dense.value_at(at),
-      if @get(at) is :gap { (old dense).value_at(at) } else { @get(at) },
+      if (old self).get(at) is :gap { (old dense).value_at(at) } else { (old self).get(at) },
     )
   }
 
-  map = @map else return
-  for entry in map.iter() {
-    invariant every later in _rest.entries() {
-      identical(later.value, @get(later.key)) and later.value is not :gap
-    }
-
-    invariant every at: Int {
-      if @get(at) is :gap {
-        identical(dense.value_at(at), (old dense).value_at(at))
-      } else {
-        identical(dense.value_at(at), @get(at)) or any later in _rest.entries() { later.key == at }
-      }
-    }
-
-    dense.put(entry.key, entry.value)
+  var rest = self, from = 0
+  while rest.first_from(from) is some(element) {
+    dense.put(element.index, element.value)
+    from = element.index + 1
   }
 }
 
 pub fn Outliers.put(edit self, index: Int, value: Value) {
   require value is not :gap
-  claim every at: Int {
+  tested claim every at: Int {
     identical(@get(at), if at == index { value } else { (old self).get(at) })
   }
 
-  if @map is none { @map = Box.of(SortedMap<Int, Value>.new()) }
-  if edit @map is some(map) { _ = map.put(index, value) }
+  if edit @far is some(far) { far.put(index, value) } else { @far = Box.of(Far.of(index, value)) }
 }
 
 pub fn Outliers.remove(edit self, index: Int) {
-  claim every at: Int {
+  tested claim every at: Int {
     identical(@get(at), if at == index { :gap } else { (old self).get(at) })
   }
 
-  edit map = @map else return
-  _ = map.remove(index)
-  if map.is_empty() { @map = none }
+  edit far = @far else return
+  if far.first == index == far.last { @far = none } else { far.remove(index) }
 }
 
 // Removes the elements from an index on.
 pub fn Outliers.truncate(edit self, from: Int) {
-  claim every at: Int {
+  tested claim every at: Int {
     identical(@get(at), if at >= from { :gap } else { (old self).get(at) })
   }
 
-  while @last_index() is some(last) and last >= from {
-    invariant every at: Int { at >= from or identical(@get(at), (old self).get(at)) }
-
-    @remove(last)
-  }
+  if @first_index() is some(first) and first >= from { @far = none }
+  while @last_index() is some(last) and last >= from { @remove(last) }
 }

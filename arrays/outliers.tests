@@ -7,11 +7,11 @@ test "outliers are found in order of index, however they arrived" {
   expect outliers.get(7) == :int(7) and outliers.get(8) == :gap
 }
 
-test "the map is dropped with its last element" {
+test "the box is dropped with its last element" {
   var outliers = Outliers.new()
   for index in [3, 9, 27] { outliers.put(index, :int(0)) }
   outliers.truncate(9)
   expect outliers.count() == 1
   outliers.remove(3)
-  expect outliers.map is none
+  expect outliers.far is none
 }

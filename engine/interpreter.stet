@@ -117,8 +117,8 @@ inline fn run_frame(
         }
       }
       :next_element(index, item, array, cursor, body) => {
-        source = heap.array(as_array(registers[array]))
-        if source.first_from(as_int(registers[cursor])) is some(element) {
+        source = as_array(registers[array])
+        if heap.first_from(source, as_int(registers[cursor])) is some(element) {
           registers[index] = :int(element.index)
           registers[item] = element.value
           registers[cursor] = :int(element.index + 1)
