@@ -64,12 +64,7 @@ pub inline fn Array.first_from(edit self, from: Length) -> Element? {
 // Lists the elements in order of index.
 pub fn Array.elements(self) -> List<Element> {
   var elements = List<Element>()
-  for index in 0..@dense.cell_count() {
-    if @dense.get(index) is some(value) and value is not :gap {
-      elements.push(Element { index, value })
-    }
-  }
-
+  @dense.each((index, value) => elements.push(Element { index, value }))
   @outliers.each((index, value) => elements.push(Element { index, value }))
   elements[@dense.element_count()..].sort_by_int(element => element.index)
   elements
@@ -195,9 +190,7 @@ fn Array.give_up_cells(edit self) {
   tested claim @has_same_contents(old self)
 
   dense = replace(edit @dense, Dense.new(@dense.storage()))
-  for index in 0..dense.cell_count() {
-    if dense.get(index) is some(value) and value is not :gap { @outliers.put(index, value) }
-  }
+  dense.each((index, value) => @outliers.put(index, value))
 }
 
 fn Array.join_outliers(edit self) {

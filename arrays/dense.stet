@@ -30,7 +30,22 @@ pub inline fn Dense.get(self, index: Int) -> Value? {
   if @gaps.has(index) { :gap } else { @cells.get(index) }
 }
 
+pub inline fn Dense.at(self, index: Int) -> Value { @get(index) else :gap }
 pub spec fn Dense.value_at(self, index: Int) -> Value { @get(index) else :gap }
+
+// Returns the first index, at or after this one, that has an element.
+pub inline fn Dense.first_from(self, from: Int) -> Int? {
+  var index = from
+  while @gaps.has(index) { index += 1 }
+  if index < @cells.count() { index } else { none }
+}
+
+// Visits the elements in order of index.
+pub inline fn Dense.each(self, visit: fn(Int, Value)) {
+  for index in 0..@cells.count() {
+    if @get(index) is some(value) and value is not :gap { visit(index, value) }
+  }
+}
 
 // The quick way to replace an element. It returns false, and changes nothing, if more is needed.
 pub inline fn Dense.try_replace(edit self, index: Int, value: Value) -> Bool {

@@ -1,13 +1,24 @@
-// One or more outliers, in a hash table. Their order is only worked out when something needs it.
+// One or more outliers.
+//
+// If they lie close together they get cells of their own, in a window that starts at the first of
+// them. Any that are outside the window go in a hash table, whose order is only worked out when
+// something needs it.
 
 import ../value { Value }
+import ./dense { Dense }
 import ./index_order { IndexOrder }
 import ./scattered { Scattered }
+
+// A window is made when it would have an element in one cell of 8, and given up at one in 16.
+const cells_per_joining_element = 8
+const max_cells_per_element = 16
 
 // How many elements ahead of a loop to start loading.
 const lookahead = 8
 
 pub type Far {
+  window_start: Int,
+  window: Dense,
   scattered: Scattered,
   order: IndexOrder?,
   // How many indexes have been added to the order or removed from it since it was last searched.
@@ -19,17 +30,32 @@ pub type Far {
 pub fn Far.of(index: Int, value: Value) -> Far {
   var scattered = Scattered.new()
   _ = scattered.put(index, value)
-  Far { scattered, order: none, unseen_changes: 0, first: index, last: index }
+  Far {
+    window_start: 0,
+    window: Dense.new(:bytes),
+    scattered,
+    order: none,
+    unseen_changes: 0,
+    first: index,
+    last: index,
+  }
 }
 
-pub fn Far.count(self) -> Int { @scattered.count }
-pub inline fn Far.get(self, index: Int) -> Value { @scattered.get(index) }
+pub fn Far.count(self) -> Int { @window.element_count() + @scattered.count }
+
+pub inline fn Far.get(self, index: Int) -> Value {
+  if @is_in_window(index) { @window.at(index - @window_start) } else { @scattered.get(index) }
+}
 
 pub inline fn Far.try_replace(edit self, index: Int, value: Value) -> Bool {
+  if @is_in_window(index) { return @window.try_replace(index - @window_start, value) }
   @scattered.try_replace(index, value)
 }
 
-pub fn Far.each(self, visit: fn(Int, Value)) { @scattered.each(visit) }
+pub fn Far.each(self, visit: fn(Int, Value)) {
+  @window.each((offset, value) => visit(@window_start + offset, value))
+  @scattered.each(visit)
+}
 
 // Returns the first index, at or after this one, that has an element.
 pub inline fn Far.first_from(edit self, from: Int) -> Int? {
@@ -39,25 +65,72 @@ pub inline fn Far.first_from(edit self, from: Int) -> Int? {
 }
 
 pub fn Far.put(edit self, index: Int, value: Value) {
+  // This comes first, so that a distant write can't add to the window.
+  if @scattered.is_full() and @is_worth_a_window() { @make_window() }
+
   @first = min(@first, index)
   @last = max(@last, index)
-  if @scattered.put(index, value) and edit @order_to_update() is some(order) { order.add(index) }
+  offset = index - @window_start
+  if @is_in_window(index) or (offset == @window.cell_count() and @scattered.count == 0) {
+    @window.put(offset, value)
+  } else if @scattered.put(index, value) and edit @order_to_update() is some(order) {
+    order.add(index)
+  }
 }
 
 // Removes an element, which mustn't be the only one.
 pub fn Far.remove(edit self, index: Int) {
-  if not @scattered.remove(index) { return }
-  if edit @order_to_update() is some(order) { order.remove(index) }
-  if index == @first { @first = @search(index) else panic("it wasn't the only one") }
-  if index == @last {
-    @last = @order_to_search().last() else panic("it wasn't the only one")
+  if @is_in_window(index) {
+    @window.remove(index - @window_start)
+    if @window.cell_count() > @window.element_count() * max_cells_per_element { @give_up_window() }
+  } else if @scattered.remove(index) and edit @order_to_update() is some(order) {
+    order.remove(index)
   }
+
+  if index == @first { @first = @search(index) else panic("it wasn't the only one") }
+  if index == @last { @last = @search_for_last() }
+}
+
+inline fn Far.is_in_window(self, index: Int) -> Bool {
+  index >= @window_start and index - @window_start < @window.cell_count()
+}
+
+// It copies the old window too, so it waits until the table has a fair share of the elements.
+fn Far.is_worth_a_window(self) -> Bool {
+  @last - @first < @count() * cells_per_joining_element and @scattered.count >= @count() / 2
+}
+
+fn Far.make_window(edit self) {
+  var window = Dense.new(:bytes)
+  window.put(@last - @first, @get(@last))
+  @each((index, value) => window.put(index - @first, value))
+  @window_start = @first
+  @window = window
+  @scattered = Scattered.new()
+  @order = none
+}
+
+fn Far.give_up_window(edit self) {
+  window = replace(edit @window, Dense.new(:bytes))
+  window.each((offset, value) => _ = @scattered.put(@window_start + offset, value))
+  @order = none
 }
 
 fn Far.search(edit self, from: Int) -> Int? {
+  if @is_in_window(from) {
+    return @window_start + try @window.first_from(from - @window_start)
+  }
+
   found = @order_to_search().first_from(from)
   if @order?.upcoming(lookahead) is some(later) { @scattered.prefetch(later) }
-  found
+  if from >= @window_start or (found is some(index) and index < @window_start) { return found }
+  if @window.first_from(0) is some(offset) { @window_start + offset } else { found }
+}
+
+fn Far.search_for_last(edit self) -> Int {
+  in_table = @order_to_search().last() else -1
+  if @window.cell_count() == 0 { return in_table }
+  max(in_table, @window_start + @window.cell_count() - 1)
 }
 
 inline fn Far.order_to_search(edit self) -> edit IndexOrder {

@@ -1,0 +1,54 @@
+import random
+
+import ./samples { is_same, tricky_values }
+
+const billion = 1_000_000_000
+
+test "outliers that lie close together get a window, and a distant write doesn't stretch it" {
+  var far = Far.of(billion, :int(1))
+  for n in 1..200 { far.put(billion + n * 37 % 200, :int(1)) }
+  cell_count = far.window.cell_count()
+  expect cell_count > 150 and far.count() == 200
+  for n in 2..100 { far.put(n * billion, :int(1)) }
+  expect far.window.cell_count() == cell_count
+}
+
+test "a window is given up with most of its elements" {
+  var far = Far.of(billion, :int(1))
+  for n in 1..200 { far.put(billion + n, :int(n)) }
+  for n in 1..199 { far.remove(billion + n) }
+  expect far.window.cell_count() == 0 and far.get(billion + 199) == :int(199)
+}
+
+test "outliers agree with a Map" (seed: u64) {
+  var rng = random.new(seed), far = Far.of(billion, :int(1))
+  var model = Map.of_pairs([(billion, Value.int(1))])
+  for _ in 0..10 {
+    first = rng.choice([billion, billion, far.first, far.last, billion + rng.below(300)]) else 0
+    stride = rng.choice([1, 1, -1, -1, 3, 20, 1000]) else 1
+    value = rng.choice([Value.int(7), :int(7), :gap, :gap, rng.choice(tricky_values) else :gap])
+    for n in 0..(rng.choice([1, 10, 100]) else 1) {
+      index = first + n * stride
+      if value is some(item) and item is not :gap {
+        if not far.try_replace(index, item) { far.put(index, item) }
+        model[index] = item
+      } else if model.size > 1 {
+        far.remove(index)
+        _ = model.swap_remove(index)
+      }
+    }
+
+    indexes = model.keys().sorted()
+    expect far.first == indexes.first() and far.last == indexes.last()
+    expect far.count() == model.size and far.window.cell_count() <= 16 * model.size
+    if rng.below(2) == 0 { continue }  // A search would keep the order from being dropped.
+
+    var from = 0
+    for index in indexes {
+      expect far.first_from(from) == index and is_same(far.get(index), model.get(index) else :gap)
+      from = index + 1
+    }
+
+    expect far.first_from(from) is none
+  }
+}
