@@ -87,7 +87,7 @@ pub fn Machine.new_array(edit self, items: [Value] = []) -> Value fails Fault {
   :array(id)
 }
 
-pub fn Machine.length(self, array: Value) -> Int fails Fault { @heap.array(@id_of(array)).length }
+pub fn Machine.length(self, array: Value) -> Int fails Fault { @heap.array(@id_of(array)).length() }
 
 // Returns a gap if nothing is stored at the index. If the element is an array, it's only sure to
 // last while this one holds it, unless you `keep` it.

@@ -1,49 +1,64 @@
 // An array that can hold any value at any index.
 //
-// The elements near its start are dense. It becomes sparse when it also has outliers, which leaves
-// the dense part as it was, so a distant write costs the same however large the array is.
+// Most arrays have no gaps, and so need only their cells. One that gets a gap moves into a box that
+// keeps track of them, and moves out again when the last is filled. Its form never shows: storage
+// and layout are always what they would be in the box.
 
 import ../value { ArrayId, Value }
-import ./dense { Dense }
-import ./outliers { Element, Outliers }
+import ./cells { Cells }
+import ./holey { HoleyArray, Index, Length }
+import ./outliers { Element }
+import ./short { Short, short_capacity }
 import ./storage { Storage }
 
-// The largest Int is left out, so that the length of any array is an Int too.
-pub type Index = Int where 0 <= it < Int.max_value()
-pub type Length = Int where 0 <= it
+pub type Form = packed(Cells) | short(Short) | holey(Box<HoleyArray>)
 
-// A write that would skip more indexes than this doesn't get a cell.
-const max_skip = 64
+pub type Array { pub readonly form: Form }
 
-// The dense part is given up when fewer than one cell in 8 has an element, and outliers join it
-// when they would fill one in 4. The distance between the two keeps an array from going back and
-// forth with each write.
-const max_cells_per_element = 8
-const cells_per_joining_outlier = 4
-
-pub type Array { dense: Dense, outliers: Outliers, pub readonly length: Length }
-  tested claim @dense.cell_count() <= @length
-  tested claim every at: Int {
-    if @outliers.get(at) is not :gap { @dense.cell_count() <= at < @length }
-  }
-
-pub fn Array.new(storage: Storage) -> Array {
-  tested claim result.length == 0 and result.storage() == storage
+pub inline fn Array.new(storage: Storage) -> Array {
+  tested claim result.length() == 0 and result.storage() == storage
   tested claim every at: Int { result.get(at) is :gap }
 
-  Array { dense: Dense.new(storage), outliers: Outliers.new(), length: 0 }
+  Array { form: :short(Short.new(storage)) }
 }
 
-pub fn Array.storage(self) -> Storage { @dense.storage() }
-pub fn Array.cell_count(self) -> Size { @dense.cell_count() }
-pub fn Array.outlier_count(self) -> Int { @outliers.count() }
+pub inline fn Array.length(self) -> Length {
+  if @form is :holey(holey) { holey.length } else { @cell_count() }
+}
 
-pub inline fn Array.get(self, index: Int) -> Value { @dense.get(index) else @outliers.get(index) }
+pub inline fn Array.storage(self) -> Storage {
+  match @form {
+    :packed(cells) => cells.storage()
+    :short(short) => short.storage
+    :holey(holey) => holey.storage()
+  }
+}
+
+pub inline fn Array.cell_count(self) -> Size {
+  match @form {
+    :packed(cells) => cells.count()
+    :short(short) => Int(short.count)
+    :holey(holey) => holey.cell_count()
+  }
+}
+
+pub inline fn Array.outlier_count(self) -> Int {
+  if @form is :holey(holey) { holey.outlier_count() } else { 0 }
+}
+
+pub inline fn Array.get(self, index: Int) -> Value {
+  match @form {
+    :packed(cells) => cells.get(index) else :gap
+    :short(short) => short.get(index)
+    :holey(holey) => holey.get(index)
+  }
+}
 
 // Returns the first element at or after an index. A loop that keeps only an index can't lose its
 // place, whatever happens to the storage between two calls.
 pub inline fn Array.first_from(edit self, from: Length) -> Element? {
-  tested claim @has_same_contents(old self)
+  tested claim @length() == (old self).length() and @storage() == (old self).storage()
+  tested claim every at: Int { identical(@get(at), (old self).get(at)) }
   tested claim if result is some(found) {
     found.index >= from and found.value is not :gap and identical(found.value, @get(found.index))
   }
@@ -52,78 +67,82 @@ pub inline fn Array.first_from(edit self, from: Length) -> Element? {
     if at >= from and @get(at) is not :gap { result is some(found) and found.index <= at }
   }
 
-  var index = from
-  while @dense.get(index) is some(value) {
-    if value is not :gap { return Element { index, value } }
-    index += 1
+  match edit @form {
+    :packed(cells) => Element { index: from, value: try cells.get(from) }
+    :short(short) => if from < short.count {
+      Element { index: from, value: short.get(from) }
+    } else {
+      none
+    }
+    :holey(holey) => holey.first_from(from)
   }
-
-  @outliers.first_from(index)
 }
 
 // Lists the elements in order of index.
 pub fn Array.elements(self) -> List<Element> {
-  var elements = List<Element>()
-  @dense.each((index, value) => elements.push(Element { index, value }))
-  @outliers.each((index, value) => elements.push(Element { index, value }))
-  elements[@dense.element_count()..].sort_by_int(element => element.index)
-  elements
+  if @form is :holey(holey) { return holey.elements() }
+  List.filled_by(@cell_count(), index => Element { index, value: @get(index) })
 }
 
 // Visits each array that this one holds. Narrow storage can't hold any, so it isn't read.
-pub fn Array.each_child(self, visit: fn(ArrayId)) {
-  if @storage() is :mixed {
-    for index in 0..@dense.cell_count() {
-      if @dense.get(index) is some(:array(child)) { visit(child) }
-    }
+pub inline fn Array.each_child(self, visit: fn(ArrayId)) {
+  if @form is :holey(holey) { return holey.each_child(visit) }
+  if @storage() is not :mixed { return }
+  for index in 0..@cell_count() {
+    if @get(index) is :array(child) { visit(child) }
   }
-
-  @outliers.each((_, value) => if value is :array(child) { visit(child) })
 }
 
 // The three try_ methods are quick ways to make the commonest changes. They never convert the
 // array, and if more is needed they change nothing and return false or none.
 pub inline fn Array.try_replace(edit self, index: Int, value: Value) -> Bool {
-  tested claim @length == old @length and @storage() == (old self).storage()
-  tested claim if result { index < @length }
+  tested claim @length() == (old self).length() and @storage() == (old self).storage()
+  tested claim if result { index < @length() }
   tested claim every at: Int {
     identical(@get(at), if result and at == index { value } else { (old self).get(at) })
   }
 
-  if index < @dense.cell_count() { return @dense.try_replace(index, value) }
-  @outliers.try_replace(index, value)
+  match edit @form {
+    :packed(cells) => cells.try_set(index, value)
+    :short(short) => short.try_replace(index, value)
+    :holey(holey) => holey.try_replace(index, value)
+  }
 }
 
 pub inline fn Array.try_push(edit self, value: Value) -> Bool {
-  tested claim @length == old @length + Int(result) and @storage() == (old self).storage()
+  spec end = (old self).length()
+
+  tested claim @length() == end + Int(result) and @storage() == (old self).storage()
   tested claim every at: Int {
-    identical(@get(at), if result and at == old @length { value } else { (old self).get(at) })
+    identical(@get(at), if result and at == end { value } else { (old self).get(at) })
   }
 
-  if @length != @dense.cell_count() or not @dense.try_push(value) { return false }
-  @length += 1
-  true
+  match edit @form {
+    :packed(cells) => cells.try_push(value)
+    :short(short) => short.try_push(value)
+    :holey(holey) => holey.try_push(value)
+  }
 }
 
 pub inline fn Array.try_pop(edit self) -> Value? {
-  tested claim @length == old @length - Int(result is not none)
-    and @storage() == (old self).storage()
-  tested claim if result is some(last) { identical(last, (old self).get(@length)) }
+  tested claim @length() == (old self).length() - Int(result is not none)
+  tested claim @storage() == (old self).storage()
+  tested claim if result is some(last) { identical(last, (old self).get(@length())) }
   tested claim every at: Int {
-    identical(@get(at), if at >= @length { :gap } else { (old self).get(at) })
+    identical(@get(at), if at >= @length() { :gap } else { (old self).get(at) })
   }
 
-  if @length != @dense.cell_count() { return none }
-  if is_thin(@length - 1, @dense.element_count() - 1) { return none }
-  last = try @dense.try_pop()
-  @length -= 1
-  last
+  match edit @form {
+    :packed(cells) => cells.pop()
+    :short(short) => short.pop()
+    :holey(holey) => holey.try_pop()
+  }
 }
 
 // Stores a value, or removes the element if the value is a gap. Either way, the length grows to
 // include the index.
 pub fn Array.set(edit self, index: Index, value: Value) {
-  tested claim @length == max(old @length, index + 1)
+  tested claim @length() == max((old self).length(), index + 1)
   tested claim every at: Int {
     identical(@get(at), if at == index { value } else { (old self).get(at) })
   }
@@ -133,73 +152,44 @@ pub fn Array.set(edit self, index: Index, value: Value) {
     @cell_count() == (old self).cell_count() and @storage() == (old self).storage()
   }
 
-  is_distant = index - @end() > max_skip
-  @length = max(@length, index + 1)
-  if value is :gap {
-    if index < @dense.cell_count() { @dense.remove(index) } else { @outliers.remove(index) }
-  } else if @belongs_in_dense(index) {
-    @dense.put(index, value)
-  } else {
-    @outliers.put(index, value)
+  if @form is :holey(_) or value is :gap or index > @length() {
+    return @edit_holey((edit holey) => holey.set(index, value))
   }
 
-  if not is_distant { @rebalance() }
+  if index >= short_capacity { @outgrow_slot() }
+  if edit @form is :packed(cells) { cells.make_fit(value) }
+  if edit @form is :short(short) { short.make_fit(value) }
+  is_stored = if index == @length() { @try_push(value) } else { @try_replace(index, value) }
+  if not is_stored { panic("the array was just made to fit") }
 }
 
 // Removes the elements from `length` on, or adds gaps, which take no memory.
 pub fn Array.resize(edit self, length: Length) {
-  tested claim @length == length
+  tested claim @length() == length
   tested claim every at: Int {
     identical(@get(at), if at >= length { :gap } else { (old self).get(at) })
   }
 
-  @length = length
-  @outliers.truncate(length)
-  if length < @dense.cell_count() { @dense.truncate(length) }
-  @rebalance()
+  @outgrow_slot()
+  if edit @form is :packed(cells) and length <= cells.count() { return cells.resize(length) }
+  @edit_holey((edit holey) => holey.resize(length))
 }
 
-// Returns the index after the last element, which is less than the length if gaps follow it.
-fn Array.end(self) -> Length {
-  tested claim result >= @dense.cell_count() and (result == 0 or @get(result - 1) is not :gap)
-
-  if @outliers.last_index() is some(last) { last + 1 } else { @dense.cell_count() }
+fn Array.outgrow_slot(edit self) {
+  if @form is :short(short) { @form = :packed(short.to_cells()) }
 }
 
-fn Array.belongs_in_dense(self, index: Index) -> Bool {
-  cell_count = @dense.cell_count()
-  if index < cell_count { return true }
-  if @outliers.first_index() is some(first) and first <= index { return false }
-  index - cell_count <= max_skip and not is_thin(index + 1, @dense.element_count() + 1)
+// Makes a change that may leave gaps, or fill the last of them.
+inline fn Array.edit_holey(edit self, apply: fn(edit HoleyArray)) {
+  if @form is not :holey(_) { @move_into_box() }
+  :holey(holey) = edit @form else panic("it was just boxed")
+  apply(edit holey)
+  if holey.has_no_gaps() { @form = :packed(holey.take_cells()) }
 }
 
-fn is_thin(cell_count: Int, element_count: Int) -> Bool {
-  cell_count > element_count * max_cells_per_element + max_skip
-}
-
-// Keeps the memory in proportion to the number of elements, and as many as it can of them dense.
-fn Array.rebalance(edit self) {
-  tested claim @has_same_contents(old self)
-
-  if is_thin(@dense.cell_count(), @dense.element_count()) { @give_up_cells() }
-  last = @outliers.last_index() else return
-  if last - @dense.cell_count() < @outliers.count() * cells_per_joining_outlier { @join_outliers() }
-}
-
-fn Array.give_up_cells(edit self) {
-  tested claim @has_same_contents(old self)
-
-  dense = replace(edit @dense, Dense.new(@dense.storage()))
-  dense.each((index, value) => @outliers.put(index, value))
-}
-
-fn Array.join_outliers(edit self) {
-  tested claim @has_same_contents(old self)
-
-  outliers = replace(edit @outliers, Outliers.new())
-  outliers.move_into(edit @dense)
-}
-
-spec fn Array.has_same_contents(self, other: Array) -> Bool {
-  @length == other.length and every at: Int { identical(@get(at), other.get(at)) }
+fn Array.move_into_box(edit self) {
+  @outgrow_slot()
+  if edit @form is :packed(cells) {
+    @form = :holey(Box.of(HoleyArray.of(replace(edit cells, Cells.new(:bytes)))))
+  }
 }

@@ -1,9 +1,10 @@
 // A run of values in one of the four storages. It knows nothing of gaps.
 
 import ../value { Value }
-import ./storage { Storage }
+import ./storage { Storage, narrowest_for }
 
-pub type Cells = bytes(List<u8>) | floats(List<F64>) | ints(List<Int>) | mixed(List<Value>)
+pub type Stored = Value where it is not :gap
+pub type Cells = bytes(List<u8>) | floats(List<F64>) | ints(List<Int>) | mixed(List<Stored>)
 
 pub fn Cells.new(storage: Storage) -> Cells {
   match storage {
@@ -32,6 +33,10 @@ pub fn Cells.count(self) -> Size {
   }
 }
 
+pub spec fn Cells.can_hold(self, value: Value) -> Bool {
+  value is not :gap and @storage().fits(value)
+}
+
 pub inline fn Cells.get(self, index: Int) -> Value? {
   match self {
     :bytes(items) => :int(try items.get(index))
@@ -52,7 +57,7 @@ pub inline fn Cells.prefetch(self, index: Int) {
 
 // Overwrites a cell, or returns false if there's no such cell or the value doesn't fit.
 pub inline fn Cells.try_set(edit self, index: Int, value: Value) -> Bool {
-  claim result == (0 <= index < (old self).count() and (old self).storage().fits(value))
+  claim result == (0 <= index < (old self).count() and (old self).can_hold(value))
   claim @storage() == (old self).storage() and @count() == (old self).count()
   claim every at: Int {
     identical(@get(at), if result and at == index { some(value) } else { (old self).get(at) })
@@ -64,7 +69,7 @@ pub inline fn Cells.try_set(edit self, index: Int, value: Value) -> Bool {
     }
     :floats(items) if value is :float(x) and 0 <= index < items.size => items[index] = x
     :ints(items) if value is :int(n) and 0 <= index < items.size => items[index] = n
-    :mixed(items) if 0 <= index < items.size => items[index] = value
+    :mixed(items) if value is not :gap and 0 <= index < items.size => items[index] = value
     else => return false
   }
 
@@ -75,7 +80,7 @@ pub inline fn Cells.try_set(edit self, index: Int, value: Value) -> Bool {
 pub inline fn Cells.try_push(edit self, value: Value) -> Bool {
   spec end = (old self).count()
 
-  claim result == (old self).storage().fits(value)
+  claim result == (old self).can_hold(value)
   claim @storage() == (old self).storage() and @count() == end + Int(result)
   claim every at: Int {
     identical(@get(at), if result and at == end { some(value) } else { (old self).get(at) })
@@ -85,7 +90,7 @@ pub inline fn Cells.try_push(edit self, value: Value) -> Bool {
     :bytes(items) if value is :int(n) and 0 <= n <= 255 => items.push(u8(n))
     :floats(items) if value is :float(x) => items.push(x)
     :ints(items) if value is :int(n) => items.push(n)
-    :mixed(items) => items.push(value)
+    :mixed(items) if value is not :gap => items.push(value)
     else => return false
   }
 
@@ -105,8 +110,14 @@ pub inline fn Cells.pop(edit self) -> Value? {
     :bytes(items) => :int(try items.pop())
     :floats(items) => :float(try items.pop())
     :ints(items) => :int(try items.pop())
-    :mixed(items) => items.pop()
+    :mixed(items) => try items.pop()
   }
+}
+
+// With no cells there's nothing to keep, so the new value alone decides the storage.
+pub inline fn Cells.make_fit(edit self, value: Value) {
+  if @storage().fits(value) { return }
+  if @count() == 0 { self = Cells.new(narrowest_for(value)) } else { @widen_for(value) }
 }
 
 // Converts the cells to a wider storage, if the value doesn't fit the one that they have.
@@ -118,9 +129,9 @@ pub fn Cells.widen_for(edit self, value: Value) {
   if @storage().fits(value) { return }
   self = match self {
     :bytes(items) if value is :int(_) => :ints(items.map(n => Int(n)))
-    :bytes(items) => :mixed(items.map(n => Value.int(n)))
-    :floats(items) => :mixed(items.map(x => Value.float(x)))
-    :ints(items) => :mixed(items.map(n => Value.int(n)))
+    :bytes(items) => :mixed(items.map(n => Stored(:int(n))))
+    :floats(items) => :mixed(items.map(x => Stored(:float(x))))
+    :ints(items) => :mixed(items.map(n => Stored(:int(n))))
     :mixed(_) => return
   }
 }
@@ -134,7 +145,7 @@ pub fn Cells.resize(edit self, count: Size) {
     :bytes(items) => resize_list(edit items, count, 0)
     :floats(items) => resize_list(edit items, count, 0.0)
     :ints(items) => resize_list(edit items, count, 0)
-    :mixed(items) => resize_list(edit items, count, :gap)
+    :mixed(items) => resize_list(edit items, count, :int(0))
   }
 }
 

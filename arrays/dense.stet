@@ -21,6 +21,10 @@ pub fn Dense.new(storage: Storage) -> Dense {
   Dense { cells: Cells.new(storage), gaps: BitSet.new(), gap_count: 0 }
 }
 
+// Takes cells that have no gaps.
+pub fn Dense.of(take cells: Cells) -> Dense { Dense { cells, gaps: BitSet.new(), gap_count: 0 } }
+pub fn Dense.into_cells(take self) -> Cells { take @cells }
+
 pub fn Dense.storage(self) -> Storage { @cells.storage() }
 pub fn Dense.cell_count(self) -> Size { @cells.count() }
 pub fn Dense.element_count(self) -> Int { @cells.count() - @gap_count }
@@ -55,7 +59,7 @@ pub inline fn Dense.try_replace(edit self, index: Int, value: Value) -> Bool {
     identical(@get(at), if result and at == index { some(value) } else { (old self).get(at) })
   }
 
-  value is not :gap and not @gaps.has(index) and @cells.try_set(index, value)
+  not @gaps.has(index) and @cells.try_set(index, value)
 }
 
 // The quick way to add an element after the last one. It returns false, and changes nothing, if
@@ -68,7 +72,7 @@ pub inline fn Dense.try_push(edit self, value: Value) -> Bool {
     identical(@get(at), if result and at == end { some(value) } else { (old self).get(at) })
   }
 
-  value is not :gap and @cells.try_push(value)
+  @cells.try_push(value)
 }
 
 // The quick way to remove the last element. It returns none, and changes nothing, if there isn't
@@ -100,8 +104,7 @@ pub fn Dense.put(edit self, index: Size, value: Value) {
   }
 
   end = @cells.count()
-  if end == 0 and not @cells.storage().fits(value) { @cells = Cells.new(narrowest_for(value)) }
-  @cells.widen_for(value)
+  @cells.make_fit(value)
   if index >= end {
     @cells.resize(index + 1)
     add_gaps(edit @gaps, end, index)
@@ -113,7 +116,6 @@ pub fn Dense.put(edit self, index: Size, value: Value) {
   if not @cells.try_set(index, value) { panic("the cells were just made to fit") }
 }
 
-// With no elements there's nothing to keep, so the new value alone decides.
 pub spec fn Dense.storage_after(self, value: Value) -> Storage {
   if @storage().fits(value) {
     @storage()

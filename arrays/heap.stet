@@ -2,7 +2,8 @@
 // more are freed by marking and sweeping.
 
 import ../value { ArrayId, Value }
-import ./array { Array, Index, Length }
+import ./array { Array }
+import ./holey { Index, Length }
 import ./outliers { Element }
 import ./site { Site }
 
@@ -36,7 +37,7 @@ pub fn Heap.new(site_count: Size) -> Heap { Heap { sites: List.filled(site_count
 
 // Creates an empty array. One that the host asks for has no site, and starts as bytes.
 pub fn Heap.create(edit self, site: u32?) -> ArrayId {
-  tested claim @has(result) and @array(result).length == 0
+  tested claim @has(result) and @array(result).length() == 0
   tested claim if site is some(number) {
     @array(result).storage() == (old self).sites[number].storage
   }
@@ -76,13 +77,13 @@ pub inline fn Heap.set(edit self, id: ArrayId, index: Index, value: Value) {
   edit array = @slots[id.slot].array
   if array.try_replace(index, value) { return }
   @allowance -= 1
-  if index == array.length and array.try_push(value) { return }
+  if index == array.length() and array.try_push(value) { return }
   @change(id, (edit changed) => changed.set(index, value))
 }
 
 // Returns false if the array already has the greatest length that there is.
 pub inline fn Heap.push(edit self, id: ArrayId, value: Value) -> Bool {
-  spec end = (old self).array(id).length
+  spec end = (old self).array(id).length()
 
   tested claim result == (end < Int.max_value())
   tested claim if result { @has_stored(old self, id, end, value) }
@@ -90,7 +91,7 @@ pub inline fn Heap.push(edit self, id: ArrayId, value: Value) -> Bool {
 
   @allowance -= 1
   if @slots[id.slot].array.try_push(value) { return true }
-  index = Index.of(@array(id).length) else return false
+  index = Index.of(@array(id).length()) else return false
   @change(id, (edit changed) => changed.set(index, value))
   true
 }
@@ -106,13 +107,13 @@ pub fn Heap.resize(edit self, id: ArrayId, length: Length) {
 pub inline fn Heap.pop(edit self, id: ArrayId) -> Value {
   spec before = (old self).array(id)
 
-  tested claim identical(result, before.get(before.length - 1))
-  tested claim @has_resized(old self, id, max(before.length - 1, 0))
+  tested claim identical(result, before.get(before.length() - 1))
+  tested claim @has_resized(old self, id, max(before.length() - 1, 0))
     and @has_changed_only(old self, id)
   tested claim @has_told_site(old self, id)
 
   if @slots[id.slot].array.try_pop() is some(last) { return last }
-  length = @array(id).length
+  length = @array(id).length()
   if length == 0 { return :gap }
   last = @array(id).get(length - 1)
   @resize(id, length - 1)
@@ -189,13 +190,13 @@ fn Heap.sweep(edit self) {
 // The claims above compare the heap with what it was before, in these terms.
 
 spec fn Heap.has_stored(self, before: Heap, id: ArrayId, index: Int, value: Value) -> Bool {
-  @array(id).length == max(before.array(id).length, index + 1) and every at: Int {
+  @array(id).length() == max(before.array(id).length(), index + 1) and every at: Int {
     identical(@array(id).get(at), if at == index { value } else { before.array(id).get(at) })
   }
 }
 
 spec fn Heap.has_resized(self, before: Heap, id: ArrayId, length: Int) -> Bool {
-  @array(id).length == length and every at: Int {
+  @array(id).length() == length and every at: Int {
     identical(@array(id).get(at), if at >= length { :gap } else { before.array(id).get(at) })
   }
 }

@@ -85,7 +85,7 @@ test "a freed array isn't mistaken for the one that takes its slot" {
   heap.collect([])
   fresh = heap.create(0)
   expect fresh.slot == freed.slot and heap.has(fresh) and not heap.has(freed)
-  expect heap.array(fresh).length == 0
+  expect heap.array(fresh).length() == 0
 }
 
 test "a slot is retired before its generation can wrap around" {

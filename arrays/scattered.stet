@@ -146,7 +146,8 @@ inline fn Scattered.value_in(self, place: Int) -> Value {
 }
 
 inline fn Scattered.store(edit self, place: Int, value: Value) {
-  while not @values.try_set(place, value) { @values.widen_for(value) }
+  @values.make_fit(value)
+  if not @values.try_set(place, value) { panic("the cells were just made to fit") }
 }
 
 inline fn Scattered.mark(edit self, place: Size, byte: u64) {

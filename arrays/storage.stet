@@ -54,3 +54,8 @@ pub fn Storage.widened_for(self, value: Value) -> Storage {
 
   if @fits(value) { self } else if self is :bytes and value is :int(_) { :ints } else { :mixed }
 }
+
+// With no elements there's nothing to keep, so the new value alone decides.
+pub fn Storage.after_storing(self, value: Value, is_empty: Bool) -> Storage {
+  if is_empty and not @fits(value) { narrowest_for(value) } else { @widened_for(value) }
+}

@@ -78,7 +78,7 @@ inline fn run_frame(
       :get(to, array, index) => {
         registers[to] = heap.array(as_array(registers[array])).get(as_index(registers[index]))
       }
-      :length(to, array) => registers[to] = :int(heap.array(as_array(registers[array])).length)
+      :length(to, array) => registers[to] = :int(heap.array(as_array(registers[array])).length())
       :pop(to, array) => registers[to] = heap.pop(as_array(registers[array]))
       :set(array, index, item) => {
         heap.set(as_array(registers[array]), as_index(registers[index]), registers[item])

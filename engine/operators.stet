@@ -1,7 +1,7 @@
 // Arithmetic and comparisons on values. Two integers give an integer, and a float on either side
 // gives a float.
 
-import ../arrays/array { Index, Length }
+import ../arrays/holey { Index, Length }
 import ../fault { Fault }
 import ../value { ArrayId, Value, type_of }
 

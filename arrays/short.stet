@@ -1,0 +1,60 @@
+// The elements of an array that has so few that they fit in its own slot, with nothing allocated.
+
+import ../value { Value }
+import ./cells { Cells }
+import ./storage { Storage }
+
+// Three values take no more room than the list that would point to them.
+pub const short_capacity = 3
+
+type Count = u8 where it <= short_capacity
+
+pub type Short {
+  pub readonly storage: Storage,
+  pub readonly count: Count,
+  items: [Value; short_capacity],
+}
+  claim every at in 0..Int(@count) { @items[at] is not :gap and @storage.fits(@items[at]) }
+
+pub inline fn Short.new(storage: Storage) -> Short {
+  Short { storage, count: 0, items: [:gap; short_capacity] }
+}
+
+pub inline fn Short.get(self, index: Int) -> Value {
+  if 0 <= index < @count { @items[index] } else { :gap }
+}
+
+// Overwrites an element, or returns false if there's no such element or the value doesn't fit.
+pub inline fn Short.try_replace(edit self, index: Int, value: Value) -> Bool {
+  if not (0 <= index < @count and value is not :gap and @storage.fits(value)) { return false }
+  @items[index] = value
+  true
+}
+
+// Adds an element at the end, or returns false if there's no room or the value doesn't fit.
+pub inline fn Short.try_push(edit self, value: Value) -> Bool {
+  if not (@count < short_capacity and value is not :gap and @storage.fits(value)) { return false }
+  @items[@count] = value
+  @count += 1
+  true
+}
+
+pub inline fn Short.pop(edit self) -> Value? {
+  if @count == 0 { return none }
+  @count -= 1
+  @items[@count]
+}
+
+// Changes the storage, if the value doesn't fit it.
+pub fn Short.make_fit(edit self, value: Value) {
+  @storage = @storage.after_storing(value, is_empty: @count == 0)
+}
+
+pub fn Short.to_cells(self) -> Cells {
+  var cells = Cells.new(@storage)
+  for index in 0..Int(@count) {
+    if not cells.try_push(@items[index]) { panic("the items fit their storage") }
+  }
+
+  cells
+}
