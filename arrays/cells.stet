@@ -1,10 +1,23 @@
-// A run of values in one of the four storages. It knows nothing of gaps.
+// A run of values in one of the four storages. It has no gaps.
 
 import ../value { Value }
+import ../word { float_of, value_of, word_of_float }
 import ./storage { Storage, narrowest_for }
+import ./tagged { StoredType, Tagged, resize_list }
 
 pub type Stored = Value where it is not :gap
-pub type Cells = bytes(List<u8>) | floats(List<F64>) | ints(List<Int>) | mixed(List<Stored>)
+
+// Floats are kept as words. A long run of them, or of ints, can then turn mixed by adding a list of
+// types, and needn't be copied. That's `tagged`, which is mixed storage too.
+pub type Cells =
+  | bytes(List<u8>)
+  | floats(List<Int>)
+  | ints(List<Int>)
+  | mixed(List<Stored>)
+  | tagged(Box<Tagged>)
+
+// A shorter run is copied, which takes fewer allocations.
+const min_tagged_count = 32
 
 pub fn Cells.new(storage: Storage) -> Cells {
   match storage {
@@ -15,21 +28,21 @@ pub fn Cells.new(storage: Storage) -> Cells {
   }
 }
 
-pub fn Cells.storage(self) -> Storage {
+pub inline fn Cells.storage(self) -> Storage {
   match self {
     :bytes(_) => :bytes
     :floats(_) => :floats
     :ints(_) => :ints
-    :mixed(_) => :mixed
+    :mixed(_) | :tagged(_) => :mixed
   }
 }
 
-pub fn Cells.count(self) -> Size {
+pub inline fn Cells.count(self) -> Size {
   match self {
     :bytes(items) => items.size
-    :floats(items) => items.size
-    :ints(items) => items.size
+    :floats(words) | :ints(words) => words.size
     :mixed(items) => items.size
+    :tagged(tagged) => tagged.words.size
   }
 }
 
@@ -40,26 +53,27 @@ pub spec fn Cells.can_hold(self, value: Value) -> Bool {
 pub inline fn Cells.get(self, index: Int) -> Value? {
   match self {
     :bytes(items) => :int(try items.get(index))
-    :floats(items) => :float(try items.get(index))
-    :ints(items) => :int(try items.get(index))
+    :floats(words) => :float(float_of(try words.get(index)))
+    :ints(words) => :int(try words.get(index))
     :mixed(items) => try items.get(index)
+    :tagged(tagged) => tagged.get(index)
   }
 }
 
 pub inline fn Cells.prefetch(self, index: Int) {
   match self {
     :bytes(items) => items.prefetch(index)
-    :floats(items) => items.prefetch(index)
-    :ints(items) => items.prefetch(index)
+    :floats(words) | :ints(words) => words.prefetch(index)
     :mixed(items) => items.prefetch(index)
+    :tagged(tagged) => tagged.words.prefetch(index)
   }
 }
 
 // Overwrites a cell, or returns false if there's no such cell or the value doesn't fit.
 pub inline fn Cells.try_set(edit self, index: Int, value: Value) -> Bool {
-  claim result == (0 <= index < (old self).count() and (old self).can_hold(value))
-  claim @storage() == (old self).storage() and @count() == (old self).count()
-  claim every at: Int {
+  tested claim result == (0 <= index < (old self).count() and (old self).can_hold(value))
+  tested claim @storage() == (old self).storage() and @count() == (old self).count()
+  tested claim every at: Int {
     identical(@get(at), if result and at == index { some(value) } else { (old self).get(at) })
   }
 
@@ -67,9 +81,14 @@ pub inline fn Cells.try_set(edit self, index: Int, value: Value) -> Bool {
     :bytes(items) if value is :int(n) and 0 <= n <= 255 and 0 <= index < items.size => {
       items[index] = u8(n)
     }
-    :floats(items) if value is :float(x) and 0 <= index < items.size => items[index] = x
-    :ints(items) if value is :int(n) and 0 <= index < items.size => items[index] = n
+    :floats(words) if value is :float(x) and 0 <= index < words.size => {
+      words[index] = word_of_float(x)
+    }
+    :ints(words) if value is :int(n) and 0 <= index < words.size => words[index] = n
     :mixed(items) if value is not :gap and 0 <= index < items.size => items[index] = value
+    :tagged(tagged) if value is not :gap and 0 <= index < tagged.words.size => {
+      tagged.set(index, value)
+    }
     else => return false
   }
 
@@ -80,17 +99,18 @@ pub inline fn Cells.try_set(edit self, index: Int, value: Value) -> Bool {
 pub inline fn Cells.try_push(edit self, value: Value) -> Bool {
   spec end = (old self).count()
 
-  claim result == (old self).can_hold(value)
-  claim @storage() == (old self).storage() and @count() == end + Int(result)
-  claim every at: Int {
+  tested claim result == (old self).can_hold(value)
+  tested claim @storage() == (old self).storage() and @count() == end + Int(result)
+  tested claim every at: Int {
     identical(@get(at), if result and at == end { some(value) } else { (old self).get(at) })
   }
 
   match edit self {
     :bytes(items) if value is :int(n) and 0 <= n <= 255 => items.push(u8(n))
-    :floats(items) if value is :float(x) => items.push(x)
-    :ints(items) if value is :int(n) => items.push(n)
+    :floats(words) if value is :float(x) => words.push(word_of_float(x))
+    :ints(words) if value is :int(n) => words.push(n)
     :mixed(items) if value is not :gap => items.push(value)
+    :tagged(tagged) if value is not :gap => tagged.push(value)
     else => return false
   }
 
@@ -100,17 +120,18 @@ pub inline fn Cells.try_push(edit self, value: Value) -> Bool {
 pub inline fn Cells.pop(edit self) -> Value? {
   spec last = (old self).count() - 1
 
-  claim identical(result, (old self).get(last))
-  claim @storage() == (old self).storage() and @count() == max(last, 0)
-  claim every at: Int {
+  tested claim identical(result, (old self).get(last))
+  tested claim @storage() == (old self).storage() and @count() == max(last, 0)
+  tested claim every at: Int {
     identical(@get(at), if at == last { none } else { (old self).get(at) })
   }
 
   match edit self {
     :bytes(items) => :int(try items.pop())
-    :floats(items) => :float(try items.pop())
-    :ints(items) => :int(try items.pop())
+    :floats(words) => :float(float_of(try words.pop()))
+    :ints(words) => :int(try words.pop())
     :mixed(items) => try items.pop()
+    :tagged(tagged) => tagged.pop()
   }
 }
 
@@ -122,36 +143,39 @@ pub inline fn Cells.make_fit(edit self, value: Value) {
 
 // Converts the cells to a wider storage, if the value doesn't fit the one that they have.
 pub fn Cells.widen_for(edit self, value: Value) {
-  claim @storage() == (old self).storage().widened_for(value)
-  claim @count() == (old self).count()
-  claim every at: Int { identical(@get(at), (old self).get(at)) }
+  tested claim @storage() == (old self).storage().widened_for(value)
+  tested claim @count() == (old self).count()
+  tested claim every at: Int { identical(@get(at), (old self).get(at)) }
 
   if @storage().fits(value) { return }
-  self = match self {
+  self = match edit self {
     :bytes(items) if value is :int(_) => :ints(items.map(n => Int(n)))
-    :bytes(items) => :mixed(items.map(n => Stored(:int(n))))
-    :floats(items) => :mixed(items.map(x => Stored(:float(x))))
-    :ints(items) => :mixed(items.map(n => Stored(:int(n))))
-    :mixed(_) => return
+    :bytes(items) => mixed_from(:int, items.map(n => Int(n)))
+    :floats(words) => mixed_from(:float, words.take())
+    :ints(words) => mixed_from(:int, words.take())
+    :mixed(_) | :tagged(_) => return
   }
+}
+
+fn mixed_from(kind: StoredType, take words: List<Int>) -> Cells {
+  if words.size < min_tagged_count {
+    return :mixed(words.map(word => Stored(value_of(kind, word))))
+  }
+
+  :tagged(Box.of(Tagged.of(kind, words)))
 }
 
 // Drops cells from the end, or adds ones whose contents mean nothing.
 pub fn Cells.resize(edit self, count: Size) {
-  claim @storage() == (old self).storage() and @count() == count
-  claim every at in 0..min(count, (old self).count()) { identical(@get(at), (old self).get(at)) }
+  tested claim @storage() == (old self).storage() and @count() == count
+  tested claim every at in 0..min(count, (old self).count()) {
+    identical(@get(at), (old self).get(at))
+  }
 
   match edit self {
     :bytes(items) => resize_list(edit items, count, 0)
-    :floats(items) => resize_list(edit items, count, 0.0)
-    :ints(items) => resize_list(edit items, count, 0)
+    :floats(words) | :ints(words) => resize_list(edit words, count, 0)
     :mixed(items) => resize_list(edit items, count, :int(0))
+    :tagged(tagged) => tagged.resize(count)
   }
-}
-
-fn resize_list<T: Copy + Owned>(edit items: List<T>, size: Size, filler: T) {
-  if size > items.size { return items.grow_to(size, filler) }
-  is_large_cut = size < items.size / 2
-  items.truncate(size)
-  if is_large_cut { items.shrink_to_fit() }
 }

@@ -1,0 +1,42 @@
+// Mixed values, with their types in one list and their words in another.
+
+import ../value { Type, Value, type_of }
+import ../word { value_of, word_of }
+
+pub type StoredType = Type where it is not :gap
+
+pub type Tagged { pub readonly types: List<StoredType>, pub readonly words: List<Int> }
+  claim @types.size == @words.size
+
+pub fn Tagged.of(kind: StoredType, take words: List<Int>) -> Tagged {
+  Tagged { types: List.filled(words.size, kind), words }
+}
+
+pub inline fn Tagged.get(self, index: Int) -> Value? {
+  value_of(try @types.get(index), @words[index])
+}
+
+pub inline fn Tagged.set(edit self, index: Int, value: Value) {
+  @types[index] = type_of(value)
+  @words[index] = word_of(value)
+}
+
+pub inline fn Tagged.push(edit self, value: Value) {
+  @types.push(type_of(value))
+  @words.push(word_of(value))
+}
+
+pub inline fn Tagged.pop(edit self) -> Value? { value_of(try @types.pop(), try @words.pop()) }
+
+pub fn Tagged.resize(edit self, count: Size) {
+  resize_list(edit @types, count, :int)
+  resize_list(edit @words, count, 0)
+}
+
+// Gives the spare memory back after a large cut.
+pub fn resize_list<T: Copy + Owned>(edit items: List<T>, size: Size, filler: T) {
+  if size > items.size { return items.grow_to(size, filler) }
+  is_large_cut = size < items.size / 2
+  items.truncate(size)
+  if is_large_cut { items.shrink_to_fit() }
+}
