@@ -84,6 +84,15 @@ pub fn Array.elements(self) -> List<Element> {
   List.filled_by(@cell_count(), index => Element { index, value: @get(index) })
 }
 
+// A quick test, which reads no more than the array's own slot.
+pub inline fn Array.may_have_children(self) -> Bool {
+  match @form {
+    :packed(cells) => cells.storage() is :mixed
+    :short(short) => short.has_child()
+    :holey(_) => true
+  }
+}
+
 // Visits each array that this one holds. Narrow storage can't hold any, so it isn't read.
 pub inline fn Array.each_child(self, visit: fn(ArrayId)) {
   if @form is :holey(holey) { return holey.each_child(visit) }

@@ -1,6 +1,8 @@
 // All of a machine's arrays, and the sites that they came from. Arrays that can't be reached any
 // more are freed by marking and sweeping.
 
+import bitset { BitSet }
+
 import ../value { ArrayId, Value }
 import ./array { Array }
 import ./holey { Index, Length }
@@ -17,10 +19,14 @@ const min_allowance = 1 << 16
 // A slot that reaches this generation isn't used again, since starting over would revive old ids.
 const last_generation: u32 = 0xffff_ffff
 
-// A slot is only `reached` during a collection.
-type State = vacant | in_use | reached
+// What the host's arrays have for a site. An optional would make each slot a fifth larger.
+const no_site: u32 = 0xffff_ffff
 
-type Slot { array: Array, site: u32?, generation: u32, state: State }
+// The generation goes up when the slot is freed and again when it's reused, so it's odd while the
+// slot is vacant. No id has an odd one.
+type Slot { array: Array, site: u32, generation: u32 }
+
+fn Slot.is_vacant(self) -> Bool { @generation % 2 == 1 }
 
 pub type Heap {
   slots: List<Slot> = [],
@@ -36,32 +42,34 @@ pub type Heap {
 pub fn Heap.new(site_count: Size) -> Heap { Heap { sites: List.filled(site_count, Site.new()) } }
 
 // Creates an empty array. One that the host asks for has no site, and starts as bytes.
-pub fn Heap.create(edit self, site: u32?) -> ArrayId {
+pub inline fn Heap.create(edit self, site: u32?) -> ArrayId {
   tested claim @has(result) and @array(result).length() == 0
   tested claim if site is some(number) {
     @array(result).storage() == (old self).sites[number].storage
   }
 
   storage = if site is some(number) { @sites[number].create() } else { :bytes }
-  number = @vacant.pop() else @add_slot()
-  edit slot = @slots[number]
-  slot.array = Array.new(storage)
-  slot.site = site
-  slot.state = :in_use
   @allowance -= array_weight
   @array_count += 1
-  ArrayId { slot: number, generation: slot.generation }
-}
+  if @vacant.pop() is some(number) {
+    edit slot = @slots[number]
+    slot = Slot {
+      array: Array.new(storage),
+      site: site else no_site,
+      generation: slot.generation + 1,
+    }
 
-fn Heap.add_slot(edit self) -> u32 {
+    return ArrayId { slot: number, generation: slot.generation }
+  }
+
   number = u32.of(@slots.size) else panic("2^32 arrays would take hundreds of gigabytes")
-  @slots.push(Slot { array: Array.new(:bytes), site: none, generation: 0, state: :vacant })
-  number
+  @slots.push(Slot { array: Array.new(storage), site: site else no_site, generation: 0 })
+  ArrayId { slot: number, generation: 0 }
 }
 
 // The other methods trust their ids, so one that comes from the host has to pass this first.
 pub fn Heap.has(self, id: ArrayId) -> Bool {
-  @slots.get(id.slot) is some(slot) and slot.state is :in_use and slot.generation == id.generation
+  @slots.get(id.slot) is some(slot) and slot.generation == id.generation
 }
 
 pub inline fn Heap.array(self, id: ArrayId) -> read Array { @slots[id.slot].array }
@@ -127,7 +135,7 @@ fn Heap.change(edit self, id: ArrayId, apply: fn(edit Array)) {
   had_elements = slot.array.cell_count() > 0
   apply(edit slot.array)
   after = slot.array.storage()
-  if after != before and slot.site is some(site) { @sites[site].learn(after, had_elements) }
+  if after != before and slot.site != no_site { @sites[slot.site].learn(after, had_elements) }
 }
 
 // Stops an array from being freed until it has been released as many times as it was kept.
@@ -145,46 +153,49 @@ pub fn Heap.is_collection_due(self) -> Bool { @allowance < 0 }
 
 // Frees every array that can't be reached from the roots or from a kept array.
 pub fn Heap.collect(edit self, roots: [Value]) {
-  live_weight = @mark(roots)
-  @sweep()
+  (reached, live_weight) = @mark(roots)
+  @sweep(reached)
   @allowance = max(min_allowance, live_weight + roots.size + @slots.size)
 }
 
-// Returns the weight of the arrays that it reaches. It keeps a list and doesn't recurse, because a
-// script can nest arrays to any depth.
-fn Heap.mark(edit self, roots: [Value]) -> Int {
-  var pending = @kept.keys(), weight = 0
+// Returns the slots that it reaches, and the weight of their arrays. It keeps a list and doesn't
+// recurse, because a script can nest arrays to any depth.
+fn Heap.mark(self, roots: [Value]) -> (BitSet, Int) {
+  var marks = Marks { reached: BitSet.new() }
+  for number, _ in @kept { marks.reach(@slots, number) }
   for root in roots {
-    if root is :array(id) { pending.push(id.slot) }
+    if root is :array(id) { marks.reach(@slots, id.slot) }
   }
 
-  while pending.pop() is some(number) {
-    edit slot = @slots[number]
-    if slot.state is :reached { continue }
-    slot.state = :reached
-    weight += array_weight + slot.array.cell_count() + slot.array.outlier_count()
-    slot.array.each_child(child => pending.push(child.slot))
+  while marks.pending.pop() is some(number) {
+    @slots[number].array.each_child(child => marks.reach(@slots, child.slot))
   }
 
-  weight
+  (take marks.reached, marks.weight)
 }
 
-fn Heap.sweep(edit self) {
-  // Going backward leaves the lowest slots to be reused first.
-  for number in reverse 0..@slots.size {
+// `pending` has the slots that were reached, and whose children may not have been.
+type Marks { reached: BitSet, pending: List<u32> = [], weight: Int = 0 }
+
+inline fn Marks.reach(edit self, slots: [Slot], number: u32) {
+  if not @reached.add(number) { return }
+  array = slots[number].array
+  @weight += array_weight + array.cell_count() + array.outlier_count()
+  if array.may_have_children() { @pending.push(number) }
+}
+
+fn Heap.sweep(edit self, reached: BitSet) {
+  already_vacant = @vacant.size
+  for number in reached.complement(@slots.size).iter() {
     edit slot = @slots[number]
-    match slot.state {
-      :vacant => {}
-      :reached => slot.state = :in_use
-      :in_use => {
-        slot.array = Array.new(:bytes)
-        slot.state = :vacant
-        slot.generation += 1
-        if slot.generation < last_generation { @vacant.push(u32(number)) }
-        @array_count -= 1
-      }
-    }
+    if slot.is_vacant() { continue }
+    slot.array = Array.new(:bytes)
+    slot.generation += 1
+    if slot.generation < last_generation { @vacant.push(u32(number)) }
+    @array_count -= 1
   }
+
+  @vacant[already_vacant..].reverse()  // The lowest slots will be reused first.
 }
 
 // The claims above compare the heap with what it was before, in these terms.
@@ -209,8 +220,9 @@ spec fn Heap.has_changed_only(self, before: Heap, id: ArrayId) -> Bool {
 // If the array has turned into ints or mixed, its site's next array will start at least that wide.
 spec fn Heap.has_told_site(self, before: Heap, id: ArrayId) -> Bool {
   became = @array(id).storage()
-  site = @slots[id.slot].site else return true
-  became == before.array(id).storage()
+  site = @slots[id.slot].site
+  site == no_site
+    or became == before.array(id).storage()
     or became is :bytes | :floats
     or @sites[site].storage.covers(became)
 }
