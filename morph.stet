@@ -8,7 +8,7 @@ import ./arrays/outliers
 import ./arrays/storage as storages
 import ./engine/code { Code }
 import ./engine/compiler
-import ./engine/interpreter
+import ./engine/interpreter { Interpreter }
 import ./engine/operators { as_array, check_index }
 import ./engine/texts { Texts }
 import ./fault as faults
@@ -45,19 +45,19 @@ pub data Site {
 }
 
 // Values that refer to an array or a text only make sense in the machine that they came from.
-pub type Machine { code: Code, texts: Texts, heap: Heap }
+pub type Machine { code: Code, texts: Texts, heap: Heap, interpreter: Interpreter }
 
 pub fn Machine.new(program: [Function]) -> Machine fails InvalidProgram {
   (code, texts) = compiler.compile(program)
   heap = Heap.new(code.sites.size)
-  Machine { code, texts, heap }
+  Machine { code, texts, heap, interpreter: Interpreter.new() }
 }
 
 // Runs one of the program's functions, and returns what it gives back. If that's an array, it's
 // kept until it's released. A fault leaves the changes that were made before it.
 pub fn Machine.call(edit self, function: Str, arguments: [Value] = []) -> Value fails CallFailed {
   number = @check_call(function, arguments) catch fault { fail CallFailed { function, fault } }
-  answer = interpreter.run(@code, edit @heap, number, arguments)
+  answer = @interpreter.run(@code, edit @heap, number, arguments)
   if answer is :array(id) { @heap.keep(id) }
   answer
 }

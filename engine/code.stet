@@ -1,6 +1,7 @@
 // The register code that programs are compiled to.
 
 import ../value { Type, Value }
+import ./quick_code { Quick }
 
 // A position in the running function's frame.
 pub type Register = u32
@@ -69,6 +70,7 @@ pub data SiteName { function: Text, label: Text }
 
 pub data Code {
   instructions: List<Instruction> = [],
+  quick: List<Quick> = [],
   arguments: List<Register> = [],
   routines: List<Routine> = [],
   routine_numbers: Map<Text, u32> = Map(),

@@ -4,6 +4,7 @@ import ../fault { InvalidProgram, Mistake }
 import ../script { Expr, Function, Statement }
 import ./code { Address, Code, Instruction, Register, Routine, SiteName }
 import ./frame_layout { FrameLayout }
+import ./quick_code { quick_form }
 import ./texts { Texts }
 
 // The addresses of jumps that are waiting to be told where they go.
@@ -58,6 +59,7 @@ fn Compiler.function(edit self, function: Function) fails Mistake {
   @block(function.body)
   @statement(:give_back(:gap))
   if @layout.unassigned_name() is some(name) { fail Mistake.unknown_variable(name) }
+  @code.quick.append(@code.instructions[start..].map(each => quick_form(each, @layout.frame)))
   @code.routines.push(Routine {
     name: function.name,
     parameter_count: function.parameters.size,

@@ -3,66 +3,98 @@
 import ../arrays/heap { Heap }
 import ../fault { CallFailed, Fault }
 import ../value { Value, type_of }
-import ./code { Address, Code, Instruction, Register }
+import ./code { Address, Code, Register }
 import ./operators { as_array, as_bool, as_index, as_int, as_length, is_at_most, is_equal, is_less }
+import ./quick
+import ./quick_code { near_count }
 
-// A call in progress. Its registers start at `base` in the stack.
-type Frame { routine: u32, base: Size, next: Address }
+// A call in progress. Its registers are those from `base` to `end` in the stack.
+type Frame { routine: u32, next: Address, base: Size, end: Size }
 
 // A frame that's waiting for a call, and the register that will get the answer.
-type Caller { frame: Frame, to: Register }
+type Caller { routine: u32, next: Address, to: Register }
 
 // Why a frame stopped running. Each of these needs more of the stack than the frame's own part.
 type Pause = call(Register, u32, u32) | give_back(Register) | collect
 
-// Script calls don't use the native stack, so only memory limits their depth.
-pub fn run(code: Code, edit heap: Heap, routine: u32, arguments: [Value]) -> Value
-    fails CallFailed {
-  var stack = copy code.routines[routine].frame, callers = List<Caller>()
-  var frame = Frame { routine, base: 0, next: code.routines[routine].start }
-  stack[..arguments.size].copy_from(arguments)
-  loop {
-    pause = run_frame(
-      code.instructions,
-      edit frame.next,
-      edit stack[frame.base..],
-      edit heap,
-    ) catch fault {
-      fail CallFailed { function: code.routines[frame.routine].name, fault }
-    }
+// After a deep recursion, the stack's memory is given back.
+const max_idle_registers = 1 << 14
 
-    match pause {
+// Script calls don't use the native stack, so only memory limits their depth. This is kept from one
+// of the host's calls to the next, so that a short one allocates nothing.
+pub type Interpreter { stack: List<Value> = [], callers: List<Caller> = [] }
+
+pub fn Interpreter.new() -> Interpreter { Interpreter {} }
+
+pub fn Interpreter.run(
+  edit self,
+  code: Code,
+  edit heap: Heap,
+  routine: u32,
+  arguments: [Value],
+) -> Value fails CallFailed {
+  var frame = @open_frame(code, routine, 0)
+  @stack[..arguments.size].copy_from(arguments)
+  answer = @run_to_end(code, edit heap, edit frame) catch fault {
+    @tidy_up()
+    fail CallFailed { function: code.routines[frame.routine].name, fault }
+  }
+
+  @tidy_up()
+  answer
+}
+
+fn Interpreter.tidy_up(edit self) {
+  if @stack.size > max_idle_registers { self = Interpreter.new() } else { @callers.clear() }
+}
+
+// The stack always reaches as far past a frame's base as a quick form could.
+inline fn Interpreter.open_frame(edit self, code: Code, routine: u32, base: Size) -> Frame {
+  callee = code.routines[routine]
+  end = base + callee.frame.size
+  if end + near_count > @stack.size { @stack.grow_to(end + 2 * near_count, :gap) }
+  @stack[base..end].copy_from(callee.frame)
+  Frame { routine, next: callee.start, base, end }
+}
+
+inline fn Interpreter.run_to_end(edit self, code: Code, edit heap: Heap, edit frame: Frame) -> Value
+    fails Fault {
+  loop {
+    match run_frame(code, edit frame.next, edit @stack[frame.base..], edit heap) {
       :call(to, number, first_argument) => {
-        callee = code.routines[number]
-        base = stack.size
-        stack.extend(callee.frame)
-        for position in 0..callee.parameter_count {
-          stack[base + position] = stack[frame.base + code.arguments[first_argument + position]]
+        callee = @open_frame(code, number, frame.end)
+        for position in 0..code.routines[number].parameter_count {
+          argument = code.arguments[first_argument + position]
+          @stack[callee.base + position] = @stack[frame.base + argument]
         }
 
-        callers.push(Caller { frame, to })
-        frame = Frame { routine: number, base, next: callee.start }
+        @callers.push(Caller { routine: frame.routine, next: frame.next, to })
+        frame = callee
       }
       :give_back(register) => {
-        answer = stack[frame.base + register]
-        caller = callers.pop() else return answer
-        stack.truncate(frame.base)
-        frame = caller.frame
-        stack[frame.base + caller.to] = answer
+        answer = @stack[frame.base + register]
+        Caller { routine, next, to } = @callers.pop() else return answer
+        base = frame.base - code.routines[routine].frame.size
+        frame = Frame { routine, next, base, end: frame.base }
+        @stack[base + to] = answer
       }
-      :collect => heap.collect(stack)
+      :collect => heap.collect(@stack[..frame.end])
     }
   }
 }
 
 inline fn run_frame(
-  instructions: [Instruction],
+  code: Code,
   edit next: Address,
   edit registers: [Value],
   edit heap: Heap,
 ) -> Pause fails Fault {
   loop {
-    instruction = instructions[next]
+    if code.quick[next] is not :general {
+      next = quick.run(code.quick, next, edit registers[..near_count], edit heap)
+    }
+
+    instruction = code.instructions[next]
     next += 1
     match instruction {
       :move(to, from) => registers[to] = registers[from]

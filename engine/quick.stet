@@ -1,0 +1,147 @@
+// Runs the quick forms of instructions. It never faults: an instruction that would is left undone,
+// for the interpreter to run in full.
+
+import hint
+
+import ../arrays/heap { Heap }
+import ../arrays/holey { Index }
+import ../value { Value, type_of }
+import ./code { Address }
+import ./operators { is_at_most, is_equal, is_less }
+import ./quick_code { Quick, near_count }
+
+// Returns the address of the first instruction that it couldn't run.
+pub fn run(code: [Quick], start: Address, edit registers: [Value], edit heap: Heap) -> Address {
+  require registers.size == near_count
+
+  hint.no_inline()
+  var at = Int(start)
+  loop {
+    match code[at] {
+      :general => break
+      :move(to, from) => registers[to] = registers[from]
+      :add(to, a, b) => registers[to] = operators.add(registers[a], registers[b]) catch _ { break }
+      :subtract(to, a, b) => {
+        registers[to] = operators.subtract(registers[a], registers[b]) catch _ { break }
+      }
+      :multiply(to, a, b) => {
+        registers[to] = operators.multiply(registers[a], registers[b]) catch _ { break }
+      }
+      :divide(to, a, b) => {
+        registers[to] = operators.divide(registers[a], registers[b]) catch _ { break }
+      }
+      :remainder(to, a, b) => {
+        registers[to] = operators.remainder(registers[a], registers[b]) catch _ { break }
+      }
+      :add_int(to, a, n) => registers[to] = operators.add(registers[a], :int(n)) catch _ { break }
+      :subtract_int(to, a, n) => {
+        registers[to] = operators.subtract(registers[a], :int(n)) catch _ { break }
+      }
+      :multiply_int(to, a, n) => {
+        registers[to] = operators.multiply(registers[a], :int(n)) catch _ { break }
+      }
+      :divide_int(to, a, n) => {
+        registers[to] = operators.divide(registers[a], :int(n)) catch _ { break }
+      }
+      :remainder_int(to, a, n) => {
+        registers[to] = operators.remainder(registers[a], :int(n)) catch _ { break }
+      }
+      :new_array(to, site) => {
+        if heap.is_collection_due() { break }
+        registers[to] = :array(heap.create(site))
+      }
+      :get(to, array, index) => {
+        :array(id) = registers[array] else break
+        registers[to] = heap.array(id).get(index_in(registers[index]) else break)
+      }
+      :length(to, array) => {
+        :array(id) = registers[array] else break
+        registers[to] = :int(heap.array(id).length())
+      }
+      :pop(to, array) => {
+        :array(id) = registers[array] else break
+        registers[to] = heap.pop(id)
+      }
+      :set(array, index, item) => {
+        :array(id) = registers[array] else break
+        heap.set(id, index_in(registers[index]) else break, registers[item])
+      }
+      :push(array, item) => {
+        :array(id) = registers[array] else break
+        if not heap.push(id, registers[item]) { break }
+      }
+      :jump(target) => {
+        at = target
+        continue
+      }
+      :jump_if(condition, wanted, target) => {
+        :bool(truth) = registers[condition] else break
+        if truth == wanted {
+          at = target
+          continue
+        }
+      }
+      :jump_if_less(a, b, wanted, target) => {
+        if (is_less(registers[a], registers[b]) catch _ { break }) == wanted {
+          at = target
+          continue
+        }
+      }
+      :jump_if_at_most(a, b, wanted, target) => {
+        if (is_at_most(registers[a], registers[b]) catch _ { break }) == wanted {
+          at = target
+          continue
+        }
+      }
+      :jump_if_equal(a, b, wanted, target) => {
+        if is_equal(registers[a], registers[b]) == wanted {
+          at = target
+          continue
+        }
+      }
+      :jump_if_equal_int(a, wanted, target, n) => {
+        if is_equal(registers[a], :int(n)) == wanted {
+          at = target
+          continue
+        }
+      }
+      :jump_if_type(value, kind, target) => if type_of(registers[value]) == kind {
+        at = target
+        continue
+      }
+      :jump_unless_type(value, kind, target) => if type_of(registers[value]) != kind {
+        at = target
+        continue
+      }
+      :next_in_range(variable, counter, end, body) => {
+        :int(count) = registers[counter] else break
+        :int(limit) = registers[end] else break
+        if count < limit {
+          registers[variable] = :int(count)
+          registers[counter] = :int(count + 1)
+          at = body
+          continue
+        }
+      }
+      :next_element(index, item, array, cursor, body) => {
+        :array(id) = registers[array] else break
+        :int(from) = registers[cursor] else break
+        if heap.first_from(id, from) is some(element) {
+          registers[index] = :int(element.index)
+          registers[item] = element.value
+          registers[cursor] = :int(element.index + 1)
+          at = body
+          continue
+        }
+      }
+    }
+
+    at += 1
+  }
+
+  u32(at)
+}
+
+inline fn index_in(value: Value) -> Index? {
+  if value is :int(n) { Index.of(n) } else { none }
+}
