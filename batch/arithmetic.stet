@@ -1,0 +1,223 @@
+// Arithmetic on columns. Each function returns how many lanes it worked out, which is fewer than
+// `count` if the next might fault.
+
+import ../engine/operators
+import ../script { Arithmetic }
+import ../value { Value }
+import ../word { float_of, word_of_float }
+import ./column { Column, Lanes }
+
+pub fn calculate(
+  operator: Arithmetic,
+  a: Column,
+  b: Column,
+  edit out: Column,
+  count: Lanes,
+) -> Lanes {
+  if a.is_constant() and b.is_constant() {
+    out.fill(calculate_one(operator, a.at(0), b.at(0)) else return 0, count)
+    return count
+  }
+
+  if a.kind is :int and b.kind is :int { return on_ints(operator, a, b, edit out, count) }
+  if operator is :remainder { return 0 }
+  match (a.kind, b.kind) {
+    (:float, :float) => on_floats(operator, a, b, edit out, count)
+    (:float, :int) => on_floats(operator, a, to_floats(b, count), edit out, count)
+    (:int, :float) => on_floats(operator, to_floats(a, count), b, edit out, count)
+    else => return 0
+  }
+
+  count
+}
+
+// Gives each lane the total so far. Where the mask is false, the lane's amount is left out.
+pub fn running_total(
+  start: Value,
+  is_subtracting: Bool,
+  amounts: Column,
+  mask: read Column?,
+  edit out: Column,
+  count: Lanes,
+) -> Lanes {
+  match (start, amounts.kind) {
+    (:int(n), :int) => int_totals(n, is_subtracting, amounts, mask, edit out, count)
+    (:float(x), :float) => float_totals(x, is_subtracting, amounts, mask, edit out, count)
+    (:float(x), :int) =>
+      float_totals(x, is_subtracting, to_floats(amounts, count), mask, edit out, count)
+    else => 0
+  }
+}
+
+fn calculate_one(operator: Arithmetic, a: Value, b: Value) -> Value? {
+  match operator {
+    :add => operators.add(a, b)
+    :subtract => operators.subtract(a, b)
+    :multiply => operators.multiply(a, b)
+    :divide => operators.divide(a, b)
+    :remainder => operators.remainder(a, b)
+  } catch _ {
+    none
+  }
+}
+
+fn on_ints(operator: Arithmetic, a: Column, b: Column, edit out: Column, count: Lanes) -> Lanes {
+  if stride_of(operator, a, b) is some(stride)
+      and calculate_one(operator, a.at(0), b.at(0)) is some(:int(first))
+      and out.count_from(first, stride, count) {
+    return count
+  }
+
+  out.start(:int)
+  match operator {
+    :add => each_int(a, b, edit out, count, (m, n) => m.checked_add(n))
+    :subtract => each_int(a, b, edit out, count, (m, n) => m.checked_sub(n))
+    :multiply => each_int(a, b, edit out, count, (m, n) => m.checked_mul(n))
+    :divide => each_quotient(a, b, edit out, count, (_, _, quotient) => quotient)
+    :remainder => each_quotient(a, b, edit out, count, (m, n, quotient) => m - n * quotient)
+  }
+}
+
+// Keeping track of strides lets an index such as `row * width + i` be read as one run.
+fn stride_of(operator: Arithmetic, a: Column, b: Column) -> Int? {
+  match operator {
+    :add => (try a.stride).checked_add(try b.stride)
+    :subtract => (try a.stride).checked_sub(try b.stride)
+    :multiply if a.is_constant() => a.words[0].checked_mul(try b.stride)
+    :multiply if b.is_constant() => b.words[0].checked_mul(try a.stride)
+    else => none
+  }
+}
+
+inline fn each_int(
+  a: Column,
+  b: Column,
+  edit out: Column,
+  count: Lanes,
+  apply: fn(Int, Int) -> Int?,
+) -> Lanes {
+  for lane in 0..count {
+    out.words[lane] = apply(a.words[lane], b.words[lane]) else return lane
+  }
+
+  count
+}
+
+// Where both sides fit in 32 bits, a multiplication by the divisor's reciprocal is exact (Lemire,
+// Kaser and Kurz, "Faster remainder by direct computation").
+inline fn each_quotient(
+  a: Column,
+  b: Column,
+  edit out: Column,
+  count: Lanes,
+  finish: fn(Int, Int, Int) -> Int,
+) -> Lanes {
+  if b.is_constant() and u32.of(b.words[0]) is some(divisor) and divisor > 1 {
+    reciprocal = u64.max_value() / divisor + 1
+    for lane in 0..count {
+      m = a.words[lane]
+      quotient = if u32.of(m) is some(small) {
+        Int(reciprocal.mul_high(small))
+      } else {
+        m / divisor
+      }
+
+      out.words[lane] = finish(m, divisor, quotient)
+    }
+
+    return count
+  }
+
+  each_int(a, b, edit out, count, (m, n) => finish(m, n, try m.checked_div(n)))
+}
+
+simd fn on_floats(operator: Arithmetic, a: Column, b: Column, edit out: Column, count: Lanes) {
+  out.start(:float)
+  match operator {
+    :add => each_float(a, b, edit out, count, (x, y) => x + y)
+    :subtract => each_float(a, b, edit out, count, (x, y) => x - y)
+    :multiply => each_float(a, b, edit out, count, (x, y) => x * y)
+    :divide => each_float(a, b, edit out, count, (x, y) => x / y)
+    :remainder => panic("only integers have remainders")
+  }
+}
+
+inline fn each_float(
+  a: Column,
+  b: Column,
+  edit out: Column,
+  count: Lanes,
+  apply: fn(F64, F64) -> F64,
+) {
+  for lane in 0..count {
+    out.words[lane] = word_of_float(apply(float_of(a.words[lane]), float_of(b.words[lane])))
+  }
+}
+
+fn to_floats(ints: Column, count: Lanes) -> Column {
+  var floats = Column { kind: :float }
+  for lane in 0..count { floats.words[lane] = word_of_float(F64(ints.words[lane])) }
+  floats
+}
+
+fn int_totals(
+  start: Int,
+  is_subtracting: Bool,
+  amounts: Column,
+  mask: read Column?,
+  edit out: Column,
+  count: Lanes,
+) -> Lanes {
+  out.start(:int)
+  var total = start
+  if mask is none and not is_subtracting {
+    for lane in 0..count {
+      total = total.checked_add(amounts.words[lane]) else return lane
+      out.words[lane] = total
+    }
+
+    return count
+  }
+
+  for lane in 0..count {
+    // A true lane gives a word of all ones. A branch here would be as hard to predict as the data.
+    amount = amounts.words[lane] & (if mask is some(bools) { -bools.words[lane] } else { -1 })
+    total = (if is_subtracting { total.checked_sub(amount) } else { total.checked_add(amount) })
+      else return lane
+    out.words[lane] = total
+  }
+
+  count
+}
+
+// The amounts are added in order, so that each is rounded just as it would be in its own pass.
+fn float_totals(
+  start: F64,
+  is_subtracting: Bool,
+  amounts: Column,
+  mask: read Column?,
+  edit out: Column,
+  count: Lanes,
+) -> Lanes {
+  out.start(:float)
+  var total = start
+  if mask is none and not is_subtracting {
+    for lane in 0..count {
+      total += float_of(amounts.words[lane])
+      out.words[lane] = word_of_float(total)
+    }
+
+    return count
+  }
+
+  for lane in 0..count {
+    amount = float_of(amounts.words[lane])
+    if mask?.words[lane] != 0 {
+      total += if is_subtracting { -amount } else { amount }
+    }
+
+    out.words[lane] = word_of_float(total)
+  }
+
+  count
+}
