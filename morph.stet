@@ -50,7 +50,8 @@ pub type Machine { code: Code, texts: Texts, heap: Heap, interpreter: Interprete
 pub fn Machine.new(program: [Function]) -> Machine fails InvalidProgram {
   (code, texts) = compiler.compile(program)
   heap = Heap.new(code.sites.size)
-  Machine { code, texts, heap, interpreter: Interpreter.new() }
+  interpreter = Interpreter.new(code)
+  Machine { code, texts, heap, interpreter }
 }
 
 // Runs one of the program's functions, and returns what it gives back. If that's an array, it's

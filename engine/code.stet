@@ -1,5 +1,6 @@
 // The register code that programs are compiled to.
 
+import ../batch/plan { Plan }
 import ../value { Type, Value }
 import ./quick_code { Quick }
 
@@ -36,6 +37,8 @@ pub type Instruction =
   | jump_if_at_most(Register, Register, Bool, Address)
   | jump_if_equal(Register, Register, Bool, Address)
   | jump_if_type(Register, Type, Bool, Address)
+  // Comes before a loop's test, and runs as many passes as it can by the plan with this number.
+  | batch(u32)
   // Takes a variable, a counter and an end. Unless the counter has reached the end, it copies the
   // counter to the variable, adds one to it, and jumps to the loop's body.
   | next_in_range(Register, Register, Register, Address)
@@ -72,6 +75,7 @@ pub data Code {
   instructions: List<Instruction> = [],
   quick: List<Quick> = [],
   arguments: List<Register> = [],
+  plans: List<Plan> = [],
   routines: List<Routine> = [],
   routine_numbers: Map<Text, u32> = Map(),
   sites: List<SiteName> = [],

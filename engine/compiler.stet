@@ -1,5 +1,7 @@
 // Turns a program's functions into register code.
 
+import ../batch/plan { Source }
+import ../batch/planner { plan_loop }
 import ../fault { InvalidProgram, Mistake }
 import ../script { Expr, Function, Statement }
 import ./code { Address, Code, Instruction, Register, Routine, SiteName }
@@ -98,6 +100,7 @@ fn Compiler.statement(edit self, statement: Statement) fails Mistake {
       counter = @temporary_with(first)
       limit = @temporary_with(end)
       start = @loop_body(body)
+      @try_batches(statement, :range(counter, limit))
       @close_loop(@emit_jump(:next_in_range(variable, counter, limit, unknown)), start)
     }
     :for_each(index_name, item_name, source, body) => {
@@ -127,6 +130,12 @@ fn Compiler.loop_body(edit self, body: [Statement]) -> Address fails Mistake {
   @block(body)
   @land(to_test)
   start
+}
+
+fn Compiler.try_batches(edit self, statement: Statement, source: Source) {
+  plan = plan_loop(statement, source, @layout, @texts) else return
+  @emit(:batch(u32(@code.plans.size)))
+  @code.plans.push(plan)
 }
 
 fn Compiler.close_loop(edit self, repeats: Jumps, start: Address) {

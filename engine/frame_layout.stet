@@ -1,6 +1,7 @@
 // Hands out the registers of one function while it's being compiled.
 
 import ../value { Type, Value, type_of }
+import ../word { word_of }
 import ./code { Register }
 
 type Variable { register: Register, is_assigned: Bool }
@@ -8,7 +9,7 @@ type Variable { register: Register, is_assigned: Bool }
 pub type FrameLayout {
   pub readonly frame: List<Value> = [],
   variables: Map<Text, Variable> = Map(),
-  constants: Map<(Type, u64), Register> = Map(),
+  constants: Map<(Type, Int), Register> = Map(),
   // The first `temporaries_in_use` of these are taken.
   temporaries: List<Register> = [],
   pub readonly temporaries_in_use: Size = 0,
@@ -34,6 +35,11 @@ pub fn FrameLayout.variable_to_assign(edit self, name: Str) -> Register {
   register
 }
 
+// Takes a variable that the code so far has read or assigned.
+pub fn FrameLayout.variable(self, name: Str) -> Register {
+  (@variables.get(name) else panic("it was compiled")).register
+}
+
 // Returns a name that's read and never assigned, which is most likely misspelled.
 pub fn FrameLayout.unassigned_name(self) -> Text? {
   for name, variable in @variables {
@@ -45,20 +51,14 @@ pub fn FrameLayout.unassigned_name(self) -> Text? {
 
 // Constants share a register only if their bits are the same, so 0.0 and -0.0 don't.
 pub fn FrameLayout.constant(edit self, value: Value) -> Register {
-  bits = match value {
-    :gap => u64(0)
-    :bool(truth) => u64(Int(truth))
-    :int(n) => u64.wrap(n)
-    :float(x) => x.bits()
-    :text(id) => u64(Int(id))
-    :array(_) => panic("an array is never a constant")
-  }
-
-  key = (type_of(value), bits)
-  if @constants.get(key) is some(register) { return register }
+  if @known_constant(value) is some(register) { return register }
   register = @add_register(value)
-  @constants[key] = register
+  @constants[(type_of(value), word_of(value))] = register
   register
+}
+
+pub fn FrameLayout.known_constant(self, value: Value) -> Register? {
+  try @constants.get((type_of(value), word_of(value)))
 }
 
 pub fn FrameLayout.temporary(edit self) -> Register {

@@ -1,6 +1,7 @@
 // Runs register code.
 
 import ../arrays/heap { Heap }
+import ../batch/runner { Runner }
 import ../fault { CallFailed, Fault }
 import ../value { Value, type_of }
 import ./code { Address, Code, Register }
@@ -22,9 +23,11 @@ const max_idle_registers = 1 << 14
 
 // Script calls don't use the native stack, so only memory limits their depth. This is kept from one
 // of the host's calls to the next, so that a short one allocates nothing.
-pub type Interpreter { stack: List<Value> = [], callers: List<Caller> = [] }
+pub type Interpreter { stack: List<Value> = [], callers: List<Caller> = [], runner: Runner }
 
-pub fn Interpreter.new() -> Interpreter { Interpreter {} }
+pub fn Interpreter.new(code: Code) -> Interpreter {
+  Interpreter { runner: Runner.new(code.plans.size) }
+}
 
 pub fn Interpreter.run(
   edit self,
@@ -45,7 +48,8 @@ pub fn Interpreter.run(
 }
 
 fn Interpreter.tidy_up(edit self) {
-  if @stack.size > max_idle_registers { self = Interpreter.new() } else { @callers.clear() }
+  @callers.clear()
+  if @stack.size > max_idle_registers { (@stack, @callers) = ([], []) }
 }
 
 // The stack always reaches as far past a frame's base as a quick form could.
@@ -60,7 +64,7 @@ inline fn Interpreter.open_frame(edit self, code: Code, routine: u32, base: Size
 inline fn Interpreter.run_to_end(edit self, code: Code, edit heap: Heap, edit frame: Frame) -> Value
     fails Fault {
   loop {
-    match run_frame(code, edit frame.next, edit @stack[frame.base..], edit heap) {
+    match run_frame(code, edit frame.next, edit @stack[frame.base..], edit heap, edit @runner) {
       :call(to, number, first_argument) => {
         callee = @open_frame(code, number, frame.end)
         for position in 0..code.routines[number].parameter_count {
@@ -88,10 +92,12 @@ inline fn run_frame(
   edit next: Address,
   edit registers: [Value],
   edit heap: Heap,
+  edit runner: Runner,
 ) -> Pause fails Fault {
   loop {
     if code.quick[next] is not :general {
-      next = quick.run(code.quick, next, edit registers[..near_count], edit heap)
+      next =
+        quick.run(code.quick, next, edit registers[..near_count], edit heap, edit runner.backoffs)
     }
 
     instruction = code.instructions[next]
@@ -140,6 +146,7 @@ inline fn run_frame(
       :jump_if_type(value, kind, wanted, target) => {
         if (type_of(registers[value]) == kind) == wanted { next = target }
       }
+      :batch(plan) => runner.run(code.plans, plan, edit registers)
       :next_in_range(variable, counter, end, body) => {
         count = as_int(registers[counter])
         if count < as_int(registers[end]) {

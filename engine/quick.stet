@@ -5,13 +5,20 @@ import hint
 
 import ../arrays/heap { Heap }
 import ../arrays/holey { Index }
+import ../batch/runner { Backoff }
 import ../value { Value, type_of }
 import ./code { Address }
 import ./operators { is_at_most, is_equal, is_less }
 import ./quick_code { Quick, near_count }
 
 // Returns the address of the first instruction that it couldn't run.
-pub fn run(code: [Quick], start: Address, edit registers: [Value], edit heap: Heap) -> Address {
+pub fn run(
+  code: [Quick],
+  start: Address,
+  edit registers: [Value],
+  edit heap: Heap,
+  edit backoffs: [Backoff],
+) -> Address {
   require registers.size == near_count
 
   hint.no_inline()
@@ -113,6 +120,7 @@ pub fn run(code: [Quick], start: Address, edit registers: [Value], edit heap: He
         at = target
         continue
       }
+      :batch(plan) => if backoffs[plan].wait > 0 { backoffs[plan].wait -= 1 } else { break }
       :next_in_range(variable, counter, end, body) => {
         :int(count) = registers[counter] else break
         :int(limit) = registers[end] else break

@@ -37,6 +37,7 @@ pub type Quick =
   | jump_if_equal_int(Near, Bool, Address, Int)
   | jump_if_type(Near, Type, Address)
   | jump_unless_type(Near, Type, Address)
+  | batch(u32)
   | next_in_range(Near, Near, Near, Address)
   | next_element(Near, Near, Near, Near, Address)
 
@@ -87,6 +88,7 @@ fn with_registers(instruction: Instruction) -> Quick? {
     :jump_if_equal(a, b, wanted, target) => :jump_if_equal(try near(a), try near(b), wanted, target)
     :jump_if_type(value, kind, true, target) => :jump_if_type(try near(value), kind, target)
     :jump_if_type(value, kind, false, target) => :jump_unless_type(try near(value), kind, target)
+    :batch(plan) => :batch(plan)
     :next_in_range(variable, counter, end, body) =>
       :next_in_range(try near(variable), try near(counter), try near(end), body)
     :next_element(index, item, array, cursor, body) =>

@@ -15,3 +15,4 @@ pub fn Texts.intern(edit self, text: Str) -> TextId {
 }
 
 pub fn Texts.get(self, id: TextId) -> Str? { try @contents.get(Int(id)) }
+pub fn Texts.find(self, text: Str) -> TextId? { try @ids.get(text) }

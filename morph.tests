@@ -1,0 +1,84 @@
+// Runs random loops with batches and quick forms and without them, and compares all that a host can
+// see, down to faults, layouts and what the sites have learned.
+
+import random { Rng }
+
+import ./script {
+  Arithmetic, Expr, Statement, array_of, assign, float, for_range, function, give_back, int, local,
+}
+
+// Leaves the machine to run each instruction by itself, in full.
+fn Machine.slow_down(edit self) {
+  @code.quick.fill(:general)
+  for address, edit instruction in @code.instructions {
+    if instruction is :batch(_) { instruction = :jump(u32(address + 1)) }
+  }
+}
+
+type Writer { rng: Rng }
+
+fn Writer.pick<T: Copy + Owned>(edit self, choices: [T]) -> T { choices[@rng.below(choices.size)] }
+fn Writer.name(edit self, choices: [Str]) -> Text { choices[@rng.below(choices.size)] }
+
+fn Writer.number(edit self, depth: Int) -> Expr {
+  match @rng.below(if depth > 0 { 7 } else { 4 }) {
+    0 => int(@pick([1, 2, 3, 7, 20, -1, 255, 1 << 58]))
+    1 => @pick([local("step"), local("x"), local("x"), float(0.1)])
+    2 | 3 => local("i")
+    else => :arithmetic(@pick(Arithmetic.all), @number(depth - 1), @number(depth - 1))
+  }
+}
+
+fn Writer.change(edit self, name: Str) -> Statement {
+  amount = @number(1)
+  assign(name, @pick([
+    local(name).plus(amount),
+    amount.plus(local(name)),
+    local(name).minus(amount),
+  ]))
+}
+
+fn Writer.statement(edit self) -> Statement {
+  match @rng.below(4) {
+    0 => assign(@name(["x", "last"]), @number(2))
+    1 => assign("last", local(@name(["total", "other", "x"])))
+    else => @change(@name(["total", "total", "other", "x"]))
+  }
+}
+
+fn Writer.any_loop(edit self) -> Statement {
+  body = [assign("x", @number(1))] + List.filled_by(1 + @rng.below(3), _ => @statement())
+  for_range("i", int(@pick([0, 1, 1, -15])), int(@pick([5, 30, 60])), body)
+}
+
+const variables: List<Text> = ["i", "x", "step", "total", "other", "last"]
+
+fn Writer.function(edit self) -> Function {
+  var body = variables.map(name => assign(name, @pick([int(0), int(1), int(3), float(0.5)])))
+  body.push(@any_loop())
+  body.push(give_back(array_of(variables.map(name => local(name)))))
+  function("main", [], body)
+}
+
+// Unlike ==, the text tells the two zeros apart, and finds NaN equal to itself.
+fn describe(machine: Machine, value: Value) -> Text {
+  if value is not :array(_) { return "{value}" }
+  elements = machine.elements(value).map(each => "{each.index}: {describe(machine, each.value)}")
+  "{machine.layout(value)} {machine.length(value)} {elements}"
+}
+
+fn outcome(edit machine: Machine) -> Text {
+  answer = machine.call("main") catch failure { return "{failure}" }
+  describe(machine, answer)
+}
+
+test "batches and quick forms change nothing that a host can see" (seed: u64) {
+  var writer = Writer { rng: random.new(seed) }
+  program = [writer.function()]
+  var machine = Machine.new(program), slow = Machine.new(program)
+  slow.slow_down()
+  for _ in 0..2 {
+    expect outcome(edit machine) == outcome(edit slow)
+    expect machine.sites() == slow.sites()
+  }
+}
