@@ -4,7 +4,8 @@
 import random { Rng }
 
 import ./script {
-  Arithmetic, Expr, Statement, array_of, assign, float, for_range, function, give_back, int, local,
+  Arithmetic, Comparison, Expr, Statement, array_of, assign, both, either, float, for_range,
+  function, give_back, int, leave_loop, local, negated, repeat_while, when,
 }
 
 // Leaves the machine to run each instruction by itself, in full.
@@ -23,14 +24,14 @@ fn Writer.name(edit self, choices: [Str]) -> Text { choices[@rng.below(choices.s
 fn Writer.number(edit self, depth: Int) -> Expr {
   match @rng.below(if depth > 0 { 7 } else { 4 }) {
     0 => int(@pick([1, 2, 3, 7, 20, -1, 255, 1 << 58]))
-    1 => @pick([local("step"), local("x"), local("x"), float(0.1)])
+    1 => @pick([local("step"), local("step"), float(0.1)])
     2 | 3 => local("i")
     else => :arithmetic(@pick(Arithmetic.all), @number(depth - 1), @number(depth - 1))
   }
 }
 
 fn Writer.change(edit self, name: Str) -> Statement {
-  amount = @number(1)
+  amount = @pick([@number(1), local("x")])
   assign(name, @pick([
     local(name).plus(amount),
     amount.plus(local(name)),
@@ -38,17 +39,40 @@ fn Writer.change(edit self, name: Str) -> Statement {
   ]))
 }
 
-fn Writer.statement(edit self) -> Statement {
-  match @rng.below(4) {
-    0 => assign(@name(["x", "last"]), @number(2))
-    1 => assign("last", local(@name(["total", "other", "x"])))
-    else => @change(@name(["total", "total", "other", "x"]))
+fn Writer.condition(edit self, depth: Int) -> Expr {
+  match @rng.below(if depth > 0 { 8 } else { 5 }) {
+    0 => local("i").equals(int(@rng.below(40)))
+    1 => local("i").remainder(int(3)).equals(int(0))
+    2 => @pick([local("x").has_type(:int), local("x").has_type(:float), local("last")])
+    3 | 4 => :compare(@pick(Comparison.all), @number(1), @number(0))
+    5 => negated(@condition(depth - 1))
+    6 => both(@condition(depth - 1), @condition(depth - 1))
+    else => either(@condition(depth - 1), @condition(depth - 1))
   }
 }
 
+fn Writer.statement(edit self, depth: Int) -> Statement {
+  match @rng.below(if depth > 0 { 8 } else { 5 }) {
+    0 => assign(@name(["x", "last", "step"]), @number(2))
+    1 => assign("last", @pick([local("total"), local("other"), @condition(0)]))
+    2 | 3 | 4 => @change(@name(["total", "total", "other", "other", "x"]))
+    5 => when(local("i").equals(int(@rng.below(60))), [@pick([leave_loop(), @statement(0)])])
+    else => when(@condition(1), @block(1, depth - 1), @block(0, depth - 1))
+  }
+}
+
+fn Writer.block(edit self, at_least: Int, depth: Int) -> List<Statement> {
+  List.filled_by(at_least + @rng.below(2), _ => @statement(depth))
+}
+
 fn Writer.any_loop(edit self) -> Statement {
-  body = [assign("x", @number(1))] + List.filled_by(1 + @rng.below(3), _ => @statement())
-  for_range("i", int(@pick([0, 1, 1, -15])), int(@pick([5, 30, 60])), body)
+  i = local("i")
+  body = [assign("x", @number(1).plus(i))] + @block(1 + @rng.below(2), 2)
+  match @rng.below(4) {
+    0 => repeat_while(i.is_less_than(int(200)), body + [assign("i", i.plus(int(1)))])
+    1 => repeat_while(i.is_at_least(int(-400)), [assign("i", i.minus(int(2)))] + body)
+    else => for_range("i", int(@pick([0, 1, 1, -15])), int(@pick([5, 30, 60])), body)
+  }
 }
 
 const variables: List<Text> = ["i", "x", "step", "total", "other", "last"]

@@ -5,22 +5,40 @@
 // settled does the batch take effect, and the interpreter then runs the unusual pass by itself.
 
 import ../engine/code { Register }
-import ../script { Arithmetic }
+import ../script { Arithmetic, Comparison }
+import ../value { Type }
 
 // The number of a step, and of the column that it works out. A step only reads earlier columns.
 pub type Node = Size
 
 pub type Step =
-  | register(Register)  // One that no pass changes.
+  | constant(Type, Int)  // As a word, since 0.0 would equal -0.0.
+  | register(Register)   // One that no pass changes.
   | counter(Register)
+  | stepping(Stepping)
   | arithmetic(Arithmetic, Node, Node)
   | running_total(Total)
+  | compare(Comparison, Node, Node)
+  | type_test(Node, Type)
+  | negated(Node)
+  | both(Node, Node)
+  | either(Node, Node)
+  // These two only end the batch: unless a column has bools, and at its first lane with this one.
+  | need_bools(Node)
+  | stop_at(Node, Bool)
+
+// A variable that each pass moves by the same amount. Its column has what the pass starts with.
+pub data Stepping { variable: Register, is_subtracting: Bool, amount: Node }
+
+// A column of bools that says which lanes take a branch, or none outside any branch.
+pub type Mask = Node?
 
 // A variable that each pass adds to or subtracts from. Its column has what the pass leaves there.
-pub data Total { variable: Register, is_subtracting: Bool, amount: Node }
+pub data Total { variable: Register, is_subtracting: Bool, amount: Node, mask: Mask }
 
-// A range has the registers of its counter and its end.
-pub type Source = range(Register, Register)
+// A range has the registers of its counter and its end. A while loop is endless, and has a step
+// that stops it.
+pub type Source = range(Register, Register) | endless
 
 pub data Plan {
   source: Source,

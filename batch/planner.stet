@@ -4,32 +4,32 @@ import ../engine/code { Register }
 import ../engine/frame_layout { FrameLayout }
 import ../engine/texts { Texts }
 import ../script { Expr, Statement }
-import ./plan { Node, Plan, Source, Step, Total }
+import ../value { Value, type_of }
+import ../word { word_of }
+import ./plan { Mask, Node, Plan, Source, Step, Stepping, Total }
+import ./shapes { Change, can_be_masked, change_to, is_pure, is_simple, max_depth }
 
 // A longer loop is left to the interpreter, since its columns wouldn't stay in the cache.
 const max_steps = 64
 
 type Planner {
   plan: Plan,
-  // The registers of the function's variables and constants.
   layout: read FrameLayout,
   texts: read Texts,
-  // What each statement that assigns to a variable would give it.
-  assignments: Map<Text, List<Expr>> = Map(),
+  // How many places in the loop assign to each variable.
+  assignments: Map<Text, Int> = Map(),
+  // What's given to each variable that a statement outside any branch assigns to.
+  new_values: Map<Text, Expr> = Map(),
   // The variables that have a column at this point in the pass.
   known: Map<Text, Node> = Map(),
 }
 
 type Unsuitable {}
 
-// The loop has to have been compiled, so that its variables and constants have registers.
+// The loop's body has to have been compiled, so that its variables have registers.
 pub fn plan_loop(statement: Statement, source: Source, layout: FrameLayout, texts: Texts) -> Plan? {
   var planner = Planner { plan: Plan { source }, layout, texts }
   planner.plan_passes(statement) catch _ { return none }
-  for name, node in planner.known {
-    if planner.assignments.has(name) { planner.plan.results.push((layout.variable(name), node)) }
-  }
-
   take planner.plan
 }
 
@@ -37,65 +37,142 @@ fn Planner.plan_passes(edit self, statement: Statement) fails Unsuitable {
   match (statement, @plan.source) {
     (:for_range(name, _, _, body), :range(counter, _)) => {
       @bind(name, :counter(counter))
-      @note_assignments(body)
-      @block(body)
+      @note_body(body)
+      @block(body, none)
+    }
+    (:repeat_while(condition, body), :endless) => {
+      if not is_pure(condition) { fail Unsuitable {} }
+      @note_body(body)
+      _ = @add(:stop_at(@condition(condition), false))
+      @block(body, none)
     }
     else => panic("the source is the loop's own")
   }
+
+  for name, node in @known { @plan.results.push((@register_of(name), node)) }
 }
 
 // Gives one of the loop's own variables its column.
 fn Planner.bind(edit self, name: Str, step: Step) fails Unsuitable {
   @known[name] = @add(step)
-  @assignments.get_or_insert(name, []).push(:gap)
+  @assignments.increment(name)
 }
 
-fn Planner.note_assignments(edit self, body: [Statement]) fails Unsuitable {
+fn Planner.note_body(edit self, body: [Statement]) fails Unsuitable {
+  if not body.all(is_simple) { fail Unsuitable {} }
+  @count_assignments(body, max_depth)
   for statement in body {
-    if not is_simple(statement) { fail Unsuitable {} }
-    if statement is :assign(name, value) { @assignments.get_or_insert(name, []).push(value) }
+    if statement is :assign(name, value) { @new_values[name] = value }
   }
 }
 
-fn Planner.block(edit self, body: [Statement]) fails Unsuitable {
+fn Planner.count_assignments(edit self, body: [Statement], depth: Int) fails Unsuitable {
+  if depth == 0 { fail Unsuitable {} }
+  for statement in body {
+    if statement is :assign(name, _) { @assignments.increment(name) }
+    if statement is :when(_, then, otherwise) {
+      if can_be_masked(then) { @count_assignments(then, depth - 1) }
+      if can_be_masked(otherwise) { @count_assignments(otherwise, depth - 1) }
+    }
+  }
+}
+
+fn Planner.block(edit self, body: [Statement], mask: Mask) fails Unsuitable {
   for statement in body {
     match statement {
-      :assign(name, value) => @known[name] = @assigned_column(name, value)
+      :assign(name, value) => @known[name] = @assigned_column(name, value, mask)
       :evaluate(expr) => _ = @column(expr)
+      :when(condition, then, otherwise) => {
+        truths = @condition(condition)
+        if not then.is_empty() { @branch(then, truths, mask) }
+        if not otherwise.is_empty() { @branch(otherwise, @add(:negated(truths)), mask) }
+      }
       else => fail Unsuitable {}
     }
   }
 }
 
-fn Planner.assigned_column(edit self, name: Str, value: Expr) -> Node fails Unsuitable {
-  if @known.has(name) or @assignments.get(name)?.size != 1 { return @column(value) }
-  Change { is_subtracting, amount } = change_to(name, value) else return @column(value)
-  total = Total { variable: @layout.variable(name), is_subtracting, amount: @column(amount) }
-  @add(:running_total(total))
+// A branch that batches can't run is left to the interpreter, in the hope that it's seldom taken.
+fn Planner.branch(edit self, body: [Statement], truths: Node, outer: Mask) fails Unsuitable {
+  mask = if outer is some(node) { @add(:both(node, truths)) } else { truths }
+  if can_be_masked(body) { @block(body, mask) } else { _ = @add(:stop_at(mask, true)) }
 }
 
+fn Planner.assigned_column(edit self, name: Str, value: Expr, mask: Mask) -> Node fails Unsuitable {
+  if not @known.has(name)
+      and @assignments.get(name) == 1
+      and change_to(name, value) is some(change) {
+    amount = @column(change.amount)
+    variable = @register_of(name)
+    return @add(:running_total(Total {
+      variable,
+      is_subtracting: change.is_subtracting,
+      amount,
+      mask,
+    }))
+  }
+
+  if mask is not none { fail Unsuitable {} }
+  @column(value)
+}
+
+// A variable that's read before it's assigned has what the last pass left, which a batch only knows
+// in advance if it moves by a fixed amount.
+fn Planner.variable(edit self, name: Str) -> Node fails Unsuitable {
+  if @known.get(name) is some(node) { return node }
+  if not @assignments.has(name) { return @add(:register(@register_of(name))) }
+  node = @add(:stepping(@stepping(name)))
+  @known[name] = node
+  node
+}
+
+fn Planner.stepping(edit self, name: Str) -> Stepping fails Unsuitable {
+  value = copy (@new_values.get(name) else fail Unsuitable {})
+  Change { is_subtracting, amount } = change_to(name, value) else fail Unsuitable {}
+  is_fixed = amount is :int(_) or (amount is :local(other) and not @assignments.has(other))
+  if not is_fixed or @assignments.get(name) != 1 { fail Unsuitable {} }
+  Stepping { variable: @register_of(name), is_subtracting, amount: @column(amount) }
+}
+
+fn Planner.condition(edit self, expr: Expr) -> Node fails Unsuitable {
+  node = @column(expr)
+  if expr is not (:compare(_, _, _)
+      | :type_test(_, _)
+      | :negated(_)
+      | :both(_, _)
+      | :either(_, _)) {
+    _ = @add(:need_bools(node))
+  }
+
+  node
+}
+
+// Every lane works out both sides of a pair of conditions. If the second would fault where it isn't
+// needed, that only ends the batch.
 fn Planner.column(edit self, expr: Expr) -> Node fails Unsuitable {
   match expr {
-    :gap | :bool(_) | :int(_) | :float(_) | :text(_) | :local(_) => {
-      if expr is :local(name) and @known.get(name) is some(node) { return node }
-      @add(:register(@fixed_register(expr) else fail Unsuitable {}))
-    }
+    :gap => @constant(:gap)
+    :bool(truth) => @constant(:bool(truth))
+    :int(n) => @constant(:int(n))
+    :float(x) => @constant(:float(x))
+    :text(contents) => @constant(:text(@texts.find(contents) else fail Unsuitable {}))
+    :local(name) => @variable(name)
     :arithmetic(operator, a, b) => @add(:arithmetic(operator, @column(a), @column(b)))
+    :compare(comparison, a, b) => @add(:compare(comparison, @column(a), @column(b)))
+    :type_test(a, kind) => @add(:type_test(@column(a), kind))
+    :negated(a) => @add(:negated(@condition(a)))
+    :both(a, b) => @add(:both(@condition(a), @condition(b)))
+    :either(a, b) => @add(:either(@condition(a), @condition(b)))
     else => fail Unsuitable {}
   }
 }
 
-// Returns the register of a constant, or of a variable that no pass assigns to.
-fn Planner.fixed_register(self, expr: Expr) -> Register? {
-  match expr {
-    :gap => @layout.known_constant(:gap)
-    :bool(truth) => @layout.known_constant(:bool(truth))
-    :int(n) => @layout.known_constant(:int(n))
-    :float(x) => @layout.known_constant(:float(x))
-    :text(contents) => @layout.known_constant(:text(try @texts.find(contents)))
-    :local(name) if not @assignments.has(name) => @layout.variable(name)
-    else => none
-  }
+fn Planner.constant(edit self, value: Value) -> Node fails Unsuitable {
+  @add(:constant(type_of(value), word_of(value)))
+}
+
+fn Planner.register_of(self, name: Str) -> Register fails Unsuitable {
+  @layout.find_variable(name) else fail Unsuitable {}
 }
 
 fn Planner.add(edit self, step: Step) -> Node fails Unsuitable {
@@ -103,37 +180,4 @@ fn Planner.add(edit self, step: Step) -> Node fails Unsuitable {
   if @plan.steps.size == max_steps { fail Unsuitable {} }
   @plan.steps.push(step)
   @plan.steps.size - 1
-}
-
-data Change { is_subtracting: Bool, amount: read Expr }
-
-// Returns what a new value adds to the variable or subtracts from it, if that's all it does.
-fn change_to(name: Str, value: Expr) -> Change? {
-  :arithmetic(operator, a, b) = value else return none
-  if operator is :add | :subtract and a is :local(first) and first == name {
-    return Change { is_subtracting: operator is :subtract, amount: b }
-  }
-
-  if operator is :add and b is :local(second) and second == name {
-    return Change { is_subtracting: false, amount: a }
-  }
-
-  none
-}
-
-// Whether a statement is of a kind that batches can run.
-fn is_simple(statement: Statement) -> Bool {
-  match statement {
-    :assign(_, expr) | :evaluate(expr) => is_pure(expr, max_steps)
-    else => false
-  }
-}
-
-// Whether an expression changes nothing, and is nested no deeper than `depth`.
-fn is_pure(expr: Expr, depth: Int) -> Bool {
-  depth > 0 and match expr {
-    :gap | :bool(_) | :int(_) | :float(_) | :text(_) | :local(_) => true
-    :arithmetic(_, a, b) => is_pure(a, depth - 1) and is_pure(b, depth - 1)
-    else => false
-  }
 }

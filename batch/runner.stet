@@ -1,9 +1,11 @@
 // Runs loops in batches, as their plans say.
 
 import ../value { Value }
+import ../word { value_of }
 import ./arithmetic { calculate, running_total }
 import ./column { Column, Lanes, lane_count }
-import ./plan { Plan, Step }
+import ./conditions { combine, compare, negate }
+import ./plan { Plan, Step, Stepping, Total }
 
 // For fewer passes than this, the interpreter is quicker.
 const min_lanes = 12
@@ -50,6 +52,7 @@ fn passes_left(plan: Plan, registers: [Value]) -> Lanes {
       :int(limit) = registers[end] else return 0
       limit.saturating_sub(next).clamp(0, lane_count)
     }
+    :endless => lane_count
   }
 }
 
@@ -63,8 +66,7 @@ fn Runner.run_batch(edit self, plan: Plan, edit registers: [Value], asked: Lanes
   }
 
   for (variable, node) in plan.results { registers[variable] = @columns[node].at(count - 1) }
-  :range(position, _) = plan.source
-  if edit registers[position] is :int(next) { next += count }
+  if plan.source is :range(position, _) and edit registers[position] is :int(next) { next += count }
   count
 }
 
@@ -77,17 +79,49 @@ inline fn work_out(
   count: Lanes,
 ) -> Lanes {
   match step {
-    :register(register) => {
-      out.fill(registers[register], count)
-      count
-    }
+    :constant(kind, word) => out.fill(value_of(kind, word), count)
+    :register(register) => out.fill(registers[register], count)
     :counter(register) => {
-      if registers[register] is :int(first) and out.count_from(first, 1, count) { count } else { 0 }
+      if not (registers[register] is :int(first) and out.count_from(first, 1, count)) { return 0 }
     }
-    :arithmetic(operator, a, b) => calculate(operator, columns[a], columns[b], edit out, count)
-    :running_total(total) => {
-      start = registers[total.variable]
-      running_total(start, total.is_subtracting, columns[total.amount], none, edit out, count)
+    :stepping(stepping) => if not try_stepping(stepping, registers, columns, edit out, count) {
+      return 0
     }
+    :arithmetic(operator, a, b) =>
+      return calculate(operator, columns[a], columns[b], edit out, count)
+    :running_total(Total { variable, is_subtracting, amount, mask }) => {
+      bools: read Column? = if mask is some(node) { columns[node] } else { none }
+      return running_total(
+        registers[variable],
+        is_subtracting,
+        columns[amount],
+        bools,
+        edit out,
+        count,
+      )
+    }
+    :compare(comparison, a, b) =>
+      return compare(comparison, columns[a], columns[b], edit out, count)
+    :type_test(a, kind) => out.fill(:bool(columns[a].kind == kind), count)
+    :negated(a) => negate(columns[a], edit out, count)
+    :both(a, b) => combine(columns[a], columns[b], needs_both: true, edit out, count)
+    :either(a, b) => combine(columns[a], columns[b], needs_both: false, edit out, count)
+    :need_bools(a) => if columns[a].kind is not :bool { return 0 }
+    :stop_at(a, truth) => return columns[a].find(Int(truth), count)
   }
+
+  count
+}
+
+fn try_stepping(
+  stepping: Stepping,
+  registers: [Value],
+  columns: [Column],
+  edit out: Column,
+  count: Lanes,
+) -> Bool {
+  :int(first) = registers[stepping.variable] else return false
+  :int(amount) = columns[stepping.amount].at(0) else return false
+  stride = if stepping.is_subtracting { 0.checked_sub(amount) else return false } else { amount }
+  out.count_from(first, stride, count)
 }

@@ -93,6 +93,7 @@ fn Compiler.statement(edit self, statement: Statement) fails Mistake {
     }
     :repeat_while(condition, body) => {
       start = @loop_body(body)
+      @try_batches(statement, :endless)
       @close_loop(@branch(condition, true), start)
     }
     :for_range(name, first, end, body) => {

@@ -35,10 +35,7 @@ pub fn FrameLayout.variable_to_assign(edit self, name: Str) -> Register {
   register
 }
 
-// Takes a variable that the code so far has read or assigned.
-pub fn FrameLayout.variable(self, name: Str) -> Register {
-  (@variables.get(name) else panic("it was compiled")).register
-}
+pub fn FrameLayout.find_variable(self, name: Str) -> Register? { @variables.get(name)?.register }
 
 // Returns a name that's read and never assigned, which is most likely misspelled.
 pub fn FrameLayout.unassigned_name(self) -> Text? {
@@ -51,14 +48,11 @@ pub fn FrameLayout.unassigned_name(self) -> Text? {
 
 // Constants share a register only if their bits are the same, so 0.0 and -0.0 don't.
 pub fn FrameLayout.constant(edit self, value: Value) -> Register {
-  if @known_constant(value) is some(register) { return register }
+  key = (type_of(value), word_of(value))
+  if @constants.get(key) is some(register) { return register }
   register = @add_register(value)
-  @constants[(type_of(value), word_of(value))] = register
+  @constants[key] = register
   register
-}
-
-pub fn FrameLayout.known_constant(self, value: Value) -> Register? {
-  try @constants.get((type_of(value), word_of(value)))
 }
 
 pub fn FrameLayout.temporary(edit self) -> Register {

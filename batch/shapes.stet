@@ -1,0 +1,49 @@
+// Which statements and expressions batches can run, as far as their form alone can say.
+
+import ../script { Expr, Statement }
+
+// Anything that's nested deeper is left to the interpreter, so that planning takes little stack.
+pub const max_depth = 32
+
+pub data Change { is_subtracting: Bool, amount: read Expr }
+
+// Returns what a new value adds to the variable or subtracts from it, if that's all it does.
+pub fn change_to(name: Str, value: Expr) -> Change? {
+  :arithmetic(operator, a, b) = value else return none
+  if operator is :add | :subtract and a is :local(first) and first == name {
+    return Change { is_subtracting: operator is :subtract, amount: b }
+  }
+
+  if operator is :add and b is :local(second) and second == name {
+    return Change { is_subtracting: false, amount: a }
+  }
+
+  none
+}
+
+// A `when` only needs a simple condition, since either branch can be left to the interpreter.
+pub fn is_simple(statement: Statement) -> Bool {
+  match statement {
+    :assign(_, expr) | :evaluate(expr) | :when(expr, _, _) => is_pure(expr)
+    else => false
+  }
+}
+
+// Whether a branch can be run for only some of a batch's lanes.
+pub fn can_be_masked(body: [Statement]) -> Bool {
+  body.all(statement => {
+    is_simple(statement)
+      and if statement is :assign(name, value) { change_to(name, value) is not none } else { true }
+  })
+}
+
+// Whether an expression changes nothing.
+pub fn is_pure(expr: Expr, depth: Int = max_depth) -> Bool {
+  depth > 0 and match expr {
+    :gap | :bool(_) | :int(_) | :float(_) | :text(_) | :local(_) => true
+    :type_test(a, _) | :negated(a) => is_pure(a, depth - 1)
+    :arithmetic(_, a, b) | :compare(_, a, b) | :both(a, b) | :either(a, b) =>
+      is_pure(a, depth - 1) and is_pure(b, depth - 1)
+    else => false
+  }
+}
