@@ -4,8 +4,8 @@
 import random { Rng }
 
 import ./script {
-  Arithmetic, Comparison, Expr, Statement, array_of, assign, both, either, float, for_range,
-  function, give_back, int, leave_loop, local, negated, repeat_while, when,
+  Arithmetic, Comparison, Expr, Statement, array_of, assign, both, either, float, for_each,
+  for_range, function, give_back, int, leave_loop, local, negated, repeat_while, when,
 }
 
 // Leaves the machine to run each instruction by itself, in full.
@@ -21,8 +21,30 @@ type Writer { rng: Rng }
 fn Writer.pick<T: Copy + Owned>(edit self, choices: [T]) -> T { choices[@rng.below(choices.size)] }
 fn Writer.name(edit self, choices: [Str]) -> Text { choices[@rng.below(choices.size)] }
 
+fn Writer.array(edit self) -> Expr {
+  if @rng.below(6) > 0 { return local(@name(["xs", "ys"])) }
+  local("rows").at(@pick([int(1), local("i").remainder(int(3))]))
+}
+
+fn Writer.index(edit self) -> Expr {
+  i = local("i")
+  @pick([
+    i,
+    i,
+    i,
+    i,
+    i.plus(int(1)),
+    i.times(int(2)),
+    i.remainder(int(3)),
+    int(0),
+    int(40).minus(i),
+  ])
+}
+
 fn Writer.number(edit self, depth: Int) -> Expr {
-  match @rng.below(if depth > 0 { 7 } else { 4 }) {
+  match @rng.below(if depth > 0 { 9 } else { 6 }) {
+    4 => @array().at(@index())
+    5 => if @rng.below(3) == 0 { @array().length() } else { @array().at(local("i")) }
     0 => int(@pick([1, 2, 3, 7, 20, -1, 255, 1 << 58]))
     1 => @pick([local("step"), local("step"), float(0.1)])
     2 | 3 => local("i")
@@ -68,7 +90,8 @@ fn Writer.block(edit self, at_least: Int, depth: Int) -> List<Statement> {
 fn Writer.any_loop(edit self) -> Statement {
   i = local("i")
   body = [assign("x", @number(1).plus(i))] + @block(1 + @rng.below(2), 2)
-  match @rng.below(4) {
+  match @rng.below(7) {
+    2 | 3 => for_each("i", "x", @array(), body[1..])
     0 => repeat_while(i.is_less_than(int(200)), body + [assign("i", i.plus(int(1)))])
     1 => repeat_while(i.is_at_least(int(-400)), [assign("i", i.minus(int(2)))] + body)
     else => for_range("i", int(@pick([0, 1, 1, -15])), int(@pick([5, 30, 60])), body)
@@ -81,7 +104,28 @@ fn Writer.function(edit self) -> Function {
   var body = variables.map(name => assign(name, @pick([int(0), int(1), int(3), float(0.5)])))
   body.push(@any_loop())
   body.push(give_back(array_of(variables.map(name => local(name)))))
-  function("main", [], body)
+  function("main", ["xs", "ys", "rows"], body)
+}
+
+// Most arrays are all of one storage, and the rest have a few other values or gaps.
+fn Writer.items(edit self) -> List<Value> {
+  kind = @rng.below(4)
+  var items = List.filled_by(@pick([3, 130, 130, 130]), n => match kind {
+    0 => Value.float(F64(n) / 8.0)
+    1 => :int(n * 1000 + 1)
+    else => :int(n % 50 + 1)
+  })
+
+  for _ in 0..@pick([0, 0, 1, 3]) {
+    items[@rng.below(items.size)] = @pick([Value.gap, :float(2.5), :float(2.5), :int(-3)])
+  }
+
+  items
+}
+
+fn arguments(edit machine: Machine, lists: [List<Value>]) -> List<Value> {
+  arrays = lists.map(items => machine.new_array(items))
+  [arrays[0], arrays[1], machine.new_array(arrays)]
 }
 
 // Unlike ==, the text tells the two zeros apart, and finds NaN equal to itself.
@@ -91,18 +135,24 @@ fn describe(machine: Machine, value: Value) -> Text {
   "{machine.layout(value)} {machine.length(value)} {elements}"
 }
 
-fn outcome(edit machine: Machine) -> Text {
-  answer = machine.call("main") catch failure { return "{failure}" }
-  describe(machine, answer)
+fn outcome(edit machine: Machine, arrays: [Value]) -> Text {
+  answer = machine.call("main", arrays) catch failure {
+    return "{failure} {describe(machine, arrays[2])}"
+  }
+
+  "{describe(machine, answer)} {describe(machine, arrays[2])}"
 }
 
 test "batches and quick forms change nothing that a host can see" (seed: u64) {
   var writer = Writer { rng: random.new(seed) }
   program = [writer.function()]
+  lists = List.filled_by(3, _ => writer.items())
   var machine = Machine.new(program), slow = Machine.new(program)
   slow.slow_down()
+  arrays = arguments(edit machine, lists)
+  slow_arrays = arguments(edit slow, lists)
   for _ in 0..2 {
-    expect outcome(edit machine) == outcome(edit slow)
+    expect outcome(edit machine, arrays) == outcome(edit slow, slow_arrays)
     expect machine.sites() == slow.sites()
   }
 }

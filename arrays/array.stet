@@ -78,6 +78,15 @@ pub inline fn Array.first_from(edit self, from: Length) -> Element? {
   }
 }
 
+// Returns the cells, for reading many at once, if those in the range are all elements.
+pub inline fn Array.cells_without_gaps(self, from: Size, to: Size) -> read Cells? {
+  match @form {
+    :packed(cells) => cells
+    :short(_) => none
+    :holey(holey) => holey.cells_without_gaps(from, to)
+  }
+}
+
 // Lists the elements in order of index.
 pub fn Array.elements(self) -> List<Element> {
   if @form is :holey(holey) { return holey.elements() }

@@ -44,6 +44,13 @@ pub inline fn Dense.first_from(self, from: Int) -> Int? {
   if index < @cells.count() { index } else { none }
 }
 
+// Returns the cells if those in the range are all elements.
+pub inline fn Dense.cells_without_gaps(self, from: Size, to: Size) -> read Cells? {
+  is_part = to - from < @cells.count()
+  is_clear = @gap_count == 0 or (is_part and @gaps.count_in(from, to) == 0)
+  if is_clear { @cells } else { none }
+}
+
 // Visits the elements in order of index.
 pub inline fn Dense.each(self, visit: fn(Int, Value)) {
   for index in 0..@cells.count() {

@@ -77,6 +77,10 @@ pub inline fn HoleyArray.first_from(edit self, from: Length) -> Element? {
   @outliers.first_from(index)
 }
 
+pub inline fn HoleyArray.cells_without_gaps(self, from: Size, to: Size) -> read Cells? {
+  @dense.cells_without_gaps(from, to)
+}
+
 // Lists the elements in order of index.
 pub fn HoleyArray.elements(self) -> List<Element> {
   var elements = List<Element>()

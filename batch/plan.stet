@@ -23,8 +23,13 @@ pub type Step =
   | negated(Node)
   | both(Node, Node)
   | either(Node, Node)
-  // These two only end the batch: unless a column has bools, and at its first lane with this one.
+  // In these, the array comes before the index.
+  | element(Node, Node)
+  | length(Node)
+  // These work out no column, and only end the batch: if a column isn't bools, if it's gaps, or at
+  // the first lane that has this bool.
   | need_bools(Node)
+  | need_elements(Node)
   | stop_at(Node, Bool)
 
 // A variable that each pass moves by the same amount. Its column has what the pass starts with.
@@ -36,9 +41,9 @@ pub type Mask = Node?
 // A variable that each pass adds to or subtracts from. Its column has what the pass leaves there.
 pub data Total { variable: Register, is_subtracting: Bool, amount: Node, mask: Mask }
 
-// A range has the registers of its counter and its end. A while loop is endless, and has a step
-// that stops it.
-pub type Source = range(Register, Register) | endless
+// A range has the registers of its counter and its end, and an array's elements have those of the
+// index to search from and the array. A while loop is endless, and has a step that stops it.
+pub type Source = range(Register, Register) | elements(Register, Register) | endless
 
 pub data Plan {
   source: Source,

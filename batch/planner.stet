@@ -36,7 +36,16 @@ pub fn plan_loop(statement: Statement, source: Source, layout: FrameLayout, text
 fn Planner.plan_passes(edit self, statement: Statement) fails Unsuitable {
   match (statement, @plan.source) {
     (:for_range(name, _, _, body), :range(counter, _)) => {
-      @bind(name, :counter(counter))
+      @bind(name, @add(:counter(counter)))
+      @note_body(body)
+      @block(body, none)
+    }
+    (:for_each(index_name, item_name, _, body), :elements(cursor, array)) => {
+      indexes = @add(:counter(cursor))
+      items = @add(:element(@add(:register(array)), indexes))
+      _ = @add(:need_elements(items))
+      @bind(index_name, indexes)
+      @bind(item_name, items)
       @note_body(body)
       @block(body, none)
     }
@@ -53,8 +62,8 @@ fn Planner.plan_passes(edit self, statement: Statement) fails Unsuitable {
 }
 
 // Gives one of the loop's own variables its column.
-fn Planner.bind(edit self, name: Str, step: Step) fails Unsuitable {
-  @known[name] = @add(step)
+fn Planner.bind(edit self, name: Str, node: Node) {
+  @known[name] = node
   @assignments.increment(name)
 }
 
@@ -163,6 +172,8 @@ fn Planner.column(edit self, expr: Expr) -> Node fails Unsuitable {
     :negated(a) => @add(:negated(@condition(a)))
     :both(a, b) => @add(:both(@condition(a), @condition(b)))
     :either(a, b) => @add(:either(@condition(a), @condition(b)))
+    :element(array, index) => @add(:element(@column(array), @column(index)))
+    :length_of(array) => @add(:length(@column(array)))
     else => fail Unsuitable {}
   }
 }

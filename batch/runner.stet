@@ -1,11 +1,13 @@
 // Runs loops in batches, as their plans say.
 
+import ../arrays/heap { Heap }
 import ../value { Value }
 import ../word { value_of }
 import ./arithmetic { calculate, running_total }
 import ./column { Column, Lanes, lane_count }
 import ./conditions { combine, compare, negate }
 import ./plan { Plan, Step, Stepping, Total }
+import ./reads { read_elements, read_lengths }
 
 // For fewer passes than this, the interpreter is quicker.
 const min_lanes = 12
@@ -23,14 +25,14 @@ pub fn Runner.new(plan_count: Size) -> Runner {
 }
 
 // Runs the loop's next passes, until they run out or one of them needs the interpreter.
-pub fn Runner.run(edit self, plans: [Plan], number: u32, edit registers: [Value]) {
+pub fn Runner.run(edit self, plans: [Plan], number: u32, edit registers: [Value], edit heap: Heap) {
   plan = plans[number]
   var done = 0
   loop {
-    asked = passes_left(plan, registers)
+    asked = passes_left(plan, registers, heap)
     if asked < min_lanes and done == 0 { return @backoffs[number].lengthen() }
     if asked == 0 { break }
-    count = @run_batch(plan, edit registers, asked)
+    count = @run_batch(plan, edit registers, edit heap, asked)
     done += count
     if done < max(min_lanes, asked / 4) { return @backoffs[number].lengthen() }
     if count < lane_count { break }
@@ -45,28 +47,43 @@ fn Backoff.lengthen(edit self) {
 }
 
 // Counts no more than a batch can hold.
-fn passes_left(plan: Plan, registers: [Value]) -> Lanes {
+fn passes_left(plan: Plan, registers: [Value], heap: Heap) -> Lanes {
   match plan.source {
     :range(counter, end) => {
       :int(next) = registers[counter] else return 0
       :int(limit) = registers[end] else return 0
       limit.saturating_sub(next).clamp(0, lane_count)
     }
+    :elements(cursor, array) => {
+      :int(next) = registers[cursor] else return 0
+      :array(id) = registers[array] else return 0
+      (heap.array(id).length() - next).clamp(0, lane_count)
+    }
     :endless => lane_count
   }
 }
 
 // Returns how many passes it ran.
-fn Runner.run_batch(edit self, plan: Plan, edit registers: [Value], asked: Lanes) -> Lanes {
+fn Runner.run_batch(
+  edit self,
+  plan: Plan,
+  edit registers: [Value],
+  edit heap: Heap,
+  asked: Lanes,
+) -> Lanes {
   while @columns.size < plan.steps.size { @columns.push(Column {}) }
   var count = asked
   for node, step in plan.steps {
-    count = work_out(step, registers, @columns[..node], edit @columns[node], count)
+    count = work_out(step, registers, heap, @columns[..node], edit @columns[node], count)
     if count == 0 { return 0 }
   }
 
   for (variable, node) in plan.results { registers[variable] = @columns[node].at(count - 1) }
-  if plan.source is :range(position, _) and edit registers[position] is :int(next) { next += count }
+  if plan.source is :range(position, _) | :elements(position, _)
+      and edit registers[position] is :int(next) {
+    next += count
+  }
+
   count
 }
 
@@ -74,6 +91,7 @@ fn Runner.run_batch(edit self, plan: Plan, edit registers: [Value], asked: Lanes
 inline fn work_out(
   step: Step,
   registers: [Value],
+  heap: Heap,
   columns: [Column],
   edit out: Column,
   count: Lanes,
@@ -106,6 +124,9 @@ inline fn work_out(
     :negated(a) => negate(columns[a], edit out, count)
     :both(a, b) => combine(columns[a], columns[b], needs_both: true, edit out, count)
     :either(a, b) => combine(columns[a], columns[b], needs_both: false, edit out, count)
+    :element(a, b) => return read_elements(heap, columns[a], columns[b], edit out, count)
+    :length(a) => return read_lengths(heap, columns[a], edit out, count)
+    :need_elements(a) => if columns[a].kind is :gap { return 0 }
     :need_bools(a) => if columns[a].kind is not :bool { return 0 }
     :stop_at(a, truth) => return columns[a].find(Int(truth), count)
   }

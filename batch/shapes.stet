@@ -41,8 +41,8 @@ pub fn can_be_masked(body: [Statement]) -> Bool {
 pub fn is_pure(expr: Expr, depth: Int = max_depth) -> Bool {
   depth > 0 and match expr {
     :gap | :bool(_) | :int(_) | :float(_) | :text(_) | :local(_) => true
-    :type_test(a, _) | :negated(a) => is_pure(a, depth - 1)
-    :arithmetic(_, a, b) | :compare(_, a, b) | :both(a, b) | :either(a, b) =>
+    :type_test(a, _) | :negated(a) | :length_of(a) => is_pure(a, depth - 1)
+    :arithmetic(_, a, b) | :compare(_, a, b) | :both(a, b) | :either(a, b) | :element(a, b) =>
       is_pure(a, depth - 1) and is_pure(b, depth - 1)
     else => false
   }

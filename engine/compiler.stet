@@ -110,6 +110,7 @@ fn Compiler.statement(edit self, statement: Statement) fails Mistake {
       array = @temporary_with(source)
       cursor = @temporary_with(:int(0))
       start = @loop_body(body)
+      @try_batches(statement, :elements(cursor, array))
       @close_loop(@emit_jump(:next_element(index, item, array, cursor, unknown)), start)
     }
     :leave_loop => {

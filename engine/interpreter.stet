@@ -146,7 +146,7 @@ inline fn run_frame(
       :jump_if_type(value, kind, wanted, target) => {
         if (type_of(registers[value]) == kind) == wanted { next = target }
       }
-      :batch(plan) => runner.run(code.plans, plan, edit registers)
+      :batch(plan) => runner.run(code.plans, plan, edit registers, edit heap)
       :next_in_range(variable, counter, end, body) => {
         count = as_int(registers[counter])
         if count < as_int(registers[end]) {

@@ -1,0 +1,124 @@
+// Reads elements into a column. Each function returns how many lanes it read, which is fewer than
+// `count` if the next has another type or might fault.
+
+import hint
+
+import ../arrays/array { Array }
+import ../arrays/cells { Cells }
+import ../arrays/heap { Heap }
+import ../arrays/holey { Index }
+import ../value { Type, Value, type_of }
+import ../word { array_of, word_of }
+import ./column { Column, Lanes }
+
+pub fn read_elements(
+  heap: Heap,
+  arrays: Column,
+  indexes: Column,
+  edit out: Column,
+  count: Lanes,
+) -> Lanes {
+  if arrays.kind is not :array or indexes.kind is not :int { return 0 }
+  array = heap.array(array_of(arrays.words[0]))
+  from = Index.of(indexes.words[0]) else return 0
+  first = array.get(from)
+  if arrays.is_constant() and indexes.is_constant() {
+    out.fill(first, count)
+    return count
+  }
+
+  out.start(type_of(first))
+  if not arrays.is_constant() {
+    return read_from_each(heap, arrays, indexes, edit out, count)
+  }
+
+  if from < array.cell_count() {
+    is_run = indexes.stride == 1
+    end = if is_run { min(from + count, array.cell_count()) } else { array.cell_count() }
+    if array.cells_without_gaps(if is_run { from } else { 0 }, end) is some(cells) {
+      if is_run { return read_run(cells, from, edit out, end - from) }
+      return read_cells(cells, indexes, edit out, count)
+    }
+  }
+
+  each_word(edit out, count, lane => any_word(array, indexes.words[lane], type_of(first)))
+}
+
+pub fn read_lengths(heap: Heap, arrays: Column, edit out: Column, count: Lanes) -> Lanes {
+  if arrays.kind is not :array { return 0 }
+  if arrays.is_constant() {
+    out.fill(:int(heap.array(array_of(arrays.words[0])).length()), count)
+    return count
+  }
+
+  out.start(:int)
+  each_word(edit out, count, lane => heap.array(array_of(arrays.words[lane])).length())
+}
+
+simd fn read_run(cells: Cells, from: Size, edit out: Column, count: Lanes) -> Lanes {
+  match cells {
+    :bytes(items) => for lane, item in items[from..from + count] { out.words[lane] = item }
+    :floats(words) | :ints(words) => out.words[..count].copy_from(words[from..from + count])
+    :mixed(items) => {
+      run = items[from..from + count]
+      if out.kind is :array {
+        return each_word(edit out, count, lane => word_if(run[lane], :array))
+      }
+
+      kind = out.kind
+      return each_word(edit out, count, lane => word_if(run[lane], kind))
+    }
+    :tagged(tagged) => {
+      out.words[..count].copy_from(tagged.words[from..from + count])
+      return tagged.types[from..from + count].find_where(kind => kind != out.kind) else count
+    }
+  }
+
+  count
+}
+
+fn read_cells(cells: Cells, indexes: Column, edit out: Column, count: Lanes) -> Lanes {
+  kind = out.kind
+  match cells {
+    :bytes(items) => each_word(edit out, count, lane => Int(try items.get(indexes.words[lane])))
+    :floats(words) | :ints(words) =>
+      each_word(edit out, count, lane => try words.get(indexes.words[lane]))
+    else => each_word(edit out, count, lane => word_if(try cells.get(indexes.words[lane]), kind))
+  }
+}
+
+// Each lane has its own array, as with a matrix's column or a table's field.
+fn read_from_each(
+  heap: Heap,
+  arrays: Column,
+  indexes: Column,
+  edit out: Column,
+  count: Lanes,
+) -> Lanes {
+  kind = out.kind
+  each_word(edit out, count, lane => {
+    array = heap.array(array_of(arrays.words[lane]))
+    index = indexes.words[lane]
+    match array.form {
+      :packed(:floats(words)) if kind is :float => try words.get(index)
+      :packed(:ints(words)) if kind is :int => try words.get(index)
+      :packed(:bytes(items)) if kind is :int => Int(try items.get(index))
+      :short(short) if index >= 0 and kind is not :gap => word_if(short.get(index), kind)
+      else => any_word(array, index, kind)
+    }
+  })
+}
+
+fn any_word(array: Array, index: Int, kind: Type) -> Int? {
+  hint.no_inline()
+  word_if(array.get(try Index.of(index)), kind)
+}
+
+inline fn word_if(value: Value, kind: Type) -> Int? {
+  if type_of(value) == kind { word_of(value) } else { none }
+}
+
+inline fn each_word(edit out: Column, count: Lanes, word_at: fn(Int) -> Int?) -> Lanes {
+  for lane in 0..count { out.words[lane] = word_at(lane) else return lane }
+  count
+}
