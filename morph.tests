@@ -5,7 +5,8 @@ import random { Rng }
 
 import ./script {
   Arithmetic, Comparison, Expr, Statement, array_of, assign, both, either, float, for_each,
-  for_range, function, give_back, int, leave_loop, local, negated, repeat_while, when,
+  for_range, function, gap, give_back, int, leave_loop, local, negated, new_array, repeat_while,
+  when,
 }
 
 // Leaves the machine to run each instruction by itself, in full.
@@ -73,12 +74,20 @@ fn Writer.condition(edit self, depth: Int) -> Expr {
   }
 }
 
+fn Writer.target(edit self) -> Expr { @pick([@array(), local("out"), local("out")]) }
+
+fn Writer.item(edit self) -> Expr {
+  @pick([@number(1), @number(1), local("x"), local("total"), @condition(0), gap()])
+}
+
 fn Writer.statement(edit self, depth: Int) -> Statement {
-  match @rng.below(if depth > 0 { 8 } else { 5 }) {
+  match @rng.below(if depth > 0 { 12 } else { 9 }) {
+    5 | 6 => @target().push(@item())
+    7 | 8 => @target().set(@pick([@index(), local("i"), local("i").times(int(70))]), @item())
     0 => assign(@name(["x", "last", "step"]), @number(2))
     1 => assign("last", @pick([local("total"), local("other"), @condition(0)]))
     2 | 3 | 4 => @change(@name(["total", "total", "other", "other", "x"]))
-    5 => when(local("i").equals(int(@rng.below(60))), [@pick([leave_loop(), @statement(0)])])
+    9 => when(local("i").equals(int(@rng.below(60))), [@pick([leave_loop(), @statement(0)])])
     else => when(@condition(1), @block(1, depth - 1), @block(0, depth - 1))
   }
 }
@@ -91,7 +100,8 @@ fn Writer.any_loop(edit self) -> Statement {
   i = local("i")
   body = [assign("x", @number(1).plus(i))] + @block(1 + @rng.below(2), 2)
   match @rng.below(7) {
-    2 | 3 => for_each("i", "x", @array(), body[1..])
+    2 | 3 =>
+      for_each("i", "x", @array(), [when(i.is_at_least(int(200)), [leave_loop()])] + body[1..])
     0 => repeat_while(i.is_less_than(int(200)), body + [assign("i", i.plus(int(1)))])
     1 => repeat_while(i.is_at_least(int(-400)), [assign("i", i.minus(int(2)))] + body)
     else => for_range("i", int(@pick([0, 1, 1, -15])), int(@pick([5, 30, 60])), body)
@@ -102,8 +112,10 @@ const variables: List<Text> = ["i", "x", "step", "total", "other", "last"]
 
 fn Writer.function(edit self) -> Function {
   var body = variables.map(name => assign(name, @pick([int(0), int(1), int(3), float(0.5)])))
+  body.push(assign("out", new_array()))
+  if @rng.below(4) == 0 { body.push(local("out").resize(int(30))) }
   body.push(@any_loop())
-  body.push(give_back(array_of(variables.map(name => local(name)))))
+  body.push(give_back(array_of(variables.map(name => local(name)) + [local("out")])))
   function("main", ["xs", "ys", "rows"], body)
 }
 

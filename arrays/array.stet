@@ -4,7 +4,8 @@
 // keeps track of them, and moves out again when the last is filled. Its form never shows: storage
 // and layout are always what they would be in the box.
 
-import ../value { ArrayId, Value }
+import ../value { ArrayId, Type, Value }
+import ./bulk
 import ./cells { Cells }
 import ./holey { HoleyArray, Index, Length }
 import ./outliers { Element }
@@ -157,6 +158,25 @@ pub inline fn Array.try_pop(edit self) -> Value? {
   }
 }
 
+// These two store values of one type, until one needs more than a plain store, and return how many
+// they stored. The first puts them in new cells, after the last.
+pub fn Array.append_words(edit self, kind: Type, words: [Int]) -> Size {
+  if @form is :holey(_) {
+    return @edit_holey((edit holey) => holey.append_words(kind, words))
+  }
+
+  @outgrow_slot()
+  if edit @form is :packed(cells) { bulk.push_words(edit cells, kind, words) } else { 0 }
+}
+
+pub fn Array.replace_words(edit self, indexes: [Int], kind: Type, words: [Int]) -> Size {
+  match edit @form {
+    :packed(cells) => bulk.replace_words(edit cells, indexes, kind, words)
+    :short(_) => 0
+    :holey(holey) => holey.replace_words(indexes, kind, words)
+  }
+}
+
 // Stores a value, or removes the element if the value is a gap. Either way, the length grows to
 // include the index.
 pub fn Array.set(edit self, index: Index, value: Value) {
@@ -198,11 +218,12 @@ fn Array.outgrow_slot(edit self) {
 }
 
 // Makes a change that may leave gaps, or fill the last of them.
-inline fn Array.edit_holey(edit self, apply: fn(edit HoleyArray)) {
+inline fn Array.edit_holey<R: Plain>(edit self, apply: fn(edit HoleyArray) -> R) -> R {
   if @form is not :holey(_) { @move_into_box() }
   :holey(holey) = edit @form else panic("it was just boxed")
-  apply(edit holey)
+  answer = apply(edit holey)
   if holey.has_no_gaps() { @form = :packed(holey.take_cells()) }
+  answer
 }
 
 fn Array.move_into_box(edit self) {

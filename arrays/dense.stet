@@ -5,7 +5,8 @@
 
 import bitset { BitSet }
 
-import ../value { Value }
+import ../value { Type, Value }
+import ./bulk
 import ./cells { Cells }
 import ./storage { Storage, narrowest_for }
 
@@ -99,6 +100,17 @@ pub inline fn Dense.try_pop(edit self) -> Value? {
   }
 
   if @gaps.has(@cells.count() - 2) { none } else { @cells.pop() }
+}
+
+// These two do as `try_push` and `try_replace` do for each word in turn, and return how many they
+// did.
+pub fn Dense.push_words(edit self, kind: Type, words: [Int]) -> Size {
+  bulk.push_words(edit @cells, kind, words)
+}
+
+pub fn Dense.replace_words(edit self, indexes: [Int], kind: Type, words: [Int]) -> Size {
+  count = indexes.find_where(index => index >= @cells.count() or @gaps.has(index)) else indexes.size
+  bulk.replace_words(edit @cells, indexes[..count], kind, words[..count])
 }
 
 // Stores an element, converting the storage and adding cells up to the index as needed.

@@ -3,7 +3,8 @@
 
 import bitset { BitSet }
 
-import ../value { ArrayId, Value }
+import ../value { ArrayId, Type, Value }
+import ../word { value_of }
 import ./array { Array }
 import ./holey { Index, Length }
 import ./outliers { Element }
@@ -126,6 +127,36 @@ pub inline fn Heap.pop(edit self, id: ArrayId) -> Value {
   last = @array(id).get(length - 1)
   @resize(id, length - 1)
   last
+}
+
+// These three do as `push` or `set` would for each word in turn.
+pub inline fn Heap.push_all(edit self, id: ArrayId, kind: Type, words: [Int]) {
+  @set_run(id, @array(id).length(), kind, words)
+}
+
+pub fn Heap.set_run(edit self, id: ArrayId, from: Index, kind: Type, words: [Int]) {
+  var done = 0
+  while done < words.size {
+    if from + done == @array(id).cell_count() {
+      count = @slots[id.slot].array.append_words(kind, words[done..])
+      @allowance -= count
+      done += count
+      if done == words.size { break }
+    }
+
+    @set(id, from + done, value_of(kind, words[done]))
+    done += 1
+  }
+}
+
+pub fn Heap.set_all(edit self, id: ArrayId, indexes: [Int], kind: Type, words: [Int]) {
+  var done = 0
+  while done < words.size {
+    done += @slots[id.slot].array.replace_words(indexes[done..], kind, words[done..])
+    if done == words.size { break }
+    @set(id, indexes[done], value_of(kind, words[done]))
+    done += 1
+  }
 }
 
 // Every change that might convert an array goes through here, so that its site hears of it.

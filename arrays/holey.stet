@@ -3,7 +3,7 @@
 // The elements near its start are dense. It becomes sparse when it also has outliers, which leaves
 // the dense part as it was, so a distant write costs the same however large the array is.
 
-import ../value { ArrayId, Value }
+import ../value { ArrayId, Type, Value }
 import ./cells { Cells }
 import ./dense { Dense }
 import ./outliers { Element, Outliers }
@@ -138,6 +138,17 @@ pub inline fn HoleyArray.try_pop(edit self) -> Value? {
   last = try @dense.try_pop()
   @length -= 1
   last
+}
+
+pub fn HoleyArray.append_words(edit self, kind: Type, words: [Int]) -> Size {
+  if @outliers.count() > 0 { return 0 }
+  count = @dense.push_words(kind, words)
+  @length = max(@length, @dense.cell_count())
+  count
+}
+
+pub fn HoleyArray.replace_words(edit self, indexes: [Int], kind: Type, words: [Int]) -> Size {
+  @dense.replace_words(indexes, kind, words)
 }
 
 // Stores a value, or removes the element if the value is a gap. Either way, the length grows to

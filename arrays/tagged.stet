@@ -26,6 +26,11 @@ pub inline fn Tagged.push(edit self, value: Value) {
   @words.push(word_of(value))
 }
 
+pub fn Tagged.extend(edit self, kind: StoredType, words: [Int]) {
+  @types.grow_by(words.size, kind)
+  @words.extend(words)
+}
+
 pub inline fn Tagged.pop(edit self) -> Value? { value_of(try @types.pop(), try @words.pop()) }
 
 pub fn Tagged.resize(edit self, count: Size) {

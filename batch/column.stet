@@ -68,3 +68,7 @@ pub fn Column.select(edit self, source: Column, mask: Column, count: Lanes) -> L
 
   selected
 }
+
+pub inline fn Column.has_array(self, word: Int, count: Lanes) -> Bool {
+  @kind is :array and if @is_constant() { @words[0] == word } else { @find(word, count) < count }
+}

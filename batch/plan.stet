@@ -45,9 +45,13 @@ pub data Total { variable: Register, is_subtracting: Bool, amount: Node, mask: M
 // index to search from and the array. A while loop is endless, and has a step that stops it.
 pub type Source = range(Register, Register) | elements(Register, Register) | endless
 
+// Sets an element, or pushes one if there's no index. In a pass, it comes after that many steps.
+pub data Write { array: Node, index: Node?, item: Node, mask: Mask, steps_before: Size }
+
 pub data Plan {
   source: Source,
   steps: List<Step> = [],
+  writes: List<Write> = [],
   // The column whose last lane each variable is left with.
   results: List<(Register, Node)> = [],
 }

@@ -6,7 +6,7 @@ import ../engine/texts { Texts }
 import ../script { Expr, Statement }
 import ../value { Value, type_of }
 import ../word { word_of }
-import ./plan { Mask, Node, Plan, Source, Step, Stepping, Total }
+import ./plan { Mask, Node, Plan, Source, Step, Stepping, Total, Write }
 import ./shapes { Change, can_be_masked, change_to, is_pure, is_simple, max_depth }
 
 // A longer loop is left to the interpreter, since its columns wouldn't stay in the cache.
@@ -91,6 +91,8 @@ fn Planner.block(edit self, body: [Statement], mask: Mask) fails Unsuitable {
     match statement {
       :assign(name, value) => @known[name] = @assigned_column(name, value, mask)
       :evaluate(expr) => _ = @column(expr)
+      :push(array, item) => @write(@column(array), none, @column(item), mask)
+      :set(array, index, item) => @write(@column(array), @column(index), @column(item), mask)
       :when(condition, then, otherwise) => {
         truths = @condition(condition)
         if not then.is_empty() { @branch(then, truths, mask) }
@@ -99,6 +101,11 @@ fn Planner.block(edit self, body: [Statement], mask: Mask) fails Unsuitable {
       else => fail Unsuitable {}
     }
   }
+}
+
+fn Planner.write(edit self, array: Node, index: Node?, item: Node, mask: Mask) fails Unsuitable {
+  if @plan.writes.size == max_steps { fail Unsuitable {} }
+  @plan.writes.push(Write { array, index, item, mask, steps_before: @plan.steps.size })
 }
 
 // A branch that batches can't run is left to the interpreter, in the hope that it's seldom taken.
@@ -186,8 +193,10 @@ fn Planner.register_of(self, name: Str) -> Register fails Unsuitable {
   @layout.find_variable(name) else fail Unsuitable {}
 }
 
+// A step that's repeated shares its column, unless it reads an element and a write came between.
 fn Planner.add(edit self, step: Step) -> Node fails Unsuitable {
-  if @plan.steps.find(step) is some(node) { return node }
+  oldest = if step is :element(_, _) { @plan.writes.last()?.steps_before else 0 } else { 0 }
+  if @plan.steps.find_last(step) is some(node) and node >= oldest { return node }
   if @plan.steps.size == max_steps { fail Unsuitable {} }
   @plan.steps.push(step)
   @plan.steps.size - 1

@@ -8,6 +8,7 @@ import ./column { Column, Lanes, lane_count }
 import ./conditions { combine, compare, negate }
 import ./plan { Plan, Step, Stepping, Total }
 import ./reads { read_elements, read_lengths }
+import ./writes
 
 // For fewer passes than this, the interpreter is quicker.
 const min_lanes = 12
@@ -71,11 +72,18 @@ fn Runner.run_batch(
   edit heap: Heap,
   asked: Lanes,
 ) -> Lanes {
-  while @columns.size < plan.steps.size { @columns.push(Column {}) }
+  used = plan.steps.size
+  while @columns.size < used + writes.spare_count { @columns.push(Column {}) }
   var count = asked
   for node, step in plan.steps {
     count = work_out(step, registers, heap, @columns[..node], edit @columns[node], count)
     if count == 0 { return 0 }
+  }
+
+  count = writes.safe_lanes(plan, @columns, heap, count)
+  if count == 0 { return 0 }
+  for write in plan.writes {
+    writes.apply(write, @columns[..used], edit @columns[used..], edit heap, count)
   }
 
   for (variable, node) in plan.results { registers[variable] = @columns[node].at(count - 1) }

@@ -25,6 +25,8 @@ pub fn change_to(name: Str, value: Expr) -> Change? {
 pub fn is_simple(statement: Statement) -> Bool {
   match statement {
     :assign(_, expr) | :evaluate(expr) | :when(expr, _, _) => is_pure(expr)
+    :push(array, item) => is_pure(array) and is_pure(item)
+    :set(array, index, item) => is_pure(array) and is_pure(index) and is_pure(item)
     else => false
   }
 }

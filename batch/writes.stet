@@ -1,0 +1,104 @@
+// A batch's changes to arrays. They're made one statement at a time, and not one pass at a time,
+// after all of the batch's reads. So they may only be made where that order can't show.
+
+import ../arrays/heap { Heap }
+import ../arrays/holey { Index }
+import ../word { array_of }
+import ./column { Column, Lanes, lane_count }
+import ./plan { Plan, Write }
+
+// Returns how many lanes can be run. The batch ends before the first write that isn't safe.
+pub fn safe_lanes(plan: Plan, columns: [Column], heap: Heap, asked: Lanes) -> Lanes {
+  var count = asked
+  for number, write in plan.writes {
+    first = first_lane(write, columns, count)
+    if first < count and not is_safe(plan, number, columns, heap, count) { count = first }
+  }
+
+  count
+}
+
+// The lanes that a mask picks are gathered in spare columns.
+pub const spare_count = 2
+
+pub fn apply(
+  write: Write,
+  columns: [Column],
+  edit spares: [Column],
+  edit heap: Heap,
+  count: Lanes,
+) {
+  if first_lane(write, columns, count) == count { return }
+  id = array_of(columns[write.array].words[0])
+  items = columns[write.item]
+  if write.mask is some(mask) {
+    selected = spares[0].select(items, columns[mask], count)
+    index = write.index else return heap.push_all(id, items.kind, spares[0].words[..selected])
+    _ = spares[1].select(columns[index], columns[mask], count)
+    return heap.set_all(id, spares[1].words[..selected], items.kind, spares[0].words[..selected])
+  }
+
+  index = write.index else return heap.push_all(id, items.kind, items.words[..count])
+  indexes = columns[index]
+  from = indexes.words[0]
+  if indexes.stride == 1 and from >= heap.array(id).cell_count() {
+    return heap.set_run(id, from, items.kind, items.words[..count])
+  }
+
+  heap.set_all(id, indexes.words[..count], items.kind, items.words[..count])
+}
+
+// Returns the first lane that makes the write, or `count` if none does.
+fn first_lane(write: Write, columns: [Column], count: Lanes) -> Lanes {
+  if write.mask is some(mask) { columns[mask].find(1, count) } else { 0 }
+}
+
+// A write has to go to one array, which no other write changes, and mustn't fault or be read.
+fn is_safe(plan: Plan, number: Int, columns: [Column], heap: Heap, count: Lanes) -> Bool {
+  write = plan.writes[number]
+  arrays = columns[write.array]
+  if arrays.kind is not :array or not arrays.is_constant() { return false }
+  target = arrays.words[0]
+  length = heap.array(array_of(target)).length()
+  highest = match write.index {
+    some(index) => highest_index(columns[index], count) else return false
+    none => length.checked_add(lane_count) else return false
+  }
+
+  for other_number, other in plan.writes {
+    if other_number != number
+        and columns[other.array].has_array(target, count)
+        and first_lane(other, columns, count) < count {
+      return false
+    }
+  }
+
+  for node, step in plan.steps {
+    if step is :length(array) and columns[array].has_array(target, count) and highest >= length {
+      return false
+    }
+
+    // A pass may read an element and then replace it, if no other pass has the same index.
+    if step is :element(array, index) and columns[array].has_array(target, count) {
+      has_own_index = write.index == index and columns[index].stride is some(stride) and stride != 0
+      if not has_own_index or node >= write.steps_before { return false }
+    }
+  }
+
+  true
+}
+
+// Returns none if any lane isn't an index.
+simd fn highest_index(indexes: Column, count: Lanes) -> Index? {
+  if indexes.kind is not :int { return none }
+  var lowest = min(indexes.words[0], indexes.words[count - 1])
+  var highest = max(indexes.words[0], indexes.words[count - 1])
+  if indexes.stride is none {
+    for lane in 0..count {
+      lowest = min(lowest, indexes.words[lane])
+      highest = max(highest, indexes.words[lane])
+    }
+  }
+
+  if lowest < 0 { none } else { Index.of(highest) }
+}
