@@ -76,16 +76,19 @@ fn Writer.condition(edit self, depth: Int) -> Expr {
 
 fn Writer.target(edit self) -> Expr { @pick([@array(), local("out"), local("out")]) }
 
+fn Writer.literal(edit self) -> Expr { array_of(List.filled_by(@rng.below(5), _ => @item())) }
+
 fn Writer.item(edit self) -> Expr {
+  if @rng.below(4) == 0 { return @literal() }
   @pick([@number(1), @number(1), local("x"), local("total"), @condition(0), gap()])
 }
 
 fn Writer.statement(edit self, depth: Int) -> Statement {
   match @rng.below(if depth > 0 { 12 } else { 9 }) {
-    5 | 6 => @target().push(@item())
+    5 | 6 => @target().push(@pick([@item(), @item(), local("last")]))
     7 | 8 => @target().set(@pick([@index(), local("i"), local("i").times(int(70))]), @item())
     0 => assign(@name(["x", "last", "step"]), @number(2))
-    1 => assign("last", @pick([local("total"), local("other"), @condition(0)]))
+    1 => assign("last", @pick([local("total"), local("other"), @condition(0), @literal()]))
     2 | 3 | 4 => @change(@name(["total", "total", "other", "other", "x"]))
     9 => when(local("i").equals(int(@rng.below(60))), [@pick([leave_loop(), @statement(0)])])
     else => when(@condition(1), @block(1, depth - 1), @block(0, depth - 1))
@@ -167,4 +170,14 @@ test "batches and quick forms change nothing that a host can see" (seed: u64) {
     expect outcome(edit machine, arrays) == outcome(edit slow, slow_arrays)
     expect machine.sites() == slow.sites()
   }
+}
+
+test "a batch doesn't hide from a site what one of its older arrays learns" {
+  fill =
+    for_range("i", int(0), int(20), [assign("x", array_of([int(1)])), local("xs").push(local("x"))])
+  var machine = Machine.new([function("fill", ["xs"], [fill, give_back(local("x"))])])
+  older = machine.call("fill", [machine.new_array()])
+  _ = machine.call("fill", [older])
+  storages = machine.elements(older)[1..4].map(each => machine.layout(each.value).storage)
+  expect storages == [:bytes, :mixed, :mixed]
 }

@@ -75,6 +75,11 @@ pub fn Heap.has(self, id: ArrayId) -> Bool {
 
 pub inline fn Heap.array(self, id: ArrayId) -> read Array { @slots[id.slot].array }
 
+pub fn Heap.site_of(self, id: ArrayId) -> u32? {
+  site = @slots[id.slot].site
+  if site == no_site { none } else { site }
+}
+
 pub inline fn Heap.first_from(edit self, id: ArrayId, from: Length) -> Element? {
   @slots[id.slot].array.first_from(from)
 }

@@ -26,6 +26,9 @@ pub type Step =
   // In these, the array comes before the index.
   | element(Node, Node)
   | length(Node)
+  // Has the site's number. The arrays aren't created until the batch takes effect, so no other step
+  // may read this column.
+  | literal(u32)
   // These work out no column, and only end the batch: if a column isn't bools, if it's gaps, or at
   // the first lane that has this bool.
   | need_bools(Node)
@@ -48,9 +51,12 @@ pub type Source = range(Register, Register) | elements(Register, Register) | end
 // Sets an element, or pushes one if there's no index. In a pass, it comes after that many steps.
 pub data Write { array: Node, index: Node?, item: Node, mask: Mask, steps_before: Size }
 
+pub data Literal { node: Node, site: u32, items: List<Node> }
+
 pub data Plan {
   source: Source,
   steps: List<Step> = [],
+  literals: List<Literal> = [],
   writes: List<Write> = [],
   // The column whose last lane each variable is left with.
   results: List<(Register, Node)> = [],

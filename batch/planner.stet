@@ -6,7 +6,7 @@ import ../engine/texts { Texts }
 import ../script { Expr, Statement }
 import ../value { Value, type_of }
 import ../word { word_of }
-import ./plan { Mask, Node, Plan, Source, Step, Stepping, Total, Write }
+import ./plan { Literal, Mask, Node, Plan, Source, Step, Stepping, Total, Write }
 import ./shapes { Change, can_be_masked, change_to, is_pure, is_simple, max_depth }
 
 // A longer loop is left to the interpreter, since its columns wouldn't stay in the cache.
@@ -16,6 +16,7 @@ type Planner {
   plan: Plan,
   layout: read FrameLayout,
   texts: read Texts,
+  next_site: u32,
   // How many places in the loop assign to each variable.
   assignments: Map<Text, Int> = Map(),
   // What's given to each variable that a statement outside any branch assigns to.
@@ -26,10 +27,20 @@ type Planner {
 
 type Unsuitable {}
 
-// The loop's body has to have been compiled, so that its variables have registers.
-pub fn plan_loop(statement: Statement, source: Source, layout: FrameLayout, texts: Texts) -> Plan? {
-  var planner = Planner { plan: Plan { source }, layout, texts }
+// The loop's body has to have been compiled, so that its variables have registers. Its sites have
+// the numbers from the first of `sites` to just before the second.
+pub fn plan_loop(
+  statement: Statement,
+  source: Source,
+  sites: (u32, u32),
+  layout: FrameLayout,
+  texts: Texts,
+) -> Plan? {
+  var planner = Planner { plan: Plan { source }, layout, texts, next_site: sites.0 }
   planner.plan_passes(statement) catch _ { return none }
+
+  // If a branch that's left to the interpreter has a site too, the plan's numbers may be off.
+  if not planner.plan.literals.is_empty() and planner.next_site != sites.1 { return none }
   take planner.plan
 }
 
@@ -91,8 +102,8 @@ fn Planner.block(edit self, body: [Statement], mask: Mask) fails Unsuitable {
     match statement {
       :assign(name, value) => @known[name] = @assigned_column(name, value, mask)
       :evaluate(expr) => _ = @column(expr)
-      :push(array, item) => @write(@column(array), none, @column(item), mask)
-      :set(array, index, item) => @write(@column(array), @column(index), @column(item), mask)
+      :push(array, item) => @write(@column(array), none, @stored(item), mask)
+      :set(array, index, item) => @write(@column(array), @column(index), @stored(item), mask)
       :when(condition, then, otherwise) => {
         truths = @condition(condition)
         if not then.is_empty() { @branch(then, truths, mask) }
@@ -129,7 +140,7 @@ fn Planner.assigned_column(edit self, name: Str, value: Expr, mask: Mask) -> Nod
   }
 
   if mask is not none { fail Unsuitable {} }
-  @column(value)
+  @stored(value)
 }
 
 // A variable that's read before it's assigned has what the last pass left, which a batch only knows
@@ -163,6 +174,18 @@ fn Planner.condition(edit self, expr: Expr) -> Node fails Unsuitable {
   node
 }
 
+// Returns the column of a value that's only stored, which may be of new arrays.
+fn Planner.stored(edit self, expr: Expr) -> Node fails Unsuitable {
+  if expr is :local(name) { return @variable(name) }
+  :array_of(exprs, _) = expr else return @column(expr)
+  site = @next_site
+  @next_site += 1
+  items = exprs.map(item => @stored(item))
+  node = @add(:literal(site))
+  @plan.literals.push(Literal { node, site, items })
+  node
+}
+
 // Every lane works out both sides of a pair of conditions. If the second would fault where it isn't
 // needed, that only ends the batch.
 fn Planner.column(edit self, expr: Expr) -> Node fails Unsuitable {
@@ -172,7 +195,11 @@ fn Planner.column(edit self, expr: Expr) -> Node fails Unsuitable {
     :int(n) => @constant(:int(n))
     :float(x) => @constant(:float(x))
     :text(contents) => @constant(:text(@texts.find(contents) else fail Unsuitable {}))
-    :local(name) => @variable(name)
+    :local(name) => {
+      node = @variable(name)
+      if @plan.steps[node] is :literal(_) { fail Unsuitable {} }
+      node
+    }
     :arithmetic(operator, a, b) => @add(:arithmetic(operator, @column(a), @column(b)))
     :compare(comparison, a, b) => @add(:compare(comparison, @column(a), @column(b)))
     :type_test(a, kind) => @add(:type_test(@column(a), kind))

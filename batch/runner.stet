@@ -25,7 +25,8 @@ pub fn Runner.new(plan_count: Size) -> Runner {
   Runner { backoffs: List.filled(plan_count, Backoff {}) }
 }
 
-// Runs the loop's next passes, until they run out or one of them needs the interpreter.
+// Runs the loop's next passes, until they run out or one of them needs the interpreter. So
+// does a collection, which the next array that it creates will start.
 pub fn Runner.run(edit self, plans: [Plan], number: u32, edit registers: [Value], edit heap: Heap) {
   plan = plans[number]
   var done = 0
@@ -36,7 +37,7 @@ pub fn Runner.run(edit self, plans: [Plan], number: u32, edit registers: [Value]
     count = @run_batch(plan, edit registers, edit heap, asked)
     done += count
     if done < max(min_lanes, asked / 4) { return @backoffs[number].lengthen() }
-    if count < lane_count { break }
+    if count < lane_count or (not plan.literals.is_empty() and heap.is_collection_due()) { break }
   }
 
   @backoffs[number] = Backoff {}
@@ -82,6 +83,11 @@ fn Runner.run_batch(
 
   count = writes.safe_lanes(plan, @columns, heap, count)
   if count == 0 { return 0 }
+  for literal in plan.literals {
+    node = literal.node
+    writes.create(literal, @columns[..node], edit @columns[node], edit heap, count)
+  }
+
   for write in plan.writes {
     writes.apply(write, @columns[..used], edit @columns[used..], edit heap, count)
   }
@@ -134,6 +140,7 @@ inline fn work_out(
     :either(a, b) => combine(columns[a], columns[b], needs_both: false, edit out, count)
     :element(a, b) => return read_elements(heap, columns[a], columns[b], edit out, count)
     :length(a) => return read_lengths(heap, columns[a], edit out, count)
+    :literal(_) => out.start(:array)
     :need_elements(a) => if columns[a].kind is :gap { return 0 }
     :need_bools(a) => if columns[a].kind is not :bool { return 0 }
     :stop_at(a, truth) => return columns[a].find(Int(truth), count)

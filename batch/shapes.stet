@@ -24,9 +24,10 @@ pub fn change_to(name: Str, value: Expr) -> Change? {
 // A `when` only needs a simple condition, since either branch can be left to the interpreter.
 pub fn is_simple(statement: Statement) -> Bool {
   match statement {
-    :assign(_, expr) | :evaluate(expr) | :when(expr, _, _) => is_pure(expr)
-    :push(array, item) => is_pure(array) and is_pure(item)
-    :set(array, index, item) => is_pure(array) and is_pure(index) and is_pure(item)
+    :evaluate(expr) | :when(expr, _, _) => is_pure(expr)
+    :assign(_, value) => is_storable(value)
+    :push(array, item) => is_pure(array) and is_storable(item)
+    :set(array, index, item) => is_pure(array) and is_pure(index) and is_storable(item)
     else => false
   }
 }
@@ -34,9 +35,17 @@ pub fn is_simple(statement: Statement) -> Bool {
 // Whether a branch can be run for only some of a batch's lanes.
 pub fn can_be_masked(body: [Statement]) -> Bool {
   body.all(statement => {
-    is_simple(statement)
-      and if statement is :assign(name, value) { change_to(name, value) is not none } else { true }
+    is_simple(statement) and match statement {
+      :assign(name, value) => change_to(name, value) is not none
+      :push(_, item) | :set(_, _, item) => is_pure(item)
+      else => true
+    }
   })
+}
+
+fn is_storable(expr: Expr, depth: Int = max_depth) -> Bool {
+  :array_of(items, _) = expr else return is_pure(expr, depth)
+  depth > 0 and items.all(item => is_storable(item, depth - 1))
 }
 
 // Whether an expression changes nothing.

@@ -3,9 +3,9 @@
 
 import ../arrays/heap { Heap }
 import ../arrays/holey { Index }
-import ../word { array_of }
+import ../word { array_of, word_of }
 import ./column { Column, Lanes, lane_count }
-import ./plan { Plan, Write }
+import ./plan { Literal, Plan, Write }
 
 // Returns how many lanes can be run. The batch ends before the first write that isn't safe.
 pub fn safe_lanes(plan: Plan, columns: [Column], heap: Heap, asked: Lanes) -> Lanes {
@@ -16,6 +16,21 @@ pub fn safe_lanes(plan: Plan, columns: [Column], heap: Heap, asked: Lanes) -> La
   }
 
   count
+}
+
+// Creates an array for each lane, one after another, since its site may learn from each.
+pub fn create(
+  literal: Literal,
+  columns: [Column],
+  edit out: Column,
+  edit heap: Heap,
+  count: Lanes,
+) {
+  for lane in 0..count {
+    id = heap.create(literal.site)
+    for item in literal.items { _ = heap.push(id, columns[item].at(lane)) }
+    out.words[lane] = word_of(:array(id))
+  }
 }
 
 // The lanes that a mask picks are gathered in spare columns.
@@ -53,12 +68,14 @@ fn first_lane(write: Write, columns: [Column], count: Lanes) -> Lanes {
   if write.mask is some(mask) { columns[mask].find(1, count) } else { 0 }
 }
 
-// A write has to go to one array, which no other write changes, and mustn't fault or be read.
+// A write has to go to one array, which no other write changes, and mustn't fault or be read. Nor
+// may it teach a site that the batch creates arrays at.
 fn is_safe(plan: Plan, number: Int, columns: [Column], heap: Heap, count: Lanes) -> Bool {
   write = plan.writes[number]
   arrays = columns[write.array]
   if arrays.kind is not :array or not arrays.is_constant() { return false }
   target = arrays.words[0]
+  if plan.literals.any(literal => heap.site_of(array_of(target)) == literal.site) { return false }
   length = heap.array(array_of(target)).length()
   highest = match write.index {
     some(index) => highest_index(columns[index], count) else return false

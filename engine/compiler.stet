@@ -92,16 +92,14 @@ fn Compiler.statement(edit self, statement: Statement) fails Mistake {
       @land(to_end)
     }
     :repeat_while(condition, body) => {
-      start = @loop_body(body)
-      @try_batches(statement, :endless)
+      start = @loop_body(statement, :endless, body)
       @close_loop(@branch(condition, true), start)
     }
     :for_range(name, first, end, body) => {
       variable = @layout.variable_to_assign(name)
       counter = @temporary_with(first)
       limit = @temporary_with(end)
-      start = @loop_body(body)
-      @try_batches(statement, :range(counter, limit))
+      start = @loop_body(statement, :range(counter, limit), body)
       @close_loop(@emit_jump(:next_in_range(variable, counter, limit, unknown)), start)
     }
     :for_each(index_name, item_name, source, body) => {
@@ -109,8 +107,7 @@ fn Compiler.statement(edit self, statement: Statement) fails Mistake {
       item = @layout.variable_to_assign(item_name)
       array = @temporary_with(source)
       cursor = @temporary_with(:int(0))
-      start = @loop_body(body)
-      @try_batches(statement, :elements(cursor, array))
+      start = @loop_body(statement, :elements(cursor, array), body)
       @close_loop(@emit_jump(:next_element(index, item, array, cursor, unknown)), start)
     }
     :leave_loop => {
@@ -125,19 +122,21 @@ fn Compiler.statement(edit self, statement: Statement) fails Mistake {
 
 // A loop's test comes after its body, so that each pass takes only one jump. This emits a jump to
 // the test and then the body, and returns the body's address.
-fn Compiler.loop_body(edit self, body: [Statement]) -> Address fails Mistake {
+fn Compiler.loop_body(edit self, statement: Statement, source: Source, body: [Statement]) -> Address
+    fails Mistake {
   to_test = @emit_jump(:jump(unknown))
   start = @next_address()
+  first_site = u32(@code.sites.size)
   @loop_exits.push([])
   @block(body)
   @land(to_test)
-  start
-}
+  sites = (first_site, u32(@code.sites.size))
+  if plan_loop(statement, source, sites, @layout, @texts) is some(plan) {
+    @emit(:batch(u32(@code.plans.size)))
+    @code.plans.push(plan)
+  }
 
-fn Compiler.try_batches(edit self, statement: Statement, source: Source) {
-  plan = plan_loop(statement, source, @layout, @texts) else return
-  @emit(:batch(u32(@code.plans.size)))
-  @code.plans.push(plan)
+  start
 }
 
 fn Compiler.close_loop(edit self, repeats: Jumps, start: Address) {
