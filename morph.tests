@@ -62,6 +62,12 @@ fn Writer.change(edit self, name: Str) -> Statement {
   ]))
 }
 
+fn Writer.scramble(edit self, name: Str) -> Statement {
+  product = @pick([local(name), local(name).times(int(48_271)), @number(0).times(local(name))])
+  sum = @pick([product, product.plus(@number(0)), local("x").plus(product)])
+  assign(name, sum.remainder(@pick([int(97), int(2_147_483_647), local("step")])))
+}
+
 fn Writer.condition(edit self, depth: Int) -> Expr {
   match @rng.below(if depth > 0 { 8 } else { 5 }) {
     0 => local("i").equals(int(@rng.below(40)))
@@ -89,7 +95,8 @@ fn Writer.statement(edit self, depth: Int) -> Statement {
     7 | 8 => @target().set(@pick([@index(), local("i"), local("i").times(int(70))]), @item())
     0 => assign(@name(["x", "last", "step"]), @number(2))
     1 => assign("last", @pick([local("total"), local("other"), @condition(0), @literal()]))
-    2 | 3 | 4 => @change(@name(["total", "total", "other", "other", "x"]))
+    2 => @scramble(@name(["total", "other"]))
+    3 | 4 => @change(@name(["total", "total", "other", "other", "x"]))
     9 => when(local("i").equals(int(@rng.below(60))), [@pick([leave_loop(), @statement(0)])])
     else => when(@condition(1), @block(1, depth - 1), @block(0, depth - 1))
   }

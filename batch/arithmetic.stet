@@ -6,6 +6,7 @@ import ../script { Arithmetic }
 import ../value { Value }
 import ../word { float_of, word_of_float }
 import ./column { Column, Lanes }
+import ./divisor { Divisor }
 
 pub fn calculate(
   operator: Arithmetic,
@@ -49,6 +50,29 @@ pub fn running_total(
   }
 }
 
+// Gives each lane `(previous * factor + amount) % modulus`, as a hash or a random generator does.
+pub fn running_remainder(
+  start: Value,
+  factors: Column,
+  amounts: Column,
+  moduli: Column,
+  edit out: Column,
+  count: Lanes,
+) -> Lanes {
+  :int(first) = start else return 0
+  modulus = as_divisor(moduli) else return 0
+  if factors.kind is not :int or amounts.kind is not :int { return 0 }
+  out.start(:int)
+  var previous = first
+  for lane in 0..count {
+    product = previous.checked_mul(factors.words[lane]) else return lane
+    previous = modulus.remainder(product.checked_add(amounts.words[lane]) else return lane)
+    out.words[lane] = previous
+  }
+
+  count
+}
+
 fn calculate_one(operator: Arithmetic, a: Value, b: Value) -> Value? {
   match operator {
     :add => operators.add(a, b)
@@ -73,9 +97,17 @@ fn on_ints(operator: Arithmetic, a: Column, b: Column, edit out: Column, count: 
     :add => each_int(a, b, edit out, count, (m, n) => m.checked_add(n))
     :subtract => each_int(a, b, edit out, count, (m, n) => m.checked_sub(n))
     :multiply => each_int(a, b, edit out, count, (m, n) => m.checked_mul(n))
-    :divide => each_quotient(a, b, edit out, count, (_, _, quotient) => quotient)
-    :remainder => each_quotient(a, b, edit out, count, (m, n, quotient) => m - n * quotient)
+    :divide if as_divisor(b) is some(by) =>
+      each_int(a, b, edit out, count, (m, _) => by.quotient(m))
+    :divide => each_int(a, b, edit out, count, (m, n) => m.checked_div(n))
+    :remainder if as_divisor(b) is some(by) =>
+      each_int(a, b, edit out, count, (m, _) => by.remainder(m))
+    :remainder => each_int(a, b, edit out, count, (m, n) => m - n * try m.checked_div(n))
   }
+}
+
+fn as_divisor(column: Column) -> Divisor? {
+  if column.kind is :int and column.is_constant() { Divisor.of(column.words[0]) } else { none }
 }
 
 // Keeping track of strides lets an index such as `row * width + i` be read as one run.
@@ -101,34 +133,6 @@ inline fn each_int(
   }
 
   count
-}
-
-// Where both sides fit in 32 bits, a multiplication by the divisor's reciprocal is exact (Lemire,
-// Kaser and Kurz, "Faster remainder by direct computation").
-inline fn each_quotient(
-  a: Column,
-  b: Column,
-  edit out: Column,
-  count: Lanes,
-  finish: fn(Int, Int, Int) -> Int,
-) -> Lanes {
-  if b.is_constant() and u32.of(b.words[0]) is some(divisor) and divisor > 1 {
-    reciprocal = u64.max_value() / divisor + 1
-    for lane in 0..count {
-      m = a.words[lane]
-      quotient = if u32.of(m) is some(small) {
-        Int(reciprocal.mul_high(small))
-      } else {
-        m / divisor
-      }
-
-      out.words[lane] = finish(m, divisor, quotient)
-    }
-
-    return count
-  }
-
-  each_int(a, b, edit out, count, (m, n) => finish(m, n, try m.checked_div(n)))
 }
 
 simd fn on_floats(operator: Arithmetic, a: Column, b: Column, edit out: Column, count: Lanes) {

@@ -18,6 +18,7 @@ pub type Step =
   | stepping(Stepping)
   | arithmetic(Arithmetic, Node, Node)
   | running_total(Total)
+  | running_remainder(Remainder)
   | compare(Comparison, Node, Node)
   | type_test(Node, Type)
   | negated(Node)
@@ -34,6 +35,9 @@ pub type Step =
   | need_bools(Node)
   | need_elements(Node)
   | stop_at(Node, Bool)
+
+// A variable that each pass sets to `(variable * factor + amount) % modulus`.
+pub data Remainder { variable: Register, factor: Node, amount: Node, modulus: Node }
 
 // A variable that each pass moves by the same amount. Its column has what the pass starts with.
 pub data Stepping { variable: Register, is_subtracting: Bool, amount: Node }

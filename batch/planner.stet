@@ -6,8 +6,8 @@ import ../engine/texts { Texts }
 import ../script { Expr, Statement }
 import ../value { Value, type_of }
 import ../word { word_of }
-import ./plan { Literal, Mask, Node, Plan, Source, Step, Stepping, Total, Write }
-import ./shapes { Change, can_be_masked, change_to, is_pure, is_simple, max_depth }
+import ./plan { Literal, Mask, Node, Plan, Remainder, Source, Step, Stepping, Total, Write }
+import ./shapes { Change, can_be_masked, change_to, is_pure, is_simple, max_depth, scramble_of }
 
 // A longer loop is left to the interpreter, since its columns wouldn't stay in the cache.
 const max_steps = 64
@@ -126,20 +126,22 @@ fn Planner.branch(edit self, body: [Statement], truths: Node, outer: Mask) fails
 }
 
 fn Planner.assigned_column(edit self, name: Str, value: Expr, mask: Mask) -> Node fails Unsuitable {
-  if not @known.has(name)
-      and @assignments.get(name) == 1
-      and change_to(name, value) is some(change) {
-    amount = @column(change.amount)
-    variable = @register_of(name)
-    return @add(:running_total(Total {
-      variable,
-      is_subtracting: change.is_subtracting,
-      amount,
-      mask,
-    }))
+  is_carried = not @known.has(name) and @assignments.get(name) == 1
+  if is_carried and change_to(name, value) is some(Change { is_subtracting, amount }) {
+    total = Total { variable: @register_of(name), is_subtracting, amount: @column(amount), mask }
+    return @add(:running_total(total))
   }
 
   if mask is not none { fail Unsuitable {} }
+  if is_carried and scramble_of(name, value) is some(scramble) {
+    return @add(:running_remainder(Remainder {
+      variable: @register_of(name),
+      factor: @column(scramble.factor),
+      amount: @column(scramble.amount),
+      modulus: @column(scramble.modulus),
+    }))
+  }
+
   @stored(value)
 }
 

@@ -3,10 +3,10 @@
 import ../arrays/heap { Heap }
 import ../value { Value }
 import ../word { value_of }
-import ./arithmetic { calculate, running_total }
+import ./arithmetic { calculate, running_remainder, running_total }
 import ./column { Column, Lanes, lane_count }
 import ./conditions { combine, compare, negate }
-import ./plan { Plan, Step, Stepping, Total }
+import ./plan { Plan, Remainder, Step, Stepping, Total }
 import ./reads { read_elements, read_lengths }
 import ./writes
 
@@ -128,6 +128,17 @@ inline fn work_out(
         is_subtracting,
         columns[amount],
         bools,
+        edit out,
+        count,
+      )
+    }
+    :running_remainder(Remainder { variable, factor, amount, modulus }) => {
+      start = registers[variable]
+      return running_remainder(
+        start,
+        columns[factor],
+        columns[amount],
+        columns[modulus],
         edit out,
         count,
       )

@@ -21,6 +21,27 @@ pub fn change_to(name: Str, value: Expr) -> Change? {
   none
 }
 
+pub data Scramble { factor: Expr, amount: Expr, modulus: Expr }
+
+// Matches `(variable * factor + amount) % modulus`, where the factor or the amount may be left out.
+pub fn scramble_of(name: Str, value: Expr) -> Scramble? {
+  :arithmetic(:remainder, sum, modulus) = value else return none
+  :arithmetic(:add, a, b) = sum
+    else return Scramble { factor: try factor_of(name, sum), amount: :int(0), modulus }
+
+  if factor_of(name, a) is some(factor) { return Scramble { factor, amount: b, modulus } }
+  Scramble { factor: try factor_of(name, b), amount: a, modulus }
+}
+
+fn factor_of(name: Str, term: Expr) -> Expr? {
+  match term {
+    :local(found) if found == name => :int(1)
+    :arithmetic(:multiply, :local(found), factor) if found == name => factor
+    :arithmetic(:multiply, factor, :local(found)) if found == name => factor
+    else => none
+  }
+}
+
 // A `when` only needs a simple condition, since either branch can be left to the interpreter.
 pub fn is_simple(statement: Statement) -> Bool {
   match statement {
