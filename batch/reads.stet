@@ -1,8 +1,6 @@
 // Reads elements into a column. Each function returns how many lanes it read, which is fewer than
 // `count` if the next has another type or might fault.
 
-import hint
-
 import ../arrays/array { Array }
 import ../arrays/cells { Cells }
 import ../arrays/heap { Heap }
@@ -110,7 +108,6 @@ fn read_from_each(
 }
 
 fn any_word(array: Array, index: Int, kind: Type) -> Int? {
-  hint.no_inline()
   word_if(array.get(try Index.of(index)), kind)
 }
 

@@ -1,8 +1,6 @@
 // Runs the quick forms of instructions. It never faults: an instruction that would is left undone,
 // for the interpreter to run in full.
 
-import hint
-
 import ../arrays/heap { Heap }
 import ../arrays/holey { Index }
 import ../batch/runner { Backoff }
@@ -21,7 +19,6 @@ pub fn run(
 ) -> Address {
   require registers.size == near_count
 
-  hint.no_inline()
   var at = Int(start)
   loop {
     match code[at] {
