@@ -92,7 +92,10 @@ fn Writer.item(edit self) -> Expr {
 fn Writer.statement(edit self, depth: Int) -> Statement {
   match @rng.below(if depth > 0 { 12 } else { 9 }) {
     5 | 6 => @target().push(@pick([@item(), @item(), local("last")]))
-    7 | 8 => @target().set(@pick([@index(), local("i"), local("i").times(int(70))]), @item())
+    7 | 8 => @target().set(
+      @pick([@index(), local("i"), local("i").times(int(70))]),
+      @pick([@item(), @item(), @item(), local("step")]),
+    )
     0 => assign(@name(["x", "last", "step"]), @number(2))
     1 => assign("last", @pick([local("total"), local("other"), @condition(0), @literal()]))
     2 => @scramble(@name(["total", "other"]))

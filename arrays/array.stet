@@ -5,7 +5,7 @@
 // and layout are always what they would be in the box.
 
 import ../value { ArrayId, Type, Value }
-import ./bulk
+import ./bulk { Steps }
 import ./cells { Cells }
 import ./holey { HoleyArray, Index, Length }
 import ./outliers { Element }
@@ -175,6 +175,10 @@ pub fn Array.replace_words(edit self, indexes: [Int], kind: Type, words: [Int]) 
     :short(_) => 0
     :holey(holey) => holey.replace_words(indexes, kind, words)
   }
+}
+
+pub fn Array.try_fill(edit self, steps: Steps, value: Value) -> Bool {
+  edit @form is :packed(cells) and bulk.try_fill(edit cells, steps, value)
 }
 
 // Stores a value, or removes the element if the value is a gap. Either way, the length grows to

@@ -1,8 +1,8 @@
 // Stores many values of one type at once. Each function stops at the first that needs more than a
 // plain store, and returns how many it stored.
 
-import ../value { Type }
-import ../word { value_of }
+import ../value { Type, Value }
+import ../word { value_of, word_of_float }
 import ./cells { Cells }
 
 pub simd fn push_words(edit cells: Cells, kind: Type, words: [Int]) -> Size {
@@ -39,6 +39,28 @@ pub fn replace_words(edit cells: Cells, indexes: [Int], kind: Type, words: [Int]
       words.size
     }
   }
+}
+
+// The indexes that start at `from`, and go up by `stride`. There's at least one, and each is an
+// Int.
+pub data Steps { from: Int, stride: Int, count: Size }
+
+// Stores a number at each of the indexes, or at none if any of them needs more than a plain store.
+pub fn try_fill(edit cells: Cells, steps: Steps, value: Value) -> Bool {
+  match edit cells {
+    :bytes(items) if value is :int(n) and 0 <= n <= 255 => fill(edit items, steps, u8(n))
+    :ints(words) if value is :int(n) => fill(edit words, steps, n)
+    :floats(words) if value is :float(x) => fill(edit words, steps, word_of_float(x))
+    else => false
+  }
+}
+
+inline fn fill<T: Plain>(edit items: [T], steps: Steps, item: T) -> Bool {
+  Steps { from, stride, count } = steps
+  last = i128(from) + i128(stride) * (count - 1)
+  if not (0 <= from < items.size and 0 <= last < items.size) { return false }
+  for step in 0..count { items[from +% step *% stride] = item }
+  true
 }
 
 // Counts the words at the start that are from 0 to 255.

@@ -6,6 +6,7 @@ import bitset { BitSet }
 import ../value { ArrayId, Type, Value }
 import ../word { value_of }
 import ./array { Array }
+import ./bulk { Steps }
 import ./holey { Index, Length }
 import ./outliers { Element }
 import ./site { Site }
@@ -162,6 +163,11 @@ pub fn Heap.set_all(edit self, id: ArrayId, indexes: [Int], kind: Type, words: [
     @set(id, indexes[done], value_of(kind, words[done]))
     done += 1
   }
+}
+
+// Overwrites elements with one value, or returns false and changes nothing if more is needed.
+pub fn Heap.try_fill(edit self, id: ArrayId, steps: Steps, value: Value) -> Bool {
+  @slots[id.slot].array.try_fill(steps, value)
 }
 
 // Every change that might convert an array goes through here, so that its site hears of it.

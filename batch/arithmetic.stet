@@ -16,7 +16,7 @@ pub fn calculate(
   count: Lanes,
 ) -> Lanes {
   if a.is_constant() and b.is_constant() {
-    out.fill(calculate_one(operator, a.at(0), b.at(0)) else return 0, count)
+    out.fill(calculate_one(operator, a.at(0), b.at(0)) else return 0)
     return count
   }
 
@@ -41,11 +41,18 @@ pub fn running_total(
   edit out: Column,
   count: Lanes,
 ) -> Lanes {
+  is_uniform = mask?.is_constant() else true
+  if is_uniform and mask?.words[0] == 0 {
+    out.fill(start)
+    return count
+  }
+
+  bools: read Column? = if is_uniform { none } else { mask }
   match (start, amounts.kind) {
-    (:int(n), :int) => int_totals(n, is_subtracting, amounts, mask, edit out, count)
-    (:float(x), :float) => float_totals(x, is_subtracting, amounts, mask, edit out, count)
+    (:int(n), :int) => int_totals(n, is_subtracting, amounts, bools, edit out, count)
+    (:float(x), :float) => float_totals(x, is_subtracting, amounts, bools, edit out, count)
     (:float(x), :int) =>
-      float_totals(x, is_subtracting, to_floats(amounts, count), mask, edit out, count)
+      float_totals(x, is_subtracting, to_floats(amounts, count), bools, edit out, count)
     else => 0
   }
 }
@@ -64,13 +71,10 @@ pub fn running_remainder(
   if factors.kind is not :int or amounts.kind is not :int { return 0 }
   out.start(:int)
   var previous = first
-  for lane in 0..count {
-    product = previous.checked_mul(factors.words[lane]) else return lane
-    previous = modulus.remainder(product.checked_add(amounts.words[lane]) else return lane)
-    out.words[lane] = previous
-  }
-
-  count
+  out.zip(factors, amounts, count, (factor, amount) => {
+    previous = modulus.remainder(try (try previous.checked_mul(factor)).checked_add(amount))
+    previous
+  })
 }
 
 fn calculate_one(operator: Arithmetic, a: Value, b: Value) -> Value? {
@@ -94,15 +98,13 @@ fn on_ints(operator: Arithmetic, a: Column, b: Column, edit out: Column, count: 
 
   out.start(:int)
   match operator {
-    :add => each_int(a, b, edit out, count, (m, n) => m.checked_add(n))
-    :subtract => each_int(a, b, edit out, count, (m, n) => m.checked_sub(n))
-    :multiply => each_int(a, b, edit out, count, (m, n) => m.checked_mul(n))
-    :divide if as_divisor(b) is some(by) =>
-      each_int(a, b, edit out, count, (m, _) => by.quotient(m))
-    :divide => each_int(a, b, edit out, count, (m, n) => m.checked_div(n))
-    :remainder if as_divisor(b) is some(by) =>
-      each_int(a, b, edit out, count, (m, _) => by.remainder(m))
-    :remainder => each_int(a, b, edit out, count, (m, n) => m - n * try m.checked_div(n))
+    :add => out.zip(a, b, count, (m, n) => m.checked_add(n))
+    :subtract => out.zip(a, b, count, (m, n) => m.checked_sub(n))
+    :multiply => out.zip(a, b, count, (m, n) => m.checked_mul(n))
+    :divide if as_divisor(b) is some(by) => out.map(a, count, (_, m) => by.quotient(m))
+    :divide => out.zip(a, b, count, (m, n) => m.checked_div(n))
+    :remainder if as_divisor(b) is some(by) => out.map(a, count, (_, m) => by.remainder(m))
+    :remainder => out.zip(a, b, count, (m, n) => m - n * try m.checked_div(n))
   }
 }
 
@@ -119,20 +121,6 @@ fn stride_of(operator: Arithmetic, a: Column, b: Column) -> Int? {
     :multiply if b.is_constant() => b.words[0].checked_mul(try a.stride)
     else => none
   }
-}
-
-inline fn each_int(
-  a: Column,
-  b: Column,
-  edit out: Column,
-  count: Lanes,
-  apply: fn(Int, Int) -> Int?,
-) -> Lanes {
-  for lane in 0..count {
-    out.words[lane] = apply(a.words[lane], b.words[lane]) else return lane
-  }
-
-  count
 }
 
 simd fn on_floats(operator: Arithmetic, a: Column, b: Column, edit out: Column, count: Lanes) {
@@ -153,14 +141,12 @@ inline fn each_float(
   count: Lanes,
   apply: fn(F64, F64) -> F64,
 ) {
-  for lane in 0..count {
-    out.words[lane] = word_of_float(apply(float_of(a.words[lane]), float_of(b.words[lane])))
-  }
+  _ = out.zip(a, b, count, (m, n) => word_of_float(apply(float_of(m), float_of(n))))
 }
 
 fn to_floats(ints: Column, count: Lanes) -> Column {
   var floats = Column { kind: :float }
-  for lane in 0..count { floats.words[lane] = word_of_float(F64(ints.words[lane])) }
+  _ = floats.map(ints, count, (_, n) => word_of_float(F64(n)))
   floats
 }
 
@@ -175,23 +161,18 @@ fn int_totals(
   out.start(:int)
   var total = start
   if mask is none and not is_subtracting {
-    for lane in 0..count {
-      total = total.checked_add(amounts.words[lane]) else return lane
-      out.words[lane] = total
-    }
-
-    return count
+    return out.map(amounts, count, (_, amount) => {
+      total = try total.checked_add(amount)
+      total
+    })
   }
 
-  for lane in 0..count {
+  out.map(amounts, count, (lane, word) => {
     // A true lane gives a word of all ones. A branch here would be as hard to predict as the data.
-    amount = amounts.words[lane] & (if mask is some(bools) { -bools.words[lane] } else { -1 })
-    total = (if is_subtracting { total.checked_sub(amount) } else { total.checked_add(amount) })
-      else return lane
-    out.words[lane] = total
-  }
-
-  count
+    amount = word & (if mask is some(bools) { -bools.words[lane] } else { -1 })
+    total = try (if is_subtracting { total.checked_sub(amount) } else { total.checked_add(amount) })
+    total
+  })
 }
 
 // The amounts are added in order, so that each is rounded just as it would be in its own pass.
@@ -206,22 +187,17 @@ fn float_totals(
   out.start(:float)
   var total = start
   if mask is none and not is_subtracting {
-    for lane in 0..count {
-      total += float_of(amounts.words[lane])
-      out.words[lane] = word_of_float(total)
-    }
-
-    return count
+    return out.map(amounts, count, (_, word) => {
+      total += float_of(word)
+      word_of_float(total)
+    })
   }
 
-  for lane in 0..count {
-    amount = float_of(amounts.words[lane])
+  out.map(amounts, count, (lane, word) => {
     if mask?.words[lane] != 0 {
-      total += if is_subtracting { -amount } else { amount }
+      total += if is_subtracting { -float_of(word) } else { float_of(word) }
     }
 
-    out.words[lane] = word_of_float(total)
-  }
-
-  count
+    word_of_float(total)
+  })
 }

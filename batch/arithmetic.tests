@@ -13,14 +13,14 @@ test "a column's arithmetic is that of its lanes, up to the first fault" (seed: 
       expect calculate_one(operator, a.at(lane), b.at(lane)) is some(expected)
         and is_same(out.at(lane), expected)
       if out.stride is some(stride) and lane > 0 {
-        expect i128(out.words[lane]) - out.words[lane - 1] == stride
+        expect i128(out.word(lane)) - out.word(lane - 1) == stride
       }
     }
 
     // The smallest integer has a remainder by -1, though it has no quotient.
     expect count == sample_lanes
       or calculate_one(operator, a.at(count), b.at(count)) is none
-      or (operator is :remainder and a.words[count] == Int.min_value() and b.words[count] == -1)
+      or (operator is :remainder and a.word(count) == Int.min_value() and b.word(count) == -1)
   }
 }
 
@@ -29,7 +29,7 @@ test "dividing by a reciprocal is exact" (dividend: u32, divisor: u32) {
   n = max(Int(divisor), 1)
   dividends = [Int(dividend), dividend / n * n, dividend / n * n - 1, (1 << 32) / n * n - 1]
   a.words[..4].copy_from(dividends)
-  b.fill(:int(n), 4)
+  b.fill(:int(n))
   expect calculate(:divide, a, b, edit out, 4) == 4
   expect out.words[..4] == dividends.map(m => m / n)
 }
@@ -47,7 +47,7 @@ test "a running total is that of one pass after another" (seed: u64, is_subtract
   }
 
   for lane in 0..count {
-    if not is_masked or mask.words[lane] == 1 {
+    if not is_masked or mask.word(lane) == 1 {
       operator: Arithmetic = if is_subtracting { :subtract } else { :add }
       total = calculate_one(operator, total, amounts.at(lane)) else panic("it should have stopped")
     }

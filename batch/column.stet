@@ -11,13 +11,19 @@ pub type Lanes = Int where 0 <= it <= lane_count
 
 pub data Column {
   kind: Type = :gap,
-  // How much each word is more than the one before, if that's known to be the same throughout.
+  // How much each word is more than the one before, if that's known to be the same throughout. Then
+  // only the first word is sure to be stored.
   stride: Int? = none,
   words: [Int; lane_count] = [0; lane_count],
 }
 
 pub inline fn Column.is_constant(self) -> Bool { @stride == 0 }
-pub inline fn Column.at(self, lane: Int) -> Value { value_of(@kind, @words[lane]) }
+pub inline fn Column.at(self, lane: Int) -> Value { value_of(@kind, @word(lane)) }
+
+// `count_from` checked that the answer fits, though the product alone may not.
+pub inline fn Column.word(self, lane: Int) -> Int {
+  if @stride is some(stride) { @words[0] +% stride *% lane } else { @words[lane] }
+}
 
 // Readies the column for words that follow no pattern.
 pub inline fn Column.start(edit self, kind: Type) {
@@ -25,36 +31,78 @@ pub inline fn Column.start(edit self, kind: Type) {
   @stride = none
 }
 
-pub simd fn Column.fill(edit self, value: Value, count: Lanes) {
+pub inline fn Column.fill(edit self, value: Value) {
   @kind = type_of(value)
   @stride = 0
-  word = word_of(value)
-  for lane in 0..count { @words[lane] = word }
+  @words[0] = word_of(value)
 }
 
 // Fills the column with integers that go up in strides, unless the last of them would overflow.
-pub simd fn Column.count_from(edit self, first: Int, stride: Int, count: Lanes) -> Bool {
+pub inline fn Column.count_from(edit self, first: Int, stride: Int, count: Lanes) -> Bool {
   if Int.of(i128(first) + i128(stride) * (count - 1)) is none { return false }
   @kind = :int
   @stride = stride
-
-  // Only a word that's past the last lane can wrap.
-  var word = first
-  for lane in 0..count {
-    @words[lane] = word
-    word = word +% stride
-  }
-
+  @words[0] = first
   true
 }
 
+// Works out each lane's word from its number and its word in another column, until `apply` gives
+// none. Returns how many it worked out.
+pub inline fn Column.map(edit self, a: Column, count: Lanes, apply: fn(Int, Int) -> Int?) -> Lanes {
+  if a.stride is some(stride) {
+    var word = a.words[0]
+    for lane in 0..count {
+      @words[lane] = apply(lane, word) else return lane
+      word = word +% stride  // Only a word that's past the last lane can wrap.
+    }
+  } else {
+    for lane in 0..count { @words[lane] = apply(lane, a.words[lane]) else return lane }
+  }
+
+  count
+}
+
+// Does the same from a lane's words in two columns.
+pub inline fn Column.zip(
+  edit self,
+  a: Column,
+  b: Column,
+  count: Lanes,
+  apply: fn(Int, Int) -> Int?,
+) -> Lanes {
+  stride = b.stride else return @map(a, count, (lane, m) => apply(m, b.words[lane]))
+  var n = b.words[0] -% stride
+  @map(a, count, (_, m) => {
+    n = n +% stride
+    apply(m, n)
+  })
+}
+
 // Returns the first lane that has the word, or `count` if none does.
-pub simd fn Column.find(self, word: Int, count: Lanes) -> Lanes {
-  for lane in 0..(if @is_constant() { min(count, 1) } else { count }) {
+pub inline fn Column.find(self, word: Int, count: Lanes) -> Lanes {
+  if not @is_constant() { return @search(word, count) }
+  if @words[0] == word { 0 } else { count }
+}
+
+// Only integers have strides other than 0, and nothing searches for one.
+simd fn Column.search(self, word: Int, count: Lanes) -> Lanes {
+  require @stride is none
+
+  for lane in 0..count {
     if @words[lane] == word { return lane }
   }
 
   count
+}
+
+// Stores every lane's word, for code that needs them side by side.
+pub simd fn Column.write_out(edit self, count: Lanes) {
+  stride = @stride else return
+  var word = @words[0]
+  for lane in 0..count {
+    @words[lane] = word
+    word = word +% stride
+  }
 }
 
 // Copies the lanes where a column of bools is true, and returns how many there are.
@@ -62,13 +110,13 @@ pub fn Column.select(edit self, source: Column, mask: Column, count: Lanes) -> L
   @start(source.kind)
   var selected = 0
   for lane in 0..count {
-    @words[selected] = source.words[lane]
-    selected += mask.words[lane]
+    @words[selected] = source.word(lane)
+    selected += mask.word(lane)
   }
 
   selected
 }
 
 pub inline fn Column.has_array(self, word: Int, count: Lanes) -> Bool {
-  @kind is :array and if @is_constant() { @words[0] == word } else { @find(word, count) < count }
+  @kind is :array and @find(word, count) < count
 }

@@ -16,7 +16,7 @@ pub fn compare(
 ) -> Lanes {
   first = compare_one(comparison, a.at(0), b.at(0)) else return 0
   if is_settled_by_one_lane(a, b, count) {
-    out.fill(:bool(first), count)
+    out.fill(:bool(first))
     return count
   }
 
@@ -34,17 +34,17 @@ pub fn compare(
 }
 
 pub simd fn negate(a: Column, edit out: Column, count: Lanes) {
+  if a.is_constant() { return out.fill(:bool(a.words[0] == 0)) }
   out.start(:bool)
-  if a.is_constant() { out.stride = 0 }
-  for lane in 0..count { out.words[lane] = a.words[lane] ^ 1 }
+  _ = out.map(a, count, (_, word) => word ^ 1)
 }
 
 pub simd fn combine(a: Column, b: Column, needs_both: Bool, edit out: Column, count: Lanes) {
   out.start(:bool)
   if needs_both {
-    for lane in 0..count { out.words[lane] = a.words[lane] & b.words[lane] }
+    _ = out.zip(a, b, count, (m, n) => m & n)
   } else {
-    for lane in 0..count { out.words[lane] = a.words[lane] | b.words[lane] }
+    _ = out.zip(a, b, count, (m, n) => m | n)
   }
 }
 
@@ -69,8 +69,8 @@ fn is_settled_by_one_lane(a: Column, b: Column, count: Lanes) -> Bool {
   }
 
   last = count - 1
-  (a.words[0] < b.words[0] and a.words[last] < b.words[last])
-    or (a.words[0] > b.words[0] and a.words[last] > b.words[last])
+  (a.words[0] < b.words[0] and a.word(last) < b.word(last))
+    or (a.words[0] > b.words[0] and a.word(last) > b.word(last))
 }
 
 simd fn compare_alike(
@@ -98,10 +98,8 @@ inline fn each_pair(
   on_floats: fn(F64, F64) -> Bool,
 ) {
   if a.kind is :int {
-    for lane in 0..count { out.words[lane] = Int(on_ints(a.words[lane], b.words[lane])) }
+    _ = out.zip(a, b, count, (m, n) => Int(on_ints(m, n)))
   } else {
-    for lane in 0..count {
-      out.words[lane] = Int(on_floats(float_of(a.words[lane]), float_of(b.words[lane])))
-    }
+    _ = out.zip(a, b, count, (m, n) => Int(on_floats(float_of(m), float_of(n))))
   }
 }

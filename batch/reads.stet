@@ -21,7 +21,7 @@ pub fn read_elements(
   from = Index.of(indexes.words[0]) else return 0
   first = array.get(from)
   if arrays.is_constant() and indexes.is_constant() {
-    out.fill(first, count)
+    out.fill(first)
     return count
   }
 
@@ -39,18 +39,18 @@ pub fn read_elements(
     }
   }
 
-  each_word(edit out, count, lane => any_word(array, indexes.words[lane], type_of(first)))
+  out.map(indexes, count, (_, index) => any_word(array, index, type_of(first)))
 }
 
 pub fn read_lengths(heap: Heap, arrays: Column, edit out: Column, count: Lanes) -> Lanes {
   if arrays.kind is not :array { return 0 }
   if arrays.is_constant() {
-    out.fill(:int(heap.array(array_of(arrays.words[0])).length()), count)
+    out.fill(:int(heap.array(array_of(arrays.words[0])).length()))
     return count
   }
 
   out.start(:int)
-  each_word(edit out, count, lane => heap.array(array_of(arrays.words[lane])).length())
+  out.map(arrays, count, (_, word) => heap.array(array_of(word)).length())
 }
 
 simd fn read_run(cells: Cells, from: Size, edit out: Column, count: Lanes) -> Lanes {
@@ -78,10 +78,9 @@ simd fn read_run(cells: Cells, from: Size, edit out: Column, count: Lanes) -> La
 fn read_cells(cells: Cells, indexes: Column, edit out: Column, count: Lanes) -> Lanes {
   kind = out.kind
   match cells {
-    :bytes(items) => each_word(edit out, count, lane => Int(try items.get(indexes.words[lane])))
-    :floats(words) | :ints(words) =>
-      each_word(edit out, count, lane => try words.get(indexes.words[lane]))
-    else => each_word(edit out, count, lane => word_if(try cells.get(indexes.words[lane]), kind))
+    :bytes(items) => out.map(indexes, count, (_, index) => Int(try items.get(index)))
+    :floats(words) | :ints(words) => out.map(indexes, count, (_, index) => try words.get(index))
+    else => out.map(indexes, count, (_, index) => word_if(try cells.get(index), kind))
   }
 }
 
@@ -94,9 +93,8 @@ fn read_from_each(
   count: Lanes,
 ) -> Lanes {
   kind = out.kind
-  each_word(edit out, count, lane => {
+  out.map(indexes, count, (lane, index) => {
     array = heap.array(array_of(arrays.words[lane]))
-    index = indexes.words[lane]
     match array.form {
       :packed(:floats(words)) if kind is :float => try words.get(index)
       :packed(:ints(words)) if kind is :int => try words.get(index)

@@ -89,7 +89,7 @@ fn Runner.run_batch(
   }
 
   for write in plan.writes {
-    writes.apply(write, @columns[..used], edit @columns[used..], edit heap, count)
+    writes.apply(write, edit @columns[..used], edit @columns[used..], edit heap, count)
   }
 
   for (variable, node) in plan.results { registers[variable] = @columns[node].at(count - 1) }
@@ -111,8 +111,8 @@ inline fn work_out(
   count: Lanes,
 ) -> Lanes {
   match step {
-    :constant(kind, word) => out.fill(value_of(kind, word), count)
-    :register(register) => out.fill(registers[register], count)
+    :constant(kind, word) => out.fill(value_of(kind, word))
+    :register(register) => out.fill(registers[register])
     :counter(register) => {
       if not (registers[register] is :int(first) and out.count_from(first, 1, count)) { return 0 }
     }
@@ -145,7 +145,7 @@ inline fn work_out(
     }
     :compare(comparison, a, b) =>
       return compare(comparison, columns[a], columns[b], edit out, count)
-    :type_test(a, kind) => out.fill(:bool(columns[a].kind == kind), count)
+    :type_test(a, kind) => out.fill(:bool(columns[a].kind == kind))
     :negated(a) => negate(columns[a], edit out, count)
     :both(a, b) => combine(columns[a], columns[b], needs_both: true, edit out, count)
     :either(a, b) => combine(columns[a], columns[b], needs_both: false, edit out, count)

@@ -22,6 +22,7 @@ pub fn any_number(edit rng: Rng, is_float: Bool) -> Value {
 
 pub fn any_mask(edit rng: Rng) -> Column {
   var column = Column { kind: :bool }
+  if rng.below(4) == 0 { column.stride = 0 }
   for lane in 0..sample_lanes { column.words[lane] = rng.below(2) }
   column
 }
@@ -31,7 +32,7 @@ pub fn any_column(edit rng: Rng) -> Column {
   is_float = rng.below(3) == 0
   match rng.below(10) {
     0 => return any_mask(edit rng)
-    1 | 2 | 3 => column.fill(any_number(edit rng, is_float), sample_lanes)
+    1 | 2 | 3 => column.fill(any_number(edit rng, is_float))
     4 | 5 | 6 if column.count_from(any_int(edit rng), any_int(edit rng), sample_lanes) => {}
     else => {
       column.start(if is_float { :float } else { :int })

@@ -1,6 +1,7 @@
 // A batch's changes to arrays. They're made one statement at a time, and not one pass at a time,
 // after all of the batch's reads. So they may only be made where that order can't show.
 
+import ../arrays/bulk { Steps }
 import ../arrays/heap { Heap }
 import ../arrays/holey { Index }
 import ../word { array_of, word_of }
@@ -38,29 +39,37 @@ pub const spare_count = 2
 
 pub fn apply(
   write: Write,
-  columns: [Column],
+  edit columns: [Column],
   edit spares: [Column],
   edit heap: Heap,
   count: Lanes,
 ) {
   if first_lane(write, columns, count) == count { return }
   id = array_of(columns[write.array].words[0])
-  items = columns[write.item]
-  if write.mask is some(mask) {
-    selected = spares[0].select(items, columns[mask], count)
-    index = write.index else return heap.push_all(id, items.kind, spares[0].words[..selected])
+  kind = columns[write.item].kind
+  if write.mask is some(mask) and not columns[mask].is_constant() {
+    selected = spares[0].select(columns[write.item], columns[mask], count)
+    index = write.index else return heap.push_all(id, kind, spares[0].words[..selected])
     _ = spares[1].select(columns[index], columns[mask], count)
-    return heap.set_all(id, spares[1].words[..selected], items.kind, spares[0].words[..selected])
+    return heap.set_all(id, spares[1].words[..selected], kind, spares[0].words[..selected])
   }
 
-  index = write.index else return heap.push_all(id, items.kind, items.words[..count])
-  indexes = columns[index]
-  from = indexes.words[0]
-  if indexes.stride == 1 and from >= heap.array(id).cell_count() {
-    return heap.set_run(id, from, items.kind, items.words[..count])
+  if write.index is some(index)
+      and columns[index].stride is some(stride)
+      and columns[write.item].is_constant() {
+    steps = Steps { from: columns[index].words[0], stride, count }
+    if heap.try_fill(id, steps, columns[write.item].at(0)) { return }
   }
 
-  heap.set_all(id, indexes.words[..count], items.kind, items.words[..count])
+  columns[write.item].write_out(count)
+  index = write.index else return heap.push_all(id, kind, columns[write.item].words[..count])
+  from = columns[index].words[0]
+  if columns[index].stride == 1 and from >= heap.array(id).cell_count() {
+    return heap.set_run(id, from, kind, columns[write.item].words[..count])
+  }
+
+  columns[index].write_out(count)
+  heap.set_all(id, columns[index].words[..count], kind, columns[write.item].words[..count])
 }
 
 // Returns the first lane that makes the write, or `count` if none does.
@@ -108,8 +117,8 @@ fn is_safe(plan: Plan, number: Int, columns: [Column], heap: Heap, count: Lanes)
 // Returns none if any lane isn't an index.
 simd fn highest_index(indexes: Column, count: Lanes) -> Index? {
   if indexes.kind is not :int { return none }
-  var lowest = min(indexes.words[0], indexes.words[count - 1])
-  var highest = max(indexes.words[0], indexes.words[count - 1])
+  var lowest = min(indexes.words[0], indexes.word(count - 1))
+  var highest = max(indexes.words[0], indexes.word(count - 1))
   if indexes.stride is none {
     for lane in 0..count {
       lowest = min(lowest, indexes.words[lane])
