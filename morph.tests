@@ -109,9 +109,42 @@ fn Writer.block(edit self, at_least: Int, depth: Int) -> List<Statement> {
   List.filled_by(at_least + @rng.below(2), _ => @statement(depth))
 }
 
+// Adds to an element in one of the usual ways, or in a way that only looks like one.
+fn Writer.tally(edit self) -> List<Statement> {
+  i = local("i")
+  array = @target()
+  key = @pick([i, local("x"), i.times(i)]).remainder(int(@pick([5, 37, 300])))
+  index = @pick([key, key, key.times(int(3)).plus(int(1000)), key.times(int(1 << 30)), @index()])
+  has_variable = @rng.below(2) == 0
+  reads = if has_variable {
+    [local("seen"), local("seen"), array.at(index)]
+  } else {
+    List.filled(3, array.at(index))
+  }
+
+  amount = @pick([int(1), int(1), int(100), float(0.5), @number(1)])
+  seen = @pick(reads)
+  add = array.set(index, @pick([seen.plus(amount), seen.plus(amount), amount.plus(seen)]))
+  start = array.set(@pick([index, index, index, i]), @pick([int(0), int(0), amount, @item()]))
+  is_gap = @pick([@pick(reads).has_type(:gap), @pick(reads).equals(gap())])
+  additions: List<Statement> = match @rng.below(6) {
+    0 => [add]
+    1 => [when(negated(is_gap), [add], [start])]
+    2 => [when(is_gap, [start]), add]
+    3 => [when(is_gap, [assign("seen", int(0))]), add]
+    else => [when(is_gap, [start], [add])]
+  }
+
+  if has_variable { [assign("seen", array.at(index))] + additions } else { additions }
+}
+
 fn Writer.any_loop(edit self) -> Statement {
   i = local("i")
-  body = [assign("x", @number(1).plus(i))] + @block(1 + @rng.below(2), 2)
+  body = [assign("x", @number(1).plus(i))] + match @rng.below(3) {
+    0 => @block(0, 1) + @tally() + @block(0, 0)
+    else => @block(1 + @rng.below(2), 2)
+  }
+
   match @rng.below(7) {
     2 | 3 =>
       for_each("i", "x", @array(), [when(i.is_at_least(int(200)), [leave_loop()])] + body[1..])
@@ -121,7 +154,7 @@ fn Writer.any_loop(edit self) -> Statement {
   }
 }
 
-const variables: List<Text> = ["i", "x", "step", "total", "other", "last"]
+const variables: List<Text> = ["i", "x", "step", "total", "other", "last", "seen"]
 
 fn Writer.function(edit self) -> Function {
   var body = variables.map(name => assign(name, @pick([int(0), int(1), int(3), float(0.5)])))
@@ -190,4 +223,16 @@ test "a batch doesn't hide from a site what one of its older arrays learns" {
   _ = machine.call("fill", [older])
   storages = machine.elements(older)[1..4].map(each => machine.layout(each.value).storage)
   expect storages == [:bytes, :mixed, :mixed]
+}
+
+test "a tally that overflows keeps the passes before the fault" {
+  xs = local("xs")
+  key = local("i").remainder(int(3))
+  add = xs.set(key, xs.at(key).plus(int(1 << 58)))
+  body = [for_range("i", int(0), int(200), [add, local("log").push(local("i"))])]
+  var machine = Machine.new([function("main", ["xs", "log"], body)])
+  counts = machine.new_array([:int(0), :int(0), :int(0)])
+  log = machine.new_array()
+  expect machine.call("main", [counts, log]) fails CallFailed { fault: :overflow, .. }
+  expect machine.length(log) == 93 and machine.get(counts, 2) == :int(31 << 58)
 }

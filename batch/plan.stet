@@ -57,11 +57,19 @@ pub data Write { array: Node, index: Node?, item: Node, mask: Mask, steps_before
 
 pub data Literal { node: Node, site: u32, items: List<Node> }
 
+// Adds to an element, as in counting keys. Passes may share an index, so it's done lane by lane.
+pub data Tally { array: Node, index: Node, amount: Node, if_gap: IfGap<Node>, variable: Register? }
+
+// A script may store something else in place of the sum, or first put a zero in the element or in
+// the variable that it was read into.
+pub type IfGap<Item: Owned> = fault | store(Item) | store_zero | assign_zero
+
 pub data Plan {
   source: Source,
   steps: List<Step> = [],
   literals: List<Literal> = [],
   writes: List<Write> = [],
+  tally: Tally? = none,
   // The column whose last lane each variable is left with.
   results: List<(Register, Node)> = [],
 }

@@ -6,8 +6,13 @@ import ../engine/texts { Texts }
 import ../script { Expr, Statement }
 import ../value { Value, type_of }
 import ../word { word_of }
-import ./plan { Literal, Mask, Node, Plan, Remainder, Source, Step, Stepping, Total, Write }
-import ./shapes { Change, can_be_masked, change_to, is_pure, is_simple, max_depth, scramble_of }
+import ./plan {
+  IfGap, Tally, Literal, Mask, Node, Plan, Remainder, Source, Step, Stepping, Total, Write,
+}
+import ./shapes {
+  Change, TallyShape, tally_of, can_be_masked, change_to, is_pure, is_simple, max_depth,
+  scramble_of,
+}
 
 // A longer loop is left to the interpreter, since its columns wouldn't stay in the cache.
 const max_steps = 64
@@ -23,6 +28,8 @@ type Planner {
   new_values: Map<Text, Expr> = Map(),
   // The variables that have a column at this point in the pass.
   known: Map<Text, Node> = Map(),
+  // Whether each column is likely to have a stride.
+  is_regular: List<Bool> = [],
 }
 
 type Unsuitable {}
@@ -98,7 +105,14 @@ fn Planner.count_assignments(edit self, body: [Statement], depth: Int) fails Uns
 }
 
 fn Planner.block(edit self, body: [Statement], mask: Mask) fails Unsuitable {
-  for statement in body {
+  var planned = 0
+  for position, statement in body {
+    if position < planned { continue }
+    if mask is none and tally_of(body[position..]) is some(shape) and @try_tally(shape) {
+      planned = position + shape.statement_count
+      continue
+    }
+
     match statement {
       :assign(name, value) => @known[name] = @assigned_column(name, value, mask)
       :evaluate(expr) => _ = @column(expr)
@@ -112,6 +126,26 @@ fn Planner.block(edit self, body: [Statement], mask: Mask) fails Unsuitable {
       else => fail Unsuitable {}
     }
   }
+}
+
+// A tally may end the batch as it takes effect, so there can only be one. Its variable has no
+// column, and so the loop is unsuitable if anything else reads it.
+fn Planner.try_tally(edit self, shape: TallyShape) -> Bool fails Unsuitable {
+  if @plan.tally is not none { return false }
+  if shape.variable is some(name) and @assignments.get(name) != 1 { return false }
+  array = @column(shape.array)
+  index = @column(shape.index)
+  if shape.if_gap is :fault and @is_regular[index] { return false }  // Plain columns are quicker.
+  if_gap: IfGap<Node> = match shape.if_gap {
+    :fault => :fault
+    :store(item) => :store(@column(item))
+    :store_zero => :store_zero
+    :assign_zero => :assign_zero
+  }
+
+  variable: Register? = if shape.variable is some(name) { @register_of(name) } else { none }
+  @plan.tally = Tally { array, index, amount: @column(shape.amount), if_gap, variable }
+  true
 }
 
 fn Planner.write(edit self, array: Node, index: Node?, item: Node, mask: Mask) fails Unsuitable {
@@ -147,6 +181,7 @@ fn Planner.assigned_column(edit self, name: Str, value: Expr, mask: Mask) -> Nod
 
 // A variable that's read before it's assigned has what the last pass left, which a batch only knows
 // in advance if it moves by a fixed amount.
+// allow(may-not-terminate): that amount has no variable that moves, and other calls go into a part.
 fn Planner.variable(edit self, name: Str) -> Node fails Unsuitable {
   if @known.get(name) is some(node) { return node }
   if not @assignments.has(name) { return @add(:register(@register_of(name))) }
@@ -228,5 +263,11 @@ fn Planner.add(edit self, step: Step) -> Node fails Unsuitable {
   if @plan.steps.find_last(step) is some(node) and node >= oldest { return node }
   if @plan.steps.size == max_steps { fail Unsuitable {} }
   @plan.steps.push(step)
+  @is_regular.push(match step {
+    :constant(_, _) | :register(_) | :counter(_) | :stepping(_) => true
+    :arithmetic(:add | :subtract | :multiply, a, b) => @is_regular[a] and @is_regular[b]
+    else => false
+  })
+
   @plan.steps.size - 1
 }

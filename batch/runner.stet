@@ -8,6 +8,7 @@ import ./column { Column, Lanes, lane_count }
 import ./conditions { combine, compare, negate }
 import ./plan { Plan, Remainder, Step, Stepping, Total }
 import ./reads { read_elements, read_lengths }
+import ./tally as tallies
 import ./writes
 
 // For fewer passes than this, the interpreter is quicker.
@@ -82,6 +83,10 @@ fn Runner.run_batch(
   }
 
   count = writes.safe_lanes(plan, @columns, heap, count)
+  if count > 0 and plan.tally is some(tally) {
+    count = tallies.run(plan, tally, edit @columns, edit registers, edit heap, count)
+  }
+
   if count == 0 { return 0 }
   for literal in plan.literals {
     node = literal.node

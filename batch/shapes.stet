@@ -1,6 +1,7 @@
 // Which statements and expressions batches can run, as far as their form alone can say.
 
 import ../script { Expr, Statement }
+import ./plan { IfGap }
 
 // Anything that's nested deeper is left to the interpreter, so that planning takes little stack.
 pub const max_depth = 32
@@ -78,4 +79,88 @@ pub fn is_pure(expr: Expr, depth: Int = max_depth) -> Bool {
       is_pure(a, depth - 1) and is_pure(b, depth - 1)
     else => false
   }
+}
+
+// Statements that add to an element, perhaps after reading it into a variable. `if_gap` is what
+// they do first if they find a gap.
+pub data TallyShape {
+  array: read Expr,
+  index: read Expr,
+  variable: Str?,
+  amount: read Expr,
+  if_gap: IfGap<Expr>,
+  statement_count: Size,
+}
+
+// Matches the statements at the start of a block.
+pub fn tally_of(body: [Statement]) -> TallyShape? {
+  first = try body.first()
+  if first is :assign(name, :element(array, index)) {
+    shape = try additions_to(Cell { array, index, variable: name }, body[1..])
+    return TallyShape { ..shape, statement_count: shape.statement_count + 1 }
+  }
+
+  :set(array, index, _) =
+    (if first is :when(_, [inner], _) { inner } else { first }) else return none
+  if not (is_pure(array) and is_pure(index)) { return none }
+  additions_to(Cell { array, index, variable: none }, body)
+}
+
+// An element, and any variable that it has been read into.
+data Cell { array: read Expr, index: read Expr, variable: Str? }
+
+fn additions_to(cell: Cell, body: [Statement]) -> TallyShape? {
+  match body {
+    [:when(test, [if_gap], [otherwise]), ..] if cell.is_gap_test(test) =>
+      cell.tally(otherwise, :store(try cell.stored_by(if_gap)), 1)
+    [:when(:negated(test), [otherwise], [if_gap]), ..] if cell.is_gap_test(test) =>
+      cell.tally(otherwise, :store(try cell.stored_by(if_gap)), 1)
+    [:when(test, [:assign(name, :int(0))], []), next, ..]
+      if cell.is_gap_test(test) and cell.variable == name => if cell.adds_to_variable(next) {
+        cell.tally(next, :assign_zero, 2)
+      } else {
+        none
+      }
+    [:when(test, [if_gap], []), next, ..]
+      if cell.is_gap_test(test)
+        and cell.stored_by(if_gap) is some(:int(0)) => if cell.adds_to_variable(next) {
+          none
+        } else {
+          cell.tally(next, :store_zero, 2)
+        }
+    [only, ..] => cell.tally(only, :fault, 1)
+    else => none
+  }
+}
+
+fn Cell.tally(
+  self,
+  statement: Statement,
+  take if_gap: IfGap<Expr>,
+  statement_count: Size,
+) -> TallyShape? {
+  :arithmetic(:add, a, b) = try @stored_by(statement) else return none
+  if not (@is_read_by(a) or @is_read_by(b)) { return none }
+  amount = if @is_read_by(a) { b } else { a }
+  TallyShape { array: @array, index: @index, variable: @variable, amount, if_gap, statement_count }
+}
+
+fn Cell.stored_by(self, statement: Statement) -> read Expr? {
+  :set(array, index, item) = statement else return none
+  if array == @array and index == @index and is_pure(item) { item } else { none }
+}
+
+fn Cell.adds_to_variable(self, statement: Statement) -> Bool {
+  statement is :set(_, _, :arithmetic(_, a, b)) and (@is_variable(a) or @is_variable(b))
+}
+
+fn Cell.is_gap_test(self, test: Expr) -> Bool {
+  test is :type_test(tested_value, :gap) | :compare(:equal, tested_value, :gap)
+    and @is_read_by(tested_value)
+}
+
+fn Cell.is_variable(self, expr: Expr) -> Bool { expr is :local(name) and @variable == name }
+
+fn Cell.is_read_by(self, expr: Expr) -> Bool {
+  @is_variable(expr) or (expr is :element(array, index) and array == @array and index == @index)
 }

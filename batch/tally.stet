@@ -1,0 +1,70 @@
+// Adds to an element for each of a batch's lanes, in order.
+
+import ../arrays/heap { Heap }
+import ../arrays/holey { Index }
+import ../engine/operators
+import ../value { ArrayId, Value }
+import ../word { array_of }
+import ./column { Column, Lanes }
+import ./plan { Plan, Tally }
+
+// Returns how many lanes it ran. It's the first part of a batch to take effect, so it can still end
+// the batch. It only stops partway for a pass that will fault, after which no variable matters.
+pub fn run(
+  plan: Plan,
+  tally: Tally,
+  edit columns: [Column],
+  edit registers: [Value],
+  edit heap: Heap,
+  count: Lanes,
+) -> Lanes {
+  if not can_run(plan, tally, columns, heap, count) { return 0 }
+  id = array_of(columns[tally.array].words[0])
+  for lane in 0..count {
+    seen = run_lane(tally, columns, edit heap, id, lane) else return lane
+    if tally.variable is some(variable) { registers[variable] = seen }
+  }
+
+  count
+}
+
+// Nothing else in the batch may read the array or change it, or create arrays at its site.
+fn can_run(plan: Plan, tally: Tally, columns: [Column], heap: Heap, count: Lanes) -> Bool {
+  arrays = columns[tally.array]
+  target = arrays.words[0]
+  arrays.kind is :array
+    and arrays.is_constant()
+    and columns[tally.index].kind is :int
+    and columns[tally.amount].kind is :int | :float
+    and plan.literals.all(literal => heap.site_of(array_of(target)) != literal.site)
+    and plan.writes.all(write => not columns[write.array].has_array(target, count))
+    and not plan.steps.any(step => {
+      step is :element(array, _) | :length(array) and columns[array].has_array(target, count)
+    })
+}
+
+// Returns what the pass leaves in the tally's variable, or none if it would fault.
+fn run_lane(tally: Tally, columns: [Column], edit heap: Heap, id: ArrayId, lane: Int) -> Value? {
+  index = try Index.of(columns[tally.index].word(lane))
+  amount = columns[tally.amount].at(lane)
+  seen = heap.array(id).get(index)
+  if seen is not :gap {
+    heap.set(id, index, try sum_of(seen, amount))
+    return seen
+  }
+
+  match tally.if_gap {
+    :fault => return none
+    :store(item) => heap.set(id, index, columns[item].at(lane))
+    :store_zero | :assign_zero => {
+      if tally.if_gap is :store_zero { heap.set(id, index, :int(0)) }
+      heap.set(id, index, sum_of(:int(0), amount) else panic("the amount is a number"))
+    }
+  }
+
+  if tally.if_gap is :assign_zero { :int(0) } else { :gap }
+}
+
+inline fn sum_of(a: Value, b: Value) -> Value? {
+  operators.add(a, b) catch _ { none }
+}
