@@ -4,7 +4,10 @@
 // keeps track of them, and moves out again when the last is filled. Its form never shows: storage
 // and layout are always what they would be in the box.
 
+import bitset { BitSet }
+
 import ../value { ArrayId, Type, Value }
+import ./additions { Additions }
 import ./bulk { Steps }
 import ./cells { Cells }
 import ./holey { HoleyArray, Index, Length }
@@ -174,6 +177,15 @@ pub fn Array.replace_words(edit self, indexes: [Int], kind: Type, words: [Int]) 
     :packed(cells) => bulk.replace_words(edit cells, indexes, kind, words)
     :short(_) => 0
     :holey(holey) => holey.replace_words(indexes, kind, words)
+  }
+}
+
+pub fn Array.add_words(edit self, additions: Additions) -> Size {
+  var no_gaps = BitSet.new()
+  match edit @form {
+    :packed(cells) => additions.make(edit cells, edit no_gaps, 0, 0).0
+    :short(_) => 0
+    :holey(_) => @edit_holey((edit holey) => holey.add_words(additions))
   }
 }
 

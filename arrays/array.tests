@@ -44,3 +44,38 @@ test "an array's form never shows" (seed: u64, start: Storage) {
     expect plain.elements().all(element => is_same(array.get(element.index), element.value))
   }
 }
+
+fn Array.add_plainly(edit self, index: Int, amount: Int, first: Int) {
+  @set(index, :int(if @get(index) is :int(n) { n + amount } else { first }))
+}
+
+test "many additions at once are the same as one at a time" (seed: u64) {
+  var rng = random.new(seed), array = Array.new(:bytes), plain = Array.new(:bytes)
+  for _ in 0..4 {
+    start = rng.choice([0, 0, 150, 1 << 30]) else 0
+    stride = rng.choice([1, 1, 3, 1000]) else 1
+    width = rng.choice([5, 100, 300]) else 1
+    indexes = List.filled_by(80, _ => start + rng.below(width) * stride)
+    amounts = List.filled_by(80, _ => if rng.below(100) == 0 { 250 } else { rng.below(3) })
+    firsts = List.filled_by(80, _ => rng.below(9))
+    additions = Additions { indexes, amounts, firsts, fills_gaps: rng.below(4) > 0 }
+    var done = 0
+    while done < 80 {
+      count = array.add_words(additions.after(done))
+      if count == 0 {
+        array.add_plainly(indexes[done], amounts[done], firsts[done])
+      }
+
+      for at in done..done + max(count, 1) {
+        expect count == 0 or additions.fills_gaps or plain.get(indexes[at]) is not :gap
+        plain.add_plainly(indexes[at], amounts[at], firsts[at])
+      }
+
+      done += max(count, 1)
+      expect array.cell_count() == plain.cell_count() and array.storage() == plain.storage()
+    }
+
+    expect array.elements() == plain.elements() and array.length() == plain.length()
+    expect array.outlier_count() == plain.outlier_count()
+  }
+}

@@ -6,6 +6,7 @@
 import bitset { BitSet }
 
 import ../value { Type, Value }
+import ./additions { Additions }
 import ./bulk
 import ./cells { Cells }
 import ./storage { Storage, narrowest_for }
@@ -111,6 +112,13 @@ pub fn Dense.push_words(edit self, kind: Type, words: [Int]) -> Size {
 pub fn Dense.replace_words(edit self, indexes: [Int], kind: Type, words: [Int]) -> Size {
   count = indexes.find_where(index => index >= @cells.count() or @gaps.has(index)) else indexes.size
   bulk.replace_words(edit @cells, indexes[..count], kind, words[..count])
+}
+
+// The first cell has the index `start`, and those below `lowest` are left alone.
+pub fn Dense.add_words(edit self, additions: Additions, start: Int, lowest: Int) -> Size {
+  (count, filled) = additions.make(edit @cells, edit @gaps, start, lowest)
+  @gap_count -= filled
+  count
 }
 
 // Stores an element, converting the storage and adding cells up to the index as needed.

@@ -5,6 +5,7 @@
 // something needs it.
 
 import ../value { Value }
+import ./additions { Additions }
 import ./dense { Dense }
 import ./index_order { IndexOrder }
 import ./scattered { Scattered }
@@ -50,6 +51,22 @@ pub inline fn Far.get(self, index: Int) -> Value {
 pub inline fn Far.try_replace(edit self, index: Int, value: Value) -> Bool {
   if @is_in_window(index) { return @window.try_replace(index - @window_start, value) }
   @scattered.try_replace(index, value)
+}
+
+// It only adds elements between the first and the last.
+pub fn Far.add_words(edit self, additions: Additions) -> Size {
+  next = additions.indexes[0]
+  if @is_in_window(next) {
+    return @window.add_words(additions, @window_start, max(@window_start, @first))
+  }
+
+  allowed = Additions { ..additions, fills_gaps: additions.fills_gaps and @order is none }
+  if @window.cell_count() == 0 { return @scattered.add_words(allowed, @first, @last) }
+  if next < @window_start {
+    return @scattered.add_words(allowed, @first, @window_start - 1)
+  }
+
+  @scattered.add_words(allowed, @window_start + @window.cell_count(), @last)
 }
 
 pub fn Far.each(self, visit: fn(Int, Value)) {

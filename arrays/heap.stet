@@ -5,6 +5,7 @@ import bitset { BitSet }
 
 import ../value { ArrayId, Type, Value }
 import ../word { value_of }
+import ./additions { Additions }
 import ./array { Array }
 import ./bulk { Steps }
 import ./holey { Index, Length }
@@ -163,6 +164,15 @@ pub fn Heap.set_all(edit self, id: ArrayId, indexes: [Int], kind: Type, words: [
     @set(id, indexes[done], value_of(kind, words[done]))
     done += 1
   }
+}
+
+// Makes the first few additions, of which there has to be at least one, and returns how many.
+pub fn Heap.add_words(edit self, id: ArrayId, additions: Additions) -> Size {
+  edit array = @slots[id.slot].array
+  before = array.outlier_count()
+  count = array.add_words(additions)
+  @allowance -= array.outlier_count() - before
+  count
 }
 
 // Overwrites elements with one value, or returns false and changes nothing if more is needed.

@@ -4,6 +4,7 @@
 // the dense part as it was, so a distant write costs the same however large the array is.
 
 import ../value { ArrayId, Type, Value }
+import ./additions { Additions }
 import ./cells { Cells }
 import ./dense { Dense }
 import ./outliers { Element, Outliers }
@@ -151,6 +152,14 @@ pub fn HoleyArray.replace_words(edit self, indexes: [Int], kind: Type, words: [I
   @dense.replace_words(indexes, kind, words)
 }
 
+// Gaps are only filled here while that can't be what makes the outliers join the cells.
+pub fn HoleyArray.add_words(edit self, additions: Additions) -> Size {
+  is_join_near = @is_join_due(@outliers.count() + additions.indexes.size)
+  allowed = Additions { ..additions, fills_gaps: additions.fills_gaps and not is_join_near }
+  if additions.indexes[0] < @dense.cell_count() { return @dense.add_words(allowed, 0, 0) }
+  @outliers.add_words(allowed)
+}
+
 // Stores a value, or removes the element if the value is a gap. Either way, the length grows to
 // include the index.
 pub fn HoleyArray.set(edit self, index: Index, value: Value) {
@@ -213,8 +222,12 @@ fn HoleyArray.rebalance(edit self) {
   tested claim @has_same_contents(old self)
 
   if is_thin(@dense.cell_count(), @dense.element_count()) { @give_up_cells() }
-  last = @outliers.last_index() else return
-  if last - @dense.cell_count() < @outliers.count() * cells_per_joining_outlier { @join_outliers() }
+  if @is_join_due(@outliers.count()) { @join_outliers() }
+}
+
+fn HoleyArray.is_join_due(self, outlier_count: Int) -> Bool {
+  @outliers.last_index() is some(last)
+    and last - @dense.cell_count() < outlier_count * cells_per_joining_outlier
 }
 
 fn HoleyArray.give_up_cells(edit self) {

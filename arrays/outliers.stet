@@ -1,6 +1,7 @@
 // The elements of a sparse array that lie too far out to be given cells.
 
 import ../value { Value }
+import ./additions { Additions }
 import ./dense { Dense }
 import ./far { Far }
 
@@ -30,6 +31,10 @@ pub inline fn Outliers.try_replace(edit self, index: Int, value: Value) -> Bool 
   }
 
   value is not :gap and edit @far is some(far) and far.try_replace(index, value)
+}
+
+pub fn Outliers.add_words(edit self, additions: Additions) -> Size {
+  if edit @far is some(far) { far.add_words(additions) } else { 0 }
 }
 
 // This edits only the bookkeeping that makes the next search quick.

@@ -6,12 +6,16 @@
 import sorted { SortedMap }
 
 import ../value { Value }
+import ./additions { Additions }
 import ./cells { Cells }
 
 const bucket_size = 8
 
 // With this many elements for each bucket, about one in 40 has overflowed.
 const max_load = 5
+
+// How many indexes ahead of a run of lookups to start loading.
+pub const lookahead = 16
 
 // A bucket has a byte for each of its places. That's one of these two, or if the place is taken, a
 // fingerprint of its index with the top bit set. A search then seldom reads an index in vain.
@@ -47,6 +51,25 @@ pub inline fn Scattered.get(self, index: Int) -> Value {
 // The quick way to replace an element. It returns false, and changes nothing, if more is needed.
 pub inline fn Scattered.try_replace(edit self, index: Int, value: Value) -> Bool {
   @find(index, hash_of(index)) is some(place) and @values.try_set(place, value)
+}
+
+// It stops at an index that isn't from `lowest` to `highest`.
+pub fn Scattered.add_words(edit self, additions: Additions, lowest: Int, highest: Int) -> Size {
+  for at, index in additions.indexes {
+    if additions.indexes.get(at + lookahead) is some(later) { @prefetch(later) }
+    if not lowest <= index <= highest { return at }
+    hash = hash_of(index)
+    if @find(index, hash) is some(place) {
+      :int(n) = @value_in(place) else return at
+      sum = n.checked_add(additions.amounts[at]) else return at
+      if not @values.try_set(place, :int(sum)) { return at }
+    } else {
+      if not additions.fills_gaps or @is_full() or @may_have_overflowed(hash) { return at }
+      @add(index, hash, :int(additions.firsts[at]))
+    }
+  }
+
+  additions.indexes.size
 }
 
 // Returns whether the index is new.

@@ -1,5 +1,6 @@
 // Adds to an element for each of a batch's lanes, in order.
 
+import ../arrays/additions { Additions }
 import ../arrays/heap { Heap }
 import ../arrays/holey { Index }
 import ../engine/operators
@@ -20,9 +21,24 @@ pub fn run(
 ) -> Lanes {
   if not can_run(plan, tally, columns, heap, count) { return 0 }
   id = array_of(columns[tally.array].words[0])
-  for lane in 0..count {
+  first = if tally.if_gap is :store(item) { item } else { tally.amount }
+  for node in [tally.index, tally.amount, first] { columns[node].write_out(count) }
+
+  // The last lane is run by itself, to see what it leaves in the variable.
+  quick_count = if columns[tally.amount].kind is :int { count - 1 } else { 0 }
+  additions = Additions {
+    indexes: columns[tally.index].words[..quick_count],
+    amounts: columns[tally.amount].words[..quick_count],
+    firsts: columns[first].words[..quick_count],
+    fills_gaps: tally.if_gap is not :fault and columns[first].kind is :int,
+  }
+
+  var lane = 0
+  while lane < count {
+    if lane < quick_count { lane += heap.add_words(id, additions.after(lane)) }
     seen = run_lane(tally, columns, edit heap, id, lane) else return lane
     if tally.variable is some(variable) { registers[variable] = seen }
+    lane += 1
   }
 
   count
