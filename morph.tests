@@ -145,9 +145,10 @@ fn Writer.any_loop(edit self) -> Statement {
     else => @block(1 + @rng.below(2), 2)
   }
 
+  is_past_end =
+    either(both(i.is_at_least(int(200)), i.is_less_than(int(1000))), i.is_at_least(int(1100)))
   match @rng.below(7) {
-    2 | 3 =>
-      for_each("i", "x", @array(), [when(i.is_at_least(int(200)), [leave_loop()])] + body[1..])
+    2 | 3 => for_each("i", "x", @array(), [when(is_past_end, [leave_loop()])] + body[1..])
     0 => repeat_while(i.is_less_than(int(200)), body + [assign("i", i.plus(int(1)))])
     1 => repeat_while(i.is_at_least(int(-400)), [assign("i", i.minus(int(2)))] + body)
     else => for_range("i", int(@pick([0, 1, 1, -15])), int(@pick([5, 30, 60])), body)
@@ -181,8 +182,9 @@ fn Writer.items(edit self) -> List<Value> {
   items
 }
 
-fn arguments(edit machine: Machine, lists: [List<Value>]) -> List<Value> {
+fn arguments(edit machine: Machine, lists: [List<Value>], far_indexes: [Int]) -> List<Value> {
   arrays = lists.map(items => machine.new_array(items))
+  for index in far_indexes { machine.set(arrays[0], index, :int(index % 7)) }
   [arrays[0], arrays[1], machine.new_array(arrays)]
 }
 
@@ -205,10 +207,12 @@ test "batches and quick forms change nothing that a host can see" (seed: u64) {
   var writer = Writer { rng: random.new(seed) }
   program = [writer.function()]
   lists = List.filled_by(3, _ => writer.items())
+  stride = writer.pick([1, 2, 50])
+  far_indexes = List.filled_by(writer.pick([0, 0, 30]), n => 1000 + n * 11 % 30 * stride)
   var machine = Machine.new(program), slow = Machine.new(program)
   slow.slow_down()
-  arrays = arguments(edit machine, lists)
-  slow_arrays = arguments(edit slow, lists)
+  arrays = arguments(edit machine, lists, far_indexes)
+  slow_arrays = arguments(edit slow, lists, far_indexes)
   for _ in 0..2 {
     expect outcome(edit machine, arrays) == outcome(edit slow, slow_arrays)
     expect machine.sites() == slow.sites()

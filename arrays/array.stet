@@ -82,6 +82,14 @@ pub inline fn Array.first_from(edit self, from: Length) -> Element? {
   }
 }
 
+// Lists the indexes of the next few elements, and returns how many.
+pub fn Array.list_indexes(edit self, from: Length, edit out: [Int]) -> Size {
+  if edit @form is :holey(holey) { return holey.list_indexes(from, edit out) }
+  count = (@cell_count() - from).clamp(0, out.size)
+  for at in 0..count { out[at] = from + at }
+  count
+}
+
 // Returns the cells, for reading many at once, if those in the range are all elements.
 pub inline fn Array.cells_without_gaps(self, from: Size, to: Size) -> read Cells? {
   match @form {

@@ -46,6 +46,18 @@ pub inline fn Dense.first_from(self, from: Int) -> Int? {
   if index < @cells.count() { index } else { none }
 }
 
+// Lists the next elements' indexes plus `start`, as far as there's room, and returns how many.
+pub fn Dense.list_indexes(self, from: Size, start: Int, edit out: [Int]) -> Size {
+  var count = 0
+  for index in from..@cells.count() {
+    if count == out.size { break }
+    out[count] = start + index
+    count += Int(not @gaps.has(index))
+  }
+
+  count
+}
+
 // Returns the cells if those in the range are all elements.
 pub inline fn Dense.cells_without_gaps(self, from: Size, to: Size) -> read Cells? {
   is_part = to - from < @cells.count()

@@ -81,6 +81,22 @@ pub inline fn Far.first_from(edit self, from: Int) -> Int? {
   @search(from)
 }
 
+// Lists the indexes of the next few elements, and returns how many. It stops at the window's edges.
+pub fn Far.list_indexes(edit self, from: Int, edit out: [Int]) -> Size {
+  next = @first_from(from) else return 0
+  if @is_in_window(next) {
+    return @window.list_indexes(next - @window_start, @window_start, edit out)
+  }
+
+  is_before_window = next < @window_start and @window.cell_count() > 0
+  highest = if is_before_window { @window_start - 1 } else { @last }
+  @order_to_search().list(next, highest, edit out)
+}
+
+pub inline fn Far.prefetch(self, index: Int) {
+  if not @is_in_window(index) { @scattered.prefetch(index) }
+}
+
 pub fn Far.put(edit self, index: Int, value: Value) {
   // This comes first, so that a distant write can't add to the window.
   if @scattered.is_full() and @is_worth_a_window() { @make_window() }

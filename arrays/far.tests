@@ -50,5 +50,14 @@ test "outliers agree with a Map" (seed: u64) {
     }
 
     expect far.first_from(from) is none
+
+    var listed = List<Int>(), some_indexes = [0; 50]
+    while listed.size < indexes.size {
+      count = far.list_indexes((listed.last() else -1) + 1, edit some_indexes)
+      expect count > 0
+      listed.extend(some_indexes[..count])
+    }
+
+    expect listed == indexes
   }
 }

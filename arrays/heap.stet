@@ -86,6 +86,10 @@ pub inline fn Heap.first_from(edit self, id: ArrayId, from: Length) -> Element? 
   @slots[id.slot].array.first_from(from)
 }
 
+pub fn Heap.list_indexes(edit self, id: ArrayId, from: Length, edit out: [Int]) -> Size {
+  @slots[id.slot].array.list_indexes(from, edit out)
+}
+
 pub inline fn Heap.set(edit self, id: ArrayId, index: Index, value: Value) {
   tested claim @has_stored(old self, id, index, value) and @has_changed_only(old self, id)
   tested claim @has_told_site(old self, id)

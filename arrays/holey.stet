@@ -78,6 +78,17 @@ pub inline fn HoleyArray.first_from(edit self, from: Length) -> Element? {
   @outliers.first_from(index)
 }
 
+// Lists the indexes of the next few elements, and returns how many. It stops at the last cell.
+pub fn HoleyArray.list_indexes(edit self, from: Length, edit out: [Int]) -> Size {
+  if from < @dense.cell_count() { return @dense.list_indexes(from, 0, edit out) }
+  @outliers.list_indexes(from, edit out)
+}
+
+// Starts to load what reading an outlier will need.
+pub inline fn HoleyArray.prefetch(self, index: Int) {
+  if index >= @dense.cell_count() { @outliers.prefetch(index) }
+}
+
 pub inline fn HoleyArray.cells_without_gaps(self, from: Size, to: Size) -> read Cells? {
   @dense.cells_without_gaps(from, to)
 }

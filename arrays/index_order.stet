@@ -40,6 +40,23 @@ pub inline fn IndexOrder.upcoming(self, steps: Int) -> Int? {
   try (try @blocks.get(@bookmark.block)).get(@bookmark.offset + steps)
 }
 
+// Lists the indexes from `lowest` to `highest`, as far as there's room, and returns how many.
+pub fn IndexOrder.list(self, lowest: Int, highest: Int, edit out: [Int]) -> Size {
+  start = @position_of(lowest)
+  var count = 0, offset = start.offset
+  for block in @blocks[start.block..] {
+    for index in block[offset..] {
+      if count == out.size or index > highest { return count }
+      out[count] = index
+      count += 1
+    }
+
+    offset = 0
+  }
+
+  count
+}
+
 // Adds an index that isn't in the set.
 pub fn IndexOrder.add(edit self, index: Int) {
   if @blocks.is_empty() { return @blocks.push([index]) }

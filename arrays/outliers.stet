@@ -53,6 +53,14 @@ pub inline fn Outliers.first_from(edit self, index: Int) -> Element? {
   Element { index: found, value: far.get(found) }
 }
 
+pub fn Outliers.list_indexes(edit self, from: Int, edit out: [Int]) -> Size {
+  if edit @far is some(far) { far.list_indexes(from, edit out) } else { 0 }
+}
+
+pub inline fn Outliers.prefetch(self, index: Int) {
+  if @far is some(far) { far.prefetch(index) }
+}
+
 pub fn Outliers.first_index(self) -> Int? {
   tested claim every at: Int {
     if @get(at) is not :gap { result is some(first) and first <= at }

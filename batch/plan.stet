@@ -15,6 +15,7 @@ pub type Step =
   | constant(Type, Int)  // As a word, since 0.0 would equal -0.0.
   | register(Register)   // One that no pass changes.
   | counter(Register)
+  | next_indexes(Register, Register)  // As in `Source.elements`.
   | stepping(Stepping)
   | arithmetic(Arithmetic, Node, Node)
   | running_total(Total)
@@ -30,10 +31,9 @@ pub type Step =
   // Has the site's number. The arrays aren't created until the batch takes effect, so no other step
   // may read this column.
   | literal(u32)
-  // These work out no column, and only end the batch: if a column isn't bools, if it's gaps, or at
-  // the first lane that has this bool.
+  // These work out no column, and only end the batch: if a column isn't bools, or at the first
+  // lane that has this bool.
   | need_bools(Node)
-  | need_elements(Node)
   | stop_at(Node, Bool)
 
 // A variable that each pass sets to `(variable * factor + amount) % modulus`.
@@ -49,7 +49,8 @@ pub type Mask = Node?
 pub data Total { variable: Register, is_subtracting: Bool, amount: Node, mask: Mask }
 
 // A range has the registers of its counter and its end, and an array's elements have those of the
-// index to search from and the array. A while loop is endless, and has a step that stops it.
+// index to search from and the array. The first step gives each pass its number or its index. A
+// while loop is endless, and has a step that stops it.
 pub type Source = range(Register, Register) | elements(Register, Register) | endless
 
 // Sets an element, or pushes one if there's no index. In a pass, it comes after that many steps.

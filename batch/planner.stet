@@ -59,9 +59,8 @@ fn Planner.plan_passes(edit self, statement: Statement) fails Unsuitable {
       @block(body, none)
     }
     (:for_each(index_name, item_name, _, body), :elements(cursor, array)) => {
-      indexes = @add(:counter(cursor))
+      indexes = @add(:next_indexes(cursor, array))
       items = @add(:element(@add(:register(array)), indexes))
-      _ = @add(:need_elements(items))
       @bind(index_name, indexes)
       @bind(item_name, items)
       @note_body(body)
@@ -264,7 +263,7 @@ fn Planner.add(edit self, step: Step) -> Node fails Unsuitable {
   if @plan.steps.size == max_steps { fail Unsuitable {} }
   @plan.steps.push(step)
   @is_regular.push(match step {
-    :constant(_, _) | :register(_) | :counter(_) | :stepping(_) => true
+    :constant(_, _) | :register(_) | :counter(_) | :next_indexes(_, _) | :stepping(_) => true
     :arithmetic(:add | :subtract | :multiply, a, b) => @is_regular[a] and @is_regular[b]
     else => false
   })

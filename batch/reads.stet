@@ -4,10 +4,31 @@
 import ../arrays/array { Array }
 import ../arrays/cells { Cells }
 import ../arrays/heap { Heap }
-import ../arrays/holey { Index }
-import ../value { Type, Value, type_of }
+import ../arrays/holey { HoleyArray, Index, Length }
+import ../arrays/scattered { lookahead }
+import ../value { ArrayId, Type, Value, type_of }
 import ../word { array_of, word_of }
 import ./column { Column, Lanes }
+
+// Finds the indexes of a loop's next elements.
+pub fn read_indexes(
+  edit heap: Heap,
+  id: ArrayId,
+  from: Length,
+  edit out: Column,
+  count: Lanes,
+) -> Lanes {
+  array = heap.array(id)
+  run = min(count, array.cell_count() - from)
+  if run > 0
+      and array.cells_without_gaps(from, from + run) is not none
+      and out.count_from(from, 1, run) {
+    return run
+  }
+
+  out.start(:int)
+  heap.list_indexes(id, from, edit out.words[..count])
+}
 
 pub fn read_elements(
   heap: Heap,
@@ -39,7 +60,19 @@ pub fn read_elements(
     }
   }
 
+  if array.form is :holey(holey) { return read_holey(holey, indexes, edit out, count) }
   out.map(indexes, count, (_, index) => any_word(array, index, type_of(first)))
+}
+
+fn read_holey(holey: HoleyArray, indexes: Column, edit out: Column, count: Lanes) -> Lanes {
+  kind = out.kind
+  for lane in 0..count {
+    if lane + lookahead < count { holey.prefetch(indexes.word(lane + lookahead)) }
+    index = Index.of(indexes.word(lane)) else return lane
+    out.words[lane] = word_if(holey.get(index), kind) else return lane
+  }
+
+  count
 }
 
 pub fn read_lengths(heap: Heap, arrays: Column, edit out: Column, count: Lanes) -> Lanes {

@@ -7,7 +7,7 @@ import ./arithmetic { calculate, running_remainder, running_total }
 import ./column { Column, Lanes, lane_count }
 import ./conditions { combine, compare, negate }
 import ./plan { Plan, Remainder, Step, Stepping, Total }
-import ./reads { read_elements, read_lengths }
+import ./reads { read_elements, read_indexes, read_lengths }
 import ./tally as tallies
 import ./writes
 
@@ -60,7 +60,9 @@ fn passes_left(plan: Plan, registers: [Value], heap: Heap) -> Lanes {
     :elements(cursor, array) => {
       :int(next) = registers[cursor] else return 0
       :array(id) = registers[array] else return 0
-      (heap.array(id).length() - next).clamp(0, lane_count)
+      source = heap.array(id)
+      element_limit = max(source.cell_count() - next, 0) + source.outlier_count()
+      min(source.length() - next, element_limit).clamp(0, lane_count)
     }
     :endless => lane_count
   }
@@ -78,7 +80,7 @@ fn Runner.run_batch(
   while @columns.size < used + writes.spare_count { @columns.push(Column {}) }
   var count = asked
   for node, step in plan.steps {
-    count = work_out(step, registers, heap, @columns[..node], edit @columns[node], count)
+    count = work_out(step, registers, edit heap, @columns[..node], edit @columns[node], count)
     if count == 0 { return 0 }
   }
 
@@ -98,9 +100,8 @@ fn Runner.run_batch(
   }
 
   for (variable, node) in plan.results { registers[variable] = @columns[node].at(count - 1) }
-  if plan.source is :range(position, _) | :elements(position, _)
-      and edit registers[position] is :int(next) {
-    next += count
+  if plan.source is :range(position, _) | :elements(position, _) {
+    registers[position] = :int(@columns[0].word(count - 1) + 1)
   }
 
   count
@@ -110,7 +111,7 @@ fn Runner.run_batch(
 inline fn work_out(
   step: Step,
   registers: [Value],
-  heap: Heap,
+  edit heap: Heap,
   columns: [Column],
   edit out: Column,
   count: Lanes,
@@ -120,6 +121,10 @@ inline fn work_out(
     :register(register) => out.fill(registers[register])
     :counter(register) => {
       if not (registers[register] is :int(first) and out.count_from(first, 1, count)) { return 0 }
+    }
+    :next_indexes(cursor, array) => {
+      (:int(from), :array(id)) = (registers[cursor], registers[array]) else return 0
+      return read_indexes(edit heap, id, from, edit out, count)
     }
     :stepping(stepping) => if not try_stepping(stepping, registers, columns, edit out, count) {
       return 0
@@ -157,7 +162,6 @@ inline fn work_out(
     :element(a, b) => return read_elements(heap, columns[a], columns[b], edit out, count)
     :length(a) => return read_lengths(heap, columns[a], edit out, count)
     :literal(_) => out.start(:array)
-    :need_elements(a) => if columns[a].kind is :gap { return 0 }
     :need_bools(a) => if columns[a].kind is not :bool { return 0 }
     :stop_at(a, truth) => return columns[a].find(Int(truth), count)
   }

@@ -106,7 +106,8 @@ fn is_safe(plan: Plan, number: Int, columns: [Column], heap: Heap, count: Lanes)
 
     // A pass may read an element and then replace it, if no other pass has the same index.
     if step is :element(array, index) and columns[array].has_array(target, count) {
-      has_own_index = write.index == index and columns[index].stride is some(stride) and stride != 0
+      is_distinct = plan.steps[index] is :next_indexes(_, _) or (columns[index].stride else 0) != 0
+      has_own_index = write.index == index and is_distinct
       if not has_own_index or node >= write.steps_before { return false }
     }
   }
