@@ -138,10 +138,31 @@ fn Writer.tally(edit self) -> List<Statement> {
   if has_variable { [assign("seen", array.at(index))] + additions } else { additions }
 }
 
+fn Writer.inner_loop(edit self) -> List<Statement> {
+  k = local("k")
+  body = List.filled_by(1 + @rng.below(2), _ => {
+    row = local("rows").at(k.remainder(int(3)))
+    term = @pick([k, @array().at(k), row.at(local("i")), row.length(), local("last"), @number(1)])
+    name = @name(["total", "total", "last", "other", "k"])
+    assign(name, @pick([local(name).plus(term), local("total").minus(term.times(k)), term]))
+  })
+
+  end = @pick([int(0), int(1), int(4), int(4), int(4), int(33), local("i").remainder(int(4))])
+  [
+    assign("total", @pick([int(0), float(0.0), local("i")])),
+    assign(@name(["last", "last", "other"]), @number(0)),
+    for_range("k", int(0), end, body),
+    @target().push(local("total")),
+  ]
+}
+
 fn Writer.any_loop(edit self) -> Statement {
   i = local("i")
-  body = [assign("x", @number(1).plus(i))] + match @rng.below(3) {
+  body = [assign("x", @number(1).plus(i))] + match @rng.below(4) {
     0 => @block(0, 1) + @tally() + @block(0, 0)
+    1 => @block(0, 0)
+      + @inner_loop()
+      + (if @rng.below(4) == 0 { @inner_loop() } else { @block(0, 1) })
     else => @block(1 + @rng.below(2), 2)
   }
 
@@ -155,7 +176,7 @@ fn Writer.any_loop(edit self) -> Statement {
   }
 }
 
-const variables: List<Text> = ["i", "x", "step", "total", "other", "last", "seen"]
+const variables: List<Text> = ["i", "x", "step", "total", "other", "last", "seen", "k"]
 
 fn Writer.function(edit self) -> Function {
   var body = variables.map(name => assign(name, @pick([int(0), int(1), int(3), float(0.5)])))
@@ -188,19 +209,24 @@ fn arguments(edit machine: Machine, lists: [List<Value>], far_indexes: [Int]) ->
   [arrays[0], arrays[1], machine.new_array(arrays)]
 }
 
-// Unlike ==, the text tells the two zeros apart, and finds NaN equal to itself.
-fn describe(machine: Machine, value: Value) -> Text {
+// Unlike ==, the text tells the two zeros apart, and finds NaN equal to itself. An array that was
+// already seen is given by its number, since a loop can nest one in exponentially many ways.
+fn describe(machine: Machine, value: Value, edit seen: Map<Text, Int>) -> Text {
   if value is not :array(_) { return "{value}" }
-  elements = machine.elements(value).map(each => "{each.index}: {describe(machine, each.value)}")
-  "{machine.layout(value)} {machine.length(value)} {elements}"
+  if seen.get("{value}") is some(number) { return "#{number}" }
+  seen["{value}"] = seen.size
+  elements =
+    machine.elements(value).map(each => "{each.index}: {describe(machine, each.value, edit seen)}")
+  "{machine.layout(value)} {machine.length(value)} {elements.join(", ")}."
 }
 
 fn outcome(edit machine: Machine, arrays: [Value]) -> Text {
+  var seen = Map<Text, Int>()
   answer = machine.call("main", arrays) catch failure {
-    return "{failure} {describe(machine, arrays[2])}"
+    return "{failure} {describe(machine, arrays[2], edit seen)}"
   }
 
-  "{describe(machine, answer)} {describe(machine, arrays[2])}"
+  "{describe(machine, answer, edit seen)} {describe(machine, arrays[2], edit seen)}"
 }
 
 test "batches and quick forms change nothing that a host can see" (seed: u64) {
@@ -239,4 +265,17 @@ test "a tally that overflows keeps the passes before the fault" {
   log = machine.new_array()
   expect machine.call("main", [counts, log]) fails CallFailed { fault: :overflow, .. }
   expect machine.length(log) == 93 and machine.get(counts, 2) == :int(31 << 58)
+}
+
+test "two inner loops that start from the same total don't share it" {
+  total = local("total")
+  sum: List<Statement> = [
+    assign("total", int(0)),
+    for_range("k", int(0), int(3), [assign("total", total.plus(local("i")))]),
+  ]
+
+  body = [for_range("i", int(0), int(20), sum + sum), give_back(total)]
+  var machine = Machine.new([function("main", [], body)])
+  expect machine.code.plans.any(plan => plan.inner_loops.size == 2)
+  expect machine.call("main") == :int(3 * 19)
 }

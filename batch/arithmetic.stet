@@ -108,9 +108,7 @@ fn on_ints(operator: Arithmetic, a: Column, b: Column, edit out: Column, count: 
   }
 }
 
-fn as_divisor(column: Column) -> Divisor? {
-  if column.kind is :int and column.is_constant() { Divisor.of(column.words[0]) } else { none }
-}
+fn as_divisor(column: Column) -> Divisor? { Divisor.of(try column.constant_int()) }
 
 // Keeping track of strides lets an index such as `row * width + i` be read as one run.
 fn stride_of(operator: Arithmetic, a: Column, b: Column) -> Int? {

@@ -25,6 +25,10 @@ pub inline fn Column.word(self, lane: Int) -> Int {
   if @stride is some(stride) { @words[0] +% stride *% lane } else { @words[lane] }
 }
 
+pub inline fn Column.constant_int(self) -> Int? {
+  if @kind is :int and @is_constant() { @words[0] } else { none }
+}
+
 // Readies the column for words that follow no pattern.
 pub inline fn Column.start(edit self, kind: Type) {
   @kind = kind
@@ -44,6 +48,13 @@ pub inline fn Column.count_from(edit self, first: Int, stride: Int, count: Lanes
   @stride = stride
   @words[0] = first
   true
+}
+
+pub fn Column.copy_lanes(edit self, source: Column, count: Lanes) {
+  @kind = source.kind
+  @stride = source.stride
+  stored = if source.stride is none { count } else { 1 }
+  @words[..stored].copy_from(source.words[..stored])
 }
 
 // Works out each lane's word from its number and its word in another column, until `apply` gives

@@ -31,6 +31,11 @@ pub type Step =
   // Has the site's number. The arrays aren't created until the batch takes effect, so no other step
   // may read this column.
   | literal(u32)
+  // Comes before the steps of a loop inside the batch's own, and has the number of its pass.
+  | inner_loop(Size)
+  // A variable that an inner loop changes. It starts as this column, and has what a pass starts
+  // with.
+  | carried(Node)
   // These work out no column, and only end the batch: if a column isn't bools, or at the first
   // lane that has this bool.
   | need_bools(Node)
@@ -65,9 +70,21 @@ pub data Tally { array: Node, index: Node, amount: Node, if_gap: IfGap<Node>, va
 // the variable that it was read into.
 pub type IfGap<Item: Owned> = fault | store(Item) | store_zero | assign_zero
 
+// A range loop that every lane runs in step, so its bounds have to be the same for all. Its steps
+// are those from `first_step` to just before `end_step`, and they change no array.
+pub data InnerLoop {
+  start: Node,
+  end: Node,
+  first_step: Node,
+  end_step: Node,
+  // Each `carried` step, with the column that a pass leaves its variable with.
+  carries: List<(Node, Node)>,
+}
+
 pub data Plan {
   source: Source,
   steps: List<Step> = [],
+  inner_loops: List<InnerLoop> = [],
   literals: List<Literal> = [],
   writes: List<Write> = [],
   tally: Tally? = none,

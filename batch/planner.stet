@@ -7,7 +7,8 @@ import ../script { Expr, Statement }
 import ../value { Value, type_of }
 import ../word { word_of }
 import ./plan {
-  IfGap, Tally, Literal, Mask, Node, Plan, Remainder, Source, Step, Stepping, Total, Write,
+  IfGap, InnerLoop, Tally, Literal, Mask, Node, Plan, Remainder, Source, Step, Stepping, Total,
+  Write,
 }
 import ./shapes {
   Change, TallyShape, tally_of, can_be_masked, change_to, is_pure, is_simple, max_depth,
@@ -75,7 +76,16 @@ fn Planner.plan_passes(edit self, statement: Statement) fails Unsuitable {
     else => panic("the source is the loop's own")
   }
 
+  if not @suits_inner_loops() { fail Unsuitable {} }
   for name, node in @known { @plan.results.push((@register_of(name), node)) }
+}
+
+// Inner loops may be long, so nothing after one should be likely to end the batch and waste it.
+fn Planner.suits_inner_loops(self) -> Bool {
+  first_step = @plan.inner_loops.first()?.first_step else return true
+  @plan.tally is none
+    and @plan.writes.all(write => write.array < first_step)
+    and not @plan.steps[first_step..].any(step => step is :stop_at(_, _))
 }
 
 // Gives one of the loop's own variables its column.
@@ -96,6 +106,13 @@ fn Planner.count_assignments(edit self, body: [Statement], depth: Int) fails Uns
   if depth == 0 { fail Unsuitable {} }
   for statement in body {
     if statement is :assign(name, _) { @assignments.increment(name) }
+    if statement is :for_range(name, _, _, inner) {
+      // These count twice, since they may be assigned many times in one pass.
+      for each_name in [name] + assigned_names(inner) {
+        @assignments.get_or_insert(each_name, 0) += 2
+      }
+    }
+
     if statement is :when(_, then, otherwise) {
       if can_be_masked(then) { @count_assignments(then, depth - 1) }
       if can_be_masked(otherwise) { @count_assignments(otherwise, depth - 1) }
@@ -115,6 +132,10 @@ fn Planner.block(edit self, body: [Statement], mask: Mask) fails Unsuitable {
     match statement {
       :assign(name, value) => @known[name] = @assigned_column(name, value, mask)
       :evaluate(expr) => _ = @column(expr)
+      :for_range(name, start, end, inner) => {
+        @add_targets(body[position..])
+        @inner_loop(name, @column(start), @column(end), inner)
+      }
       :push(array, item) => @write(@column(array), none, @stored(item), mask)
       :set(array, index, item) => @write(@column(array), @column(index), @stored(item), mask)
       :when(condition, then, otherwise) => {
@@ -125,6 +146,46 @@ fn Planner.block(edit self, body: [Statement], mask: Mask) fails Unsuitable {
       else => fail Unsuitable {}
     }
   }
+}
+
+// An inner loop has to check that it doesn't read an array that the batch will change, so those
+// arrays are worked out before it.
+fn Planner.add_targets(edit self, body: [Statement]) fails Unsuitable {
+  for statement in body {
+    if statement is :push(array, _) | :set(array, _, _) { _ = @column(array) }
+  }
+}
+
+fn Planner.inner_loop(edit self, name: Str, start: Node, end: Node, body: [Statement])
+    fails Unsuitable {
+  var carried = List<(Text, Node)>()
+  for variable in assigned_names(body) {
+    before = @known.get(variable) else continue
+    if @plan.steps[before] is :literal(_) { fail Unsuitable {} }
+    carried.push((variable, @add_unshared(:carried(before))))
+  }
+
+  for (variable, node) in carried { @known[variable] = node }
+  @known[name] = @add(:inner_loop(@plan.inner_loops.size))
+  first_step = @plan.steps.size
+  for statement in body {
+    :assign(variable, value) = statement else fail Unsuitable {}
+    @known[variable] = @column(value)
+  }
+
+  // One carried column can't be copied from another, which may have been overwritten already.
+  carries = carried.map(((variable, node)) => (node, @known.get(variable) else node))
+  if carries.any(((_, next)) => next < first_step) { fail Unsuitable {} }
+  @plan.inner_loops.push(InnerLoop { start, end, first_step, end_step: @plan.steps.size, carries })
+}
+
+fn assigned_names(body: [Statement]) -> List<Text> {
+  var names = List<Text>()
+  for statement in body {
+    if statement is :assign(name, _) { names.push_unique(name) }
+  }
+
+  names
 }
 
 // A tally may end the batch as it takes effect, so there can only be one. Its variable has no
@@ -260,10 +321,19 @@ fn Planner.register_of(self, name: Str) -> Register fails Unsuitable {
 fn Planner.add(edit self, step: Step) -> Node fails Unsuitable {
   oldest = if step is :element(_, _) { @plan.writes.last()?.steps_before else 0 } else { 0 }
   if @plan.steps.find_last(step) is some(node) and node >= oldest { return node }
+  @add_unshared(step)
+}
+
+fn Planner.add_unshared(edit self, step: Step) -> Node fails Unsuitable {
   if @plan.steps.size == max_steps { fail Unsuitable {} }
   @plan.steps.push(step)
   @is_regular.push(match step {
-    :constant(_, _) | :register(_) | :counter(_) | :next_indexes(_, _) | :stepping(_) => true
+    :constant(_, _)
+      | :register(_)
+      | :inner_loop(_)
+      | :counter(_)
+      | :next_indexes(_, _)
+      | :stepping(_) => true
     :arithmetic(:add | :subtract | :multiply, a, b) => @is_regular[a] and @is_regular[b]
     else => false
   })

@@ -6,13 +6,17 @@ import ../word { value_of }
 import ./arithmetic { calculate, running_remainder, running_total }
 import ./column { Column, Lanes, lane_count }
 import ./conditions { combine, compare, negate }
-import ./plan { Plan, Remainder, Step, Stepping, Total }
+import ./plan { InnerLoop, Node, Plan, Remainder, Step, Stepping, Total }
 import ./reads { read_elements, read_indexes, read_lengths }
 import ./tally as tallies
 import ./writes
 
 // For fewer passes than this, the interpreter is quicker.
 const min_lanes = 12
+
+// An inner loop that's this long is better left to run batches of its own if they'd have many more
+// lanes, or if it reads from another array in each lane, since they could read along each array.
+const min_long_loop = 32
 
 // After an attempt that wasn't worth it, a loop waits for some passes before the next, and twice as
 // many each time up to this.
@@ -78,11 +82,19 @@ fn Runner.run_batch(
 ) -> Lanes {
   used = plan.steps.size
   while @columns.size < used + writes.spare_count { @columns.push(Column {}) }
-  var count = asked
-  for node, step in plan.steps {
-    count = work_out(step, registers, edit heap, @columns[..node], edit @columns[node], count)
+  var count = asked, node = 0
+  for inner in plan.inner_loops {
+    count = @work_out_steps(plan, node, inner.first_step - 1, registers, edit heap, count)
+    if count > 0 {
+      count = @run_inner_loop(plan, inner, registers, edit heap, count)
+    }
+
     if count == 0 { return 0 }
+    node = inner.end_step
   }
+
+  count = @work_out_steps(plan, node, used, registers, edit heap, count)
+  if count == 0 { return 0 }
 
   count = writes.safe_lanes(plan, @columns, heap, count)
   if count > 0 and plan.tally is some(tally) {
@@ -91,15 +103,14 @@ fn Runner.run_batch(
 
   if count == 0 { return 0 }
   for literal in plan.literals {
-    node = literal.node
-    writes.create(literal, @columns[..node], edit @columns[node], edit heap, count)
+    writes.create(literal, @columns[..literal.node], edit @columns[literal.node], edit heap, count)
   }
 
   for write in plan.writes {
     writes.apply(write, edit @columns[..used], edit @columns[used..], edit heap, count)
   }
 
-  for (variable, node) in plan.results { registers[variable] = @columns[node].at(count - 1) }
+  for (variable, last) in plan.results { registers[variable] = @columns[last].at(count - 1) }
   if plan.source is :range(position, _) | :elements(position, _) {
     registers[position] = :int(@columns[0].word(count - 1) + 1)
   }
@@ -107,7 +118,64 @@ fn Runner.run_batch(
   count
 }
 
-// Returns how many of the lanes the batch can still have.
+// These three return how many of the lanes the batch can still have.
+fn Runner.work_out_steps(
+  edit self,
+  plan: Plan,
+  first: Node,
+  end: Node,
+  registers: [Value],
+  edit heap: Heap,
+  asked: Lanes,
+) -> Lanes {
+  var count = asked
+  for node in first..end {
+    count =
+      work_out(plan.steps[node], registers, edit heap, @columns[..node], edit @columns[node], count)
+    if count == 0 { break }
+  }
+
+  count
+}
+
+fn Runner.run_inner_loop(
+  edit self,
+  plan: Plan,
+  inner: InnerLoop,
+  registers: [Value],
+  edit heap: Heap,
+  asked: Lanes,
+) -> Lanes {
+  start = @columns[inner.start].constant_int() else return 0
+  end = @columns[inner.end].constant_int() else return 0
+  if start >= end { return 0 }
+  passes = end.saturating_sub(start)
+  is_long = passes >= min_long_loop
+  if is_long and asked < min(passes, lane_count / 4) { return 0 }
+  var count = asked
+  for pass in start..end {
+    if pass > start {
+      for (carried, next) in inner.carries {
+        @columns.edit_two(carried, next, (to, from) => to.copy_lanes(from, count))
+      }
+    }
+
+    @columns[inner.first_step - 1].fill(:int(pass))
+    count = @work_out_steps(plan, inner.first_step, inner.end_step, registers, edit heap, count)
+    if count < min_lanes { return 0 }
+    for step in plan.steps[inner.first_step..inner.end_step] {
+      (:element(node, _) | :length(node)) = step else continue
+      arrays = @columns[node]
+      if is_long and not arrays.is_constant() { return 0 }
+      if plan.writes.any(write => arrays.has_array(@columns[write.array].words[0], count)) {
+        return 0
+      }
+    }
+  }
+
+  count
+}
+
 inline fn work_out(
   step: Step,
   registers: [Value],
@@ -161,6 +229,8 @@ inline fn work_out(
     :either(a, b) => combine(columns[a], columns[b], needs_both: false, edit out, count)
     :element(a, b) => return read_elements(heap, columns[a], columns[b], edit out, count)
     :length(a) => return read_lengths(heap, columns[a], edit out, count)
+    :inner_loop(_) => panic("run_inner_loop counts the passes")
+    :carried(before) => out.copy_lanes(columns[before], count)
     :literal(_) => out.start(:array)
     :need_bools(a) => if columns[a].kind is not :bool { return 0 }
     :stop_at(a, truth) => return columns[a].find(Int(truth), count)

@@ -50,6 +50,9 @@ pub fn is_simple(statement: Statement) -> Bool {
     :assign(_, value) => is_storable(value)
     :push(array, item) => is_pure(array) and is_storable(item)
     :set(array, index, item) => is_pure(array) and is_pure(index) and is_storable(item)
+    :for_range(_, start, end, body) => is_pure(start)
+      and is_pure(end)
+      and body.all(inner => inner is :assign(_, value) and is_pure(value))
     else => false
   }
 }
@@ -60,6 +63,7 @@ pub fn can_be_masked(body: [Statement]) -> Bool {
     is_simple(statement) and match statement {
       :assign(name, value) => change_to(name, value) is not none
       :push(_, item) | :set(_, _, item) => is_pure(item)
+      :for_range(_, _, _, _) => false
       else => true
     }
   })
