@@ -26,6 +26,8 @@ pub inline fn Array.new(storage: Storage) -> Array {
   Array { form: :short(Short.new(storage)) }
 }
 
+pub inline fn Array.of_short(short: Short) -> Array { Array { form: :short(short) } }
+
 pub inline fn Array.length(self) -> Length {
   if @form is :holey(holey) { holey.length } else { @cell_count() }
 }
@@ -117,6 +119,14 @@ pub inline fn Array.may_have_children(self) -> Bool {
 // Visits each array that this one holds. Narrow storage can't hold any, so it isn't read.
 pub inline fn Array.each_child(self, visit: fn(ArrayId)) {
   if @form is :holey(holey) { return holey.each_child(visit) }
+  if @form is :packed(:mixed(items)) {
+    for item in items {
+      if item is :array(child) { visit(child) }
+    }
+
+    return
+  }
+
   if @storage() is not :mixed { return }
   for index in 0..@cell_count() {
     if @get(index) is :array(child) { visit(child) }

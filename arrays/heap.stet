@@ -10,6 +10,8 @@ import ./array { Array }
 import ./bulk { Steps }
 import ./holey { Index, Length }
 import ./outliers { Element }
+import ./scattered { lookahead }
+import ./short { Short }
 import ./site { Site }
 
 // Weight is a rough measure of memory, in which an element is 1.
@@ -52,21 +54,38 @@ pub inline fn Heap.create(edit self, site: u32?) -> ArrayId {
   }
 
   storage = if site is some(number) { @sites[number].create() } else { :bytes }
+  @add(site else no_site, Short.new(storage))
+}
+
+// Does as `create` and then a `push` of each value would.
+pub inline fn Heap.create_from(
+  edit self,
+  site: u32,
+  count: Size,
+  value_at: fn(Int) -> Value,
+) -> ArrayId {
+  if Short.of(@sites[site].storage, count, value_at) is some(short) {
+    _ = @sites[site].create()
+    @allowance -= count
+    return @add(site, short)
+  }
+
+  id = @create(site)
+  for position in 0..count { _ = @push(id, value_at(position)) }
+  id
+}
+
+inline fn Heap.add(edit self, site: u32, short: Short) -> ArrayId {
   @allowance -= array_weight
   @array_count += 1
   if @vacant.pop() is some(number) {
     edit slot = @slots[number]
-    slot = Slot {
-      array: Array.new(storage),
-      site: site else no_site,
-      generation: slot.generation + 1,
-    }
-
+    slot = Slot { array: Array.of_short(short), site, generation: slot.generation + 1 }
     return ArrayId { slot: number, generation: slot.generation }
   }
 
   number = u32.of(@slots.size) else panic("2^32 arrays would take hundreds of gigabytes")
-  @slots.push(Slot { array: Array.new(storage), site: site else no_site, generation: 0 })
+  @slots.push(Slot { array: Array.of_short(short), site, generation: 0 })
   ArrayId { slot: number, generation: 0 }
 }
 
@@ -76,6 +95,8 @@ pub fn Heap.has(self, id: ArrayId) -> Bool {
 }
 
 pub inline fn Heap.array(self, id: ArrayId) -> read Array { @slots[id.slot].array }
+
+pub inline fn Heap.prefetch(self, id: ArrayId) { @slots.prefetch(id.slot) }
 
 pub fn Heap.site_of(self, id: ArrayId) -> u32? {
   site = @slots[id.slot].site
@@ -235,6 +256,9 @@ type Marks { reached: BitSet, pending: List<u32> = [], weight: Int = 0 }
 
 inline fn Marks.reach(edit self, slots: [Slot], number: u32) {
   if not @reached.add(number) { return }
+
+  // Arrays that are kept together were often made together.
+  slots.prefetch(Int(number) + 4 * lookahead)
   array = slots[number].array
   @weight += array_weight + array.cell_count() + array.outlier_count()
   if array.may_have_children() { @pending.push(number) }

@@ -1,4 +1,4 @@
-import ./samples { tricky_values }
+import ./samples { is_same, tricky_values }
 
 fn Heap.create_with(edit self, site: u32, values: [Value]) -> ArrayId {
   id = @create(site)
@@ -108,4 +108,16 @@ test "an array that was kept twice has to be released twice" {
   expect not heap.release(id)
   heap.collect([])
   expect not heap.has(id)
+}
+
+test "creating an array from values is the same as pushing them" (literals: List<List<u8>>) {
+  var heap = Heap.new(1), plain = Heap.new(1)
+  for picks in literals.first_items(8) {
+    values = picks.first_items(4).map(pick => tricky_values.get(Int(pick) % 20) else :gap)
+    array = heap.array(heap.create_from(0, values.size, position => values[position]))
+    expected = plain.array(plain.create_with(0, values))
+    expect array.storage() == expected.storage() and array.length() == values.size
+    expect List.filled_by(values.size, at => is_same(array.get(at), values[at])).all(ok => ok)
+    expect heap.sites == plain.sites
+  }
 }

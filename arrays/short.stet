@@ -20,6 +20,18 @@ pub inline fn Short.new(storage: Storage) -> Short {
   Short { storage, count: 0, items: [:gap; short_capacity] }
 }
 
+// Returns none if there are too many values, or one is a gap or doesn't fit the storage.
+pub inline fn Short.of(storage: Storage, count: Size, value_at: fn(Int) -> Value) -> Short? {
+  if count > short_capacity { return none }
+  first = if count > 0 { value_at(0) } else { :gap }
+  second = if count > 1 { value_at(1) } else { :gap }
+  third = if count > 2 { value_at(2) } else { :gap }
+  if count > 0 and (first is :gap or not storage.fits(first)) { return none }
+  if count > 1 and (second is :gap or not storage.fits(second)) { return none }
+  if count > 2 and (third is :gap or not storage.fits(third)) { return none }
+  Short { storage, count: u8(count), items: [first, second, third] }
+}
+
 pub inline fn Short.get(self, index: Int) -> Value {
   if 0 <= index < @count { @items[index] } else { :gap }
 }

@@ -127,6 +127,7 @@ fn read_from_each(
 ) -> Lanes {
   kind = out.kind
   out.map(indexes, count, (lane, index) => {
+    if lane + lookahead < count { heap.prefetch(array_of(arrays.words[lane + lookahead])) }
     array = heap.array(array_of(arrays.words[lane]))
     match array.form {
       :packed(:floats(words)) if kind is :float => try words.get(index)

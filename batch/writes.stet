@@ -28,8 +28,7 @@ pub fn create(
   count: Lanes,
 ) {
   for lane in 0..count {
-    id = heap.create(literal.site)
-    for item in literal.items { _ = heap.push(id, columns[item].at(lane)) }
+    id = heap.create_from(literal.site, literal.items.size, n => columns[literal.items[n]].at(lane))
     out.words[lane] = word_of(:array(id))
   }
 }
