@@ -7,6 +7,7 @@ import ../value { Value }
 import ../word { float_of, word_of_float }
 import ./column { Column, Lanes }
 import ./divisor { Divisor }
+import ./small
 
 pub fn calculate(
   operator: Arithmetic,
@@ -70,6 +71,7 @@ pub fn running_remainder(
   modulus = as_divisor(moduli) else return 0
   if factors.kind is not :int or amounts.kind is not :int { return 0 }
   out.start(:int)
+  if small.try_scramble(first, factors, amounts, modulus, edit out, count) { return count }
   var previous = first
   out.zip(factors, amounts, count, (factor, amount) => {
     previous = modulus.remainder(try (try previous.checked_mul(factor)).checked_add(amount))
@@ -97,6 +99,7 @@ fn on_ints(operator: Arithmetic, a: Column, b: Column, edit out: Column, count: 
   }
 
   out.start(:int)
+  if small.try_calculate(operator, a, b, edit out, count) { return count }
   match operator {
     :add => out.zip(a, b, count, (m, n) => m.checked_add(n))
     :subtract => out.zip(a, b, count, (m, n) => m.checked_sub(n))

@@ -81,12 +81,23 @@ pub inline fn Column.zip(
   count: Lanes,
   apply: fn(Int, Int) -> Int?,
 ) -> Lanes {
-  stride = b.stride else return @map(a, count, (lane, m) => apply(m, b.words[lane]))
-  var n = b.words[0] -% stride
-  @map(a, count, (_, m) => {
-    n = n +% stride
-    apply(m, n)
-  })
+  if b.is_constant() {
+    n = b.words[0]
+    return @map(a, count, (_, m) => apply(m, n))
+  }
+
+  if b.stride is none { return @map(a, count, (lane, m) => apply(m, b.words[lane])) }
+  stride = a.stride else return @map(b, count, (lane, n) => apply(a.words[lane], n))
+
+  // A loop that follows two strides isn't vectorized, so one side is written out here first.
+  _ = @map(b, count, (_, n) => n)
+  var m = a.words[0]
+  for lane in 0..count {
+    @words[lane] = apply(m, @words[lane]) else return lane
+    m = m +% stride
+  }
+
+  count
 }
 
 // Returns the first lane that has the word, or `count` if none does.
