@@ -26,10 +26,15 @@ pub inline fn Short.of(storage: Storage, count: Size, value_at: fn(Int) -> Value
   first = if count > 0 { value_at(0) } else { :gap }
   second = if count > 1 { value_at(1) } else { :gap }
   third = if count > 2 { value_at(2) } else { :gap }
-  if count > 0 and (first is :gap or not storage.fits(first)) { return none }
-  if count > 1 and (second is :gap or not storage.fits(second)) { return none }
-  if count > 2 and (third is :gap or not storage.fits(third)) { return none }
-  Short { storage, count: u8(count), items: [first, second, third] }
+  Short.of_first(storage, u8(count), [first, second, third])
+}
+
+inline fn Short.of_first(storage: Storage, count: Count, items: [Value; short_capacity]) -> Short? {
+  for at in 0..short_capacity {
+    if at < count and (items[at] is :gap or not storage.fits(items[at])) { return none }
+  }
+
+  Short { storage, count, items }
 }
 
 pub inline fn Short.get(self, index: Int) -> Value {
