@@ -49,15 +49,20 @@ inline fn Additions.make_in<T: Plain>(
   for at, index in @indexes {
     if index < lowest or index - start >= items.size { return (at, filled) }
     cell = index - start
-    is_gap = gaps.has(cell)
-    if is_gap & (not @fills_gaps) { return (at, filled) }
+    was_gap = gaps.remove(cell)
 
     // A branch here would be as hard to predict as the keys.
-    kept = Int(is_gap) - 1
+    kept = Int(was_gap) - 1
     amount = (@amounts[at] & kept) | (@firsts[at] & ~kept)
-    sum = (widen(items[cell]) & kept).checked_add(amount) else return (at, filled)
-    items[cell] = narrow(sum) else return (at, filled)
-    filled += Int(gaps.remove(cell))
+    if (@fills_gaps or not was_gap)
+        and (widen(items[cell]) & kept).checked_add(amount) is some(sum)
+        and narrow(sum) is some(item) {
+      items[cell] = item
+      filled += Int(was_gap)
+    } else {
+      if was_gap { gaps.add(cell) }
+      return (at, filled)
+    }
   }
 
   (@indexes.size, filled)

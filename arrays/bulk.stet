@@ -59,7 +59,7 @@ inline fn fill<T: Plain>(edit items: [T], steps: Steps, item: T) -> Bool {
   Steps { from, stride, count } = steps
   last = i128(from) + i128(stride) * (count - 1)
   if not (0 <= from < items.size and 0 <= last < items.size) { return false }
-  for step in 0..count { items[from +% step *% stride] = item }
+  for step in 0..count { items[from + step * stride] = item }
   true
 }
 

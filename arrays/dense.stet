@@ -58,6 +58,23 @@ pub fn Dense.list_indexes(self, from: Size, start: Int, edit out: [Int]) -> Size
   count
 }
 
+// Reads the integers at some indexes, until one has something else, and returns how many it read.
+// The first cell has the index `start`.
+pub fn Dense.read_ints(self, indexes: [Int], start: Int, edit out: [Int]) -> Size {
+  require start >= 0, out.size == indexes.size
+
+  for at, index in indexes {
+    if index < start or @gaps.has(index - start) { return at }
+    out[at] = match @cells {
+      :bytes(items) => Int(items.get(index - start) else return at)
+      :ints(words) => words.get(index - start) else return at
+      else => return at
+    }
+  }
+
+  indexes.size
+}
+
 // Returns the cells if those in the range are all elements.
 pub inline fn Dense.cells_without_gaps(self, from: Size, to: Size) -> read Cells? {
   is_part = to - from < @cells.count()
@@ -199,7 +216,7 @@ pub fn Dense.truncate(edit self, from: Size) {
 fn add_gaps(edit gaps: BitSet, from: Size, to: Size) {
   claim every at: Int { gaps.has(at) == (from <= at < to or (old gaps).has(at)) }
 
-  for index in from..to { gaps.add(index) }
+  if from < to { _ = gaps.add_range(from, to) }
 }
 
 // Returns how many there were.

@@ -48,6 +48,11 @@ pub inline fn Far.get(self, index: Int) -> Value {
   if @is_in_window(index) { @window.at(index - @window_start) } else { @scattered.get(index) }
 }
 
+pub fn Far.read_ints(self, indexes: [Int], edit out: [Int]) -> Size {
+  if @is_in_window(indexes[0]) { return @window.read_ints(indexes, @window_start, edit out) }
+  @scattered.read_ints(indexes, edit out)
+}
+
 pub inline fn Far.try_replace(edit self, index: Int, value: Value) -> Bool {
   if @is_in_window(index) { return @window.try_replace(index - @window_start, value) }
   @scattered.try_replace(index, value)

@@ -57,6 +57,13 @@ pub inline fn HoleyArray.get(self, index: Int) -> Value {
   @dense.get(index) else @outliers.get(index)
 }
 
+// Reads the first few of one or more indexes, and returns how many. It stops at one that has no
+// integer, or is in another part of the array.
+pub fn HoleyArray.read_ints(self, indexes: [Int], edit out: [Int]) -> Size {
+  if indexes[0] < @dense.cell_count() { return @dense.read_ints(indexes, 0, edit out) }
+  @outliers.read_ints(indexes, edit out)
+}
+
 // Returns the first element at or after an index. A loop that keeps only an index can't lose its
 // place, whatever happens to the storage between two calls.
 pub inline fn HoleyArray.first_from(edit self, from: Length) -> Element? {

@@ -131,3 +131,20 @@ test "an array agrees with a hash map" (seed: u64, start: Storage) {
     expect array.storage() == start or model.calls_for(array.storage())
   }
 }
+
+test "reading many integers gives what reading each does, and stops at anything else" (seed: u64) {
+  var rng = random.new(seed), array = HoleyArray.new(:bytes)
+  top = rng.choice([256, 1000]) else 0
+  parts = [(0, 2), (5000, 2), (1 << 30, 1 << 30)]  // Cells, a window and the hash table.
+  for (start, stride) in parts {
+    for n in 0..12 { array.set(start + n * stride, :int(rng.below(top))) }
+  }
+
+  for (start, stride) in parts {
+    // The window is made from the first five of its run.
+    var indexes = List.filled_by(8, _ => start + rng.below(5) * stride), words = [0; 9]
+    indexes.push(rng.choice([-1, Int.min_value(), start + 1, Int.max_value()]) else 0)
+    expect array.read_ints(indexes, edit words) == 8
+    for at in 0..8 { expect array.get(indexes[at]) == :int(words[at]) }
+  }
+}

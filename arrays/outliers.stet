@@ -24,6 +24,10 @@ pub inline fn Outliers.get(self, index: Int) -> Value {
   if @far is some(far) { far.get(index) } else { :gap }
 }
 
+pub fn Outliers.read_ints(self, indexes: [Int], edit out: [Int]) -> Size {
+  if @far is some(far) { far.read_ints(indexes, edit out) } else { 0 }
+}
+
 // The quick way to replace an element. It returns false, and changes nothing, if more is needed.
 pub inline fn Outliers.try_replace(edit self, index: Int, value: Value) -> Bool {
   tested claim every at: Int {
@@ -83,7 +87,7 @@ pub fn Outliers.each(self, visit: fn(Int, Value)) {
   if @far is some(far) { far.each(visit) }
 }
 
-// They go in order of index, since the first one may choose the storage.
+// The first one goes first, since it may choose the storage. The last then adds all of the cells.
 pub fn Outliers.move_into(take self, edit dense: Dense) {
   tested claim every at: Int {
     identical(
@@ -92,11 +96,9 @@ pub fn Outliers.move_into(take self, edit dense: Dense) {
     )
   }
 
-  var rest = self, from = 0
-  while rest.first_from(from) is some(element) {
-    dense.put(element.index, element.value)
-    from = element.index + 1
-  }
+  far = @far else return
+  for index in [far.first, far.last] { dense.put(index, far.get(index)) }
+  far.each((index, value) => dense.put(index, value))
 }
 
 pub fn Outliers.put(edit self, index: Int, value: Value) {

@@ -48,6 +48,19 @@ pub inline fn Scattered.get(self, index: Int) -> Value {
   if @may_have_overflowed(hash) { @overflow.get(index) else :gap } else { :gap }
 }
 
+// It stops at an index that has no integer.
+pub fn Scattered.read_ints(self, indexes: [Int], edit out: [Int]) -> Size {
+  require out.size == indexes.size
+
+  for at, index in indexes {
+    if indexes.get(at + lookahead) is some(later) { @prefetch(later) }
+    :int(n) = @get(index) else return at
+    out[at] = n
+  }
+
+  indexes.size
+}
+
 // The quick way to replace an element. It returns false, and changes nothing, if more is needed.
 pub inline fn Scattered.try_replace(edit self, index: Int, value: Value) -> Bool {
   @find(index, hash_of(index)) is some(place) and @values.try_set(place, value)

@@ -66,7 +66,14 @@ pub fn read_elements(
 
 fn read_holey(holey: HoleyArray, indexes: Column, edit out: Column, count: Lanes) -> Lanes {
   kind = out.kind
-  for lane in 0..count {
+  are_ints_listed = kind is :int and indexes.stride is none
+  done = if are_ints_listed {
+    holey.read_ints(indexes.words[..count], edit out.words[..count])
+  } else {
+    0
+  }
+
+  for lane in done..count {
     if lane + lookahead < count { holey.prefetch(indexes.word(lane + lookahead)) }
     index = Index.of(indexes.word(lane)) else return lane
     out.words[lane] = word_if(holey.get(index), kind) else return lane
