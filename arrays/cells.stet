@@ -95,6 +95,15 @@ pub inline fn Cells.try_set(edit self, index: Int, value: Value) -> Bool {
   true
 }
 
+pub inline fn Cells.copy_cell(edit self, from: Size, to: Size) {
+  match edit self {
+    :bytes(items) => items[to] = items[from]
+    :floats(words) | :ints(words) => words[to] = words[from]
+    :mixed(items) => items[to] = items[from]
+    :tagged(tagged) => tagged.set(to, value_of(tagged.types[from], tagged.words[from]))
+  }
+}
+
 // Adds a cell at the end, or returns false if the value doesn't fit.
 pub inline fn Cells.try_push(edit self, value: Value) -> Bool {
   spec end = (old self).count()

@@ -9,18 +9,10 @@ pub type IndexOrder { blocks: List<List<Int>>, bookmark: Position }
 
 data Position { block: Size = 0, offset: Size = 0 }
 
+// Most sets are only read, so they stay in one long block until the first change.
 pub fn IndexOrder.of(take indexes: List<Int>) -> IndexOrder {
   numbers.sort_ints(edit indexes)
-
-  // Taking them from the end lets the list's memory go as the blocks need it.
-  var blocks = List<List<Int>>()
-  while not indexes.is_empty() {
-    blocks.push(indexes.split_off(max(indexes.size - block_size, 0)))
-    if blocks.size % 1024 == 0 { indexes.shrink_to_fit() }
-  }
-
-  blocks.reverse()
-  IndexOrder { blocks, bookmark: Position {} }
+  IndexOrder { blocks: if indexes.is_empty() { [] } else { [indexes] }, bookmark: Position {} }
 }
 
 pub fn IndexOrder.last(self) -> Int? { last_of(try @blocks.last()) }
@@ -60,6 +52,7 @@ pub fn IndexOrder.list(self, lowest: Int, highest: Int, edit out: [Int]) -> Size
 // Adds an index that isn't in the set.
 pub fn IndexOrder.add(edit self, index: Int) {
   if @blocks.is_empty() { return @blocks.push([index]) }
+  @split_long_block()
   number = min(@block_for(index), @blocks.size - 1)
   edit block = @blocks[number]
   block.insert(block.partition_point(each => each < index), index)
@@ -71,9 +64,16 @@ pub fn IndexOrder.add(edit self, index: Int) {
 
 // Removes an index that's in the set.
 pub fn IndexOrder.remove(edit self, index: Int) {
+  @split_long_block()
   Position { block, offset } = @position_of(index)
   @blocks[block].remove(offset)
   if @blocks[block].is_empty() { @blocks.remove(block) }
+}
+
+fn IndexOrder.split_long_block(edit self) {
+  if @blocks is [only] and only.size >= 2 * block_size {
+    @blocks = only.chunks(block_size).map(chunk => copy chunk)
+  }
 }
 
 // Finds the first index at or after this one. If there's none, the block is past the last.

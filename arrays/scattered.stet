@@ -76,8 +76,11 @@ pub fn Scattered.add_words(edit self, additions: Additions, lowest: Int, highest
       :int(n) = @value_in(place) else return at
       sum = n.checked_add(additions.amounts[at]) else return at
       if not @values.try_set(place, :int(sum)) { return at }
+    } else if @may_have_overflowed(hash) and edit @overflow.get(index) is some(stored) {
+      :int(n) = stored else return at
+      stored = :int(n.checked_add(additions.amounts[at]) else return at)
     } else {
-      if not additions.fills_gaps or @is_full() or @may_have_overflowed(hash) { return at }
+      if not additions.fills_gaps or @is_full() { return at }
       @add(index, hash, :int(additions.firsts[at]))
     }
   }
@@ -98,7 +101,7 @@ pub fn Scattered.put(edit self, index: Int, value: Value) -> Bool {
     return false
   }
 
-  if @is_full() { @rehash(@buckets.size * 2) }
+  if @is_full() { @grow() }
   @add(index, hash, value)
   true
 }
@@ -190,6 +193,32 @@ inline fn Scattered.mark(edit self, place: Size, byte: u64) {
   shift = place % bucket_size * 8
   edit bucket = @buckets[place / bucket_size]
   bucket = (bucket & ~(u64(0xff) << shift)) | (byte << shift)
+}
+
+// Doubles the table in place. Bucket n splits into 2n and 2n + 1, so the last has to go first.
+fn Scattered.grow(edit self) {
+  bucket_count = @buckets.size
+  @buckets.grow_by(bucket_count, never_used)
+  @indexes.grow_by(bucket_count * bucket_size, 0)
+  @values.resize(@indexes.size)
+  for number in reverse 0..bucket_count { @split(number) }
+  overflow = replace(edit @overflow, SortedMap.new())
+  @count -= overflow.size
+  for entry in overflow.iter() { @add(entry.key, hash_of(entry.key), entry.value) }
+}
+
+inline fn Scattered.split(edit self, number: Size) {
+  var taken = replace(edit @buckets[number], never_used) & top_bits
+  while taken != 0 {
+    from = first_place(number, taken)
+    hash = hash_of(@indexes[from])
+    half = @bucket_for(hash)
+    to = first_place(half, ~@buckets[half] & top_bits)
+    @mark(to, fingerprint(hash))
+    @indexes[to] = @indexes[from]
+    @values.copy_cell(from, to)
+    taken &= taken - 1
+  }
 }
 
 fn Scattered.rehash(edit self, bucket_count: Size) {

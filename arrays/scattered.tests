@@ -27,8 +27,25 @@ test "indexes that all want one bucket overflow, and are still found" {
     _ = model.swap_remove(early)
   }
 
+  amounts = [5, Int.max_value()]
+  additions = Additions { indexes: [index, index], amounts, firsts: amounts, fills_gaps: true }
+  expect scattered.add_words(additions, 0, index) == 1 and scattered.get(index) == :int(index + 5)
+
   expect not scattered.put(index, :float(0.5))
   model[index] = :float(0.5)
+  expect_same(scattered, model)
+}
+
+test "a table keeps values of every storage as it grows" {
+  var scattered = Scattered.new(), model = Map<Int, Value>()
+  odd_one = each(Value.int(1), :int(-1), :float(-0.0))
+  position = each(0, 30)
+  for n in 0..200 {
+    value: Value = if n == position { odd_one } else { :int(n) }
+    expect scattered.put(n << 20, value)
+    model[n << 20] = value
+  }
+
   expect_same(scattered, model)
 }
 
