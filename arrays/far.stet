@@ -120,13 +120,13 @@ pub fn Far.put(edit self, index: Int, value: Value) {
 pub fn Far.remove(edit self, index: Int) {
   if @is_in_window(index) {
     @window.remove(index - @window_start)
-    if @window.cell_count() > @window.element_count() * max_cells_per_element { @give_up_window() }
   } else if @scattered.remove(index) and edit @order_to_update() is some(order) {
     order.remove(index)
   }
 
   if index == @first { @first = @search(index) else panic("it wasn't the only one") }
   if index == @last { @last = @search_for_last() }
+  if @window.cell_count() > @window.element_count() * max_cells_per_element { @replace_window() }
 }
 
 inline fn Far.is_in_window(self, index: Int) -> Bool {
@@ -134,9 +134,9 @@ inline fn Far.is_in_window(self, index: Int) -> Bool {
 }
 
 // It copies the old window too, so it waits until the table has a fair share of the elements.
-fn Far.is_worth_a_window(self) -> Bool {
-  @last - @first < @count() * cells_per_joining_element and @scattered.count >= @count() / 2
-}
+fn Far.is_worth_a_window(self) -> Bool { @is_close_together() and @scattered.count >= @count() / 2 }
+
+fn Far.is_close_together(self) -> Bool { @last - @first < @count() * cells_per_joining_element }
 
 fn Far.make_window(edit self) {
   var window = Dense.new(:bytes)
@@ -148,7 +148,9 @@ fn Far.make_window(edit self) {
   @order = none
 }
 
-fn Far.give_up_window(edit self) {
+// A queue's elements move along, and leave gaps behind them. Its window follows.
+fn Far.replace_window(edit self) {
+  if @is_close_together() { return @make_window() }
   window = replace(edit @window, Dense.new(:bytes))
   window.each((offset, value) => _ = @scattered.put(@window_start + offset, value))
   @order = none

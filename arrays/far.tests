@@ -20,6 +20,17 @@ test "a window is given up with most of its elements" {
   expect far.window.cell_count() == 0 and far.get(billion + 199) == :int(199)
 }
 
+test "a window follows a queue" {
+  var far = Far.of(billion, :int(0))
+  for n in 1..1000 {
+    far.put(billion + n, :int(n))
+    if n >= 10 { far.remove(billion + n - 10) }
+  }
+
+  expect far.window.element_count() == 10 and far.window.cell_count() <= 160
+  expect far.first == billion + 990 and far.get(far.first) == :int(990)
+}
+
 test "outliers agree with a Map" (seed: u64) {
   var rng = random.new(seed), far = Far.of(billion, :int(1))
   var model = Map.of_pairs([(billion, Value.int(1))])
