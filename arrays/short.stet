@@ -16,9 +16,10 @@ pub type Short {
 }
   claim every at in 0..Int(@count) { @items[at] is not :gap and @storage.fits(@items[at]) }
 
-pub inline fn Short.new(storage: Storage) -> Short {
-  Short { storage, count: 0, items: [:gap; short_capacity] }
-}
+// Filling these in anew for each array would stall the copy into its slot.
+const no_items: [Value; short_capacity] = [:gap; short_capacity]
+
+pub inline fn Short.new(storage: Storage) -> Short { Short { storage, count: 0, items: no_items } }
 
 // Returns none if there are too many values, or one is a gap or doesn't fit the storage.
 pub inline fn Short.of(storage: Storage, count: Size, value_at: fn(Int) -> Value) -> Short? {
