@@ -5,12 +5,36 @@ import ../arrays/heap { Heap }
 import ../arrays/holey { Index }
 import ../batch/runner { Backoff }
 import ../value { Value, type_of }
-import ./code { Address }
+import ./code { Address, Code }
 import ./operators { is_at_most, is_equal, is_less }
 import ./quick_code { Quick, near_count }
+import ./stack { Frame, Stack }
 
-// Returns the address of the first instruction that it couldn't run.
+// Returns the frame that it stopped in, whose next instruction is the first that it couldn't run.
 pub fn run(
+  code: Code,
+  start: Frame,
+  edit stack: Stack,
+  edit heap: Heap,
+  edit backoffs: [Backoff],
+) -> Frame {
+  var frame = start
+  loop {
+    edit registers = stack.registers[frame.base..frame.base + near_count]
+    frame.next = run_frame(code.quick, frame.next, edit registers, edit heap, edit backoffs)
+    match code.quick[frame.next] {
+      :call(to, number, first_argument) => {
+        frame.next += 1
+        frame = stack.call(code, frame, to, number, first_argument)
+      }
+      :give_back(answer) => frame = stack.give_back(code, frame, answer) else return frame
+      else => return frame
+    }
+  }
+}
+
+// Returns the address of the first instruction that it couldn't run, or that leaves the frame.
+inline fn run_frame(
   code: [Quick],
   start: Address,
   edit registers: [Value],
@@ -22,7 +46,7 @@ pub fn run(
   var at = Int(start)
   loop {
     match code[at] {
-      :general => break
+      :general | :call(_, _, _) | :give_back(_) => break
       :move(to, from) => registers[to] = registers[from]
       :add(to, a, b) => registers[to] = operators.add(registers[a], registers[b]) catch _ { break }
       :subtract(to, a, b) => {

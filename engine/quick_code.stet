@@ -29,6 +29,8 @@ pub type Quick =
   | pop(Near, Near)
   | set(Near, Near, Near)
   | push(Near, Near)
+  | call(Near, u32, u32)
+  | give_back(Near)
   | jump(Address)
   | jump_if(Near, Bool, Address)
   | jump_if_less(Near, Near, Bool, Address)
@@ -80,6 +82,8 @@ fn with_registers(instruction: Instruction) -> Quick? {
     :pop(to, array) => :pop(try near(to), try near(array))
     :set(array, index, item) => :set(try near(array), try near(index), try near(item))
     :push(array, item) => :push(try near(array), try near(item))
+    :call(to, number, first_argument) => :call(try near(to), number, first_argument)
+    :give_back(answer) => :give_back(try near(answer))
     :jump(target) => :jump(target)
     :jump_if(condition, wanted, target) => :jump_if(try near(condition), wanted, target)
     :jump_if_less(a, b, wanted, target) => :jump_if_less(try near(a), try near(b), wanted, target)
@@ -93,6 +97,6 @@ fn with_registers(instruction: Instruction) -> Quick? {
       :next_in_range(try near(variable), try near(counter), try near(end), body)
     :next_element(index, item, array, cursor, body) =>
       :next_element(try near(index), try near(item), try near(array), try near(cursor), body)
-    :resize(_, _) | :call(_, _, _) | :give_back(_) => none
+    :resize(_, _) => none
   }
 }

@@ -39,6 +39,24 @@ test "arguments keep their order, and each call has fresh variables" {
   expect machine.call("main") == :int(9)
 }
 
+test "a function with hundreds of variables can call and be called" {
+  count = each(1, 126, 127, 128, 300)
+  variables = List.filled_by(count, number => assign("v{number}", n.plus(int(number))))
+  var machine = Machine.new([
+    function("narrow", ["n"], [give_back(call("wide", [n]))]),
+    function(
+      "wide",
+      ["n"],
+      [when(n.equals(int(0)), [give_back(n)])] + variables + [
+        assign("rest", call("narrow", [n.minus(int(1))])),
+        give_back(local("rest").plus(local("v{count - 1}"))),
+      ],
+    ),
+  ])
+
+  expect machine.call(each("narrow", "wide"), [:int(4)]) == :int(10 + 4 * (count - 1))
+}
+
 test "a fault names the innermost function, and leaves the machine usable" {
   var machine = Machine.new([
     function("outer", ["xs", "n"], [local("xs").push(n), give_back(call("inner", [n]))]),
