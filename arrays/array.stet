@@ -194,7 +194,7 @@ pub fn Array.replace_words(edit self, indexes: [Int], kind: Type, words: [Int]) 
   match edit @form {
     :packed(cells) => bulk.replace_words(edit cells, indexes, kind, words)
     :short(_) => 0
-    :holey(holey) => holey.replace_words(indexes, kind, words)
+    :holey(_) => @edit_holey((edit holey) => holey.replace_words(indexes, kind, words))
   }
 }
 

@@ -1,5 +1,7 @@
 import random
 
+import ../value { type_of }
+import ../word { word_of }
 import ./samples { is_same, tricky_values }
 
 test "an array moves out of its slot, into a box and out again" {
@@ -42,6 +44,25 @@ test "an array's form never shows" (seed: u64, start: Storage) {
     expect array.first_from(index)?.index == plain.first_from(index)?.index
     expect array.elements().size == plain.elements().size
     expect plain.elements().all(element => is_same(array.get(element.index), element.value))
+  }
+}
+
+test "many stores at once are the same as one at a time" (seed: u64) {
+  var rng = random.new(seed), array = Array.new(:bytes)
+  for index in [0, 5, 20, rng.choice([20, 1000]) else 0] { array.set(index, :int(1)) }
+  var plain = copy array
+  for _ in 0..4 {
+    value = rng.choice([Value.int(7), :int(7), :gap, rng.choice(tricky_values) else :gap]) else :gap
+    indexes = List.filled_by(20, _ => rng.below(22))
+    count = array.replace_words(indexes, type_of(value), List.filled(20, word_of(value)))
+    for index in indexes[..count] { plain.set(index, value) }
+    expect array.cell_count() == plain.cell_count() and array.storage() == plain.storage()
+    expect (array.form is :packed(_)) == (plain.form is :packed(_))
+    for index in 0..22 { expect is_same(array.get(index), plain.get(index)) }
+    if indexes.get(count) is some(index) {
+      array.set(index, value)
+      plain.set(index, value)
+    }
   }
 }
 

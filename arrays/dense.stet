@@ -132,15 +132,16 @@ pub inline fn Dense.try_pop(edit self) -> Value? {
   if @gaps.has(@cells.count() - 2) { none } else { @cells.pop() }
 }
 
-// These two do as `try_push` and `try_replace` do for each word in turn, and return how many they
-// did.
+// These two store words in turn, until one needs more than a plain store, and return how many they
+// stored. The first adds cells, and the second uses those that are there, even a gap's.
 pub fn Dense.push_words(edit self, kind: Type, words: [Int]) -> Size {
   bulk.push_words(edit @cells, kind, words)
 }
 
 pub fn Dense.replace_words(edit self, indexes: [Int], kind: Type, words: [Int]) -> Size {
-  count = indexes.find_where(index => index >= @cells.count() or @gaps.has(index)) else indexes.size
-  bulk.replace_words(edit @cells, indexes[..count], kind, words[..count])
+  count = bulk.replace_words(edit @cells, indexes, kind, words)
+  for index in indexes[..count] { @gap_count -= Int(@gaps.remove(index)) }
+  count
 }
 
 // The first cell has the index `start`, and those below `lowest` are left alone.

@@ -184,8 +184,14 @@ pub fn Heap.set_run(edit self, id: ArrayId, from: Index, kind: Type, words: [Int
 pub fn Heap.set_all(edit self, id: ArrayId, indexes: [Int], kind: Type, words: [Int]) {
   var done = 0
   while done < words.size {
-    done += @slots[id.slot].array.replace_words(indexes[done..], kind, words[done..])
-    if done == words.size { break }
+    edit array = @slots[id.slot].array
+    if indexes[done] < array.cell_count() {
+      done += array.replace_words(indexes[done..], kind, words[done..])
+      if done == words.size { break }
+    } else if array.form is :holey(holey) and indexes.get(done + lookahead) is some(later) {
+      holey.prefetch(later)
+    }
+
     @set(id, indexes[done], value_of(kind, words[done]))
     done += 1
   }

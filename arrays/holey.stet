@@ -166,6 +166,7 @@ pub fn HoleyArray.append_words(edit self, kind: Type, words: [Int]) -> Size {
   count
 }
 
+// Filling a gap can't make the cells thin or the outliers join them, so this needn't rebalance.
 pub fn HoleyArray.replace_words(edit self, indexes: [Int], kind: Type, words: [Int]) -> Size {
   @dense.replace_words(indexes, kind, words)
 }
