@@ -20,8 +20,8 @@ pub type Form = packed(Cells) | short(Short) | holey(Box<HoleyArray>)
 pub type Array { pub readonly form: Form }
 
 pub inline fn Array.new(storage: Storage) -> Array {
-  tested claim result.length() == 0 and result.storage() == storage
-  tested claim every at: Int { result.get(at) is :gap }
+  claim result.length() == 0 and result.storage() == storage
+  claim every at: Int { result.get(at) is :gap }
 
   Array { form: :short(Short.new(storage)) }
 }
@@ -136,9 +136,9 @@ pub inline fn Array.each_child(self, visit: fn(ArrayId)) {
 // The three try_ methods are quick ways to make the commonest changes. They never convert the
 // array, and if more is needed they change nothing and return false or none.
 pub inline fn Array.try_replace(edit self, index: Int, value: Value) -> Bool {
-  tested claim @length() == (old self).length() and @storage() == (old self).storage()
+  claim @length() == (old self).length() and @storage() == (old self).storage()
   tested claim if result { index < @length() }
-  tested claim every at: Int {
+  claim every at: Int {
     identical(@get(at), if result and at == index { value } else { (old self).get(at) })
   }
 
@@ -152,8 +152,8 @@ pub inline fn Array.try_replace(edit self, index: Int, value: Value) -> Bool {
 pub inline fn Array.try_push(edit self, value: Value) -> Bool {
   spec end = (old self).length()
 
-  tested claim @length() == end + Int(result) and @storage() == (old self).storage()
-  tested claim every at: Int {
+  claim @length() == end + Int(result) and @storage() == (old self).storage()
+  claim every at: Int {
     identical(@get(at), if result and at == end { value } else { (old self).get(at) })
   }
 
@@ -165,9 +165,9 @@ pub inline fn Array.try_push(edit self, value: Value) -> Bool {
 }
 
 pub inline fn Array.try_pop(edit self) -> Value? {
-  tested claim @length() == (old self).length() - Int(result is not none)
-  tested claim @storage() == (old self).storage()
-  tested claim if result is some(last) { identical(last, (old self).get(@length())) }
+  claim @length() == (old self).length() - Int(result is not none)
+  claim @storage() == (old self).storage()
+  claim if result is some(last) { identical(last, (old self).get(@length())) }
   tested claim every at: Int {
     identical(@get(at), if at >= @length() { :gap } else { (old self).get(at) })
   }
@@ -217,6 +217,13 @@ pub fn Array.set(edit self, index: Index, value: Value) {
   tested claim @length() == max((old self).length(), index + 1)
   tested claim every at: Int {
     identical(@get(at), if at == index { value } else { (old self).get(at) })
+  }
+
+  // This is the part of that which doesn't rest on the outliers.
+  claim if old @form is not :holey(_) and value is not :gap and index <= (old self).length() {
+    @length() == max((old self).length(), index + 1) and every at: Int {
+      identical(@get(at), if at == index { value } else { (old self).get(at) })
+    }
   }
 
   // A write that skips more than 64 indexes past the last element adds no cells, and converts none.

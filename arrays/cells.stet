@@ -71,9 +71,9 @@ pub inline fn Cells.prefetch(self, index: Int) {
 
 // Overwrites a cell, or returns false if there's no such cell or the value doesn't fit.
 pub inline fn Cells.try_set(edit self, index: Int, value: Value) -> Bool {
-  tested claim result == (0 <= index < (old self).count() and (old self).can_hold(value))
-  tested claim @storage() == (old self).storage() and @count() == (old self).count()
-  tested claim every at: Int {
+  claim result == (0 <= index < (old self).count() and (old self).can_hold(value))
+  claim @storage() == (old self).storage() and @count() == (old self).count()
+  claim every at: Int {
     identical(@get(at), if result and at == index { some(value) } else { (old self).get(at) })
   }
 
@@ -108,9 +108,9 @@ pub inline fn Cells.copy_cell(edit self, from: Size, to: Size) {
 pub inline fn Cells.try_push(edit self, value: Value) -> Bool {
   spec end = (old self).count()
 
-  tested claim result == (old self).can_hold(value)
-  tested claim @storage() == (old self).storage() and @count() == end + Int(result)
-  tested claim every at: Int {
+  claim result == (old self).can_hold(value)
+  claim @storage() == (old self).storage() and @count() == end + Int(result)
+  claim every at: Int {
     identical(@get(at), if result and at == end { some(value) } else { (old self).get(at) })
   }
 
@@ -129,9 +129,9 @@ pub inline fn Cells.try_push(edit self, value: Value) -> Bool {
 pub inline fn Cells.pop(edit self) -> Value? {
   spec last = (old self).count() - 1
 
-  tested claim identical(result, (old self).get(last))
-  tested claim @storage() == (old self).storage() and @count() == max(last, 0)
-  tested claim every at: Int {
+  claim identical(result, (old self).get(last))
+  claim @storage() == (old self).storage() and @count() == max(last, 0)
+  claim every at: Int {
     identical(@get(at), if at == last { none } else { (old self).get(at) })
   }
 
@@ -152,9 +152,9 @@ pub inline fn Cells.make_fit(edit self, value: Value) {
 
 // Converts the cells to a wider storage, if the value doesn't fit the one that they have.
 pub fn Cells.widen_for(edit self, value: Value) {
-  tested claim @storage() == (old self).storage().widened_for(value)
-  tested claim @count() == (old self).count()
-  tested claim every at: Int { identical(@get(at), (old self).get(at)) }
+  claim @storage() == (old self).storage().widened_for(value)
+  claim @count() == (old self).count()
+  claim every at: Int { identical(@get(at), (old self).get(at)) }
 
   if @storage().fits(value) { return }
   self = match edit self {
@@ -176,10 +176,8 @@ fn mixed_from(kind: StoredType, take words: List<Int>) -> Cells {
 
 // Drops cells from the end, or adds ones whose contents mean nothing.
 pub fn Cells.resize(edit self, count: Size) {
-  tested claim @storage() == (old self).storage() and @count() == count
-  tested claim every at in 0..min(count, (old self).count()) {
-    identical(@get(at), (old self).get(at))
-  }
+  claim @storage() == (old self).storage() and @count() == count
+  claim every at in 0..min(count, (old self).count()) { identical(@get(at), (old self).get(at)) }
 
   match edit self {
     :bytes(items) => resize_list(edit items, count, 0)

@@ -48,10 +48,8 @@ pub fn Heap.new(site_count: Size) -> Heap { Heap { sites: List.filled(site_count
 
 // Creates an empty array. One that the host asks for has no site, and starts as bytes.
 pub inline fn Heap.create(edit self, site: u32?) -> ArrayId {
-  tested claim @has(result) and @array(result).length() == 0
-  tested claim if site is some(number) {
-    @array(result).storage() == (old self).sites[number].storage
-  }
+  claim @has(result) and @array(result).length() == 0
+  claim if site is some(number) { @array(result).storage() == (old self).sites[number].storage }
 
   storage = if site is some(number) { @sites[number].create() } else { :bytes }
   @add(site else no_site, Short.new(storage))
@@ -112,8 +110,8 @@ pub fn Heap.list_indexes(edit self, id: ArrayId, from: Length, edit out: [Int]) 
 }
 
 pub inline fn Heap.set(edit self, id: ArrayId, index: Index, value: Value) {
-  tested claim @has_stored(old self, id, index, value) and @has_changed_only(old self, id)
-  tested claim @has_told_site(old self, id)
+  tested claim @has_stored(old self, id, index, value)
+  claim @has_changed_only(old self, id) and @has_told_site(old self, id)
 
   edit array = @slots[id.slot].array
   if array.try_replace(index, value) { return }
@@ -126,9 +124,9 @@ pub inline fn Heap.set(edit self, id: ArrayId, index: Index, value: Value) {
 pub inline fn Heap.push(edit self, id: ArrayId, value: Value) -> Bool {
   spec end = (old self).array(id).length()
 
-  tested claim result == (end < Int.max_value())
+  claim result == (end < Int.max_value())
   tested claim if result { @has_stored(old self, id, end, value) }
-  tested claim @has_changed_only(old self, id) and @has_told_site(old self, id)
+  claim @has_changed_only(old self, id) and @has_told_site(old self, id)
 
   @allowance -= 1
   if @slots[id.slot].array.try_push(value) { return true }
@@ -138,8 +136,8 @@ pub inline fn Heap.push(edit self, id: ArrayId, value: Value) -> Bool {
 }
 
 pub fn Heap.resize(edit self, id: ArrayId, length: Length) {
-  tested claim @has_resized(old self, id, length) and @has_changed_only(old self, id)
-  tested claim @has_told_site(old self, id)
+  tested claim @has_resized(old self, id, length)
+  claim @has_changed_only(old self, id) and @has_told_site(old self, id)
 
   @change(id, (edit array) => array.resize(length))
 }
@@ -150,8 +148,7 @@ pub inline fn Heap.pop(edit self, id: ArrayId) -> Value {
 
   tested claim identical(result, before.get(before.length() - 1))
   tested claim @has_resized(old self, id, max(before.length() - 1, 0))
-    and @has_changed_only(old self, id)
-  tested claim @has_told_site(old self, id)
+  claim @has_changed_only(old self, id) and @has_told_site(old self, id)
 
   if @slots[id.slot].array.try_pop() is some(last) { return last }
   length = @array(id).length()

@@ -24,14 +24,10 @@ const max_cells_per_element = 8
 const cells_per_joining_outlier = 4
 
 pub type HoleyArray { dense: Dense, outliers: Outliers, pub readonly length: Length }
-  tested claim @dense.cell_count() <= @length
-  tested claim every at: Int {
-    if @outliers.get(at) is not :gap { @dense.cell_count() <= at < @length }
-  }
 
 pub fn HoleyArray.new(storage: Storage) -> HoleyArray {
-  tested claim result.length == 0 and result.storage() == storage
-  tested claim every at: Int { result.get(at) is :gap }
+  claim result.length == 0 and result.storage() == storage
+  claim every at: Int { result.get(at) is :gap }
 
   HoleyArray { dense: Dense.new(storage), outliers: Outliers.new(), length: 0 }
 }
@@ -123,9 +119,10 @@ pub fn HoleyArray.each_child(self, visit: fn(ArrayId)) {
 // The three try_ methods are quick ways to make the commonest changes. They never convert the
 // array, and if more is needed they change nothing and return false or none.
 pub inline fn HoleyArray.try_replace(edit self, index: Int, value: Value) -> Bool {
-  tested claim @length == old @length and @storage() == (old self).storage()
+  tested claim @has_parts_in_order()
+  claim @length == old @length and @storage() == (old self).storage()
   tested claim if result { index < @length }
-  tested claim every at: Int {
+  claim every at: Int {
     identical(@get(at), if result and at == index { value } else { (old self).get(at) })
   }
 
@@ -134,8 +131,9 @@ pub inline fn HoleyArray.try_replace(edit self, index: Int, value: Value) -> Boo
 }
 
 pub inline fn HoleyArray.try_push(edit self, value: Value) -> Bool {
-  tested claim @length == old @length + Int(result) and @storage() == (old self).storage()
-  tested claim every at: Int {
+  tested claim @has_parts_in_order()
+  claim @length == old @length + Int(result) and @storage() == (old self).storage()
+  claim every at: Int {
     identical(@get(at), if result and at == old @length { value } else { (old self).get(at) })
   }
 
@@ -145,9 +143,9 @@ pub inline fn HoleyArray.try_push(edit self, value: Value) -> Bool {
 }
 
 pub inline fn HoleyArray.try_pop(edit self) -> Value? {
-  tested claim @length == old @length - Int(result is not none)
-    and @storage() == (old self).storage()
-  tested claim if result is some(last) { identical(last, (old self).get(@length)) }
+  tested claim @has_parts_in_order()
+  claim @length == old @length - Int(result is not none) and @storage() == (old self).storage()
+  claim if result is some(last) { identical(last, (old self).get(@length)) }
   tested claim every at: Int {
     identical(@get(at), if at >= @length { :gap } else { (old self).get(at) })
   }
@@ -160,6 +158,8 @@ pub inline fn HoleyArray.try_pop(edit self) -> Value? {
 }
 
 pub fn HoleyArray.append_words(edit self, kind: Type, words: [Int]) -> Size {
+  tested claim @has_parts_in_order()
+
   if @outliers.count() > 0 { return 0 }
   count = @dense.push_words(kind, words)
   @length = max(@length, @dense.cell_count())
@@ -168,11 +168,15 @@ pub fn HoleyArray.append_words(edit self, kind: Type, words: [Int]) -> Size {
 
 // Filling a gap can't make the cells thin or the outliers join them, so this needn't rebalance.
 pub fn HoleyArray.replace_words(edit self, indexes: [Int], kind: Type, words: [Int]) -> Size {
+  tested claim @has_parts_in_order()
+
   @dense.replace_words(indexes, kind, words)
 }
 
 // Gaps are only filled here while that can't be what makes the outliers join the cells.
 pub fn HoleyArray.add_words(edit self, additions: Additions) -> Size {
+  tested claim @has_parts_in_order()
+
   is_join_near = @is_join_due(@outliers.count() + additions.indexes.size)
   allowed = Additions { ..additions, fills_gaps: additions.fills_gaps and not is_join_near }
   if additions.indexes[0] < @dense.cell_count() { return @dense.add_words(allowed, 0, 0) }
@@ -182,6 +186,7 @@ pub fn HoleyArray.add_words(edit self, additions: Additions) -> Size {
 // Stores a value, or removes the element if the value is a gap. Either way, the length grows to
 // include the index.
 pub fn HoleyArray.set(edit self, index: Index, value: Value) {
+  tested claim @has_parts_in_order()
   tested claim @length == max(old @length, index + 1)
   tested claim every at: Int {
     identical(@get(at), if at == index { value } else { (old self).get(at) })
@@ -207,6 +212,7 @@ pub fn HoleyArray.set(edit self, index: Index, value: Value) {
 
 // Removes the elements from `length` on, or adds gaps, which take no memory.
 pub fn HoleyArray.resize(edit self, length: Length) {
+  tested claim @has_parts_in_order()
   tested claim @length == length
   tested claim every at: Int {
     identical(@get(at), if at >= length { :gap } else { (old self).get(at) })
@@ -261,6 +267,14 @@ fn HoleyArray.join_outliers(edit self) {
 
   outliers = replace(edit @outliers, Outliers.new())
   outliers.move_into(edit @dense)
+}
+
+// Once it's proved, this belongs on the type. As a `tested claim` there, it keeps the prover from
+// trying the heap's claims.
+spec fn HoleyArray.has_parts_in_order(self) -> Bool {
+  @dense.cell_count() <= @length and every at: Int {
+    if @outliers.get(at) is not :gap { @dense.cell_count() <= at < @length }
+  }
 }
 
 spec fn HoleyArray.has_same_contents(self, other: HoleyArray) -> Bool {

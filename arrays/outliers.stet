@@ -30,7 +30,7 @@ pub fn Outliers.read_ints(self, indexes: [Int], edit out: [Int]) -> Size {
 
 // The quick way to replace an element. It returns false, and changes nothing, if more is needed.
 pub inline fn Outliers.try_replace(edit self, index: Int, value: Value) -> Bool {
-  tested claim every at: Int {
+  claim every at: Int {
     identical(@get(at), if result and at == index { value } else { (old self).get(at) })
   }
 

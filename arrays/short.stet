@@ -71,8 +71,14 @@ pub fn Short.make_fit(edit self, value: Value) {
 }
 
 pub fn Short.to_cells(self) -> Cells {
+  claim result.storage() == @storage and result.count() == @count
+  claim every at: Int { identical(result.get(at) else :gap, @get(at)) }
+
   var cells = Cells.new(@storage)
   for index in 0..Int(@count) {
+    invariant cells.storage() == @storage and cells.count() == index
+    invariant every at in 0..index { identical(cells.get(at), some(@items[at])) }
+
     if not cells.try_push(@items[index]) { panic("the items fit their storage") }
   }
 
