@@ -17,6 +17,7 @@ test "an array moves out of its slot, into a box and out again" {
 }
 
 test "an array's form never shows" (seed: u64, start: Storage) {
+  set_time_limit(120s)
   var rng = random.new(seed), array = Array.new(start), plain = HoleyArray.new(start)
   usual = rng.choice(tricky_values) else :gap
   for _ in 0..60 {

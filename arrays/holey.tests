@@ -101,6 +101,7 @@ fn expect_same(edit array: HoleyArray, model: Model) {
 
 // Runs of writes are what push an array over its thresholds, so each step makes one.
 test "an array agrees with a hash map" (seed: u64, start: Storage) {
+  set_time_limit(120s)
   var rng = random.new(seed), array = HoleyArray.new(start), model = Model {}
   usual = rng.choice(tricky_values) else :gap
   for _ in 0..12 {

@@ -5,25 +5,30 @@ set -e
 work=$(mktemp -d)
 trap 'rm -rf "$work"' EXIT
 stet build bench/main.stet -o "$work/bench"
+stet build load/main.stet -o "$work/load"
 "$work/bench" 1000000
+"$work/load"
 
-# Takes a workload, a number of elements and a limit in megabytes.
+# Takes a limit in megabytes, and then one of those programs and its arguments.
 peaks_below() {
-  python3 - "$work/bench" "$@" <<'PYTHON'
+  python3 - "$work" "$@" <<'PYTHON'
 import resource, subprocess, sys
 
-bench, workload, elements, limit = sys.argv[1:]
-subprocess.run([bench, elements, workload], check=True)
+work, limit, program, *arguments = sys.argv[1:]
+subprocess.run([f"{work}/{program}", *arguments], check=True)
 peak = resource.getrusage(resource.RUSAGE_CHILDREN).ru_maxrss
 megabytes = peak >> (20 if sys.platform == "darwin" else 10)
-print(f"{workload} peaked at {megabytes} MB, and may take {limit}")
+print(f"{arguments[-1]} peaked at {megabytes} MB, and may take {limit}")
 sys.exit(megabytes >= int(limit))
 PYTHON
 }
 
-peaks_below bytes 20000000 40    # As ints, these would take 153 MB.
-peaks_below ints 20000000 165    # They take 153 MB, and would take 172 as mixed values.
-peaks_below floats 20000000 165
-peaks_below sparse 100000 40     # Their indexes go up to 2^52.
-peaks_below queue 5000000 30     # Only the last 100 elements are left at any time.
-peaks_below garbage 5000000 30
+peaks_below 40 bench 20000000 bytes    # As ints, these would take 153 MB.
+peaks_below 165 bench 20000000 ints    # They take 153 MB, and would take 172 as mixed values.
+peaks_below 165 bench 20000000 floats
+peaks_below 40 bench 100000 sparse     # Their indexes go up to 2^52.
+peaks_below 30 bench 5000000 queue     # Only the last 100 elements are left at any time.
+peaks_below 30 bench 5000000 garbage
+peaks_below 165 load records           # Each record fits in its slot of 40 bytes.
+peaks_below 200 load convert           # Copying its ints as they turned mixed would take 324 MB.
+peaks_below 45 load spread             # Its keys go up to a trillion.
