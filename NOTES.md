@@ -16,8 +16,9 @@
 
 ## Other rules
 - A write that skips more than 64 indexes makes an array sparse, and so does having elements in fewer than one cell in 8 (past the first 64 cells). It turns dense again when its far elements would fill one cell in 4.
+- Far elements may get a window of cells when they would fill one cell in 8 of it, and give it up at one in 16. `layout` still counts them as outliers, and not as cells.
 - A site only moves one way along bytes, floats, ints, mixed. One that makes both integer and float arrays starts them as ints, and each float array switches for free at its first element.
 - An array's length is one more than the highest index that has been written, even with a gap, until it's resized. Reading past it gives a gap.
 - Nothing limits a script's time, memory or depth of calls.
 - Loading a program recurses over its expressions. One nested 100,000 deep loads, and one a million deep overflows the native stack.
-- Popping doesn't give an array's spare memory back. Resizing it to less than half does, apart from a bit for each index if it has had gaps.
+- Popping doesn't give an array's spare memory back. Resizing it to less than half does, apart from a bit for each index if it still has gaps.

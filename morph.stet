@@ -28,7 +28,7 @@ pub type Mistake = faults.Mistake
 pub type InvalidProgram = faults.InvalidProgram
 
 // How an array is stored just now. Each of its first `cell_count` indexes has a cell in `storage`,
-// and any elements past those are outliers, which are kept one by one.
+// and any elements past those are outliers, which are kept apart from them.
 pub data Layout { storage: Storage, cell_count: Int, outlier_count: Int }
 
 pub fn Layout.is_sparse(self) -> Bool { @outlier_count > 0 }
