@@ -34,8 +34,11 @@ test "an array's form never shows" (seed: u64, start: Storage) {
       expect is_same(last, plain.get(end - 1))
       plain.resize(end - 1)
     } else {
+      is_distant = index - (array.elements().last()?.index else -1) > 65
+      before = (array.cell_count(), array.storage())
       is_done = array.try_replace(index, value) or (index == end and array.try_push(value))
       if not is_done { array.set(index, value) }
+      if is_distant { expect (array.cell_count(), array.storage()) == before }
       plain.set(index, value)
     }
 

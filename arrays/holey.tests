@@ -99,6 +99,8 @@ fn expect_same(edit array: HoleyArray, model: Model) {
   expect array.cell_count() <= 8 * model.elements.size + 64
 }
 
+const distant_skips = [65, 66, 1000, 1 << 50]
+
 // Runs of writes are what push an array over its thresholds, so each step makes one.
 test "an array agrees with a hash map" (seed: u64, start: Storage) {
   set_time_limit(120s)
@@ -130,6 +132,12 @@ test "an array agrees with a hash map" (seed: u64, start: Storage) {
 
     expect_same(edit array, model)
     expect array.storage() == start or model.calls_for(array.storage())
+
+    // A test can only sample the condition of `set`'s claim on a distant write, so this is exact.
+    var stretched = copy array
+    last = model.elements.keys().max() else -1
+    stretched.set(last + distant_skips[rng.below(distant_skips.size)] + 1, usual)
+    expect stretched.cell_count() == array.cell_count() and stretched.storage() == array.storage()
   }
 }
 
