@@ -1,8 +1,8 @@
 // An array that can hold any value at any index.
 //
 // Most arrays have no gaps, and so need only their cells. One that gets a gap moves into a box that
-// keeps track of them, and moves out again when the last is filled. Its form never shows: storage
-// and layout are always what they would be in the box.
+// keeps track of them, and moves out again when the last is filled, or a while later if it's long.
+// Its form never shows: storage and layout are always what they would be in the box.
 
 import bitset { BitSet }
 
@@ -263,7 +263,7 @@ inline fn Array.edit_holey<R: Plain>(edit self, apply: fn(edit HoleyArray) -> R)
   if @form is not :holey(_) { @move_into_box() }
   :holey(holey) = edit @form else panic("it was just boxed")
   answer = apply(edit holey)
-  if holey.has_no_gaps() { @form = :packed(holey.take_cells()) }
+  if holey.count_change() and holey.has_no_gaps() { @form = :packed(holey.take_cells()) }
   answer
 }
 

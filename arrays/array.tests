@@ -16,6 +16,18 @@ test "an array moves out of its slot, into a box and out again" {
   expect array.form is :packed(_) and array.get(2) == :int(1000) and array.get(5) == :int(5)
 }
 
+test "a long array that keeps reopening its only gap seldom moves out of its box" {
+  var array = Array.new(:bytes), moves = 0
+  expect array.append_words(:int, List.filled(20 * 512, 1)) == 20 * 512
+  for index in 10_000..10_050 {
+    array.set(index, :gap)
+    array.set(index, :int(2))
+    moves += Int(array.form is :packed(_))
+  }
+
+  expect moves == 5
+}
+
 test "an array's form never shows" (seed: u64, start: Storage) {
   set_time_limit(120s)
   var rng = random.new(seed), array = Array.new(start), plain = HoleyArray.new(start)

@@ -23,7 +23,16 @@ const max_skip = 64
 const max_cells_per_element = 8
 const cells_per_joining_outlier = 4
 
-pub type HoleyArray { dense: Dense, outliers: Outliers, pub readonly length: Length }
+// The first gap that's opened costs a bit for each cell before it. So once the gaps are filled,
+// their bit set is kept until there has been a change for each this many cells.
+const cells_per_change = 512
+
+pub type HoleyArray {
+  dense: Dense,
+  outliers: Outliers,
+  pub readonly length: Length,
+  changes: Int = 0,
+}
 
 pub fn HoleyArray.new(storage: Storage) -> HoleyArray {
   claim result.length == 0 and result.storage() == storage
@@ -39,6 +48,12 @@ pub fn HoleyArray.of(take cells: Cells) -> HoleyArray {
 }
 
 pub fn HoleyArray.has_no_gaps(self) -> Bool { @length == @dense.element_count() }
+
+// Counts a change, and returns whether there have been enough to pay for a new bit set.
+pub inline fn HoleyArray.count_change(edit self) -> Bool {
+  @changes += 1
+  @changes >= @dense.cell_count() / cells_per_change
+}
 
 // Empties an array that has no gaps.
 pub fn HoleyArray.take_cells(edit self) -> Cells {

@@ -21,6 +21,13 @@ data Workload { name: Text, body: List<Statement>, expected: Int }
 fn each_index(take body: List<Statement>) -> Statement { for_range("i", int(0), n, body) }
 fn add(amount: Expr) -> Statement { assign("total", total.plus(amount)) }
 fn add_elements() -> Statement { for_each("i", "x", xs, [add(local("x"))]) }
+fn put_back(index: Expr) -> List<Statement> { [xs.set(index, gap()), xs.set(index, int(1))] }
+
+// Gives each i another index in its own block. The step has to be odd, and the block a power of 2.
+fn shuffled(block: Int, step: Int) -> Expr {
+  offset = i.remainder(int(block))
+  i.minus(offset).plus(offset.plus(int(1)).times(int(step)).remainder(int(block)))
+}
 
 fn workloads(size: Int) -> List<Workload> {
   sum = size * (size - 1) / 2
@@ -76,6 +83,22 @@ fn workloads(size: Int) -> List<Workload> {
       name: "backward",
       body: [each_index([xs.set(n.minus(i), int(3))]), add_elements()],
       expected: 3 * size,
+    },
+    // In these three, a write keeps opening the array's only gaps, and later ones fill them.
+    Workload {
+      name: "pairs",
+      body: [each_index([xs.set(shuffled(2, 1), int(1))]), add_elements()],
+      expected: size,
+    },
+    Workload {
+      name: "blocks",
+      body: [each_index([xs.set(shuffled(8, 5), int(1))]), add_elements()],
+      expected: size,
+    },
+    Workload {
+      name: "put_back",
+      body: [each_index([xs.push(int(1))]), each_index(put_back(i)), add_elements()],
+      expected: size,
     },
     Workload {
       name: "sparse",

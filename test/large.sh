@@ -32,3 +32,24 @@ peaks_below 30 bench 5000000 garbage
 peaks_below 165 load records           # Each record fits in its slot of 40 bytes.
 peaks_below 200 load convert           # Copying its ints as they turned mixed would take 324 MB.
 peaks_below 45 load spread             # Its keys go up to a trillion.
+
+# A write mustn't cost more in a longer array. One that did so in proportion would take 20 times as
+# long here. The limit leaves room for caches, and the best of three tries for a busy machine.
+costs_the_same() {
+  python3 - "$work/bench" "$@" <<'PYTHON'
+import subprocess, sys
+
+bench, *workloads = sys.argv[1:]
+
+def nanoseconds(size, workload):
+    run = subprocess.run([bench, str(size), workload], check=True, stdout=subprocess.PIPE, timeout=60)
+    return float(run.stdout.split()[1])
+
+for workload in workloads:
+    short = min(nanoseconds(200_000, workload) for _ in range(3))
+    if not any(nanoseconds(4_000_000, workload) < 5 * short for _ in range(3)):
+        sys.exit(f"{workload} takes over 5 times as long for each element in a longer array")
+PYTHON
+}
+
+costs_the_same pairs blocks put_back stack queue backward
