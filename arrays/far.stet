@@ -19,6 +19,9 @@ const lookahead = 8
 
 pub type Far {
   window_start: Int,
+  // The index of the window's first element. The cells before it aren't used again, so that the
+  // search for the next one passes each gap only once.
+  window_first: Int,
   window: Dense,
   scattered: Scattered,
   order: IndexOrder?,
@@ -33,6 +36,7 @@ pub fn Far.of(index: Int, value: Value) -> Far {
   _ = scattered.put(index, value)
   Far {
     window_start: 0,
+    window_first: 0,
     window: Dense.new(:bytes),
     scattered,
     order: none,
@@ -62,13 +66,13 @@ pub inline fn Far.try_replace(edit self, index: Int, value: Value) -> Bool {
 pub fn Far.add_words(edit self, additions: Additions) -> Size {
   next = additions.indexes[0]
   if @is_in_window(next) {
-    return @window.add_words(additions, @window_start, max(@window_start, @first))
+    return @window.add_words(additions, @window_start, @window_first)
   }
 
   allowed = Additions { ..additions, fills_gaps: additions.fills_gaps and @order is none }
   if @window.cell_count() == 0 { return @scattered.add_words(allowed, @first, @last) }
-  if next < @window_start {
-    return @scattered.add_words(allowed, @first, @window_start - 1)
+  if next < @window_first {
+    return @scattered.add_words(allowed, @first, @window_first - 1)
   }
 
   @scattered.add_words(allowed, @window_start + @window.cell_count(), @last)
@@ -93,8 +97,8 @@ pub fn Far.list_indexes(edit self, from: Int, edit out: [Int]) -> Size {
     return @window.list_indexes(next - @window_start, @window_start, edit out)
   }
 
-  is_before_window = next < @window_start and @window.cell_count() > 0
-  highest = if is_before_window { @window_start - 1 } else { @last }
+  is_before_window = next < @window_first and @window.cell_count() > 0
+  highest = if is_before_window { @window_first - 1 } else { @last }
   @order_to_search().list(next, highest, edit out)
 }
 
@@ -120,6 +124,7 @@ pub fn Far.put(edit self, index: Int, value: Value) {
 pub fn Far.remove(edit self, index: Int) {
   if @is_in_window(index) {
     @window.remove(index - @window_start)
+    @window_first = @window_start + (@window.first_from(@window_first - @window_start) else 0)
   } else if @scattered.remove(index) and edit @order_to_update() is some(order) {
     order.remove(index)
   }
@@ -130,7 +135,7 @@ pub fn Far.remove(edit self, index: Int) {
 }
 
 inline fn Far.is_in_window(self, index: Int) -> Bool {
-  index >= @window_start and index - @window_start < @window.cell_count()
+  index >= @window_first and index - @window_start < @window.cell_count()
 }
 
 // It copies the old window too, so it waits until the table has a fair share of the elements.
@@ -143,6 +148,7 @@ fn Far.make_window(edit self) {
   window.put(@last - @first, @get(@last))
   @each((index, value) => window.put(index - @first, value))
   @window_start = @first
+  @window_first = @first
   @window = window
   @scattered = Scattered.new()
   @order = none
@@ -163,8 +169,8 @@ fn Far.search(edit self, from: Int) -> Int? {
 
   found = @order_to_search().first_from(from)
   if @order?.upcoming(lookahead) is some(later) { @scattered.prefetch(later) }
-  if from >= @window_start or (found is some(index) and index < @window_start) { return found }
-  if @window.first_from(0) is some(offset) { @window_start + offset } else { found }
+  if from >= @window_first or @window.cell_count() == 0 { return found }
+  min(found else @window_first, @window_first)
 }
 
 fn Far.search_for_last(edit self) -> Int {

@@ -31,6 +31,15 @@ test "a window follows a queue" {
   expect far.first == billion + 990 and far.get(far.first) == :int(990)
 }
 
+test "the gaps before a window's first element aren't used or searched again" {
+  var far = Far.of(billion, :int(1))
+  for n in 1..200 { far.put(billion + n, :int(n)) }
+  for n in 0..100 { far.remove(billion + n) }
+  far.put(billion, :int(7))
+  expect far.window_first == billion + 100 and far.scattered.count == 1
+  expect far.get(billion) == :int(7) and far.first_from(billion + 1) == billion + 100
+}
+
 test "outliers agree with a Map" (seed: u64) {
   var rng = random.new(seed), far = Far.of(billion, :int(1))
   var model = Map.of_pairs([(billion, Value.int(1))])

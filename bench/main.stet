@@ -14,6 +14,7 @@ const n = local("n")
 const i = local("i")
 const xs = local("xs")
 const total = local("total")
+const far = int(1 << 40)
 
 // Each workload starts with an empty array in xs and 0 in total, and has to leave `expected` there.
 data Workload { name: Text, body: List<Statement>, expected: Int }
@@ -99,6 +100,17 @@ fn workloads(size: Int) -> List<Workload> {
       name: "put_back",
       body: [each_index([xs.push(int(1))]), each_index(put_back(i)), add_elements()],
       expected: size,
+    },
+    // This one takes out the first of some far elements, when a long gap has opened behind it.
+    Workload {
+      name: "far_first",
+      body: [
+        each_index([xs.set(far.plus(i), int(1))]),
+        for_range("i", int(1), n.divided_by(int(2)), [xs.set(far.plus(i), gap())]),
+        each_index(put_back(far)),
+        add_elements(),
+      ],
+      expected: size - max(size / 2 - 1, 0),
     },
     Workload {
       name: "sparse",

@@ -52,4 +52,4 @@ for workload in workloads:
 PYTHON
 }
 
-costs_the_same pairs blocks put_back stack queue backward
+costs_the_same pairs blocks put_back far_first stack queue backward
