@@ -3,7 +3,9 @@
 
 import bitset { BitSet }
 
+import ../value { Value }
 import ./cells { Cells }
+import ./counting { count_filled, gap_changes }
 
 // If `fills_gaps`, an index that has no element gets its word from `firsts`.
 pub data Additions { indexes: [Int], amounts: [Int], firsts: [Int], fills_gaps: Bool }
@@ -18,6 +20,45 @@ pub fn Additions.after(self, count: Size) -> Additions {
   }
 }
 
+// Whether the first `count` additions take an index from one value to the other.
+pub spec fn Additions.turn(self, count: Int, index: Int, before: Value, after: Value) -> Bool {
+  0 <= count <= @indexes.size
+    and identical(summed(@indexes, @amounts, @firsts, count, index, before), some(after))
+    and (@fills_gaps or before is not :gap or after is :gap)
+}
+
+// It's none if an addition would overflow, or meets something other than an integer or a gap.
+pub spec fn summed(
+  indexes: [Int],
+  amounts: [Int],
+  firsts: [Int],
+  count: Int,
+  index: Int,
+  before: Value,
+) -> Value? {
+  require count <= indexes.size, count <= amounts.size, count <= firsts.size
+
+  if count <= 0 { return before }
+  so_far = try summed(indexes, amounts, firsts, count - 1, index, before)
+  if indexes[count - 1] != index { return so_far }
+  match so_far {
+    :gap => :int(try Int.of(firsts[count - 1]))
+    :int(n) => :int(try Int.of(n + amounts[count - 1]))
+    else => none
+  }
+}
+
+pub proof fn Additions.leave_others(self, count: Int, index: Int, value: Value) {
+  require 0 <= count <= @indexes.size, every at in 0..count { @indexes[at] != index }
+  claim @turn(count, index, value, value)
+
+  if count > 0 { @leave_others(count - 1, index, value) }
+}
+
+pub spec fn value_in(cells: Cells, gaps: BitSet, cell: Int) -> Value {
+  if gaps.has(cell) { :gap } else { cells.get(cell) else :gap }
+}
+
 // The first cell has the index `start`, and those below `lowest` are left alone. It also returns
 // how many gaps it filled.
 pub fn Additions.make(
@@ -27,6 +68,17 @@ pub fn Additions.make(
   start: Int,
   lowest: Int,
 ) -> (Size, Int) {
+  spec end = (old cells).count()
+
+  claim cells.storage() == (old cells).storage() and cells.count() == end
+  claim result.0 <= @indexes.size and result.1 >= 0
+  claim every at in 0..result.0 { start <= lowest <= @indexes[at] < start + end }
+  claim every cell: Int { (old gaps).has(cell) or not gaps.has(cell) }
+  claim count_filled(gaps, end) == count_filled(old gaps, end) + result.1
+  claim every cell in 0..end {
+    @turn(result.0, start + cell, value_in(old cells, old gaps, cell), value_in(cells, gaps, cell))
+  }
+
   match edit cells {
     :bytes(items) => @make_in(edit items, edit gaps, start, lowest, n => Int(n), sum => u8.of(sum))
     :ints(words) => @make_in(edit words, edit gaps, start, lowest, n => n, sum => sum)
@@ -47,6 +99,17 @@ inline fn Additions.make_in<T: Plain>(
 
   var filled = 0
   for at, index in @indexes {
+    invariant every done in 0..at { lowest <= @indexes[done] < start + items.size }
+    invariant every cell: Int { (old gaps).has(cell) or not gaps.has(cell) }
+    invariant filled >= 0
+    invariant count_filled(gaps, items.size) == count_filled(old gaps, items.size) + filled
+    invariant every cell in 0..items.size {
+      before: Value = if (old gaps).has(cell) { :gap } else { :int(widen((old items)[cell])) }
+      after: Value = if gaps.has(cell) { :gap } else { :int(widen(items[cell])) }
+      @turn(at, start + cell, before, after)
+    }
+
+    spec earlier_gaps = gaps
     if index < lowest or index - start >= items.size { return (at, filled) }
     cell = index - start
     was_gap = gaps.remove(cell)
@@ -54,13 +117,17 @@ inline fn Additions.make_in<T: Plain>(
     // A branch here would be as hard to predict as the keys.
     kept = Int(was_gap) - 1
     amount = (@amounts[at] & kept) | (@firsts[at] & ~kept)
+    prove amount == if was_gap { @firsts[at] } else { @amounts[at] }
+    prove (widen(items[cell]) & kept) == if was_gap { 0 } else { widen(items[cell]) }
     if (@fills_gaps or not was_gap)
         and (widen(items[cell]) & kept).checked_add(amount) is some(sum)
         and narrow(sum) is some(item) {
       items[cell] = item
       filled += Int(was_gap)
+      proof gap_changes(earlier_gaps, gaps, items.size, cell)
     } else {
       if was_gap { gaps.add(cell) }
+      proof gap_changes(earlier_gaps, gaps, items.size, cell)
       return (at, filled)
     }
   }

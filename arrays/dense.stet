@@ -6,9 +6,14 @@
 import bitset { BitSet }
 
 import ../value { Type, Value }
+import ../word { value_of }
 import ./additions { Additions }
-import ./bulk
+import ./bulk { after_stores }
 import ./cells { Cells }
+import ./counting {
+  count_below, count_filled, count_stops_at, counts_agree, elements_follow, gap_changes,
+  gaps_follow, none_or_all,
+}
 import ./storage { Storage, narrowest_for }
 
 // The last cell always has an element, and the contents of a gap's cell mean nothing.
@@ -16,40 +21,117 @@ pub type Dense { cells: Cells, gaps: BitSet, gap_count: Int }
   claim every at: Int {
     if @gaps.has(at) { at < @cells.count() - 1 } else { @cells.get(at) is not some(:gap) }
   }
+  claim @cells.count() - @gap_count == count_filled(@gaps, @cells.count())
 
 pub fn Dense.new(storage: Storage) -> Dense {
   claim result.storage() == storage and result.cell_count() == 0
 
+  proof elements_follow(BitSet.new(), 0, 0)
   Dense { cells: Cells.new(storage), gaps: BitSet.new(), gap_count: 0 }
 }
 
 // Takes cells that have no gaps.
-pub fn Dense.of(take cells: Cells) -> Dense { Dense { cells, gaps: BitSet.new(), gap_count: 0 } }
-pub fn Dense.into_cells(take self) -> Cells { take @cells }
+pub fn Dense.of(take cells: Cells) -> Dense {
+  claim result.storage() == cells.storage()
+  claim result.cell_count() == cells.count() and result.element_count() == cells.count()
+  claim every at: Int { identical(result.value_at(at), cells.get(at) else :gap) }
+
+  gaps = BitSet.new()
+  proof elements_follow(gaps, 0, cells.count())
+  Dense { cells, gaps, gap_count: 0 }
+}
+
+pub fn Dense.into_cells(take self) -> Cells {
+  claim result.storage() == @storage() and result.count() == @cell_count()
+  claim if @element_count() == @cell_count() {
+    every at: Int { identical(result.get(at) else :gap, @value_at(at)) }
+  }
+
+  proof none_or_all(@cells.count(), at => not @gaps.has(at))
+  take @cells
+}
 
 pub fn Dense.storage(self) -> Storage { @cells.storage() }
 pub fn Dense.cell_count(self) -> Size { @cells.count() }
-pub fn Dense.element_count(self) -> Int { @cells.count() - @gap_count }
+
+pub fn Dense.element_count(self) -> Int {
+  claim 0 <= result <= @cell_count()
+
+  @cells.count() - @gap_count
+}
 
 // Returns none past the last cell.
 pub inline fn Dense.get(self, index: Int) -> Value? {
+  claim identical(result, if 0 <= index < @cell_count() { some(@value_at(index)) } else { none })
+
   if @gaps.has(index) { :gap } else { @cells.get(index) }
 }
 
 pub inline fn Dense.at(self, index: Int) -> Value { @get(index) else :gap }
-pub spec fn Dense.value_at(self, index: Int) -> Value { @get(index) else :gap }
+
+pub spec fn Dense.value_at(self, index: Int) -> Value {
+  opaque
+
+  claim result is :gap or (0 <= index < @cell_count() and @storage().fits(result))
+  claim if 0 <= index == @cell_count() - 1 { result is not :gap }
+
+  if not 0 <= index < @cells.count() or @gaps.has(index) {
+    :gap
+  } else {
+    @cells.get(index) else :gap
+  }
+}
+
+pub spec fn Dense.has(self, index: Int) -> Bool { @value_at(index) is not :gap }
+
+// `element_count` is the number of indexes that have an element.
+pub proof fn Dense.counts_elements(self, end: Int) {
+  require end >= @cell_count()
+  claim @element_count() == count_below(end, at => @has(at))
+
+  counts_agree(@cells.count(), at => not @gaps.has(at), at => @has(at))
+  count_stops_at(@cells.count(), end, at => @has(at))
+}
 
 // Returns the first index, at or after this one, that has an element.
-pub inline fn Dense.first_from(self, from: Int) -> Int? {
+pub inline fn Dense.first_from(self, from: Size) -> Int? {
+  claim (result is none) == (from >= @cell_count())
+  claim if result is some(found) {
+    found >= from and @has(found) and every at in from..found { not @has(at) }
+  }
+
   var index = from
-  while @gaps.has(index) { index += 1 }
+  while @gaps.has(index) {
+    invariant index >= from and every at in from..index { @gaps.has(at) }
+
+    index += 1
+  }
+
   if index < @cells.count() { index } else { none }
 }
 
 // Lists the next elements' indexes plus `start`, as far as there's room, and returns how many.
 pub fn Dense.list_indexes(self, from: Size, start: Int, edit out: [Int]) -> Size {
+  claim result <= out.size
+  claim every k in 0..result {
+    previous = if k == 0 { from } else { out[k - 1] - start + 1 }
+    out[k] - start >= previous
+      and @has(out[k] - start)
+      and every at in previous..out[k] - start { not @has(at) }
+  }
+
   var count = 0
   for index in from..@cells.count() {
+    spec next = if count == 0 { from } else { out[count - 1] - start + 1 }
+
+    invariant count <= out.size and next <= index and every at in next..index { not @has(at) }
+    invariant every k in 0..count {
+      previous = if k == 0 { from } else { out[k - 1] - start + 1 }
+      out[k] - start >= previous
+        and @has(out[k] - start)
+        and every at in previous..out[k] - start { not @has(at) }
+    }
+
     if count == out.size { break }
     out[count] = start + index
     count += Int(not @gaps.has(index))
@@ -62,8 +144,14 @@ pub fn Dense.list_indexes(self, from: Size, start: Int, edit out: [Int]) -> Size
 // The first cell has the index `start`.
 pub fn Dense.read_ints(self, indexes: [Int], start: Int, edit out: [Int]) -> Size {
   require start >= 0, out.size == indexes.size
+  claim result <= indexes.size
+  claim every at in 0..result { @value_at(indexes[at] - start) is :int(n) and n == out[at] }
 
   for at, index in indexes {
+    invariant every done in 0..at {
+      @value_at(indexes[done] - start) is :int(n) and n == out[done]
+    }
+
     if index < start or @gaps.has(index - start) { return at }
     out[at] = match @cells {
       :bytes(items) => Int(items.get(index - start) else return at)
@@ -77,8 +165,14 @@ pub fn Dense.read_ints(self, indexes: [Int], start: Int, edit out: [Int]) -> Siz
 
 // Returns the cells if those in the range are all elements.
 pub inline fn Dense.cells_without_gaps(self, from: Size, to: Size) -> read Cells? {
+  claim if result is some(cells) {
+    cells.count() == @cell_count()
+      and every at in from..min(to, @cell_count()) { identical(cells.get(at), some(@value_at(at))) }
+  }
+
+  proof none_or_all(@cells.count(), at => not @gaps.has(at))
   is_part = to - from < @cells.count()
-  is_clear = @gap_count == 0 or (is_part and @gaps.count_in(from, to) == 0)
+  is_clear = @gap_count == 0 or (is_part and are_all_elements(@gaps, from, to))
   if is_clear { @cells } else { none }
 }
 
@@ -92,9 +186,10 @@ pub inline fn Dense.each(self, visit: fn(Int, Value)) {
 // The quick way to replace an element. It returns false, and changes nothing, if more is needed.
 pub inline fn Dense.try_replace(edit self, index: Int, value: Value) -> Bool {
   claim @storage() == (old self).storage() and @cell_count() == (old self).cell_count()
-  claim if result { 0 <= index < @cell_count() }
+  claim @element_count() == (old self).element_count()
+  claim if result { (old self).has(index) and value is not :gap }
   claim every at: Int {
-    identical(@get(at), if result and at == index { some(value) } else { (old self).get(at) })
+    identical(@value_at(at), if result and at == index { value } else { (old self).value_at(at) })
   }
 
   not @gaps.has(index) and @cells.try_set(index, value)
@@ -106,10 +201,12 @@ pub inline fn Dense.try_push(edit self, value: Value) -> Bool {
   spec end = (old self).cell_count()
 
   claim @storage() == (old self).storage() and @cell_count() == end + Int(result)
+  claim @element_count() == (old self).element_count() + Int(result)
   claim every at: Int {
-    identical(@get(at), if result and at == end { some(value) } else { (old self).get(at) })
+    identical(@value_at(at), if result and at == end { value } else { (old self).value_at(at) })
   }
 
+  proof elements_follow(@gaps, @cells.count(), @cells.count() + 1)
   @cells.try_push(value)
 }
 
@@ -119,33 +216,83 @@ pub inline fn Dense.try_pop(edit self) -> Value? {
   spec last = (old self).cell_count() - 1
 
   claim @storage() == (old self).storage()
-  claim if result is not none {
-    identical(result, (old self).get(last)) and @cell_count() == last
-  } else {
-    @cell_count() == last + 1
-  }
-
+  claim @cell_count() == last + Int(result is none)
+  claim @element_count() == (old self).element_count() - Int(result is not none)
+  claim if result is some(popped) { identical(popped, (old self).value_at(last)) }
   claim every at: Int {
-    identical(@get(at), if result is not none and at == last { none } else { (old self).get(at) })
+    identical(@value_at(at), if at >= @cell_count() { :gap } else { (old self).value_at(at) })
   }
 
+  proof if last >= 0 { elements_follow(@gaps, last, last + 1) }
   if @gaps.has(@cells.count() - 2) { none } else { @cells.pop() }
 }
 
 // These two store words in turn, until one needs more than a plain store, and return how many they
 // stored. The first adds cells, and the second uses those that are there, even a gap's.
 pub fn Dense.push_words(edit self, kind: Type, words: [Int]) -> Size {
-  bulk.push_words(edit @cells, kind, words)
+  spec end = (old self).cell_count()
+
+  claim result <= words.size
+  claim @storage() == (old self).storage() and @cell_count() == end + result
+  claim @element_count() == (old self).element_count() + result
+  claim every at: Int {
+    identical(
+      @value_at(at),
+      if end <= at < end + result {
+        value_of(kind, words[at - end])
+      } else {
+        (old self).value_at(at)
+      },
+    )
+  }
+
+  count = bulk.push_words(edit @cells, kind, words)
+  proof elements_follow(@gaps, end, end + count)
+  count
 }
 
 pub fn Dense.replace_words(edit self, indexes: [Int], kind: Type, words: [Int]) -> Size {
+  claim result <= words.size and result <= indexes.size
+  claim @storage() == (old self).storage() and @cell_count() == (old self).cell_count()
+  claim @element_count() >= (old self).element_count()
+  claim every at in 0..result { 0 <= indexes[at] < @cell_count() }
+  claim every at: Int {
+    identical(
+      @value_at(at),
+      after_stores(indexes, kind, words, result, at, (old self).value_at(at)),
+    )
+  }
+
   count = bulk.replace_words(edit @cells, indexes, kind, words)
-  for index in indexes[..count] { @gap_count -= Int(@gaps.remove(index)) }
+  for done, index in indexes[..count] {
+    invariant @gap_count <= old @gap_count
+    invariant @cells.count() - @gap_count == count_filled(@gaps, @cells.count())
+    invariant every at: Int {
+      @gaps.has(at) == ((old @gaps).has(at) and bulk.last_store(indexes, done, at) is none)
+    }
+
+    spec before = @gaps
+    @gap_count -= Int(@gaps.remove(index))
+    proof gap_changes(before, @gaps, @cells.count(), index)
+  }
+
   count
 }
 
 // The first cell has the index `start`, and those below `lowest` are left alone.
 pub fn Dense.add_words(edit self, additions: Additions, start: Int, lowest: Int) -> Size {
+  claim result <= additions.indexes.size
+  claim @storage() == (old self).storage() and @cell_count() == (old self).cell_count()
+  claim @element_count() >= (old self).element_count()
+  claim every at in 0..result {
+    start <= lowest <= additions.indexes[at] < start + @cell_count()
+  }
+
+  claim every at: Int { @has(at) or not (old self).has(at) }
+  claim every at in 0..@cell_count() {
+    additions.turn(result, start + at, (old self).value_at(at), @value_at(at))
+  }
+
   (count, filled) = additions.make(edit @cells, edit @gaps, start, lowest)
   @gap_count -= filled
   count
@@ -156,6 +303,7 @@ pub fn Dense.put(edit self, index: Size, value: Value) {
   require value is not :gap
   claim @cell_count() == max((old self).cell_count(), index + 1)
   claim @storage() == (old self).storage_after(value)
+  claim @element_count() == (old self).element_count() + Int(not (old self).has(index))
   claim every at: Int {
     identical(@value_at(at), if at == index { value } else { (old self).value_at(at) })
   }
@@ -166,8 +314,11 @@ pub fn Dense.put(edit self, index: Size, value: Value) {
     @cells.resize(index + 1)
     add_gaps(edit @gaps, end, index)
     @gap_count += index - end
-  } else if @gaps.remove(index) {
-    @gap_count -= 1
+    proof gaps_follow(old @gaps, @gaps, end, index)
+    proof elements_follow(@gaps, index, index + 1)
+  } else {
+    @gap_count -= Int(@gaps.remove(index))
+    proof gap_changes(old @gaps, @gaps, end, index)
   }
 
   if not @cells.try_set(index, value) { panic("the cells were just made to fit") }
@@ -193,6 +344,7 @@ pub fn Dense.remove(edit self, index: Size) {
 
   if index == @cells.count() - 1 { return @truncate(index) }
   if @gaps.add(index) { @gap_count += 1 }
+  proof gap_changes(old @gaps, @gaps, @cells.count(), index)
 }
 
 // Removes the elements from an index on, and the cells of any gaps that would be left at the end.
@@ -222,10 +374,32 @@ fn add_gaps(edit gaps: BitSet, from: Size, to: Size) {
 
 // Returns how many there were.
 fn remove_gaps(edit gaps: BitSet, from: Size, to: Size) -> Int {
+  proved require from <= to
   claim every at: Int { gaps.has(at) == (not from <= at < to and (old gaps).has(at)) }
+  claim count_filled(gaps, from) == count_filled(old gaps, to) + result - (to - from)
 
   var count = 0
-  for index in from..to { count += Int(gaps.remove(index)) }
+  for index in from..to {
+    invariant every at: Int {
+      gaps.has(at) == (not from <= at < index and (old gaps).has(at))
+    }
 
+    invariant count_filled(gaps, to) == count_filled(old gaps, to) + count
+
+    spec before = gaps
+    count += Int(gaps.remove(index))
+    proof gap_changes(before, gaps, to, index)
+  }
+
+  proof elements_follow(gaps, from, to)
   count
+}
+
+fn are_all_elements(gaps: BitSet, from: Size, to: Size) -> Bool {
+  claim if result {
+    every at in from..to { not gaps.has(at) }
+  }
+
+  // A proof wouldn't know what `count_in` gives.
+  every at in from..to { not gaps.has(at) }
 }
