@@ -96,6 +96,11 @@ pub inline fn Cells.try_set(edit self, index: Int, value: Value) -> Bool {
 }
 
 pub inline fn Cells.copy_cell(edit self, from: Size, to: Size) {
+  claim @storage() == (old self).storage() and @count() == (old self).count()
+  claim every at: Int {
+    identical(@get(at), (old self).get(if at == to { from } else { at }))
+  }
+
   match edit self {
     :bytes(items) => items[to] = items[from]
     :floats(words) | :ints(words) => words[to] = words[from]
@@ -146,6 +151,10 @@ pub inline fn Cells.pop(edit self) -> Value? {
 
 // With no cells there's nothing to keep, so the new value alone decides the storage.
 pub inline fn Cells.make_fit(edit self, value: Value) {
+  claim @storage() == (old self).storage().after_storing(value, is_empty: @count() == 0)
+  claim @count() == (old self).count()
+  claim every at: Int { identical(@get(at), (old self).get(at)) }
+
   if @storage().fits(value) { return }
   if @count() == 0 { self = Cells.new(narrowest_for(value)) } else { @widen_for(value) }
 }

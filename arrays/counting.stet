@@ -2,6 +2,9 @@
 
 import bitset { BitSet }
 
+// Every index is below this.
+pub const index_limit = Int.max_value()
+
 // How many of the indexes below `end` pass a test.
 pub spec fn count_below(end: Int, test: fn(Int) -> Bool) -> Int {
   opaque

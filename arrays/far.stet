@@ -80,7 +80,7 @@ pub fn Far.add_words(edit self, additions: Additions) -> Size {
 
 pub fn Far.each(self, visit: fn(Int, Value)) {
   @window.each((offset, value) => visit(@window_start + offset, value))
-  @scattered.each(visit)
+  for index in @scattered.indexes() { visit(index, @scattered.get(index)) }
 }
 
 // Returns the first index, at or after this one, that has an element.
@@ -185,12 +185,7 @@ inline fn Far.order_to_search(edit self) -> edit IndexOrder {
   @order else panic("it was just sorted")
 }
 
-fn Far.sort(edit self) {
-  var indexes = List<Int>()
-  indexes.reserve_exact(@scattered.count)
-  @scattered.each((index, _) => indexes.push(index))
-  @order = IndexOrder.of(indexes)
-}
+fn Far.sort(edit self) { @order = IndexOrder.of(@scattered.indexes()) }
 
 // The order is dropped once keeping it up to date has cost about as much as sorting again would.
 inline fn Far.order_to_update(edit self) -> edit IndexOrder? {

@@ -1,15 +1,16 @@
 // Elements whose indexes lie far apart, in a hash table.
 //
-// An index can only be in one bucket of eight places. If that's full it goes in a sorted map, so no
-// choice of indexes makes a lookup slower than a search of a tree.
+// If an index's bucket is full it goes in a sorted map, so no choice of indexes makes a lookup
+// slower than a search of a tree.
 
 import sorted { SortedMap }
 
 import ../value { Value }
 import ./additions { Additions }
-import ./cells { Cells }
-
-const bucket_size = 8
+import ./counting {
+  count_below, count_stops_at, counts_agree, counts_differ_at, index_limit, none_or_all,
+}
+import ./table { Table }
 
 // With this many elements for each bucket, about one in 40 has overflowed.
 const max_load = 5
@@ -17,42 +18,61 @@ const max_load = 5
 // How many indexes ahead of a run of lookups to start loading.
 pub const lookahead = 16
 
-// A bucket has a byte for each of its places. That's one of these two, or if the place is taken, a
-// fingerprint of its index with the top bit set. A search then seldom reads an index in vain.
-const never_used: u64 = 0
-const emptied: u64 = 1
-const low_bits: u64 = 0x0101_0101_0101_0101
-const top_bits: u64 = 0x8080_8080_8080_8080
+type Overflow = SortedMap<Int, Value>
 
-pub type Scattered {
-  buckets: List<u64>,
-  indexes: List<Int>,
-  values: Cells,
-  overflow: SortedMap<Int, Value>,
-  pub readonly count: Int,
-}
+pub type Scattered { table: Table, overflow: Overflow, pub readonly count: Int }
+  claim are_apart(@table, @overflow)
+  claim every at: Int {
+    value_among(@table, @overflow, at) is :gap or 0 <= at < index_limit
+  }
+  claim @count == count_among(@table, @overflow)
 
 pub fn Scattered.new(bucket_count: Size = 1) -> Scattered {
-  Scattered {
-    buckets: List.filled(bucket_count, never_used),
-    indexes: List.filled(bucket_count * bucket_size, 0),
-    values: Cells.bytes(List.filled(bucket_count * bucket_size, u8(0))),
-    overflow: SortedMap.new(),
-    count: 0,
+  claim result.count == 0 and every at: Int { not result.has(at) }
+
+  table = Table.new(bucket_count)
+  overflow = Overflow.new()
+  proof count_stops_at(0, index_limit, at => value_among(table, overflow, at) is not :gap)
+  Scattered { table, overflow, count: 0 }
+}
+
+pub spec fn Scattered.value_at(self, index: Int) -> Value {
+  opaque
+
+  claim result is :gap or 0 <= index < index_limit
+
+  value_among(@table, @overflow, index)
+}
+
+pub spec fn Scattered.has(self, index: Int) -> Bool { @value_at(index) is not :gap }
+
+// `count` is the number of indexes that have an element.
+pub proof fn Scattered.counts_elements(self) {
+  claim @count == count_below(index_limit, at => @has(at))
+  claim if @count == 0 {
+    every at: Int { not @has(at) }
   }
+
+  counts_agree(index_limit, at => value_among(@table, @overflow, at) is not :gap, at => @has(at))
+  none_or_all(index_limit, at => @has(at))
 }
 
 pub inline fn Scattered.get(self, index: Int) -> Value {
-  hash = hash_of(index)
-  if @find(index, hash) is some(place) { return @value_in(place) }
-  if @may_have_overflowed(hash) { @overflow.get(index) else :gap } else { :gap }
+  claim identical(result, @value_at(index))
+
+  if @table.find(index) is some(place) { return @table.value_in(place) }
+  if @table.may_have_refused(index) { @overflow.get(index) else :gap } else { :gap }
 }
 
 // It stops at an index that has no integer.
 pub fn Scattered.read_ints(self, indexes: [Int], edit out: [Int]) -> Size {
   require out.size == indexes.size
+  claim result <= indexes.size
+  claim every at in 0..result { @value_at(indexes[at]) is :int(n) and n == out[at] }
 
   for at, index in indexes {
+    invariant every done in 0..at { @value_at(indexes[done]) is :int(n) and n == out[done] }
+
     if indexes.get(at + lookahead) is some(later) { @prefetch(later) }
     :int(n) = @get(index) else return at
     out[at] = n
@@ -63,181 +83,280 @@ pub fn Scattered.read_ints(self, indexes: [Int], edit out: [Int]) -> Size {
 
 // The quick way to replace an element. It returns false, and changes nothing, if more is needed.
 pub inline fn Scattered.try_replace(edit self, index: Int, value: Value) -> Bool {
-  @find(index, hash_of(index)) is some(place) and @values.try_set(place, value)
+  claim @count == old @count and (not result or ((old self).has(index) and value is not :gap))
+  claim every at: Int {
+    identical(@value_at(at), if result and at == index { value } else { (old self).value_at(at) })
+  }
+
+  is_done = @table.find(index) is some(place) and @table.try_set(place, value)
+  proof same_indexes(old @table, old @overflow, @table, @overflow)
+  is_done
 }
 
 // It stops at an index that isn't from `lowest` to `highest`.
 pub fn Scattered.add_words(edit self, additions: Additions, lowest: Int, highest: Int) -> Size {
-  for at, index in additions.indexes {
-    if additions.indexes.get(at + lookahead) is some(later) { @prefetch(later) }
-    if not lowest <= index <= highest { return at }
-    hash = hash_of(index)
-    if @find(index, hash) is some(place) {
-      :int(n) = @value_in(place) else return at
-      sum = n.checked_add(additions.amounts[at]) else return at
-      if not @values.try_set(place, :int(sum)) { return at }
-    } else if @may_have_overflowed(hash) and edit @overflow.get(index) is some(stored) {
-      :int(n) = stored else return at
-      stored = :int(n.checked_add(additions.amounts[at]) else return at)
-    } else {
-      if not additions.fills_gaps or @is_full() { return at }
-      @add(index, hash, :int(additions.firsts[at]))
+  proved require lowest >= 0, highest < index_limit
+  claim result <= additions.indexes.size and @count >= old @count
+  claim every at: Int {
+    if (old self).has(at) { @has(at) } else { not @has(at) or lowest <= at <= highest }
+  }
+
+  claim every at in 0..result { lowest <= additions.indexes[at] <= highest }
+  claim every at: Int {
+    additions.turn(result, at, (old self).value_at(at), @value_at(at))
+  }
+
+  for done, index in additions.indexes {
+    invariant @count >= old @count
+    invariant every at: Int {
+      if (old self).has(at) { @has(at) } else { not @has(at) or lowest <= at <= highest }
     }
+
+    invariant every at in 0..done { lowest <= additions.indexes[at] <= highest }
+    invariant every at: Int {
+      additions.turn(done, at, (old self).value_at(at), @value_at(at))
+    }
+
+    if additions.indexes.get(done + lookahead) is some(later) { @prefetch(later) }
+    if not (lowest <= index <= highest and @try_addition(additions, done)) { return done }
   }
 
   additions.indexes.size
 }
 
+inline fn Scattered.try_addition(edit self, additions: Additions, number: Size) -> Bool {
+  require number < additions.indexes.size
+  proved require 0 <= additions.indexes[number] < index_limit
+  spec target = additions.indexes[number]
+
+  claim @count >= old @count
+  claim every at: Int {
+    (result and at == target) or identical(@value_at(at), (old self).value_at(at))
+  }
+
+  claim if result {
+    @value_at(target) is :int(sum) and match (old self).value_at(target) {
+      :gap => additions.fills_gaps and sum == additions.firsts[number]
+      :int(n) => sum == n + additions.amounts[number]
+      else => false
+    }
+  }
+
+  index = additions.indexes[number]
+  if @table.find(index) is some(place) {
+    :int(n) = @table.value_in(place) else return false
+    is_done =
+      @table.try_set(place, :int(n.checked_add(additions.amounts[number]) else return false))
+    proof same_indexes(old @table, old @overflow, @table, @overflow)
+    return is_done
+  }
+
+  if @table.may_have_refused(index) and @overflow.get(index) is some(stored) {
+    :int(n) = stored else return false
+    _ = @put(index, :int(n.checked_add(additions.amounts[number]) else return false))
+    return true
+  }
+
+  if not additions.fills_gaps or @is_full() { return false }
+  add(edit @table, edit @overflow, index, :int(additions.firsts[number]))
+  @count += 1
+  proof one_index(old @table, old @overflow, @table, @overflow, index)
+  true
+}
+
 // Returns whether the index is new.
 pub fn Scattered.put(edit self, index: Int, value: Value) -> Bool {
-  hash = hash_of(index)
-  if @find(index, hash) is some(place) {
-    @store(place, value)
+  proved require 0 <= index < index_limit, value is not :gap
+  claim result == not (old self).has(index) and @count == old @count + Int(result)
+  claim every at: Int {
+    identical(@value_at(at), if at == index { value } else { (old self).value_at(at) })
+  }
+
+  if @table.find(index) is some(place) {
+    @table.set(place, value)
+    proof same_indexes(old @table, old @overflow, @table, @overflow)
     return false
   }
 
-  if @may_have_overflowed(hash) and edit @overflow.get(index) is some(stored) {
+  if @table.may_have_refused(index) and edit @overflow.get(index) is some(stored) {
     stored = value
+    proof same_indexes(old @table, old @overflow, @table, @overflow)
     return false
   }
 
-  if @is_full() { @grow() }
-  @add(index, hash, value)
+  if @is_full() { grow(edit @table, edit @overflow) }
+  add(edit @table, edit @overflow, index, value)
+  @count += 1
+  proof one_index(old @table, old @overflow, @table, @overflow, index)
   true
 }
 
 // Returns whether there was an element.
 pub fn Scattered.remove(edit self, index: Int) -> Bool {
-  if @find(index, hash_of(index)) is some(place) {
-    @mark(place, emptied)
-  } else if @overflow.remove(index) is none {
+  claim result == (old self).has(index) and @count == old @count - Int(result)
+  claim every at: Int {
+    identical(@value_at(at), if at == index { :gap } else { (old self).value_at(at) })
+  }
+
+  is_found = @table.remove(index) or @overflow.remove(index) is not none
+  if not is_found {
+    proof same_indexes(old @table, old @overflow, @table, @overflow)
     return false
   }
 
   @count -= 1
-  if @count < @buckets.size / 2 { @rehash(@buckets.size / 4 + 1) }
+  proof one_index(old @table, old @overflow, @table, @overflow, index)
+  if @count < @table.bucket_count() / 2 { @rehash(@table.bucket_count() / 4 + 1) }
   true
 }
 
 // Whether another element would make the table grow.
-pub fn Scattered.is_full(self) -> Bool { @count >= @buckets.size * max_load }
+pub fn Scattered.is_full(self) -> Bool { @count >= @table.bucket_count() * max_load }
 
-// Visits the elements in no particular order.
-pub inline fn Scattered.each(self, visit: fn(Int, Value)) {
-  for number, bucket in @buckets {
-    var taken = bucket & top_bits
-    while taken != 0 {
-      place = first_place(number, taken)
-      visit(@indexes[place], @value_in(place))
-      taken &= taken - 1
-    }
+// Lists each index once, in no particular order.
+pub fn Scattered.indexes(self) -> List<Int> {
+  claim every at: Int { result.has(at) == @has(at) }
+  claim every j in 0..result.size {
+    every i in 0..j { result[i] != result[j] }
   }
 
-  for entry in @overflow.iter() { visit(entry.key, entry.value) }
-}
+  var listed = @table.list_indexes(@count)
+  spec in_table = listed
+  spec entries = @overflow.entries()
+  spec var done = 0
+  for entry in @overflow.iter() {
+    invariant 0 <= done <= entries.size and identical(_rest.entries(), entries[done..])
+    invariant listed == in_table + entries[..done].map(each => each.key)
 
-// Starts to load what a lookup of the index will read.
-pub inline fn Scattered.prefetch(self, index: Int) {
-  number = @bucket_for(hash_of(index))
-  @buckets.prefetch(number)
-  @indexes.prefetch(number * bucket_size)
-  @values.prefetch(number * bucket_size)
-}
-
-inline fn Scattered.find(self, index: Int, hash: u64) -> Int? {
-  number = @bucket_for(hash)
-  @indexes.prefetch(number * bucket_size)
-  var candidates = zero_bytes(@buckets[number] ^ (fingerprint(hash) * low_bits))
-  while candidates != 0 {
-    place = first_place(number, candidates)
-    if @indexes[place] == index { return place }
-    candidates &= candidates - 1
+    listed.push(entry.key)
+    spec done += 1
   }
 
-  none
+  proof @overflow.is_ascending_when_valid()
+  listed
 }
 
-// Adds an index that isn't in the table.
-inline fn Scattered.add(edit self, index: Int, hash: u64, value: Value) {
-  @count += 1
-  number = @bucket_for(hash)
-  free = ~@buckets[number] & top_bits
-  if free == 0 {
-    _ = @overflow.put(index, value)
-    return
-  }
-
-  place = first_place(number, free)
-  @mark(place, fingerprint(hash))
-  @indexes[place] = index
-  @store(place, value)
-}
-
-// Places are taken in order, so a bucket has only ever been full if its last one has been used.
-inline fn Scattered.may_have_overflowed(self, hash: u64) -> Bool {
-  (@buckets[@bucket_for(hash)] >> 56) != never_used
-}
-
-inline fn Scattered.bucket_for(self, hash: u64) -> Size { Int(hash.mul_high(u64(@buckets.size))) }
-
-inline fn Scattered.value_in(self, place: Int) -> Value {
-  @values.get(place) else panic("each place has a cell")
-}
-
-inline fn Scattered.store(edit self, place: Int, value: Value) {
-  @values.make_fit(value)
-  if not @values.try_set(place, value) { panic("the cells were just made to fit") }
-}
-
-inline fn Scattered.mark(edit self, place: Size, byte: u64) {
-  shift = place % bucket_size * 8
-  edit bucket = @buckets[place / bucket_size]
-  bucket = (bucket & ~(u64(0xff) << shift)) | (byte << shift)
-}
-
-// Doubles the table in place. Bucket n splits into 2n and 2n + 1, so the last has to go first.
-fn Scattered.grow(edit self) {
-  bucket_count = @buckets.size
-  @buckets.grow_by(bucket_count, never_used)
-  @indexes.grow_by(bucket_count * bucket_size, 0)
-  @values.resize(@indexes.size)
-  for number in reverse 0..bucket_count { @split(number) }
-  overflow = replace(edit @overflow, SortedMap.new())
-  @count -= overflow.size
-  for entry in overflow.iter() { @add(entry.key, hash_of(entry.key), entry.value) }
-}
-
-inline fn Scattered.split(edit self, number: Size) {
-  var taken = replace(edit @buckets[number], never_used) & top_bits
-  while taken != 0 {
-    from = first_place(number, taken)
-    hash = hash_of(@indexes[from])
-    half = @bucket_for(hash)
-    to = first_place(half, ~@buckets[half] & top_bits)
-    @mark(to, fingerprint(hash))
-    @indexes[to] = @indexes[from]
-    @values.copy_cell(from, to)
-    taken &= taken - 1
-  }
-}
+pub inline fn Scattered.prefetch(self, index: Int) { @table.prefetch(index) }
 
 fn Scattered.rehash(edit self, bucket_count: Size) {
-  before = replace(edit self, Scattered.new(bucket_count))
-  before.each((index, value) => @add(index, hash_of(index), value))
+  claim @count == old @count
+  claim every at: Int { identical(@value_at(at), (old self).value_at(at)) }
+
+  var table = Table.new(bucket_count), overflow = Overflow.new()
+  indexes = @indexes()
+  for done, index in indexes {
+    invariant are_apart(table, overflow)
+    invariant every at: Int {
+      identical(
+        value_among(table, overflow, at),
+        if indexes[..done].has(at) { @value_at(at) } else { :gap },
+      )
+    }
+
+    add(edit table, edit overflow, index, @get(index))
+  }
+
+  proof same_indexes(@table, @overflow, table, overflow)
+  (@table, @overflow) = (table, overflow)
 }
 
-// Indexes often go up in steps, and one multiplication would crowd some of those into few buckets.
-inline fn hash_of(index: Int) -> u64 {
-  product = u64.wrap(index) *% 0x9e37_79b9_7f4a_7c15
-  (product ^ (product >> 32)) *% 0xd6e8_feb8_6659_fd93
+// Adds an index that isn't there yet.
+inline fn add(edit table: Table, edit overflow: Overflow, index: Int, value: Value) {
+  proved require are_apart(table, overflow)
+  proved require value_among(table, overflow, index) is :gap, value is not :gap
+  claim are_apart(table, overflow)
+  claim every at: Int {
+    identical(
+      value_among(table, overflow, at),
+      if at == index { value } else { value_among(old table, old overflow, at) },
+    )
+  }
+
+  if not table.try_add(index, value) { _ = overflow.put(index, value) }
 }
 
-inline fn fingerprint(hash: u64) -> u64 { ((hash >> 24) & 0x7f) | 0x80 }
+fn grow(edit table: Table, edit overflow: Overflow) {
+  proved require are_apart(table, overflow)
+  claim are_apart(table, overflow)
+  claim every at: Int {
+    identical(value_among(table, overflow, at), value_among(old table, old overflow, at))
+  }
 
-// Sets the top bit of each byte that's zero, and clears every other bit.
-inline fn zero_bytes(word: u64) -> u64 { ~(((word & ~top_bits) + ~top_bits) | word) & top_bits }
+  table.grow()
+  var waiting = replace(edit overflow, Overflow.new())
+  while waiting.pop_first() is some(entry) {
+    invariant are_apart(table, overflow) and waiting.is_valid()
+    invariant every at: Int {
+      before = value_among(old table, old overflow, at)
+      if waiting.get(at) is some(value) {
+        value is not :gap and identical(value, before) and value_among(table, overflow, at) is :gap
+      } else {
+        identical(value_among(table, overflow, at), before)
+      }
+    }
 
-// Returns the place in a bucket that the lowest bit of a mask stands for.
-inline fn first_place(bucket: Size, mask: u64) -> Size {
-  bucket * bucket_size + mask.trailing_zeros() / 8
+    add(edit table, edit overflow, entry.key, entry.value)
+  }
+}
+
+// The claims above are in these terms.
+
+spec fn value_among(table: Table, overflow: Overflow, index: Int) -> Value {
+  if table.value_at(index) is not :gap {
+    table.value_at(index)
+  } else {
+    overflow.get(index) else :gap
+  }
+}
+
+spec fn are_apart(table: Table, overflow: Overflow) -> Bool {
+  overflow.is_valid() and every at: Int {
+    if overflow.get(at) is some(value) {
+      value is not :gap and table.value_at(at) is :gap and table.was_full_for(at)
+    }
+  }
+}
+
+spec fn count_among(table: Table, overflow: Overflow) -> Int {
+  count_below(index_limit, at => value_among(table, overflow, at) is not :gap)
+}
+
+proof fn same_indexes(table: Table, overflow: Overflow, new_table: Table, new_overflow: Overflow) {
+  require every at: Int {
+    (value_among(table, overflow, at) is :gap) == (value_among(new_table, new_overflow, at) is :gap)
+  }
+
+  claim count_among(new_table, new_overflow) == count_among(table, overflow)
+
+  counts_agree(
+    index_limit,
+    at => value_among(table, overflow, at) is not :gap,
+    at => value_among(new_table, new_overflow, at) is not :gap,
+  )
+}
+
+proof fn one_index(
+  table: Table,
+  overflow: Overflow,
+  new_table: Table,
+  new_overflow: Overflow,
+  index: Int,
+) {
+  require 0 <= index < index_limit
+  require every at: Int {
+    at == index
+      or (value_among(table, overflow, at) is :gap)
+        == (value_among(new_table, new_overflow, at) is :gap)
+  }
+
+  claim count_among(new_table, new_overflow)
+      + Int(value_among(new_table, new_overflow, index) is :gap)
+    == count_among(table, overflow) + Int(value_among(table, overflow, index) is :gap)
+
+  counts_differ_at(
+    index_limit,
+    index,
+    at => value_among(table, overflow, at) is not :gap,
+    at => value_among(new_table, new_overflow, at) is not :gap,
+  )
 }

@@ -1,11 +1,10 @@
 import random
 
+import ./bucket { bucket_size }
 import ./samples { is_same, tricky_values }
 
 fn expect_same(scattered: Scattered, model: Map<Int, Value>) {
-  var visited = List<Int>()
-  scattered.each((index, _) => visited.push(index))
-  expect visited.sorted() == model.keys().sorted() and scattered.count == model.size
+  expect scattered.indexes().sorted() == model.keys().sorted() and scattered.count == model.size
   for index, value in model { expect is_same(scattered.get(index), value) }
 }
 
@@ -13,7 +12,7 @@ test "indexes that all want one bucket overflow, and are still found" {
   var scattered = Scattered.new(16), model = Map<Int, Value>(), index = 0
   while model.size < 30 {
     index += 1
-    if scattered.bucket_for(hash_of(index)) != 0 { continue }
+    if scattered.table.bucket_of(index) != 0 { continue }
     expect scattered.put(index, :int(index))
     model[index] = :int(index)
   }
@@ -53,7 +52,7 @@ test "a table shrinks as it's emptied" {
   var scattered = Scattered.new()
   for n in 0..1000 { _ = scattered.put(n << 20, :int(1)) }
   for n in 1..1000 { expect scattered.remove(n << 20) }
-  expect scattered.buckets.size < 4 and scattered.get(0) == :int(1)
+  expect scattered.table.bucket_count() < 4 and scattered.get(0) == :int(1)
 }
 
 test "a table agrees with a Map" (seed: u64) {
