@@ -59,7 +59,7 @@ pub proof fn counts_add_up(end: Int, a: fn(Int) -> Bool, b: fn(Int) -> Bool, sum
 }
 
 pub proof fn count_moves(end: Int, start: Int, test: fn(Int) -> Bool, moved: fn(Int) -> Bool) {
-  require end >= 0, start >= 0
+  require end >= 0, start >= 0, start + end <= index_limit
   require every at in 0..start + end { moved(at) == (at >= start and test(at - start)) }
   claim count_below(start + end, moved) == count_below(end, test)
 

@@ -303,6 +303,7 @@ pub fn Dense.put(edit self, index: Size, value: Value) {
   require value is not :gap
   claim @cell_count() == max((old self).cell_count(), index + 1)
   claim @storage() == (old self).storage_after(value)
+  claim @is_widened_as_needed(old self)
   claim @element_count() == (old self).element_count() + Int(not (old self).has(index))
   claim every at: Int {
     identical(@value_at(at), if at == index { value } else { (old self).value_at(at) })
@@ -322,6 +323,7 @@ pub fn Dense.put(edit self, index: Size, value: Value) {
   }
 
   if not @cells.try_set(index, value) { panic("the cells were just made to fit") }
+  prove identical(@value_at(index), value) and (end == 0 or (old self).has(end - 1))
 }
 
 pub spec fn Dense.storage_after(self, value: Value) -> Storage {
@@ -332,6 +334,31 @@ pub spec fn Dense.storage_after(self, value: Value) -> Storage {
   } else {
     @storage().widened_for(value)
   }
+}
+
+// The storage has only changed if an element doesn't fit the old one, and then to the narrowest
+// that holds the elements from before and after.
+pub spec fn Dense.is_widened_as_needed(self, before: Dense) -> Bool {
+  @storage() == before.storage()
+    or (not @would_fit(before.storage()) and every other: Storage {
+      if @would_fit(other) and before.would_fit(other) { other.covers(@storage()) }
+    })
+}
+
+pub spec fn Dense.would_fit(self, storage: Storage) -> Bool {
+  every at: Int { not @has(at) or storage.fits(@value_at(at)) }
+}
+
+// That still holds after another change, if the change only adds elements.
+pub proof fn Dense.keeps_widening(self, middle: Dense, before: Dense) {
+  require middle.is_widened_as_needed(before), @is_widened_as_needed(middle)
+  require every at: Int {
+    not middle.has(at) or identical(@value_at(at), middle.value_at(at))
+  }
+
+  claim @is_widened_as_needed(before)
+
+  prove every other: Storage { middle.would_fit(other) or not @would_fit(other) }
 }
 
 // Leaves a gap in place of an element.

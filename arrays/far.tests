@@ -7,17 +7,17 @@ const billion = 1_000_000_000
 test "outliers that lie close together get a window, and a distant write doesn't stretch it" {
   var far = Far.of(billion, :int(1))
   for n in 1..200 { far.put(billion + n * 37 % 200, :int(1)) }
-  cell_count = far.window.cell_count()
+  cell_count = far.parts.window.cell_count()
   expect cell_count > 150 and far.count() == 200
   for n in 2..100 { far.put(n * billion, :int(1)) }
-  expect far.window.cell_count() == cell_count
+  expect far.parts.window.cell_count() == cell_count
 }
 
 test "a window is given up with most of its elements" {
   var far = Far.of(billion, :int(1))
   for n in 1..200 { far.put(billion + n, :int(n)) }
   for n in 1..199 { far.remove(billion + n) }
-  expect far.window.cell_count() == 0 and far.get(billion + 199) == :int(199)
+  expect far.parts.window.cell_count() == 0 and far.get(billion + 199) == :int(199)
 }
 
 test "a window follows a queue" {
@@ -27,7 +27,7 @@ test "a window follows a queue" {
     if n >= 10 { far.remove(billion + n - 10) }
   }
 
-  expect far.window.element_count() == 10 and far.window.cell_count() <= 160
+  expect far.parts.window.count() == 10 and far.parts.window.cell_count() <= 160
   expect far.first == billion + 990 and far.get(far.first) == :int(990)
 }
 
@@ -36,7 +36,7 @@ test "the gaps before a window's first element aren't used or searched again" {
   for n in 1..200 { far.put(billion + n, :int(n)) }
   for n in 0..100 { far.remove(billion + n) }
   far.put(billion, :int(7))
-  expect far.window_first == billion + 100 and far.scattered.count == 1
+  expect far.parts.window.first == billion + 100 and far.parts.table.elements.count == 1
   expect far.get(billion) == :int(7) and far.first_from(billion + 1) == billion + 100
 }
 
@@ -60,7 +60,7 @@ test "outliers agree with a Map" (seed: u64) {
 
     indexes = model.keys().sorted()
     expect far.first == indexes.first() and far.last == indexes.last()
-    expect far.count() == model.size and far.window.cell_count() <= 16 * model.size
+    expect far.count() == model.size and far.parts.window.cell_count() <= 16 * model.size
     if rng.below(2) == 0 { continue }  // A search would keep the order from being dropped.
 
     var from = 0

@@ -96,9 +96,7 @@ pub fn Outliers.move_into(take self, edit dense: Dense) {
     )
   }
 
-  far = @far else return
-  for index in [far.first, far.last] { dense.put(index, far.get(index)) }
-  far.each((index, value) => dense.put(index, value))
+  if @far is some(far) { far.copy_into(edit dense) }
 }
 
 pub fn Outliers.put(edit self, index: Int, value: Value) {

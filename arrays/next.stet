@@ -1,0 +1,19 @@
+// For claims that a loop misses no element. `has` says which indexes have one.
+
+// Whether `found` is the first index from `from` on that has an element, or none if none does.
+pub spec fn is_next(has: fn(Int) -> Bool, from: Int, found: Int?) -> Bool {
+  match found {
+    some(index) => index >= from and has(index) and every at in from..index { not has(at) }
+    none => every at: Int { at < from or not has(at) }
+  }
+}
+
+// Whether the first `count` that are listed are the next indexes that have elements.
+pub spec fn are_next(has: fn(Int) -> Bool, from: Int, listed: [Int], count: Int) -> Bool {
+  0 <= count <= listed.size and every k in 0..count {
+    after_last = if k == 0 { from } else { listed[k - 1] + 1 }
+    from <= after_last <= listed[k]
+      and has(listed[k])
+      and every at in after_last..listed[k] { not has(at) }
+  }
+}
