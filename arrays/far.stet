@@ -48,12 +48,18 @@ pub spec fn Far.has(self, index: Int) -> Bool { @value_at(index) is not :gap }
 pub spec fn Far.has_cell(self, index: Int) -> Bool { @parts.window.has_cell(index) }
 pub spec fn Far.cell_count(self) -> Int { @parts.window.cell_count() }
 
-pub fn Far.count(self) -> Int { @parts.count() }
+pub spec fn Far.true_count(self) -> Int { count_below(index_limit, at => @has(at)) }
 
-// `count` is the number of indexes that have an element, and it bounds the window.
+pub fn Far.count(self) -> Int {
+  claim result == @true_count()
+
+  proof @counts_elements()
+  @parts.count()
+}
+
 pub proof fn Far.counts_elements(self) {
-  claim @count() == count_below(index_limit, at => @has(at))
-  claim @cell_count() <= 16 * @count()
+  claim @parts.window.count() + @parts.table.elements.count == @true_count()
+  claim @cell_count() <= 16 * @true_count()
 
   @parts.counts_elements()
   counts_agree(index_limit, at => @parts.has(at), at => @has(at))

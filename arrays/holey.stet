@@ -4,9 +4,13 @@
 // the dense part as it was, so a distant write costs the same however large the array is.
 
 import ../value { ArrayId, Type, Value }
+import ../word { value_of }
 import ./additions { Additions }
+import ./bulk { after_stores }
 import ./cells { Cells }
+import ./counting { count_below, counts_add_up, index_limit }
 import ./dense { Dense }
+import ./next { are_next, is_next }
 import ./outliers { Element, Outliers }
 import ./storage { Storage }
 
@@ -33,16 +37,24 @@ pub type HoleyArray {
   pub readonly length: Length,
   changes: Int = 0,
 }
+  claim are_in_order(@dense, @outliers, @length)
+  claim @dense.cell_count() <= 8 * @dense.element_count() + 64
 
 pub fn HoleyArray.new(storage: Storage) -> HoleyArray {
-  claim result.length == 0 and result.storage() == storage
-  claim every at: Int { result.get(at) is :gap }
+  claim result.length == 0 and result.cell_count() == 0 and result.storage() == storage
+  claim every at: Int { result.value_at(at) is :gap }
 
   HoleyArray { dense: Dense.new(storage), outliers: Outliers.new(), length: 0 }
 }
 
 // Takes cells that have no gaps.
 pub fn HoleyArray.of(take cells: Cells) -> HoleyArray {
+  claim result.length == cells.count() and result.cell_count() == cells.count()
+  claim result.storage() == cells.storage() and result.outlier_total() == 0
+  claim every at: Int { identical(result.value_at(at), cells.get(at) else :gap) }
+  claim every at: Int { not result.has_window_cell(at) }
+
+  proof Outliers.new().counts_elements()
   length = cells.count()
   HoleyArray { dense: Dense.of(cells), outliers: Outliers.new(), length }
 }
@@ -57,6 +69,11 @@ pub inline fn HoleyArray.count_change(edit self) -> Bool {
 
 // Empties an array that has no gaps.
 pub fn HoleyArray.take_cells(edit self) -> Cells {
+  proved require @has_no_gaps()
+  claim result.count() == old @length == (old self).cell_count()
+  claim result.storage() == (old self).storage()
+  claim every at: Int { identical(result.get(at) else :gap, (old self).value_at(at)) }
+
   replace(edit self, HoleyArray.new(:bytes)).dense.into_cells()
 }
 
@@ -64,13 +81,40 @@ pub fn HoleyArray.storage(self) -> Storage { @dense.storage() }
 pub fn HoleyArray.cell_count(self) -> Size { @dense.cell_count() }
 pub fn HoleyArray.outlier_count(self) -> Int { @outliers.count() }
 
+pub spec fn HoleyArray.value_at(self, index: Int) -> Value {
+  claim result is :gap or 0 <= index < @length
+
+  value_among(@dense, @outliers, index)
+}
+
+pub spec fn HoleyArray.has(self, index: Int) -> Bool { @value_at(index) is not :gap }
+pub spec fn HoleyArray.has_window_cell(self, index: Int) -> Bool { @outliers.has_cell(index) }
+pub spec fn HoleyArray.window_cell_count(self) -> Int { @outliers.cell_count() }
+pub spec fn HoleyArray.outlier_total(self) -> Int { @outliers.true_count() }
+
+pub proof fn HoleyArray.has_few_cells(self) {
+  spec count = count_below(index_limit, at => @has(at))
+
+  claim @cell_count() <= 8 * (count - @outlier_total()) + 64
+  claim @window_cell_count() <= 16 * @outlier_total()
+
+  @dense.counts_elements(index_limit)
+  @outliers.counts_elements()
+  counts_add_up(index_limit, at => @dense.has(at), at => @outliers.has(at), at => @has(at))
+}
+
 pub inline fn HoleyArray.get(self, index: Int) -> Value {
+  claim identical(result, @value_at(index))
+
   @dense.get(index) else @outliers.get(index)
 }
 
 // Reads the first few of one or more indexes, and returns how many. It stops at one that has no
 // integer, or is in another part of the array.
 pub fn HoleyArray.read_ints(self, indexes: [Int], edit out: [Int]) -> Size {
+  claim result <= indexes.size and result <= out.size
+  claim every at in 0..result { @value_at(indexes[at]) is :int(n) and n == out[at] }
+
   if indexes[0] < @dense.cell_count() { return @dense.read_ints(indexes, 0, edit out) }
   @outliers.read_ints(indexes, edit out)
 }
@@ -78,17 +122,13 @@ pub fn HoleyArray.read_ints(self, indexes: [Int], edit out: [Int]) -> Size {
 // Returns the first element at or after an index. A loop that keeps only an index can't lose its
 // place, whatever happens to the storage between two calls.
 pub inline fn HoleyArray.first_from(edit self, from: Length) -> Element? {
-  tested claim @has_same_contents(old self)
-  tested claim if result is some(found) {
-    found.index >= from and found.value is not :gap and identical(found.value, @get(found.index))
-  }
-
-  tested claim every at: Int {
-    if at >= from and @get(at) is not :gap { result is some(found) and found.index <= at }
-  }
+  claim @is_same_as(old self) and is_next(at => @has(at), from, result?.index)
+  claim if result is some(found) { identical(found.value, @value_at(found.index)) }
 
   var index = from
   while @dense.get(index) is some(value) {
+    invariant index >= from and every at in from..index { not @has(at) }
+
     if value is not :gap { return Element { index, value } }
     index += 1
   }
@@ -98,6 +138,8 @@ pub inline fn HoleyArray.first_from(edit self, from: Length) -> Element? {
 
 // Lists the indexes of the next few elements, and returns how many. It stops at the last cell.
 pub fn HoleyArray.list_indexes(edit self, from: Length, edit out: [Int]) -> Size {
+  claim @is_same_as(old self) and are_next(at => @has(at), from, out, result)
+
   if from < @dense.cell_count() { return @dense.list_indexes(from, 0, edit out) }
   @outliers.list_indexes(from, edit out)
 }
@@ -108,6 +150,12 @@ pub inline fn HoleyArray.prefetch(self, index: Int) {
 }
 
 pub inline fn HoleyArray.cells_without_gaps(self, from: Size, to: Size) -> read Cells? {
+  claim if result is some(cells) {
+    cells.count() == @cell_count() and every at in from..min(to, @cell_count()) {
+      identical(cells.get(at), some(@value_at(at))) and @has(at)
+    }
+  }
+
   @dense.cells_without_gaps(from, to)
 }
 
@@ -134,11 +182,12 @@ pub fn HoleyArray.each_child(self, visit: fn(ArrayId)) {
 // The three try_ methods are quick ways to make the commonest changes. They never convert the
 // array, and if more is needed they change nothing and return false or none.
 pub inline fn HoleyArray.try_replace(edit self, index: Int, value: Value) -> Bool {
-  tested claim @has_parts_in_order()
   claim @length == old @length and @storage() == (old self).storage()
-  tested claim if result { index < @length }
+  claim @cell_count() == (old self).cell_count()
+  claim if result { (old self).has(index) and value is not :gap }
+  claim every at: Int { @has_window_cell(at) == (old self).has_window_cell(at) }
   claim every at: Int {
-    identical(@get(at), if result and at == index { value } else { (old self).get(at) })
+    identical(@value_at(at), if result and at == index { value } else { (old self).value_at(at) })
   }
 
   if index < @dense.cell_count() { return @dense.try_replace(index, value) }
@@ -146,10 +195,18 @@ pub inline fn HoleyArray.try_replace(edit self, index: Int, value: Value) -> Boo
 }
 
 pub inline fn HoleyArray.try_push(edit self, value: Value) -> Bool {
-  tested claim @has_parts_in_order()
   claim @length == old @length + Int(result) and @storage() == (old self).storage()
+  claim @cell_count() == (old self).cell_count() + Int(result)
+  claim if result {
+    @length == @cell_count() and (old @length == 0 or (old self).has(old @length - 1))
+  }
+
+  claim every at: Int { @has_window_cell(at) == (old self).has_window_cell(at) }
   claim every at: Int {
-    identical(@get(at), if result and at == old @length { value } else { (old self).get(at) })
+    identical(
+      @value_at(at),
+      if result and at == old @length { value } else { (old self).value_at(at) },
+    )
   }
 
   if @length != @dense.cell_count() or not @dense.try_push(value) { return false }
@@ -158,11 +215,10 @@ pub inline fn HoleyArray.try_push(edit self, value: Value) -> Bool {
 }
 
 pub inline fn HoleyArray.try_pop(edit self) -> Value? {
-  tested claim @has_parts_in_order()
   claim @length == old @length - Int(result is not none) and @storage() == (old self).storage()
-  claim if result is some(last) { identical(last, (old self).get(@length)) }
-  tested claim every at: Int {
-    identical(@get(at), if at >= @length { :gap } else { (old self).get(at) })
+  claim if result is some(last) { identical(last, (old self).value_at(@length)) }
+  claim every at: Int {
+    identical(@value_at(at), if at >= @length { :gap } else { (old self).value_at(at) })
   }
 
   if @length != @dense.cell_count() { return none }
@@ -173,7 +229,20 @@ pub inline fn HoleyArray.try_pop(edit self) -> Value? {
 }
 
 pub fn HoleyArray.append_words(edit self, kind: Type, words: [Int]) -> Size {
-  tested claim @has_parts_in_order()
+  spec end = (old self).cell_count()
+
+  claim result <= words.size and @storage() == (old self).storage()
+  claim @length == max(old @length, end + result)
+  claim every at: Int {
+    identical(
+      @value_at(at),
+      if end <= at < end + result {
+        value_of(kind, words[at - end])
+      } else {
+        (old self).value_at(at)
+      },
+    )
+  }
 
   if @outliers.count() > 0 { return 0 }
   count = @dense.push_words(kind, words)
@@ -183,33 +252,61 @@ pub fn HoleyArray.append_words(edit self, kind: Type, words: [Int]) -> Size {
 
 // Filling a gap can't make the cells thin or the outliers join them, so this needn't rebalance.
 pub fn HoleyArray.replace_words(edit self, indexes: [Int], kind: Type, words: [Int]) -> Size {
-  tested claim @has_parts_in_order()
+  claim result <= words.size and result <= indexes.size
+  claim @length == old @length and @storage() == (old self).storage()
+  claim every k in 0..result { 0 <= indexes[k] < @length }
+  claim every at: Int {
+    identical(
+      @value_at(at),
+      after_stores(indexes, kind, words, result, at, (old self).value_at(at)),
+    )
+  }
 
   @dense.replace_words(indexes, kind, words)
 }
 
 // Gaps are only filled here while that can't be what makes the outliers join the cells.
 pub fn HoleyArray.add_words(edit self, additions: Additions) -> Size {
-  tested claim @has_parts_in_order()
+  claim result <= additions.indexes.size
+  claim @length == old @length and @storage() == (old self).storage()
+  claim every k in 0..result { 0 <= additions.indexes[k] < @length }
+  claim every at: Int {
+    additions.turn(result, at, (old self).value_at(at), @value_at(at))
+  }
 
-  is_join_near = @is_join_due(@outliers.count() + additions.indexes.size)
+  is_join_near = is_join_due(@dense, @outliers, @outliers.count() + additions.indexes.size)
   allowed = Additions { ..additions, fills_gaps: additions.fills_gaps and not is_join_near }
-  if additions.indexes[0] < @dense.cell_count() { return @dense.add_words(allowed, 0, 0) }
-  @outliers.add_words(allowed)
+  is_dense = additions.indexes[0] < @dense.cell_count()
+  count = if is_dense { @dense.add_words(allowed, 0, 0) } else { @outliers.add_words(allowed) }
+  prove every at: Int {
+    value = (old self).value_at(at)
+    if (0 <= at < @dense.cell_count()) != is_dense { additions.turn(count, at, value, value) }
+  } by {
+    additions.leave_others(count, at, (old self).value_at(at))
+  }
+
+  count
 }
 
 // Stores a value, or removes the element if the value is a gap. Either way, the length grows to
 // include the index.
 pub fn HoleyArray.set(edit self, index: Index, value: Value) {
-  tested claim @has_parts_in_order()
-  tested claim @length == max(old @length, index + 1)
-  tested claim every at: Int {
-    identical(@get(at), if at == index { value } else { (old self).get(at) })
+  claim @length == max(old @length, index + 1)
+  claim every at: Int {
+    identical(@value_at(at), if at == index { value } else { (old self).value_at(at) })
   }
 
-  // A write that skips more than 64 indexes past the last element adds no cells, and converts none.
-  tested claim if index > 64 and every at: Int { at < index - 65 or (old self).get(at) is :gap } {
-    @cell_count() == (old self).cell_count() and @storage() == (old self).storage()
+  claim @is_widened_as_needed(old self)
+  claim if index > 64 and every at: Int { at < index - 65 or not (old self).has(at) } {
+    @cell_count() == (old self).cell_count()
+      and @storage() == (old self).storage()
+      and every at: Int {
+        at < index - 65 or (old self).has_window_cell(at) or not @has_window_cell(at)
+      }
+  }
+
+  claim if index > (old self).cell_count() + 64 {
+    @cell_count() <= (old self).cell_count() + 4 * ((old self).outlier_total() + 1)
   }
 
   is_distant = index - @end() > max_skip
@@ -222,26 +319,27 @@ pub fn HoleyArray.set(edit self, index: Index, value: Value) {
     @outliers.put(index, value)
   }
 
-  if not is_distant { @rebalance() }
+  spec stored = @dense
+  if not is_distant { rebalance(edit @dense, edit @outliers) }
+  proof if value is not :gap { @dense.keeps_widening(stored, old @dense) }
 }
 
 // Removes the elements from `length` on, or adds gaps, which take no memory.
 pub fn HoleyArray.resize(edit self, length: Length) {
-  tested claim @has_parts_in_order()
-  tested claim @length == length
-  tested claim every at: Int {
-    identical(@get(at), if at >= length { :gap } else { (old self).get(at) })
+  claim @length == length and @is_widened_as_needed(old self)
+  claim every at: Int {
+    identical(@value_at(at), if at >= length { :gap } else { (old self).value_at(at) })
   }
 
   @length = length
   @outliers.truncate(length)
   if length < @dense.cell_count() { @dense.truncate(length) }
-  @rebalance()
+  rebalance(edit @dense, edit @outliers)
 }
 
 // Returns the index after the last element, which is less than the length if gaps follow it.
 fn HoleyArray.end(self) -> Length {
-  tested claim result >= @dense.cell_count() and (result == 0 or @get(result - 1) is not :gap)
+  claim result >= @dense.cell_count() and (result == 0 or @has(result - 1))
 
   if @outliers.last_index() is some(last) { last + 1 } else { @dense.cell_count() }
 }
@@ -258,40 +356,82 @@ fn is_thin(cell_count: Int, element_count: Int) -> Bool {
 }
 
 // Keeps the memory in proportion to the number of elements, and as many as it can of them dense.
-fn HoleyArray.rebalance(edit self) {
-  tested claim @has_same_contents(old self)
+fn rebalance(edit dense: Dense, edit outliers: Outliers) {
+  proved require are_apart(dense, outliers)
+  spec was_thin = (old dense).cell_count() > 8 * (old dense).element_count() + 64
 
-  if is_thin(@dense.cell_count(), @dense.element_count()) { @give_up_cells() }
-  if @is_join_due(@outliers.count()) { @join_outliers() }
-}
+  claim are_apart(dense, outliers) and dense.cell_count() <= 8 * dense.element_count() + 64
+  claim every at: Int {
+    identical(value_among(dense, outliers, at), value_among(old dense, old outliers, at))
+  }
 
-fn HoleyArray.is_join_due(self, outlier_count: Int) -> Bool {
-  @outliers.last_index() is some(last)
-    and last - @dense.cell_count() < outlier_count * cells_per_joining_outlier
-}
+  claim dense.is_widened_as_needed(old dense)
+  claim was_thin or dense.cell_count() <= (old dense).cell_count() + 4 * (old outliers).true_count()
+  claim was_thin or every at in 0..(old dense).cell_count() {
+    identical(dense.value_at(at), (old dense).value_at(at))
+  }
 
-fn HoleyArray.give_up_cells(edit self) {
-  tested claim @has_same_contents(old self)
-
-  dense = replace(edit @dense, Dense.new(@dense.storage()))
-  dense.each((index, value) => @outliers.put(index, value))
-}
-
-fn HoleyArray.join_outliers(edit self) {
-  tested claim @has_same_contents(old self)
-
-  outliers = replace(edit @outliers, Outliers.new())
-  outliers.move_into(edit @dense)
-}
-
-// Once it's proved, this belongs on the type. As a `tested claim` there, it keeps the prover from
-// trying the heap's claims.
-spec fn HoleyArray.has_parts_in_order(self) -> Bool {
-  @dense.cell_count() <= @length and every at: Int {
-    if @outliers.get(at) is not :gap { @dense.cell_count() <= at < @length }
+  if is_thin(dense.cell_count(), dense.element_count()) { give_up_cells(edit dense, edit outliers) }
+  if is_join_due(dense, outliers, outliers.count()) {
+    replace(edit outliers, Outliers.new()).move_into(edit dense)
   }
 }
 
-spec fn HoleyArray.has_same_contents(self, other: HoleyArray) -> Bool {
-  @length == other.length and every at: Int { identical(@get(at), other.get(at)) }
+fn is_join_due(dense: Dense, outliers: Outliers, outlier_count: Int) -> Bool {
+  outliers.last_index() is some(last)
+    and last - dense.cell_count() < outlier_count * cells_per_joining_outlier
+}
+
+fn give_up_cells(edit dense: Dense, edit outliers: Outliers) {
+  proved require are_apart(dense, outliers)
+  claim dense.cell_count() == 0 and dense.storage() == (old dense).storage()
+  claim every at: Int {
+    identical(outliers.value_at(at), value_among(old dense, old outliers, at))
+  }
+
+  cells = replace(edit dense, Dense.new(dense.storage()))
+  for index in 0..cells.cell_count() {
+    invariant every at: Int {
+      identical(
+        outliers.value_at(at),
+        if at < index { cells.value_at(at) } else { (old outliers).value_at(at) },
+      )
+    }
+
+    value = cells.at(index)
+    if value is not :gap { outliers.put(index, value) }
+  }
+}
+
+// The claims above are in these terms.
+
+spec fn value_among(dense: Dense, outliers: Outliers, index: Int) -> Value {
+  if index < dense.cell_count() { dense.value_at(index) } else { outliers.value_at(index) }
+}
+
+spec fn are_apart(dense: Dense, outliers: Outliers) -> Bool {
+  every at: Int { at >= dense.cell_count() or not outliers.has(at) }
+}
+
+spec fn are_in_order(dense: Dense, outliers: Outliers, length: Int) -> Bool {
+  dense.cell_count() <= length and every at: Int {
+    if outliers.has(at) { dense.cell_count() <= at < length }
+  }
+}
+
+pub spec fn HoleyArray.is_same_as(self, before: HoleyArray) -> Bool {
+  @length == before.length
+    and @storage() == before.storage()
+    and every at: Int { identical(@value_at(at), before.value_at(at)) }
+}
+
+pub spec fn HoleyArray.is_widened_as_needed(self, before: HoleyArray) -> Bool {
+  @storage() == before.storage()
+    or (not @cells_would_fit(before.storage()) and every other: Storage {
+      if @cells_would_fit(other) and before.cells_would_fit(other) { other.covers(@storage()) }
+    })
+}
+
+pub spec fn HoleyArray.cells_would_fit(self, storage: Storage) -> Bool {
+  every at in 0..@cell_count() { not @has(at) or storage.fits(@value_at(at)) }
 }
