@@ -7,10 +7,13 @@
 import bitset { BitSet }
 
 import ../value { ArrayId, Type, Value }
+import ../word { value_of }
 import ./additions { Additions }
-import ./bulk { Steps }
+import ./bulk { Steps, after_stores }
 import ./cells { Cells }
+import ./counting { count_below, count_stops_at, counts_agree, index_limit, none_or_all }
 import ./holey { HoleyArray, Index, Length }
+import ./next { are_next, is_next }
 import ./outliers { Element }
 import ./short { Short, short_capacity }
 import ./storage { Storage }
@@ -21,7 +24,7 @@ pub type Array { pub readonly form: Form }
 
 pub inline fn Array.new(storage: Storage) -> Array {
   claim result.length() == 0 and result.storage() == storage
-  claim every at: Int { result.get(at) is :gap }
+  claim every at: Int { result.value_at(at) is :gap }
 
   Array { form: :short(Short.new(storage)) }
 }
@@ -52,7 +55,24 @@ pub inline fn Array.outlier_count(self) -> Int {
   if @form is :holey(holey) { holey.outlier_count() } else { 0 }
 }
 
+// What's stored at an index. The claims on reading and writing are all in these terms.
+pub spec fn Array.value_at(self, index: Int) -> Value {
+  opaque
+
+  claim result is :gap or 0 <= index < @length()
+
+  match @form {
+    :packed(cells) => cells.get(index) else :gap
+    :short(short) => short.get(index)
+    :holey(holey) => holey.value_at(index)
+  }
+}
+
+pub spec fn Array.has(self, index: Int) -> Bool { @value_at(index) is not :gap }
+
 pub inline fn Array.get(self, index: Int) -> Value {
+  claim identical(result, @value_at(index))
+
   match @form {
     :packed(cells) => cells.get(index) else :gap
     :short(short) => short.get(index)
@@ -63,15 +83,8 @@ pub inline fn Array.get(self, index: Int) -> Value {
 // Returns the first element at or after an index. A loop that keeps only an index can't lose its
 // place, whatever happens to the storage between two calls.
 pub inline fn Array.first_from(edit self, from: Length) -> Element? {
-  tested claim @length() == (old self).length() and @storage() == (old self).storage()
-  tested claim every at: Int { identical(@get(at), (old self).get(at)) }
-  tested claim if result is some(found) {
-    found.index >= from and found.value is not :gap and identical(found.value, @get(found.index))
-  }
-
-  tested claim every at: Int {
-    if at >= from and @get(at) is not :gap { result is some(found) and found.index <= at }
-  }
+  claim @is_same_as(old self) and is_next(at => @has(at), from, result?.index)
+  claim if result is some(found) { identical(found.value, @value_at(found.index)) }
 
   match edit @form {
     :packed(cells) => Element { index: from, value: try cells.get(from) }
@@ -86,6 +99,8 @@ pub inline fn Array.first_from(edit self, from: Length) -> Element? {
 
 // Lists the indexes of the next few elements, and returns how many.
 pub fn Array.list_indexes(edit self, from: Length, edit out: [Int]) -> Size {
+  claim @is_same_as(old self) and are_next(at => @has(at), from, out, result)
+
   if edit @form is :holey(holey) { return holey.list_indexes(from, edit out) }
   count = (@cell_count() - from).clamp(0, out.size)
   for at in 0..count { out[at] = from + at }
@@ -94,6 +109,12 @@ pub fn Array.list_indexes(edit self, from: Length, edit out: [Int]) -> Size {
 
 // Returns the cells, for reading many at once, if those in the range are all elements.
 pub inline fn Array.cells_without_gaps(self, from: Size, to: Size) -> read Cells? {
+  claim if result is some(cells) {
+    cells.count() == @cell_count() and every at in from..min(to, @cell_count()) {
+      identical(cells.get(at), some(@value_at(at))) and @has(at)
+    }
+  }
+
   match @form {
     :packed(cells) => cells
     :short(_) => none
@@ -137,9 +158,10 @@ pub inline fn Array.each_child(self, visit: fn(ArrayId)) {
 // array, and if more is needed they change nothing and return false or none.
 pub inline fn Array.try_replace(edit self, index: Int, value: Value) -> Bool {
   claim @length() == (old self).length() and @storage() == (old self).storage()
-  tested claim if result { index < @length() }
+  claim @cell_count() == (old self).cell_count() and @has_no_new_window_cells(old self, 0)
+  claim if result { (old self).has(index) and value is not :gap }
   claim every at: Int {
-    identical(@get(at), if result and at == index { value } else { (old self).get(at) })
+    identical(@value_at(at), if result and at == index { value } else { (old self).value_at(at) })
   }
 
   match edit @form {
@@ -153,8 +175,14 @@ pub inline fn Array.try_push(edit self, value: Value) -> Bool {
   spec end = (old self).length()
 
   claim @length() == end + Int(result) and @storage() == (old self).storage()
+  claim @cell_count() == (old self).cell_count() + Int(result)
+    and @has_no_new_window_cells(old self, 0)
+  claim if result {
+    end == (old self).cell_count() and (end == 0 or (old self).has(end - 1))
+  }
+
   claim every at: Int {
-    identical(@get(at), if result and at == end { value } else { (old self).get(at) })
+    identical(@value_at(at), if result and at == end { value } else { (old self).value_at(at) })
   }
 
   match edit @form {
@@ -167,9 +195,9 @@ pub inline fn Array.try_push(edit self, value: Value) -> Bool {
 pub inline fn Array.try_pop(edit self) -> Value? {
   claim @length() == (old self).length() - Int(result is not none)
   claim @storage() == (old self).storage()
-  claim if result is some(last) { identical(last, (old self).get(@length())) }
-  tested claim every at: Int {
-    identical(@get(at), if at >= @length() { :gap } else { (old self).get(at) })
+  claim if result is some(last) { identical(last, (old self).value_at(@length())) }
+  claim every at: Int {
+    identical(@value_at(at), if at >= @length() { :gap } else { (old self).value_at(at) })
   }
 
   match edit @form {
@@ -182,6 +210,21 @@ pub inline fn Array.try_pop(edit self) -> Value? {
 // These two store values of one type, until one needs more than a plain store, and return how many
 // they stored. The first puts them in new cells, after the last.
 pub fn Array.append_words(edit self, kind: Type, words: [Int]) -> Size {
+  spec end = (old self).cell_count()
+
+  claim result <= words.size and @storage() == (old self).storage()
+  claim @length() == max((old self).length(), end + result)
+  claim every at: Int {
+    identical(
+      @value_at(at),
+      if end <= at < end + result {
+        value_of(kind, words[at - end])
+      } else {
+        (old self).value_at(at)
+      },
+    )
+  }
+
   if @form is :holey(_) {
     return @edit_holey((edit holey) => holey.append_words(kind, words))
   }
@@ -191,6 +234,16 @@ pub fn Array.append_words(edit self, kind: Type, words: [Int]) -> Size {
 }
 
 pub fn Array.replace_words(edit self, indexes: [Int], kind: Type, words: [Int]) -> Size {
+  claim result <= words.size and result <= indexes.size
+  claim @length() == (old self).length() and @storage() == (old self).storage()
+  claim every k in 0..result { 0 <= indexes[k] < @length() }
+  claim every at: Int {
+    identical(
+      @value_at(at),
+      after_stores(indexes, kind, words, result, at, (old self).value_at(at)),
+    )
+  }
+
   match edit @form {
     :packed(cells) => bulk.replace_words(edit cells, indexes, kind, words)
     :short(_) => 0
@@ -199,40 +252,65 @@ pub fn Array.replace_words(edit self, indexes: [Int], kind: Type, words: [Int]) 
 }
 
 pub fn Array.add_words(edit self, additions: Additions) -> Size {
-  var no_gaps = BitSet.new()
-  match edit @form {
-    :packed(cells) => additions.make(edit cells, edit no_gaps, 0, 0).0
-    :short(_) => 0
-    :holey(_) => @edit_holey((edit holey) => holey.add_words(additions))
+  claim result <= additions.indexes.size
+  claim @length() == (old self).length() and @storage() == (old self).storage()
+  claim every k in 0..result { 0 <= additions.indexes[k] < @length() }
+  claim every at: Int {
+    additions.turn(result, at, (old self).value_at(at), @value_at(at))
   }
+
+  if @form is :holey(_) {
+    return @edit_holey((edit holey) => holey.add_words(additions))
+  }
+
+  :packed(cells) = edit @form else return 0
+  var no_gaps = BitSet.new()
+  (count, _) = additions.make(edit cells, edit no_gaps, 0, 0)
+  prove every at: Int {
+    if not 0 <= at < cells.count() { additions.turn(count, at, :gap, :gap) }
+  } by {
+    additions.leave_others(count, at, :gap)
+  }
+
+  count
 }
 
 pub fn Array.try_fill(edit self, steps: Steps, value: Value) -> Bool {
+  claim @length() == (old self).length() and @storage() == (old self).storage()
+  claim if result {
+    every step in 0..steps.count { 0 <= steps.at(step) < @length() }
+  }
+
+  claim every at: Int {
+    identical(@value_at(at), if result and steps.has(at) { value } else { (old self).value_at(at) })
+  }
+
   edit @form is :packed(cells) and bulk.try_fill(edit cells, steps, value)
 }
 
 // Stores a value, or removes the element if the value is a gap. Either way, the length grows to
 // include the index.
 pub fn Array.set(edit self, index: Index, value: Value) {
-  tested claim @length() == max((old self).length(), index + 1)
-  tested claim every at: Int {
-    identical(@get(at), if at == index { value } else { (old self).get(at) })
-  }
-
-  // This is the part of that which doesn't rest on the outliers.
-  claim if old @form is not :holey(_) and value is not :gap and index <= (old self).length() {
-    @length() == max((old self).length(), index + 1) and every at: Int {
-      identical(@get(at), if at == index { value } else { (old self).get(at) })
-    }
-  }
-
-  // A write that skips more than 64 indexes past the last element adds no cells, and converts none.
-  tested claim if index > 64 and every at: Int { at < index - 65 or (old self).get(at) is :gap } {
-    @cell_count() == (old self).cell_count() and @storage() == (old self).storage()
-  }
+  claim @has_stored(old self, index, value)
+  claim @is_widened_as_needed(old self)
+  claim @has_skipped_gap(old self, index)
 
   if @form is :holey(_) or value is :gap or index > @length() {
     return @edit_holey((edit holey) => holey.set(index, value))
+  }
+
+  prove index == 0 or @has(index - 1)
+  @set_without_gaps(index, value)
+}
+
+inline fn Array.set_without_gaps(edit self, index: Index, value: Value) {
+  proved require @form is not :holey(_), value is not :gap, index <= @length()
+  claim @has_stored(old self, index, value) and @form is not :holey(_)
+  claim @storage() == (old self).storage().after_storing(value, is_empty: (old self).length() == 0)
+  claim @is_widened_as_needed(old self) by {
+    prove @cell_count() > index and identical(@value_at(index), value)
+    prove (old self).length() == 0
+      or ((old self).has(0) and (old self).storage().fits((old self).value_at(0)))
   }
 
   if index >= short_capacity { @outgrow_slot() }
@@ -244,32 +322,154 @@ pub fn Array.set(edit self, index: Index, value: Value) {
 
 // Removes the elements from `length` on, or adds gaps, which take no memory.
 pub fn Array.resize(edit self, length: Length) {
-  tested claim @length() == length
-  tested claim every at: Int {
-    identical(@get(at), if at >= length { :gap } else { (old self).get(at) })
+  claim @has_resized(old self, length)
+  claim @is_widened_as_needed(old self)
+
+  if @form is :holey(_) or length > @length() {
+    return @edit_holey((edit holey) => holey.resize(length))
   }
 
   @outgrow_slot()
-  if edit @form is :packed(cells) and length <= cells.count() { return cells.resize(length) }
-  @edit_holey((edit holey) => holey.resize(length))
+  if edit @form is :packed(cells) { cells.resize(length) }
 }
 
 fn Array.outgrow_slot(edit self) {
+  claim @is_same_as(old self) and @cell_count() == (old self).cell_count()
+  claim if old @form is :short(_) { @form is :packed(_) } else { identical(self, old self) }
+
   if @form is :short(short) { @form = :packed(short.to_cells()) }
 }
 
 // Makes a change that may leave gaps, or fill the last of them.
 inline fn Array.edit_holey<R: Plain>(edit self, apply: fn(edit HoleyArray) -> R) -> R {
-  if @form is not :holey(_) { @move_into_box() }
+  @enter_box()
   :holey(holey) = edit @form else panic("it was just boxed")
   answer = apply(edit holey)
-  if holey.count_change() and holey.has_no_gaps() { @form = :packed(holey.take_cells()) }
+  @leave_box_if_due()
   answer
 }
 
+inline fn Array.enter_box(edit self) {
+  claim @form is :holey(holey) and (old self).stands_for(holey)
+  claim @outlier_total() == (old self).outlier_total()
+  claim @has_no_new_window_cells(old self, 0)
+
+  if @form is not :holey(_) { @move_into_box() }
+  proof if @form is :holey(holey) { (old self).reads_as(holey) }
+}
+
 fn Array.move_into_box(edit self) {
+  proved require @form is not :holey(_)
+  claim @is_same_as(old self) and @cell_count() == (old self).cell_count()
+  claim @form is :holey(holey) and holey.outlier_total() == 0
+  claim every at: Int { not @has_window_cell(at) }
+
   @outgrow_slot()
   if edit @form is :packed(cells) {
     @form = :holey(Box.of(HoleyArray.of(replace(edit cells, Cells.new(:bytes)))))
+  }
+}
+
+inline fn Array.leave_box_if_due(edit self) {
+  claim if old @form is :holey(holey) { @stands_for(holey) }
+  claim @has_no_new_window_cells(old self, 0)
+
+  if edit @form is :holey(holey) and holey.count_change() and holey.has_no_gaps() {
+    @form = :packed(holey.take_cells())
+  }
+
+  proof if old @form is :holey(holey) { @reads_as(holey) }
+}
+
+spec fn Array.stands_for(self, holey: HoleyArray) -> Bool {
+  @length() == holey.length
+    and @storage() == holey.storage()
+    and @cell_count() == holey.cell_count()
+    and (every at: Int { identical(@value_at(at), holey.value_at(at)) })
+    and every storage: Storage { @cells_would_fit(storage) == holey.cells_would_fit(storage) }
+}
+
+proof fn Array.reads_as(self, holey: HoleyArray) {
+  require @length() == holey.length,
+    @storage() == holey.storage(),
+    @cell_count() == holey.cell_count()
+  require every at: Int { identical(@value_at(at), holey.value_at(at)) }
+  claim @stands_for(holey)
+}
+
+// The claims above compare the array with what it was before, in these terms.
+
+pub spec fn Array.is_same_as(self, before: Array) -> Bool {
+  @length() == before.length()
+    and @storage() == before.storage()
+    and every at: Int { identical(@value_at(at), before.value_at(at)) }
+}
+
+pub spec fn Array.has_stored(self, before: Array, index: Int, value: Value) -> Bool {
+  @length() == max(before.length(), index + 1) and every at: Int {
+    identical(@value_at(at), if at == index { value } else { before.value_at(at) })
+  }
+}
+
+pub spec fn Array.has_resized(self, before: Array, length: Int) -> Bool {
+  @length() == length and every at: Int {
+    identical(@value_at(at), if at >= length { :gap } else { before.value_at(at) })
+  }
+}
+
+// The storage has only changed if an element in the cells doesn't fit the old one, and then to the
+// narrowest that holds those from before and after.
+pub spec fn Array.is_widened_as_needed(self, before: Array) -> Bool {
+  @storage() == before.storage()
+    or (not @cells_would_fit(before.storage()) and every other: Storage {
+      if @cells_would_fit(other) and before.cells_would_fit(other) { other.covers(@storage()) }
+    })
+}
+
+pub spec fn Array.cells_would_fit(self, storage: Storage) -> Bool {
+  every at in 0..@cell_count() { not @has(at) or storage.fits(@value_at(at)) }
+}
+
+// A write that skips more than 64 indexes past the last element converts nothing, and gives no cell
+// to any index in between, even in a window. One that lands over 64 past the last cell, wherever
+// the outliers are, adds at most 4 cells for each of them.
+pub spec fn Array.has_skipped_gap(self, before: Array, index: Int) -> Bool {
+  is_distant = index > 64 and every at: Int { at < index - 65 or not before.has(at) }
+  is_in_gap = index > before.cell_count() + 64
+  (not is_distant
+      or (@cell_count() == before.cell_count()
+        and @storage() == before.storage()
+        and @has_no_new_window_cells(before, index - 65)))
+    and (not is_in_gap or @cell_count() <= before.cell_count() + 4 * (before.outlier_total() + 1))
+}
+
+pub spec fn Array.has_no_new_window_cells(self, before: Array, from: Int) -> Bool {
+  every at: Int {
+    at < from or before.has_window_cell(at) or not @has_window_cell(at)
+  }
+}
+
+pub spec fn Array.has_window_cell(self, index: Int) -> Bool {
+  @form is :holey(holey) and holey.has_window_cell(index)
+}
+
+pub spec fn Array.outlier_total(self) -> Int {
+  if @form is :holey(holey) { holey.outlier_total() } else { 0 }
+}
+
+// However an array was written to, it has at most 8 cells for each element that's in them, plus 64,
+// and its window at most 16 for each outlier.
+pub proof fn Array.has_few_cells(self) {
+  spec element_count = count_below(index_limit, at => @has(at))
+
+  claim @cell_count() <= 8 * (element_count - @outlier_total()) + 64
+  claim if @form is :holey(holey) { holey.window_cell_count() <= 16 * @outlier_total() }
+
+  if @form is :holey(holey) {
+    holey.has_few_cells()
+    counts_agree(index_limit, at => holey.has(at), at => @has(at))
+  } else {
+    none_or_all(@cell_count(), at => @has(at))
+    count_stops_at(@cell_count(), index_limit, at => @has(at))
   }
 }

@@ -110,7 +110,10 @@ pub fn Heap.list_indexes(edit self, id: ArrayId, from: Length, edit out: [Int]) 
 }
 
 pub inline fn Heap.set(edit self, id: ArrayId, index: Index, value: Value) {
-  tested claim @has_stored(old self, id, index, value)
+  spec before = (old self).array(id)
+
+  claim @array(id).has_stored(before, index, value)
+  claim @array(id).is_widened_as_needed(before) and @array(id).has_skipped_gap(before, index)
   claim @has_changed_only(old self, id) and @has_told_site(old self, id)
 
   edit array = @slots[id.slot].array
@@ -122,10 +125,18 @@ pub inline fn Heap.set(edit self, id: ArrayId, index: Index, value: Value) {
 
 // Returns false if the array already has the greatest length that there is.
 pub inline fn Heap.push(edit self, id: ArrayId, value: Value) -> Bool {
-  spec end = (old self).array(id).length()
+  spec before = (old self).array(id)
+  spec end = before.length()
 
   claim result == (end < Int.max_value())
-  tested claim if result { @has_stored(old self, id, end, value) }
+  claim if result {
+    @array(id).has_stored(before, end, value)
+  } else {
+    @array(id).is_same_as(before)
+  }
+
+  claim @array(id).is_widened_as_needed(before)
+  claim if result { @array(id).has_skipped_gap(before, end) }
   claim @has_changed_only(old self, id) and @has_told_site(old self, id)
 
   @allowance -= 1
@@ -136,7 +147,9 @@ pub inline fn Heap.push(edit self, id: ArrayId, value: Value) -> Bool {
 }
 
 pub fn Heap.resize(edit self, id: ArrayId, length: Length) {
-  tested claim @has_resized(old self, id, length)
+  spec before = (old self).array(id)
+
+  claim @array(id).has_resized(before, length) and @array(id).is_widened_as_needed(before)
   claim @has_changed_only(old self, id) and @has_told_site(old self, id)
 
   @change(id, (edit array) => array.resize(length))
@@ -146,8 +159,9 @@ pub fn Heap.resize(edit self, id: ArrayId, length: Length) {
 pub inline fn Heap.pop(edit self, id: ArrayId) -> Value {
   spec before = (old self).array(id)
 
-  tested claim identical(result, before.get(before.length() - 1))
-  tested claim @has_resized(old self, id, max(before.length() - 1, 0))
+  claim identical(result, before.value_at(before.length() - 1))
+  claim @array(id).has_resized(before, max(before.length() - 1, 0))
+  claim @array(id).is_widened_as_needed(before)
   claim @has_changed_only(old self, id) and @has_told_site(old self, id)
 
   if @slots[id.slot].array.try_pop() is some(last) { return last }
@@ -282,18 +296,6 @@ fn Heap.sweep(edit self, reached: BitSet) {
 }
 
 // The claims above compare the heap with what it was before, in these terms.
-
-spec fn Heap.has_stored(self, before: Heap, id: ArrayId, index: Int, value: Value) -> Bool {
-  @array(id).length() == max(before.array(id).length(), index + 1) and every at: Int {
-    identical(@array(id).get(at), if at == index { value } else { before.array(id).get(at) })
-  }
-}
-
-spec fn Heap.has_resized(self, before: Heap, id: ArrayId, length: Int) -> Bool {
-  @array(id).length() == length and every at: Int {
-    identical(@array(id).get(at), if at >= length { :gap } else { before.array(id).get(at) })
-  }
-}
 
 spec fn Heap.has_changed_only(self, before: Heap, id: ArrayId) -> Bool {
   @slots.size == before.slots.size
