@@ -9,6 +9,7 @@ import ./additions { Additions }
 import ./array { Array }
 import ./bulk { Steps }
 import ./holey { Index, Length }
+import ./next { are_next, is_next }
 import ./outliers { Element }
 import ./scattered { lookahead }
 import ./short { Short }
@@ -43,13 +44,16 @@ pub type Heap {
   pub readonly sites: List<Site>,
   pub readonly array_count: Int = 0,
 }
+  claim are_vacant(@vacant, @slots)
 
 pub fn Heap.new(site_count: Size) -> Heap { Heap { sites: List.filled(site_count, Site.new()) } }
 
 // Creates an empty array. One that the host asks for has no site, and starts as bytes.
 pub inline fn Heap.create(edit self, site: u32?) -> ArrayId {
-  claim @has(result) and @array(result).length() == 0
-  claim if site is some(number) { @array(result).storage() == (old self).sites[number].storage }
+  claim @has_added(old self, result) and @array(result).length() == 0
+  claim @array(result).storage()
+    == if site is some(number) { (old self).sites[number].storage } else { :bytes }
+  claim @has_learned_nothing(old self)
 
   storage = if site is some(number) { @sites[number].create() } else { :bytes }
   @add(site else no_site, Short.new(storage))
@@ -62,6 +66,16 @@ pub inline fn Heap.create_from(
   count: Size,
   value_at: fn(Int) -> Value,
 ) -> ArrayId {
+  spec learned = (old self).sites[site].storage
+
+  claim @has_added(old self, result) and @array(result).length() == count
+  claim every at in 0..count { identical(@array(result).value_at(at), value_at(at)) }
+
+  // It starts with its site's storage, so values that fit that cost no conversion.
+  claim if every at in 0..count { value_at(at) is :gap or learned.fits(value_at(at)) } {
+    @array(result).storage() == learned and @has_learned_nothing(old self)
+  }
+
   if Short.of(@sites[site].storage, count, value_at) is some(short) {
     _ = @sites[site].create()
     @allowance -= count
@@ -69,11 +83,24 @@ pub inline fn Heap.create_from(
   }
 
   id = @create(site)
-  for position in 0..count { _ = @push(id, value_at(position)) }
+  for position in 0..count {
+    invariant are_vacant(@vacant, @slots)
+    invariant @has_added(old self, id) and @array(id).length() == position
+    invariant every at in 0..position { identical(@array(id).value_at(at), value_at(at)) }
+    invariant if every at in 0..count { value_at(at) is :gap or learned.fits(value_at(at)) } {
+      @array(id).storage() == learned and @has_learned_nothing(old self)
+    }
+
+    _ = @push(id, value_at(position))
+  }
+
   id
 }
 
 inline fn Heap.add(edit self, site: u32, short: Short) -> ArrayId {
+  claim @has_added(old self, result) and identical(@array(result), Array.of_short(short))
+  claim identical(@sites, old @sites)
+
   @allowance -= array_weight
   @array_count += 1
   if @vacant.pop() is some(number) {
@@ -89,7 +116,7 @@ inline fn Heap.add(edit self, site: u32, short: Short) -> ArrayId {
 
 // The other methods trust their ids, so one that comes from the host has to pass this first.
 pub fn Heap.has(self, id: ArrayId) -> Bool {
-  @slots.get(id.slot) is some(slot) and slot.generation == id.generation
+  @slots.get(id.slot) is some(slot) and slot.generation == id.generation and not slot.is_vacant()
 }
 
 pub inline fn Heap.array(self, id: ArrayId) -> read Array { @slots[id.slot].array }
@@ -102,10 +129,15 @@ pub fn Heap.site_of(self, id: ArrayId) -> u32? {
 }
 
 pub inline fn Heap.first_from(edit self, id: ArrayId, from: Length) -> Element? {
+  claim @has_only_read(old self, id) and is_next(at => @array(id).has(at), from, result?.index)
+  claim if result is some(found) { identical(found.value, @array(id).value_at(found.index)) }
+
   @slots[id.slot].array.first_from(from)
 }
 
 pub fn Heap.list_indexes(edit self, id: ArrayId, from: Length, edit out: [Int]) -> Size {
+  claim @has_only_read(old self, id) and are_next(at => @array(id).has(at), from, out, result)
+
   @slots[id.slot].array.list_indexes(from, edit out)
 }
 
@@ -115,6 +147,7 @@ pub inline fn Heap.set(edit self, id: ArrayId, index: Index, value: Value) {
   claim @array(id).has_stored(before, index, value)
   claim @array(id).is_widened_as_needed(before) and @array(id).has_skipped_gap(before, index)
   claim @has_changed_only(old self, id) and @has_told_site(old self, id)
+  claim @has_kept_quiet(old self, id)
 
   edit array = @slots[id.slot].array
   if array.try_replace(index, value) { return }
@@ -138,6 +171,7 @@ pub inline fn Heap.push(edit self, id: ArrayId, value: Value) -> Bool {
   claim @array(id).is_widened_as_needed(before)
   claim if result { @array(id).has_skipped_gap(before, end) }
   claim @has_changed_only(old self, id) and @has_told_site(old self, id)
+  claim @has_kept_quiet(old self, id)
 
   @allowance -= 1
   if @slots[id.slot].array.try_push(value) { return true }
@@ -151,6 +185,7 @@ pub fn Heap.resize(edit self, id: ArrayId, length: Length) {
 
   claim @array(id).has_resized(before, length) and @array(id).is_widened_as_needed(before)
   claim @has_changed_only(old self, id) and @has_told_site(old self, id)
+  claim @has_kept_quiet(old self, id)
 
   @change(id, (edit array) => array.resize(length))
 }
@@ -163,6 +198,7 @@ pub inline fn Heap.pop(edit self, id: ArrayId) -> Value {
   claim @array(id).has_resized(before, max(before.length() - 1, 0))
   claim @array(id).is_widened_as_needed(before)
   claim @has_changed_only(old self, id) and @has_told_site(old self, id)
+  claim @has_kept_quiet(old self, id)
 
   if @slots[id.slot].array.try_pop() is some(last) { return last }
   length = @array(id).length()
@@ -284,6 +320,8 @@ inline fn Marks.reach(edit self, slots: [Slot], number: u32) {
 fn Heap.sweep(edit self, reached: BitSet) {
   already_vacant = @vacant.size
   for number in reached.complement(@slots.size).iter() {
+    invariant are_vacant(@vacant, @slots) and already_vacant <= @vacant.size
+
     edit slot = @slots[number]
     if slot.is_vacant() { continue }
     slot.array = Array.new(:bytes)
@@ -297,9 +335,47 @@ fn Heap.sweep(edit self, reached: BitSet) {
 
 // The claims above compare the heap with what it was before, in these terms.
 
-spec fn Heap.has_changed_only(self, before: Heap, id: ArrayId) -> Bool {
+// No slot is handed out twice, or while it has an array.
+spec fn are_vacant(vacant: [u32], slots: [Slot]) -> Bool {
+  every at, number in vacant {
+    number < slots.size
+      and slots[number].is_vacant()
+      and slots[number].generation < last_generation
+      and every earlier in 0..at { vacant[earlier] != number }
+  }
+}
+
+// Whether an array is still there, and just as it was.
+pub spec fn Heap.has_spared(self, before: Heap, id: ArrayId) -> Bool {
+  before.has(id) and @has(id) and identical(@array(id), before.array(id))
+}
+
+pub spec fn Heap.has_added(self, before: Heap, id: ArrayId) -> Bool {
+  @has(id) and not before.has(id) and identical(@kept, before.kept) and every other: ArrayId {
+    if before.has(other) { other.slot != id.slot and @has_spared(before, other) }
+  }
+}
+
+pub spec fn Heap.has_changed_only(self, before: Heap, id: ArrayId) -> Bool {
   @slots.size == before.slots.size
-    and every number, slot in @slots { number == id.slot or identical(slot, before.slots[number]) }
+    and identical(@kept, before.kept)
+    and every number, slot in @slots {
+      earlier = before.slots[number]
+      slot.generation == earlier.generation
+        and slot.site == earlier.site
+        and (number == id.slot or identical(slot.array, earlier.array))
+    }
+}
+
+pub spec fn Heap.has_only_read(self, before: Heap, id: ArrayId) -> Bool {
+  @has_changed_only(before, id) and @array(id).is_same_as(before.array(id))
+}
+
+spec fn Heap.has_learned_nothing(self, before: Heap) -> Bool {
+  @sites.size == before.sites.size and every number, site in @sites {
+    site.storage == before.sites[number].storage
+      and site.conversions == before.sites[number].conversions
+  }
 }
 
 // If the array has turned into ints or mixed, its site's next array will start at least that wide.
@@ -310,4 +386,9 @@ spec fn Heap.has_told_site(self, before: Heap, id: ArrayId) -> Bool {
     or became == before.array(id).storage()
     or became is :bytes | :floats
     or @sites[site].storage.covers(became)
+}
+
+// The sites only hear of a change of storage.
+spec fn Heap.has_kept_quiet(self, before: Heap, id: ArrayId) -> Bool {
+  @array(id).storage() != before.array(id).storage() or identical(@sites, before.sites)
 }

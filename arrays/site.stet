@@ -15,6 +15,7 @@ pub fn Site.new() -> Site { Site {} }
 // Counts a new array, and returns the storage that it should start with.
 pub fn Site.create(edit self) -> Storage {
   claim result == old @storage and @storage == old @storage
+  claim @conversions == old @conversions
 
   @arrays_created += 1
   @storage
