@@ -6,13 +6,14 @@
 
 import bitset { BitSet }
 
-import ../value { ArrayId, Type, Value }
+import ../value { Type, Value }
 import ../word { value_of }
 import ./additions { Additions }
 import ./bulk { Steps, after_stores }
 import ./cells { Cells }
 import ./counting { count_below, count_stops_at, counts_agree, index_limit, none_or_all }
 import ./holey { HoleyArray, Index, Length }
+import ./marks { Marks }
 import ./next { are_next, is_next }
 import ./outliers { Element }
 import ./short { Short, short_capacity }
@@ -128,29 +129,21 @@ pub fn Array.elements(self) -> List<Element> {
   List.filled_by(@cell_count(), index => Element { index, value: @get(index) })
 }
 
-// A quick test, which reads no more than the array's own slot.
-pub inline fn Array.may_have_children(self) -> Bool {
+// Marks each array that this one holds. Narrow storage can't hold any, so it isn't read.
+pub inline fn Array.mark_children(self, edit marks: Marks) {
+  claim marks.adds_to(old marks) and every at: Int { marks.has_reached(@value_at(at)) }
+
   match @form {
-    :packed(cells) => cells.storage() is :mixed
-    :short(short) => short.has_child()
-    :holey(_) => true
-  }
-}
+    :holey(holey) => holey.mark_children(edit marks)
+    :short(short) => marks.reach_all(short.values())
+    :packed(:mixed(items)) => marks.reach_all(items)
+    :packed(:tagged(tagged)) => for index in 0..tagged.words.size {
+      invariant marks.adds_to(old marks)
+        and every at in 0..index { marks.has_reached(@value_at(at)) }
 
-// Visits each array that this one holds. Narrow storage can't hold any, so it isn't read.
-pub inline fn Array.each_child(self, visit: fn(ArrayId)) {
-  if @form is :holey(holey) { return holey.each_child(visit) }
-  if @form is :packed(:mixed(items)) {
-    for item in items {
-      if item is :array(child) { visit(child) }
+      marks.reach(@get(index))
     }
-
-    return
-  }
-
-  if @storage() is not :mixed { return }
-  for index in 0..@cell_count() {
-    if @get(index) is :array(child) { visit(child) }
+    :packed(:bytes(_) | :floats(_) | :ints(_)) => {}
   }
 }
 

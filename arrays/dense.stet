@@ -14,6 +14,7 @@ import ./counting {
   count_below, count_filled, count_stops_at, counts_agree, elements_follow, gap_changes,
   gaps_follow, none_or_all,
 }
+import ./marks { Marks }
 import ./storage { Storage, narrowest_for }
 
 // The last cell always has an element, and the contents of a gap's cell mean nothing.
@@ -180,6 +181,18 @@ pub inline fn Dense.cells_without_gaps(self, from: Size, to: Size) -> read Cells
 pub inline fn Dense.each(self, visit: fn(Int, Value)) {
   for index in 0..@cells.count() {
     if @get(index) is some(value) and value is not :gap { visit(index, value) }
+  }
+}
+
+// Narrow storage can't hold an array, so it isn't read.
+pub fn Dense.mark_children(self, edit marks: Marks) {
+  claim marks.adds_to(old marks) and every at: Int { marks.has_reached(@value_at(at)) }
+
+  if @storage() is not :mixed { return }
+  for index in 0..@cell_count() {
+    invariant marks.adds_to(old marks) and every at in 0..index { marks.has_reached(@value_at(at)) }
+
+    marks.reach(@at(index))
   }
 }
 

@@ -7,6 +7,7 @@ import ../value { Value }
 import ./additions { Additions }
 import ./counting { count_below, counts_add_up, counts_agree, index_limit }
 import ./dense { Dense }
+import ./marks { Marks }
 import ./next { are_next, is_next }
 import ./ordered_table { OrderedTable }
 import ./window { Window }
@@ -128,6 +129,13 @@ pub fn Far.each(self, visit: fn(Int, Value)) {
   }
 
   for index in @parts.table.elements.indexes() { visit(index, @parts.table.elements.get(index)) }
+}
+
+pub fn Far.mark_children(self, edit marks: Marks) {
+  claim marks.adds_to(old marks) and every at: Int { marks.has_reached(@value_at(at)) }
+
+  @parts.window.mark_children(edit marks)
+  @parts.table.elements.mark_children(edit marks)
 }
 
 // Returns the first index, at or after this one, that has an element.

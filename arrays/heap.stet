@@ -9,6 +9,7 @@ import ./additions { Additions }
 import ./array { Array }
 import ./bulk { Steps }
 import ./holey { Index, Length }
+import ./marks { Marks }
 import ./next { are_next, is_next }
 import ./outliers { Element }
 import ./scattered { lookahead }
@@ -283,45 +284,66 @@ pub fn Heap.is_collection_due(self) -> Bool { @allowance < 0 }
 
 // Frees every array that can't be reached from the roots or from a kept array.
 pub fn Heap.collect(edit self, roots: [Value]) {
-  (reached, live_weight) = @mark(roots)
-  @sweep(reached)
+  // It spares the roots, the kept arrays, and any array that's held by one which it spares.
+  claim every root in roots { @has_spared_any(old self, root) }
+  claim every id: ArrayId {
+    if (old self).is_kept(id) { @has_spared(old self, id) }
+  }
+
+  claim every id: ArrayId {
+    if @has(id) {
+      @has_spared(old self, id)
+        and every at: Int { @has_spared_any(old self, @array(id).value_at(at)) }
+    }
+  }
+
+  claim identical(@kept, old @kept) and identical(@sites, old @sites)
+
+  (marks, live_weight) = @mark(roots)
+  @sweep(marks.reached)
   @allowance = max(min_allowance, live_weight + roots.size + @slots.size)
 }
 
-// Returns the slots that it reaches, and the weight of their arrays. It keeps a list and doesn't
-// recurse, because a script can nest arrays to any depth.
-fn Heap.mark(self, roots: [Value]) -> (BitSet, Int) {
-  var marks = Marks { reached: BitSet.new() }
-  for number, _ in @kept { marks.reach(@slots, number) }
-  for root in roots {
-    if root is :array(id) { marks.reach(@slots, id.slot) }
+// Also returns the weight of the arrays that it reaches. It keeps a list and doesn't recurse,
+// because a script can nest arrays to any depth.
+fn Heap.mark(self, roots: [Value]) -> (Marks, Int) {
+  claim @has_marked(result.0, roots) and result.0.pending.is_empty()
+
+  var marks = Marks.new(), weight = 0
+  for number, _ in @kept {
+    invariant marks.adds_to(Marks.new())
+    invariant every slot: u32 {
+      marks.reached.has(slot) or _rest.has(slot) or not @kept.has(slot)
+    }
+
+    marks.reach_slot(number)
   }
 
-  while marks.pending.pop() is some(number) {
-    @slots[number].array.each_child(child => marks.reach(@slots, child.slot))
+  marks.reach_all(roots)
+  while marks.take_pending() is some(number) {
+    invariant @has_marked(marks, roots)
+
+    // Arrays that are kept together were often made together, and the last is taken first.
+    @slots.prefetch(Int(number) - 4 * lookahead)
+    array = @slots[number].array
+    weight += array_weight + array.cell_count() + array.outlier_count()
+    array.mark_children(edit marks)
   }
 
-  (take marks.reached, marks.weight)
-}
-
-// `pending` has the slots that were reached, and whose children may not have been.
-type Marks { reached: BitSet, pending: List<u32> = [], weight: Int = 0 }
-
-inline fn Marks.reach(edit self, slots: [Slot], number: u32) {
-  if not @reached.add(number) { return }
-
-  // Arrays that are kept together were often made together.
-  slots.prefetch(Int(number) + 4 * lookahead)
-  array = slots[number].array
-  @weight += array_weight + array.cell_count() + array.outlier_count()
-  if array.may_have_children() { @pending.push(number) }
+  (marks, weight)
 }
 
 fn Heap.sweep(edit self, reached: BitSet) {
-  already_vacant = @vacant.size
-  for number in reached.complement(@slots.size).iter() {
-    invariant are_vacant(@vacant, @slots) and already_vacant <= @vacant.size
+  claim @has_swept(old self, reached)
+  claim every number, slot in @slots { reached.has(number) or slot.is_vacant() }
 
+  already_vacant = @vacant.size
+  for number in 0..@slots.size {
+    invariant are_vacant(@vacant, @slots) and already_vacant <= @vacant.size
+    invariant @has_swept(old self, reached)
+    invariant every done in 0..number { reached.has(done) or @slots[done].is_vacant() }
+
+    if reached.has(number) { continue }
     edit slot = @slots[number]
     if slot.is_vacant() { continue }
     slot.array = Array.new(:bytes)
@@ -348,6 +370,33 @@ spec fn are_vacant(vacant: [u32], slots: [Slot]) -> Bool {
 // Whether an array is still there, and just as it was.
 pub spec fn Heap.has_spared(self, before: Heap, id: ArrayId) -> Bool {
   before.has(id) and @has(id) and identical(@array(id), before.array(id))
+}
+
+// The same for a value, if it's an array that was there.
+pub spec fn Heap.has_spared_any(self, before: Heap, value: Value) -> Bool {
+  if value is :array(id) and before.has(id) { @has_spared(before, id) } else { true }
+}
+
+pub spec fn Heap.is_kept(self, id: ArrayId) -> Bool { @has(id) and @kept.has(id.slot) }
+
+// All that has been reached is pending, or has had its children reached too.
+spec fn Heap.has_marked(self, marks: Marks, roots: [Value]) -> Bool {
+  (every root in roots { marks.has_reached(root) }) and every number: u32 {
+    (marks.reached.has(number) or not @kept.has(number))
+      and (not marks.reached.has(number)
+        or marks.is_pending(number)
+        or number >= @slots.size
+        or every at: Int { marks.has_reached(@slots[number].array.value_at(at)) })
+  }
+}
+
+spec fn Heap.has_swept(self, before: Heap, reached: BitSet) -> Bool {
+  identical(@kept, before.kept)
+    and identical(@sites, before.sites)
+    and @slots.size == before.slots.size
+    and every number, slot in @slots {
+      identical(slot, before.slots[number]) or (slot.is_vacant() and not reached.has(number))
+    }
 }
 
 pub spec fn Heap.has_added(self, before: Heap, id: ArrayId) -> Bool {

@@ -3,13 +3,14 @@
 // The elements near its start are dense. It becomes sparse when it also has outliers, which leaves
 // the dense part as it was, so a distant write costs the same however large the array is.
 
-import ../value { ArrayId, Type, Value }
+import ../value { Type, Value }
 import ../word { value_of }
 import ./additions { Additions }
 import ./bulk { after_stores }
 import ./cells { Cells }
 import ./counting { count_below, counts_add_up, index_limit }
 import ./dense { Dense }
+import ./marks { Marks }
 import ./next { are_next, is_next }
 import ./outliers { Element, Outliers }
 import ./storage { Storage }
@@ -168,15 +169,11 @@ pub fn HoleyArray.elements(self) -> List<Element> {
   elements
 }
 
-// Visits each array that this one holds. Narrow storage can't hold any, so it isn't read.
-pub fn HoleyArray.each_child(self, visit: fn(ArrayId)) {
-  if @storage() is :mixed {
-    for index in 0..@dense.cell_count() {
-      if @dense.get(index) is some(:array(child)) { visit(child) }
-    }
-  }
+pub fn HoleyArray.mark_children(self, edit marks: Marks) {
+  claim marks.adds_to(old marks) and every at: Int { marks.has_reached(@value_at(at)) }
 
-  @outliers.each((_, value) => if value is :array(child) { visit(child) })
+  @dense.mark_children(edit marks)
+  @outliers.mark_children(edit marks)
 }
 
 // The three try_ methods are quick ways to make the commonest changes. They never convert the

@@ -5,6 +5,7 @@ import ./additions { Additions }
 import ./counting { count_below, count_stops_at, counts_agree, counts_differ_at, index_limit }
 import ./dense { Dense }
 import ./far { Far }
+import ./marks { Marks }
 import ./next { are_next, is_next }
 
 pub data Element { index: Int, value: Value }
@@ -142,6 +143,12 @@ pub fn Outliers.last_index(self) -> Int? {
 // Visits the elements in no particular order.
 pub fn Outliers.each(self, visit: fn(Int, Value)) {
   if @far is some(far) { far.each(visit) }
+}
+
+pub fn Outliers.mark_children(self, edit marks: Marks) {
+  claim marks.adds_to(old marks) and every at: Int { marks.has_reached(@value_at(at)) }
+
+  if @far is some(far) { far.mark_children(edit marks) }
 }
 
 pub fn Outliers.move_into(take self, edit dense: Dense) {

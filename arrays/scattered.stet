@@ -10,6 +10,7 @@ import ./additions { Additions }
 import ./counting {
   count_below, count_stops_at, counts_agree, counts_differ_at, index_limit, none_or_all,
 }
+import ./marks { Marks }
 import ./table { Table }
 
 // With this many elements for each bucket, about one in 40 has overflowed.
@@ -234,6 +235,22 @@ pub fn Scattered.indexes(self) -> List<Int> {
 
   proof @overflow.is_ascending_when_valid()
   listed
+}
+
+pub fn Scattered.mark_children(self, edit marks: Marks) {
+  claim marks.adds_to(old marks) and every at: Int { marks.has_reached(@value_at(at)) }
+
+  @table.mark_children(edit marks)
+  spec entries = @overflow.entries()
+  spec var done = 0
+  for entry in @overflow.iter() {
+    invariant 0 <= done <= entries.size and identical(_rest.entries(), entries[done..])
+    invariant marks.adds_to(old marks) and every at: Int { marks.has_reached(@table.value_at(at)) }
+    invariant every at in 0..done { marks.has_reached(entries[at].value) }
+
+    marks.reach(entry.value)
+    spec done += 1
+  }
 }
 
 pub inline fn Scattered.prefetch(self, index: Int) { @table.prefetch(index) }

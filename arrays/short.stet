@@ -42,7 +42,7 @@ pub inline fn Short.get(self, index: Int) -> Value {
   if 0 <= index < @count { @items[index] } else { :gap }
 }
 
-pub inline fn Short.has_child(self) -> Bool { @items[..@count].any(item => item is :array(_)) }
+pub inline fn Short.values(self) -> [Value] { @items[..@count] }
 
 // Overwrites an element, or returns false if there's no such element or the value doesn't fit.
 pub inline fn Short.try_replace(edit self, index: Int, value: Value) -> Bool {

@@ -3,6 +3,7 @@
 import ../value { Value }
 import ./bucket { Bucket, Places, bucket_size, emptied, never_used }
 import ./cells { Cells }
+import ./marks { Marks }
 
 // Only proofs have `places`, which says where each index is.
 pub type Table {
@@ -188,6 +189,32 @@ pub fn Table.list_indexes(self, capacity: Size) -> List<Int> {
   }
 
   listed
+}
+
+pub fn Table.mark_children(self, edit marks: Marks) {
+  claim marks.adds_to(old marks) and every at: Int { marks.has_reached(@value_at(at)) }
+
+  if @values.storage() is not :mixed { return }
+  for number, bucket in @buckets {
+    invariant marks.adds_to(old marks)
+    invariant every at: Int {
+      if @place_of(at) is some(place) and place < number * 8 { marks.has_reached(@value_at(at)) }
+    }
+
+    var taken = bucket.taken()
+    while taken.pop_first() is some(offset) {
+      invariant marks.adds_to(old marks)
+      invariant every at: Int {
+        if @place_of(at) is some(place)
+            and place < number * 8 + 8
+            and not taken.has(place - number * 8) {
+          marks.has_reached(@value_at(at))
+        }
+      }
+
+      marks.reach(@value_in(number * bucket_size + offset))
+    }
+  }
 }
 
 // Doubles the table in place. Bucket n splits into 2n and 2n + 1, so the last has to go first.

@@ -4,6 +4,7 @@ import ../value { Value }
 import ./additions { Additions }
 import ./counting { count_below, count_moves, count_stops_at, index_limit }
 import ./dense { Dense }
+import ./marks { Marks }
 import ./next { are_next, is_next }
 
 // The first cell has the index `start`, and the first element the index `first`. The cells between
@@ -87,6 +88,12 @@ pub fn Window.list_indexes(self, from: Int, edit out: [Int]) -> Size {
   claim are_next(at => @has(at), from, out, result)
 
   @cells.list_indexes(from - @start, @start, edit out)
+}
+
+pub fn Window.mark_children(self, edit marks: Marks) {
+  claim marks.adds_to(old marks) and every at: Int { marks.has_reached(@value_at(at)) }
+
+  @cells.mark_children(edit marks)
 }
 
 pub inline fn Window.try_replace(edit self, index: Int, value: Value) -> Bool {
