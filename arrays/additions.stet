@@ -1,11 +1,10 @@
 // Adds integers to many elements, in order. Each part of an array has a loop for that, which stops
 // at the first addition that needs more than a plain store, and returns how many it made.
 
-import bitset { BitSet }
-
 import ../value { Value }
 import ./cells { Cells }
 import ./counting { count_filled, gap_changes }
+import ./gaps { Gaps }
 
 // If `fills_gaps`, an index that has no element gets its word from `firsts`.
 pub data Additions { indexes: [Int], amounts: [Int], firsts: [Int], fills_gaps: Bool }
@@ -55,7 +54,7 @@ pub proof fn Additions.leave_others(self, count: Int, index: Int, value: Value) 
   if count > 0 { @leave_others(count - 1, index, value) }
 }
 
-pub spec fn value_in(cells: Cells, gaps: BitSet, cell: Int) -> Value {
+pub spec fn value_in(cells: Cells, gaps: Gaps, cell: Int) -> Value {
   if gaps.has(cell) { :gap } else { cells.get(cell) else :gap }
 }
 
@@ -64,7 +63,7 @@ pub spec fn value_in(cells: Cells, gaps: BitSet, cell: Int) -> Value {
 pub fn Additions.make(
   self,
   edit cells: Cells,
-  edit gaps: BitSet,
+  edit gaps: Gaps,
   start: Int,
   lowest: Int,
 ) -> (Size, Int) {
@@ -89,7 +88,7 @@ pub fn Additions.make(
 inline fn Additions.make_in<T: Plain>(
   self,
   edit items: [T],
-  edit gaps: BitSet,
+  edit gaps: Gaps,
   start: Int,
   lowest: Int,
   widen: fn(T) -> Int,
@@ -126,7 +125,7 @@ inline fn Additions.make_in<T: Plain>(
       filled += Int(was_gap)
       proof gap_changes(earlier_gaps, gaps, items.size, cell)
     } else {
-      if was_gap { gaps.add(cell) }
+      if was_gap { _ = gaps.add(cell) }
       proof gap_changes(earlier_gaps, gaps, items.size, cell)
       return (at, filled)
     }

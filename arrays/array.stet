@@ -4,14 +4,13 @@
 // keeps track of them, and moves out again when the last is filled, or a while later if it's long.
 // Its form never shows: storage and layout are always what they would be in the box.
 
-import bitset { BitSet }
-
 import ../value { Type, Value }
 import ../word { value_of }
 import ./additions { Additions }
 import ./bulk { Steps, after_stores }
 import ./cells { Cells }
 import ./counting { count_below, count_stops_at, counts_agree, index_limit, none_or_all }
+import ./gaps { Gaps }
 import ./holey { HoleyArray, Index, Length }
 import ./marks { Marks }
 import ./next { are_next, is_next }
@@ -257,7 +256,7 @@ pub fn Array.add_words(edit self, additions: Additions) -> Size {
   }
 
   :packed(cells) = edit @form else return 0
-  var no_gaps = BitSet.new()
+  var no_gaps = Gaps.new()
   (count, _) = additions.make(edit cells, edit no_gaps, 0, 0)
   prove every at: Int {
     if not 0 <= at < cells.count() { additions.turn(count, at, :gap, :gap) }

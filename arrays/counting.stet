@@ -1,6 +1,6 @@
 // For claims that a count which is kept in a field is the true one.
 
-import bitset { BitSet }
+import ./gaps { Gaps }
 
 // Every index is below this.
 pub const index_limit = Int.max_value()
@@ -67,9 +67,9 @@ pub proof fn count_moves(end: Int, start: Int, test: fn(Int) -> Bool, moved: fn(
 }
 
 // How many of the first cells aren't gaps.
-pub spec fn count_filled(gaps: BitSet, end: Int) -> Int { count_below(end, at => not gaps.has(at)) }
+pub spec fn count_filled(gaps: Gaps, end: Int) -> Int { count_below(end, at => not gaps.has(at)) }
 
-pub proof fn gap_changes(before: BitSet, after: BitSet, end: Int, index: Int) {
+pub proof fn gap_changes(before: Gaps, after: Gaps, end: Int, index: Int) {
   require 0 <= index < end <= 1 << 62
   require every at in 0..end { at == index or after.has(at) == before.has(at) }
   claim count_filled(after, end)
@@ -78,7 +78,7 @@ pub proof fn gap_changes(before: BitSet, after: BitSet, end: Int, index: Int) {
   counts_differ_at(end, index, at => not before.has(at), at => not after.has(at))
 }
 
-pub proof fn gaps_follow(before: BitSet, after: BitSet, from: Int, end: Int) {
+pub proof fn gaps_follow(before: Gaps, after: Gaps, from: Int, end: Int) {
   require 0 <= from <= end <= 1 << 62
   require every at in 0..end { after.has(at) == (at >= from or before.has(at)) }
   claim count_filled(after, end) == count_filled(before, from)
@@ -87,7 +87,7 @@ pub proof fn gaps_follow(before: BitSet, after: BitSet, from: Int, end: Int) {
   counts_agree(from, at => not before.has(at), at => not after.has(at))
 }
 
-pub proof fn elements_follow(gaps: BitSet, from: Int, end: Int) {
+pub proof fn elements_follow(gaps: Gaps, from: Int, end: Int) {
   require 0 <= from <= end <= 1 << 62, every at in from..end { not gaps.has(at) }
   claim count_filled(gaps, end) == count_filled(gaps, from) + end - from
 

@@ -3,8 +3,6 @@
 // Every bit pattern of a byte, an integer or a float is a value that a script may store, so none is
 // free to mean "gap". Gaps are kept in a bit set instead, which costs nothing until there is one.
 
-import bitset { BitSet }
-
 import ../value { Type, Value }
 import ../word { value_of }
 import ./additions { Additions }
@@ -14,11 +12,12 @@ import ./counting {
   count_below, count_filled, count_stops_at, counts_agree, elements_follow, gap_changes,
   gaps_follow, none_or_all,
 }
+import ./gaps { Gaps }
 import ./marks { Marks }
 import ./storage { Storage, narrowest_for }
 
 // The last cell always has an element, and the contents of a gap's cell mean nothing.
-pub type Dense { cells: Cells, gaps: BitSet, gap_count: Int }
+pub type Dense { cells: Cells, gaps: Gaps, gap_count: Int }
   claim every at: Int {
     if @gaps.has(at) { at < @cells.count() - 1 } else { @cells.get(at) is not some(:gap) }
   }
@@ -27,8 +26,8 @@ pub type Dense { cells: Cells, gaps: BitSet, gap_count: Int }
 pub fn Dense.new(storage: Storage) -> Dense {
   claim result.storage() == storage and result.cell_count() == 0
 
-  proof elements_follow(BitSet.new(), 0, 0)
-  Dense { cells: Cells.new(storage), gaps: BitSet.new(), gap_count: 0 }
+  proof elements_follow(Gaps.new(), 0, 0)
+  Dense { cells: Cells.new(storage), gaps: Gaps.new(), gap_count: 0 }
 }
 
 // Takes cells that have no gaps.
@@ -37,7 +36,7 @@ pub fn Dense.of(take cells: Cells) -> Dense {
   claim result.cell_count() == cells.count() and result.element_count() == cells.count()
   claim every at: Int { identical(result.value_at(at), cells.get(at) else :gap) }
 
-  gaps = BitSet.new()
+  gaps = Gaps.new()
   proof elements_follow(gaps, 0, cells.count())
   Dense { cells, gaps, gap_count: 0 }
 }
@@ -69,6 +68,8 @@ pub inline fn Dense.get(self, index: Int) -> Value? {
 }
 
 pub inline fn Dense.at(self, index: Int) -> Value { @get(index) else :gap }
+
+pub inline fn Dense.prefetch(self, index: Int) { @cells.prefetch(index) }
 
 pub spec fn Dense.value_at(self, index: Int) -> Value {
   opaque
@@ -173,7 +174,7 @@ pub inline fn Dense.cells_without_gaps(self, from: Size, to: Size) -> read Cells
 
   proof none_or_all(@cells.count(), at => not @gaps.has(at))
   is_part = to - from < @cells.count()
-  is_clear = @gap_count == 0 or (is_part and are_all_elements(@gaps, from, to))
+  is_clear = @gap_count == 0 or (is_part and @gaps.has_none_in(from, to))
   if is_clear { @cells } else { none }
 }
 
@@ -326,7 +327,7 @@ pub fn Dense.put(edit self, index: Size, value: Value) {
   @cells.make_fit(value)
   if index >= end {
     @cells.resize(index + 1)
-    add_gaps(edit @gaps, end, index)
+    @gaps.add_range(end, index)
     @gap_count += index - end
     proof gaps_follow(old @gaps, @gaps, end, index)
     proof elements_follow(@gaps, index, index + 1)
@@ -406,14 +407,8 @@ pub fn Dense.truncate(edit self, from: Size) {
   @cells.resize(end)
 }
 
-fn add_gaps(edit gaps: BitSet, from: Size, to: Size) {
-  claim every at: Int { gaps.has(at) == (from <= at < to or (old gaps).has(at)) }
-
-  if from < to { _ = gaps.add_range(from, to) }
-}
-
 // Returns how many there were.
-fn remove_gaps(edit gaps: BitSet, from: Size, to: Size) -> Int {
+fn remove_gaps(edit gaps: Gaps, from: Size, to: Size) -> Int {
   proved require from <= to
   claim every at: Int { gaps.has(at) == (not from <= at < to and (old gaps).has(at)) }
   claim count_filled(gaps, from) == count_filled(old gaps, to) + result - (to - from)
@@ -433,13 +428,4 @@ fn remove_gaps(edit gaps: BitSet, from: Size, to: Size) -> Int {
 
   proof elements_follow(gaps, from, to)
   count
-}
-
-fn are_all_elements(gaps: BitSet, from: Size, to: Size) -> Bool {
-  claim if result {
-    every at in from..to { not gaps.has(at) }
-  }
-
-  // A proof wouldn't know what `count_in` gives.
-  every at in from..to { not gaps.has(at) }
 }

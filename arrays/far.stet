@@ -10,6 +10,7 @@ import ./dense { Dense }
 import ./marks { Marks }
 import ./next { are_next, is_next }
 import ./ordered_table { OrderedTable }
+import ./scattered { lookahead }
 import ./window { Window }
 
 // A window is made when it would have an element in one cell of 8, and given up at one in 16.
@@ -371,6 +372,7 @@ fn Parts.copy_into(self, edit dense: Dense, start: Int, first: Int, last: Int) {
     invariant every at: Int { not @window.has(at) or dense.has(at - start) }
     invariant every k in 0..done { dense.has(indexes[k] - start) }
 
+    if indexes.get(done + lookahead) is some(later) { dense.prefetch(later - start) }
     @copy_one(edit dense, start, index, proof_only(before))
   }
 }

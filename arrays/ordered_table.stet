@@ -86,6 +86,8 @@ pub fn OrderedTable.remove(edit self, index: Int) {
 pub inline fn OrderedTable.first_from(edit self, from: Int) -> Int? {
   claim identical(@elements, old @elements) and is_next(at => @has(at), from, result)
 
+  proof @elements.counts_elements()
+  if @elements.count == 0 { return none }
   @prepare_search()
   edit order = @order else panic("it was just sorted")
   found = order.first_from(from)
