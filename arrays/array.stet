@@ -268,14 +268,7 @@ pub fn Array.add_words(edit self, additions: Additions) -> Size {
 }
 
 pub fn Array.try_fill(edit self, steps: Steps, value: Value) -> Bool {
-  claim @length() == (old self).length() and @storage() == (old self).storage()
-  claim if result {
-    every step in 0..steps.count { 0 <= steps.at(step) < @length() }
-  }
-
-  claim every at: Int {
-    identical(@value_at(at), if result and steps.has(at) { value } else { (old self).value_at(at) })
-  }
+  claim if result { @has_filled(old self, steps, value) } else { @is_same_as(old self) }
 
   edit @form is :packed(cells) and bulk.try_fill(edit cells, steps, value)
 }
@@ -401,6 +394,47 @@ pub spec fn Array.has_stored(self, before: Array, index: Int, value: Value) -> B
   @length() == max(before.length(), index + 1) and every at: Int {
     identical(@value_at(at), if at == index { value } else { before.value_at(at) })
   }
+}
+
+pub spec fn Array.has_stored_run(self, before: Array, from: Int, kind: Type, words: [Int]) -> Bool {
+  @length() == max(before.length(), if words.size == 0 { 0 } else { from + words.size })
+    and every at: Int {
+      identical(
+        @value_at(at),
+        if from <= at < from + words.size {
+          value_of(kind, words[at - from])
+        } else {
+          before.value_at(at)
+        },
+      )
+    }
+}
+
+// Whether the first `count` words have been stored at their indexes, in turn.
+pub spec fn Array.has_stored_each(
+  self,
+  before: Array,
+  indexes: [Int],
+  kind: Type,
+  words: [Int],
+  count: Int,
+) -> Bool {
+  0 <= count <= min(indexes.size, words.size)
+    and @length() >= before.length()
+    and (every k in 0..count { 0 <= indexes[k] < @length() })
+    and (@length() == before.length() or any k in 0..count { indexes[k] == @length() - 1 })
+    and every at: Int {
+      identical(@value_at(at), after_stores(indexes, kind, words, count, at, before.value_at(at)))
+    }
+}
+
+pub spec fn Array.has_filled(self, before: Array, steps: Steps, value: Value) -> Bool {
+  @length() == before.length()
+    and @storage() == before.storage()
+    and (every step in 0..steps.count { 0 <= steps.at(step) < @length() })
+    and every at: Int {
+      identical(@value_at(at), if steps.has(at) { value } else { before.value_at(at) })
+    }
 }
 
 pub spec fn Array.has_resized(self, before: Array, length: Int) -> Bool {

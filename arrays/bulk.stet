@@ -42,6 +42,19 @@ pub spec fn last_store(indexes: [Int], count: Int, index: Int) -> Int? {
   if indexes[count - 1] == index { count - 1 } else { last_store(indexes, count - 1, index) }
 }
 
+pub proof fn stores_carry_on(indexes: [Int], done: Int, count: Int) {
+  require 0 <= done, 0 <= count, done + count <= indexes.size
+  claim every index: Int {
+    if last_store(indexes[done..], count, index) is some(found) {
+      last_store(indexes, done + count, index) is some(later) and later == done + found
+    } else {
+      last_store(indexes, done + count, index) == last_store(indexes, done, index)
+    }
+  }
+
+  if count > 0 { stores_carry_on(indexes, done, count - 1) }
+}
+
 // What an index has after the first `count` stores, if it had `before`.
 pub spec fn after_stores(
   indexes: [Int],

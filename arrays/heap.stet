@@ -15,6 +15,7 @@ import ./outliers { Element }
 import ./scattered { lookahead }
 import ./short { Short }
 import ./site { Site }
+import ./storage { Storage }
 
 // Weight is a rough measure of memory, in which an element is 1.
 const array_weight = 8
@@ -51,9 +52,8 @@ pub fn Heap.new(site_count: Size) -> Heap { Heap { sites: List.filled(site_count
 
 // Creates an empty array. One that the host asks for has no site, and starts as bytes.
 pub inline fn Heap.create(edit self, site: u32?) -> ArrayId {
-  claim @has_added(old self, result) and @array(result).length() == 0
-  claim @array(result).storage()
-    == if site is some(number) { (old self).sites[number].storage } else { :bytes }
+  claim @has_added(old self, result) and @array_at(result).length() == 0
+  claim @array_at(result).storage() == (old self).start_for(site)
   claim @has_learned_nothing(old self)
 
   storage = if site is some(number) { @sites[number].create() } else { :bytes }
@@ -67,14 +67,14 @@ pub inline fn Heap.create_from(
   count: Size,
   value_at: fn(Int) -> Value,
 ) -> ArrayId {
-  spec learned = (old self).sites[site].storage
+  spec learned = (old self).start_for(site)
 
-  claim @has_added(old self, result) and @array(result).length() == count
-  claim every at in 0..count { identical(@array(result).value_at(at), value_at(at)) }
+  claim @has_added(old self, result) and @array_at(result).length() == count
+  claim every at in 0..count { identical(@array_at(result).value_at(at), value_at(at)) }
 
   // It starts with its site's storage, so values that fit that cost no conversion.
   claim if every at in 0..count { value_at(at) is :gap or learned.fits(value_at(at)) } {
-    @array(result).storage() == learned and @has_learned_nothing(old self)
+    @array_at(result).storage() == learned and @has_learned_nothing(old self)
   }
 
   if Short.of(@sites[site].storage, count, value_at) is some(short) {
@@ -86,10 +86,10 @@ pub inline fn Heap.create_from(
   id = @create(site)
   for position in 0..count {
     invariant are_vacant(@vacant, @slots)
-    invariant @has_added(old self, id) and @array(id).length() == position
-    invariant every at in 0..position { identical(@array(id).value_at(at), value_at(at)) }
+    invariant @has_added(old self, id) and @array_at(id).length() == position
+    invariant every at in 0..position { identical(@array_at(id).value_at(at), value_at(at)) }
     invariant if every at in 0..count { value_at(at) is :gap or learned.fits(value_at(at)) } {
-      @array(id).storage() == learned and @has_learned_nothing(old self)
+      @array_at(id).storage() == learned and @has_learned_nothing(old self)
     }
 
     _ = @push(id, value_at(position))
@@ -99,7 +99,7 @@ pub inline fn Heap.create_from(
 }
 
 inline fn Heap.add(edit self, site: u32, short: Short) -> ArrayId {
-  claim @has_added(old self, result) and identical(@array(result), Array.of_short(short))
+  claim @has_added(old self, result) and identical(@array_at(result), Array.of_short(short))
   claim identical(@sites, old @sites)
 
   @allowance -= array_weight
@@ -122,6 +122,11 @@ pub fn Heap.has(self, id: ArrayId) -> Bool {
 
 pub inline fn Heap.array(self, id: ArrayId) -> read Array { @slots[id.slot].array }
 
+// The same for claims, which need an answer for any id.
+pub spec fn Heap.array_at(self, id: ArrayId) -> Array {
+  if id.slot < @slots.size { @slots[id.slot].array } else { Array.new(:bytes) }
+}
+
 pub inline fn Heap.prefetch(self, id: ArrayId) { @slots.prefetch(id.slot) }
 
 pub fn Heap.site_of(self, id: ArrayId) -> u32? {
@@ -130,23 +135,23 @@ pub fn Heap.site_of(self, id: ArrayId) -> u32? {
 }
 
 pub inline fn Heap.first_from(edit self, id: ArrayId, from: Length) -> Element? {
-  claim @has_only_read(old self, id) and is_next(at => @array(id).has(at), from, result?.index)
-  claim if result is some(found) { identical(found.value, @array(id).value_at(found.index)) }
+  claim @has_only_read(old self, id) and is_next(at => @array_at(id).has(at), from, result?.index)
+  claim if result is some(found) { identical(found.value, @array_at(id).value_at(found.index)) }
 
   @slots[id.slot].array.first_from(from)
 }
 
 pub fn Heap.list_indexes(edit self, id: ArrayId, from: Length, edit out: [Int]) -> Size {
-  claim @has_only_read(old self, id) and are_next(at => @array(id).has(at), from, out, result)
+  claim @has_only_read(old self, id) and are_next(at => @array_at(id).has(at), from, out, result)
 
   @slots[id.slot].array.list_indexes(from, edit out)
 }
 
 pub inline fn Heap.set(edit self, id: ArrayId, index: Index, value: Value) {
-  spec before = (old self).array(id)
+  spec before = (old self).array_at(id)
 
-  claim @array(id).has_stored(before, index, value)
-  claim @array(id).is_widened_as_needed(before) and @array(id).has_skipped_gap(before, index)
+  claim @array_at(id).has_stored(before, index, value)
+  claim @array_at(id).is_widened_as_needed(before) and @array_at(id).has_skipped_gap(before, index)
   claim @has_changed_only(old self, id) and @has_told_site(old self, id)
   claim @has_kept_quiet(old self, id)
 
@@ -159,18 +164,18 @@ pub inline fn Heap.set(edit self, id: ArrayId, index: Index, value: Value) {
 
 // Returns false if the array already has the greatest length that there is.
 pub inline fn Heap.push(edit self, id: ArrayId, value: Value) -> Bool {
-  spec before = (old self).array(id)
+  spec before = (old self).array_at(id)
   spec end = before.length()
 
   claim result == (end < Int.max_value())
   claim if result {
-    @array(id).has_stored(before, end, value)
+    @array_at(id).has_stored(before, end, value)
   } else {
-    @array(id).is_same_as(before)
+    @array_at(id).is_same_as(before)
   }
 
-  claim @array(id).is_widened_as_needed(before)
-  claim if result { @array(id).has_skipped_gap(before, end) }
+  claim @array_at(id).is_widened_as_needed(before)
+  claim if result { @array_at(id).has_skipped_gap(before, end) }
   claim @has_changed_only(old self, id) and @has_told_site(old self, id)
   claim @has_kept_quiet(old self, id)
 
@@ -182,9 +187,9 @@ pub inline fn Heap.push(edit self, id: ArrayId, value: Value) -> Bool {
 }
 
 pub fn Heap.resize(edit self, id: ArrayId, length: Length) {
-  spec before = (old self).array(id)
+  spec before = (old self).array_at(id)
 
-  claim @array(id).has_resized(before, length) and @array(id).is_widened_as_needed(before)
+  claim @array_at(id).has_resized(before, length) and @array_at(id).is_widened_as_needed(before)
   claim @has_changed_only(old self, id) and @has_told_site(old self, id)
   claim @has_kept_quiet(old self, id)
 
@@ -193,11 +198,11 @@ pub fn Heap.resize(edit self, id: ArrayId, length: Length) {
 
 // Shortens an array by one, and returns what was at its end, or a gap if it's empty.
 pub inline fn Heap.pop(edit self, id: ArrayId) -> Value {
-  spec before = (old self).array(id)
+  spec before = (old self).array_at(id)
 
   claim identical(result, before.value_at(before.length() - 1))
-  claim @array(id).has_resized(before, max(before.length() - 1, 0))
-  claim @array(id).is_widened_as_needed(before)
+  claim @array_at(id).has_resized(before, max(before.length() - 1, 0))
+  claim @array_at(id).is_widened_as_needed(before)
   claim @has_changed_only(old self, id) and @has_told_site(old self, id)
   claim @has_kept_quiet(old self, id)
 
@@ -211,12 +216,24 @@ pub inline fn Heap.pop(edit self, id: ArrayId) -> Value {
 
 // These three do as `push` or `set` would for each word in turn.
 pub inline fn Heap.push_all(edit self, id: ArrayId, kind: Type, words: [Int]) {
+  spec before = (old self).array_at(id)
+
+  claim @array_at(id).has_stored_run(before, before.length(), kind, words)
+  claim @has_changed_only(old self, id) and @has_told_site(old self, id)
+
   @set_run(id, @array(id).length(), kind, words)
 }
 
 pub fn Heap.set_run(edit self, id: ArrayId, from: Index, kind: Type, words: [Int]) {
+  claim @array_at(id).has_stored_run((old self).array_at(id), from, kind, words)
+  claim @has_changed_only(old self, id) and @has_told_site(old self, id)
+
   var done = 0
   while done < words.size {
+    invariant 0 <= done <= words.size and are_vacant(@vacant, @slots)
+    invariant @array_at(id).has_stored_run((old self).array_at(id), from, kind, words[..done])
+    invariant @has_changed_only(old self, id) and @has_told_site(old self, id)
+
     if from + done == @array(id).cell_count() {
       count = @slots[id.slot].array.append_words(kind, words[done..])
       @allowance -= count
@@ -230,11 +247,22 @@ pub fn Heap.set_run(edit self, id: ArrayId, from: Index, kind: Type, words: [Int
 }
 
 pub fn Heap.set_all(edit self, id: ArrayId, indexes: [Int], kind: Type, words: [Int]) {
+  require indexes.size == words.size
+  claim @array_at(id).has_stored_each((old self).array_at(id), indexes, kind, words, words.size)
+  claim @has_changed_only(old self, id) and @has_told_site(old self, id)
+
   var done = 0
   while done < words.size {
+    invariant 0 <= done <= words.size and are_vacant(@vacant, @slots)
+    invariant @array_at(id).has_stored_each((old self).array_at(id), indexes, kind, words, done)
+    invariant @has_changed_only(old self, id) and @has_told_site(old self, id)
+
     edit array = @slots[id.slot].array
     if indexes[done] < array.cell_count() {
-      done += array.replace_words(indexes[done..], kind, words[done..])
+      count = array.replace_words(indexes[done..], kind, words[done..])
+      proof bulk.stores_carry_on(indexes, done, count)
+      done += count
+      prove array.has_stored_each((old self).array_at(id), indexes, kind, words, done)
       if done == words.size { break }
     } else if array.form is :holey(holey) and indexes.get(done + lookahead) is some(later) {
       holey.prefetch(later)
@@ -247,6 +275,15 @@ pub fn Heap.set_all(edit self, id: ArrayId, indexes: [Int], kind: Type, words: [
 
 // Makes the first few additions, of which there has to be at least one, and returns how many.
 pub fn Heap.add_words(edit self, id: ArrayId, additions: Additions) -> Size {
+  spec earlier = (old self).array_at(id)
+
+  claim result <= additions.indexes.size and @has_changed_only(old self, id)
+  claim @array_at(id).length() == earlier.length() and @array_at(id).storage() == earlier.storage()
+  claim every k in 0..result { 0 <= additions.indexes[k] < earlier.length() }
+  claim every at: Int {
+    additions.turn(result, at, earlier.value_at(at), @array_at(id).value_at(at))
+  }
+
   edit array = @slots[id.slot].array
   before = array.outlier_count()
   count = array.add_words(additions)
@@ -256,6 +293,13 @@ pub fn Heap.add_words(edit self, id: ArrayId, additions: Additions) -> Size {
 
 // Overwrites elements with one value, or returns false and changes nothing if more is needed.
 pub fn Heap.try_fill(edit self, id: ArrayId, steps: Steps, value: Value) -> Bool {
+  claim @has_changed_only(old self, id)
+  claim if result {
+    @array_at(id).has_filled((old self).array_at(id), steps, value)
+  } else {
+    @array_at(id).is_same_as((old self).array_at(id))
+  }
+
   @slots[id.slot].array.try_fill(steps, value)
 }
 
@@ -293,7 +337,7 @@ pub fn Heap.collect(edit self, roots: [Value]) {
   claim every id: ArrayId {
     if @has(id) {
       @has_spared(old self, id)
-        and every at: Int { @has_spared_any(old self, @array(id).value_at(at)) }
+        and every at: Int { @has_spared_any(old self, @array_at(id).value_at(at)) }
     }
   }
 
@@ -369,7 +413,7 @@ spec fn are_vacant(vacant: [u32], slots: [Slot]) -> Bool {
 
 // Whether an array is still there, and just as it was.
 pub spec fn Heap.has_spared(self, before: Heap, id: ArrayId) -> Bool {
-  before.has(id) and @has(id) and identical(@array(id), before.array(id))
+  before.has(id) and @has(id) and identical(@array_at(id), before.array_at(id))
 }
 
 // The same for a value, if it's an array that was there.
@@ -417,7 +461,11 @@ pub spec fn Heap.has_changed_only(self, before: Heap, id: ArrayId) -> Bool {
 }
 
 pub spec fn Heap.has_only_read(self, before: Heap, id: ArrayId) -> Bool {
-  @has_changed_only(before, id) and @array(id).is_same_as(before.array(id))
+  @has_changed_only(before, id) and @array_at(id).is_same_as(before.array_at(id))
+}
+
+spec fn Heap.start_for(self, site: u32?) -> Storage {
+  if site is some(number) and number < @sites.size { @sites[number].storage } else { :bytes }
 }
 
 spec fn Heap.has_learned_nothing(self, before: Heap) -> Bool {
@@ -429,15 +477,15 @@ spec fn Heap.has_learned_nothing(self, before: Heap) -> Bool {
 
 // If the array has turned into ints or mixed, its site's next array will start at least that wide.
 spec fn Heap.has_told_site(self, before: Heap, id: ArrayId) -> Bool {
-  became = @array(id).storage()
-  site = @slots[id.slot].site
+  became = @array_at(id).storage()
+  site = @slots.get(id.slot)?.site else no_site
   site == no_site
-    or became == before.array(id).storage()
+    or became == before.array_at(id).storage()
     or became is :bytes | :floats
-    or @sites[site].storage.covers(became)
+    or (@sites.get(site) is some(learned) and learned.storage.covers(became))
 }
 
 // The sites only hear of a change of storage.
 spec fn Heap.has_kept_quiet(self, before: Heap, id: ArrayId) -> Bool {
-  @array(id).storage() != before.array(id).storage() or identical(@sites, before.sites)
+  @array_at(id).storage() != before.array_at(id).storage() or identical(@sites, before.sites)
 }
