@@ -17,7 +17,21 @@ fn Machine.slow_down(edit self) {
   }
 }
 
-type Writer { rng: Rng }
+// Leaves the next collection to come after this much more weight has been added.
+fn Machine.hasten_collection(edit self, weight: Int) {
+  @collect()
+  @heap.push_all(@heap.create(none), :int, List.filled(65_536 - weight, 0))
+}
+
+// `extra` is added to the lengths of loops and arrays.
+type Writer { rng: Rng, extra: Int }
+
+// A pass for something rare to happen in. In a long loop, it may be at the edge of a batch.
+fn Writer.rare_pass(edit self, among: Int) -> Expr {
+  int(
+    if @extra > 0 and @rng.below(2) == 0 { 510 + @rng.below(5) } else { @rng.below(among + @extra) }
+  )
+}
 
 fn Writer.pick<T: Copy + Owned>(edit self, choices: [T]) -> T { choices[@rng.below(choices.size)] }
 fn Writer.name(edit self, choices: [Str]) -> Text { choices[@rng.below(choices.size)] }
@@ -38,7 +52,7 @@ fn Writer.index(edit self) -> Expr {
     i.times(int(2)),
     i.remainder(int(3)),
     int(0),
-    int(40).minus(i),
+    int(40 + @extra).minus(i),
   ])
 }
 
@@ -70,7 +84,7 @@ fn Writer.scramble(edit self, name: Str) -> Statement {
 
 fn Writer.condition(edit self, depth: Int) -> Expr {
   match @rng.below(if depth > 0 { 8 } else { 5 }) {
-    0 => local("i").equals(int(@rng.below(40)))
+    0 => local("i").equals(@rare_pass(40))
     1 => local("i").remainder(int(3)).equals(int(0))
     2 => @pick([local("x").has_type(:int), local("x").has_type(:float), local("last")])
     3 | 4 => :compare(@pick(Comparison.all), @number(1), @number(0))
@@ -100,7 +114,7 @@ fn Writer.statement(edit self, depth: Int) -> Statement {
     1 => assign("last", @pick([local("total"), local("other"), @condition(0), @literal()]))
     2 => @scramble(@name(["total", "other"]))
     3 | 4 => @change(@name(["total", "total", "other", "other", "x"]))
-    9 => when(local("i").equals(int(@rng.below(60))), [@pick([leave_loop(), @statement(0)])])
+    9 => when(local("i").equals(@rare_pass(60)), [@pick([leave_loop(), @statement(0)])])
     else => when(@condition(1), @block(1, depth - 1), @block(0, depth - 1))
   }
 }
@@ -166,13 +180,15 @@ fn Writer.any_loop(edit self) -> Statement {
     else => @block(1 + @rng.below(2), 2)
   }
 
+  end = int(200 + @extra)
+  far = int(1000 + @extra)
   is_past_end =
-    either(both(i.is_at_least(int(200)), i.is_less_than(int(1000))), i.is_at_least(int(1100)))
+    either(both(i.is_at_least(end), i.is_less_than(far)), i.is_at_least(int(1100 + @extra)))
   match @rng.below(7) {
     2 | 3 => for_each("i", "x", @array(), [when(is_past_end, [leave_loop()])] + body[1..])
-    0 => repeat_while(i.is_less_than(int(200)), body + [assign("i", i.plus(int(1)))])
-    1 => repeat_while(i.is_at_least(int(-400)), [assign("i", i.minus(int(2)))] + body)
-    else => for_range("i", int(@pick([0, 1, 1, -15])), int(@pick([5, 30, 60])), body)
+    0 => repeat_while(i.is_less_than(end), body + [assign("i", i.plus(int(1)))])
+    1 => repeat_while(i.is_at_least(int(-400 - 2 * @extra)), [assign("i", i.minus(int(2)))] + body)
+    else => for_range("i", int(@pick([0, 1, 1, -15])), int(@pick([5, 30, 60]) + @extra), body)
   }
 }
 
@@ -190,7 +206,8 @@ fn Writer.function(edit self) -> Function {
 // Most arrays are all of one storage, and the rest have a few other values or gaps.
 fn Writer.items(edit self) -> List<Value> {
   kind = @rng.below(4)
-  var items = List.filled_by(@pick([3, 130, 130, 130]), n => match kind {
+  size = if @rng.below(4) == 0 { 3 } else { 130 + @extra }
+  var items = List.filled_by(size, n => match kind {
     0 => Value.float(F64(n) / 8.0)
     1 => :int(n * 1000 + 1)
     else => :int(n % 50 + 1)
@@ -229,20 +246,31 @@ fn outcome(edit machine: Machine, arrays: [Value]) -> Text {
   "{describe(machine, answer, edit seen)} {describe(machine, arrays[2], edit seen)}"
 }
 
-test "batches and quick forms change nothing that a host can see" (seed: u64) {
-  var writer = Writer { rng: random.new(seed) }
+fn expect_same_either_way(seed: u64, extra: Int) {
+  var writer = Writer { rng: random.new(seed), extra }
   program = [writer.function()]
   lists = List.filled_by(3, _ => writer.items())
   stride = writer.pick([1, 2, 50])
-  far_indexes = List.filled_by(writer.pick([0, 0, 30]), n => 1000 + n * 11 % 30 * stride)
+  far_indexes = List.filled_by(writer.pick([0, 0, 30]), n => 1000 + extra + n * 11 % 30 * stride)
   var machine = Machine.new(program), slow = Machine.new(program)
   slow.slow_down()
   arrays = arguments(edit machine, lists, far_indexes)
   slow_arrays = arguments(edit slow, lists, far_indexes)
+  if writer.rng.below(2) == 0 { machine.hasten_collection(writer.rng.below(300 + 8 * extra)) }
   for _ in 0..2 {
     expect outcome(edit machine, arrays) == outcome(edit slow, slow_arrays)
     expect machine.sites() == slow.sites()
   }
+}
+
+test "batches, quick forms and collections change nothing that a host can see" (seed: u64) {
+  expect_same_either_way(seed, 0)
+}
+
+// The shortest ranges are of one or two full batches, and about a pass more.
+test "nor do they in a loop that takes several batches" (seed: u64) {
+  set_time_limit(120s)
+  expect_same_either_way(seed, if seed % 2 == 0 { 508 } else { 1020 })
 }
 
 test "a batch doesn't hide from a site what one of its older arrays learns" {
@@ -278,4 +306,37 @@ test "two inner loops that start from the same total don't share it" {
   var machine = Machine.new([function("main", [], body)])
   expect machine.code.plans.any(plan => plan.inner_loops.size == 2)
   expect machine.call("main") == :int(3 * 19)
+}
+
+test "a batched loop pauses for collections, which spare what it still holds" {
+  i = local("i")
+  body = [
+    assign("held", array_of([array_of([int(7)])])),
+    for_range("i", int(0), int(50_000), [assign("x", array_of([i, i]))]),
+    // Creating an array here would start a collection, and hide that the loop hadn't.
+    give_back(local("held").at(int(0)).at(int(0)).plus(local("x").at(int(1)))),
+  ]
+
+  var machine = Machine.new([function("main", [], body)])
+  expect machine.code.plans is [plan] and plan.literals.size == 1
+  expect machine.call("main") == :int(7 + 49_999)
+  expect machine.array_count() < 8000
+}
+
+test "the elements that batches store count toward the next collection" {
+  i = local("i")
+  xs = local("xs")
+  key = i.times(int(7919)).remainder(int(10_000)).times(int(1 << 30))
+  store = each(
+    xs.push(i),
+    xs.set(i, i),
+    xs.set(key, i),
+    when(xs.at(key).has_type(:gap), [xs.set(key, int(1))], [xs.set(key, xs.at(key).plus(int(1)))]),
+  )
+
+  fill = [assign("xs", new_array()), for_range("i", int(0), int(10_000), [store])]
+  var machine = Machine.new([function("main", [], [for_range("k", int(0), int(20), fill)])])
+  expect machine.code.plans.size == 1
+  _ = machine.call("main")
+  expect machine.array_count() <= 9
 }

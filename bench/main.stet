@@ -127,6 +127,12 @@ fn workloads(size: Int) -> List<Workload> {
       body: [each_index([add(array_of([int(1), int(1000), i]).at(int(2)))])],
       expected: sum,
     },
+    // Unlike the one above, this is run in batches.
+    Workload {
+      name: "dropped",
+      body: [each_index([assign("xs", array_of([i, i])), add(i)])],
+      expected: sum,
+    },
     Workload {
       name: "nested",
       body: [

@@ -29,6 +29,7 @@ peaks_below 165 bench 20000000 floats
 peaks_below 40 bench 100000 sparse     # Their indexes go up to 2^52.
 peaks_below 30 bench 5000000 queue     # Only the last 100 elements are left at any time.
 peaks_below 30 bench 5000000 garbage
+peaks_below 30 bench 20000000 dropped  # Without pausing for collections, it would take 765 MB.
 peaks_below 165 load records           # Each record fits in its slot of 40 bytes.
 peaks_below 200 load convert           # Copying its ints as they turned mixed would take 324 MB.
 peaks_below 45 load spread             # Its keys go up to a trillion.

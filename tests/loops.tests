@@ -3,7 +3,7 @@
 import morph { Layout, Machine, Value }
 import morph/script {
   Statement, assign, bool, float, for_each, for_range, function, gap, give_back, int, local,
-  new_array, when,
+  new_array, repeat_while, when,
 }
 
 const xs = local("xs")
@@ -71,4 +71,43 @@ test "a loop ends when its array is cut short" {
 test "a loop isn't moved by assigning to its variables" {
   seen = walk([], 50, [assign("xs", new_array()), assign("index", int(0))])
   expect seen.indexes == counting(0, 100)
+}
+
+// The loops below are long enough for batches of 512 passes, and end on either side of their edges.
+
+// Runs a loop that pushes onto `seen`, and returns what it pushed.
+fn seen_by(visit: Statement, indexes: [Int]) -> List<Value> {
+  var machine = Machine.new([function("visit", ["xs", "seen", "i"], [visit])])
+  array = machine.new_array()
+  for index in indexes { machine.set(array, index, :int(1)) }
+  seen = machine.new_array()
+  _ = machine.call("visit", [array, seen, :int(0)])
+  machine.elements(seen).map(element => element.value)
+}
+
+const note = local("seen").push(local("i"))
+
+test "a long range or while loop makes each pass once" {
+  count = each(511, 512, 513, 1024, 1025, 1600)
+  step = assign("i", local("i").plus(int(1)))
+  expect seen_by(for_range("i", int(0), int(count), [note]), []) == counting(0, count)
+  expect seen_by(repeat_while(local("i").is_less_than(int(count)), [note, step]), [])
+    == counting(0, count)
+}
+
+test "a long loop visits each element once, wherever it's kept and whenever it's converted" {
+  // These make cells without gaps, cells with them, a window and a hash table.
+  (start, stride) = each((0, 1), (0, 3), (1 << 30, 2), (0, 1 << 30))
+  indexes = List.filled_by(each(512, 513, 1100), n => start + n * stride)
+  trigger = int(start + each(0, 511, 512) * stride)
+  convert = when(local("i").equals(trigger), [xs.set(int(start), each(int(1000), float(0.5)))])
+  expect seen_by(for_each("i", "x", xs, [note, convert]), indexes)
+    == indexes.map(index => Value.int(index))
+}
+
+test "a long loop crosses from cells to a table, into a window and out again" {
+  parts = [(0, 2), (1 << 30, 1), (1 << 20, 1000), (1 << 40, 1000)]
+  indexes = parts.flat_map(((start, stride)) => List.filled_by(600, n => start + n * stride))
+  expect seen_by(for_each("i", "x", xs, [note]), indexes)
+    == indexes.sorted().map(index => Value.int(index))
 }
