@@ -3,6 +3,7 @@
 
 pub module
 
+import ./arrays/array { Array }
 import ./arrays/heap { Heap }
 import ./arrays/outliers
 import ./arrays/storage as storages
@@ -80,24 +81,68 @@ pub fn Machine.sites(self) -> List<Site> {
 
 // Creates an array, which is kept until it's released.
 pub fn Machine.new_array(edit self, items: [Value] = []) -> Value fails Fault {
-  for item in items { @check(item) }
+  claim succeeds == items.all(item => (old self).knows(item))
+  claim if fails { identical(self, old self) }
+  claim @heap.has_spared_reachable(old @heap, items)
+  claim if succeeds {
+    result is :array(id)
+      and @heap.is_kept(id)
+      and @stored(result).length() == items.size
+      and every at, item in items { identical(@stored(result).value_at(at), item) }
+  }
+
+  for done, item in items {
+    invariant every at in 0..done { @knows(items[at]) }
+
+    @check(item)
+  }
+
   if @heap.is_collection_due() { @heap.collect(items) }
+  spec collected = @heap
+  prove collected.has_spared_reachable(old @heap, items)
   id = @heap.create(none)
-  for index, item in items { @heap.set(id, index, item) }
+  for index, item in items {
+    invariant @heap.has_added(collected, id) and @heap.array_at(id).length() == index
+    invariant every at in 0..index { identical(@heap.array_at(id).value_at(at), items[at]) }
+
+    @heap.set(id, index, item)
+  }
+
   @heap.keep(id)
   :array(id)
 }
 
-pub fn Machine.length(self, array: Value) -> Int fails Fault { @heap.array(@id_of(array)).length() }
+pub fn Machine.length(self, array: Value) -> Int fails Fault {
+  claim succeeds == @has_array(array)
+  claim if succeeds { result == @stored(array).length() }
+
+  @heap.array(@id_of(array)).length()
+}
 
 // Returns a gap if nothing is stored at the index. If the element is an array, it's only sure to
 // last while this one holds it, unless you `keep` it.
 pub fn Machine.get(self, array: Value, index: Int) -> Value fails Fault {
+  claim succeeds == (@has_array(array) and 0 <= index < Int.max_value())
+  claim if succeeds { identical(result, @stored(array).value_at(index)) }
+
   @heap.array(@id_of(array)).get(check_index(index))
 }
 
 // Stores a value, or removes the element if it's a gap. The length grows to include the index.
 pub fn Machine.set(edit self, array: Value, index: Int, value: Value) fails Fault {
+  spec before = (old self).stored(array)
+
+  claim succeeds
+    == ((old self).has_array(array) and (old self).knows(value) and 0 <= index < Int.max_value())
+  claim if fails { identical(self, old self) }
+  claim if succeeds {
+    @stored(array).has_stored(before, index, value)
+      and @stored(array).is_widened_as_needed(before)
+      and @stored(array).has_skipped_gap(before, index)
+      and array is :array(id)
+      and @heap.has_changed_only(old @heap, id)
+  }
+
   id = @id_of(array)
   @check(value)
   @heap.set(id, check_index(index), value)
@@ -120,16 +165,34 @@ pub fn Machine.layout(self, array: Value) -> Layout fails Fault {
 // Stops an array, and all that it holds, from being freed until a matching `release`. Both do
 // nothing to a value that isn't an array.
 pub fn Machine.keep(edit self, value: Value) fails Fault {
+  claim fails == (value is :array(_) and not (old self).has_array(value))
+  claim if succeeds and value is :array(id) {
+    @heap.has_kept(old @heap, id, 1) and @heap.is_kept(id)
+  } else {
+    identical(self, old self)
+  }
+
   if value is :array(_) { @heap.keep(@id_of(value)) }
 }
 
 pub fn Machine.release(edit self, value: Value) fails Fault {
+  claim fails == (value is :array(id) and not (old @heap).is_kept(id))
+  claim if value is :array(id) {
+    @heap.has_kept(old @heap, id, if succeeds { -1 } else { 0 })
+  } else {
+    identical(self, old self)
+  }
+
   if value is :array(_) and not @heap.release(@id_of(value)) { fail Fault.not_kept }
 }
 
 // Frees every array that can't be reached from a kept one. The machine also does that by itself, as
 // arrays are created.
-pub fn Machine.collect(edit self) { @heap.collect([]) }
+pub fn Machine.collect(edit self) {
+  claim @heap.has_spared_reachable(old @heap, [])
+
+  @heap.collect([])
+}
 
 // Counts the arrays that haven't been freed yet.
 pub fn Machine.array_count(self) -> Int { @heap.array_count }
@@ -160,4 +223,20 @@ fn Machine.id_of(self, array: Value) -> ArrayId fails Fault {
   id = as_array(array)
   @check(array)
   id
+}
+
+// The claims above are in these terms.
+
+spec fn Machine.has_array(self, value: Value) -> Bool { value is :array(id) and @heap.has(id) }
+
+spec fn Machine.knows(self, value: Value) -> Bool {
+  match value {
+    :array(id) => @heap.has(id)
+    :text(id) => @texts.get(id) is not none
+    else => true
+  }
+}
+
+spec fn Machine.stored(self, array: Value) -> Array {
+  if array is :array(id) { @heap.array_at(id) } else { Array.new(:bytes) }
 }

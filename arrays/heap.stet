@@ -47,6 +47,7 @@ pub type Heap {
   pub readonly array_count: Int = 0,
 }
   claim are_vacant(@vacant, @slots)
+  claim every _, count in @kept { count > 0 }
 
 pub fn Heap.new(site_count: Size) -> Heap { Heap { sites: List.filled(site_count, Site.new()) } }
 
@@ -314,10 +315,16 @@ fn Heap.change(edit self, id: ArrayId, apply: fn(edit Array)) {
 }
 
 // Stops an array from being freed until it has been released as many times as it was kept.
-pub fn Heap.keep(edit self, id: ArrayId) { @kept.increment(id.slot) }
+pub fn Heap.keep(edit self, id: ArrayId) {
+  claim @has_kept(old self, id, 1) and @times_kept(id) > 0
+
+  @kept.get_or_insert(id.slot, 0) += 1
+}
 
 // Returns false if the array wasn't being kept.
 pub fn Heap.release(edit self, id: ArrayId) -> Bool {
+  claim result == ((old self).times_kept(id) > 0) and @has_kept(old self, id, -Int(result))
+
   edit count = @kept.get(id.slot) else return false
   count -= 1
   if count == 0 { _ = @kept.swap_remove(id.slot) }
@@ -328,17 +335,9 @@ pub fn Heap.is_collection_due(self) -> Bool { @allowance < 0 }
 
 // Frees every array that can't be reached from the roots or from a kept array.
 pub fn Heap.collect(edit self, roots: [Value]) {
-  // It spares the roots, the kept arrays, and any array that's held by one which it spares.
-  claim every root in roots { @has_spared_any(old self, root) }
+  claim @has_spared_reachable(old self, roots)
   claim every id: ArrayId {
-    if (old self).is_kept(id) { @has_spared(old self, id) }
-  }
-
-  claim every id: ArrayId {
-    if @has(id) {
-      @has_spared(old self, id)
-        and every at: Int { @has_spared_any(old self, @array_at(id).value_at(at)) }
-    }
+    if @has(id) { @has_spared(old self, id) }
   }
 
   claim identical(@kept, old @kept) and identical(@sites, old @sites)
@@ -421,7 +420,26 @@ pub spec fn Heap.has_spared_any(self, before: Heap, value: Value) -> Bool {
   if value is :array(id) and before.has(id) { @has_spared(before, id) } else { true }
 }
 
-pub spec fn Heap.is_kept(self, id: ArrayId) -> Bool { @has(id) and @kept.has(id.slot) }
+// It has spared the roots, the kept arrays, and any array that's held by one which it spared.
+pub spec fn Heap.has_spared_reachable(self, before: Heap, roots: [Value]) -> Bool {
+  (every root in roots { @has_spared_any(before, root) })
+    and (every id: ArrayId { @has_spared(before, id) or not before.is_kept(id) })
+    and every id: ArrayId {
+      not @has_spared(before, id)
+        or every at: Int { @has_spared_any(before, before.array_at(id).value_at(at)) }
+    }
+}
+
+// How many more times an array has been kept than released.
+pub spec fn Heap.times_kept(self, id: ArrayId) -> Int { @kept.get(id.slot) else 0 }
+
+pub spec fn Heap.has_kept(self, before: Heap, id: ArrayId, change: Int) -> Bool {
+  identical(@slots, before.slots) and every other: ArrayId {
+    @times_kept(other) == before.times_kept(other) + if other.slot == id.slot { change } else { 0 }
+  }
+}
+
+pub spec fn Heap.is_kept(self, id: ArrayId) -> Bool { @has(id) and @times_kept(id) > 0 }
 
 // All that has been reached is pending, or has had its children reached too.
 spec fn Heap.has_marked(self, marks: Marks, roots: [Value]) -> Bool {
