@@ -8,6 +8,7 @@ import ./code { Code }
 import ./operators { as_array, as_bool, as_index, as_int, as_length, is_at_most, is_equal, is_less }
 import ./quick
 import ./stack { Frame, Stack }
+import ./walk { Walk }
 
 pub type Interpreter { stack: Stack, runner: Runner }
 
@@ -102,10 +103,8 @@ inline fn Interpreter.run_to_end(edit self, code: Code, edit heap: Heap, edit fr
       }
       :next_element(index, item, array, cursor, body) => {
         source = as_array(registers[array])
-        if heap.first_from(source, as_int(registers[cursor])) is some(element) {
-          registers[index] = :int(element.index)
-          registers[item] = element.value
-          registers[cursor] = :int(element.index + 1)
+        from = as_int(registers[cursor])
+        if (Walk { index, item, cursor }).step(source, from, edit registers, edit heap) {
           frame.next = body
         }
       }

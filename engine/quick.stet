@@ -9,6 +9,7 @@ import ./code { Address, Code }
 import ./operators { is_at_most, is_equal, is_less }
 import ./quick_code { Quick, near_count }
 import ./stack { Frame, Stack }
+import ./walk { Walk }
 
 // Returns the frame that it stopped in, whose next instruction is the first that it couldn't run.
 pub fn run(
@@ -155,10 +156,7 @@ inline fn run_frame(
       :next_element(index, item, array, cursor, body) => {
         :array(id) = registers[array] else break
         :int(from) = registers[cursor] else break
-        if heap.first_from(id, from) is some(element) {
-          registers[index] = :int(element.index)
-          registers[item] = element.value
-          registers[cursor] = :int(element.index + 1)
+        if (Walk { index, item, cursor }).step(id, from, edit registers, edit heap) {
           at = body
           continue
         }
