@@ -60,14 +60,25 @@ pub fn Column.copy_lanes(edit self, source: Column, count: Lanes) {
 // Works out each lane's word from its number and its word in another column, until `apply` gives
 // none. Returns how many it worked out.
 pub inline fn Column.map(edit self, a: Column, count: Lanes, apply: fn(Int, Int) -> Int?) -> Lanes {
+  claim result <= count and @kind == old @kind and @stride == old @stride
+  claim every lane in 0..result { apply(lane, a.word(lane)) == @words[lane] }
+
   if a.stride is some(stride) {
     var word = a.words[0]
     for lane in 0..count {
+      invariant word == a.word(lane)
+      invariant every done in 0..lane { apply(done, a.word(done)) == @words[done] }
+
       @words[lane] = apply(lane, word) else return lane
+      proof takes_a_stride(a.words[0], stride, lane)
       word = word +% stride  // Only a word that's past the last lane can wrap.
     }
   } else {
-    for lane in 0..count { @words[lane] = apply(lane, a.words[lane]) else return lane }
+    for lane in 0..count {
+      invariant every done in 0..lane { apply(done, a.word(done)) == @words[done] }
+
+      @words[lane] = apply(lane, a.words[lane]) else return lane
+    }
   }
 
   count
@@ -141,4 +152,8 @@ pub fn Column.select(edit self, source: Column, mask: Column, count: Lanes) -> L
 
 pub inline fn Column.has_array(self, word: Int, count: Lanes) -> Bool {
   @kind is :array and @find(word, count) < count
+}
+
+proof fn takes_a_stride(first: Int, stride: Int, lane: Lanes) {
+  claim (first +% stride *% lane) +% stride == first +% stride *% (lane + 1)
 }
