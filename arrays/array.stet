@@ -7,7 +7,7 @@
 import ../value { Type, Value }
 import ../word { value_of }
 import ./additions { Additions }
-import ./bulk { Steps, after_stores }
+import ./bulk { Steps, after_stores, value_from }
 import ./cells { Cells }
 import ./counting { count_below, count_stops_at, counts_agree, index_limit, none_or_all }
 import ./gaps { Gaps }
@@ -402,7 +402,7 @@ pub spec fn Array.has_stored_run(self, before: Array, from: Int, kind: Type, wor
       identical(
         @value_at(at),
         if from <= at < from + words.size {
-          value_of(kind, words[at - from])
+          value_from(kind, words[at - from])
         } else {
           before.value_at(at)
         },

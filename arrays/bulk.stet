@@ -42,6 +42,13 @@ pub spec fn last_store(indexes: [Int], count: Int, index: Int) -> Int? {
   if indexes[count - 1] == index { count - 1 } else { last_store(indexes, count - 1, index) }
 }
 
+pub proof fn finds_stores(indexes: [Int], count: Int) {
+  require count <= indexes.size
+  claim every k in 0..count { last_store(indexes, count, indexes[k]) is not none }
+
+  if count > 0 { finds_stores(indexes, count - 1) }
+}
+
 pub proof fn stores_carry_on(indexes: [Int], done: Int, count: Int) {
   require 0 <= done, 0 <= count, done + count <= indexes.size
   claim every index: Int {
@@ -53,6 +60,11 @@ pub proof fn stores_carry_on(indexes: [Int], done: Int, count: Int) {
   }
 
   if count > 0 { stores_carry_on(indexes, done, count - 1) }
+}
+
+// A proof's lists may hold numbers that are too large to be words.
+pub spec fn value_from(kind: Type, word: Int) -> Value {
+  if Int.min_value() <= word <= Int.max_value() { value_of(kind, word) } else { :gap }
 }
 
 // What an index has after the first `count` stores, if it had `before`.
@@ -67,7 +79,7 @@ pub spec fn after_stores(
   require count <= indexes.size, count <= words.size
 
   if last_store(indexes, count, index) is some(found) {
-    value_of(kind, words[found])
+    value_from(kind, words[found])
   } else {
     before
   }

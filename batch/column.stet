@@ -113,6 +113,9 @@ pub inline fn Column.zip(
 
 // Returns the first lane that has the word, or `count` if none does.
 pub inline fn Column.find(self, word: Int, count: Lanes) -> Lanes {
+  claim result <= count and every lane in 0..result { @word(lane) != word }
+  claim result == count or @word(result) == word
+
   if not @is_constant() { return @search(word, count) }
   if @words[0] == word { 0 } else { count }
 }
@@ -130,19 +133,33 @@ simd fn Column.search(self, word: Int, count: Lanes) -> Lanes {
 
 // Stores every lane's word, for code that needs them side by side.
 pub simd fn Column.write_out(edit self, count: Lanes) {
+  claim @kind == old @kind and @stride == old @stride and @words[0] == old @words[0]
+  claim @stride is not none or @words == old @words
+  claim every lane in 0..count { @words[lane] == (old self).word(lane) }
+
   stride = @stride else return
   var word = @words[0]
   for lane in 0..count {
+    invariant word == (old self).word(lane) and @words[0] == old @words[0]
+    invariant every done in 0..lane { @words[done] == (old self).word(done) }
+
     @words[lane] = word
+    proof takes_a_stride(@words[0], stride, lane)
     word = word +% stride
   }
 }
 
 // Copies the lanes where a column of bools is true, and returns how many there are.
 pub fn Column.select(edit self, source: Column, mask: Column, count: Lanes) -> Lanes {
+  claim if mask.are_bools(count) { @words[..result] == source.words_where(mask, count) }
+
   @start(source.kind)
   var selected = 0
   for lane in 0..count {
+    invariant if mask.are_bools(count) {
+      0 <= selected <= lane and @words[..selected] == source.words_where(mask, lane)
+    }
+
     @words[selected] = source.word(lane)
     selected += mask.word(lane)
   }
@@ -152,6 +169,36 @@ pub fn Column.select(edit self, source: Column, mask: Column, count: Lanes) -> L
 
 pub inline fn Column.has_array(self, word: Int, count: Lanes) -> Bool {
   @kind is :array and @find(word, count) < count
+}
+
+pub spec fn Column.are_bools(self, count: Lanes) -> Bool {
+  every lane in 0..count { 0 <= @word(lane) <= 1 }
+}
+
+// The words of the first lanes.
+pub spec fn Column.first_words(self, count: Lanes) -> [Int] {
+  claim result.size == count and every lane in 0..count { result[lane] == @word(lane) }
+
+  if count == 0 { [] } else { @first_words(count - 1) + [@word(count - 1)] }
+}
+
+// The same, for those where a column of bools is true.
+pub spec fn Column.words_where(self, mask: Column, count: Lanes) -> [Int] {
+  claim result.size <= count
+
+  if count == 0 { return [] }
+  earlier = @words_where(mask, count - 1)
+  if mask.word(count - 1) == 1 { earlier + [@word(count - 1)] } else { earlier }
+}
+
+pub proof fn Column.picks_all_or_none(self, mask: Column, count: Lanes) {
+  claim if every lane in 0..count { mask.word(lane) == 1 } {
+    @words_where(mask, count) == @first_words(count)
+  }
+
+  claim if every lane in 0..count { mask.word(lane) != 1 } { @words_where(mask, count).size == 0 }
+
+  if count > 0 { @picks_all_or_none(mask, count - 1) }
 }
 
 proof fn takes_a_stride(first: Int, stride: Int, lane: Lanes) {
