@@ -17,6 +17,21 @@ test "a distant write allocates no cells, and converts none" {
   expect array.length == index + 1
 }
 
+test "a write into the middle of a huge gap adds no cells" {
+  var array = counting_array(1000)
+  for n in 0..1000 { array.set((1 << 40) + n, :int(1)) }
+  array.set(each(1065, 1 << 39, (1 << 40) - 100), :float(0.5))
+  expect array.cell_count() == 1000 and array.outlier_count() == 1001 and array.storage() == :bytes
+}
+
+test "a write into a gap turns the array dense if it makes the outliers fill one cell in 4" {
+  var array = HoleyArray.new(:bytes)
+  for index in 301..401 { array.set(index, :int(1)) }
+  expect array.cell_count() == 0
+  array.set(150, :int(1))
+  expect array.cell_count() == 401 and array.outlier_count() == 0
+}
+
 test "a small gap stays dense" {
   var array = counting_array(1000)
   array.set(1064, :int(0))
@@ -133,7 +148,6 @@ test "an array agrees with a hash map" (seed: u64, start: Storage) {
     expect_same(edit array, model)
     expect array.storage() == start or model.calls_for(array.storage())
 
-    // A test can only sample the condition of `set`'s claim on a distant write, so this is exact.
     var stretched = copy array
     last = model.elements.keys().max() else -1
     stretched.set(last + distant_skips[rng.below(distant_skips.size)] + 1, usual)

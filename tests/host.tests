@@ -1,4 +1,5 @@
-import morph { CallFailed, Element, Layout, Machine }
+import morph { CallFailed, Element, Layout, Machine, Value }
+import random
 import morph/script { function }
 
 test "the host's arrays take the narrowest storage too" {
@@ -73,4 +74,63 @@ test "a collection that comes while an array is being created spares its items" 
   }
 
   expect machine.array_count() == 20_001 and machine.length(first) == 0
+}
+
+// The plain version of an array that only holds others, by their positions in a list of these.
+data Node { array: Value, times_kept: Int = 1, children: Map<Int, Int> = Map() }
+
+fn reachable(nodes: [Node]) -> List<Int> {
+  var found = List.filled_by(nodes.size, n => n).filter(n => nodes[n].times_kept > 0), done = 0
+  while done < found.size {
+    for _, child in nodes[found[done]].children { found.push_unique(child) }
+    done += 1
+  }
+
+  found
+}
+
+// The claims on these calls only cover those that return, so this also looks for panics.
+test "whatever the host does, a collection leaves just the arrays that it can reach" (seed: u64) {
+  var rng = random.new(seed), machine = Machine.new([])
+  var nodes: List<Node> = [Node { array: machine.new_array() }]
+  for _ in 0..100 {
+    live = reachable(nodes)
+    one = rng.choice(live) else 0
+    other = rng.choice(live) else 0
+    index = rng.choice([0, 1, rng.below(60), 1000 + rng.below(9), rng.below(9) << 30]) else 0
+    match rng.below(8) {
+      0 => nodes.push(Node {
+        array: machine.new_array([nodes[one].array]),
+        children: Map.of_pairs([(0, one)]),
+      })
+      1 => nodes.push(Node { array: machine.new_array() })
+      2 | 3 if one > 0 and nodes[one].times_kept > 0 => {
+        machine.release(nodes[one].array)
+        nodes[one].times_kept -= 1
+      }
+      4 => {
+        machine.set(nodes[one].array, index, :gap)
+        _ = nodes[one].children.swap_remove(index)
+      }
+      5 => {
+        machine.collect()
+        expect machine.array_count() == live.size
+        for n, node in nodes {
+          if not live.has(n) { expect machine.length(node.array) fails :unknown_array }
+        }
+      }
+      6 if rng.below(4) == 0 => {
+        machine.keep(nodes[one].array)
+        nodes[one].times_kept += 1
+      }
+      else => {
+        machine.set(nodes[one].array, index, nodes[other].array)
+        nodes[one].children[index] = other
+      }
+    }
+
+    for at, child in nodes[one].children {
+      expect machine.get(nodes[one].array, at) == nodes[child].array
+    }
+  }
 }
