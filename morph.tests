@@ -273,6 +273,108 @@ test "nor do they in a loop that takes several batches" (seed: u64) {
   expect_same_either_way(seed, if seed % 2 == 0 { 508 } else { 1020 })
 }
 
+// Runs a loop over two arrays of 60 bytes both ways, and returns whether that left the same.
+fn is_same_either_way(setup: [Statement], body: [Statement]) -> Bool {
+  names: List<Text> = ["a", "b", "c"]
+  start = names.map(name => assign(name, int(0))) + setup
+  finish = give_back(array_of(names.map(name => local(name))))
+  program = [
+    function("main", ["xs", "ys", "rows"], start + [for_range("i", int(0), int(30), body), finish]),
+  ]
+  var machine = Machine.new(program), slow = Machine.new(program)
+  slow.slow_down()
+  lists = List.filled(2, List.filled_by(60, n => Value.int(n)))
+  outcome(edit machine, arguments(edit machine, lists, []))
+      == outcome(edit slow, arguments(edit slow, lists, []))
+    and machine.sites() == slow.sites()
+}
+
+// Each way for a pass to touch an array. One that reads it adds what it saw to the variable.
+fn touches(name: Str) -> List<List<Statement>> {
+  i = local("i")
+  xs = local("xs")
+  key = i.times(i).remainder(int(71))
+  seen = local("seen_{name}")
+  sum = for_range("k_{name}", int(0), int(4), [
+    assign("seen_{name}", seen.plus(xs.at(local("k_{name}")))),
+  ])
+  reads = [xs.at(i), xs.at(i.plus(int(1))), xs.at(int(5)), xs.length()]
+  reads.map(item => List.filled(1, assign(name, local(name).plus(item)))) + [
+    [assign("seen_{name}", int(0)), sum, assign(name, local(name).plus(seen))],
+    [xs.set(i, i.plus(int(100)))],
+    [xs.set(i.plus(int(50)), int(7))],
+    [xs.push(i)],
+    [
+      when(
+        xs.at(key).has_type(:gap),
+        [xs.set(key, int(1))],
+        [xs.set(key, xs.at(key).plus(int(1)))],
+      ),
+    ],
+  ]
+}
+
+// Random loops seldom have two statements that get in each other's way, and nothing else that does.
+test "a batch keeps the order of any three statements that touch one array" {
+  set_time_limit(120s)
+  for first in touches("a") {
+    for second in touches("b") {
+      for third in touches("c") { expect is_same_either_way([], first + second + third) }
+    }
+  }
+}
+
+test "a loop that only looks fit for batches gives the same answers" {
+  (a, b, c, i, k, xs) = (local("a"), local("b"), local("c"), local("i"), local("k"), local("xs"))
+  key = i.times(i).remainder(int(3))
+  sum_rows: List<Statement> = [
+    assign("a", int(0)),
+    for_range("k", int(0), int(2), [assign("a", a.plus(local("rows").at(k).at(int(0))))]),
+    assign("b", b.plus(a)),
+  ]
+
+  swap_twice = for_range("k", int(0), int(2), [assign("c", a), assign("a", b), assign("b", c)])
+  bodies: List<List<Statement>> = [
+    // Only the first pass of the inner loop reads the array that's changed.
+    sum_rows + [xs.set(int(0), i)],
+    sum_rows + [xs.set(key, xs.at(key).plus(int(1)))],
+    // A branch that's left to the interpreter has a site, before the batch's own.
+    [when(i.equals(int(99)), [assign("a", new_array())]), xs.push(array_of([i]))],
+    // An inner loop carries each variable in the other.
+    [assign("a", i), assign("b", int(7)), swap_twice, xs.push(b)],
+    // A tally's variable, or one that moves by a fixed amount, is assigned twice.
+    [assign("c", int(5)), assign("c", xs.at(key)), xs.set(key, c.plus(int(1)))],
+    [xs.push(a), assign("a", a.plus(int(1))), assign("a", a.plus(int(2)))],
+    // A new array is read in the pass that creates it.
+    [assign("a", array_of([i])), local("ys").push(a.at(int(0)))],
+    [
+      assign("a", array_of([i])),
+      for_range("k", int(0), int(1), [assign("b", a.length()), assign("a", k.plus(b))]),
+    ],
+  ]
+
+  expect is_same_either_way([], each(bodies))
+}
+
+test "a batch doesn't push past the greatest length" {
+  xs = local("xs")
+  expect is_same_either_way([xs.resize(int(Int.max_value() - 20))], [xs.push(local("i"))])
+}
+
+test "a batch doesn't hide from a site what a tally in one of its older arrays teaches it" {
+  xs = local("xs")
+  key = local("i").times(local("i")).remainder(int(2))
+  body = [xs.set(key, xs.at(key).plus(int(100))), local("made").push(array_of([int(0), int(0)]))]
+  fill = for_range("i", int(0), local("count"), body)
+  var machine = Machine.new([function("fill", ["xs", "made", "count"], [fill])])
+  expect machine.code.plans is [plan] and plan.tally is not none
+  made = machine.new_array()
+  _ = machine.call("fill", [machine.new_array([:int(0)]), made, :int(1)])
+  _ = machine.call("fill", [machine.get(made, 0), made, :int(20)])
+  storages = machine.elements(made)[4..6].map(each => machine.layout(each.value).storage)
+  expect storages == [:bytes, :ints]
+}
+
 test "a batch doesn't hide from a site what one of its older arrays learns" {
   fill =
     for_range("i", int(0), int(20), [assign("x", array_of([int(1)])), local("xs").push(local("x"))])
