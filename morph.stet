@@ -91,11 +91,7 @@ pub fn Machine.new_array(edit self, items: [Value] = []) -> Value fails Fault {
       and every at, item in items { identical(@stored(result).value_at(at), item) }
   }
 
-  for done, item in items {
-    invariant every at in 0..done { @knows(items[at]) }
-
-    @check(item)
-  }
+  for item in items { @check(item) }
 
   if @heap.is_collection_due() { @heap.collect(items) }
   spec collected = @heap

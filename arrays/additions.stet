@@ -95,18 +95,12 @@ inline fn Additions.make_in<T: Plain>(
   narrow: fn(Int) -> T?,
 ) -> (Size, Int) {
   require 0 <= start <= lowest
+  claim result.0 <= @indexes.size
 
   var filled = 0
   for at, index in @indexes {
-    invariant every done in 0..at { lowest <= @indexes[done] < start + items.size }
     invariant every cell: Int { (old gaps).has(cell) or not gaps.has(cell) }
-    invariant filled >= 0
     invariant count_filled(gaps, items.size) == count_filled(old gaps, items.size) + filled
-    invariant every cell in 0..items.size {
-      before: Value = if (old gaps).has(cell) { :gap } else { :int(widen((old items)[cell])) }
-      after: Value = if gaps.has(cell) { :gap } else { :int(widen(items[cell])) }
-      @turn(at, start + cell, before, after)
-    }
 
     spec earlier_gaps = gaps
     if index < lowest or index - start >= items.size { return (at, filled) }

@@ -161,15 +161,7 @@ inline fn fill<T: Plain>(edit items: [T], steps: Steps, item: T) -> Bool {
   Steps { from, stride, count } = steps
   last = i128(from) + i128(stride) * (count - 1)
   if not (0 <= from < items.size and 0 <= last < items.size) { return false }
-  for step in 0..count {
-    invariant every done in 0..step { 0 <= steps.at(done) < items.size }
-    invariant every at in 0..items.size {
-      is_done = any done in 0..step { steps.at(done) == at }
-      identical(items[at], if is_done { item } else { (old items)[at] })
-    }
-
-    items[from + step * stride] = item
-  }
+  for step in 0..count { items[from + step * stride] = item }
 
   true
 }
@@ -199,18 +191,6 @@ inline fn scatter<T: Plain>(
   }
 
   for at, index in indexes {
-    invariant every done in 0..at { 0 <= indexes[done] < items.size }
-    invariant every cell in 0..items.size {
-      identical(
-        some(items[cell]),
-        if last_store(indexes, at, cell) is some(found) {
-          narrow(words[found])
-        } else {
-          some((old items)[cell])
-        },
-      )
-    }
-
     if not 0 <= index < items.size { return at }
     items[index] = narrow(words[at]) else return at
   }

@@ -25,7 +25,7 @@ pub proof fn counts_differ_at(end: Int, index: Int, a: fn(Int) -> Bool, b: fn(In
   require 0 <= index < end, every at in 0..end { at == index or a(at) == b(at) }
   claim count_below(end, a) - Int(a(index)) == count_below(end, b) - Int(b(index))
 
-  if index == end - 1 { counts_agree(index, a, b) } else { counts_differ_at(end - 1, index, a, b) }
+  if index < end - 1 { counts_differ_at(end - 1, index, a, b) }
 }
 
 // The indexes from `from` on add nothing if none of them passes.
@@ -63,7 +63,7 @@ pub proof fn count_moves(end: Int, start: Int, test: fn(Int) -> Bool, moved: fn(
   require every at in 0..start + end { moved(at) == (at >= start and test(at - start)) }
   claim count_below(start + end, moved) == count_below(end, test)
 
-  if end > 0 { count_moves(end - 1, start, test, moved) } else { count_stops_at(0, start, moved) }
+  if end > 0 { count_moves(end - 1, start, test, moved) }
 }
 
 // How many of the first cells aren't gaps.
@@ -74,17 +74,12 @@ pub proof fn gap_changes(before: Gaps, after: Gaps, end: Int, index: Int) {
   require every at in 0..end { at == index or after.has(at) == before.has(at) }
   claim count_filled(after, end)
     == count_filled(before, end) + Int(before.has(index)) - Int(after.has(index))
-
-  counts_differ_at(end, index, at => not before.has(at), at => not after.has(at))
 }
 
 pub proof fn gaps_follow(before: Gaps, after: Gaps, from: Int, end: Int) {
   require 0 <= from <= end <= 1 << 62
   require every at in 0..end { after.has(at) == (at >= from or before.has(at)) }
   claim count_filled(after, end) == count_filled(before, from)
-
-  count_stops_at(from, end, at => not after.has(at))
-  counts_agree(from, at => not before.has(at), at => not after.has(at))
 }
 
 pub proof fn elements_follow(gaps: Gaps, from: Int, end: Int) {

@@ -8,10 +8,7 @@ import ../word { value_of }
 import ./additions { Additions }
 import ./bulk { after_stores }
 import ./cells { Cells }
-import ./counting {
-  count_below, count_filled, count_stops_at, counts_agree, elements_follow, gap_changes,
-  gaps_follow, none_or_all,
-}
+import ./counting { count_below, count_filled, elements_follow, gap_changes, gaps_follow }
 import ./gaps { Gaps }
 import ./marks { Marks }
 import ./storage { Storage, narrowest_for }
@@ -26,7 +23,6 @@ pub type Dense { cells: Cells, gaps: Gaps, gap_count: Int }
 pub fn Dense.new(storage: Storage) -> Dense {
   claim result.storage() == storage and result.cell_count() == 0
 
-  proof elements_follow(Gaps.new(), 0, 0)
   Dense { cells: Cells.new(storage), gaps: Gaps.new(), gap_count: 0 }
 }
 
@@ -37,7 +33,6 @@ pub fn Dense.of(take cells: Cells) -> Dense {
   claim every at: Int { identical(result.value_at(at), cells.get(at) else :gap) }
 
   gaps = Gaps.new()
-  proof elements_follow(gaps, 0, cells.count())
   Dense { cells, gaps, gap_count: 0 }
 }
 
@@ -47,7 +42,6 @@ pub fn Dense.into_cells(take self) -> Cells {
     every at: Int { identical(result.get(at) else :gap, @value_at(at)) }
   }
 
-  proof none_or_all(@cells.count(), at => not @gaps.has(at))
   take @cells
 }
 
@@ -90,9 +84,6 @@ pub spec fn Dense.has(self, index: Int) -> Bool { @value_at(index) is not :gap }
 pub proof fn Dense.counts_elements(self, end: Int) {
   require end >= @cell_count()
   claim @element_count() == count_below(end, at => @has(at))
-
-  counts_agree(@cells.count(), at => not @gaps.has(at), at => @has(at))
-  count_stops_at(@cells.count(), end, at => @has(at))
 }
 
 // Returns the first index, at or after this one, that has an element.
@@ -103,11 +94,7 @@ pub inline fn Dense.first_from(self, from: Size) -> Int? {
   }
 
   var index = from
-  while @gaps.has(index) {
-    invariant index >= from and every at in from..index { @gaps.has(at) }
-
-    index += 1
-  }
+  while @gaps.has(index) { index += 1 }
 
   if index < @cells.count() { index } else { none }
 }
@@ -127,12 +114,6 @@ pub fn Dense.list_indexes(self, from: Size, start: Int, edit out: [Int]) -> Size
     spec next = if count == 0 { from } else { out[count - 1] - start + 1 }
 
     invariant count <= out.size and next <= index and every at in next..index { not @has(at) }
-    invariant every k in 0..count {
-      previous = if k == 0 { from } else { out[k - 1] - start + 1 }
-      out[k] - start >= previous
-        and @has(out[k] - start)
-        and every at in previous..out[k] - start { not @has(at) }
-    }
 
     if count == out.size { break }
     out[count] = start + index
@@ -150,10 +131,6 @@ pub fn Dense.read_ints(self, indexes: [Int], start: Int, edit out: [Int]) -> Siz
   claim every at in 0..result { @value_at(indexes[at] - start) is :int(n) and n == out[at] }
 
   for at, index in indexes {
-    invariant every done in 0..at {
-      @value_at(indexes[done] - start) is :int(n) and n == out[done]
-    }
-
     if index < start or @gaps.has(index - start) { return at }
     out[at] = match @cells {
       :bytes(items) => Int(items.get(index - start) else return at)
@@ -172,7 +149,6 @@ pub inline fn Dense.cells_without_gaps(self, from: Size, to: Size) -> read Cells
       and every at in from..min(to, @cell_count()) { identical(cells.get(at), some(@value_at(at))) }
   }
 
-  proof none_or_all(@cells.count(), at => not @gaps.has(at))
   is_part = to - from < @cells.count()
   is_clear = @gap_count == 0 or (is_part and @gaps.has_none_in(from, to))
   if is_clear { @cells } else { none }
@@ -220,7 +196,6 @@ pub inline fn Dense.try_push(edit self, value: Value) -> Bool {
     identical(@value_at(at), if result and at == end { value } else { (old self).value_at(at) })
   }
 
-  proof elements_follow(@gaps, @cells.count(), @cells.count() + 1)
   @cells.try_push(value)
 }
 
@@ -237,7 +212,6 @@ pub inline fn Dense.try_pop(edit self) -> Value? {
     identical(@value_at(at), if at >= @cell_count() { :gap } else { (old self).value_at(at) })
   }
 
-  proof if last >= 0 { elements_follow(@gaps, last, last + 1) }
   if @gaps.has(@cells.count() - 2) { none } else { @cells.pop() }
 }
 
@@ -279,8 +253,6 @@ pub fn Dense.replace_words(edit self, indexes: [Int], kind: Type, words: [Int]) 
 
   count = bulk.replace_words(edit @cells, indexes, kind, words)
   for done, index in indexes[..count] {
-    invariant @gap_count <= old @gap_count
-    invariant @cells.count() - @gap_count == count_filled(@gaps, @cells.count())
     invariant every at: Int {
       @gaps.has(at) == ((old @gaps).has(at) and bulk.last_store(indexes, done, at) is none)
     }
@@ -371,8 +343,6 @@ pub proof fn Dense.keeps_widening(self, middle: Dense, before: Dense) {
   }
 
   claim @is_widened_as_needed(before)
-
-  prove every other: Storage { middle.would_fit(other) or not @would_fit(other) }
 }
 
 // Leaves a gap in place of an element.
@@ -385,7 +355,6 @@ pub fn Dense.remove(edit self, index: Size) {
 
   if index == @cells.count() - 1 { return @truncate(index) }
   if @gaps.add(index) { @gap_count += 1 }
-  proof gap_changes(old @gaps, @gaps, @cells.count(), index)
 }
 
 // Removes the elements from an index on, and the cells of any gaps that would be left at the end.
@@ -415,10 +384,6 @@ fn remove_gaps(edit gaps: Gaps, from: Size, to: Size) -> Int {
 
   var count = 0
   for index in from..to {
-    invariant every at: Int {
-      gaps.has(at) == (not from <= at < index and (old gaps).has(at))
-    }
-
     invariant count_filled(gaps, to) == count_filled(old gaps, to) + count
 
     spec before = gaps

@@ -5,7 +5,7 @@
 
 import ../value { Value }
 import ./additions { Additions }
-import ./counting { count_below, counts_add_up, counts_agree, index_limit }
+import ./counting { count_below, index_limit }
 import ./dense { Dense }
 import ./marks { Marks }
 import ./next { are_next, is_next }
@@ -64,7 +64,6 @@ pub proof fn Far.counts_elements(self) {
   claim @cell_count() <= 16 * @true_count()
 
   @parts.counts_elements()
-  counts_agree(index_limit, at => @parts.has(at), at => @has(at))
 }
 
 pub inline fn Far.get(self, index: Int) -> Value {
@@ -208,7 +207,6 @@ pub fn Far.remove(edit self, index: Int) {
   }
 
   if index == @last { @last = @parts.last() }
-  prove @parts.spans(@first, @last)
   if @parts.window.cell_count() <= @parts.window.count() * max_cells_per_element { return }
 
   // A queue's elements move along, and leave gaps behind them. Its window follows.
@@ -259,7 +257,6 @@ proof fn Parts.counts_elements(self) {
 
   @window.counts_elements()
   @table.elements.counts_elements()
-  counts_add_up(index_limit, at => @window.has(at), at => @table.elements.has(at), at => @has(at))
 }
 
 inline fn Parts.get(self, index: Int) -> Value {
@@ -318,11 +315,9 @@ fn Parts.gather(edit self, first: Int, last: Int) {
   var cells = Dense.new(:bytes)
   @copy_into(edit cells, first, first, last)
   self = Parts { window: Window.of(first, cells), table: OrderedTable.new() }
-  prove @is_same_as(old self)
   proof {
     (old self).counts_elements()
     @window.counts_elements()
-    counts_agree(index_limit, at => (old self).has(at), at => @window.has(at))
   }
 }
 
@@ -360,7 +355,6 @@ fn Parts.copy_into(self, edit dense: Dense, start: Int, first: Int, last: Int) {
   @copy_one(edit dense, start, first, proof_only(before))
   @copy_one(edit dense, start, last, proof_only(before))
   for index in @window.first..@window.end() {
-    invariant dense.cell_count() == last + 1 - start and @is_partly_in(dense, start, before)
     invariant every at in @window.first..index { not @has(at) or dense.has(at - start) }
 
     if @window.get(index) is not :gap { @copy_one(edit dense, start, index, proof_only(before)) }
@@ -395,7 +389,6 @@ inline fn Parts.copy_one(
   }
 
   dense.put(index - start, @get(index))
-  proof dense.keeps_widening(old dense, before)
 }
 
 // Whether the cells have what they had before, and some of these elements.

@@ -41,11 +41,6 @@ pub fn Gaps.add_range(edit self, from: Size, to: Size) {
   end = (to + 63) >> 6
   if end > @words.size { @words.grow_to(end, 0) }
   for number in from >> 6..end {
-    invariant @words.size >= end
-    invariant every at: Int {
-      @has(at) == ((from <= at < to and at >> 6 < number) or (old self).has(at))
-    }
-
     @words[number] = with_bits(@words[number], from - number * 64, to - number * 64)
   }
 }
@@ -56,8 +51,6 @@ pub fn Gaps.has_none_in(self, from: Size, to: Size) -> Bool {
   }
 
   for number in from >> 6..min((to + 63) >> 6, @words.size) {
-    invariant every at in from..to { at >> 6 >= number or not @has(at) }
-
     if has_bits(@words[number], from - number * 64, to - number * 64) { return false }
   }
 

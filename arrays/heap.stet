@@ -86,12 +86,8 @@ pub inline fn Heap.create_from(
 
   id = @create(site)
   for position in 0..count {
-    invariant are_vacant(@vacant, @slots)
     invariant @has_added(old self, id) and @array_at(id).length() == position
     invariant every at in 0..position { identical(@array_at(id).value_at(at), value_at(at)) }
-    invariant if every at in 0..count { value_at(at) is :gap or learned.fits(value_at(at)) } {
-      @array_at(id).storage() == learned and @has_learned_nothing(old self)
-    }
 
     _ = @push(id, value_at(position))
   }
@@ -231,9 +227,7 @@ pub fn Heap.set_run(edit self, id: ArrayId, from: Index, kind: Type, words: [Int
 
   var done = 0
   while done < words.size {
-    invariant 0 <= done <= words.size and are_vacant(@vacant, @slots)
     invariant @array_at(id).has_stored_run((old self).array_at(id), from, kind, words[..done])
-    invariant @has_changed_only(old self, id) and @has_told_site(old self, id)
 
     if from + done == @array(id).cell_count() {
       count = @slots[id.slot].array.append_words(kind, words[done..])
@@ -256,7 +250,6 @@ pub fn Heap.set_all(edit self, id: ArrayId, indexes: [Int], kind: Type, words: [
   while done < words.size {
     invariant 0 <= done <= words.size and are_vacant(@vacant, @slots)
     invariant @array_at(id).has_stored_each((old self).array_at(id), indexes, kind, words, done)
-    invariant @has_changed_only(old self, id) and @has_told_site(old self, id)
 
     edit array = @slots[id.slot].array
     if indexes[done] < array.cell_count() {
@@ -382,10 +375,6 @@ fn Heap.sweep(edit self, reached: BitSet) {
 
   already_vacant = @vacant.size
   for number in 0..@slots.size {
-    invariant are_vacant(@vacant, @slots) and already_vacant <= @vacant.size
-    invariant @has_swept(old self, reached)
-    invariant every done in 0..number { reached.has(done) or @slots[done].is_vacant() }
-
     if reached.has(number) { continue }
     edit slot = @slots[number]
     if slot.is_vacant() { continue }

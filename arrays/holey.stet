@@ -8,7 +8,7 @@ import ../word { value_of }
 import ./additions { Additions }
 import ./bulk { after_stores }
 import ./cells { Cells }
-import ./counting { count_below, counts_add_up, index_limit }
+import ./counting { count_below, index_limit }
 import ./dense { Dense }
 import ./marks { Marks }
 import ./next { are_next, is_next }
@@ -55,7 +55,6 @@ pub fn HoleyArray.of(take cells: Cells) -> HoleyArray {
   claim every at: Int { identical(result.value_at(at), cells.get(at) else :gap) }
   claim every at: Int { not result.has_window_cell(at) }
 
-  proof Outliers.new().counts_elements()
   length = cells.count()
   HoleyArray { dense: Dense.of(cells), outliers: Outliers.new(), length }
 }
@@ -101,7 +100,6 @@ pub proof fn HoleyArray.has_few_cells(self) {
 
   @dense.counts_elements(index_limit)
   @outliers.counts_elements()
-  counts_add_up(index_limit, at => @dense.has(at), at => @outliers.has(at), at => @has(at))
 }
 
 pub inline fn HoleyArray.get(self, index: Int) -> Value {
@@ -128,8 +126,6 @@ pub inline fn HoleyArray.first_from(edit self, from: Length) -> Element? {
 
   var index = from
   while @dense.get(index) is some(value) {
-    invariant index >= from and every at in from..index { not @has(at) }
-
     if value is not :gap { return Element { index, value } }
     index += 1
   }
@@ -294,6 +290,8 @@ pub fn HoleyArray.set(edit self, index: Index, value: Value) {
   }
 
   claim @is_widened_as_needed(old self)
+
+  // These two are the halves of `Array.has_skipped_gap`.
   claim if index > 64 and every at: Int { at < index - 65 or not (old self).has(at) } {
     @cell_count() == (old self).cell_count()
       and @storage() == (old self).storage()

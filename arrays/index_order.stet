@@ -53,7 +53,6 @@ pub inline fn IndexOrder.first_from(edit self, from: Int) -> Int? {
     and offset + 1 < indexes.size
     and indexes[offset] < from <= indexes[offset + 1]
   @bookmark = if is_next { Position { block, offset: offset + 1 } } else { @position_of(from) }
-  prove is_position_of(@blocks, from, @bookmark.block, @bookmark.offset)
   @upcoming(0)
 }
 
@@ -89,7 +88,6 @@ pub fn IndexOrder.list(self, lowest: Int, highest: Int, edit out: [Int]) -> Size
       }
 
       if count == out.size or block[offset] > highest { return count }
-      prove every at in next..block[offset] { not @has(at) }
       out[count] = block[offset]
       count += 1
     }
@@ -119,7 +117,6 @@ pub fn IndexOrder.remove(edit self, index: Int) {
 
   split_long_block(edit @blocks)
   Position { block, offset } = @position_of(index)
-  prove block < @blocks.size and @blocks[block][offset] == index
   if @blocks[block].size == 1 {
     drop_block(edit @blocks, block)
   } else {
@@ -165,11 +162,8 @@ fn insert_in(edit blocks: [List<Int>], number: Size, index: Int) {
     is_among(blocks, at) == (at == index or is_among(old blocks, at))
   }
 
-  spec before = blocks[number]
   offset = blocks[number].partition_point(each => each < index)
   blocks[number].insert(offset, index)
-  prove every at: Int { blocks[number].has(at) == (at == index or before.has(at)) }
-  prove is_rising(blocks[number])
 }
 
 fn remove_from(edit blocks: [List<Int>], number: Size, offset: Size) {
@@ -181,10 +175,7 @@ fn remove_from(edit blocks: [List<Int>], number: Size, offset: Size) {
     is_among(blocks, at) == (at != index and is_among(old blocks, at))
   }
 
-  spec before = blocks[number]
   blocks[number].remove(offset)
-  prove every at: Int { blocks[number].has(at) == (at != index and before.has(at)) }
-  prove is_rising(blocks[number])
 }
 
 fn drop_block(edit blocks: List<List<Int>>, number: Size) {
@@ -195,8 +186,6 @@ fn drop_block(edit blocks: List<List<Int>>, number: Size) {
   }
 
   blocks.remove(number)
-  prove every other in number + 1..(old blocks).size { blocks[other - 1] == (old blocks)[other] }
-  prove every other in 0..number { blocks[other] == (old blocks)[other] }
 }
 
 fn halve(edit blocks: List<List<Int>>, number: Size) {
@@ -204,15 +193,8 @@ fn halve(edit blocks: List<List<Int>>, number: Size) {
   claim are_in_order(blocks)
   claim every at: Int { is_among(blocks, at) == is_among(old blocks, at) }
 
-  spec before = blocks[number]
   upper_half = blocks[number].split_off(block_size)
   blocks.insert(number + 1, upper_half)
-  prove every at: Int {
-    before.has(at) == (blocks[number].has(at) or blocks[number + 1].has(at))
-  }
-
-  prove every other in number + 1..(old blocks).size { blocks[other + 1] == (old blocks)[other] }
-  prove every other in 0..number { blocks[other] == (old blocks)[other] }
 }
 
 fn split_long_block(edit blocks: List<List<Int>>) {
@@ -233,9 +215,6 @@ fn blocks_of(indexes: [Int]) -> List<List<Int>> {
   })
 
   prove every at in 0..indexes.size { blocks[at / block_size][at % block_size] == indexes[at] }
-  prove every number in 0..blocks.size {
-    every at in 0..blocks[number].size { blocks[number][at] == indexes[number * block_size + at] }
-  }
 
   blocks
 }

@@ -24,11 +24,7 @@ pub inline fn Marks.reach(edit self, value: Value) {
 pub inline fn Marks.reach_all(edit self, values: [Value]) {
   claim @adds_to(old self) and every value in values { @has_reached(value) }
 
-  for done, value in values {
-    invariant @adds_to(old self) and every at in 0..done { @has_reached(values[at]) }
-
-    @reach(value)
-  }
+  for value in values { @reach(value) }
 }
 
 pub inline fn Marks.take_pending(edit self) -> u32? {

@@ -2,7 +2,7 @@
 
 import ../value { Value }
 import ./additions { Additions }
-import ./counting { count_below, count_stops_at, counts_agree, counts_differ_at, index_limit }
+import ./counting { count_below, counts_agree, counts_differ_at, index_limit }
 import ./dense { Dense }
 import ./far { Far }
 import ./marks { Marks }
@@ -58,8 +58,6 @@ pub proof fn Outliers.counts_elements(self) {
   if @far is some(far) {
     far.counts_elements()
     counts_agree(index_limit, at => far.has(at), at => @has(at))
-  } else {
-    count_stops_at(0, index_limit, at => @has(at))
   }
 }
 

@@ -7,9 +7,7 @@ import sorted { SortedMap }
 
 import ../value { Value }
 import ./additions { Additions }
-import ./counting {
-  count_below, count_stops_at, counts_agree, counts_differ_at, index_limit, none_or_all,
-}
+import ./counting { count_below, counts_agree, counts_differ_at, index_limit }
 import ./marks { Marks }
 import ./table { Table }
 
@@ -33,7 +31,6 @@ pub fn Scattered.new(bucket_count: Size = 1) -> Scattered {
 
   table = Table.new(bucket_count)
   overflow = Overflow.new()
-  proof count_stops_at(0, index_limit, at => value_among(table, overflow, at) is not :gap)
   Scattered { table, overflow, count: 0 }
 }
 
@@ -55,7 +52,6 @@ pub proof fn Scattered.counts_elements(self) {
   }
 
   counts_agree(index_limit, at => value_among(@table, @overflow, at) is not :gap, at => @has(at))
-  none_or_all(index_limit, at => @has(at))
 }
 
 pub inline fn Scattered.get(self, index: Int) -> Value {
@@ -72,8 +68,6 @@ pub fn Scattered.read_ints(self, indexes: [Int], edit out: [Int]) -> Size {
   claim every at in 0..result { @value_at(indexes[at]) is :int(n) and n == out[at] }
 
   for at, index in indexes {
-    invariant every done in 0..at { @value_at(indexes[done]) is :int(n) and n == out[done] }
-
     if indexes.get(at + lookahead) is some(later) { @prefetch(later) }
     :int(n) = @get(index) else return at
     out[at] = n
@@ -90,7 +84,6 @@ pub inline fn Scattered.try_replace(edit self, index: Int, value: Value) -> Bool
   }
 
   is_done = @table.find(index) is some(place) and @table.try_set(place, value)
-  proof same_indexes(old @table, old @overflow, @table, @overflow)
   is_done
 }
 
@@ -113,7 +106,6 @@ pub fn Scattered.add_words(edit self, additions: Additions, lowest: Int, highest
       if (old self).has(at) { @has(at) } else { not @has(at) or lowest <= at <= highest }
     }
 
-    invariant every at in 0..done { lowest <= additions.indexes[at] <= highest }
     invariant every at: Int {
       additions.turn(done, at, (old self).value_at(at), @value_at(at))
     }
@@ -175,7 +167,6 @@ pub fn Scattered.put(edit self, index: Int, value: Value) -> Bool {
 
   if @table.find(index) is some(place) {
     @table.set(place, value)
-    proof same_indexes(old @table, old @overflow, @table, @overflow)
     return false
   }
 
@@ -262,7 +253,6 @@ fn Scattered.rehash(edit self, bucket_count: Size) {
   var table = Table.new(bucket_count), overflow = Overflow.new()
   indexes = @indexes()
   for done, index in indexes {
-    invariant are_apart(table, overflow)
     invariant every at: Int {
       identical(
         value_among(table, overflow, at),
@@ -344,12 +334,6 @@ proof fn same_indexes(table: Table, overflow: Overflow, new_table: Table, new_ov
   }
 
   claim count_among(new_table, new_overflow) == count_among(table, overflow)
-
-  counts_agree(
-    index_limit,
-    at => value_among(table, overflow, at) is not :gap,
-    at => value_among(new_table, new_overflow, at) is not :gap,
-  )
 }
 
 proof fn one_index(

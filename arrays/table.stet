@@ -1,7 +1,7 @@
 // A hash table in which an index can only be in one bucket, of eight places.
 
 import ../value { Value }
-import ./bucket { Bucket, Places, bucket_size, emptied, never_used }
+import ./bucket { Bucket, bucket_size, emptied, never_used }
 import ./cells { Cells }
 import ./marks { Marks }
 
@@ -163,10 +163,6 @@ pub fn Table.list_indexes(self, capacity: Size) -> List<Int> {
       listed.has(at) == (@place_of(at) is some(place) and place < number * 8)
     }
 
-    invariant every j in 0..listed.size {
-      every i in 0..j { listed[i] != listed[j] }
-    }
-
     var taken = bucket.taken()
     while taken.pop_first() is some(offset) {
       invariant every at in 0..8 {
@@ -196,14 +192,12 @@ pub fn Table.mark_children(self, edit marks: Marks) {
 
   if @values.storage() is not :mixed { return }
   for number, bucket in @buckets {
-    invariant marks.adds_to(old marks)
     invariant every at: Int {
       if @place_of(at) is some(place) and place < number * 8 { marks.has_reached(@value_at(at)) }
     }
 
     var taken = bucket.taken()
     while taken.pop_first() is some(offset) {
-      invariant marks.adds_to(old marks)
       invariant every at: Int {
         if @place_of(at) is some(place)
             and place < number * 8 + 8

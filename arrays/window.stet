@@ -2,7 +2,7 @@
 
 import ../value { Value }
 import ./additions { Additions }
-import ./counting { count_below, count_moves, count_stops_at, index_limit }
+import ./counting { count_below, count_moves, index_limit }
 import ./dense { Dense }
 import ./marks { Marks }
 import ./next { are_next, is_next }
@@ -59,7 +59,6 @@ pub proof fn Window.counts_elements(self) {
 
   @cells.counts_elements(@cell_count())
   count_moves(@cell_count(), @start, at => @cells.has(at), at => @has(at))
-  count_stops_at(@end(), index_limit, at => @has(at))
 }
 
 pub inline fn Window.get(self, index: Int) -> Value {

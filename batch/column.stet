@@ -141,10 +141,8 @@ pub simd fn Column.write_out(edit self, count: Lanes) {
   var word = @words[0]
   for lane in 0..count {
     invariant word == (old self).word(lane) and @words[0] == old @words[0]
-    invariant every done in 0..lane { @words[done] == (old self).word(done) }
 
     @words[lane] = word
-    proof takes_a_stride(@words[0], stride, lane)
     word = word +% stride
   }
 }
@@ -156,10 +154,6 @@ pub fn Column.select(edit self, source: Column, mask: Column, count: Lanes) -> L
   @start(source.kind)
   var selected = 0
   for lane in 0..count {
-    invariant if mask.are_bools(count) {
-      0 <= selected <= lane and @words[..selected] == source.words_where(mask, lane)
-    }
-
     @words[selected] = source.word(lane)
     selected += mask.word(lane)
   }

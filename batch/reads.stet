@@ -34,7 +34,6 @@ pub fn read_indexes(
   if run > 0
       and array.cells_without_gaps(from, from + run) is not none
       and out.count_from(from, 1, run) {
-    prove every lane in 0..run { out.word(lane) == from + lane }
     return run
   }
 
@@ -78,11 +77,7 @@ pub fn read_elements(
     is_run = indexes.stride == 1
     end = if is_run { min(from + count, array.cell_count()) } else { array.cell_count() }
     if array.cells_without_gaps(if is_run { from } else { 0 }, end) is some(cells) {
-      prove identical(cells.get(from), some(first))
-      if is_run {
-        prove every lane in 0..end - from { indexes.word(lane) == from + lane }
-        return read_run(cells, from, edit out, end - from)
-      }
+      if is_run { return read_run(cells, from, edit out, end - from) }
 
       return read_cells(cells, indexes, edit out, count)
     }
@@ -108,11 +103,6 @@ fn read_holey(holey: HoleyArray, indexes: Column, edit out: Column, count: Lanes
   }
 
   for lane in done..count {
-    invariant every earlier in 0..lane {
-      0 <= indexes.word(earlier) < Int.max_value()
-        and has_in(out, earlier, holey.value_at(indexes.word(earlier)))
-    }
-
     if lane + lookahead < count { holey.prefetch(indexes.word(lane + lookahead)) }
     index = Index.of(indexes.word(lane)) else return lane
     out.words[lane] = word_if(holey.get(index), kind) else return lane

@@ -82,7 +82,6 @@ pub fn apply(
   }
 
   columns[write.item].write_out(count)
-  prove columns[write.item].words[..count] == (old columns)[write.item].first_words(count)
   heap.push_all(id, kind, columns[write.item].words[..count])
 }
 
@@ -107,9 +106,7 @@ inline fn set_each(
   if columns[index].stride is some(stride) and columns[item].is_constant() {
     steps = Steps { from, stride, count }
     if heap.try_fill(id, steps, columns[item].at(0)) {
-      prove every lane in 0..count { indexes[lane] == steps.at(lane) } by {
-        fits_unwrapped(from, stride, lane)
-      }
+      prove every lane in 0..count { indexes[lane] == steps.at(lane) }
 
       proof bulk.finds_stores(indexes, count)
       return
@@ -139,11 +136,6 @@ spec fn chosen_words(write: Write, columns: [Column], node: Node, count: Lanes) 
   } else {
     columns[node].first_words(count)
   }
-}
-
-proof fn fits_unwrapped(from: Int, stride: Int, lane: Lanes) {
-  require 0 <= from + lane * stride <= Int.max_value()
-  claim from +% stride *% lane == from + lane * stride
 }
 
 // Returns the first lane that makes the write, or `count` if none does.

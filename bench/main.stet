@@ -1,10 +1,10 @@
 // Times the machine on large arrays, and checks each answer. Its arguments are the number of
 // elements and, optionally, the name of the one workload to run.
 
-import morph { Machine, Value }
+import morph { Machine }
 import morph/script {
   Expr, Function, Statement, array_of, assign, call, float, for_each, for_range, function, gap,
-  give_back, int, local, new_array, repeat_while, text, when,
+  give_back, int, local, new_array, repeat_while, when,
 }
 
 // The workloads' sums have to fit in an Int.

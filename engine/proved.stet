@@ -31,10 +31,6 @@ pub fn visits_of(id: ArrayId, passes: [List<Store>], edit heap: Heap) -> List<In
         }
       }
 
-    invariant every j in 0..visited.size {
-      every i in 0..j { visited[i] < visited[j] }
-    }
-
     :int(index) = registers[0] else panic("the step set it")
     if visited.size < passes.size {
       for store in passes[visited.size] {
