@@ -74,10 +74,10 @@ Programs are compiled to register code. A loop that only calculates, reads, stor
 | Sieve the primes below 20 million | 135 | 20 |
 | Multiply two 400 by 400 float matrices | 65 | 5 |
 | Push, sum and drop 100 squares, 500,000 times | 173 | 1 |
-| Build 3 million records, and sum a field | 170 | 145 |
+| Build 3 million records, and sum a field | 170 | 147 |
 | Loop over 20 million bytes as they turn to ints and then mixed | 87 | 173 |
-| Tally 10 million draws from the keys below a million | 73 | 4 |
-| Tally 3 million draws from a million keys that start at a billion | 31 | 4 |
+| Tally 10 million draws from the keys below a million | 73 | 6 |
+| Tally 3 million draws from a million keys that start at a billion | 31 | 6 |
 | Tally 3 million draws from a million keys spread up to a trillion | 154 | 30 |
 
 `stet build bench/main.stet -o tmp/bench && tmp/bench 5000000` times single operations:
@@ -87,27 +87,29 @@ Programs are compiled to register code. A loop that only calculates, reads, stor
 | Push and then sum bytes | 2.5 |
 | The same for ints, floats or mixed values | 5 to 6.5 |
 | Fill an array backward, and sum it | 28 |
+| Fill an array in swapped pairs, and sum it | 28 |
 | Write to a million scattered indexes up to 2^52, and sum them | 125 |
 | Create and drop an array of three | 43 |
 | Call a function | 25 |
 
 ## What's proved
-These are proved of the arrays themselves, in arrays/, for changes that are made one element at a time:
-- In an array that's stored without gaps, a write that leaves none reads back with exactly the value and type that were stored. Every other index reads as it did, whether or not the array was converted.
-- The cells of an array that has gaps store or remove just the one element, exactly, and keep every other gap a gap. Choosing between the cells and the outliers, and moving elements between them, is only tested.
-- Setting, pushing, popping and resizing change no other array.
-- Putting a value in one of those cells only changes the storage if the value doesn't fit. The new storage is the narrowest that holds it and all that the old one could, or just it if there were no elements.
-- When one of those four changes turns an array into ints or mixed, its site's storage becomes at least that wide, and learning never narrows it again. A new empty array starts with its site's storage.
+The proofs cover the arrays in every form, the heap that holds them, and these methods of `Machine`: `new_array`, `get`, `set`, `length`, `keep`, `release` and `collect`. They stop at the code that runs a script: that it makes the right calls is only tested. They're about calls that return, so that none panics or runs forever is only tested too.
+
+- **Reading back.** A write stores exactly the value and type that it's given, and every other index reads as it did, so a gap stays a gap and a zero stays a zero. That holds as the array is converted, gets gaps, goes sparse or turns dense. Pushing, popping and resizing change only what they should, and none of these changes another array.
+- **Distant writes.** A write that skips more than 64 indexes past the last element adds no cells, converts none, and doesn't stretch a window toward itself. One into the middle of a gap, over 64 past the last cell, adds at most 4 cells for each outlier. Whatever is done to it, an array has at most 8 cells for each element, plus 64, and its window at most 16 for each outlier. These count cells, and not bytes.
+- **Loops.** A loop's step finds the first element from its cursor on, with its exact value, and moves the cursor just past it. A loop of those steps visits no index twice, and misses no element that stays in the array, whatever its passes store and wherever (engine/proved.stet). That a compiled `for_each` is such a loop is only tested.
+- **Widening.** Setting, pushing, popping or resizing only changes an array's storage if an element in its cells wouldn't fit the old one. The new one is the narrowest that holds the cells' elements from before and after.
+- **Sites.** When a change turns an array into ints or mixed, its site's storage becomes at least that wide, and learning never narrows it again. A new empty array starts with its site's storage. So does one that a batch makes from values that fit that storage, with no conversion.
+- **Memory.** Creating an array leaves every other one as it was. A collection spares the roots that it's given, the kept arrays, and any array that's held by one which it spares, and changes none of them. `keep` and `release` count exactly. That a running script gives it all of its roots is only tested.
+- **The host's calls.** `new_array`, `get`, `set`, `length`, `keep` and `release` refuse just the values and indexes that aren't valid, and `release` also an array that isn't kept. A refused `new_array`, `set` or `keep` changes nothing.
+- **A batch's own reads and stores.** It finds a loop's next elements with none left out, and each lane reads exactly the element or length that it asks for. One statement's stores leave the elements that they would one lane at a time, provided that the statement's condition is a column of 0s and 1s. The additions that a tally makes in bulk give the sums that single ones would.
 
 ## What's only tested
-The hash table and the window that hold outliers aren't proved, so neither is what rests on them. The first three of these are stated as `tested` claims, and arrays are also compared with a hash map.
-- That any write, push, pop or resize changes only what it should, as an array gets gaps, goes sparse or turns dense.
-- That a write that skips more than 64 indexes past the last element adds no cells. A plain test checks that it doesn't stretch a window.
-- That the step that a loop takes finds the first element at or after an index, in any storage, and never a gap.
-- Batches, including their reads, stores and creations of many elements at once. Random loops are compared with the same machine run one instruction at a time, down to faults, layouts and what the sites learn.
-- The compiler, the interpreter and `Machine`'s methods, and so that a script's loop visits each element once. Random programs are compared with a plain interpreter that keeps its arrays in hash maps.
-- That freeing arrays spares every one that can be reached.
-- That an array with no gaps, or one that goes sparse and dense again, isn't widened needlessly.
-- That an array has at most 8 cells for each element, plus 64, and a window at most 16 for each outlier. test/large.sh also checks peak memory on large arrays.
+- The rest of batching: which loops are batched, their arithmetic and conditions, whether their statements can safely be reordered, and how far a batch moves its loop. Random loops, of up to several batches, are compared with the same machine run one instruction at a time, down to faults, layouts and what the sites learn. So are loops of any three of nine kinds of statement on one array.
+- The compiler, the interpreter and `Machine.call`. Random programs are compared with a plain interpreter that keeps its arrays in hash maps.
+- `elements`, `layout`, `sites`, `array_count` and texts.
+- That garbage is freed in good time, even by a batched loop, and that a collection in the middle of a script spares what the script holds.
+- That the hash table's memory is in proportion to its elements. test/large.sh checks peak memory on large arrays.
+- That a write costs about the same however long its array is. test/large.sh times seven patterns of writes at two lengths.
 
 Ids, indexes, types and integer overflow are checked as a script runs.
