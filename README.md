@@ -100,9 +100,9 @@ The proofs cover the arrays in every form, the heap that holds them, and these m
 - **Loops.** A loop's step finds the first element from its cursor on, with its exact value, and moves the cursor just past it. A loop of those steps visits no index twice, and misses no element that stays in the array, whatever its passes store and wherever (engine/proved.stet). That a compiled `for_each` is such a loop is only tested.
 - **Widening.** Setting, pushing, popping or resizing only changes an array's storage if an element in its cells wouldn't fit the old one. The new one is the narrowest that holds the cells' elements from before and after.
 - **Sites.** When a change turns an array into ints or mixed, its site's storage becomes at least that wide, and learning never narrows it again. A new empty array starts with its site's storage. So does one that a batch makes from values that fit that storage, with no conversion.
-- **Memory.** Creating an array leaves every other one as it was. A collection spares the roots that it's given, the kept arrays, and any array that's held by one which it spares, and changes none of them. `keep` and `release` count exactly. That a running script gives it all of its roots is only tested.
+- **Memory.** Creating an array leaves every other one as it was, apart from any collection that comes with it. A collection spares the roots that it's given, the kept arrays, and any array that's held by one which it spares, and changes none of them. `keep` and `release` count exactly. That a running script gives it all of its roots is only tested.
 - **The host's calls.** `new_array`, `get`, `set`, `length`, `keep` and `release` refuse just the values and indexes that aren't valid, and `release` also an array that isn't kept. A refused `new_array`, `set` or `keep` changes nothing.
-- **A batch's own reads and stores.** It finds a loop's next elements with none left out, and each lane reads exactly the element or length that it asks for. One statement's stores leave the elements that they would one lane at a time, provided that the statement's condition is a column of 0s and 1s. The additions that a tally makes in bulk give the sums that single ones would.
+- **A batch's own reads and stores.** It finds a loop's next elements with none left out, and each lane that it reads gets exactly the element or length that it asks for. One statement's stores leave the elements that they would one lane at a time, provided that the statement's condition is a column of 0s and 1s. The additions that a tally makes in bulk give the sums that single ones would.
 
 ## What's only tested
 - The rest of batching: which loops are batched, their arithmetic and conditions, whether their statements can safely be reordered, and how far a batch moves its loop. Random loops, of up to several batches, are compared with the same machine run one instruction at a time, down to faults, layouts and what the sites learn. So are loops of any three of nine kinds of statement on one array.
