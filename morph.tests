@@ -442,3 +442,23 @@ test "the elements that batches store count toward the next collection" {
   _ = machine.call("main")
   expect machine.array_count() <= 9
 }
+
+test "a pass sees what the last one stored in an array that an inner loop left in a variable" {
+  (row, previous, total) = (local("row"), local("previous"), local("total"))
+  pass: List<Statement> = [
+    assign("row", local("spare")),
+    assign("total", int(1)),
+    for_range("k", int(0), int(2), [
+      assign("previous", row),
+      assign("row", local("rows").at(local("k"))),
+      assign("total", total.plus(row.at(int(0)))),
+    ]),
+    when(total.is_greater_than(int(0)), [previous.set(int(0), total)]),
+  ]
+
+  body = [assign("spare", new_array()), for_range("i", int(0), int(30), pass)]
+  var machine = Machine.new([function("main", ["rows"], body)])
+  counter = machine.new_array([:int(0)])
+  _ = machine.call("main", [machine.new_array([counter, machine.new_array([:int(0)])])])
+  expect machine.get(counter, 0) == :int(30)
+}
