@@ -462,3 +462,59 @@ test "a pass sees what the last one stored in an array that an inner loop left i
   _ = machine.call("main", [machine.new_array([counter, machine.new_array([:int(0)])])])
   expect machine.get(counter, 0) == :int(30)
 }
+
+// In these loops, variables hold arrays, so it takes a run to tell which one a statement touches.
+fn Writer.alias(edit self) -> Expr { local(@name(["a", "b", "b", "c"])) }
+
+fn Writer.alias_read(edit self, array: Expr) -> Statement {
+  item = @pick([array.at(int(0)), array.at(int(0)), array.at(local("i")), array.length()])
+  assign("total", local("total").plus(item).remainder(int(1009)))
+}
+
+fn Writer.alias_store(edit self) -> Statement {
+  (i, total, array) = (local("i"), local("total"), @alias())
+  store = @pick([
+    array.set(int(0), total),
+    array.set(int(0), total),
+    array.set(i, total),
+    array.push(total),
+  ])
+  if @rng.below(4) == 0 { store } else { when(i.is_at_least(int(@pick([0, 20]))), [store]) }
+}
+
+// Passes an array along the variables, and reads from one somewhere in between.
+fn Writer.alias_moves(edit self, number: Expr) -> List<Statement> {
+  row = local("rows").at(number.remainder(int(2)))
+  var moves: List<Statement> = [assign("b", local("a")), assign("a", row)]
+  if @rng.below(4) == 0 { moves.insert(@rng.below(3), assign("c", @alias())) }
+  moves.insert(@rng.below(moves.size + 1), @alias_read(@pick([row, row, @alias()])))
+  moves
+}
+
+fn Writer.alias_pass(edit self) -> List<Statement> {
+  var body: List<Statement> = [assign("total", local("i"))]
+  for name in ["a"] + @pick([List<Text>(), [], ["b"], ["c"]]) {
+    body.push(assign(name, local(@name(["xs", "ys", "spare", "spare"]))))
+  }
+
+  for _ in 0..@pick([1, 1, 1, 2]) {
+    if @rng.below(8) == 0 { body.push(@alias_store()) }
+    if @rng.below(4) == 0 {
+      body.append(@alias_moves(@pick([local("i"), int(1)])))
+    } else {
+      body.push(for_range("k", int(0), int(@pick([1, 2, 2, 3])), @alias_moves(local("k"))))
+    }
+
+    body.push(@alias_store())
+  }
+
+  body
+}
+
+test "a batch keeps reads and stores in order, whichever variables hold the arrays" (seed: u64) {
+  set_time_limit(120s)
+  var writer = Writer { rng: random.new(seed), extra: 0 }
+  setup =
+    [assign("spare", array_of([int(0)]))] + ["a", "b", "c"].map(name => assign(name, local("ys")))
+  for _ in 0..10 { expect is_same_either_way(setup, writer.alias_pass()) }
+}
