@@ -80,12 +80,15 @@ fn Planner.plan_passes(edit self, statement: Statement) fails Unsuitable {
   for name, node in @known { @plan.results.push((@register_of(name), node)) }
 }
 
-// Inner loops may be long, so nothing after one should be likely to end the batch and waste it.
+// Each of an inner loop's passes checks its reads against the arrays that the batch will change, so
+// those have to be settled before any column that a pass can move. And inner loops may be long, so
+// nothing after one should be likely to end the batch and waste it.
 fn Planner.suits_inner_loops(self) -> Bool {
-  first_step = @plan.inner_loops.first()?.first_step else return true
+  first_moving =
+    @plan.steps.find_where(step => step is :carried(_) | :inner_loop(_)) else return true
   @plan.tally is none
-    and @plan.writes.all(write => write.array < first_step)
-    and not @plan.steps[first_step..].any(step => step is :stop_at(_, _))
+    and @plan.writes.all(write => write.array < first_moving)
+    and not @plan.steps[first_moving..].any(step => step is :stop_at(_, _))
 }
 
 // Gives one of the loop's own variables its column.
