@@ -79,6 +79,24 @@ test "a site learns from one call for the next, and each site learns alone" {
   ]
 }
 
+test "a site's later arrays skip the conversion, even if they hold floats for a while first" {
+  var machine = Machine.new([
+    function(
+      "reuse",
+      [],
+      [
+        assign("xs", array_of([float(0.5)])),
+        xs.resize(int(0)),
+        for_range("i", int(0), int(300), [xs.push(local("i"))]),
+      ],
+    ),
+  ])
+
+  for _ in 0..10 { _ = machine.call("reuse") }
+  expect machine.sites() is [site] and site.storage == :ints
+  expect machine.sites()[0].conversions == 1
+}
+
 test "a script's garbage is freed as it runs, and what it still holds isn't" {
   var machine = Machine.new([
     function(
