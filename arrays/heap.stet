@@ -150,7 +150,7 @@ pub inline fn Heap.set(edit self, id: ArrayId, index: Index, value: Value) {
   claim @array_at(id).has_stored(before, index, value)
   claim @array_at(id).is_widened_as_needed(before) and @array_at(id).has_skipped_gap(before, index)
   claim @has_changed_only(old self, id) and @has_told_site(old self, id)
-  claim @has_kept_quiet(old self, id)
+  claim @has_kept_quiet(old self, id) and @has_heeded_site(old self, id)
 
   edit array = @slots[id.slot].array
   if array.try_replace(index, value) { return }
@@ -174,7 +174,7 @@ pub inline fn Heap.push(edit self, id: ArrayId, value: Value) -> Bool {
   claim @array_at(id).is_widened_as_needed(before)
   claim if result { @array_at(id).has_skipped_gap(before, end) }
   claim @has_changed_only(old self, id) and @has_told_site(old self, id)
-  claim @has_kept_quiet(old self, id)
+  claim @has_kept_quiet(old self, id) and @has_heeded_site(old self, id)
 
   @allowance -= 1
   if @slots[id.slot].array.try_push(value) { return true }
@@ -188,7 +188,7 @@ pub fn Heap.resize(edit self, id: ArrayId, length: Length) {
 
   claim @array_at(id).has_resized(before, length) and @array_at(id).is_widened_as_needed(before)
   claim @has_changed_only(old self, id) and @has_told_site(old self, id)
-  claim @has_kept_quiet(old self, id)
+  claim @has_kept_quiet(old self, id) and @has_heeded_site(old self, id)
 
   @change(id, (edit array) => array.resize(length))
 }
@@ -201,7 +201,7 @@ pub inline fn Heap.pop(edit self, id: ArrayId) -> Value {
   claim @array_at(id).has_resized(before, max(before.length() - 1, 0))
   claim @array_at(id).is_widened_as_needed(before)
   claim @has_changed_only(old self, id) and @has_told_site(old self, id)
-  claim @has_kept_quiet(old self, id)
+  claim @has_kept_quiet(old self, id) and @has_heeded_site(old self, id)
 
   if @slots[id.slot].array.try_pop() is some(last) { return last }
   length = @array(id).length()
@@ -490,6 +490,20 @@ spec fn Heap.has_told_site(self, before: Heap, id: ArrayId) -> Bool {
     or became == before.array_at(id).storage()
     or became is :bytes | :floats
     or (@sites.get(site) is some(learned) and learned.storage.covers(became))
+}
+
+// If its site knows that bytes won't do, the array hasn't gone back to them, only to be converted.
+spec fn Heap.has_heeded_site(self, before: Heap, id: ArrayId) -> Bool {
+  @array_at(id).storage() is not :bytes
+    or before.array_at(id).storage() is :bytes
+    or not before.has_learned_ints(id)
+}
+
+spec fn Heap.has_learned_ints(self, id: ArrayId) -> Bool {
+  @slots.get(id.slot) is some(slot)
+    and slot.site != no_site
+    and @sites.get(slot.site) is some(site)
+    and site.storage.covers(:ints)
 }
 
 // The sites only hear of a change of storage.

@@ -1,3 +1,5 @@
+import random
+
 import ./samples { is_same, tricky_values }
 
 fn Heap.create_with(edit self, site: u32, values: [Value]) -> ArrayId {
@@ -55,6 +57,36 @@ test "a site that fills one array at a time converts at most twice" (arrays: Lis
   }
 
   expect heap.sites[0].conversions <= 2
+}
+
+// Fills a new array and empties it a few times, in several ways, with one kind of value each time.
+fn Heap.fill_and_empty(edit self, seed: u64) {
+  var rng = random.new(seed)
+  id = @create(0)
+  for _ in 0..1 + rng.below(4) {
+    kind = rng.below(2)
+    values: List<Value> = if kind == 0 { [:float(0.5)] } else { [:int(1), :int(1), :int(1000)] }
+    count = rng.choice([1, 3, 10, 100]) else 0
+    is_backward = rng.below(2) == 0
+    for n in 0..count {
+      @set(id, if is_backward { count - n } else { n }, rng.choice(values) else :gap)
+    }
+
+    match rng.below(7) {
+      0 | 1 => @resize(id, 0)
+      2 | 3 => while @array(id).length() > 0 { _ = @pop(id) }
+      4 | 5 => for index in 0..@array(id).length() { @set(id, index, :gap) }
+      else => {}
+    }
+  }
+}
+
+test "an array that's treated just as its site's last one was is never converted" (seed: u64) {
+  var heap = Heap.new(1)
+  heap.fill_and_empty(seed)
+  conversions = heap.sites[0].conversions
+  heap.fill_and_empty(seed)
+  expect heap.sites[0].conversions == conversions
 }
 
 test "a collection keeps what's reachable, through cells and outliers, and frees cycles" {
