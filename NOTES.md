@@ -2,7 +2,7 @@
 
 ## Open questions about the spec
 - **Is a write into the middle of a gap a "distant" one?** Here it may be the write that turns its array dense, or that moves the far elements to a window, and then the gap around it gets cells. That only happens when the far elements would fill one cell in 4, or one in 8 of a window, so the cells are theirs. A write far past the last element never gets cells up to it.
-- **Does an array ever narrow again?** The spec only converts "when a different kind of value arrives", so overwriting the one float among integers leaves the array mixed. Only an array with no elements takes a narrower storage.
+- **Does an array ever narrow again?** The spec only converts "when a different kind of value arrives", so overwriting the one float among integers leaves the array mixed. Only an array with no elements takes a narrower storage, and not bytes if its site has learned ints.
 - **Does a site learn that its arrays go sparse?** Here it doesn't. Going sparse converts and copies nothing, so there is nothing to skip, and starting sparse would slow every later array's loops.
 - **Which wins, "narrowest" or "remembers"?** Remembering. Once one of a site's arrays has turned mixed, its later arrays start mixed, even if they only ever hold bytes.
 

@@ -133,9 +133,9 @@ pub fn Machine.set(edit self, array: Value, index: Int, value: Value) fails Faul
   claim if fails { identical(self, old self) }
   claim if succeeds {
     @stored(array).has_stored(before, index, value)
-      and @stored(array).is_widened_as_needed(before)
       and @stored(array).has_skipped_gap(before, index)
       and array is :array(id)
+      and @heap.has_widened_as_needed(old @heap, id)
       and @heap.has_changed_only(old @heap, id)
   }
 

@@ -148,7 +148,7 @@ pub inline fn Heap.set(edit self, id: ArrayId, index: Index, value: Value) {
   spec before = (old self).array_at(id)
 
   claim @array_at(id).has_stored(before, index, value)
-  claim @array_at(id).is_widened_as_needed(before) and @array_at(id).has_skipped_gap(before, index)
+  claim @has_widened_as_needed(old self, id) and @array_at(id).has_skipped_gap(before, index)
   claim @has_changed_only(old self, id) and @has_told_site(old self, id)
   claim @has_kept_quiet(old self, id) and @has_heeded_site(old self, id)
 
@@ -171,7 +171,7 @@ pub inline fn Heap.push(edit self, id: ArrayId, value: Value) -> Bool {
     @array_at(id).is_same_as(before)
   }
 
-  claim @array_at(id).is_widened_as_needed(before)
+  claim @has_widened_as_needed(old self, id)
   claim if result { @array_at(id).has_skipped_gap(before, end) }
   claim @has_changed_only(old self, id) and @has_told_site(old self, id)
   claim @has_kept_quiet(old self, id) and @has_heeded_site(old self, id)
@@ -186,7 +186,7 @@ pub inline fn Heap.push(edit self, id: ArrayId, value: Value) -> Bool {
 pub fn Heap.resize(edit self, id: ArrayId, length: Length) {
   spec before = (old self).array_at(id)
 
-  claim @array_at(id).has_resized(before, length) and @array_at(id).is_widened_as_needed(before)
+  claim @array_at(id).has_resized(before, length) and @has_widened_as_needed(old self, id)
   claim @has_changed_only(old self, id) and @has_told_site(old self, id)
   claim @has_kept_quiet(old self, id) and @has_heeded_site(old self, id)
 
@@ -199,7 +199,7 @@ pub inline fn Heap.pop(edit self, id: ArrayId) -> Value {
 
   claim identical(result, before.value_at(before.length() - 1))
   claim @array_at(id).has_resized(before, max(before.length() - 1, 0))
-  claim @array_at(id).is_widened_as_needed(before)
+  claim @has_widened_as_needed(old self, id)
   claim @has_changed_only(old self, id) and @has_told_site(old self, id)
   claim @has_kept_quiet(old self, id) and @has_heeded_site(old self, id)
 
@@ -303,8 +303,12 @@ fn Heap.change(edit self, id: ArrayId, apply: fn(edit Array)) {
   before = slot.array.storage()
   had_elements = slot.array.cell_count() > 0
   apply(edit slot.array)
-  after = slot.array.storage()
-  if after != before and slot.site != no_site { @sites[slot.site].learn(after, had_elements) }
+  if slot.array.storage() == before or slot.site == no_site { return }
+  edit site = @sites[slot.site]
+
+  // An array that was emptied of floats starts over as bytes, which its site may know won't do.
+  if slot.array.storage() is :bytes and site.storage.covers(:ints) { slot.array.widen_to_ints() }
+  site.learn(slot.array.storage(), had_elements)
 }
 
 // Stops an array from being freed until it has been released as many times as it was kept.
@@ -490,6 +494,17 @@ spec fn Heap.has_told_site(self, before: Heap, id: ArrayId) -> Bool {
     or became == before.array_at(id).storage()
     or became is :bytes | :floats
     or (@sites.get(site) is some(learned) and learned.storage.covers(became))
+}
+
+// The array has the narrowest storage that it could, unless that would be a step from floats back
+// to bytes and its site has learned ints.
+pub spec fn Heap.has_widened_as_needed(self, before: Heap, id: ArrayId) -> Bool {
+  array = @array_at(id)
+  array.is_widened_as_needed(before.array_at(id))
+    or (before.has_learned_ints(id)
+      and before.array_at(id).storage() is :floats
+      and not array.cells_would_fit(:floats)
+      and array.storage() is :ints)
 }
 
 // If its site knows that bytes won't do, the array hasn't gone back to them, only to be converted.

@@ -332,6 +332,16 @@ pub fn HoleyArray.resize(edit self, length: Length) {
   rebalance(edit @dense, edit @outliers)
 }
 
+// Converts the cells, if the value doesn't fit them.
+pub fn HoleyArray.make_fit(edit self, value: Value) {
+  claim @storage() == (old self).storage().after_storing(value, is_empty: @cell_count() == 0)
+  claim @length == old @length and @cell_count() == (old self).cell_count()
+  claim every at: Int { @has_window_cell(at) == (old self).has_window_cell(at) }
+  claim every at: Int { identical(@value_at(at), (old self).value_at(at)) }
+
+  @dense.make_fit(value)
+}
+
 // Returns the index after the last element, which is less than the length if gaps follow it.
 fn HoleyArray.end(self) -> Length {
   claim result >= @dense.cell_count() and (result == 0 or @has(result - 1))
