@@ -136,6 +136,7 @@ pub fn Machine.set(edit self, array: Value, index: Int, value: Value) fails Faul
       and @stored(array).has_skipped_gap(before, index)
       and array is :array(id)
       and @heap.has_widened_as_needed(old @heap, id)
+      and @heap.has_told_site(old @heap, id)
       and @heap.has_changed_only(old @heap, id)
   }
 

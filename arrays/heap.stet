@@ -48,6 +48,7 @@ pub type Heap {
 }
   claim are_vacant(@vacant, @slots)
   claim every _, count in @kept { count > 0 }
+  claim every pub method { @has_forgotten_nothing(old self) }
 
 pub fn Heap.new(site_count: Size) -> Heap { Heap { sites: List.filled(site_count, Site.new()) } }
 
@@ -55,6 +56,7 @@ pub fn Heap.new(site_count: Size) -> Heap { Heap { sites: List.filled(site_count
 pub inline fn Heap.create(edit self, site: u32?) -> ArrayId {
   claim @has_added(old self, result) and @array_at(result).length() == 0
   claim @array_at(result).storage() == (old self).start_for(site)
+  claim @site_number(result) == (site else no_site)
   claim @has_learned_nothing(old self)
 
   storage = if site is some(number) { @sites[number].create() } else { :bytes }
@@ -72,6 +74,7 @@ pub inline fn Heap.create_from(
 
   claim @has_added(old self, result) and @array_at(result).length() == count
   claim every at in 0..count { identical(@array_at(result).value_at(at), value_at(at)) }
+  claim @site_number(result) == site
 
   // It starts with its site's storage, so values that fit that cost no conversion.
   claim if every at in 0..count { value_at(at) is :gap or learned.fits(value_at(at)) } {
@@ -97,7 +100,7 @@ pub inline fn Heap.create_from(
 
 inline fn Heap.add(edit self, site: u32, short: Short) -> ArrayId {
   claim @has_added(old self, result) and identical(@array_at(result), Array.of_short(short))
-  claim identical(@sites, old @sites)
+  claim @site_number(result) == site and identical(@sites, old @sites)
 
   @allowance -= array_weight
   @array_count += 1
@@ -405,7 +408,10 @@ spec fn are_vacant(vacant: [u32], slots: [Slot]) -> Bool {
 
 // Whether an array is still there, and just as it was.
 pub spec fn Heap.has_spared(self, before: Heap, id: ArrayId) -> Bool {
-  before.has(id) and @has(id) and identical(@array_at(id), before.array_at(id))
+  before.has(id)
+    and @has(id)
+    and identical(@array_at(id), before.array_at(id))
+    and @site_number(id) == before.site_number(id)
 }
 
 // The same for a value, if it's an array that was there.
@@ -475,6 +481,16 @@ pub spec fn Heap.has_only_read(self, before: Heap, id: ArrayId) -> Bool {
   @has_changed_only(before, id) and @array_at(id).is_same_as(before.array_at(id))
 }
 
+spec fn Heap.site_number(self, id: ArrayId) -> u32 { @slots.get(id.slot)?.site else no_site }
+
+// A site that has learned ints or mixed still starts its arrays at least that wide.
+spec fn Heap.has_forgotten_nothing(self, before: Heap) -> Bool {
+  @sites.size == before.sites.size and every number, site in @sites {
+    learned = before.sites[number].storage
+    learned is :bytes | :floats or site.storage.covers(learned)
+  }
+}
+
 spec fn Heap.start_for(self, site: u32?) -> Storage {
   if site is some(number) and number < @sites.size { @sites[number].storage } else { :bytes }
 }
@@ -487,9 +503,9 @@ spec fn Heap.has_learned_nothing(self, before: Heap) -> Bool {
 }
 
 // If the array has turned into ints or mixed, its site's next array will start at least that wide.
-spec fn Heap.has_told_site(self, before: Heap, id: ArrayId) -> Bool {
+pub spec fn Heap.has_told_site(self, before: Heap, id: ArrayId) -> Bool {
   became = @array_at(id).storage()
-  site = @slots.get(id.slot)?.site else no_site
+  site = @site_number(id)
   site == no_site
     or became == before.array_at(id).storage()
     or became is :bytes | :floats
@@ -515,10 +531,8 @@ spec fn Heap.has_heeded_site(self, before: Heap, id: ArrayId) -> Bool {
 }
 
 spec fn Heap.has_learned_ints(self, id: ArrayId) -> Bool {
-  @slots.get(id.slot) is some(slot)
-    and slot.site != no_site
-    and @sites.get(slot.site) is some(site)
-    and site.storage.covers(:ints)
+  number = @site_number(id)
+  number != no_site and @sites.get(number) is some(site) and site.storage.covers(:ints)
 }
 
 // The sites only hear of a change of storage.
