@@ -118,3 +118,22 @@ test "a script's garbage is freed as it runs, and what it still holds isn't" {
   expect machine.elements(answer).map(element => element.value) == [:int(7), :int(19_999)]
   expect machine.array_count() == 1
 }
+
+test "a long array of bytes doesn't let sparse garbage pile up" {
+  ys = local("ys")
+  var machine = Machine.new([
+    function(
+      "churn",
+      [],
+      [
+        assign("xs", new_array()),
+        for_range("i", int(0), int(500_000), [xs.push(int(1))]),
+        for_range("i", int(0), int(20_000), [assign("ys", new_array()), ys.set(int(1000), int(1))]),
+      ],
+    ),
+  ])
+
+  // Each of these takes over 500 bytes, so 2000 take twice as much as the long one.
+  _ = machine.call("churn")
+  expect machine.array_count() < 2000
+}
