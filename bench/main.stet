@@ -13,6 +13,7 @@ type ElementCount = Int where 1 <= it <= 1 << 30
 const n = local("n")
 const i = local("i")
 const xs = local("xs")
+const ys = local("ys")
 const total = local("total")
 const far = int(1 << 40)
 
@@ -28,6 +29,16 @@ fn put_back(index: Expr) -> List<Statement> { [xs.set(index, gap()), xs.set(inde
 fn shuffled(block: Int, step: Int) -> Expr {
   offset = i.remainder(int(block))
   i.minus(offset).plus(offset.plus(int(1)).times(int(step)).remainder(int(block)))
+}
+
+// Holds an array of bytes, while it makes a tenth as many small ones in ys and drops them.
+fn litter(form: Str, fill: [Statement]) -> Workload {
+  make = [assign("ys", new_array())] + fill
+  Workload {
+    name: "drop_{form}",
+    body: [each_index([xs.push(int(0))]), for_range("i", int(0), n.divided_by(int(10)), make)],
+    expected: 0,
+  }
 }
 
 fn workloads(size: Int) -> List<Workload> {
@@ -133,6 +144,11 @@ fn workloads(size: Int) -> List<Workload> {
       body: [each_index([assign("xs", array_of([i, i])), add(i)])],
       expected: sum,
     },
+    litter("empty", []),
+    litter("cells", List.filled(4, ys.push(i))),
+    litter("gaps", [ys.set(int(64), i)]),
+    litter("table", [ys.set(far, i)]),
+    litter("window", List.filled_by(6, at => ys.set(far.plus(int(at * 7)), i))),
     Workload {
       name: "nested",
       body: [
@@ -188,7 +204,7 @@ fn main() -> u8 {
     }
 
     Console.print(
-      "{workload.name.pad_end(10)} {nanoseconds.to_fixed(1).pad_start(7)} ns per element"
+      "{workload.name.pad_end(12)} {nanoseconds.to_fixed(1).pad_start(7)} ns per element"
     )
   }
 

@@ -34,6 +34,11 @@ peaks_below 165 load records           # Each record fits in its slot of 40 byte
 peaks_below 200 load convert           # Copying its ints as they turned mixed would take 324 MB.
 peaks_below 45 load spread             # Its keys go up to a trillion.
 
+# Whatever form garbage has, it takes no more than a few times the 20 MB that these hold.
+for form in empty cells gaps table window; do
+  peaks_below 80 bench 20000000 "drop_$form"
+done
+
 # A write mustn't cost more in a longer array. One that did so in proportion would take 20 times as
 # long here. The limit leaves room for caches, and the best of three tries for a busy machine.
 costs_the_same() {
