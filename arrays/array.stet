@@ -55,6 +55,15 @@ pub inline fn Array.outlier_count(self) -> Int {
   if @form is :holey(holey) { holey.outlier_count() } else { 0 }
 }
 
+// Roughly how many words of memory it takes, outside its slot.
+pub inline fn Array.weight(self) -> Int {
+  match @form {
+    :packed(cells) => cells.weight()
+    :short(_) => 0
+    :holey(holey) => holey.weight()
+  }
+}
+
 // What's stored at an index. The claims on reading and writing are all in these terms.
 pub spec fn Array.value_at(self, index: Int) -> Value {
   opaque

@@ -46,6 +46,11 @@ pub inline fn Cells.count(self) -> Size {
   }
 }
 
+// Roughly how many words of memory they take.
+pub inline fn Cells.weight(self) -> Size {
+  if self is :bytes(items) { items.size / 8 } else { @count() }
+}
+
 pub spec fn Cells.can_hold(self, value: Value) -> Bool {
   value is not :gap and @storage().fits(value)
 }

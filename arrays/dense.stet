@@ -47,6 +47,7 @@ pub fn Dense.into_cells(take self) -> Cells {
 
 pub fn Dense.storage(self) -> Storage { @cells.storage() }
 pub fn Dense.cell_count(self) -> Size { @cells.count() }
+pub inline fn Dense.weight(self) -> Size { @cells.weight() }
 
 pub fn Dense.element_count(self) -> Int {
   claim 0 <= result <= @cell_count()

@@ -17,7 +17,7 @@ import ./short { Short }
 import ./site { Site }
 import ./storage { Storage }
 
-// Weight is a rough measure of memory, in which an element is 1.
+// Weight is a rough measure of memory, in words. The quick ways to store count 1 for each element.
 const array_weight = 8
 
 // A collection waits until this much weight has been added, or as much as the last one kept if
@@ -282,9 +282,9 @@ pub fn Heap.add_words(edit self, id: ArrayId, additions: Additions) -> Size {
   }
 
   edit array = @slots[id.slot].array
-  before = array.outlier_count()
+  before = array.weight()
   count = array.add_words(additions)
-  @allowance -= array.outlier_count() - before
+  @allowance -= array.weight() - before
   count
 }
 
@@ -300,12 +300,15 @@ pub fn Heap.try_fill(edit self, id: ArrayId, steps: Steps, value: Value) -> Bool
   @slots[id.slot].array.try_fill(steps, value)
 }
 
-// Every change that might convert an array goes through here, so that its site hears of it.
+// Every change that might convert an array or give it gaps goes through here, so that its site
+// hears of it, and what it adds counts toward the next collection.
 fn Heap.change(edit self, id: ArrayId, apply: fn(edit Array)) {
   edit slot = @slots[id.slot]
   before = slot.array.storage()
   had_elements = slot.array.cell_count() > 0
+  weight = slot.array.weight()
   apply(edit slot.array)
+  @allowance -= max(slot.array.weight() - weight, 0)
   if slot.array.storage() == before or slot.site == no_site { return }
   edit site = @sites[slot.site]
 
@@ -369,7 +372,7 @@ fn Heap.mark(self, roots: [Value]) -> (Marks, Int) {
     // Arrays that are kept together were often made together, and the last is taken first.
     @slots.prefetch(Int(number) - 4 * lookahead)
     array = @slots[number].array
-    weight += array_weight + array.cell_count() + array.outlier_count()
+    weight += array_weight + array.weight()
     array.mark_children(edit marks)
   }
 

@@ -32,6 +32,9 @@ const cells_per_joining_outlier = 4
 // their bit set is kept until there has been a change for each this many cells.
 const cells_per_change = 512
 
+// Roughly how many words of memory one of these takes before it has any cells.
+const box_weight = 16
+
 pub type HoleyArray {
   dense: Dense,
   outliers: Outliers,
@@ -80,6 +83,7 @@ pub fn HoleyArray.take_cells(edit self) -> Cells {
 pub fn HoleyArray.storage(self) -> Storage { @dense.storage() }
 pub fn HoleyArray.cell_count(self) -> Size { @dense.cell_count() }
 pub fn HoleyArray.outlier_count(self) -> Int { @outliers.count() }
+pub inline fn HoleyArray.weight(self) -> Int { box_weight + @dense.weight() + @outliers.weight() }
 
 pub spec fn HoleyArray.value_at(self, index: Int) -> Value {
   claim result is :gap or 0 <= index < @length

@@ -10,6 +10,10 @@ import ./next { are_next, is_next }
 
 pub data Element { index: Int, value: Value }
 
+// Roughly how many words of memory the box and its smallest table take, and each outlier.
+const box_weight = 64
+const element_weight = 4
+
 // Most arrays have no outliers, so they're boxed, and the box only exists while there are some.
 pub type Outliers { far: Box<Far>? }
 
@@ -49,6 +53,10 @@ pub fn Outliers.count(self) -> Int {
   proof @counts_elements()
   proof counting.none_or_all(index_limit, at => @has(at))
   if @far is some(far) { far.count() } else { 0 }
+}
+
+pub inline fn Outliers.weight(self) -> Int {
+  if @far is some(far) { box_weight + far.count() * element_weight } else { 0 }
 }
 
 pub proof fn Outliers.counts_elements(self) {
