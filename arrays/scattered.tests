@@ -48,6 +48,12 @@ test "a table keeps values of every storage as it grows" {
   expect_same(scattered, model)
 }
 
+test "a table that only has floats keeps them as floats" {
+  var scattered = Scattered.new()
+  for n in 0..100 { _ = scattered.put(n << 20, :float(0.5)) }
+  expect scattered.table.storage() == :floats
+}
+
 test "a table shrinks as it's emptied" {
   var scattered = Scattered.new()
   for n in 0..1000 { _ = scattered.put(n << 20, :int(1)) }

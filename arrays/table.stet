@@ -4,6 +4,7 @@ import ../value { Value }
 import ./bucket { Bucket, bucket_size, emptied, never_used }
 import ./cells { Cells }
 import ./marks { Marks }
+import ./storage { Storage }
 
 // Only proofs have `places`, which says where each index is.
 pub type Table {
@@ -30,6 +31,7 @@ pub fn Table.new(bucket_count: Size) -> Table {
 }
 
 pub fn Table.bucket_count(self) -> Size { @buckets.size }
+pub inline fn Table.storage(self) -> Storage { @values.storage() }
 
 pub inline fn Table.bucket_of(self, index: Int) -> Size {
   bucket_for(hash_of(index), @buckets.size)
