@@ -2,6 +2,7 @@ import random
 
 import ./bucket { bucket_size }
 import ./samples { is_same, tricky_values }
+import ./storage { Storage }
 
 fn expect_same(scattered: Scattered, model: Map<Int, Value>) {
   expect scattered.indexes().sorted() == model.keys().sorted() and scattered.count == model.size
@@ -52,6 +53,25 @@ test "a table that only has floats keeps them as floats" {
   var scattered = Scattered.new()
   for n in 0..100 { _ = scattered.put(n << 20, :float(0.5)) }
   expect scattered.table.storage() == :floats
+}
+
+test "a table's storage is only as wide as its values since it was empty have needed" (seed: u64) {
+  var rng = random.new(seed), scattered = Scattered.new(), widest = Storage.bytes
+  for _ in 0..4 {
+    values = List.filled_by(1 + rng.below(2), _ => rng.choice(tricky_values) else :gap)
+    for _ in 0..rng.below(100) {
+      value = rng.choice(values) else :gap
+      widest = widest.after_storing(value, is_empty: scattered.count == 0)
+      _ = scattered.put(rng.below(100) << 30, value)
+      expect widest.covers(scattered.table.storage())
+    }
+
+    left = min(rng.below(3), scattered.count)
+    for index in scattered.indexes()[left..] {
+      expect scattered.remove(index)
+      expect widest.covers(scattered.table.storage())
+    }
+  }
 }
 
 test "a table shrinks as it's emptied" {
