@@ -9,6 +9,7 @@ import ../value { Value }
 import ./additions { Additions }
 import ./counting { count_below, counts_agree, counts_differ_at, index_limit }
 import ./marks { Marks }
+import ./storage { Storage, narrowest_for }
 import ./table { Table }
 
 // With this many elements for each bucket, about one in 40 has overflowed.
@@ -26,10 +27,10 @@ pub type Scattered { table: Table, overflow: Overflow, pub readonly count: Int }
   }
   claim @count == count_among(@table, @overflow)
 
-pub fn Scattered.new(bucket_count: Size = 1) -> Scattered {
+pub fn Scattered.new(bucket_count: Size = 1, storage: Storage = :bytes) -> Scattered {
   claim result.count == 0 and every at: Int { not result.has(at) }
 
-  table = Table.new(bucket_count)
+  table = Table.new(bucket_count, storage)
   overflow = Overflow.new()
   Scattered { table, overflow, count: 0 }
 }
@@ -165,6 +166,22 @@ pub fn Scattered.put(edit self, index: Int, value: Value) -> Bool {
     identical(@value_at(at), if at == index { value } else { (old self).value_at(at) })
   }
 
+  // With no elements there's nothing to keep, so the new value alone decides the storage.
+  if @count == 0 and not @table.storage().fits(value) {
+    proof @counts_elements()
+    self = Scattered.new(1, narrowest_for(value))
+  }
+
+  @store(index, value)
+}
+
+inline fn Scattered.store(edit self, index: Int, value: Value) -> Bool {
+  proved require 0 <= index < index_limit, value is not :gap
+  claim result == not (old self).has(index) and @count == old @count + Int(result)
+  claim every at: Int {
+    identical(@value_at(at), if at == index { value } else { (old self).value_at(at) })
+  }
+
   if @table.find(index) is some(place) {
     @table.set(place, value)
     return false
@@ -250,7 +267,7 @@ fn Scattered.rehash(edit self, bucket_count: Size) {
   claim @count == old @count
   claim every at: Int { identical(@value_at(at), (old self).value_at(at)) }
 
-  var table = Table.new(bucket_count), overflow = Overflow.new()
+  var table = Table.new(bucket_count, @table.storage()), overflow = Overflow.new()
   indexes = @indexes()
   for done, index in indexes {
     invariant every at: Int {

@@ -2,7 +2,6 @@ import random
 
 import ./bucket { bucket_size }
 import ./samples { is_same, tricky_values }
-import ./storage { Storage }
 
 fn expect_same(scattered: Scattered, model: Map<Int, Value>) {
   expect scattered.indexes().sorted() == model.keys().sorted() and scattered.count == model.size

@@ -18,14 +18,16 @@ pub type Table {
     and @values.count() == @indexes.size
   claim is_laid_out(@buckets, @indexes, @places, 0)
 
-pub fn Table.new(bucket_count: Size) -> Table {
+pub fn Table.new(bucket_count: Size, storage: Storage) -> Table {
   require bucket_count > 0
   claim every at: Int { result.place_of(at) is none and result.value_at(at) is :gap }
 
+  var values = Cells.new(storage)
+  values.resize(bucket_count * bucket_size)
   Table {
     buckets: List.filled(bucket_count, Bucket.new()),
     indexes: List.filled(bucket_count * bucket_size, 0),
-    values: Cells.bytes(List.filled(bucket_count * bucket_size, u8(0))),
+    values,
     places: proof_only(SpecMap<Int, Int>()),
   }
 }
