@@ -4,7 +4,7 @@
 import morph { Machine }
 import morph/script {
   Expr, Function, Statement, array_of, assign, call, float, for_each, for_range, function, gap,
-  give_back, int, local, new_array, repeat_while, when,
+  give_back, int, leave_loop, local, new_array, repeat_while, when,
 }
 
 // The workloads' sums have to fit in an Int.
@@ -122,6 +122,16 @@ fn workloads(size: Int) -> List<Workload> {
         add_elements(),
       ],
       expected: size - max(size / 2 - 1, 0),
+    },
+    // This one finds the first element 2000 times, when half of the array before it is gaps.
+    Workload {
+      name: "find_first",
+      body: [
+        each_index([xs.push(int(1))]),
+        for_range("i", int(0), n.divided_by(int(2)), [xs.set(i, gap())]),
+        for_range("k", int(0), int(2000), [for_each("i", "x", xs, [add(i), leave_loop()])]),
+      ],
+      expected: 2000 * (size / 2),
     },
     Workload {
       name: "sparse",

@@ -39,23 +39,25 @@ for form in empty cells gaps table window; do
   peaks_below 80 bench 20000000 "drop_$form"
 done
 
-# A write mustn't cost more in a longer array. One that did so in proportion would take 20 times as
-# long here. The limit leaves room for caches, and the best of three tries for a busy machine.
-costs_the_same() {
-  python3 - "$work/bench" "$@" <<'PYTHON'
+# The limits leave room for caches, and the best of three tries for a busy machine.
+python3 - "$work/bench" <<'PYTHON'
 import subprocess, sys
 
-bench, *workloads = sys.argv[1:]
-
 def nanoseconds(size, workload):
-    run = subprocess.run([bench, str(size), workload], check=True, stdout=subprocess.PIPE, timeout=60)
+    command = [sys.argv[1], str(size), workload]
+    run = subprocess.run(command, check=True, stdout=subprocess.PIPE, timeout=60)
     return float(run.stdout.split()[1])
 
-for workload in workloads:
-    short = min(nanoseconds(200_000, workload) for _ in range(3))
-    if not any(nanoseconds(4_000_000, workload) < 5 * short for _ in range(3)):
-        sys.exit(f"{workload} takes over 5 times as long for each element in a longer array")
-PYTHON
-}
+def is_within_5_times(first, second):
+    limit = 5 * min(nanoseconds(*first) for _ in range(3))
+    return any(nanoseconds(*second) < limit for _ in range(3))
 
-costs_the_same pairs blocks put_back far_first stack queue backward
+# A write mustn't cost more in a longer array. One that did so in proportion would take 20 times as
+# long here.
+for workload in ["pairs", "blocks", "put_back", "far_first", "stack", "queue", "backward"]:
+    if not is_within_5_times((200_000, workload), (4_000_000, workload)):
+        sys.exit(f"{workload} takes over 5 times as long for each element in a longer array")
+
+if not is_within_5_times((500_000, "put_back"), (500_000, "find_first")):
+    sys.exit("a loop is slow to pass over gaps")
+PYTHON
