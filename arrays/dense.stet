@@ -94,9 +94,7 @@ pub inline fn Dense.first_from(self, from: Size) -> Int? {
     found >= from and @has(found) and every at in from..found { not @has(at) }
   }
 
-  var index = from
-  while @gaps.has(index) { index += 1 }
-
+  index = @gaps.skip(from)
   if index < @cells.count() { index } else { none }
 }
 

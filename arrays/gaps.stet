@@ -57,6 +57,28 @@ pub fn Gaps.has_none_in(self, from: Size, to: Size) -> Bool {
   true
 }
 
+// Returns the first index, at or after this one, that isn't a gap.
+pub inline fn Gaps.skip(self, from: Size) -> Int {
+  claim result >= from and not @has(result) and every at in from..result { @has(at) }
+
+  var index: Int = from
+  while @has(index) {
+    invariant index >= from and every at in from..index { @has(at) }
+
+    index += if index & 63 == 0 and is_full(@words[index >> 6]) { 64 } else { 1 }
+  }
+
+  index
+}
+
+inline fn is_full(word: u64) -> Bool {
+  claim if result {
+    every at in 0..64 { has_bit(word, at) }
+  }
+
+  word == u64.max_value()
+}
+
 inline fn without_bit(word: u64, bit: Int) -> u64 {
   require 0 <= bit < 64
   claim every at in 0..64 { has_bit(result, at) == (at != bit and has_bit(word, at)) }

@@ -128,13 +128,9 @@ pub inline fn HoleyArray.first_from(edit self, from: Length) -> Element? {
   claim @is_same_as(old self) and is_next(at => @has(at), from, result?.index)
   claim if result is some(found) { identical(found.value, @value_at(found.index)) }
 
-  var index = from
-  while @dense.get(index) is some(value) {
-    if value is not :gap { return Element { index, value } }
-    index += 1
-  }
-
-  @outliers.first_from(index)
+  if from >= @dense.cell_count() { return @outliers.first_from(from) }
+  index = @dense.first_from(from) else panic("the last cell has an element")
+  Element { index, value: @dense.at(index) }
 }
 
 // Lists the indexes of the next few elements, and returns how many. It stops at the last cell.
