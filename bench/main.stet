@@ -123,6 +123,15 @@ fn workloads(size: Int) -> List<Workload> {
       ],
       expected: size - max(size / 2 - 1, 0),
     },
+    Workload {
+      name: "far_queue",
+      body: [
+        each_index([xs.set(i.times(int(1000)), int(1))]),
+        each_index([xs.set(i.times(int(1000)), gap())]),
+        add_elements(),
+      ],
+      expected: 0,
+    },
     // This one finds the first element 2000 times, when half of the array before it is gaps.
     Workload {
       name: "find_first",
