@@ -2,7 +2,9 @@
 
 import sorted/numbers
 
-const block_size = 128
+// A change shifts part of a block, and about one change in this many shifts the list of blocks.
+// The second only costs more than the first past some 30 million indexes.
+const block_size = 512
 
 // The bookmark is where the last search ended, which may be stale by now.
 pub type IndexOrder { blocks: List<List<Int>>, bookmark: Position }
