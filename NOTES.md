@@ -1,10 +1,13 @@
 # Notes
 
 ## Open questions about the spec
-- **Is a write into the middle of a gap a "distant" one?** Here it may be the write that turns its array dense, or that moves the far elements to a window, and then the gap around it gets cells. That only happens when the far elements would fill one cell in 4, or one in 8 of a window, so the cells are theirs. A write far past the last element never gets cells up to it.
+- **Is a write into the middle of a gap a "distant" one?** Here it may be the write that turns its array dense, or that moves the far elements to a window, and then the gap around it gets cells. That only happens when the far elements would fill one cell in 4, or one in 8 of a window, so the cells are theirs. With elements at 750,001 to 999,999, a write at 400,000 takes the array from no cells to a million. Refusing that would only put it off to the next write. A write far past the last element never gets cells up to it.
 - **Does an array ever narrow again?** The spec only converts "when a different kind of value arrives", so overwriting the one float among integers leaves the array mixed. Only an array with no elements takes a narrower storage, and not bytes if its site has learned ints.
-- **Does a site learn that its arrays go sparse?** Here it doesn't. Going sparse converts and copies nothing, so there is nothing to skip, and starting sparse would slow every later array's loops.
+- **Does a site learn from its arrays' far elements?** Here it doesn't learn that they go sparse, since a distant write copies nothing, and starting sparse would slow every later array's loops. Nor does it learn the far elements' storage until they join the cells. So if each of its arrays has a million far bytes and then gets a large integer, each converts those, and `sites` counts none of it. Learning that too would let one distant write widen the cells of all later arrays.
 - **Which wins, "narrowest" or "remembers"?** Remembering. Once one of a site's arrays has turned mixed, its later arrays start mixed, even if they only ever hold bytes.
+- **Should a loop find its first element at once?** Here it passes over any gaps that have cells, 64 at a time. That's cheap for a whole loop, but emptying an array by finding its first element again and again is quadratic: 0.6 seconds for 200,000 and 13 for a million. An index of the gaps would mend that, at some cost to each write that opens or fills one.
+- **Should garbage be freed while no array is being created?** Here it isn't. A script that creates 100 arrays and then fills and drops each in turn keeps them all: 800 MB, where one takes 8. The alternative is a check at every store.
+- **Should a program that's nested too deeply be refused?** Loading recurses, so one nested 100,000 deep loads, and one a few times deeper overflows the native stack, which stops the host. Refusing it would take a limit that the spec doesn't give.
 
 ## Rules that must always hold
 1. An element reads back with exactly the value and type that I stored, whatever happened to the array since.
@@ -12,7 +15,7 @@
 3. One write at a distant index never allocates the space in between.
 4. A conversion during a loop never skips or repeats an element.
 5. An array's storage is only widened when a value doesn't fit it, and no further than needed.
-6. Once an array has been converted, later arrays from the same site don't pay for that conversion.
+6. Once an array has been converted, later arrays from the same site don't pay for that conversion of their cells.
 7. An array that I can still reach is never freed.
 8. On average, a write costs about the same however long its array is.
 
@@ -22,5 +25,5 @@
 - A site only moves one way along bytes, floats, ints, mixed. One that makes both integer and float arrays starts them as ints, and each float array switches for free at its first element.
 - An array's length is one more than the highest index that has been written, even with a gap, until it's resized. Reading past it gives a gap.
 - Nothing limits a script's time, memory or depth of calls.
-- Loading a program recurses over its expressions. One nested 100,000 deep loads, and one a million deep overflows the native stack.
+- Removing or adding scattered elements at the front of an array slows down past some 30 million of them, which is where rule 8 stops.
 - Popping doesn't give an array's spare memory back. Resizing it to less than half does, apart from a bit for each index if it has gaps, or had them until lately.

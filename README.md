@@ -98,18 +98,20 @@ The proofs cover the arrays in every form, the heap that holds them, and these m
 - **Reading back.** A write stores exactly the value and type that it's given, and every other index reads as it did, so a gap stays a gap and a zero stays a zero. That holds as the array is converted, gets gaps, goes sparse or turns dense. Pushing, popping and resizing change only what they should, and none of these changes another array.
 - **Distant writes.** A write that skips more than 64 indexes past the last element adds no cells, converts none, and doesn't stretch a window toward itself. One into the middle of a gap, over 64 past the last cell, adds at most 4 cells for each outlier. Whatever is done to it, an array has at most 8 cells for each element, plus 64, and its window at most 16 for each outlier. These count cells, and not bytes.
 - **Loops.** A loop's step finds the first element from its cursor on, with its exact value, and moves the cursor just past it. A loop of those steps visits no index twice, and misses no element that stays in the array, whatever its passes store and wherever (engine/proved.stet). That a compiled `for_each` is such a loop is only tested.
-- **Widening.** Setting, pushing, popping or resizing only changes an array's storage if an element in its cells wouldn't fit the old one. The new one is the narrowest that holds the cells' elements from before and after, except that floats give way to ints, and not bytes, if the array's site has learned ints.
-- **Sites.** An array belongs to the site that it was created for until it's freed. When a change turns its cells into ints or mixed, that site's storage becomes at least that wide, and nothing narrows it again. A new empty array starts with its site's storage. So does one that a batch makes from values that fit that storage, with no conversion. Once a site has learned ints, no setting, pushing, popping or resizing takes one of its arrays back to bytes.
+- **Widening.** Setting, pushing, popping or resizing only changes the storage of an array's cells if an element in them wouldn't fit the old one. The new one is the narrowest that holds the cells' elements from before and after, except that floats give way to ints, and not bytes, if the array's site has learned ints.
+- **Sites.** An array starts out belonging to the site that it's created for, and no store or collection changes that. When a change turns its cells into ints or mixed, that site's storage becomes at least that wide, and nothing narrows it again. A new empty array starts with its site's storage. So does one that a batch makes from values that fit that storage, with no conversion. Once a site has learned ints, no setting, pushing, popping or resizing takes one of its arrays back to bytes.
 - **Memory.** Creating an array leaves every other one as it was, apart from any collection that comes with it. A collection spares the roots that it's given, the kept arrays, and any array that's held by one which it spares, and changes none of them. `keep` and `release` count exactly. That a running script gives it all of its roots is only tested.
 - **The host's calls.** `new_array`, `get`, `set`, `length`, `keep` and `release` refuse just the values and indexes that aren't valid, and `release` also an array that isn't kept. A refused `new_array`, `set` or `keep` changes nothing.
 - **A batch's own reads and stores.** It finds a loop's next elements with none left out, and each lane that it reads gets exactly the element or length that it asks for. One statement's stores leave the elements that they would one lane at a time, provided that the statement's condition is a column of 0s and 1s. The additions that a tally makes in bulk give the sums that single ones would.
 
 ## What's only tested
-- The rest of batching: which loops are batched, their arithmetic and conditions, whether their statements can safely be reordered, and how far a batch moves its loop. Random loops, of up to several batches, are compared with the same machine run one instruction at a time, down to faults, layouts and what the sites learn. So are loops of any three of nine kinds of statement on one array.
+- The rest of batching: which loops are batched, their arithmetic and conditions, whether their statements can safely be reordered, and how far a batch moves its loop. Random loops, of up to several batches, are compared with the same machine run one instruction at a time, down to faults, layouts and what the sites learn. So are loops of any three of nine kinds of statement on one array, and loops that pass arrays from one variable to another.
 - The compiler, the interpreter and `Machine.call`. Random programs are compared with a plain interpreter that keeps its arrays in hash maps.
 - `elements`, `layout`, `sites`, `array_count` and texts.
-- That garbage is freed in good time, even by a batched loop, and that a collection in the middle of a script spares what the script holds.
+- That garbage of any form is freed in good time while arrays are being created, even by a batched loop, and that a collection in the middle of a script spares what the script holds.
+- That a freed array's id never comes to stand for another.
+- That a site's later arrays skip a conversion over their whole life, and that the hash table's storage is no wider than its values have needed.
 - That the hash table's memory is in proportion to its elements. test/large.sh checks peak memory on large arrays.
-- That a write costs about the same however long its array is. test/large.sh times seven patterns of writes at two lengths.
+- That a write costs about the same however long its array is. test/large.sh times seven patterns of writes at two lengths, and slow/scattered.sh an eighth.
 
 Ids, indexes, types and integer overflow are checked as a script runs.
