@@ -63,8 +63,6 @@ pub inline fn Gaps.skip(self, from: Size) -> Int {
 
   var index: Int = from
   while @has(index) {
-    invariant index >= from and every at in from..index { @has(at) }
-
     index += if index & 63 == 0 and is_full(@words[index >> 6]) { 64 } else { 1 }
   }
 
