@@ -1,10 +1,6 @@
 # Notes
 
 ## Open questions about the spec
-- **Is a write into the middle of a gap a "distant" one?** Here it may be the write that turns its array dense, or that moves the far elements to a window, and then the gap around it gets cells. That only happens when the far elements would fill one cell in 4, or one in 8 of a window, so the cells are theirs. With elements at 750,001 to 999,999, a write at 400,000 takes the array from no cells to a million. Refusing that would only put it off to the next write. A write far past the last element never gets cells up to it.
-- **Does an array ever narrow again?** The spec only converts "when a different kind of value arrives", so overwriting the one float among integers leaves the array mixed. Only an array with no elements takes a narrower storage, and not bytes if its site has learned ints.
-- **Does a site learn from its arrays' far elements?** Here it doesn't learn that they go sparse, since a distant write copies nothing, and starting sparse would slow every later array's loops. Nor does it learn the far elements' storage until they join the cells. So if each of its arrays has a million far bytes and then gets a large integer, each converts those, and `sites` counts none of it. Learning that too would let one distant write widen the cells of all later arrays.
-- **Which wins, "narrowest" or "remembers"?** Remembering. Once one of a site's arrays has turned mixed, its later arrays start mixed, even if they only ever hold bytes.
 - **Should a loop find its first element at once?** Here it passes over any gaps that have cells, 64 at a time. That's cheap for a whole loop, but emptying an array by finding its first element again and again is quadratic: 0.6 seconds for 200,000 and 13 for a million. An index of the gaps would mend that, at some cost to each write that opens or fills one.
 - **Should garbage be freed while no array is being created?** Here it isn't. A script that creates 100 arrays and then fills and drops each in turn keeps them all: 800 MB, where one takes 8. The alternative is a check at every store.
 - **Should a program that's nested too deeply be refused?** Loading recurses, so one nested 100,000 deep loads, and one a few times deeper overflows the native stack, which stops the host. Refusing it would take a limit that the spec doesn't give.
@@ -12,9 +8,9 @@
 ## Rules that must always hold
 1. An element reads back with exactly the value and type that I stored, whatever happened to the array since.
 2. A gap is never mistaken for zero, nor zero for a gap.
-3. One write at a distant index never allocates the space in between.
+3. One write at a distant index never allocates the space in between. A write into the middle of a gap may be the one that gives cells to the far elements that were there already, when they would fill one cell in 4, or one in 8 of a window.
 4. A conversion during a loop never skips or repeats an element.
-5. An array's storage is only widened when a value doesn't fit it, and no further than needed.
+5. An array's storage is only widened when a value doesn't fit it, and no further than needed, except that remembering wins over narrowest: a mixed site's arrays start mixed for good, and an emptied float array takes ints, and not bytes, if its site has learned them.
 6. Once an array has been converted, later arrays from the same site don't pay for that conversion of their cells.
 7. An array that I can still reach is never freed.
 8. On average, a write costs about the same however long its array is.
@@ -22,6 +18,8 @@
 ## Other rules
 - A write that skips more than 64 indexes makes an array sparse, and so does having elements in fewer than one cell in 8 (past the first 64 cells). It turns dense again when its far elements would fill one cell in 4.
 - Far elements may get a window of cells when they would fill one cell in 8 of it, and give it up at one in 16. `layout` still counts them as outliers, and not as cells.
+- An array with elements never narrows by itself, so overwriting the one float among integers leaves it mixed.
+- A site learns neither that its arrays go sparse nor the storage of their far elements, until those join the cells. That's why rule 6 speaks of cells.
 - A site only moves one way along bytes, floats, ints, mixed. One that makes both integer and float arrays starts them as ints, and each float array switches for free at its first element.
 - An array's length is one more than the highest index that has been written, even with a gap, until it's resized. Reading past it gives a gap.
 - Nothing limits a script's time, memory or depth of calls.
