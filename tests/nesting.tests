@@ -1,7 +1,11 @@
 // However deeply a program is nested, loading it gives a machine or an error.
 
 import morph { Machine }
-import morph/script { Statement, bool, for_range, function, give_back, int, when }
+import morph/script {
+  Expr, Statement, array_of, assign, bool, both, call, either, evaluate, for_each, for_range,
+  function, give_back, int, negated, repeat_while, when,
+}
+import random
 
 import ./helpers { run }
 
@@ -21,9 +25,8 @@ fn loop_around(take inner: Statement) -> Statement { for_range("i", int(0), int(
 
 // Returns why a program can't be loaded, if its second function has this statement.
 fn refusal(take statement: Statement) -> Text? {
-  _ = Machine.new([function("flat", [], []), function("deep", [], [statement])]) catch failure {
-    return "{failure}"
-  }
+  program = [function("flat", ["a", "b"], []), function("deep", [], [statement])]
+  _ = Machine.new(program) catch failure { return "{failure}" }
 
   none
 }
@@ -41,4 +44,89 @@ test "loops and branches that are too deep are refused" {
   expect run([nested(9998, loop_around)]) == :int(0)
   expect refusal(nested(9999, loop_around)) == too_deep
   expect refusal(nested(300_000, inner => when(bool(true), [inner]))) == too_deep
+}
+
+// These three have every place where one part of a program can hold another.
+const one = int(1)
+const operand_places = 18
+const expression_places = 15
+const block_places = 5
+
+fn as_operand(place: Int, take inner: Expr) -> Expr {
+  match place {
+    0 => inner.plus(one)
+    1 => one.plus(inner)
+    2 => inner.equals(one)
+    3 => one.equals(inner)
+    4 => inner.has_type(:int)
+    5 => negated(inner)
+    6 => both(inner, one)
+    7 => both(one, inner)
+    8 => either(inner, one)
+    9 => either(one, inner)
+    10 => array_of([inner])
+    11 => array_of([one, inner])
+    12 => inner.at(one)
+    13 => one.at(inner)
+    14 => inner.length()
+    15 => inner.pop()
+    16 => call("flat", [inner, one])
+    else => call("flat", [one, inner])
+  }
+}
+
+fn in_statement(place: Int, take inner: Expr) -> Statement {
+  match place {
+    0 => assign("x", inner)
+    1 => give_back(inner)
+    2 => when(inner, [])
+    3 => repeat_while(inner, [])
+    4 => for_range("i", inner, one, [])
+    5 => for_range("i", one, inner, [])
+    6 => for_each("i", "x", inner, [])
+    7 => evaluate(inner)
+    8 => inner.set(one, one)
+    9 => one.set(inner, one)
+    10 => one.set(one, inner)
+    11 => inner.push(one)
+    12 => one.push(inner)
+    13 => inner.resize(one)
+    else => one.resize(inner)
+  }
+}
+
+fn in_block(place: Int, take inner: Statement) -> Statement {
+  match place {
+    0 => when(one, [inner])
+    1 => when(one, [], [evaluate(one), inner])
+    2 => repeat_while(one, [inner])
+    3 => for_range("i", one, one, [inner, evaluate(one)])
+    else => for_each("i", "x", one, [inner])
+  }
+}
+
+// Nests some blocks, and then operands for the rest of the depth. Each kind of place is drawn from
+// a few, so that it may also be the same all the way down.
+fn any_nest(seed: u64, depth: Int) -> Statement {
+  var rng = random.new(seed)
+  operands = List.filled_by(1 + rng.below(3), _ => rng.below(operand_places))
+  blocks = List.filled_by(1 + rng.below(3), _ => rng.below(block_places))
+  block_count = [0, 1, depth / 2, depth - 2][rng.below(4)]
+  var expr = one
+  for _ in 0..depth - 2 - block_count {
+    expr = as_operand(operands[rng.below(operands.size)], expr)
+  }
+
+  var statement = in_statement(rng.below(expression_places), expr)
+  for _ in 0..block_count {
+    statement = in_block(blocks[rng.below(blocks.size)], statement)
+  }
+
+  statement
+}
+
+test "whatever is nested in whatever, 10,000 deep loads and any more is refused" (seed: u64) {
+  set_time_limit(120s)
+  expect refusal(any_nest(seed, 10_000)) is none
+  expect refusal(any_nest(seed, 10_001)) == too_deep
 }
