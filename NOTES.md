@@ -3,7 +3,6 @@
 ## Open questions about the spec
 - **Should a loop find its first element at once?** Here it passes over any gaps that have cells, 64 at a time. That's cheap for a whole loop, but emptying an array by finding its first element again and again is quadratic: 0.6 seconds for 200,000 and 13 for a million. An index of the gaps would mend that, at some cost to each write that opens or fills one.
 - **Should garbage be freed while no array is being created?** Here it isn't. A script that creates 100 arrays and then fills and drops each in turn keeps them all: 800 MB, where one takes 8. The alternative is a check at every store.
-- **Should a program that's nested too deeply be refused?** Loading recurses, so one nested 100,000 deep loads, and one a few times deeper overflows the native stack, which stops the host. Refusing it would take a limit that the spec doesn't give.
 
 ## Rules that must always hold
 1. An element reads back with exactly the value and type that I stored, whatever happened to the array since.
@@ -14,6 +13,7 @@
 6. Once an array has been converted, later arrays from the same site don't pay for that conversion of their cells.
 7. An array that I can still reach is never freed.
 8. On average, a write costs about the same however long its array is.
+9. However deeply a program is nested, loading it gives me a machine or an error that I can catch.
 
 ## Other rules
 - A write that skips more than 64 indexes makes an array sparse, and so does having elements in fewer than one cell in 8 (past the first 64 cells). It turns dense again when its far elements would fill one cell in 4.

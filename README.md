@@ -52,6 +52,8 @@ script.stet describes each call.
 | Statements | `assign`, `evaluate`, `when`, `repeat_while`, `for_range`, `for_each`, `leave_loop` |
 | Functions | `function`, `call`, `give_back` |
 
+A function may be nested 10,000 deep, and `Machine.new` refuses a deeper one with the mistake `:nested_too_deep`. A function's own statements are at depth 1, and every other statement or expression is one deeper than the one that directly holds it. Nothing limits a function's length, or the depth of calls as it runs.
+
 ## Running it
 morph.stet describes each of a `Machine`'s methods.
 
@@ -107,6 +109,7 @@ The proofs cover the arrays in every form, the heap that holds them, and these m
 ## What's only tested
 - The rest of batching: which loops are batched, their arithmetic and conditions, whether their statements can safely be reordered, and how far a batch moves its loop. Random loops, of up to several batches, are compared with the same machine run one instruction at a time, down to faults, layouts and what the sites learn. So are loops of any three of nine kinds of statement on one array, and loops that pass arrays from one variable to another.
 - The compiler, the interpreter and `Machine.call`. Random programs are compared with a plain interpreter that keeps its arrays in hash maps.
+- The limit on nesting, with random nests of every kind of statement and expression on either side of it.
 - `elements`, `layout`, `sites`, `array_count` and texts.
 - That garbage of any form is freed in good time while arrays are being created, even by a batched loop, and that a collection in the middle of a script spares what the script holds.
 - That a freed array's id never comes to stand for another.

@@ -40,6 +40,9 @@ CallFailed is Shown {
   fn text(self) -> Text { "in {@function}: {@fault}" }
 }
 
+// Loading recurses on the native stack, which a program that's nested much deeper would overflow.
+pub const max_nesting = 10_000
+
 pub type Mistake =
   | duplicate_function
   | duplicate_parameter(Text)
@@ -47,6 +50,7 @@ pub type Mistake =
   | unknown_function(Text)
   | wrong_argument_count(Text)
   | leave_outside_loop
+  | nested_too_deep
 
 pub data InvalidProgram { function: Text, mistake: Mistake }
 
@@ -59,6 +63,7 @@ InvalidProgram is Shown {
       :unknown_function(name) => "{@function} calls {name}, which isn't in the program"
       :wrong_argument_count(name) => "{@function} gives {name} the wrong number of arguments"
       :leave_outside_loop => "{@function} has a leave_loop that isn't in a loop"
+      :nested_too_deep => "{@function} is nested more than {max_nesting.with_commas()} deep"
     }
   }
 }

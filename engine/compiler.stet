@@ -2,10 +2,11 @@
 
 import ../batch/plan { Source }
 import ../batch/planner { plan_loop }
-import ../fault { InvalidProgram, Mistake }
+import ../fault { InvalidProgram, Mistake, max_nesting }
 import ../script { Expr, Function, Statement }
 import ./code { Address, Code, Instruction, Register, Routine, SiteName }
 import ./frame_layout { FrameLayout }
+import ./nesting
 import ./quick_code { quick_form }
 import ./texts { Texts }
 
@@ -51,6 +52,7 @@ pub fn compile(functions: [Function]) -> (Code, Texts) fails InvalidProgram {
 }
 
 fn Compiler.function(edit self, function: Function) fails Mistake {
+  if not nesting.block_fits(function.body, max_nesting) { fail Mistake.nested_too_deep }
   @function_name = function.name
   @layout = FrameLayout.new()
   for position, name in function.parameters {

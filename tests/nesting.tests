@@ -3,7 +3,7 @@
 import morph { Machine }
 import morph/script {
   Expr, Statement, array_of, assign, bool, both, call, either, evaluate, for_each, for_range,
-  function, give_back, int, negated, repeat_while, when,
+  function, give_back, int, local, negated, repeat_while, when,
 }
 import random
 
@@ -44,6 +44,18 @@ test "loops and branches that are too deep are refused" {
   expect run([nested(9998, loop_around)]) == :int(0)
   expect refusal(nested(9999, loop_around)) == too_deep
   expect refusal(nested(300_000, inner => when(bool(true), [inner]))) == too_deep
+}
+
+test "the limit isn't on a function's length, or on the depth of its calls" {
+  set_time_limit(120s)
+  n = local("n")
+  count = [assign("n", int(0))] + List.filled(1_000_000, assign("n", n.plus(int(1))))
+  expect run(count + [give_back(n)]) == :int(1_000_000)
+
+  descend = give_back(call("depth", [n.minus(int(1))]).plus(int(1)))
+  var machine =
+    Machine.new([function("depth", ["n"], [when(n.equals(int(0)), [give_back(n)]), descend])])
+  expect machine.call("depth", [:int(1_000_000)]) == :int(1_000_000)
 }
 
 // These three have every place where one part of a program can hold another.
