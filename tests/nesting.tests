@@ -58,6 +58,11 @@ test "the limit isn't on a function's length, or on the depth of its calls" {
   expect machine.call("depth", [:int(1_000_000)]) == :int(1_000_000)
 }
 
+test "an inner loop with very many variables loads" {
+  inner = for_range("j", int(0), int(1), List.filled_by(200_000, n => assign("v{n}", int(n))))
+  expect run([loop_around(inner), give_back(local("v199999"))]) == :int(199_999)
+}
+
 // These three have every place where one part of a program can hold another.
 const one = int(1)
 const operand_places = 18
