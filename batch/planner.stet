@@ -183,12 +183,12 @@ fn Planner.inner_loop(edit self, name: Str, start: Node, end: Node, body: [State
 }
 
 fn assigned_names(body: [Statement]) -> List<Text> {
-  var names = List<Text>()
+  var names = Set<Text>()
   for statement in body {
-    if statement is :assign(name, _) { names.push_unique(name) }
+    if statement is :assign(name, _) { names.add(name) }
   }
 
-  names
+  names.keys()
 }
 
 // A tally may end the batch as it takes effect, so there can only be one. Its variable has no
