@@ -41,8 +41,26 @@ fn litter(form: Str, fill: [Statement]) -> Workload {
   }
 }
 
+// Takes the first element after the index `start`, and adds how far past that it was.
+fn take_after(start: Expr) -> Statement {
+  for_each("i", "x", xs, [
+    when(i.is_greater_than(start), [add(i.minus(start)), xs.set(i, gap()), leave_loop()]),
+  ])
+}
+
+// Fills the indexes from `start` on, and then has as many rounds to empty them in.
+fn worklist(name: Str, size: Int, start: Expr, take round: List<Statement>) -> Workload {
+  Workload {
+    name,
+    body: [each_index([xs.set(start.plus(i), int(1))]), for_range("k", int(0), n, round)],
+    expected: size * (size - 1) / 2,
+  }
+}
+
 fn workloads(size: Int) -> List<Workload> {
   sum = size * (size - 1) / 2
+  take_lowest = for_each("i", "x", xs, [add(i), xs.set(i, gap()), leave_loop()])
+  billion = int(1_000_000_000)
   [
     Workload { name: "loop", body: [each_index([add(i)])], expected: sum },
     Workload {
@@ -142,6 +160,10 @@ fn workloads(size: Int) -> List<Workload> {
       ],
       expected: 2000 * (size / 2),
     },
+    worklist("take_first", size, int(0), [take_lowest]),
+    worklist("take_again", size, int(0), [take_lowest, xs.set(int(0), int(1)), take_lowest]),
+    worklist("take_second", size, int(0), [take_after(int(0))]),
+    worklist("take_far", size, billion, [take_after(billion)]),
     Workload {
       name: "sparse",
       body: [

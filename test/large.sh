@@ -58,6 +58,11 @@ for workload in ["pairs", "blocks", "put_back", "far_first", "stack", "queue", "
     if not is_within_5_times((200_000, workload), (4_000_000, workload)):
         sys.exit(f"{workload} takes over 5 times as long for each element in a longer array")
 
+# Nor may a loop's step cost more for passing more gaps.
+for workload in ["take_first", "take_again", "take_second", "take_far"]:
+    if not is_within_5_times((100_000, workload), (2_000_000, workload)):
+        sys.exit(f"{workload} takes over 5 times as long for each step that passes more gaps")
+
 if not is_within_5_times((500_000, "put_back"), (500_000, "find_first")):
     sys.exit("a loop is slow to pass over gaps")
 PYTHON
