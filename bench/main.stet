@@ -57,6 +57,32 @@ fn worklist(name: Str, size: Int, start: Expr, take round: List<Statement>) -> W
   }
 }
 
+// Empties the first three quarters of an array, apart from a few elements that are spread evenly.
+// Each round puts one back somewhere among the gaps, loops across them all, and takes it out again.
+// There are as many steps as elements, so a longer array only gives each step more gaps to pass.
+fn crossing(form: Str, size: Int, spared: Int, index_of: fn(Expr) -> Expr) -> Workload {
+  end = size - size / 4
+  spacing = int(end / spared + 1)
+  returned = index_of(local("k").times(int(7919)).remainder(int(end)))
+  Workload {
+    name: "cross_{form}_{spared}",
+    body: [
+      each_index([xs.set(index_of(i), int(1))]),
+      for_range("i", int(0), int(end), [
+        when(i.remainder(spacing).is_greater_than(int(0)), [xs.set(index_of(i), gap())]),
+      ]),
+      for_range("k", int(0), int(size / spared), [
+        assign("was", xs.at(returned)),
+        xs.set(returned, int(1)),
+        for_each("i", "x", xs, [when(i.is_at_least(index_of(int(end))), [leave_loop()])]),
+        xs.set(returned, local("was")),
+        add(int(1)),
+      ]),
+    ],
+    expected: size / spared,
+  }
+}
+
 fn workloads(size: Int) -> List<Workload> {
   sum = size * (size - 1) / 2
   take_lowest = for_each("i", "x", xs, [add(i), xs.set(i, gap()), leave_loop()])
@@ -164,6 +190,13 @@ fn workloads(size: Int) -> List<Workload> {
     worklist("take_again", size, int(0), [take_lowest, xs.set(int(0), int(1)), take_lowest]),
     worklist("take_second", size, int(0), [take_after(int(0))]),
     worklist("take_far", size, billion, [take_after(billion)]),
+    // A loop takes its steps one at a time among 2 elements, and in batches among 200.
+    crossing("cells", size, 2, at => at),
+    crossing("cells", size, 200, at => at),
+    crossing("window", size, 2, at => at.plus(far)),
+    crossing("window", size, 200, at => at.plus(far)),
+    crossing("table", size, 2, at => at.times(int(1000))),
+    crossing("table", size, 200, at => at.times(int(1000))),
     Workload {
       name: "sparse",
       body: [

@@ -59,7 +59,8 @@ for workload in ["pairs", "blocks", "put_back", "far_first", "stack", "queue", "
         sys.exit(f"{workload} takes over 5 times as long for each element in a longer array")
 
 # Nor may a loop's step cost more for passing more gaps.
-for workload in ["take_first", "take_again", "take_second", "take_far"]:
+crossings = [f"cross_{form}_{spared}" for form in ["cells", "window", "table"] for spared in [2, 200]]
+for workload in ["take_first", "take_again", "take_second", "take_far"] + crossings:
     if not is_within_5_times((100_000, workload), (2_000_000, workload)):
         sys.exit(f"{workload} takes over 5 times as long for each step that passes more gaps")
 
