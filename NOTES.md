@@ -1,7 +1,6 @@
 # Notes
 
 ## Open questions about the spec
-- **Should a loop find its first element at once?** Here it passes over any gaps that have cells, 64 at a time. That's cheap for a whole loop, but emptying an array by finding its first element again and again is quadratic: 0.6 seconds for 200,000 and 13 for a million. An index of the gaps would mend that, at some cost to each write that opens or fills one.
 - **Should garbage be freed while no array is being created?** Here it isn't. A script that creates 100 arrays and then fills and drops each in turn keeps them all: 800 MB, where one takes 8. The alternative is a check at every store.
 
 ## Rules that must always hold
@@ -14,6 +13,7 @@
 7. An array that I can still reach is never freed.
 8. On average, a write costs about the same however long its array is.
 9. However deeply a program is nested, loading it gives me a machine or an error that I can catch.
+10. A loop's step costs about the same however many gaps it passes, in every form of array, wherever those gaps lie, and also when elements are put back among them.
 
 ## Other rules
 - A write that skips more than 64 indexes makes an array sparse, and so does having elements in fewer than one cell in 8 (past the first 64 cells). It turns dense again when its far elements would fill one cell in 4.

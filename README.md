@@ -38,7 +38,7 @@ demo/main.stet is a longer tour. Build it with `stet build demo/main.stet -o tmp
 | floats | 64-bit floats | 8 |
 | mixed | Those, and bools, texts and arrays | 9 |
 
-An integer never turns into a float, so an array with both is mixed. Gaps are kept in a bit set, and don't widen the storage. An array with huge gaps is *sparse*: the elements near its start keep their cells, and the far ones, its *outliers*, go in a hash table, or in a window of cells if they lie close together. NOTES.md has the thresholds. An array of up to three elements needs only its slot of 40 bytes.
+An integer never turns into a float, so an array with both is mixed. Gaps are kept in a bit set, and don't widen the storage. The set has an index, so a loop passes a run of any length in a few steps. An array with huge gaps is *sparse*: the elements near its start keep their cells, and the far ones, its *outliers*, go in a hash table, or in a window of cells if they lie close together. NOTES.md has the thresholds. An array of up to three elements needs only its slot of 40 bytes.
 
 ## Building a script
 script.stet describes each call.
@@ -116,5 +116,6 @@ The proofs cover the arrays in every form, the heap that holds them, and these m
 - That a site's later arrays skip a conversion over their whole life, and that the hash table's storage is no wider than its values have needed.
 - That the hash table's memory is in proportion to its elements. test/large.sh checks peak memory on large arrays.
 - That a write costs about the same however long its array is. test/large.sh times seven patterns of writes at two lengths, and slow/scattered.sh an eighth.
+- That a loop's step costs about the same however many gaps it passes. test/large.sh times worklists, and loops across gaps in cells, a window and the hash table, at two lengths.
 
 Ids, indexes, types and integer overflow are checked as a script runs.

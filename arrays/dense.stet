@@ -108,15 +108,18 @@ pub fn Dense.list_indexes(self, from: Size, start: Int, edit out: [Int]) -> Size
       and every at in previous..out[k] - start { not @has(at) }
   }
 
-  var count = 0
-  for index in from..@cells.count() {
+  var count = 0, index: Int = from
+  while index < @cells.count() and count < out.size {
     spec next = if count == 0 { from } else { out[count - 1] - start + 1 }
 
     invariant count <= out.size and next <= index and every at in next..index { not @has(at) }
 
-    if count == out.size { break }
     out[count] = start + index
     count += Int(not @gaps.has(index))
+    index += 1
+
+    // Within a word, it's quicker to try each cell than to branch on its gaps.
+    if index & 63 == 0 { index = @gaps.skip(index) }
   }
 
   count

@@ -1,12 +1,17 @@
 // Which cells are gaps, as a bit for each. The library's bit set can't tell a proof that a range is
 // clear, and batches rely on that to read a run of cells at once.
 
-pub type Gaps { words: List<u64> }
+import hint
+
+// `full_words` has the numbers of the words that are all gaps. It's a set of the same kind, so each
+// level lets a search pass 64 times as many gaps at once. It only exists once a word has been full.
+pub type Gaps { words: List<u64>, full_words: Box<Gaps>? }
+  claim every number: Int { lists(@full_words, number) == is_full_word(@words, number) }
 
 pub fn Gaps.new() -> Gaps {
   claim every at: Int { not result.has(at) }
 
-  Gaps { words: [] }
+  Gaps { words: [], full_words: none }
 }
 
 pub inline fn Gaps.has(self, index: Int) -> Bool {
@@ -21,6 +26,7 @@ pub inline fn Gaps.add(edit self, index: Size) -> Bool {
   is_new = not @has(index)
   if index >> 6 >= @words.size { @words.grow_to((index >> 6) + 1, 0) }
   @words[index >> 6] = with_bits(@words[index >> 6], index & 63, (index & 63) + 1)
+  if is_full(@words[index >> 6]) { note_full(edit @full_words, index >> 6) }
   is_new
 }
 
@@ -30,7 +36,13 @@ pub inline fn Gaps.remove(edit self, index: Int) -> Bool {
 
   edit word = @words.get(index >> 6) else return false
   was_set = (word >> (index & 63)) & 1 == 1
+  was_full = is_full(word)
   word = without_bit(word, index & 63)
+  if was_full {
+    hint.cold_path()
+    note_not_full(edit @full_words, index >> 6)
+  }
+
   was_set
 }
 
@@ -42,6 +54,7 @@ pub fn Gaps.add_range(edit self, from: Size, to: Size) {
   if end > @words.size { @words.grow_to(end, 0) }
   for number in from >> 6..end {
     @words[number] = with_bits(@words[number], from - number * 64, to - number * 64)
+    if is_full(@words[number]) { note_full(edit @full_words, number) }
   }
 }
 
@@ -61,12 +74,43 @@ pub fn Gaps.has_none_in(self, from: Size, to: Size) -> Bool {
 pub inline fn Gaps.skip(self, from: Size) -> Int {
   claim result >= from and not @has(result) and every at in from..result { @has(at) }
 
-  var index: Int = from
-  while @has(index) {
-    index += if index & 63 == 0 and is_full(@words[index >> 6]) { 64 } else { 1 }
+  if not @has(from) { return from }
+  if first_clear(@words[from >> 6], from & 63) is some(bit) { return (from >> 6) * 64 + bit }
+  @skip_words((from >> 6) + 1)
+}
+
+// Does the same from the start of a word.
+fn Gaps.skip_words(self, first: Size) -> Int {
+  claim result >= first * 64 and not @has(result) and every at in first * 64..result { @has(at) }
+
+  number = if @full_words is some(full) { full.skip(first) } else { first }
+  word = @words.get(number) else return number * 64
+  number * 64 + (first_clear(word, 0) else panic("the word isn't full"))
+}
+
+fn note_full(edit full_words: Box<Gaps>?, number: Size) {
+  claim every at: Int {
+    lists(full_words, at) == (at == number or lists(old full_words, at))
   }
 
-  index
+  if full_words is none { full_words = Box.of(Gaps.new()) }
+  if edit full_words is some(full) { _ = full.add(number) }
+}
+
+fn note_not_full(edit full_words: Box<Gaps>?, number: Int) {
+  claim every at: Int {
+    lists(full_words, at) == (at != number and lists(old full_words, at))
+  }
+
+  if edit full_words is some(full) { _ = full.remove(number) }
+}
+
+spec fn lists(full_words: Box<Gaps>?, number: Int) -> Bool {
+  full_words is some(full) and full.has(number)
+}
+
+spec fn is_full_word(words: [u64], number: Int) -> Bool {
+  0 <= number < words.size and words[number] == u64.max_value()
 }
 
 inline fn is_full(word: u64) -> Bool {
@@ -75,6 +119,16 @@ inline fn is_full(word: u64) -> Bool {
   }
 
   word == u64.max_value()
+}
+
+// Returns the first bit, at or after this one, that isn't set.
+inline fn first_clear(word: u64, from: Int) -> Int? {
+  require 0 <= from < 64
+  claim if result is some(bit) { from <= bit < 64 and not has_bit(word, bit) }
+  claim every at in 0..64 { has_bit(word, at) or not from <= at < (result else 64) }
+
+  clear = ~word & bits_from(from)
+  if clear == 0 { none } else { clear.trailing_zeros() }
 }
 
 inline fn without_bit(word: u64, bit: Int) -> u64 {

@@ -1,3 +1,5 @@
+import random
+
 // The claim on `has_none_in` would let it always say no, which would only be slow.
 test "a range is clear right up to a gap, on either side and across words" {
   var gaps = Gaps.new()
@@ -5,4 +7,19 @@ test "a range is clear right up to a gap, on either side and across words" {
   expect gaps.add(gap)
   expect gaps.has_none_in(0, gap) and gaps.has_none_in(gap + 1, 1000)
   expect not gaps.has_none_in(gap, gap + 1)
+}
+
+// The longest runs fill words at three levels.
+test "a search passes runs of gaps of any length, as they're opened and filled" (seed: u64) {
+  var rng = random.new(seed), gaps = Gaps.new()
+  from = rng.below(200)
+  to = from + [63, 64, 128, 4096, 8192, 600_000][rng.below(6)]
+  gaps.add_range(from, to)
+  for _ in 0..10 {
+    filled = from + rng.below(to - from)
+    expect gaps.remove(filled)
+    expect gaps.skip(from) == filled and gaps.skip(filled + 1) == to
+    expect gaps.add(filled)
+    expect gaps.skip(from) == to
+  }
 }
