@@ -6,6 +6,7 @@ work=$(mktemp -d)
 trap 'rm -rf "$work"' EXIT
 stet build bench/main.stet -o "$work/bench"
 stet build load/main.stet -o "$work/load"
+stet build bench/rows.stet -o "$work/rows"
 "$work/bench" 1000000
 "$work/load"
 
@@ -38,6 +39,12 @@ peaks_below 45 load spread             # Its keys go up to a trillion.
 for form in empty cells gaps table window; do
   peaks_below 80 bench 20000000 "drop_$form"
 done
+
+# One row takes 8 MB, or 46 if it's spread out.
+peaks_below 80 rows pushed
+peaks_below 80 rows backward
+peaks_below 200 rows spread
+peaks_below 80 rows released
 
 # The limits leave room for caches, and the best of three tries for a busy machine.
 python3 - "$work/bench" <<'PYTHON'
