@@ -2,7 +2,8 @@
 
 import morph { Machine }
 import morph/script {
-  Statement, array_of, assign, for_each, for_range, function, give_back, int, local, new_array,
+  Statement, array_of, assign, call, evaluate, float, for_each, for_range, function, gap, give_back,
+  int, leave_loop, local, new_array, when,
 }
 
 import ./helpers { run }
@@ -47,4 +48,106 @@ test "a loop's array isn't freed as its passes store, though no variable holds i
   ])
 
   expect answer == :int(6)
+}
+
+const row_count = 40
+const row_size = 20_000
+const far = int(1 << 40)
+
+fn each_index(take body: List<Statement>) -> Statement {
+  for_range("i", int(0), int(row_size), body)
+}
+
+// `prepare` is run on every row first. `grow` then makes one take some 160 KB more, or over.
+data Growth { prepare: List<Statement> = [], grow: List<Statement> }
+
+// A pass that pops can't be batched.
+fn growths(is_batched: Bool) -> List<Growth> {
+  extra: List<Statement> = if is_batched { [] } else { [evaluate(local("empty").pop())] }
+  key = i.times(int(7919)).remainder(int(row_size)).times(int(1 << 30))
+  item = i.plus(int(1000))
+  stores = [
+    row.push(item),
+    row.set(i, item),
+    row.set(int(row_size).minus(i), item),
+    row.set(far.plus(i), item),
+    row.set(key, item),
+    when(row.at(key).has_type(:gap), [row.set(key, item)], [row.set(key, row.at(key).plus(item))]),
+  ]
+
+  // These floats join the cells, and so convert them, once the far element is gone.
+  about_to_join: List<Statement> = [
+    each_index([row.push(int(1))]),
+    row.set(far, int(1)),
+    for_range("i", int(row_size + 70), int(row_size + 100), [row.set(i, float(0.5))]),
+  ]
+
+  stores.map(store => Growth { grow: [each_index([store] + extra)] }) + [
+    Growth { prepare: [each_index([row.push(int(1))])], grow: [row.push(float(0.5))] },
+    Growth { prepare: [each_index([row.set(far.plus(i), int(1))])], grow: [row.set(far, int(-1))] },
+    Growth { prepare: about_to_join, grow: [row.set(far, gap())] },
+    Growth { prepare: about_to_join, grow: [row.resize(far)] },
+    Growth { prepare: about_to_join, grow: [evaluate(row.pop())] },
+  ]
+}
+
+// Has `main` take the rows from a list and drop them, and returns how many are left unfreed. The
+// function "grow" gives back the row that it's given.
+fn unfreed_rows(growth: Growth, main: [Statement], hold: [Statement] = []) -> Int {
+  var machine = Machine.new([
+    function("hold", ["row"], hold),
+    function("prepare", ["row"], growth.prepare),
+    function("grow", ["row", "empty"], growth.grow + [give_back(row)]),
+    function("main", ["rows", "empty", "row"], main),
+  ])
+
+  _ = machine.call("hold", [machine.new_array()])
+  prepared = List.filled_by(row_count, _ => machine.new_array())
+  for array in prepared { _ = machine.call("prepare", [array]) }
+  arguments = [machine.new_array(prepared), machine.new_array(), :gap]
+  for array in prepared { machine.release(array) }
+  machine.collect()
+  _ = machine.call("main", arguments)
+  machine.array_count() - 3
+}
+
+const rows = local("rows")
+const grow_next = call("grow", [rows.pop(), local("empty")])
+const grow_each = for_range("k", int(0), int(row_count), [evaluate(grow_next)])
+
+test "dropped rows are freed, whatever kind of store makes the others grow" {
+  set_time_limit(120s)
+  var growth = each(growths(each(true, false)))
+
+  // Past a function's first 256 registers, its instructions have no quick forms.
+  padding = List.filled_by(each(0, 256), n => assign("v{n}", gap()))
+  growth.grow = padding + growth.grow
+  expect unfreed_rows(growth, [grow_each]) <= row_count / 4
+}
+
+test "what's held doesn't let more garbage pile up for the form that it's in" {
+  index = each(i, i.times(int(2)), far.plus(i), far.plus(i.times(int(2))))
+  hold = for_range("i", int(0), int(8 * row_size), [row.set(index, int(1))])
+  expect unfreed_rows(Growth { grow: [push_to_row(row_size)] }, [grow_each], [hold])
+    <= row_count / 4
+}
+
+test "a row isn't held by an expression, a loop or a call that has finished with it" {
+  var sum = int(0), nest = evaluate(int(0))
+  for _ in 0..row_count {
+    sum = sum.plus(grow_next.length())
+    nest = for_range("k", int(0), int(1), [nest, for_each("j", "x", grow_next, [leave_loop()])])
+  }
+
+  stop = when(rows.length().equals(int(0)), [give_back(int(0))])
+  recurse = give_back(call("main", [rows, local("empty"), gap()]).plus(int(1)))
+  bodies: List<List<Statement>> = [
+    [evaluate(sum)],
+    [nest],
+    [stop, evaluate(grow_next), recurse],
+    [stop, for_each("j", "x", grow_next, [leave_loop()]), recurse],
+    [stop, assign("row", gap()), evaluate(call("main", [rows, local("empty"), grow_next]))],
+  ]
+
+  expect unfreed_rows(Growth { grow: [push_to_row(row_size)] }, each(bodies)) <= row_count / 4
 }

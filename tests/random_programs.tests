@@ -12,7 +12,10 @@ import ./plain { PlainArray, PlainMachine, PlainValue }
 
 // Programs mostly use each variable for one type, so that few of them stop early with a fault: xs
 // and ys are arrays, i and j are integers, and v is anything.
-type Writer { rng: Rng, may_call: Bool }
+type Writer { rng: Rng, may_call: Bool, may_churn: Bool }
+
+// This array is only passed along, for `churn` to fill.
+const junk = local("junk")
 
 fn Writer.pick<T: Copy + Owned>(edit self, choices: [T]) -> T { choices[@rng.below(choices.size)] }
 fn Writer.array(edit self) -> Expr { local(@pick(["xs", "ys"])) }
@@ -54,6 +57,7 @@ fn Writer.condition(edit self, depth: Int) -> Expr {
 }
 
 fn Writer.any(edit self, depth: Int) -> Expr {
+  if @may_churn and @rng.below(6) == 0 { return call("churn", [@any(depth), junk]) }
   match @rng.below(if depth > 0 { 12 } else { 8 }) {
     0 => @pick([gap(), gap(), text("a"), text("b")])
     1 => @pick([local("v"), local("v"), local("xs")])
@@ -61,7 +65,7 @@ fn Writer.any(edit self, depth: Int) -> Expr {
     3 => @array().pop()
     8 => @condition(depth)
     9 => @literal(depth - 1)
-    10 if @may_call => call("helper", [@array(), @literal(depth - 1), @any(depth - 1)])
+    10 if @may_call => call("helper", [@array(), @literal(depth - 1), @any(depth - 1), junk])
     else => @number(depth)
   }
 }
@@ -102,7 +106,7 @@ fn Writer.function(edit self, name: Str, fuel: Int, size: Int) -> Function {
   var body: List<Statement> = [assign("fuel", int(fuel)), assign("i", int(1)), assign("j", int(2))]
   for _ in 0..size { body.push(@statement(2, false)) }
   body.push(give_back(array_of(["ys", "v", "i", "j"].map(variable => local(variable)))))
-  function(name, ["xs", "ys", "v"], body)
+  function(name, ["xs", "ys", "v", "junk"], body)
 }
 
 // `paired` has the arrays that were already compared, which checks that the same ones are shared.
@@ -139,20 +143,38 @@ fn expect_same(
   }
 }
 
-test "the machine agrees with its plain version" (seed: u64) {
-  var writer = Writer { rng: random.new(seed), may_call: false }
+// Gives back v. A collection comes as it pushes, and its conversion leaves the next one due.
+fn churn() -> Function {
+  function(
+    "churn",
+    ["v", "junk"],
+    [
+      junk.resize(int(0)),
+      junk.push(float(0.5)),  // This has it start over as bytes.
+      junk.resize(int(0)),
+      for_range("i", int(0), int(80_000), [junk.push(int(0))]),
+      junk.set(int(0), int(1000)),
+      give_back(local("v")),
+    ],
+  )
+}
+
+fn expect_agreement(seed: u64, may_churn: Bool) {
+  var writer = Writer { rng: random.new(seed), may_call: false, may_churn }
   helper = writer.function("helper", 3, 3)
   writer.may_call = true
-  program = [helper, writer.function("main", 80, 10)]
-  var machine = Machine.new(program)
-  var plain = PlainMachine { program: copy program, arrays: [PlainArray {}, PlainArray {}] }
+  program: List<Function> = [helper, writer.function("main", 80, 10)]
+  plain_program = program + [function("churn", ["v", "junk"], [give_back(local("v"))])]
+  var machine = Machine.new(program + [churn()])
+  var plain = PlainMachine { program: plain_program, arrays: [PlainArray {}, PlainArray {}] }
   xs = machine.new_array()
   ys = machine.new_array()
+  spare = machine.new_array()
 
   // The second call starts with what the sites learned in the first, and reuses its freed slots.
   for _ in 0..2 {
-    answer: Value? = machine.call("main", [xs, ys, :gap]) catch _ { none }
-    expected: PlainValue? = plain.call("main", [:array(0), :array(1), :gap]) catch _ { none }
+    answer: Value? = machine.call("main", [xs, ys, :gap, spare]) catch _ { none }
+    expected: PlainValue? = plain.call("main", [:array(0), :array(1), :gap, :gap]) catch _ { none }
     machine.collect()
     var paired = Map<Int, Value>()
     expect_same(machine, xs, plain, :array(0), edit paired)
@@ -163,4 +185,11 @@ test "the machine agrees with its plain version" (seed: u64) {
       machine.release(value)
     }
   }
+}
+
+test "the machine agrees with its plain version" (seed: u64) { expect_agreement(seed, false) }
+
+test "it still does with collections in the middle of its expressions and loops" (seed: u64) {
+  set_time_limit(120s)
+  expect_agreement(seed, true)
 }
