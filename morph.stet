@@ -184,7 +184,7 @@ pub fn Machine.release(edit self, value: Value) fails Fault {
 }
 
 // Frees every array that can't be reached from a kept one. The machine also does that by itself, as
-// arrays are created.
+// arrays are created and as a script stores in them, but never in the host's own `get` or `set`.
 pub fn Machine.collect(edit self) {
   claim @heap.has_spared_reachable(old @heap, [])
 

@@ -31,7 +31,7 @@ pub fn Runner.new(plan_count: Size) -> Runner {
 }
 
 // Runs the loop's next passes, until they run out or one of them needs the interpreter. So
-// does a collection, which the next array that it creates will start.
+// does a collection, which comes before the loop's next store or batch.
 pub fn Runner.run(edit self, plans: [Plan], number: u32, edit registers: [Value], edit heap: Heap) {
   plan = plans[number]
   var done = 0
@@ -42,7 +42,7 @@ pub fn Runner.run(edit self, plans: [Plan], number: u32, edit registers: [Value]
     count = @run_batch(plan, edit registers, edit heap, asked)
     done += count
     if done < max(min_lanes, asked / 4) { return @backoffs[number].lengthen() }
-    if count < lane_count or (not plan.literals.is_empty() and heap.is_collection_due()) { break }
+    if count < lane_count or heap.is_collection_due() { break }
   }
 
   @backoffs[number] = Backoff {}

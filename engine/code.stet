@@ -46,6 +46,12 @@ pub type Instruction =
   // an element, it sets the variables, moves the search past it, and jumps to the loop's body.
   | next_element(Register, Register, Register, Register, Address)
 
+// A collection that's due comes before any of these. Even popping or resizing can take memory, by
+// letting outliers join the cells and convert them.
+pub fn Instruction.may_take_memory(self) -> Bool {
+  self is :new_array(_, _) | :pop(_, _) | :set(_, _, _) | :push(_, _) | :resize(_, _) | :batch(_)
+}
+
 pub fn Instruction.set_target(edit self, target: Address) {
   match edit self {
     :jump(address)

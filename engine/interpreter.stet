@@ -43,6 +43,10 @@ inline fn Interpreter.run_to_end(edit self, code: Code, edit heap: Heap, edit fr
 
     instruction = code.instructions[frame.next]
     frame.next += 1
+    if heap.is_collection_due() and instruction.may_take_memory() {
+      heap.collect(@stack.registers[..frame.end])
+    }
+
     edit registers = @stack.registers[frame.base..]
     match instruction {
       :move(to, from) => registers[to] = registers[from]
@@ -51,10 +55,7 @@ inline fn Interpreter.run_to_end(edit self, code: Code, edit heap: Heap, edit fr
       :multiply(to, a, b) => registers[to] = operators.multiply(registers[a], registers[b])
       :divide(to, a, b) => registers[to] = operators.divide(registers[a], registers[b])
       :remainder(to, a, b) => registers[to] = operators.remainder(registers[a], registers[b])
-      :new_array(to, site) => {
-        registers[to] = :array(heap.create(site))
-        if heap.is_collection_due() { heap.collect(@stack.registers[..frame.end]) }
-      }
+      :new_array(to, site) => registers[to] = :array(heap.create(site))
       :get(to, array, index) => {
         registers[to] = heap.array(as_array(registers[array])).get(as_index(registers[index]))
       }

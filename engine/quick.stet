@@ -1,5 +1,5 @@
-// Runs the quick forms of instructions. It never faults: an instruction that would is left undone,
-// for the interpreter to run in full.
+// Runs the quick forms of instructions. It never faults or collects: an instruction that would is
+// left undone, for the interpreter to run in full.
 
 import ../arrays/heap { Heap }
 import ../arrays/holey { Index }
@@ -88,14 +88,17 @@ inline fn run_frame(
         registers[to] = :int(heap.array(id).length())
       }
       :pop(to, array) => {
+        if heap.is_collection_due() { break }
         :array(id) = registers[array] else break
         registers[to] = heap.pop(id)
       }
       :set(array, index, item) => {
+        if heap.is_collection_due() { break }
         :array(id) = registers[array] else break
         heap.set(id, index_in(registers[index]) else break, registers[item])
       }
       :push(array, item) => {
+        if heap.is_collection_due() { break }
         :array(id) = registers[array] else break
         if not heap.push(id, registers[item]) { break }
       }
