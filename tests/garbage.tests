@@ -91,8 +91,8 @@ fn growths(is_batched: Bool) -> List<Growth> {
   ]
 }
 
-// Has `main` take the rows from a list and drop them, and returns how many are left unfreed. The
-// function "grow" gives back the row that it's given.
+// Calls `main` until it has taken every row from a list and dropped it, and returns the most that a
+// call left unfreed. The function "grow" gives back the row that it's given.
 fn unfreed_rows(growth: Growth, main: [Statement], hold: [Statement] = []) -> Int {
   var machine = Machine.new([
     function("hold", ["row"], hold),
@@ -107,13 +107,17 @@ fn unfreed_rows(growth: Growth, main: [Statement], hold: [Statement] = []) -> In
   arguments = [machine.new_array(prepared), machine.new_array(), :gap]
   for array in prepared { machine.release(array) }
   machine.collect()
-  _ = machine.call("main", arguments)
-  machine.array_count() - 3
+  var most = 0
+  while machine.length(arguments[0]) > 0 {
+    _ = machine.call("main", arguments)
+    most = max(most, machine.array_count() - 3 - machine.length(arguments[0]))
+  }
+
+  most
 }
 
 const rows = local("rows")
 const grow_next = call("grow", [rows.pop(), local("empty")])
-const grow_each = for_range("k", int(0), int(row_count), [evaluate(grow_next)])
 
 test "dropped rows are freed, whatever kind of store makes the others grow" {
   set_time_limit(120s)
@@ -122,13 +126,13 @@ test "dropped rows are freed, whatever kind of store makes the others grow" {
   // Past a function's first 256 registers, its instructions have no quick forms.
   padding = List.filled_by(each(0, 256), n => assign("v{n}", gap()))
   growth.grow = padding + growth.grow
-  expect unfreed_rows(growth, [grow_each]) <= row_count / 4
+  expect unfreed_rows(growth, [evaluate(grow_next)]) <= row_count / 4
 }
 
 test "what's held doesn't let more garbage pile up for the form that it's in" {
   index = each(i, i.times(int(2)), far.plus(i), far.plus(i.times(int(2))))
   hold = for_range("i", int(0), int(8 * row_size), [row.set(index, int(1))])
-  expect unfreed_rows(Growth { grow: [push_to_row(row_size)] }, [grow_each], [hold])
+  expect unfreed_rows(Growth { grow: [push_to_row(row_size)] }, [evaluate(grow_next)], [hold])
     <= row_count / 4
 }
 
