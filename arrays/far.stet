@@ -59,6 +59,8 @@ pub fn Far.count(self) -> Int {
   @parts.count()
 }
 
+pub inline fn Far.weight(self) -> Int { @parts.window.weight() + @parts.table.elements.weight() }
+
 pub proof fn Far.counts_elements(self) {
   claim @parts.window.count() + @parts.table.elements.count == @true_count()
   claim @cell_count() <= 16 * @true_count()

@@ -10,9 +10,8 @@ import ./next { are_next, is_next }
 
 pub data Element { index: Int, value: Value }
 
-// Roughly how many words of memory the box and its smallest table take, and each outlier.
-const box_weight = 64
-const element_weight = 4
+// Roughly how many words of memory the box takes, apart from its window's cells and its table.
+const box_weight = 56
 
 // Most arrays have no outliers, so they're boxed, and the box only exists while there are some.
 pub type Outliers { far: Box<Far>? }
@@ -56,7 +55,7 @@ pub fn Outliers.count(self) -> Int {
 }
 
 pub inline fn Outliers.weight(self) -> Int {
-  if @far is some(far) { box_weight + far.count() * element_weight } else { 0 }
+  if @far is some(far) { box_weight + far.weight() } else { 0 }
 }
 
 pub proof fn Outliers.counts_elements(self) {

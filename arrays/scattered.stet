@@ -219,6 +219,8 @@ pub fn Scattered.remove(edit self, index: Int) -> Bool {
   true
 }
 
+pub inline fn Scattered.weight(self) -> Int { @table.weight() }
+
 // Whether another element would make the table grow.
 pub fn Scattered.is_full(self) -> Bool { @count >= @table.bucket_count() * max_load }
 

@@ -34,6 +34,7 @@ pub fn Table.new(bucket_count: Size, storage: Storage) -> Table {
 
 pub fn Table.bucket_count(self) -> Size { @buckets.size }
 pub inline fn Table.storage(self) -> Storage { @values.storage() }
+pub inline fn Table.weight(self) -> Int { @buckets.size + @indexes.size + @values.weight() }
 
 pub inline fn Table.bucket_of(self, index: Int) -> Size {
   bucket_for(hash_of(index), @buckets.size)

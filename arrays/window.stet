@@ -33,6 +33,7 @@ pub fn Window.of(start: Int, take cells: Dense) -> Window {
 
 pub inline fn Window.cell_count(self) -> Size { @cells.cell_count() }
 pub inline fn Window.count(self) -> Int { @cells.element_count() }
+pub inline fn Window.weight(self) -> Size { @cells.weight() }
 
 // The index after the last cell.
 pub inline fn Window.end(self) -> Int { @start + @cells.cell_count() }
