@@ -73,6 +73,8 @@ pub data Routine {
   // The registers at the start of a call. Parameters come first, and constants have their values,
   // so no instruction has to load one.
   frame: List<Value>,
+  // The registers that hold the parts of expressions and the state of loops.
+  temporaries: List<Register>,
 }
 
 pub data SiteName { function: Text, label: Text }
@@ -80,6 +82,8 @@ pub data SiteName { function: Text, label: Text }
 pub data Code {
   instructions: List<Instruction> = [],
   quick: List<Quick> = [],
+  // For each instruction, how many of its routine's first temporaries are still needed as it runs.
+  temporaries_in_use: List<u32> = [],
   arguments: List<Register> = [],
   plans: List<Plan> = [],
   routines: List<Routine> = [],

@@ -69,6 +69,7 @@ fn Compiler.function(edit self, function: Function) fails Mistake {
     parameter_count: function.parameters.size,
     start,
     frame: @layout.frame,
+    temporaries: @layout.temporaries,
   })
 }
 
@@ -203,12 +204,14 @@ fn Compiler.operand(edit self, expr: Expr) -> Register fails Mistake {
 }
 
 fn Compiler.temporary_with(edit self, expr: Expr) -> Register fails Mistake {
-  register = @layout.temporary()
+  register = @layout.next_temporary()
   @evaluate_into(register, expr)
+  @layout.take_temporary()
   register
 }
 
-// The expression may read the variable that `to` belongs to, so `to` is only written at the end.
+// The expression may read the variable that `to` belongs to, or use it as a temporary for one of
+// its parts, so its value only goes there at the end.
 fn Compiler.evaluate_into(edit self, to: Register, expr: Expr) fails Mistake {
   in_use = @layout.temporaries_in_use
   match expr {
@@ -243,9 +246,11 @@ fn Compiler.evaluate_into(edit self, to: Register, expr: Expr) fails Mistake {
 }
 
 fn Compiler.array_into(edit self, to: Register, items: [Expr], label: Str) fails Mistake {
-  array = if items.is_empty() { to } else { @layout.temporary() }
+  array = if items.is_empty() { to } else { @layout.next_temporary() }
   @emit(:new_array(array, u32(@code.sites.size)))
   @code.sites.push(SiteName { function: @function_name, label })
+  if items.is_empty() { return }
+  @layout.take_temporary()
   in_use = @layout.temporaries_in_use
   for item in items {
     @emit(:push(array, @operand(item)))
@@ -258,14 +263,20 @@ fn Compiler.array_into(edit self, to: Register, items: [Expr], label: Str) fails
 fn Compiler.call_into(edit self, to: Register, name: Str, arguments: [Expr]) fails Mistake {
   number = @code.routine_numbers.get(name) else fail Mistake.unknown_function(name)
   if arguments.size != @parameter_counts[number] { fail Mistake.wrong_argument_count(name) }
+  in_use = @layout.temporaries_in_use
   var registers = List<Register>()
   for argument in arguments { registers.push(@operand(argument)) }
+  @layout.free_temporaries(in_use)  // The caller doesn't hold its arguments as it waits.
   @emit(:call(to, number, u32(@code.arguments.size)))
   @code.arguments.append(registers)
 }
 
 fn Compiler.next_address(self) -> Address { u32(@code.instructions.size) }
-fn Compiler.emit(edit self, instruction: Instruction) { @code.instructions.push(instruction) }
+
+fn Compiler.emit(edit self, instruction: Instruction) {
+  @code.instructions.push(instruction)
+  @code.temporaries_in_use.push(u32(@layout.temporaries_in_use))
+}
 
 fn Compiler.emit_jump(edit self, jump: Instruction) -> Jumps {
   address = @next_address()

@@ -11,7 +11,7 @@ pub type FrameLayout {
   variables: Map<Text, Variable> = Map(),
   constants: Map<(Type, Int), Register> = Map(),
   // The first `temporaries_in_use` of these are taken.
-  temporaries: List<Register> = [],
+  pub readonly temporaries: List<Register> = [],
   pub readonly temporaries_in_use: Size = 0,
 }
 
@@ -55,11 +55,13 @@ pub fn FrameLayout.constant(edit self, value: Value) -> Register {
   register
 }
 
-pub fn FrameLayout.temporary(edit self) -> Register {
+// A temporary is only taken once it has been written, so that none in use has an old value.
+pub fn FrameLayout.next_temporary(edit self) -> Register {
   if @temporaries_in_use == @temporaries.size { @temporaries.push(@add_register(:gap)) }
-  @temporaries_in_use += 1
-  @temporaries[@temporaries_in_use - 1]
+  @temporaries[@temporaries_in_use]
 }
+
+pub fn FrameLayout.take_temporary(edit self) { @temporaries_in_use += 1 }
 
 // Frees the temporaries that were taken since `temporaries_in_use` had this value.
 pub fn FrameLayout.free_temporaries(edit self, in_use: Size) { @temporaries_in_use = in_use }

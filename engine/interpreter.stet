@@ -44,6 +44,7 @@ inline fn Interpreter.run_to_end(edit self, code: Code, edit heap: Heap, edit fr
     instruction = code.instructions[frame.next]
     frame.next += 1
     if heap.is_collection_due() and instruction.may_take_memory() {
+      @stack.forget_spent_values(code, frame)
       heap.collect(@stack.registers[..frame.end])
     }
 

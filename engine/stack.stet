@@ -56,6 +56,23 @@ pub inline fn Stack.give_back(edit self, code: Code, frame: Frame, answer: Regis
   Frame { routine, next, base, end: frame.base }
 }
 
+// Empties the temporaries that the calls in progress have finished with, so that a collection
+// doesn't spare what was left in them. Each frame is at the instruction before its next.
+pub fn Stack.forget_spent_values(edit self, code: Code, frame: Frame) {
+  var base = 0
+  for caller in @callers {
+    empty_spent(code, caller.routine, caller.next - 1, edit @registers[base..])
+    base += code.routines[caller.routine].frame.size
+  }
+
+  empty_spent(code, frame.routine, frame.next - 1, edit @registers[frame.base..])
+}
+
+fn empty_spent(code: Code, routine: u32, at: Address, edit registers: [Value]) {
+  spent = code.routines[routine].temporaries[code.temporaries_in_use[at]..]
+  for register in spent { registers[register] = :gap }
+}
+
 pub fn Stack.clear(edit self) {
   @callers.clear()
   if @registers.size > max_idle_registers { self = Stack {} }
