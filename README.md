@@ -64,7 +64,7 @@ morph.stet describes each of a `Machine`'s methods.
 | See what was stored and learned | `layout`, `sites` |
 | Manage memory | `keep`, `release`, `collect`, `array_count` |
 
-Arrays that nothing can reach are freed, and using one afterward fails with `:unknown_array`. Don't pass an array or a text from one machine to another, which can't always tell. The machine isn't a sandbox: a script can run forever, or fill memory.
+Arrays that nothing can reach are freed as others are created and as a script stores, though never by the host's own `get` or `set`. Using one afterward fails with `:unknown_array`. Don't pass an array or a text from one machine to another, which can't always tell. The machine isn't a sandbox: a script can run forever, or fill memory.
 
 ## Speed
 Programs are compiled to register code. A loop that only calculates, reads, stores, tallies or creates arrays from literals is run in *batches* of up to 512 passes, one operation at a time. A pass that does anything else, such as a call, a pop or a fault, is run by itself. The answers are the same either way, and floats are added in the same order.
@@ -111,7 +111,8 @@ The proofs cover the arrays in every form, the heap that holds them, and these m
 - The compiler, the interpreter and `Machine.call`. Random programs are compared with a plain interpreter that keeps its arrays in hash maps.
 - The limit on nesting, with random nests of every kind of statement and expression on either side of it.
 - `elements`, `layout`, `sites`, `array_count` and texts.
-- That garbage of any form is freed in good time while arrays are being created, even by a batched loop, and that a collection in the middle of a script spares what the script holds.
+- That garbage of any form is freed in good time while arrays are being created or a script stores in them, even in a batched loop. test/large.sh checks the peak memory of rows that are filled and dropped.
+- That a collection in the middle of a script spares what the script holds, and not what its expressions have finished with.
 - That a freed array's id never comes to stand for another.
 - That a site's later arrays skip a conversion over their whole life, and that the hash table's storage is no wider than its values have needed.
 - That the hash table's memory is in proportion to its elements. test/large.sh checks peak memory on large arrays.
