@@ -105,7 +105,7 @@ inline fn Additions.make_in<T: Plain>(
     spec earlier_gaps = gaps
     if index < lowest or index - start >= items.size { return (at, filled) }
     cell = index - start
-    was_gap = gaps.remove(cell)
+    was_gap = gaps.try_remove(cell) else return (at, filled)
 
     // A branch here would be as hard to predict as the keys.
     kept = Int(was_gap) - 1

@@ -1,8 +1,6 @@
 // Which cells are gaps, as a bit for each. The library's bit set can't tell a proof that a range is
 // clear, and batches rely on that to read a run of cells at once.
 
-import hint
-
 // `full_words` has the numbers of the words that are all gaps. It's a set of the same kind, so each
 // level lets a search pass 64 times as many gaps at once. It only exists once a word has been full.
 pub type Gaps { words: List<u64>, full_words: Box<Gaps>? }
@@ -34,15 +32,24 @@ pub inline fn Gaps.remove(edit self, index: Int) -> Bool {
   claim result == (old self).has(index)
   claim every at: Int { @has(at) == (at != index and (old self).has(at)) }
 
-  edit word = @words.get(index >> 6) else return false
-  was_set = (word >> (index & 63)) & 1 == 1
-  was_full = is_full(word)
-  word = without_bit(word, index & 63)
-  if was_full {
-    hint.cold_path()
-    note_not_full(edit @full_words, index >> 6)
+  if @try_remove(index) is some(was_set) { return was_set }
+  @words[index >> 6] = without_bit(@words[index >> 6], index & 63)
+  note_not_full(edit @full_words, index >> 6)
+  true
+}
+
+// The quick way, for a loop that has to make no calls. If the index's word is full, it changes
+// nothing and returns none.
+pub inline fn Gaps.try_remove(edit self, index: Int) -> Bool? {
+  claim if result is some(was_gap) { was_gap == (old self).has(index) }
+  claim every at: Int {
+    @has(at) == ((result is none or at != index) and (old self).has(at))
   }
 
+  edit word = @words.get(index >> 6) else return false
+  if is_full(word) { return none }
+  was_set = (word >> (index & 63)) & 1 == 1
+  word = without_bit(word, index & 63)
   was_set
 }
 
