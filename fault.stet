@@ -9,6 +9,7 @@ pub type Fault =
   | division_by_zero
   | bad_index(Int)
   | bad_length(Int)
+  | bad_range(Int, Int)  // The start and the end, as they were passed.
   | unknown_function
   | wrong_argument_count
   | unknown_text
@@ -24,6 +25,7 @@ Fault is Shown {
       :division_by_zero => "an integer was divided by zero"
       :bad_index(index) => "{index} can't be an index"
       :bad_length(length) => "{length} can't be a length"
+      :bad_range(start, end) => "{start}..{end} can't be a range"
       :unknown_function => "the program has no such function"
       :wrong_argument_count => "it was given the wrong number of arguments"
       :unknown_text => "the text is from another machine"

@@ -11,6 +11,7 @@ import ./engine/code { Code }
 import ./engine/compiler
 import ./engine/interpreter { Interpreter }
 import ./engine/operators { as_array, check_index }
+import ./engine/ranges { check_range }
 import ./engine/texts { Texts }
 import ./fault as faults
 import ./script { Function }
@@ -143,6 +144,14 @@ pub fn Machine.set(edit self, array: Value, index: Int, value: Value) fails Faul
   id = @id_of(array)
   @check(value)
   @heap.set(id, check_index(index), value)
+}
+
+// The calls that take a range do just as a script's do, which script.stet describes.
+pub fn Machine.find(edit self, array: Value, start: Int, end: Int, value: Value) -> Value
+    fails Fault {
+  range = check_range(@id_of(array), start, end)
+  @check(value)
+  range.find(edit @heap, value)
 }
 
 // Lists the elements in order of index, without the gaps.

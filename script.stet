@@ -32,6 +32,7 @@ pub type Expr =
   | element(Expr, Expr)
   | length_of(Expr)
   | pop_from(Expr)
+  | find_in(Expr, Expr, Expr, Expr)
   | call(Text, List<Expr>)
 
 pub type Statement =
@@ -114,6 +115,15 @@ pub fn Expr.push(take self, take item: Expr) -> Statement { :push(self, item) }
 
 // Cuts an array short, or lengthens it with gaps, which take no memory.
 pub fn Expr.resize(take self, take length: Expr) -> Statement { :resize(self, length) }
+
+// The calls below take a range, from `start` to just before `end`. Except in `fill`, a start or an
+// end past the array's length counts as its length. A negative start, or an end before the start,
+// is a fault. One that faults changes nothing.
+
+// Gives the lowest index in the range whose value `equals` the item, or a gap if there's none.
+pub fn Expr.find(take self, take start: Expr, take end: Expr, take item: Expr) -> Expr {
+  :find_in(self, start, end, item)
+}
 
 // Calls one of the program's functions. Arrays are passed by reference.
 pub fn call(take name: Text, take arguments: List<Expr> = []) -> Expr { :call(name, arguments) }

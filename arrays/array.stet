@@ -4,6 +4,7 @@
 // keeps track of them, and moves out again when the last is filled, or a while later if it's long.
 // Its form never shows: storage and layout are always what they would be in the box.
 
+import ../engine/operators { is_equal }
 import ../value { Type, Value }
 import ../word { value_of }
 import ./additions { Additions }
@@ -114,6 +115,21 @@ pub fn Array.list_indexes(edit self, from: Length, edit out: [Int]) -> Size {
   count = (@cell_count() - from).clamp(0, out.size)
   for at in 0..count { out[at] = from + at }
   count
+}
+
+// Returns the first index in a range whose value equals this one, which may be a gap.
+pub fn Array.find(edit self, from: Length, to: Length, wanted: Value) -> Int? {
+  require from <= to <= @length()
+
+  match edit @form {
+    :packed(cells) => cells.find(from, to, wanted)
+    :short(short) => from + try short.values()[from..to].find_where(item => is_equal(item, wanted))
+    :holey(holey) => if wanted is :gap {
+      holey.find_gap(from, to)
+    } else {
+      holey.find(from, to, wanted)
+    }
+  }
 }
 
 // Returns the cells, for reading many at once, if those in the range are all elements.

@@ -1,5 +1,6 @@
 // A run of values in one of the four storages. It has no gaps.
 
+import ../engine/operators { is_equal }
 import ../value { Value }
 import ../word { float_of, value_of, word_of_float }
 import ./storage { Storage, narrowest_for }
@@ -72,6 +73,29 @@ pub inline fn Cells.prefetch(self, index: Int) {
     :mixed(items) => items.prefetch(index)
     :tagged(tagged) => tagged.words.prefetch(index)
   }
+}
+
+// Returns the first cell in a range whose value equals this one.
+pub fn Cells.find(self, from: Size, to: Size, wanted: Value) -> Int? {
+  require from <= to <= @count()
+
+  offset = match self {
+    :bytes(_) | :ints(_) | :floats(_) if wanted is not (:int(_) | :float(_)) => none
+    :bytes(items) if wanted is :int(n) => items[from..to].find(try u8.of(n))
+    :bytes(items) => items[from..to].find_where(n => is_equal(:int(n), wanted))
+    :ints(words) => words[from..to].find_where(n => is_equal(:int(n), wanted))
+    :floats(words) => words[from..to].find_where(word => is_equal(:float(float_of(word)), wanted))
+    :mixed(items) => items[from..to].find_where(item => is_equal(item, wanted))
+    :tagged(tagged) => {
+      for at in from..to {
+        if is_equal(value_of(tagged.types[at], tagged.words[at]), wanted) { return at }
+      }
+
+      none
+    }
+  }
+
+  from + try offset
 }
 
 // Overwrites a cell, or returns false if there's no such cell or the value doesn't fit.

@@ -98,6 +98,29 @@ pub inline fn Dense.first_from(self, from: Size) -> Int? {
   if index < @cells.count() { index } else { none }
 }
 
+// Returns the start and the end of the first run of elements in a range, which may reach past the
+// last cell.
+pub inline fn Dense.run_in(self, from: Int, to: Int) -> (Size, Size)? {
+  require from >= 0
+
+  end = min(to, @cells.count())
+  if from >= end { return none }
+  start = @gaps.skip(from)
+  if start >= end { return none }
+  (start, @gaps.first_in(start, end))
+}
+
+// Returns the first element in a range that equals a value.
+pub fn Dense.find(self, from: Int, to: Int, wanted: Value) -> Int? {
+  var next = from
+  while @run_in(next, to) is some((start, end)) {
+    if @cells.find(start, end, wanted) is some(index) { return index }
+    next = end
+  }
+
+  none
+}
+
 // Lists the next elements' indexes plus `start`, as far as there's room, and returns how many.
 pub fn Dense.list_indexes(self, from: Size, start: Int, edit out: [Int]) -> Size {
   claim result <= out.size

@@ -77,6 +77,19 @@ pub fn Gaps.has_none_in(self, from: Size, to: Size) -> Bool {
   true
 }
 
+// Returns the first gap in a range, or the range's end if it has none.
+pub fn Gaps.first_in(self, from: Size, to: Size) -> Size {
+  require from <= to
+
+  for number in from >> 6..min((to + 63) >> 6, @words.size) {
+    if first_set(@words[number], from - number * 64) is some(bit) {
+      return min(number * 64 + bit, to)
+    }
+  }
+
+  to
+}
+
 // Returns the first index, at or after this one, that isn't a gap.
 pub inline fn Gaps.skip(self, from: Size) -> Int {
   claim result >= from and not @has(result) and every at in from..result { @has(at) }
@@ -136,6 +149,12 @@ inline fn first_clear(word: u64, from: Int) -> Int? {
 
   clear = ~word & bits_from(from)
   if clear == 0 { none } else { clear.trailing_zeros() }
+}
+
+// Returns the first bit, at or after this one, that is set.
+inline fn first_set(word: u64, from: Int) -> Int? {
+  set = word & bits_from(from)
+  if set == 0 { none } else { set.trailing_zeros() }
 }
 
 inline fn without_bit(word: u64, bit: Int) -> u64 {

@@ -147,6 +147,10 @@ pub fn Heap.list_indexes(edit self, id: ArrayId, from: Length, edit out: [Int]) 
   @slots[id.slot].array.list_indexes(from, edit out)
 }
 
+pub fn Heap.find(edit self, id: ArrayId, from: Length, to: Length, wanted: Value) -> Int? {
+  @slots[id.slot].array.find(from, to, wanted)
+}
+
 pub inline fn Heap.set(edit self, id: ArrayId, index: Index, value: Value) {
   spec before = (old self).array_at(id)
 

@@ -3,6 +3,7 @@
 // The elements near its start are dense. It becomes sparse when it also has outliers, which leaves
 // the dense part as it was, so a distant write costs the same however large the array is.
 
+import ../engine/operators { is_equal }
 import ../value { Type, Value }
 import ../word { value_of }
 import ./additions { Additions }
@@ -139,6 +140,25 @@ pub fn HoleyArray.list_indexes(edit self, from: Length, edit out: [Int]) -> Size
 
   if from < @dense.cell_count() { return @dense.list_indexes(from, 0, edit out) }
   @outliers.list_indexes(from, edit out)
+}
+
+// Returns the first element in a range that equals a value.
+pub fn HoleyArray.find(edit self, from: Length, to: Length, wanted: Value) -> Int? {
+  if @dense.find(from, to, wanted) is some(index) { return index }
+  var next = from
+  while @outliers.first_in(next, to) is some(element) {
+    if is_equal(element.value, wanted) { return element.index }
+    next = element.index + 1
+  }
+
+  none
+}
+
+pub fn HoleyArray.find_gap(self, from: Length, to: Length) -> Int? {
+  var next = from
+  if @dense.at(from) is not :gap and @dense.run_in(from, to) is some((_, end)) { next = end }
+  while next < to and @outliers.get(next) is not :gap { next += 1 }
+  if next < to { next } else { none }
 }
 
 // Starts to load what reading an outlier will need.

@@ -107,7 +107,7 @@ pub fn Outliers.add_words(edit self, additions: Additions) -> Size {
   if edit @far is some(far) { far.add_words(additions) } else { 0 }
 }
 
-// These two edit only the bookkeeping that makes the next search quick.
+// These three edit only the bookkeeping that makes the next search quick.
 pub inline fn Outliers.first_from(edit self, index: Int) -> Element? {
   claim @is_same_as(old self) and is_next(at => @has(at), index, result?.index)
   claim if result is some(found) { identical(found.value, @value_at(found.index)) }
@@ -115,6 +115,12 @@ pub inline fn Outliers.first_from(edit self, index: Int) -> Element? {
   edit far = @far else return none
   found = try far.first_from(index)
   Element { index: found, value: far.get(found) }
+}
+
+pub inline fn Outliers.first_in(edit self, from: Int, to: Int) -> Element? {
+  if from >= to { return none }
+  found = try @first_from(from)
+  if found.index < to { found } else { none }
 }
 
 pub fn Outliers.list_indexes(edit self, from: Int, edit out: [Int]) -> Size {

@@ -27,6 +27,8 @@ pub type Instruction =
   | set(Register, Register, Register)
   | push(Register, Register)
   | resize(Register, Register)
+  // In these, the array is followed by the start and the end of a range.
+  | find(Register, Register, Register, Register, Register)
   // Takes the routine's number, and where the registers of its arguments start in Code.arguments.
   | call(Register, u32, u32)
   | give_back(Register)

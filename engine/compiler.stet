@@ -239,6 +239,8 @@ fn Compiler.evaluate_into(edit self, to: Register, expr: Expr) fails Mistake {
     :element(array, index) => @emit(:get(to, @operand(array), @operand(index)))
     :length_of(array) => @emit(:length(to, @operand(array)))
     :pop_from(array) => @emit(:pop(to, @operand(array)))
+    :find_in(array, start, end, item) =>
+      @emit(:find(to, @operand(array), @operand(start), @operand(end), @operand(item)))
     :call(name, arguments) => @call_into(to, name, arguments)
   }
 

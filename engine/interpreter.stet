@@ -7,6 +7,7 @@ import ../value { Value, type_of }
 import ./code { Code }
 import ./operators { as_array, as_bool, as_index, as_int, as_length, is_at_most, is_equal, is_less }
 import ./quick
+import ./ranges { as_range }
 import ./stack { Frame, Stack }
 import ./walk { Walk }
 
@@ -72,6 +73,10 @@ inline fn Interpreter.run_to_end(edit self, code: Code, edit heap: Heap, edit fr
       }
       :resize(array, length) =>
         heap.resize(as_array(registers[array]), as_length(registers[length]))
+      :find(to, array, start, end, item) => {
+        range = as_range(registers[array], registers[start], registers[end])
+        registers[to] = range.find(edit heap, registers[item])
+      }
       :call(to, number, first_argument) =>
         frame = @stack.call(code, frame, to, number, first_argument)
       :give_back(value) => {

@@ -65,7 +65,7 @@ test "an inner loop with very many variables loads" {
 
 // These three have every place where one part of a program can hold another.
 const one = int(1)
-const operand_places = 18
+const operand_places = 22
 const expression_places = 15
 const block_places = 5
 
@@ -88,6 +88,10 @@ fn as_operand(place: Int, take inner: Expr) -> Expr {
     14 => inner.length()
     15 => inner.pop()
     16 => call("flat", [inner, one])
+    17 => inner.find(one, one, one)
+    18 => one.find(inner, one, one)
+    19 => one.find(one, inner, one)
+    20 => one.find(one, one, inner)
     else => call("flat", [one, inner])
   }
 }

@@ -124,6 +124,11 @@ fn PlainMachine.value(edit self, expr: Expr, variables: Variables) -> PlainValue
       id = array_id(@value(array, variables))
       :int(@arrays[id].length)
     }
+    :find_in(array, start, end, item) => {
+      parts = @values([array, start, end, item], variables)
+      (id, from, to) = @clamped_range(parts)
+      @arrays[id].find(from, to, parts[3])
+    }
     :pop_from(array) => {
       id = array_id(@value(array, variables))
       length = max(@arrays[id].length - 1, 0)
@@ -132,6 +137,32 @@ fn PlainMachine.value(edit self, expr: Expr, variables: Variables) -> PlainValue
       last
     }
   }
+}
+
+// Checks an array, a start and an end.
+fn range_of(parts: [PlainValue]) -> (Int, Int, Int) fails Faulted {
+  (id, start, end) = (array_id(parts[0]), integer(parts[1]), integer(parts[2]))
+  if start < 0 or end < start { fail Faulted {} }
+  (id, start, end)
+}
+
+fn PlainMachine.clamped_range(self, parts: [PlainValue]) -> (Int, Int, Int) fails Faulted {
+  (id, start, end) = range_of(parts)
+  (id, min(start, @arrays[id].length), min(end, @arrays[id].length))
+}
+
+fn PlainArray.indexes_in(self, start: Int, end: Int) -> List<Int> {
+  @elements.keys().filter(index => start <= index < end).sorted()
+}
+
+fn PlainArray.find(self, start: Int, end: Int, wanted: PlainValue) -> PlainValue fails Faulted {
+  // The first gap is at the start, or just after an element.
+  candidates = [start] + @indexes_in(start, end).flat_map(index => [index, index + 1])
+  for index in candidates {
+    if index < end and compare(:equal, @get(index), wanted) { return :int(index) }
+  }
+
+  :gap
 }
 
 fn PlainArray.get(self, index: Int) -> PlainValue fails Faulted {

@@ -30,6 +30,12 @@ fn Writer.index(edit self) -> Expr {
   }
 }
 
+// It's seldom a fault.
+fn Writer.range(edit self) -> (Expr, Expr) {
+  start = @pick([int(0), @index(), @index()])
+  (start, if @rng.below(30) == 0 { @index() } else { start.plus(@index()) })
+}
+
 fn Writer.number(edit self, depth: Int) -> Expr {
   match @rng.below(if depth > 0 { 5 } else { 3 }) {
     0 => int(@pick([1, 2, 255, 256, -1, (1 << 53) + 1]))
@@ -58,7 +64,7 @@ fn Writer.condition(edit self, depth: Int) -> Expr {
 
 fn Writer.any(edit self, depth: Int) -> Expr {
   if @may_churn and @rng.below(6) == 0 { return call("churn", [@any(depth), junk]) }
-  match @rng.below(if depth > 0 { 12 } else { 8 }) {
+  match @rng.below(if depth > 0 { 13 } else { 8 }) {
     0 => @pick([gap(), gap(), text("a"), text("b")])
     1 => @pick([local("v"), local("v"), local("xs")])
     2 => @array().at(@index())
@@ -66,6 +72,10 @@ fn Writer.any(edit self, depth: Int) -> Expr {
     8 => @condition(depth)
     9 => @literal(depth - 1)
     10 if @may_call => call("helper", [@array(), @literal(depth - 1), @any(depth - 1), junk])
+    11 => {
+      (start, end) = @range()
+      @array().find(start, end, @any(depth - 1))
+    }
     else => @number(depth)
   }
 }

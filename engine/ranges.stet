@@ -1,0 +1,31 @@
+// The operations on a range of an array, which scripts and the host share. Each makes all of its
+// checks before it changes anything.
+
+import ../arrays/heap { Heap }
+import ../arrays/holey { Length }
+import ../fault { Fault }
+import ../value { ArrayId, Value }
+import ./operators { as_array, as_int }
+
+// It runs from `start` to just before `end`, and may reach past the array's length.
+pub data Range { array: ArrayId, start: Length, end: Length } where start <= end
+
+pub inline fn check_range(array: ArrayId, start: Int, end: Int) -> Range fails Fault {
+  if not 0 <= start <= end { fail Fault.bad_range(start, end) }
+  Range { array, start, end }
+}
+
+pub inline fn as_range(array: Value, start: Value, end: Value) -> Range fails Fault {
+  check_range(as_array(array), as_int(start), as_int(end))
+}
+
+// Returns the start and the end, cut to the array's length.
+inline fn Range.bounds(self, heap: Heap) -> (Length, Length) {
+  length = heap.array(@array).length()
+  (min(@start, length), min(@end, length))
+}
+
+pub fn Range.find(self, edit heap: Heap, wanted: Value) -> Value {
+  (start, end) = @bounds(heap)
+  if heap.find(@array, start, end, wanted) is some(index) { :int(index) } else { :gap }
+}
