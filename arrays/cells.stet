@@ -4,7 +4,7 @@ import ../engine/operators { is_equal }
 import ../value { Value }
 import ../word { float_of, value_of, word_of_float }
 import ./storage { Storage, narrowest_for }
-import ./tagged { StoredType, Tagged, resize_list }
+import ./tagged { StoredType, Tagged, move_list_tail, resize_list }
 
 pub type Stored = Value where it is not :gap
 
@@ -204,6 +204,14 @@ pub fn Cells.widen_for(edit self, value: Value) {
   }
 }
 
+pub inline fn Cells.widen_to(edit self, storage: Storage) {
+  require storage.covers(@storage())
+
+  if storage != @storage() {
+    @widen_for(if storage is :ints { :int(256) } else { :bool(true) })
+  }
+}
+
 fn mixed_from(kind: StoredType, take words: List<Int>) -> Cells {
   if words.size < min_tagged_count {
     return :mixed(words.map(word => Stored(value_of(kind, word))))
@@ -222,5 +230,18 @@ pub fn Cells.resize(edit self, count: Size) {
     :floats(words) | :ints(words) => resize_list(edit words, count, 0)
     :mixed(items) => resize_list(edit items, count, :int(0))
     :tagged(tagged) => tagged.resize(count)
+  }
+}
+
+// Moves the cells from one index on, so that they start at another. Any that this opens up have
+// contents that mean nothing.
+pub fn Cells.move_tail(edit self, from: Size, to: Size) {
+  require from <= @count()
+
+  match edit self {
+    :bytes(items) => move_list_tail(edit items, from, to, 0)
+    :floats(words) | :ints(words) => move_list_tail(edit words, from, to, 0)
+    :mixed(items) => move_list_tail(edit items, from, to, :int(0))
+    :tagged(tagged) => tagged.move_tail(from, to)
   }
 }

@@ -59,3 +59,15 @@ pub fn Storage.widened_for(self, value: Value) -> Storage {
 pub fn Storage.after_storing(self, value: Value, is_empty: Bool) -> Storage {
   if is_empty and not @fits(value) { narrowest_for(value) } else { @widened_for(value) }
 }
+
+// The same for many values at once. `all_fit` says whether a storage can hold them.
+pub inline fn Storage.after_storing_all(
+  self,
+  all_fit: fn(Storage) -> Bool,
+  is_empty: Bool,
+) -> Storage {
+  if all_fit(self) { return self }
+  if is_empty and all_fit(:bytes) { return :bytes }
+  if is_empty and all_fit(:floats) { return :floats }
+  if (is_empty or self is :bytes) and all_fit(:ints) { :ints } else { :mixed }
+}

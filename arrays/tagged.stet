@@ -38,6 +38,19 @@ pub fn Tagged.resize(edit self, count: Size) {
   resize_list(edit @words, count, 0)
 }
 
+pub fn Tagged.move_tail(edit self, from: Size, to: Size) {
+  move_list_tail(edit @types, from, to, :int)
+  move_list_tail(edit @words, from, to, 0)
+}
+
+pub inline fn move_list_tail<T: Plain>(edit items: List<T>, from: Size, to: Size, filler: T) {
+  if from == to { return }
+  count = items.size - from
+  items.grow_to(to + count, filler)
+  items.copy_items(from, to, count)
+  resize_list(edit items, to + count, filler)
+}
+
 // Gives the spare memory back after a large cut.
 pub fn resize_list<T: Copy + Owned>(edit items: List<T>, size: Size, filler: T) {
   if size > items.size { return items.grow_to(size, filler) }
