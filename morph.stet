@@ -154,6 +154,12 @@ pub fn Machine.find(edit self, array: Value, start: Int, end: Int, value: Value)
   range.find(edit @heap, value)
 }
 
+pub fn Machine.fill(edit self, array: Value, start: Int, end: Int, value: Value) fails Fault {
+  range = check_range(@id_of(array), start, end)
+  @check(value)
+  range.fill(edit @heap, value)
+}
+
 // Lists the elements in order of index, without the gaps.
 pub fn Machine.elements(self, array: Value) -> List<Element> fails Fault {
   @heap.array(@id_of(array)).elements()

@@ -47,6 +47,7 @@ pub type Statement =
   | set(Expr, Expr, Expr)
   | push(Expr, Expr)
   | resize(Expr, Expr)
+  | fill(Expr, Expr, Expr, Expr)
 
 // A function that reaches the end of its body gives back a gap.
 pub fn function(
@@ -123,6 +124,12 @@ pub fn Expr.resize(take self, take length: Expr) -> Statement { :resize(self, le
 // Gives the lowest index in the range whose value `equals` the item, or a gap if there's none.
 pub fn Expr.find(take self, take start: Expr, take end: Expr, take item: Expr) -> Expr {
   :find_in(self, start, end, item)
+}
+
+// Stores a value at every index of the range, or removes their elements if it's a gap. The length
+// grows to include them, so an empty range changes nothing.
+pub fn Expr.fill(take self, take start: Expr, take end: Expr, take item: Expr) -> Statement {
+  :fill(self, start, end, item)
 }
 
 // Calls one of the program's functions. Arrays are passed by reference.

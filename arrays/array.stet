@@ -16,8 +16,10 @@ import ./holey { HoleyArray, Index, Length }
 import ./marks { Marks }
 import ./next { are_next, is_next }
 import ./outliers { Element }
+import ./runs { Run, Runs }
 import ./short { Short, short_capacity }
 import ./storage { Storage }
+import ./values { Values }
 
 pub type Form = packed(Cells) | short(Short) | holey(Box<HoleyArray>)
 
@@ -336,6 +338,44 @@ pub fn Array.resize(edit self, length: Length) {
 
   @outgrow_slot()
   if edit @form is :packed(cells) { cells.resize(length) }
+}
+
+// Stores a value at each index of a range, or removes its elements if the value is a gap. Either
+// way, the length grows to include them.
+pub fn Array.fill(edit self, from: Length, to: Length, value: Value) {
+  require from < to
+
+  @overwrite(from, to, if value is :gap { :bytes([]) } else { :repeated(value, to - from) })
+}
+
+// Puts values at the start of a range, and gaps in the rest of it. The length grows to include it.
+pub fn Array.overwrite(edit self, from: Length, to: Length, values: Values) {
+  require from < to, values.count() <= to - from
+
+  if @form is not :holey(_) and from <= @length() and values.count() == to - from {
+    return @splice_without_gaps(from, min(to, @length()), values)
+  }
+
+  list: List<Run> = if values.count() == 0 {
+    []
+  } else {
+    [Run { start: from, end: from + values.count(), first: 0 }]
+  }
+
+  length = max(@length(), to)
+  @edit_holey((edit holey) => holey.overwrite(from, to, Runs { list, values }, length))
+}
+
+fn Array.splice_without_gaps(edit self, start: Size, end: Size, values: Values) {
+  proved require @form is not :holey(_)
+
+  if @form is :short(short) and short.spliced(start, end, values) is some(spliced) {
+    @form = :short(spliced)
+    return
+  }
+
+  @outgrow_slot()
+  if edit @form is :packed(cells) { values.splice_into(edit cells, start, end) }
 }
 
 pub fn Array.widen_to_ints(edit self) {

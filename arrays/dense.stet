@@ -12,6 +12,7 @@ import ./counting { count_below, count_filled, elements_follow, gap_changes, gap
 import ./gaps { Gaps }
 import ./marks { Marks }
 import ./storage { Storage, narrowest_for }
+import ./values { Values }
 
 // The last cell always has an element, and the contents of a gap's cell mean nothing.
 pub type Dense { cells: Cells, gaps: Gaps, gap_count: Int }
@@ -108,6 +109,16 @@ pub inline fn Dense.run_in(self, from: Int, to: Int) -> (Size, Size)? {
   start = @gaps.skip(from)
   if start >= end { return none }
   (start, @gaps.first_in(start, end))
+}
+
+pub fn Dense.count_in(self, from: Int, to: Int) -> Int {
+  var count = 0, next = from
+  while @run_in(next, to) is some((start, end)) {
+    count += end - start
+    next = end
+  }
+
+  count
 }
 
 // Returns the first element in a range that equals a value.
@@ -318,6 +329,8 @@ pub fn Dense.make_fit(edit self, value: Value) {
   @cells.make_fit(value)
 }
 
+pub fn Dense.widen_to(edit self, storage: Storage) { @cells.widen_to(storage) }
+
 // Stores an element, converting the storage and adding cells up to the index as needed.
 pub fn Dense.put(edit self, index: Size, value: Value) {
   require value is not :gap
@@ -344,6 +357,27 @@ pub fn Dense.put(edit self, index: Size, value: Value) {
 
   if not @cells.try_set(index, value) { panic("the cells were just made to fit") }
   prove identical(@value_at(index), value) and (end == 0 or (old self).has(end - 1))
+}
+
+// Stores one or more elements that fit the storage, adding cells as needed.
+pub fn Dense.put_run(edit self, start: Size, values: Values) {
+  require values.count() > 0
+
+  (cell_count, end) = (@cells.count(), start + values.count())
+  if end > cell_count { @cells.resize(end) }
+  if start > cell_count {
+    @gaps.add_range(cell_count, start)
+    @gap_count += start - cell_count
+  }
+
+  var next = @gaps.first_in(start, end)
+  while next < end {
+    after_gaps = min(@gaps.skip(next), end)
+    @gap_count -= remove_gaps(edit @gaps, next, after_gaps)
+    next = @gaps.first_in(after_gaps, end)
+  }
+
+  values.copy_to(edit @cells, start)
 }
 
 pub spec fn Dense.storage_after(self, value: Value) -> Storage {
@@ -389,6 +423,17 @@ pub fn Dense.remove(edit self, index: Size) {
 
   if index == @cells.count() - 1 { return @truncate(index) }
   if @gaps.add(index) { @gap_count += 1 }
+}
+
+// The range may reach past the last cell.
+pub fn Dense.remove_range(edit self, from: Int, to: Int) {
+  if from < @cells.count() <= to { return @truncate(from) }
+  var next = from
+  while @run_in(next, to) is some((start, end)) {
+    @gaps.add_range(start, end)
+    @gap_count += end - start
+    next = end
+  }
 }
 
 // Removes the elements from an index on, and the cells of any gaps that would be left at the end.

@@ -200,6 +200,10 @@ pub fn Heap.resize(edit self, id: ArrayId, length: Length) {
   @change(id, (edit array) => array.resize(length))
 }
 
+pub fn Heap.fill(edit self, id: ArrayId, from: Length, to: Length, value: Value) {
+  if from < to { @change(id, (edit array) => array.fill(from, to, value)) }
+}
+
 // Shortens an array by one, and returns what was at its end, or a gap if it's empty.
 pub inline fn Heap.pop(edit self, id: ArrayId) -> Value {
   spec before = (old self).array_at(id)

@@ -3,6 +3,8 @@
 // The elements near its start are dense. It becomes sparse when it also has outliers, which leaves
 // the dense part as it was, so a distant write costs the same however large the array is.
 
+part overwrite
+
 import ../engine/operators { is_equal }
 import ../value { Type, Value }
 import ../word { value_of }
@@ -14,6 +16,7 @@ import ./dense { Dense }
 import ./marks { Marks }
 import ./next { are_next, is_next }
 import ./outliers { Element, Outliers }
+import ./runs { Run, Runs }
 import ./storage { Storage }
 
 // The largest Int is left out, so that the length of any array is an Int too.
@@ -403,8 +406,11 @@ fn rebalance(edit dense: Dense, edit outliers: Outliers) {
 }
 
 fn is_join_due(dense: Dense, outliers: Outliers, outlier_count: Int) -> Bool {
-  outliers.last_index() is some(last)
-    and last - dense.cell_count() < outlier_count * cells_per_joining_outlier
+  outliers.last_index() is some(last) and would_join(dense.cell_count(), last, outlier_count)
+}
+
+fn would_join(cell_count: Int, last: Int, outlier_count: Int) -> Bool {
+  last - cell_count < outlier_count * cells_per_joining_outlier
 }
 
 fn give_up_cells(edit dense: Dense, edit outliers: Outliers) {

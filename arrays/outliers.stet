@@ -7,6 +7,8 @@ import ./dense { Dense }
 import ./far { Far }
 import ./marks { Marks }
 import ./next { are_next, is_next }
+import ./storage { Storage }
+import ./values { Values }
 
 pub data Element { index: Int, value: Value }
 
@@ -156,6 +158,12 @@ pub fn Outliers.each(self, visit: fn(Int, Value)) {
   if @far is some(far) { far.each(visit) }
 }
 
+pub fn Outliers.fit(self, storage: Storage) -> Bool {
+  var all_fit = true
+  @each((_, value) => { all_fit = all_fit and storage.fits(value) })
+  all_fit
+}
+
 pub fn Outliers.mark_children(self, edit marks: Marks) {
   claim marks.adds_to(old marks) and every at: Int { marks.has_reached(@value_at(at)) }
 
@@ -198,6 +206,10 @@ pub fn Outliers.put(edit self, index: Int, value: Value) {
   proof counts_differ_at(index_limit, index, at => (old self).has(at), at => @has(at))
 }
 
+pub fn Outliers.put_run(edit self, start: Int, values: Values) {
+  for position in 0..values.count() { @put(start + position, values.at(position)) }
+}
+
 pub fn Outliers.remove(edit self, index: Int) {
   proved require 0 <= index < index_limit
   claim @true_count() <= (old self).true_count()
@@ -212,6 +224,11 @@ pub fn Outliers.remove(edit self, index: Int) {
   edit far = @far else return
   if far.first == index == far.last { @far = none } else { far.remove(index) }
   proof counts_differ_at(index_limit, index, at => (old self).has(at), at => @has(at))
+}
+
+pub fn Outliers.remove_range(edit self, from: Int, to: Int) {
+  if @far is some(far) and from <= far.first and far.last < to { @far = none }
+  while @first_in(from, to) is some(element) { @remove(element.index) }
 }
 
 // Removes the elements from an index on.

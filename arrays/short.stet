@@ -3,6 +3,7 @@
 import ../value { Value }
 import ./cells { Cells }
 import ./storage { Storage }
+import ./values { Values }
 
 // Three values take no more room than the list that would point to them.
 pub const short_capacity = 3
@@ -68,6 +69,25 @@ pub inline fn Short.pop(edit self) -> Value? {
 // Changes the storage, if the value doesn't fit it.
 pub fn Short.make_fit(edit self, value: Value) {
   @storage = @storage.after_storing(value, is_empty: @count == 0)
+}
+
+// Returns these elements with a range of them replaced, or none if that makes too many.
+pub fn Short.spliced(self, start: Size, end: Size, values: Values) -> Short? {
+  require start <= end <= @count
+
+  after = start + values.count()
+  count = after + (@count - end)
+  if count > short_capacity { return none }
+  storage = @storage.after_storing_all(each => values.fit(each), is_empty: end - start == @count)
+  Short.of(storage, count, at => {
+    if at < start {
+      @get(at)
+    } else if at < after {
+      values.at(at - start)
+    } else {
+      @get(at - after + end)
+    }
+  })
 }
 
 pub fn Short.to_cells(self) -> Cells {

@@ -29,6 +29,7 @@ pub type Instruction =
   | resize(Register, Register)
   // In these, the array is followed by the start and the end of a range.
   | find(Register, Register, Register, Register, Register)
+  | fill(Register, Register, Register, Register)
   // Takes the routine's number, and where the registers of its arguments start in Code.arguments.
   | call(Register, u32, u32)
   | give_back(Register)
@@ -51,7 +52,13 @@ pub type Instruction =
 // A collection that's due comes before any of these. Even popping or resizing can take memory, by
 // letting outliers join the cells and convert them.
 pub fn Instruction.may_take_memory(self) -> Bool {
-  self is :new_array(_, _) | :pop(_, _) | :set(_, _, _) | :push(_, _) | :resize(_, _) | :batch(_)
+  self is :new_array(_, _)
+    | :pop(_, _)
+    | :set(_, _, _)
+    | :push(_, _)
+    | :resize(_, _)
+    | :batch(_)
+    | :fill(_, _, _, _)
 }
 
 pub fn Instruction.set_target(edit self, target: Address) {

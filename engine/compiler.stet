@@ -86,6 +86,8 @@ fn Compiler.statement(edit self, statement: Statement) fails Mistake {
     :set(array, index, item) => @emit(:set(@operand(array), @operand(index), @operand(item)))
     :push(array, item) => @emit(:push(@operand(array), @operand(item)))
     :resize(array, length) => @emit(:resize(@operand(array), @operand(length)))
+    :fill(array, start, end, item) =>
+      @emit(:fill(@operand(array), @operand(start), @operand(end), @operand(item)))
     :when(condition, then, otherwise) => {
       to_otherwise = @branch(condition, false)
       @block(then)

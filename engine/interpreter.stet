@@ -77,6 +77,10 @@ inline fn Interpreter.run_to_end(edit self, code: Code, edit heap: Heap, edit fr
         range = as_range(registers[array], registers[start], registers[end])
         registers[to] = range.find(edit heap, registers[item])
       }
+      :fill(array, start, end, item) => {
+        range = as_range(registers[array], registers[start], registers[end])
+        range.fill(edit heap, registers[item])
+      }
       :call(to, number, first_argument) =>
         frame = @stack.call(code, frame, to, number, first_argument)
       :give_back(value) => {

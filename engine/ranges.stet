@@ -29,3 +29,5 @@ pub fn Range.find(self, edit heap: Heap, wanted: Value) -> Value {
   (start, end) = @bounds(heap)
   if heap.find(@array, start, end, wanted) is some(index) { :int(index) } else { :gap }
 }
+
+pub fn Range.fill(self, edit heap: Heap, value: Value) { heap.fill(@array, @start, @end, value) }

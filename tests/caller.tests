@@ -8,7 +8,10 @@ pub data Caller { machine: Machine, is_script: Bool }
 
 pub fn Caller.new(is_script: Bool) -> Caller {
   (xs, start, end, other) = (local("xs"), local("start"), local("end"), local("other"))
-  bodies: List<(Text, Statement)> = [("find", give_back(xs.find(start, end, other)))]
+  bodies: List<(Text, Statement)> = [
+    ("find", give_back(xs.find(start, end, other))),
+    ("fill", xs.fill(start, end, other)),
+  ]
 
   program = bodies.map(((name, body)) => function(name, ["xs", "start", "end", "other"], [body]))
   Caller { machine: Machine.new(program), is_script }
@@ -33,8 +36,11 @@ pub fn Caller.apply(
   if @is_script { return @call(name, [array, :int(start), :int(end), other]) }
   match name {
     "find" => return @machine.find(array, start, end, other)
+    "fill" => @machine.fill(array, start, end, other)
     else => panic("there's no such operation")
   }
+
+  :gap
 }
 
 // Makes an array from words such as `5 _ 2.5 true pear`, where `_` is a gap.

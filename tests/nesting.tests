@@ -66,7 +66,7 @@ test "an inner loop with very many variables loads" {
 // These three have every place where one part of a program can hold another.
 const one = int(1)
 const operand_places = 22
-const expression_places = 15
+const expression_places = 19
 const block_places = 5
 
 fn as_operand(place: Int, take inner: Expr) -> Expr {
@@ -112,6 +112,10 @@ fn in_statement(place: Int, take inner: Expr) -> Statement {
     11 => inner.push(one)
     12 => one.push(inner)
     13 => inner.resize(one)
+    14 => inner.fill(one, one, one)
+    15 => one.fill(inner, one, one)
+    16 => one.fill(one, inner, one)
+    17 => one.fill(one, one, inner)
     else => one.resize(inner)
   }
 }

@@ -75,6 +75,11 @@ fn PlainMachine.step(edit self, statement: Statement, edit variables: Variables)
       parts = @values([array, length], variables)
       @arrays[array_id(parts[0])].resize(integer(parts[1]))
     }
+    :fill(array, start, end, item) => {
+      parts = @values([array, start, end, item], variables)
+      (id, from, to) = range_of(parts)
+      @arrays[id].fill(from, to, parts[3])
+    }
   }
 
   :carry_on
@@ -163,6 +168,12 @@ fn PlainArray.find(self, start: Int, end: Int, wanted: PlainValue) -> PlainValue
   }
 
   :gap
+}
+
+fn PlainArray.fill(edit self, start: Int, end: Int, value: PlainValue) fails Faulted {
+  if start == end { return }
+  @elements.retain((index, _) => not start <= index < end)
+  for index in (if value is :gap { end - 1 } else { start })..end { @set(index, value) }
 }
 
 fn PlainArray.get(self, index: Int) -> PlainValue fails Faulted {
