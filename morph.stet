@@ -154,6 +154,11 @@ pub fn Machine.find(edit self, array: Value, start: Int, end: Int, value: Value)
   range.find(edit @heap, value)
 }
 
+pub fn Machine.splice(edit self, array: Value, start: Int, end: Int, source: Value) fails Fault {
+  range = check_range(@id_of(array), start, end)
+  range.splice(edit @heap, @id_of(source))
+}
+
 pub fn Machine.fill(edit self, array: Value, start: Int, end: Int, value: Value) fails Fault {
   range = check_range(@id_of(array), start, end)
   @check(value)

@@ -47,6 +47,9 @@ pub type Statement =
   | set(Expr, Expr, Expr)
   | push(Expr, Expr)
   | resize(Expr, Expr)
+  | splice(Expr, Expr, Expr, Expr)
+  | insert(Expr, Expr, Expr)
+  | remove(Expr, Expr, Expr)
   | fill(Expr, Expr, Expr, Expr)
 
 // A function that reaches the end of its body gives back a gap.
@@ -124,6 +127,22 @@ pub fn Expr.resize(take self, take length: Expr) -> Statement { :resize(self, le
 // Gives the lowest index in the range whose value `equals` the item, or a gap if there's none.
 pub fn Expr.find(take self, take start: Expr, take end: Expr, take item: Expr) -> Expr {
   :find_in(self, start, end, item)
+}
+
+// Replaces the range with all of a second array, including its gaps up to its length. What follows
+// moves up or down, and the length changes to match, or overflows. If the second array is the
+// first, it's taken as it was before.
+pub fn Expr.splice(take self, take start: Expr, take end: Expr, take source: Expr) -> Statement {
+  :splice(self, start, end, source)
+}
+
+// These two are splices that create no array. The first has an empty range at the index.
+pub fn Expr.insert(take self, take index: Expr, take item: Expr) -> Statement {
+  :insert(self, index, item)
+}
+
+pub fn Expr.remove(take self, take start: Expr, take end: Expr) -> Statement {
+  :remove(self, start, end)
 }
 
 // Stores a value at every index of the range, or removes their elements if it's a gap. The length

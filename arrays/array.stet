@@ -16,7 +16,7 @@ import ./holey { HoleyArray, Index, Length }
 import ./marks { Marks }
 import ./next { are_next, is_next }
 import ./outliers { Element }
-import ./runs { Run, Runs }
+import ./runs { Piece, Run, Runs }
 import ./short { Short, short_capacity }
 import ./storage { Storage }
 import ./values { Values }
@@ -147,6 +147,21 @@ pub inline fn Array.cells_without_gaps(self, from: Size, to: Size) -> read Cells
     :short(_) => none
     :holey(holey) => holey.cells_without_gaps(from, to)
   }
+}
+
+// Returns the values in a range, if each of its indexes has a cell with an element.
+inline fn Array.values_in(self, from: Length, to: Length) -> Values? {
+  if to > @cell_count() { return none }
+  if @form is :short(short) { return :mixed(short.values()[from..to]) }
+  Values.of(try @cells_without_gaps(from, to)).part(from, to)
+}
+
+// Adds the elements of a range to a piece, each with `shift` added to its index.
+pub fn Array.copy_range(edit self, from: Length, to: Length, shift: Int, edit piece: Piece) {
+  require from <= to <= @length()
+
+  if edit @form is :holey(holey) { return holey.copy_range(from, to, shift, edit piece) }
+  piece.add(from + shift, @values_in(from, to) else panic("only a holey array has gaps"))
 }
 
 // Lists the elements in order of index.
@@ -364,6 +379,31 @@ pub fn Array.overwrite(edit self, from: Length, to: Length, values: Values) {
 
   length = max(@length(), to)
   @edit_holey((edit holey) => holey.overwrite(from, to, Runs { list, values }, length))
+}
+
+// Replaces the range `start..end` with the range `from..to` of another array, gaps and all, and
+// moves what follows up or down. The new length has to be an Int.
+pub fn Array.splice(
+  edit self,
+  start: Length,
+  end: Length,
+  edit source: Array,
+  from: Length,
+  to: Length,
+) {
+  require start <= end <= @length(), from <= to <= source.length()
+
+  if @form is not :holey(_) and source.values_in(from, to) is some(values) {
+    return @splice_without_gaps(start, end, values)
+  }
+
+  growth = (to - from) - (end - start)
+  length = @length() + growth
+  var piece = Piece.new()
+  source.copy_range(from, to, start - from, edit piece)
+  if growth != 0 { @copy_range(end, @length(), growth, edit piece) }
+  changes_end = if growth == 0 { end } else { max(@length(), length) }
+  @edit_holey((edit holey) => holey.overwrite(start, changes_end, piece.runs(), length))
 }
 
 fn Array.splice_without_gaps(edit self, start: Size, end: Size, values: Values) {

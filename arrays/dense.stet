@@ -11,6 +11,7 @@ import ./cells { Cells }
 import ./counting { count_below, count_filled, elements_follow, gap_changes, gaps_follow }
 import ./gaps { Gaps }
 import ./marks { Marks }
+import ./runs { Piece }
 import ./storage { Storage, narrowest_for }
 import ./values { Values }
 
@@ -188,6 +189,15 @@ pub inline fn Dense.cells_without_gaps(self, from: Size, to: Size) -> read Cells
   is_part = to - from < @cells.count()
   is_clear = @gap_count == 0 or (is_part and @gaps.has_none_in(from, to))
   if is_clear { @cells } else { none }
+}
+
+// Adds the elements of a range to a piece, each with `shift` added to its index.
+pub fn Dense.copy_range(self, from: Int, to: Int, shift: Int, edit piece: Piece) {
+  var next = from
+  while @run_in(next, to) is some((start, end)) {
+    piece.add(start + shift, Values.of(@cells).part(start, end))
+    next = end
+  }
 }
 
 // Visits the elements in order of index.

@@ -204,6 +204,35 @@ pub fn Heap.fill(edit self, id: ArrayId, from: Length, to: Length, value: Value)
   if from < to { @change(id, (edit array) => array.fill(from, to, value)) }
 }
 
+// Replaces a range of an array with all of another, which may be the same one.
+pub fn Heap.splice(edit self, id: ArrayId, start: Length, end: Length, source: ArrayId) {
+  length = @array(source).length()
+  if source.slot != id.slot { return @splice_part(id, start, end, source, 0, length) }
+  @splice_array(id, start, end, copy @array(id))
+}
+
+// The same with an array that's not in the heap.
+pub fn Heap.splice_array(edit self, id: ArrayId, start: Length, end: Length, take source: Array) {
+  @change(id, (edit array) => array.splice(start, end, edit source, 0, source.length()))
+}
+
+// The source is out of its slot meanwhile, so that it can be read as another slot is edited.
+fn Heap.splice_part(
+  edit self,
+  id: ArrayId,
+  start: Length,
+  end: Length,
+  source: ArrayId,
+  from: Length,
+  to: Length,
+) {
+  proved require source.slot != id.slot
+
+  var lent = replace(edit @slots[source.slot].array, Array.new(:bytes))
+  @change(id, (edit array) => array.splice(start, end, edit lent, from, to))
+  @slots[source.slot].array = lent
+}
+
 // Shortens an array by one, and returns what was at its end, or a gap if it's empty.
 pub inline fn Heap.pop(edit self, id: ArrayId) -> Value {
   spec before = (old self).array_at(id)

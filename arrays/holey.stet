@@ -16,7 +16,7 @@ import ./dense { Dense }
 import ./marks { Marks }
 import ./next { are_next, is_next }
 import ./outliers { Element, Outliers }
-import ./runs { Run, Runs }
+import ./runs { Piece, Run, Runs }
 import ./storage { Storage }
 
 // The largest Int is left out, so that the length of any array is an Int too.
@@ -162,6 +162,16 @@ pub fn HoleyArray.find_gap(self, from: Length, to: Length) -> Int? {
   if @dense.at(from) is not :gap and @dense.run_in(from, to) is some((_, end)) { next = end }
   while next < to and @outliers.get(next) is not :gap { next += 1 }
   if next < to { next } else { none }
+}
+
+// Adds the elements of a range to a piece, each with `shift` added to its index.
+pub fn HoleyArray.copy_range(edit self, from: Length, to: Length, shift: Int, edit piece: Piece) {
+  @dense.copy_range(from, to, shift, edit piece)
+  var next = from
+  while @outliers.first_in(next, to) is some(element) {
+    piece.add_one(element.index + shift, element.value)
+    next = element.index + 1
+  }
 }
 
 // Starts to load what reading an outlier will need.

@@ -11,7 +11,7 @@ pub type Values =
   | bytes([u8])
   | floats([Int])
   | ints([Int])
-  | mixed([Stored])
+  | mixed([Value])
   | tagged([StoredType], [Int])
   | repeated(Stored, Size)
 

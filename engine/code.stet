@@ -30,6 +30,10 @@ pub type Instruction =
   // In these, the array is followed by the start and the end of a range.
   | find(Register, Register, Register, Register, Register)
   | fill(Register, Register, Register, Register)
+  | splice(Register, Register, Register, Register)
+  | remove(Register, Register, Register)
+  // Takes an array, an index and a value.
+  | insert(Register, Register, Register)
   // Takes the routine's number, and where the registers of its arguments start in Code.arguments.
   | call(Register, u32, u32)
   | give_back(Register)
@@ -59,6 +63,9 @@ pub fn Instruction.may_take_memory(self) -> Bool {
     | :resize(_, _)
     | :batch(_)
     | :fill(_, _, _, _)
+    | :splice(_, _, _, _)
+    | :remove(_, _, _)
+    | :insert(_, _, _)
 }
 
 pub fn Instruction.set_target(edit self, target: Address) {

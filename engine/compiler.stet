@@ -86,6 +86,10 @@ fn Compiler.statement(edit self, statement: Statement) fails Mistake {
     :set(array, index, item) => @emit(:set(@operand(array), @operand(index), @operand(item)))
     :push(array, item) => @emit(:push(@operand(array), @operand(item)))
     :resize(array, length) => @emit(:resize(@operand(array), @operand(length)))
+    :splice(array, start, end, source) =>
+      @emit(:splice(@operand(array), @operand(start), @operand(end), @operand(source)))
+    :insert(array, index, item) => @emit(:insert(@operand(array), @operand(index), @operand(item)))
+    :remove(array, start, end) => @emit(:remove(@operand(array), @operand(start), @operand(end)))
     :fill(array, start, end, item) =>
       @emit(:fill(@operand(array), @operand(start), @operand(end), @operand(item)))
     :when(condition, then, otherwise) => {

@@ -81,6 +81,16 @@ inline fn Interpreter.run_to_end(edit self, code: Code, edit heap: Heap, edit fr
         range = as_range(registers[array], registers[start], registers[end])
         range.fill(edit heap, registers[item])
       }
+      :splice(array, start, end, source) => {
+        range = as_range(registers[array], registers[start], registers[end])
+        range.splice(edit heap, as_array(registers[source]))
+      }
+      :remove(array, start, end) =>
+        as_range(registers[array], registers[start], registers[end]).remove(edit heap)
+      :insert(array, index, item) => {
+        range = as_range(registers[array], registers[index], registers[index])
+        range.insert(edit heap, registers[item])
+      }
       :call(to, number, first_argument) =>
         frame = @stack.call(code, frame, to, number, first_argument)
       :give_back(value) => {

@@ -14,8 +14,10 @@ fn statement_fits(statement: Statement, levels: Int) -> Bool {
     :leave_loop => true
     :assign(_, a) | :give_back(a) | :evaluate(a) => fits(a, left)
     :push(a, b) | :resize(a, b) => fits(a, left) and fits(b, left)
-    :set(a, b, c) => fits(a, left) and fits(b, left) and fits(c, left)
-    :fill(a, b, c, d) => fits(a, left) and fits(b, left) and fits(c, left) and fits(d, left)
+    :set(a, b, c) | :insert(a, b, c) | :remove(a, b, c) =>
+      fits(a, left) and fits(b, left) and fits(c, left)
+    :splice(a, b, c, d) | :fill(a, b, c, d) =>
+      fits(a, left) and fits(b, left) and fits(c, left) and fits(d, left)
     :when(a, then, otherwise) =>
       fits(a, left) and block_fits(then, left) and block_fits(otherwise, left)
     :repeat_while(a, body) | :for_each(_, _, a, body) => fits(a, left) and block_fits(body, left)

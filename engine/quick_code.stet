@@ -97,6 +97,11 @@ fn with_registers(instruction: Instruction) -> Quick? {
       :next_in_range(try near(variable), try near(counter), try near(end), body)
     :next_element(index, item, array, cursor, body) =>
       :next_element(try near(index), try near(item), try near(array), try near(cursor), body)
-    :resize(_, _) | :find(_, _, _, _, _) | :fill(_, _, _, _) => none
+    :resize(_, _)
+      | :find(_, _, _, _, _)
+      | :fill(_, _, _, _)
+      | :splice(_, _, _, _)
+      | :remove(_, _, _)
+      | :insert(_, _, _) => none
   }
 }

@@ -1,6 +1,7 @@
 // The operations on a range of an array, which scripts and the host share. Each makes all of its
 // checks before it changes anything.
 
+import ../arrays/array { Array }
 import ../arrays/heap { Heap }
 import ../arrays/holey { Length }
 import ../fault { Fault }
@@ -31,3 +32,28 @@ pub fn Range.find(self, edit heap: Heap, wanted: Value) -> Value {
 }
 
 pub fn Range.fill(self, edit heap: Heap, value: Value) { heap.fill(@array, @start, @end, value) }
+
+pub fn Range.splice(self, edit heap: Heap, source: ArrayId) fails Fault {
+  (start, end) = @bounds_to_replace(heap, heap.array(source).length())
+  heap.splice(@array, start, end, source)
+}
+
+// These two are splices whose second array is never put in the heap.
+pub fn Range.insert(self, edit heap: Heap, value: Value) fails Fault {
+  (start, end) = @bounds_to_replace(heap, 1)
+  var source = Array.new(:mixed)
+  if not source.try_push(value) { source.set(0, value) }
+  heap.splice_array(@array, start, end, source)
+}
+
+pub fn Range.remove(self, edit heap: Heap) {
+  (start, end) = @bounds(heap)
+  heap.splice_array(@array, start, end, Array.new(:bytes))
+}
+
+// Fails if this many indexes in place of the range would make the array too long.
+inline fn Range.bounds_to_replace(self, heap: Heap, count: Length) -> (Length, Length) fails Fault {
+  (start, end) = @bounds(heap)
+  if count - (end - start) > Int.max_value() - heap.array(@array).length() { fail Fault.overflow }
+  (start, end)
+}

@@ -11,6 +11,9 @@ pub fn Caller.new(is_script: Bool) -> Caller {
   bodies: List<(Text, Statement)> = [
     ("find", give_back(xs.find(start, end, other))),
     ("fill", xs.fill(start, end, other)),
+    ("splice", xs.splice(start, end, other)),
+    ("insert", xs.insert(start, other)),
+    ("remove", xs.remove(start, end)),
   ]
 
   program = bodies.map(((name, body)) => function(name, ["xs", "start", "end", "other"], [body]))
@@ -37,6 +40,9 @@ pub fn Caller.apply(
   match name {
     "find" => return @machine.find(array, start, end, other)
     "fill" => @machine.fill(array, start, end, other)
+    "splice" => @machine.splice(array, start, end, other)
+    "insert" => @machine.splice(array, start, start, @machine.new_array([other]))
+    "remove" => @machine.splice(array, start, end, @machine.new_array())
     else => panic("there's no such operation")
   }
 

@@ -66,7 +66,7 @@ test "an inner loop with very many variables loads" {
 // These three have every place where one part of a program can hold another.
 const one = int(1)
 const operand_places = 22
-const expression_places = 19
+const expression_places = 29
 const block_places = 5
 
 fn as_operand(place: Int, take inner: Expr) -> Expr {
@@ -116,6 +116,16 @@ fn in_statement(place: Int, take inner: Expr) -> Statement {
     15 => one.fill(inner, one, one)
     16 => one.fill(one, inner, one)
     17 => one.fill(one, one, inner)
+    18 => inner.splice(one, one, one)
+    19 => one.splice(inner, one, one)
+    20 => one.splice(one, inner, one)
+    21 => one.splice(one, one, inner)
+    22 => inner.insert(one, one)
+    23 => one.insert(inner, one)
+    24 => one.insert(one, inner)
+    25 => inner.remove(one, one)
+    26 => one.remove(inner, one)
+    27 => one.remove(one, inner)
     else => one.resize(inner)
   }
 }

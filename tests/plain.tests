@@ -75,6 +75,24 @@ fn PlainMachine.step(edit self, statement: Statement, edit variables: Variables)
       parts = @values([array, length], variables)
       @arrays[array_id(parts[0])].resize(integer(parts[1]))
     }
+    :splice(array, start, end, source) => {
+      parts = @values([array, start, end, source], variables)
+      (id, from, to) = @clamped_range(parts)
+      second = copy @arrays[array_id(parts[3])]
+      @arrays[id].splice(from, to, second)
+    }
+    :insert(array, index, item) => {
+      parts = @values([array, index, item], variables)
+      (id, from, to) = @clamped_range([parts[0], parts[1], parts[1]])
+      var second = PlainArray {}
+      second.set(0, parts[2])
+      @arrays[id].splice(from, to, second)
+    }
+    :remove(array, start, end) => {
+      parts = @values([array, start, end], variables)
+      (id, from, to) = @clamped_range(parts)
+      @arrays[id].splice(from, to, PlainArray {})
+    }
     :fill(array, start, end, item) => {
       parts = @values([array, start, end, item], variables)
       (id, from, to) = range_of(parts)
@@ -168,6 +186,18 @@ fn PlainArray.find(self, start: Int, end: Int, wanted: PlainValue) -> PlainValue
   }
 
   :gap
+}
+
+fn PlainArray.splice(edit self, start: Int, end: Int, second: PlainArray) fails Faulted {
+  length = (@length - (end - start)).checked_add(second.length) else fail Faulted {}
+  var elements = Map<Int, PlainValue>()
+  for index, value in second.elements { elements[start + index] = value }
+  for index, value in @elements {
+    if index < start { elements[index] = value }
+    if index >= end { elements[index - end + start + second.length] = value }
+  }
+
+  self = PlainArray { elements, length }
 }
 
 fn PlainArray.fill(edit self, start: Int, end: Int, value: PlainValue) fails Faulted {

@@ -93,7 +93,7 @@ fn Writer.statement(edit self, depth: Int, is_in_loop: Bool) -> Statement {
       when(@condition(1), [@pick([leave_loop(), leave_loop(), give_back(local("v"))])])
     4 | 5 => @array().push(@any(2))
     6 if @rng.below(20) == 0 => @any(0).set(@any(0), @any(0))
-    9 => @range_statement()
+    8 | 9 => @range_statement()
     10 | 11 => when(@condition(2), @block(depth - 1, is_in_loop), @block(depth - 1, is_in_loop))
     12 => repeat_while(@condition(2), @loop_body(depth - 1))
     13 => for_range("i", int(0), @index(), @loop_body(depth - 1))
@@ -104,8 +104,15 @@ fn Writer.statement(edit self, depth: Int, is_in_loop: Bool) -> Statement {
 
 fn Writer.range_statement(edit self) -> Statement {
   (start, end) = @range()
-  match @rng.below(2) {
+  match @rng.below(6) {
     0 => @array().fill(start, end, gap())
+    1 => @array().splice(start, end, @literal(1))
+    2 => @array().insert(start, @any(1))
+    3 => @array().remove(start, end)
+    // In a loop, this could double an array's length with each pass.
+    4 => when(local("fuel").remainder(int(40)).equals(int(0)), [
+      @array().splice(start, end, @array()),
+    ])
     // A value's range is kept short, since it takes memory for each index.
     else => @array().fill(start, start.plus(int(@pick([-1, 0, 1, 2, 3, 5, 5, 40]))), @any(1))
   }

@@ -1,10 +1,15 @@
 // Slice, splice, fill, find and sort, for scripts and for the host.
 
-import morph { Layout, Value }
+import morph { Layout, Machine, Value }
+import morph/script {
+  Statement, array_of, assign, float, for_each, for_range, function, give_back, int, local,
+  new_array, when,
+}
 
 import ./caller { Caller, either_caller }
+import ./helpers { items_of }
 
-const operations: List<Text> = ["find", "fill"]
+const operations: List<Text> = ["find", "fill", "splice", "remove"]
 const trillion = 1_000_000_000_000
 
 test "find gives the lowest index in the range with an equal value, or a gap" {
@@ -92,6 +97,103 @@ test "a fill that leaves no old element needn't hold their kind" {
   xs = caller.array(words)
   _ = caller.apply("fill", xs, 0, end, :float(0.5))
   expect caller.machine.layout(xs).storage.name == storage
+}
+
+test "splice replaces a range with a second array, and storage follows its values" {
+  var caller = either_caller()
+  xs = caller.array("1 2 3 4")
+  second = caller.array(each("9 _ 8", "once _ 8"))
+  caller.machine.set(second, 0, :int(9))
+  for (name, start, end, other, expected) in [
+    ("splice", 1, 3, second, "1 9 _ 8 4"),
+    ("splice", 2, 2, xs, "1 9 1 9 _ 8 4 _ 8 4"),
+    ("remove", 0, 8, Value.gap, "8 4"),
+    ("insert", 50, 50, Value.int(7), "8 4 7"),
+    ("insert", 1, 1, Value.gap, "8 _ 4 7"),
+  ] {
+    _ = caller.apply(name, xs, start, end, other)
+    expect caller.show(xs) == expected and caller.machine.layout(xs).storage == :bytes
+  }
+
+  expect caller.show(second) == "9 _ 8"
+}
+
+test "a splice that overflows, or has no second array, changes nothing" {
+  var caller = either_caller()
+  xs = caller.array("1 2 3")
+  caller.machine.set(xs, Int.max_value() - 1, :gap)
+  before = caller.machine.elements(xs)
+  expect caller.apply("insert", xs, 0, 0, :int(0)) fails :overflow
+  expect caller.apply("splice", xs, 1, Int.max_value(), xs) fails :overflow
+  expect caller.apply("splice", xs, 0, 1, :int(7)) fails :wrong_type(:array, :int)
+  expect caller.apply("insert", xs, -1, -1, :int(0)) fails :bad_range(-1, -1)
+  expect caller.machine.elements(xs) == before and caller.machine.length(xs) == Int.max_value()
+  _ = caller.apply("splice", xs, 0, 1, caller.array("7"))
+  expect caller.machine.elements(xs).map(element => element.value) == [:int(7), :int(2), :int(3)]
+  expect caller.machine.length(xs) == Int.max_value()
+}
+
+test "a trillion gaps make an array sparse, and removing them makes it dense again" {
+  var caller = either_caller()
+  xs = caller.machine.new_array(List.filled_by(1000, n => Value.int(n)))
+  before = (caller.machine.elements(xs), caller.machine.layout(xs))
+  gaps = caller.array("")
+  caller.machine.set(gaps, trillion - 1, :gap)
+  _ = caller.apply("splice", xs, 500, 500, gaps)
+  expect caller.machine.get(xs, trillion + 500) == :int(500)
+  expect caller.machine.layout(xs) == Layout { storage: :ints, cell_count: 500, outlier_count: 500 }
+  _ = caller.apply("remove", xs, 500, trillion + 500)
+  expect (caller.machine.elements(xs), caller.machine.layout(xs)) == before
+  expect caller.machine.length(xs) == 1000
+}
+
+test "a short shift doesn't make an array sparse for a long gap that it already had" {
+  var caller = either_caller()
+  xs = caller.array("1 ".repeat(200))
+  _ = caller.apply("fill", xs, 100, 199, :gap)
+  _ = caller.apply(each("insert", "remove"), xs, 0, 2, :int(1))
+  expect not caller.machine.layout(xs).is_sparse()
+}
+
+// Returns each index and item that a loop over [10, 20, 30, 40] sees.
+fn seen_after(take first_pass: Statement) -> List<Value> {
+  (i, seen) = (local("i"), local("seen"))
+  items_of([
+    assign("xs", array_of([10, 20, 30, 40].map(n => int(n)))),
+    assign("seen", new_array()),
+    for_each("i", "x", local("xs"), [
+      when(i.equals(int(0)), [first_pass]),
+      seen.push(i),
+      seen.push(local("x")),
+    ]),
+    give_back(seen),
+  ])
+}
+
+test "a loop goes on by index when a pass moves or overwrites elements" {
+  xs = local("xs")
+  expect seen_after(xs.remove(int(0), int(1))).map(value => "{value}").join(" ") == "0 10 1 30 2 40"
+  expect seen_after(xs.fill(int(2), int(3), float(0.5))).map(value => "{value}").join(" ")
+    == "0 10 1 20 2 0.5 3 40"
+}
+
+test "the short forms create no array" {
+  xs = local("xs")
+  var machine = Machine.new([
+    function(
+      "main",
+      ["xs"],
+      [
+        for_range("i", int(0), int(20_000), [xs.insert(int(0), local("i"))]),
+        xs.remove(int(0), int(0)),
+      ],
+    ),
+  ])
+  array = machine.new_array()
+  _ = machine.call("main", [array])
+  expect machine.array_count() == 1 and machine.sites().is_empty()
+  expect machine.elements(array).map(element => element.value)
+    == List.filled_by(20_000, at => Value.int(19_999 - at))
 }
 
 test "a negative start, or an end before the start, is a fault that gives both" {
