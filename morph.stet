@@ -146,7 +146,16 @@ pub fn Machine.set(edit self, array: Value, index: Int, value: Value) fails Faul
   @heap.set(id, check_index(index), value)
 }
 
-// The calls that take a range do just as a script's do, which script.stet describes.
+// The five calls that take a range do as a script's do, which script.stet describes. This one's new
+// array has no site, and is kept until it's released. The other four free nothing.
+pub fn Machine.slice(edit self, array: Value, start: Int, end: Int) -> Value fails Fault {
+  range = check_range(@id_of(array), start, end)
+  if @heap.is_collection_due() { @heap.collect([array]) }
+  id = range.slice(edit @heap, none)
+  @heap.keep(id)
+  :array(id)
+}
+
 pub fn Machine.find(edit self, array: Value, start: Int, end: Int, value: Value) -> Value
     fails Fault {
   range = check_range(@id_of(array), start, end)

@@ -33,6 +33,7 @@ pub type Expr =
   | length_of(Expr)
   | pop_from(Expr)
   | find_in(Expr, Expr, Expr, Expr)
+  | slice_of(Expr, Expr, Expr, Text)
   | call(Text, List<Expr>)
 
 pub type Statement =
@@ -123,6 +124,12 @@ pub fn Expr.resize(take self, take length: Expr) -> Statement { :resize(self, le
 // The calls below take a range, from `start` to just before `end`. Except in `fill`, a start or an
 // end past the array's length counts as its length. A negative start, or an end before the start,
 // is a fault. One that faults changes nothing.
+
+// Creates an array as long as the range, with its elements and gaps. Any arrays among them are
+// shared. Each place where this appears is a site, as it is for `new_array`.
+pub fn Expr.slice(take self, take start: Expr, take end: Expr, take label: Text = "") -> Expr {
+  :slice_of(self, start, end, label)
+}
 
 // Gives the lowest index in the range whose value `equals` the item, or a gap if there's none.
 pub fn Expr.find(take self, take start: Expr, take end: Expr, take item: Expr) -> Expr {

@@ -204,6 +204,13 @@ pub fn Heap.fill(edit self, id: ArrayId, from: Length, to: Length, value: Value)
   if from < to { @change(id, (edit array) => array.fill(from, to, value)) }
 }
 
+// Creates an array that has the elements and gaps of a range of another.
+pub fn Heap.slice(edit self, site: u32?, source: ArrayId, from: Length, to: Length) -> ArrayId {
+  id = @create(site)
+  @splice_part(id, 0, 0, source, from, to)
+  id
+}
+
 // Replaces a range of an array with all of another, which may be the same one.
 pub fn Heap.splice(edit self, id: ArrayId, start: Length, end: Length, source: ArrayId) {
   length = @array(source).length()
@@ -226,7 +233,7 @@ fn Heap.splice_part(
   from: Length,
   to: Length,
 ) {
-  proved require source.slot != id.slot
+  require source.slot != id.slot
 
   var lent = replace(edit @slots[source.slot].array, Array.new(:bytes))
   @change(id, (edit array) => array.splice(start, end, edit lent, from, to))

@@ -28,6 +28,7 @@ pub type Instruction =
   | push(Register, Register)
   | resize(Register, Register)
   // In these, the array is followed by the start and the end of a range.
+  | slice(Register, Register, Register, Register, u32)  // The number is the site's.
   | find(Register, Register, Register, Register, Register)
   | fill(Register, Register, Register, Register)
   | splice(Register, Register, Register, Register)
@@ -62,6 +63,7 @@ pub fn Instruction.may_take_memory(self) -> Bool {
     | :push(_, _)
     | :resize(_, _)
     | :batch(_)
+    | :slice(_, _, _, _, _)
     | :fill(_, _, _, _)
     | :splice(_, _, _, _)
     | :remove(_, _, _)

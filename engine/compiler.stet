@@ -245,6 +245,8 @@ fn Compiler.evaluate_into(edit self, to: Register, expr: Expr) fails Mistake {
     :element(array, index) => @emit(:get(to, @operand(array), @operand(index)))
     :length_of(array) => @emit(:length(to, @operand(array)))
     :pop_from(array) => @emit(:pop(to, @operand(array)))
+    :slice_of(array, start, end, label) =>
+      @emit(:slice(to, @operand(array), @operand(start), @operand(end), @new_site(label)))
     :find_in(array, start, end, item) =>
       @emit(:find(to, @operand(array), @operand(start), @operand(end), @operand(item)))
     :call(name, arguments) => @call_into(to, name, arguments)
@@ -255,8 +257,7 @@ fn Compiler.evaluate_into(edit self, to: Register, expr: Expr) fails Mistake {
 
 fn Compiler.array_into(edit self, to: Register, items: [Expr], label: Str) fails Mistake {
   array = if items.is_empty() { to } else { @layout.next_temporary() }
-  @emit(:new_array(array, u32(@code.sites.size)))
-  @code.sites.push(SiteName { function: @function_name, label })
+  @emit(:new_array(array, @new_site(label)))
   if items.is_empty() { return }
   @layout.take_temporary()
   in_use = @layout.temporaries_in_use
@@ -266,6 +267,11 @@ fn Compiler.array_into(edit self, to: Register, items: [Expr], label: Str) fails
   }
 
   if array != to { @emit(:move(to, array)) }
+}
+
+fn Compiler.new_site(edit self, label: Str) -> u32 {
+  @code.sites.push(SiteName { function: @function_name, label })
+  u32(@code.sites.size - 1)
 }
 
 fn Compiler.call_into(edit self, to: Register, name: Str, arguments: [Expr]) fails Mistake {

@@ -73,6 +73,10 @@ inline fn Interpreter.run_to_end(edit self, code: Code, edit heap: Heap, edit fr
       }
       :resize(array, length) =>
         heap.resize(as_array(registers[array]), as_length(registers[length]))
+      :slice(to, array, start, end, site) => {
+        range = as_range(registers[array], registers[start], registers[end])
+        registers[to] = :array(range.slice(edit heap, site))
+      }
       :find(to, array, start, end, item) => {
         range = as_range(registers[array], registers[start], registers[end])
         registers[to] = range.find(edit heap, registers[item])

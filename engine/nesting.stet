@@ -32,6 +32,7 @@ fn fits(expr: Expr, levels: Int) -> Bool {
     :type_test(a, _) | :negated(a) | :length_of(a) | :pop_from(a) => fits(a, left)
     :arithmetic(_, a, b) | :compare(_, a, b) | :both(a, b) | :either(a, b) | :element(a, b) =>
       fits(a, left) and fits(b, left)
+    :slice_of(a, b, c, _) => fits(a, left) and fits(b, left) and fits(c, left)
     :find_in(a, b, c, d) => fits(a, left) and fits(b, left) and fits(c, left) and fits(d, left)
     :array_of(items, _) | :call(_, items) => items.all(item => fits(item, left))
   }

@@ -98,6 +98,7 @@ fn with_registers(instruction: Instruction) -> Quick? {
     :next_element(index, item, array, cursor, body) =>
       :next_element(try near(index), try near(item), try near(array), try near(cursor), body)
     :resize(_, _)
+      | :slice(_, _, _, _, _)
       | :find(_, _, _, _, _)
       | :fill(_, _, _, _)
       | :splice(_, _, _, _)

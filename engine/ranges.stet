@@ -26,6 +26,11 @@ inline fn Range.bounds(self, heap: Heap) -> (Length, Length) {
   (min(@start, length), min(@end, length))
 }
 
+pub fn Range.slice(self, edit heap: Heap, site: u32?) -> ArrayId {
+  (start, end) = @bounds(heap)
+  heap.slice(site, @array, start, end)
+}
+
 pub fn Range.find(self, edit heap: Heap, wanted: Value) -> Value {
   (start, end) = @bounds(heap)
   if heap.find(@array, start, end, wanted) is some(index) { :int(index) } else { :gap }

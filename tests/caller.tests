@@ -9,6 +9,7 @@ pub data Caller { machine: Machine, is_script: Bool }
 pub fn Caller.new(is_script: Bool) -> Caller {
   (xs, start, end, other) = (local("xs"), local("start"), local("end"), local("other"))
   bodies: List<(Text, Statement)> = [
+    ("slice", give_back(xs.slice(start, end))),
     ("find", give_back(xs.find(start, end, other))),
     ("fill", xs.fill(start, end, other)),
     ("splice", xs.splice(start, end, other)),
@@ -38,6 +39,7 @@ pub fn Caller.apply(
 ) -> Value fails Fault {
   if @is_script { return @call(name, [array, :int(start), :int(end), other]) }
   match name {
+    "slice" => return @machine.slice(array, start, end)
     "find" => return @machine.find(array, start, end, other)
     "fill" => @machine.fill(array, start, end, other)
     "splice" => @machine.splice(array, start, end, other)

@@ -65,7 +65,7 @@ test "an inner loop with very many variables loads" {
 
 // These three have every place where one part of a program can hold another.
 const one = int(1)
-const operand_places = 22
+const operand_places = 25
 const expression_places = 29
 const block_places = 5
 
@@ -92,6 +92,9 @@ fn as_operand(place: Int, take inner: Expr) -> Expr {
     18 => one.find(inner, one, one)
     19 => one.find(one, inner, one)
     20 => one.find(one, one, inner)
+    21 => inner.slice(one, one)
+    22 => one.slice(inner, one)
+    23 => one.slice(one, inner)
     else => call("flat", [one, inner])
   }
 }

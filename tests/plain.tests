@@ -147,6 +147,12 @@ fn PlainMachine.value(edit self, expr: Expr, variables: Variables) -> PlainValue
       id = array_id(@value(array, variables))
       :int(@arrays[id].length)
     }
+    :slice_of(array, start, end, _) => {
+      parts = @values([array, start, end], variables)
+      (id, from, to) = @clamped_range(parts)
+      @arrays.push(@arrays[id].slice(from, to))
+      :array(@arrays.size - 1)
+    }
     :find_in(array, start, end, item) => {
       parts = @values([array, start, end, item], variables)
       (id, from, to) = @clamped_range(parts)
@@ -186,6 +192,12 @@ fn PlainArray.find(self, start: Int, end: Int, wanted: PlainValue) -> PlainValue
   }
 
   :gap
+}
+
+fn PlainArray.slice(self, start: Int, end: Int) -> PlainArray fails Faulted {
+  var slice = PlainArray { length: end - start }
+  for index in @indexes_in(start, end) { slice.set(index - start, @get(index)) }
+  slice
 }
 
 fn PlainArray.splice(edit self, start: Int, end: Int, second: PlainArray) fails Faulted {

@@ -64,7 +64,7 @@ fn Writer.condition(edit self, depth: Int) -> Expr {
 
 fn Writer.any(edit self, depth: Int) -> Expr {
   if @may_churn and @rng.below(6) == 0 { return call("churn", [@any(depth), junk]) }
-  match @rng.below(if depth > 0 { 13 } else { 8 }) {
+  match @rng.below(if depth > 0 { 14 } else { 8 }) {
     0 => @pick([gap(), gap(), text("a"), text("b")])
     1 => @pick([local("v"), local("v"), local("xs")])
     2 => @array().at(@index())
@@ -75,6 +75,10 @@ fn Writer.any(edit self, depth: Int) -> Expr {
     11 => {
       (start, end) = @range()
       @array().find(start, end, @any(depth - 1))
+    }
+    12 => {
+      (start, end) = @range()
+      @pick([@array(), @array(), @literal(depth - 1)]).slice(start, end)
     }
     else => @number(depth)
   }

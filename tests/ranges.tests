@@ -1,6 +1,6 @@
 // Slice, splice, fill, find and sort, for scripts and for the host.
 
-import morph { Layout, Machine, Value }
+import morph { Element, Layout, Machine, Site, Value }
 import morph/script {
   Statement, array_of, assign, float, for_each, for_range, function, give_back, int, local,
   new_array, when,
@@ -9,7 +9,7 @@ import morph/script {
 import ./caller { Caller, either_caller }
 import ./helpers { items_of }
 
-const operations: List<Text> = ["find", "fill", "splice", "remove"]
+const operations: List<Text> = ["slice", "find", "fill", "splice", "remove"]
 const trillion = 1_000_000_000_000
 
 test "find gives the lowest index in the range with an equal value, or a gap" {
@@ -194,6 +194,64 @@ test "the short forms create no array" {
   expect machine.array_count() == 1 and machine.sites().is_empty()
   expect machine.elements(array).map(element => element.value)
     == List.filled_by(20_000, at => Value.int(19_999 - at))
+}
+
+test "a slice has the elements and gaps of its range, in the storage that they need" {
+  var caller = either_caller()
+  xs = caller.array("5 _ 0 2.5 x")
+  (start, end, expected, storage) = each(
+    (1, 4, "_ 0 2.5", "mixed"),
+    (3, 99, "2.5 x", "mixed"),
+    (7, 9, "", "bytes"),
+    (0, 2, "5 _", "bytes"),
+    (3, 4, "2.5", "floats"),
+  )
+
+  slice = caller.apply("slice", xs, start, end)
+  expect caller.show(slice) == expected and caller.machine.layout(slice).storage.name == storage
+  caller.machine.set(slice, 0, :int(1))
+  expect caller.show(xs) == "5 _ 0 2.5 x"
+}
+
+test "a slice shares the arrays that it holds, and is kept until it's released" {
+  var caller = either_caller()
+  inner = caller.array("7")
+  outer = caller.machine.new_array([:int(0), inner])
+  slice = caller.apply("slice", outer, 1, 2)
+  for array in [inner, outer] { caller.machine.release(array) }
+  caller.machine.collect()
+  expect caller.machine.get(slice, 0) == inner and caller.show(inner) == "7"
+  caller.machine.release(slice)
+  caller.machine.collect()
+  expect caller.machine.array_count() == 0
+}
+
+test "each slice in a program is a site, which learns" {
+  (xs, two) = (local("xs"), int(2))
+  var machine = Machine.new([
+    function("first", ["xs"], [give_back(xs.slice(int(0), two, "pair"))]),
+    function("second", ["xs"], [give_back(xs.slice(int(0), two))]),
+  ])
+
+  for last in [1000, 2] {
+    slice = machine.call("first", [machine.new_array([:int(1), :int(last)])])
+    expect machine.layout(slice).storage == :ints
+  }
+
+  expect machine.sites() == [
+    Site { function: "first", label: "pair", storage: :ints, arrays_created: 2, conversions: 0 },
+    Site { function: "second", label: "", storage: :bytes, arrays_created: 0, conversions: 0 },
+  ]
+}
+
+test "a slice passes over gaps" {
+  var caller = either_caller()
+  slice = caller.apply("slice", caller.three_far_apart(), 1, 2 * trillion + 1)
+  expect caller.machine.length(slice) == 2 * trillion
+  expect caller.machine.elements(slice) == [
+    Element { index: 999_999_999_999, value: :int(2) },
+    Element { index: 1_999_999_999_999, value: :int(1) },
+  ]
 }
 
 test "a negative start, or an end before the start, is a fault that gives both" {
