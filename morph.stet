@@ -60,7 +60,7 @@ pub fn Machine.new(program: [Function]) -> Machine fails InvalidProgram {
 // kept until it's released. A fault leaves the changes that were made before it.
 pub fn Machine.call(edit self, function: Str, arguments: [Value] = []) -> Value fails CallFailed {
   number = @check_call(function, arguments) catch fault { fail CallFailed { function, fault } }
-  answer = @interpreter.run(@code, edit @heap, number, arguments)
+  answer = @interpreter.run(@code, @texts, edit @heap, number, arguments)
   if answer is :array(id) { @heap.keep(id) }
   answer
 }
@@ -172,6 +172,10 @@ pub fn Machine.fill(edit self, array: Value, start: Int, end: Int, value: Value)
   range = check_range(@id_of(array), start, end)
   @check(value)
   range.fill(edit @heap, value)
+}
+
+pub fn Machine.sort(edit self, array: Value, start: Int, end: Int) fails Fault {
+  check_range(@id_of(array), start, end).sort(edit @heap, @texts)
 }
 
 // Lists the elements in order of index, without the gaps.

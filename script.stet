@@ -52,6 +52,7 @@ pub type Statement =
   | insert(Expr, Expr, Expr)
   | remove(Expr, Expr, Expr)
   | fill(Expr, Expr, Expr, Expr)
+  | sort(Expr, Expr, Expr)
 
 // A function that reaches the end of its body gives back a gap.
 pub fn function(
@@ -156,6 +157,13 @@ pub fn Expr.remove(take self, take start: Expr, take end: Expr) -> Statement {
 // grows to include them, so an empty range changes nothing.
 pub fn Expr.fill(take self, take start: Expr, take end: Expr, take item: Expr) -> Statement {
   :fill(self, start, end, item)
+}
+
+// Puts the range's elements in ascending order at its start, and its gaps after them. Numbers go by
+// exact value with NaN last, and equal ones keep their order, as do NaNs. If all of them are texts,
+// they go by their UTF-8 bytes. Otherwise the first that isn't a number is a fault.
+pub fn Expr.sort(take self, take start: Expr, take end: Expr) -> Statement {
+  :sort(self, start, end)
 }
 
 // Calls one of the program's functions. Arrays are passed by reference.

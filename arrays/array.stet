@@ -355,14 +355,6 @@ pub fn Array.resize(edit self, length: Length) {
   if edit @form is :packed(cells) { cells.resize(length) }
 }
 
-// Stores a value at each index of a range, or removes its elements if the value is a gap. Either
-// way, the length grows to include them.
-pub fn Array.fill(edit self, from: Length, to: Length, value: Value) {
-  require from < to
-
-  @overwrite(from, to, if value is :gap { :bytes([]) } else { :repeated(value, to - from) })
-}
-
 // Puts values at the start of a range, and gaps in the rest of it. The length grows to include it.
 pub fn Array.overwrite(edit self, from: Length, to: Length, values: Values) {
   require from < to, values.count() <= to - from

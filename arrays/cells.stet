@@ -88,7 +88,7 @@ pub fn Cells.find(self, from: Size, to: Size, wanted: Value) -> Int? {
     :mixed(items) => items[from..to].find_where(item => is_equal(item, wanted))
     :tagged(tagged) => {
       for at in from..to {
-        if is_equal(value_of(tagged.types[at], tagged.words[at]), wanted) { return at }
+        if is_equal(tagged.at(at), wanted) { return at }
       }
 
       none

@@ -8,14 +8,17 @@ import ../word { value_of }
 import ./additions { Additions }
 import ./array { Array }
 import ./bulk { Steps }
+import ./cells { Cells }
 import ./holey { Index, Length }
 import ./marks { Marks }
 import ./next { are_next, is_next }
 import ./outliers { Element }
+import ./runs { Piece }
 import ./scattered { lookahead }
 import ./short { Short }
 import ./site { Site }
 import ./storage { Storage }
+import ./values { Values }
 
 // Weight is a rough measure of memory, in words. The quick ways to store count 1 for each element.
 const array_weight = 8
@@ -151,6 +154,13 @@ pub fn Heap.find(edit self, id: ArrayId, from: Length, to: Length, wanted: Value
   @slots[id.slot].array.find(from, to, wanted)
 }
 
+// Copies the elements of a range, without its gaps.
+pub fn Heap.gather(edit self, id: ArrayId, from: Length, to: Length) -> Cells {
+  var piece = Piece.new()
+  @slots[id.slot].array.copy_range(from, to, 0, edit piece)
+  piece.into_cells()
+}
+
 pub inline fn Heap.set(edit self, id: ArrayId, index: Index, value: Value) {
   spec before = (old self).array_at(id)
 
@@ -200,8 +210,11 @@ pub fn Heap.resize(edit self, id: ArrayId, length: Length) {
   @change(id, (edit array) => array.resize(length))
 }
 
-pub fn Heap.fill(edit self, id: ArrayId, from: Length, to: Length, value: Value) {
-  if from < to { @change(id, (edit array) => array.fill(from, to, value)) }
+// Puts values at the start of a range, and gaps in the rest of it.
+pub fn Heap.overwrite(edit self, id: ArrayId, from: Length, to: Length, values: Values) {
+  if from < to {
+    @change(id, (edit array) => array.overwrite(from, to, values))
+  }
 }
 
 // Creates an array that has the elements and gaps of a range of another.

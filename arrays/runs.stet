@@ -20,6 +20,8 @@ pub fn Piece.new() -> Piece { Piece { list: [], cells: Cells.new(:bytes) } }
 
 pub fn Piece.runs(self) -> Runs { Runs { list: @list, values: Values.of(@cells) } }
 
+pub fn Piece.into_cells(take self) -> Cells { take @cells }
+
 pub fn Piece.add(edit self, start: Int, values: Values) {
   if values.count() == 0 { return }
   first = @cells.count()

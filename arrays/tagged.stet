@@ -16,6 +16,8 @@ pub inline fn Tagged.get(self, index: Int) -> Value? {
   value_of(try @types.get(index), @words[index])
 }
 
+pub inline fn Tagged.at(self, index: Int) -> Value { value_of(@types[index], @words[index]) }
+
 pub inline fn Tagged.set(edit self, index: Int, value: Value) {
   @types[index] = type_of(value)
   @words[index] = word_of(value)

@@ -33,6 +33,7 @@ pub type Instruction =
   | fill(Register, Register, Register, Register)
   | splice(Register, Register, Register, Register)
   | remove(Register, Register, Register)
+  | sort(Register, Register, Register)
   // Takes an array, an index and a value.
   | insert(Register, Register, Register)
   // Takes the routine's number, and where the registers of its arguments start in Code.arguments.
@@ -67,6 +68,7 @@ pub fn Instruction.may_take_memory(self) -> Bool {
     | :fill(_, _, _, _)
     | :splice(_, _, _, _)
     | :remove(_, _, _)
+    | :sort(_, _, _)
     | :insert(_, _, _)
 }
 

@@ -90,6 +90,7 @@ fn Compiler.statement(edit self, statement: Statement) fails Mistake {
       @emit(:splice(@operand(array), @operand(start), @operand(end), @operand(source)))
     :insert(array, index, item) => @emit(:insert(@operand(array), @operand(index), @operand(item)))
     :remove(array, start, end) => @emit(:remove(@operand(array), @operand(start), @operand(end)))
+    :sort(array, start, end) => @emit(:sort(@operand(array), @operand(start), @operand(end)))
     :fill(array, start, end, item) =>
       @emit(:fill(@operand(array), @operand(start), @operand(end), @operand(item)))
     :when(condition, then, otherwise) => {

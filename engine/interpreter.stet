@@ -9,6 +9,7 @@ import ./operators { as_array, as_bool, as_index, as_int, as_length, is_at_most,
 import ./quick
 import ./ranges { as_range }
 import ./stack { Frame, Stack }
+import ./texts { Texts }
 import ./walk { Walk }
 
 pub type Interpreter { stack: Stack, runner: Runner }
@@ -20,13 +21,14 @@ pub fn Interpreter.new(code: Code) -> Interpreter {
 pub fn Interpreter.run(
   edit self,
   code: Code,
+  texts: Texts,
   edit heap: Heap,
   routine: u32,
   arguments: [Value],
 ) -> Value fails CallFailed {
   var frame = @stack.open_frame(code, routine, 0)
   @stack.registers[..arguments.size].copy_from(arguments)
-  answer = @run_to_end(code, edit heap, edit frame) catch fault {
+  answer = @run_to_end(code, texts, edit heap, edit frame) catch fault {
     @stack.clear()
     fail CallFailed { function: code.routines[frame.routine].name, fault }
   }
@@ -35,8 +37,13 @@ pub fn Interpreter.run(
   answer
 }
 
-inline fn Interpreter.run_to_end(edit self, code: Code, edit heap: Heap, edit frame: Frame) -> Value
-    fails Fault {
+inline fn Interpreter.run_to_end(
+  edit self,
+  code: Code,
+  texts: Texts,
+  edit heap: Heap,
+  edit frame: Frame,
+) -> Value fails Fault {
   loop {
     if code.quick[frame.next] is not :general {
       frame = quick.run(code, frame, edit @stack, edit heap, edit @runner.backoffs)
@@ -91,6 +98,8 @@ inline fn Interpreter.run_to_end(edit self, code: Code, edit heap: Heap, edit fr
       }
       :remove(array, start, end) =>
         as_range(registers[array], registers[start], registers[end]).remove(edit heap)
+      :sort(array, start, end) =>
+        as_range(registers[array], registers[start], registers[end]).sort(edit heap, texts)
       :insert(array, index, item) => {
         range = as_range(registers[array], registers[index], registers[index])
         range.insert(edit heap, registers[item])

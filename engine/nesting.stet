@@ -14,7 +14,7 @@ fn statement_fits(statement: Statement, levels: Int) -> Bool {
     :leave_loop => true
     :assign(_, a) | :give_back(a) | :evaluate(a) => fits(a, left)
     :push(a, b) | :resize(a, b) => fits(a, left) and fits(b, left)
-    :set(a, b, c) | :insert(a, b, c) | :remove(a, b, c) =>
+    :set(a, b, c) | :insert(a, b, c) | :remove(a, b, c) | :sort(a, b, c) =>
       fits(a, left) and fits(b, left) and fits(c, left)
     :splice(a, b, c, d) | :fill(a, b, c, d) =>
       fits(a, left) and fits(b, left) and fits(c, left) and fits(d, left)

@@ -103,6 +103,7 @@ fn with_registers(instruction: Instruction) -> Quick? {
       | :fill(_, _, _, _)
       | :splice(_, _, _, _)
       | :remove(_, _, _)
+      | :sort(_, _, _)
       | :insert(_, _, _) => none
   }
 }

@@ -4,9 +4,12 @@
 import ../arrays/array { Array }
 import ../arrays/heap { Heap }
 import ../arrays/holey { Length }
+import ../arrays/values { Values }
 import ../fault { Fault }
 import ../value { ArrayId, Value }
 import ./operators { as_array, as_int }
+import ./sorting
+import ./texts { Texts }
 
 // It runs from `start` to just before `end`, and may reach past the array's length.
 pub data Range { array: ArrayId, start: Length, end: Length } where start <= end
@@ -36,7 +39,17 @@ pub fn Range.find(self, edit heap: Heap, wanted: Value) -> Value {
   if heap.find(@array, start, end, wanted) is some(index) { :int(index) } else { :gap }
 }
 
-pub fn Range.fill(self, edit heap: Heap, value: Value) { heap.fill(@array, @start, @end, value) }
+pub fn Range.fill(self, edit heap: Heap, value: Value) {
+  values: Values = if value is :gap { :bytes([]) } else { :repeated(value, @end - @start) }
+  heap.overwrite(@array, @start, @end, values)
+}
+
+pub fn Range.sort(self, edit heap: Heap, texts: Texts) fails Fault {
+  (start, end) = @bounds(heap)
+  var elements = heap.gather(@array, start, end)
+  sorting.sort(edit elements, texts)
+  heap.overwrite(@array, start, end, Values.of(elements))
+}
 
 pub fn Range.splice(self, edit heap: Heap, source: ArrayId) fails Fault {
   (start, end) = @bounds_to_replace(heap, heap.array(source).length())

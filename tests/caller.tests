@@ -15,6 +15,7 @@ pub fn Caller.new(is_script: Bool) -> Caller {
     ("splice", xs.splice(start, end, other)),
     ("insert", xs.insert(start, other)),
     ("remove", xs.remove(start, end)),
+    ("sort", xs.sort(start, end)),
   ]
 
   program = bodies.map(((name, body)) => function(name, ["xs", "start", "end", "other"], [body]))
@@ -43,6 +44,7 @@ pub fn Caller.apply(
     "find" => return @machine.find(array, start, end, other)
     "fill" => @machine.fill(array, start, end, other)
     "splice" => @machine.splice(array, start, end, other)
+    "sort" => @machine.sort(array, start, end)
     "insert" => @machine.splice(array, start, start, @machine.new_array([other]))
     "remove" => @machine.splice(array, start, end, @machine.new_array())
     else => panic("there's no such operation")

@@ -66,7 +66,7 @@ test "an inner loop with very many variables loads" {
 // These three have every place where one part of a program can hold another.
 const one = int(1)
 const operand_places = 25
-const expression_places = 29
+const expression_places = 32
 const block_places = 5
 
 fn as_operand(place: Int, take inner: Expr) -> Expr {
@@ -129,6 +129,9 @@ fn in_statement(place: Int, take inner: Expr) -> Statement {
     25 => inner.remove(one, one)
     26 => one.remove(inner, one)
     27 => one.remove(one, inner)
+    28 => inner.sort(one, one)
+    29 => one.sort(inner, one)
+    30 => one.sort(one, inner)
     else => one.resize(inner)
   }
 }

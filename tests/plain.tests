@@ -93,6 +93,11 @@ fn PlainMachine.step(edit self, statement: Statement, edit variables: Variables)
       (id, from, to) = @clamped_range(parts)
       @arrays[id].splice(from, to, PlainArray {})
     }
+    :sort(array, start, end) => {
+      parts = @values([array, start, end], variables)
+      (id, from, to) = @clamped_range(parts)
+      @arrays[id].sort(from, to)
+    }
     :fill(array, start, end, item) => {
       parts = @values([array, start, end, item], variables)
       (id, from, to) = range_of(parts)
@@ -216,6 +221,22 @@ fn PlainArray.fill(edit self, start: Int, end: Int, value: PlainValue) fails Fau
   if start == end { return }
   @elements.retain((index, _) => not start <= index < end)
   for index in (if value is :gap { end - 1 } else { start })..end { @set(index, value) }
+}
+
+fn PlainArray.sort(edit self, start: Int, end: Int) fails Faulted {
+  items = @indexes_in(start, end).map(index => @get(index))
+  texts =
+    items.filter_map(item => if item is :text(contents) { some(copy contents.bytes) } else { none })
+  order = if texts.size == items.size {
+    texts.sorted_indexes((a, b) => a < b)
+  } else {
+    keys =
+      items.map(item => if number(item).is_nan() { (1, (0, 0.0)) } else { (0, sort_key(item)) })
+    keys.sorted_indexes((a, b) => a < b)
+  }
+
+  @fill(start, end, :gap)
+  for offset, position in order { @set(start + offset, items[position]) }
 }
 
 fn PlainArray.get(self, index: Int) -> PlainValue fails Faulted {

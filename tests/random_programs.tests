@@ -108,7 +108,7 @@ fn Writer.statement(edit self, depth: Int, is_in_loop: Bool) -> Statement {
 
 fn Writer.range_statement(edit self) -> Statement {
   (start, end) = @range()
-  match @rng.below(6) {
+  match @rng.below(7) {
     0 => @array().fill(start, end, gap())
     1 => @array().splice(start, end, @literal(1))
     2 => @array().insert(start, @any(1))
@@ -117,6 +117,7 @@ fn Writer.range_statement(edit self) -> Statement {
     4 => when(local("fuel").remainder(int(40)).equals(int(0)), [
       @array().splice(start, end, @array()),
     ])
+    5 => @array().sort(start, end)
     // A value's range is kept short, since it takes memory for each index.
     else => @array().fill(start, start.plus(int(@pick([-1, 0, 1, 2, 3, 5, 5, 40]))), @any(1))
   }

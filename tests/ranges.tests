@@ -9,7 +9,7 @@ import morph/script {
 import ./caller { Caller, either_caller }
 import ./helpers { items_of }
 
-const operations: List<Text> = ["slice", "find", "fill", "splice", "remove"]
+const operations: List<Text> = ["slice", "find", "fill", "splice", "remove", "sort"]
 const trillion = 1_000_000_000_000
 
 test "find gives the lowest index in the range with an equal value, or a gap" {
@@ -252,6 +252,51 @@ test "a slice passes over gaps" {
     Element { index: 999_999_999_999, value: :int(2) },
     Element { index: 1_999_999_999_999, value: :int(1) },
   ]
+}
+
+test "sort puts numbers in order by exact value, then NaN, and then the gaps" {
+  var caller = either_caller()
+  (words, expected) = each(
+    (
+      "3 _ NaN 1.0 9007199254740993 9007199254740992.0 1 0 -0.0",
+      "0 -0.0 1.0 1 3 9007199254740992.0 9007199254740993 NaN _",
+    ),
+    ("NaN 0.0 -1.5 -0.0 0.0 -2.5", "-2.5 -1.5 0.0 -0.0 0.0 NaN"),
+    ("1000 -1 _ 0", "-1 0 1000 _"),
+    ("_ _", "_ _"),
+  )
+
+  xs = caller.array(words)
+  _ = caller.apply("sort", xs, 0, 99)
+  expect caller.show(xs) == expected
+}
+
+test "sort puts texts in order by their bytes, and only looks at its range" {
+  var caller = either_caller()
+  xs = caller.array("true pear _ Zoo apple 0")
+  _ = caller.apply("sort", xs, 1, 5)
+  expect caller.show(xs) == "true Zoo apple pear _ 0"
+  ys = caller.array("😀 ｚ é zz z")
+  _ = caller.apply("sort", ys, 0, 5)
+  expect caller.show(ys) == "z zz é ｚ 😀"
+}
+
+test "a sort faults at the first element that isn't a number, and changes nothing" {
+  var caller = either_caller()
+  (words, found) =
+    each(("2 1 a", "text"), ("b _ a true", "text"), ("2 _ true a", "bool"), ("true", "bool"))
+  xs = caller.array(words)
+  message = "{caller.apply("sort", xs, 0, 9)}" catch fault { "{fault}" }
+  expect message == "expected a number but found {found}" and caller.show(xs) == words
+}
+
+test "a sort gathers far elements, and leaves the length as it was" {
+  var caller = either_caller()
+  xs = caller.three_far_apart()
+  _ = caller.apply("sort", xs, 0, 3 * trillion)
+  expect caller.show(caller.machine.slice(xs, 0, 4)) == "1 2 3 _"
+  expect caller.machine.layout(xs) == Layout { storage: :bytes, cell_count: 3, outlier_count: 0 }
+  expect caller.machine.length(xs) == 2 * trillion + 1
 }
 
 test "a negative start, or an end before the start, is a fault that gives both" {
