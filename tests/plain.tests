@@ -189,7 +189,7 @@ fn PlainArray.indexes_in(self, start: Int, end: Int) -> List<Int> {
   @elements.keys().filter(index => start <= index < end).sorted()
 }
 
-fn PlainArray.find(self, start: Int, end: Int, wanted: PlainValue) -> PlainValue fails Faulted {
+pub fn PlainArray.find(self, start: Int, end: Int, wanted: PlainValue) -> PlainValue fails Faulted {
   // The first gap is at the start, or just after an element.
   candidates = [start] + @indexes_in(start, end).flat_map(index => [index, index + 1])
   for index in candidates {
@@ -199,13 +199,13 @@ fn PlainArray.find(self, start: Int, end: Int, wanted: PlainValue) -> PlainValue
   :gap
 }
 
-fn PlainArray.slice(self, start: Int, end: Int) -> PlainArray fails Faulted {
+pub fn PlainArray.slice(self, start: Int, end: Int) -> PlainArray fails Faulted {
   var slice = PlainArray { length: end - start }
   for index in @indexes_in(start, end) { slice.set(index - start, @get(index)) }
   slice
 }
 
-fn PlainArray.splice(edit self, start: Int, end: Int, second: PlainArray) fails Faulted {
+pub fn PlainArray.splice(edit self, start: Int, end: Int, second: PlainArray) fails Faulted {
   length = (@length - (end - start)).checked_add(second.length) else fail Faulted {}
   var elements = Map<Int, PlainValue>()
   for index, value in second.elements { elements[start + index] = value }
@@ -217,13 +217,13 @@ fn PlainArray.splice(edit self, start: Int, end: Int, second: PlainArray) fails 
   self = PlainArray { elements, length }
 }
 
-fn PlainArray.fill(edit self, start: Int, end: Int, value: PlainValue) fails Faulted {
+pub fn PlainArray.fill(edit self, start: Int, end: Int, value: PlainValue) fails Faulted {
   if start == end { return }
   @elements.retain((index, _) => not start <= index < end)
   for index in (if value is :gap { end - 1 } else { start })..end { @set(index, value) }
 }
 
-fn PlainArray.sort(edit self, start: Int, end: Int) fails Faulted {
+pub fn PlainArray.sort(edit self, start: Int, end: Int) fails Faulted {
   items = @indexes_in(start, end).map(index => @get(index))
   texts =
     items.filter_map(item => if item is :text(contents) { some(copy contents.bytes) } else { none })
@@ -239,12 +239,12 @@ fn PlainArray.sort(edit self, start: Int, end: Int) fails Faulted {
   for offset, position in order { @set(start + offset, items[position]) }
 }
 
-fn PlainArray.get(self, index: Int) -> PlainValue fails Faulted {
+pub fn PlainArray.get(self, index: Int) -> PlainValue fails Faulted {
   if index < 0 or index == Int.max_value() { fail Faulted {} }
   @elements.get(index) else :gap
 }
 
-fn PlainArray.set(edit self, index: Int, value: PlainValue) fails Faulted {
+pub fn PlainArray.set(edit self, index: Int, value: PlainValue) fails Faulted {
   if index < 0 or index == Int.max_value() { fail Faulted {} }
   if value is :gap { _ = @elements.swap_remove(index) } else { @elements[index] = value }
   @length = max(@length, index + 1)
