@@ -398,7 +398,7 @@ pub fn Array.splice(
   @edit_holey((edit holey) => holey.overwrite(start, changes_end, piece.runs(), length))
 }
 
-fn Array.splice_without_gaps(edit self, start: Size, end: Size, values: Values) {
+inline fn Array.splice_without_gaps(edit self, start: Size, end: Size, values: Values) {
   proved require @form is not :holey(_)
 
   if @form is :short(short) and short.spliced(start, end, values) is some(spliced) {
@@ -406,7 +406,7 @@ fn Array.splice_without_gaps(edit self, start: Size, end: Size, values: Values) 
     return
   }
 
-  @outgrow_slot()
+  if @form is :short(_) { @outgrow_slot() }
   if edit @form is :packed(cells) { values.splice_into(edit cells, start, end) }
 }
 

@@ -3,8 +3,9 @@
 import ../engine/operators { is_equal }
 import ../value { Value }
 import ../word { float_of, value_of, word_of_float }
+import ./lists
 import ./storage { Storage, narrowest_for }
-import ./tagged { StoredType, Tagged, move_list_tail, resize_list }
+import ./tagged { StoredType, Tagged, resize_list }
 
 pub type Stored = Value where it is not :gap
 
@@ -76,14 +77,16 @@ pub inline fn Cells.prefetch(self, index: Int) {
 }
 
 // Returns the first cell in a range whose value equals this one.
-pub fn Cells.find(self, from: Size, to: Size, wanted: Value) -> Int? {
+pub simd fn Cells.find(self, from: Size, to: Size, wanted: Value) -> Int? {
   require from <= to <= @count()
 
   offset = match self {
     :bytes(_) | :ints(_) | :floats(_) if wanted is not (:int(_) | :float(_)) => none
     :bytes(items) if wanted is :int(n) => items[from..to].find(try u8.of(n))
     :bytes(items) => items[from..to].find_where(n => is_equal(:int(n), wanted))
+    :ints(words) if wanted is :int(n) => words[from..to].find(n)
     :ints(words) => words[from..to].find_where(n => is_equal(:int(n), wanted))
+    :floats(words) if wanted is :float(x) => words[from..to].find_where(word => float_of(word) == x)
     :floats(words) => words[from..to].find_where(word => is_equal(:float(float_of(word)), wanted))
     :mixed(items) => items[from..to].find_where(item => is_equal(item, wanted))
     :tagged(tagged) => {
@@ -239,9 +242,38 @@ pub fn Cells.move_tail(edit self, from: Size, to: Size) {
   require from <= @count()
 
   match edit self {
-    :bytes(items) => move_list_tail(edit items, from, to, 0)
-    :floats(words) | :ints(words) => move_list_tail(edit words, from, to, 0)
-    :mixed(items) => move_list_tail(edit items, from, to, :int(0))
+    :bytes(items) => lists.move_tail(edit items, from, to, 0)
+    :floats(words) | :ints(words) => lists.move_tail(edit words, from, to, 0)
+    :mixed(items) => lists.move_tail(edit items, from, to, :int(0))
     :tagged(tagged) => tagged.move_tail(from, to)
   }
+}
+
+// These two overwrite the cells from `start` on with values that fit, and add more if they run out.
+pub inline fn Cells.put_each(edit self, start: Size, count: Size, value_at: fn(Int) -> Value) {
+  match edit self {
+    :bytes(items) => lists.put_each(edit items, start, count, at => u8(int_word(value_at(at))))
+    :floats(words) => lists.put_each(edit words, start, count, at => float_word(value_at(at)))
+    :ints(words) => lists.put_each(edit words, start, count, at => int_word(value_at(at)))
+    :mixed(items) => lists.put_each(edit items, start, count, at => Stored(value_at(at)))
+    :tagged(tagged) => tagged.put_each(start, count, value_at)
+  }
+}
+
+pub inline fn Cells.put_copies(edit self, start: Size, count: Size, value: Stored) {
+  match edit self {
+    :bytes(items) => lists.put_copies(edit items, start, count, u8(int_word(value)))
+    :floats(words) => lists.put_copies(edit words, start, count, float_word(value))
+    :ints(words) => lists.put_copies(edit words, start, count, int_word(value))
+    :mixed(items) => lists.put_copies(edit items, start, count, value)
+    :tagged(tagged) => tagged.put_copies(start, count, value)
+  }
+}
+
+inline fn int_word(value: Value) -> Int {
+  if value is :int(n) { n } else { panic("the value fits the cells") }
+}
+
+inline fn float_word(value: Value) -> Int {
+  if value is :float(x) { word_of_float(x) } else { panic("the value fits the cells") }
 }

@@ -374,8 +374,8 @@ pub fn Dense.put_run(edit self, start: Size, values: Values) {
   require values.count() > 0
 
   (cell_count, end) = (@cells.count(), start + values.count())
-  if end > cell_count { @cells.resize(end) }
   if start > cell_count {
+    @cells.resize(start)
     @gaps.add_range(cell_count, start)
     @gap_count += start - cell_count
   }

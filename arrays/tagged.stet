@@ -2,6 +2,7 @@
 
 import ../value { Type, Value, type_of }
 import ../word { value_of, word_of }
+import ./lists
 
 pub type StoredType = Type where it is not :gap
 
@@ -41,16 +42,18 @@ pub fn Tagged.resize(edit self, count: Size) {
 }
 
 pub fn Tagged.move_tail(edit self, from: Size, to: Size) {
-  move_list_tail(edit @types, from, to, :int)
-  move_list_tail(edit @words, from, to, 0)
+  lists.move_tail(edit @types, from, to, :int)
+  lists.move_tail(edit @words, from, to, 0)
 }
 
-pub inline fn move_list_tail<T: Plain>(edit items: List<T>, from: Size, to: Size, filler: T) {
-  if from == to { return }
-  count = items.size - from
-  items.grow_to(to + count, filler)
-  items.copy_items(from, to, count)
-  resize_list(edit items, to + count, filler)
+pub inline fn Tagged.put_each(edit self, start: Size, count: Size, value_at: fn(Int) -> Value) {
+  lists.put_each(edit @types, start, count, at => StoredType(type_of(value_at(at))))
+  lists.put_each(edit @words, start, count, at => word_of(value_at(at)))
+}
+
+pub fn Tagged.put_copies(edit self, start: Size, count: Size, value: Value) {
+  lists.put_copies(edit @types, start, count, type_of(value))
+  lists.put_copies(edit @words, start, count, word_of(value))
 }
 
 // Gives the spare memory back after a large cut.

@@ -2,8 +2,9 @@
 // that they have there, so that a run of them can be copied at once.
 
 import ../value { Value }
-import ../word { float_of, value_of, word_of_float }
+import ../word { float_of, value_of }
 import ./cells { Cells, Stored }
+import ./lists
 import ./storage { Storage }
 import ./tagged { StoredType }
 
@@ -59,14 +60,24 @@ pub inline fn Values.part(self, from: Size, to: Size) -> Values {
 }
 
 // It only reads them if the storage that they come from doesn't settle it.
-pub fn Values.fit(self, storage: Storage) -> Bool {
+pub inline fn Values.fit(self, storage: Storage) -> Bool {
   if storage is :mixed or @count() == 0 { return true }
   match self {
     :bytes(_) => storage is not :floats
     :floats(_) => storage is :floats
-    :ints(words) => storage is :ints or words.all(n => storage.fits(:int(n)))
+    :ints(_) if storage is :ints => true
     :repeated(value, _) => storage.fits(value)
-    :mixed(_) | :tagged(_, _) => {
+    else => @each_fits(storage)
+  }
+}
+
+fn Values.each_fits(self, storage: Storage) -> Bool {
+  match self {
+    :ints(words) if storage is :bytes => words.all(n => 0 <= n <= 255)
+    :mixed(items) => items.all(item => storage.fits(item))
+    :tagged(types, _) if storage is :ints => types.all(kind => kind is :int)
+    :tagged(types, _) if storage is :floats => types.all(kind => kind is :float)
+    else => {
       for position in 0..@count() {
         if not storage.fits(@at(position)) { return false }
       }
@@ -77,42 +88,40 @@ pub fn Values.fit(self, storage: Storage) -> Bool {
 }
 
 // Replaces a range of cells with these values, and moves the later ones up or down.
-pub fn Values.splice_into(self, edit cells: Cells, start: Size, end: Size) {
+pub inline fn Values.splice_into(self, edit cells: Cells, start: Size, end: Size) {
   require start <= end <= cells.count()
 
-  storage =
-    cells.storage().after_storing_all(each => @fit(each), is_empty: end - start == cells.count())
-
-  if end - start == cells.count() and storage != cells.storage() {
-    cells = Cells.new(storage)
-    cells.resize(@count())
-  } else {
-    cells.widen_to(storage)
-    cells.move_tail(end, start + @count())
+  if not @fit(cells.storage()) {
+    @convert(edit cells, is_emptied: end - start == cells.count())
   }
 
+  after = start + @count()
+  if after != end and min(after, end) < cells.count() { cells.move_tail(end, after) }
   @copy_to(edit cells, start)
 }
 
-// Overwrites cells, which the values have to fit.
-pub fn Values.copy_to(self, edit cells: Cells, start: Size) {
-  if @count() == 0 { return }
-  end = start + @count()
+fn Values.convert(self, edit cells: Cells, is_emptied: Bool) {
+  storage = cells.storage().after_storing_all(each => @fit(each), is_empty: is_emptied)
+  if is_emptied { cells = Cells.new(storage) } else { cells.widen_to(storage) }
+}
+
+// Overwrites the cells from `start` on, and adds more if they run out. The values have to fit them.
+pub simd fn Values.copy_to(self, edit cells: Cells, start: Size) {
+  require start <= cells.count()
+
+  count = @count()
+  if count == 0 { return }
   match edit cells {
-    :bytes(items) if self is :bytes(source) => items[start..end].copy_from(source)
-    :bytes(items) if self is :repeated(:int(n), _) => items[start..end].fill(u8(n))
-    :bytes(items) if self is :ints(source) => {
-      for at, edit item in items[start..end] { item = u8(source[at]) }
-    }
-    :ints(words) if self is :ints(source) => words[start..end].copy_from(source)
-    :ints(words) if self is :repeated(:int(n), _) => words[start..end].fill(n)
-    :ints(words) if self is :bytes(source) => {
-      for at, edit word in words[start..end] { word = source[at] }
-    }
-    :floats(words) if self is :floats(source) => words[start..end].copy_from(source)
-    :floats(words) if self is :repeated(:float(x), _) => words[start..end].fill(word_of_float(x))
-    else => for position in 0..@count() {
-      if not cells.try_set(start + position, @at(position)) { panic("the values fit the cells") }
+    :bytes(items) if self is :bytes(source) => lists.put_all(edit items, start, source)
+    :ints(words) if self is :ints(source) => lists.put_all(edit words, start, source)
+    :floats(words) if self is :floats(source) => lists.put_all(edit words, start, source)
+    else => match self {
+      :bytes(items) => cells.put_each(start, count, at => :int(items[at]))
+      :floats(words) => cells.put_each(start, count, at => :float(float_of(words[at])))
+      :ints(words) => cells.put_each(start, count, at => :int(words[at]))
+      :mixed(items) => cells.put_each(start, count, at => items[at])
+      :tagged(types, words) => cells.put_each(start, count, at => value_of(types[at], words[at]))
+      :repeated(value, _) => cells.put_copies(start, count, value)
     }
   }
 }

@@ -59,6 +59,7 @@ pub fn Range.splice(self, edit heap: Heap, source: ArrayId) fails Fault {
 // These two are splices whose second array is never put in the heap.
 pub fn Range.insert(self, edit heap: Heap, value: Value) fails Fault {
   (start, end) = @bounds_to_replace(heap, 1)
+  if start == heap.array(@array).length() and heap.push(@array, value) { return }
   var source = Array.new(:mixed)
   if not source.try_push(value) { source.set(0, value) }
   heap.splice_array(@array, start, end, source)
