@@ -340,6 +340,7 @@ test "a loop that only looks fit for batches gives the same answers" {
     sum_rows + [xs.set(key, xs.at(key).plus(int(1)))],
     // A branch that's left to the interpreter has a site, before the batch's own.
     [when(i.equals(int(99)), [assign("a", new_array())]), xs.push(array_of([i]))],
+    [when(i.equals(int(99)), [assign("a", xs.slice(i, i))]), xs.push(array_of([i]))],
     // An inner loop carries each variable in the other.
     [assign("a", i), assign("b", int(7)), swap_twice, xs.push(b)],
     // A tally's variable, or one that moves by a fixed amount, is assigned twice.
@@ -354,6 +355,27 @@ test "a loop that only looks fit for batches gives the same answers" {
   ]
 
   expect is_same_either_way([], each(bodies))
+}
+
+test "a batched loop goes on by index when a rare pass works on a range of its array" {
+  (xs, ys, j, x) = (local("xs"), local("ys"), local("j"), local("x"))
+  (start, end) = (each(int(0), j.plus(int(5))), j.plus(int(20)))
+  rare = each(
+    xs.remove(start, end),
+    xs.insert(start, gap()),
+    xs.splice(start, end, xs.slice(j, end)),
+    xs.fill(start, end, float(0.5)),
+    xs.sort(start, end),
+    ys.push(xs.find(start, end, x)),
+  )
+
+  expect is_same_either_way(
+    [
+      for_range("j", int(0), int(1500), [xs.push(int(1500).minus(j))]),
+      for_each("j", "x", xs, [when(j.remainder(int(600)).equals(int(99)), [rare]), ys.push(x)]),
+    ],
+    [],
+  )
 }
 
 test "a batch doesn't push past the greatest length" {

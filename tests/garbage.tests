@@ -91,6 +91,19 @@ fn growths(is_batched: Bool) -> List<Growth> {
   ]
 }
 
+fn range_growths() -> List<Growth> {
+  (zero, size, large) = (int(0), int(row_size), int(1000))
+  bytes = row.fill(zero, size, int(1))
+  [
+    Growth { grow: [row.fill(zero, size, large)] },
+    Growth { grow: [row.fill(far, far.plus(size), large)] },
+    Growth { grow: [each_index([row.insert(i, large)])] },
+    Growth { prepare: [row.push(large)], grow: List.filled(15, row.splice(zero, zero, row)) },
+    Growth { prepare: [bytes, row.set(far, large)], grow: [row.remove(size, far)] },
+    Growth { prepare: [bytes, row.set(far, large)], grow: [row.sort(zero, row.length())] },
+  ]
+}
+
 // Calls `main` until it has taken every row from a list and dropped it, and returns the most that a
 // call left unfreed. The function "grow" gives back the row that it's given.
 fn unfreed_rows(growth: Growth, main: [Statement], hold: [Statement] = []) -> Int {
@@ -121,12 +134,56 @@ const grow_next = call("grow", [rows.pop(), local("empty")])
 
 test "dropped rows are freed, whatever kind of store makes the others grow" {
   set_time_limit(120s)
-  var growth = each(growths(each(true, false)))
+  var growth = each(growths(true) + growths(false) + range_growths())
 
   // Past a function's first 256 registers, its instructions have no quick forms.
   padding = List.filled_by(each(0, 256), n => assign("v{n}", gap()))
   growth.grow = padding + growth.grow
   expect unfreed_rows(growth, [evaluate(grow_next)]) <= row_count / 4
+}
+
+test "rows that a fill or a splice overwrites are freed" {
+  (zero, one) = (int(0), int(1))
+  main = [
+    evaluate(call("grow", [rows.at(zero), local("empty")])),
+    each(rows.fill(zero, one, zero), rows.splice(zero, one, array_of([zero]))),
+    rows.remove(zero, one),
+  ]
+
+  expect unfreed_rows(range_growths()[0], main) <= row_count / 4
+}
+
+test "dropped slices are freed, and the array that's being sliced isn't" {
+  var machine = Machine.new([function("main", ["row"], [evaluate(row.slice(int(0), far))])])
+  is_script = each(false, true)
+  var last = machine.new_array()
+  machine.fill(last, 0, row_size, :int(1000))
+  for _ in 0..row_count {
+    if is_script {
+      _ = machine.call("main", [last])
+    } else {
+      machine.release(last)
+      last = machine.slice(last, 0, row_size)
+    }
+
+    expect machine.array_count() <= row_count / 4
+  }
+
+  expect machine.get(last, row_size - 1) == :int(1000)
+}
+
+test "the host's splice, fill, find and sort free nothing" {
+  var machine = Machine.new([])
+  array = machine.new_array()
+  machine.release(machine.new_array())
+  for _ in 0..2 {
+    machine.fill(array, 0, 100_000, :int(1000))
+    machine.splice(array, 0, 0, array)
+    machine.sort(array, 0, 10)
+    expect machine.find(array, 0, 10, :int(1000)) == :int(0)
+  }
+
+  expect machine.array_count() == 2
 }
 
 test "what's held doesn't let more garbage pile up for the form that it's in" {

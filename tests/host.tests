@@ -37,6 +37,14 @@ test "a freed array is refused everywhere, even once its slot is reused" {
   expect machine.set(other, 0, freed) fails :unknown_array
   expect machine.new_array([freed]) fails :unknown_array
   expect machine.keep(freed) fails :unknown_array
+  expect machine.slice(freed, 0, 1) fails :unknown_array
+  expect machine.splice(freed, 0, 1, other) fails :unknown_array
+  expect machine.splice(other, 0, 1, freed) fails :unknown_array
+  expect machine.fill(freed, 0, 1, :gap) fails :unknown_array
+  expect machine.fill(other, 0, 1, freed) fails :unknown_array
+  expect machine.find(freed, 0, 1, :gap) fails :unknown_array
+  expect machine.find(other, 0, 1, freed) fails :unknown_array
+  expect machine.sort(freed, 0, 1) fails :unknown_array
   expect machine.release(freed) fails :unknown_array
   expect machine.call("ignore", [freed]) fails CallFailed { fault: :unknown_array, .. }
 }
