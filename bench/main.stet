@@ -83,6 +83,47 @@ fn crossing(form: Str, size: Int, spared: Int, index_of: fn(Expr) -> Expr) -> Wo
   }
 }
 
+// Leaves a long gap before an array's last two elements. Each round works on ranges that span it,
+// and moves those two, so a longer array only gives it more gaps to span.
+fn spanning(form: Str, size: Int, index_of: fn(Expr) -> Expr) -> Workload {
+  (start, end) = (index_of(int(size / 4)), index_of(n))
+  Workload {
+    name: "span_{form}",
+    body: [
+      for_range("i", int(0), n.plus(int(2)), [xs.set(index_of(i), int(1))]),
+      xs.fill(start, end, gap()),
+      for_range("k", int(0), int(size / 10), [
+        xs.insert(start, int(2)),
+        assign("ys", xs.slice(start, xs.length())),
+        add(xs.find(start.plus(int(1)), xs.length(), int(1)).minus(end)),
+        xs.sort(start, end),
+        xs.fill(start.plus(int(1)), end, gap()),
+        xs.splice(start, xs.length(), ys),
+        xs.remove(start, start.plus(int(1))),
+      ]),
+    ],
+    expected: size / 10,
+  }
+}
+
+// Adds to the end of an array in each way, with these two items at a time.
+fn appending(form: Str, size: Int, take items: List<Expr>) -> Workload {
+  end = xs.length()
+  Workload {
+    name: "add_{form}",
+    body: [
+      assign("ys", array_of(items)),
+      for_range("k", int(0), int(size / 4), [
+        xs.splice(end, end, ys),
+        xs.insert(end, int(1)),
+        xs.fill(end, end.plus(int(1)), int(1)),
+      ]),
+      add(end),
+    ],
+    expected: size / 4 * 4,
+  }
+}
+
 fn workloads(size: Int) -> List<Workload> {
   sum = size * (size - 1) / 2
   take_lowest = for_each("i", "x", xs, [add(i), xs.set(i, gap()), leave_loop()])
@@ -197,6 +238,11 @@ fn workloads(size: Int) -> List<Workload> {
     crossing("window", size, 200, at => at.plus(far)),
     crossing("table", size, 2, at => at.times(int(1000))),
     crossing("table", size, 200, at => at.times(int(1000))),
+    spanning("cells", size, at => at),
+    spanning("window", size, at => at.plus(far)),
+    spanning("table", size, at => at.times(int(1000))),
+    appending("cells", size, [int(1), int(1)]),
+    appending("gaps", size, [gap(), int(1)]),
     Workload {
       name: "sparse",
       body: [

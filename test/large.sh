@@ -7,8 +7,10 @@ trap 'rm -rf "$work"' EXIT
 stet build bench/main.stet -o "$work/bench"
 stet build load/main.stet -o "$work/load"
 stet build bench/rows.stet -o "$work/rows"
+stet build bench/ranges.stet -o "$work/ranges"
 "$work/bench" 1000000
 "$work/load"
+"$work/ranges"
 
 # Takes a limit in megabytes, and then one of those programs and its arguments.
 peaks_below() {
@@ -46,6 +48,11 @@ peaks_below 80 rows backward
 peaks_below 200 rows spread
 peaks_below 80 rows released
 
+# Each of these has an array of 8 MB.
+peaks_below 80 ranges script_slices
+peaks_below 80 ranges host_slices
+peaks_below 100 ranges gaps
+
 # The limits leave room for caches, and the best of three tries for a busy machine.
 python3 - "$work/bench" <<'PYTHON'
 import subprocess, sys
@@ -70,6 +77,11 @@ crossings = [f"cross_{form}_{spared}" for form in ["cells", "window", "table"] f
 for workload in ["take_first", "take_again", "take_second", "take_far"] + crossings:
     if not is_within_5_times((100_000, workload), (2_000_000, workload)):
         sys.exit(f"{workload} takes over 5 times as long for each step that passes more gaps")
+
+# Nor may an operation on a range, for spanning more gaps or adding to a longer array.
+for workload in ["span_cells", "span_window", "span_table", "add_cells", "add_gaps"]:
+    if not is_within_5_times((100_000, workload), (2_000_000, workload)):
+        sys.exit(f"{workload} takes over 5 times as long for each round in a longer array")
 
 if not is_within_5_times((500_000, "put_back"), (500_000, "find_first")):
     sys.exit("a loop is slow to pass over gaps")
