@@ -16,7 +16,7 @@ import ./holey { HoleyArray, Index, Length }
 import ./marks { Marks }
 import ./next { are_next, is_next }
 import ./outliers { Element }
-import ./runs { Piece, Run, Runs }
+import ./runs { Piece }
 import ./short { Short, short_capacity }
 import ./storage { Storage }
 import ./values { Values }
@@ -149,19 +149,23 @@ pub inline fn Array.cells_without_gaps(self, from: Size, to: Size) -> read Cells
   }
 }
 
-// Returns the values in a range, if each of its indexes has a cell with an element.
+// Returns the values in a range, if they lie side by side with no gaps.
 inline fn Array.values_in(self, from: Length, to: Length) -> Values? {
-  if to > @cell_count() { return none }
-  if @form is :short(short) { return :mixed(short.values()[from..to]) }
-  Values.of(try @cells_without_gaps(from, to)).part(from, to)
+  require from <= to <= @length()
+
+  match @form {
+    :packed(cells) => Values.of(cells).part(from, to)
+    :short(short) => :mixed(short.values()[from..to])
+    :holey(holey) => holey.values_in(from, to)
+  }
 }
 
 // Adds the elements of a range to a piece, each with `shift` added to its index.
 pub fn Array.copy_range(edit self, from: Length, to: Length, shift: Int, edit piece: Piece) {
   require from <= to <= @length()
 
-  if edit @form is :holey(holey) { return holey.copy_range(from, to, shift, edit piece) }
-  piece.add(from + shift, @values_in(from, to) else panic("only a holey array has gaps"))
+  if @values_in(from, to) is some(values) { return piece.add(from + shift, values) }
+  if edit @form is :holey(holey) { holey.copy_range(from, to, shift, edit piece) }
 }
 
 // Lists the elements in order of index.
@@ -363,14 +367,7 @@ pub fn Array.overwrite(edit self, from: Length, to: Length, values: Values) {
     return @splice_without_gaps(from, min(to, @length()), values)
   }
 
-  list: List<Run> = if values.count() == 0 {
-    []
-  } else {
-    [Run { start: from, end: from + values.count(), first: 0 }]
-  }
-
-  length = max(@length(), to)
-  @edit_holey((edit holey) => holey.overwrite(from, to, Runs { list, values }, length))
+  @edit_holey((edit holey) => holey.overwrite(from, to, values))
 }
 
 // Replaces the range `start..end` with the range `from..to` of another array, gaps and all, and
@@ -385,17 +382,20 @@ pub fn Array.splice(
 ) {
   require start <= end <= @length(), from <= to <= source.length()
 
-  if @form is not :holey(_) and source.values_in(from, to) is some(values) {
-    return @splice_without_gaps(start, end, values)
+  growth = (to - from) - (end - start)
+  if source.values_in(from, to) is some(values) {
+    if @form is not :holey(_) { return @splice_without_gaps(start, end, values) }
+    if from < to and (growth == 0 or (growth > 0 and end == @length())) {
+      return @overwrite(start, end + growth, values)
+    }
   }
 
-  growth = (to - from) - (end - start)
   length = @length() + growth
   var piece = Piece.new()
   source.copy_range(from, to, start - from, edit piece)
   if growth != 0 { @copy_range(end, @length(), growth, edit piece) }
   changes_end = if growth == 0 { end } else { max(@length(), length) }
-  @edit_holey((edit holey) => holey.overwrite(start, changes_end, piece.runs(), length))
+  @edit_holey((edit holey) => holey.put_runs(start, changes_end, piece.runs(), length))
 }
 
 inline fn Array.splice_without_gaps(edit self, start: Size, end: Size, values: Values) {

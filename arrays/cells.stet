@@ -89,13 +89,8 @@ pub simd fn Cells.find(self, from: Size, to: Size, wanted: Value) -> Int? {
     :floats(words) if wanted is :float(x) => words[from..to].find_where(word => float_of(word) == x)
     :floats(words) => words[from..to].find_where(word => is_equal(:float(float_of(word)), wanted))
     :mixed(items) => items[from..to].find_where(item => is_equal(item, wanted))
-    :tagged(tagged) => {
-      for at in from..to {
-        if is_equal(tagged.at(at), wanted) { return at }
-      }
-
-      none
-    }
+    :tagged(tagged) if wanted is :int(n) => tagged.find(from, to, item => is_equal(item, :int(n)))
+    :tagged(tagged) => tagged.find(from, to, item => is_equal(item, wanted))
   }
 
   from + try offset

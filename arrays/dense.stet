@@ -191,6 +191,12 @@ pub inline fn Dense.cells_without_gaps(self, from: Size, to: Size) -> read Cells
   if is_clear { @cells } else { none }
 }
 
+// Returns the values in a range, if each of its indexes has an element.
+pub fn Dense.values_in(self, from: Int, to: Int) -> Values? {
+  if not 0 <= from <= to <= @cells.count() or not @gaps.has_none_in(from, to) { return none }
+  Values.of(@cells).part(from, to)
+}
+
 // Adds the elements of a range to a piece, each with `shift` added to its index.
 pub fn Dense.copy_range(self, from: Int, to: Int, shift: Int, edit piece: Piece) {
   var next = from

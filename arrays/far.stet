@@ -11,6 +11,7 @@ import ./marks { Marks }
 import ./next { are_next, is_next }
 import ./ordered_table { OrderedTable }
 import ./scattered { lookahead }
+import ./values { Values }
 import ./window { Window }
 
 // A window is made when it would have an element in one cell of 8, and given up at one in 16.
@@ -81,6 +82,8 @@ pub fn Far.read_ints(self, indexes: [Int], edit out: [Int]) -> Size {
   if @parts.window.covers(indexes[0]) { return @parts.window.read_ints(indexes, edit out) }
   @parts.table.elements.read_ints(indexes, edit out)
 }
+
+pub fn Far.values_in(self, from: Int, to: Int) -> Values? { @parts.window.values_in(from, to) }
 
 pub inline fn Far.try_replace(edit self, index: Int, value: Value) -> Bool {
   claim if result { (old self).has(index) and value is not :gap }

@@ -18,6 +18,7 @@ import ./next { are_next, is_next }
 import ./outliers { Element, Outliers }
 import ./runs { Piece, Run, Runs }
 import ./storage { Storage }
+import ./values { Values }
 
 // The largest Int is left out, so that the length of any array is an Int too.
 pub type Index = Int where 0 <= it < Int.max_value()
@@ -162,6 +163,15 @@ pub fn HoleyArray.find_gap(self, from: Length, to: Length) -> Int? {
   if @dense.at(from) is not :gap and @dense.run_in(from, to) is some((_, end)) { next = end }
   while next < to and @outliers.get(next) is not :gap { next += 1 }
   if next < to { next } else { none }
+}
+
+// Returns the values in a range, if they're all in the cells or all in the window, with no gaps.
+pub fn HoleyArray.values_in(self, from: Length, to: Length) -> Values? {
+  if from < @dense.cell_count() {
+    @dense.values_in(from, to)
+  } else {
+    @outliers.values_in(from, to)
+  }
 }
 
 // Adds the elements of a range to a piece, each with `shift` added to its index.

@@ -83,6 +83,8 @@ pub fn Outliers.read_ints(self, indexes: [Int], edit out: [Int]) -> Size {
   if @far is some(far) { far.read_ints(indexes, edit out) } else { 0 }
 }
 
+pub fn Outliers.values_in(self, from: Int, to: Int) -> Values? { (try @far).values_in(from, to) }
+
 // The quick way to replace an element. It returns false, and changes nothing, if more is needed.
 pub inline fn Outliers.try_replace(edit self, index: Int, value: Value) -> Bool {
   claim if result { (old self).has(index) and value is not :gap }

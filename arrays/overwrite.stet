@@ -3,8 +3,22 @@
 
 part of holey
 
+// Puts values at the start of a range, and gaps in the rest of it. The length grows to include it.
+pub fn HoleyArray.overwrite(edit self, from: Length, to: Length, values: Values) {
+  // Replacing an outlier can't change the layout, and is quicker than removing and adding it.
+  var done = 0
+  while done < values.count() and @outliers.try_replace(from + done, values.at(done)) { done += 1 }
+
+  var list = List<Run>()
+  if done < values.count() {
+    list.push(Run { start: from + done, end: from + values.count(), first: done })
+  }
+
+  @put_runs(from + done, to, Runs { list, values }, max(@length, to))
+}
+
 // Makes the indexes from `from` to just before `to` have the runs' elements, and gaps between them.
-pub fn HoleyArray.overwrite(edit self, from: Length, to: Length, runs: Runs, length: Length) {
+pub fn HoleyArray.put_runs(edit self, from: Length, to: Length, runs: Runs, length: Length) {
   @length = length
   @changes += runs.values.count()
   @outliers.remove_range(from, to)

@@ -17,7 +17,20 @@ pub inline fn Tagged.get(self, index: Int) -> Value? {
   value_of(try @types.get(index), @words[index])
 }
 
-pub inline fn Tagged.at(self, index: Int) -> Value { value_of(@types[index], @words[index]) }
+// Returns how far into a range the first value that passes a test is.
+pub inline fn Tagged.find(self, from: Size, to: Size, test: fn(Value) -> Bool) -> Int? {
+  (types, words) = (@types[from..to], @words[from..to])
+  for offset, word in words {
+    // Most were ints before the cells turned mixed, and a branch is quicker than a jump.
+    if types[offset] is :int {
+      if test(:int(word)) { return offset }
+    } else if test(value_of(types[offset], word)) {
+      return offset
+    }
+  }
+
+  none
+}
 
 pub inline fn Tagged.set(edit self, index: Int, value: Value) {
   @types[index] = type_of(value)

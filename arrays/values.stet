@@ -71,7 +71,7 @@ pub inline fn Values.fit(self, storage: Storage) -> Bool {
   }
 }
 
-fn Values.each_fits(self, storage: Storage) -> Bool {
+simd fn Values.each_fits(self, storage: Storage) -> Bool {
   match self {
     :ints(words) if storage is :bytes => words.all(n => 0 <= n <= 255)
     :mixed(items) => items.all(item => storage.fits(item))

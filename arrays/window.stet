@@ -6,6 +6,7 @@ import ./counting { count_below, count_moves, index_limit }
 import ./dense { Dense }
 import ./marks { Marks }
 import ./next { are_next, is_next }
+import ./values { Values }
 
 // The first cell has the index `start`, and the first element the index `first`. The cells between
 // them aren't used again, so that the search for a new first passes each gap only once.
@@ -74,6 +75,10 @@ pub fn Window.read_ints(self, indexes: [Int], edit out: [Int]) -> Size {
   claim every at in 0..result { @value_at(indexes[at]) is :int(n) and n == out[at] }
 
   @cells.read_ints(indexes, @start, edit out)
+}
+
+pub fn Window.values_in(self, from: Int, to: Int) -> Values? {
+  @cells.values_in(from - @start, to - @start)
 }
 
 pub inline fn Window.first_from(self, from: Int) -> Int {

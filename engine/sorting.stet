@@ -5,7 +5,7 @@ import sorted/numbers
 import ../arrays/cells { Cells, Stored }
 import ../fault { Fault }
 import ../value { Value, type_of }
-import ../word { float_of }
+import ../word { float_of, value_of }
 import ./operators { is_less }
 import ./texts { Texts }
 
@@ -17,7 +17,10 @@ pub fn sort(edit cells: Cells, texts: Texts) fails Fault {
     :floats(words) => words.sort_by_int(rank_of_float)
     :mixed(items) => sort_mixed(edit items, texts)
     :tagged(tagged) => {
-      var items = List.filled_by(tagged.words.size, at => Stored(tagged.at(at)))
+      var items = List.filled_by(
+        tagged.words.size,
+        at => Stored(value_of(tagged.types[at], tagged.words[at])),
+      )
       sort_mixed(edit items, texts)
       cells = :mixed(items)
     }
