@@ -22,33 +22,31 @@ pub fn HoleyArray.put_runs(edit self, from: Length, to: Length, runs: Runs, leng
   @length = length
   @changes += runs.values.count()
   @outliers.remove_range(from, to)
-  placing = place(@dense, @outliers, from, to, runs.list)
-  near_count = if placing.is_thin { 0 } else { placing.near_count }
-  if placing.is_thin {
+  var near_count = 0
+  if cell_limit(@dense, @outliers, from, to, runs.list) is some(limit) {
+    near_count = runs.list.partition_point(run => run.start < limit)
+    is_joining = @outliers.first_index() is some(first) and first < limit
+    prepare_cells(edit @dense, edit @outliers, from, to, runs, near_count, is_joining)
+    put_near_runs(edit @dense, from, to, runs, near_count)
+  } else {
     @dense.remove_range(from, to)
     give_up_cells(edit @dense, edit @outliers)
-  } else {
-    near = Runs { list: runs.list[..near_count], values: runs.values }
-    overwrite_cells(edit @dense, edit @outliers, from, to, near, placing.is_joining)
   }
 
-  for run in runs.list[near_count..] { @outliers.put_run(run.start, runs.values_of(run)) }
+  put_far_runs(edit @outliers, runs, near_count)
   rebalance(edit @dense, edit @outliers)
 }
 
-// The first `near_count` runs get cells, and so do the outliers if `is_joining`. But if that
-// `is_thin`, nothing does.
-data Placing { near_count: Size, is_joining: Bool, is_thin: Bool }
-
-// Follows the thresholds as `set` would for each run in turn. The range has no outliers by now.
-fn place(dense: Dense, outliers: Outliers, from: Length, to: Length, runs: [Run]) -> Placing {
+// Returns the index below which runs and outliers get cells, or none if that would leave the cells
+// thin. It follows the thresholds as `set` would for each run in turn. The range has no outliers.
+fn cell_limit(dense: Dense, outliers: Outliers, from: Length, to: Length, runs: [Run]) -> Int? {
   var end = if to < dense.cell_count() { dense.cell_count() } else { min(from, dense.cell_count()) }
-  var count = dense.element_count() - dense.count_in(from, to), near_count = 0
-  var far_count = outliers.count()
+  kept = dense.element_count() - dense.count_in(from, to)
+  var count = kept, far_count = outliers.count()
   var first_far = outliers.first_index() else index_limit, last_far = outliers.last_index() else -1
-  for number in 0..=runs.size {
+  for number in 0..runs.size + 1 {
     if far_count > 0 and would_join(end, last_far, far_count) {
-      (end, count, near_count) = (last_far + 1, count + far_count, number)
+      (end, count) = (last_far + 1, count + far_count)
       (far_count, first_far) = (0, index_limit)
     }
 
@@ -59,34 +57,29 @@ fn place(dense: Dense, outliers: Outliers, from: Length, to: Length, runs: [Run]
         or (run.start < first_far
           and run.start - reach <= max_skip
           and not is_thin(run.end, count + size)) {
-      (end, count, near_count) = (max(end, run.end), count + size, number + 1)
+      (end, count) = (max(end, run.end), count + size)
     } else {
       (first_far, last_far) = (min(first_far, run.start), max(last_far, run.end - 1))
       far_count += size
     }
   }
 
-  is_joining = outliers.first_index() is some(first) and first < end
-  Placing {
-    near_count,
-    is_joining,
-    is_thin: (near_count > 0 or is_joining) and is_thin(end, count),
-  }
+  if count > kept and is_thin(end, count) { none } else { max(end, dense.cell_count()) }
 }
 
-// Gaps are opened last, since removing the last element would also drop the cells of any long gap
-// before it, only for a run to need them again.
-fn overwrite_cells(
+// Converts the cells for all that will arrive in them, and then lets the outliers join them.
+fn prepare_cells(
   edit dense: Dense,
   edit outliers: Outliers,
   from: Length,
   to: Length,
   runs: Runs,
+  near_count: Size,
   is_joining: Bool,
 ) {
   is_emptied = to >= dense.cell_count() and (dense.first_from(0) else from) >= from
   storage = dense.storage().after_storing_all(
-    each => runs.list.all(run => runs.values_of(run).fit(each))
+    each => runs.list[..near_count].all(run => runs.values_of(run).fit(each))
       and (not is_joining or outliers.fit(each)),
     is_empty: is_emptied,
   )
@@ -98,12 +91,26 @@ fn overwrite_cells(
   }
 
   if is_joining { replace(edit outliers, Outliers.new()).move_into(edit dense) }
-  for run in runs.list { dense.put_run(run.start, runs.values_of(run)) }
+}
+
+// Gaps are opened last, since removing the last element would also drop the cells of any long gap
+// before it, only for a run to need them again.
+fn put_near_runs(edit dense: Dense, from: Length, to: Length, runs: Runs, near_count: Size) {
+  for number in 0..near_count {
+    dense.put_run(runs.list[number].start, runs.values_of(runs.list[number]))
+  }
+
   var next = from
-  for run in runs.list {
-    dense.remove_range(next, run.start)
-    next = run.end
+  for number in 0..near_count {
+    dense.remove_range(next, runs.list[number].start)
+    next = runs.list[number].end
   }
 
   dense.remove_range(next, to)
+}
+
+fn put_far_runs(edit outliers: Outliers, runs: Runs, near_count: Size) {
+  for number in near_count..runs.list.size {
+    outliers.put_run(runs.list[number].start, runs.values_of(runs.list[number]))
+  }
 }

@@ -73,7 +73,7 @@ pub inline fn Values.fit(self, storage: Storage) -> Bool {
 
 simd fn Values.each_fits(self, storage: Storage) -> Bool {
   match self {
-    :ints(words) if storage is :bytes => words.all(n => 0 <= n <= 255)
+    :ints(words) if storage is :bytes => words.find_where(n => not 0 <= n <= 255) is none
     :mixed(items) => items.all(item => storage.fits(item))
     :tagged(types, _) if storage is :ints => types.all(kind => kind is :int)
     :tagged(types, _) if storage is :floats => types.all(kind => kind is :float)
