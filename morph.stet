@@ -5,12 +5,13 @@ pub module
 
 import ./arrays/array { Array }
 import ./arrays/heap { Heap }
+import ./arrays/next { is_first }
 import ./arrays/outliers
 import ./arrays/storage as storages
 import ./engine/code { Code }
 import ./engine/compiler
 import ./engine/interpreter { Interpreter }
-import ./engine/operators { as_array, check_index }
+import ./engine/operators { as_array, check_index, is_equal }
 import ./engine/ranges { check_range }
 import ./engine/texts { Texts }
 import ./fault as faults
@@ -149,6 +150,26 @@ pub fn Machine.set(edit self, array: Value, index: Int, value: Value) fails Faul
 // The five calls that take a range do as a script's do, which script.stet describes. This one's new
 // array has no site, and is kept until it's released. The other four free nothing.
 pub fn Machine.slice(edit self, array: Value, start: Int, end: Int) -> Value fails Fault {
+  spec before = (old self).stored(array)
+  spec from = min(start, before.length())
+  spec to = min(end, before.length())
+
+  claim succeeds == (old self).has_range(array, start, end)
+  claim if fails { identical(self, old self) }
+  claim if succeeds {
+    result is :array(id)
+      and @heap.is_kept(id)
+      and @stored(result).is_slice_of(before, from, to)
+      and @has_array(array)
+      and @stored(array).is_same_as(before)
+  }
+
+  claim every id: ArrayId {
+    if (old @heap).is_kept(id) {
+      @heap.is_kept(id) and @heap.array_at(id).is_same_as((old @heap).array_at(id))
+    }
+  }
+
   range = check_range(@id_of(array), start, end)
   if @heap.is_collection_due() { @heap.collect([array]) }
   id = range.slice(edit @heap, none)
@@ -158,23 +179,77 @@ pub fn Machine.slice(edit self, array: Value, start: Int, end: Int) -> Value fai
 
 pub fn Machine.find(edit self, array: Value, start: Int, end: Int, value: Value) -> Value
     fails Fault {
+  spec before = (old self).stored(array)
+  spec from = min(start, before.length())
+  spec to = min(end, before.length())
+
+  claim succeeds == ((old self).has_range(array, start, end) and (old self).knows(value))
+  claim if fails { identical(self, old self) }
+  claim if succeeds {
+    found: Int? = if result is :int(index) { index } else { none }
+    result is :int(_) | :gap
+      and is_first(at => is_equal(before.value_at(at), value), from, to, found)
+      and array is :array(id)
+      and @heap.has_only_read(old @heap, id)
+  }
+
   range = check_range(@id_of(array), start, end)
   @check(value)
   range.find(edit @heap, value)
 }
 
 pub fn Machine.splice(edit self, array: Value, start: Int, end: Int, source: Value) fails Fault {
+  spec before = (old self).stored(array)
+  spec from = min(start, before.length())
+  spec to = min(end, before.length())
+  spec second = (old self).stored(source)
+
+  claim succeeds
+    == ((old self).has_range(array, start, end)
+      and (old self).has_array(source)
+      and before.length() - (to - from) + second.length() <= Int.max_value())
+  claim if fails { identical(self, old self) }
+  claim if succeeds {
+    @stored(array).has_spliced(before, from, to, second.length(), at => second.value_at(at))
+      and array is :array(id)
+      and @heap.has_told_site(old @heap, id)
+      and @heap.has_changed_elements_only(old @heap, id)
+  }
+
   range = check_range(@id_of(array), start, end)
   range.splice(edit @heap, @id_of(source))
 }
 
 pub fn Machine.fill(edit self, array: Value, start: Int, end: Int, value: Value) fails Fault {
+  claim succeeds == ((old self).has_range(array, start, end) and (old self).knows(value))
+  claim if fails { identical(self, old self) }
+  claim if succeeds {
+    @stored(array).has_overwritten((old self).stored(array), start, end, _ => value)
+      and array is :array(id)
+      and @heap.has_told_site(old @heap, id)
+      and @heap.has_changed_only(old @heap, id)
+  }
+
   range = check_range(@id_of(array), start, end)
   @check(value)
   range.fill(edit @heap, value)
 }
 
 pub fn Machine.sort(edit self, array: Value, start: Int, end: Int) fails Fault {
+  spec before = (old self).stored(array)
+  spec from = min(start, before.length())
+  spec to = min(end, before.length())
+
+  claim if not (old self).has_range(array, start, end) { fails and identical(self, old self) }
+  claim if (old self).has_range(array, start, end) and array is :array(id) {
+    @heap.has_changed_only(old @heap, id)
+      and if fails {
+        @stored(array).is_same_as(before)
+      } else {
+        @stored(array).has_rearranged(before, from, to) and @heap.has_told_site(old @heap, id)
+      }
+  }
+
   check_range(@id_of(array), start, end).sort(edit @heap, @texts)
 }
 
@@ -258,6 +333,10 @@ fn Machine.id_of(self, array: Value) -> ArrayId fails Fault {
 // The claims above are in these terms.
 
 spec fn Machine.has_array(self, value: Value) -> Bool { value is :array(id) and @heap.has(id) }
+
+spec fn Machine.has_range(self, array: Value, start: Int, end: Int) -> Bool {
+  @has_array(array) and 0 <= start <= end
+}
 
 spec fn Machine.knows(self, value: Value) -> Bool {
   match value {

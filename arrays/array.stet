@@ -14,7 +14,7 @@ import ./counting { count_below, count_stops_at, counts_agree, index_limit, none
 import ./gaps { Gaps }
 import ./holey { HoleyArray, Index, Length }
 import ./marks { Marks }
-import ./next { are_next, is_next }
+import ./next { are_next, is_first, is_next }
 import ./outliers { Element }
 import ./runs { Piece }
 import ./short { Short, short_capacity }
@@ -122,6 +122,7 @@ pub fn Array.list_indexes(edit self, from: Length, edit out: [Int]) -> Size {
 // Returns the first index in a range whose value equals this one, which may be a gap.
 pub fn Array.find(edit self, from: Length, to: Length, wanted: Value) -> Int? {
   require from <= to <= @length()
+  claim @is_same_as(old self) and is_first(at => is_equal(@value_at(at), wanted), from, to, result)
 
   match edit @form {
     :packed(cells) => cells.find(from, to, wanted)
@@ -152,6 +153,7 @@ pub inline fn Array.cells_without_gaps(self, from: Size, to: Size) -> read Cells
 // Returns the values in a range, if they lie side by side with no gaps.
 inline fn Array.values_in(self, from: Length, to: Length) -> Values? {
   require from <= to <= @length()
+  claim if result is some(values) { values.are_range(at => @value_at(at), from, to) }
 
   match @form {
     :packed(cells) => Values.of(cells).part(from, to)
@@ -163,6 +165,8 @@ inline fn Array.values_in(self, from: Length, to: Length) -> Values? {
 // Adds the elements of a range to a piece, each with `shift` added to its index.
 pub fn Array.copy_range(edit self, from: Length, to: Length, shift: Int, edit piece: Piece) {
   require from <= to <= @length()
+  proved require piece.end() <= from + shift
+  claim @is_same_as(old self) and piece.has_added(old piece, at => @value_at(at), from, to, shift)
 
   if @values_in(from, to) is some(values) { return piece.add(from + shift, values) }
   if edit @form is :holey(holey) { holey.copy_range(from, to, shift, edit piece) }
@@ -362,6 +366,8 @@ pub fn Array.resize(edit self, length: Length) {
 // Puts values at the start of a range, and gaps in the rest of it. The length grows to include it.
 pub fn Array.overwrite(edit self, from: Length, to: Length, values: Values) {
   require from < to, values.count() <= to - from
+  proved require values.has_no_gaps()
+  claim @has_overwritten(old self, from, to, at => values.value_at(at))
 
   if @form is not :holey(_) and from <= @length() and values.count() == to - from {
     return @splice_without_gaps(from, min(to, @length()), values)
@@ -381,6 +387,8 @@ pub fn Array.splice(
   to: Length,
 ) {
   require start <= end <= @length(), from <= to <= source.length()
+  claim source.is_same_as(old source)
+  claim @has_spliced(old self, start, end, to - from, at => source.value_at(from + at))
 
   growth = (to - from) - (end - start)
   if source.values_in(from, to) is some(values) {
@@ -400,6 +408,8 @@ pub fn Array.splice(
 
 inline fn Array.splice_without_gaps(edit self, start: Size, end: Size, values: Values) {
   proved require @form is not :holey(_)
+  proved require start <= end <= @length()
+  claim @has_spliced(old self, start, end, values.count(), at => values.value_at(at))
 
   if @form is :short(short) and short.spliced(start, end, values) is some(spliced) {
     @form = :short(spliced)
@@ -541,6 +551,72 @@ pub spec fn Array.has_filled(self, before: Array, steps: Steps, value: Value) ->
     }
 }
 
+// `value_at` counts from the start of the range.
+pub spec fn Array.has_overwritten(
+  self,
+  before: Array,
+  from: Int,
+  to: Int,
+  value_at: fn(Int) -> Value,
+) -> Bool {
+  @length() == (if from < to { max(before.length(), to) } else { before.length() })
+    and every at: Int {
+      identical(
+        @value_at(at),
+        if from <= at < to { value_at(at - from) } else { before.value_at(at) },
+      )
+    }
+}
+
+// Whether `count` values or gaps have taken the place of a range, and what followed it has moved.
+pub spec fn Array.has_spliced(
+  self,
+  before: Array,
+  start: Int,
+  end: Int,
+  count: Int,
+  value_at: fn(Int) -> Value,
+) -> Bool {
+  @length() == before.length() - (end - start) + count and every at in 0..@length() {
+    identical(
+      @value_at(at),
+      if at < start {
+        before.value_at(at)
+      } else if at < start + count {
+        value_at(at - start)
+      } else {
+        before.value_at(at - (start + count) + end)
+      },
+    )
+  }
+}
+
+// How many indexes in a range have exactly this value.
+pub spec fn Array.times_in(self, from: Int, to: Int, value: Value) -> Int {
+  count_below(to, at => @holds(at, value)) - count_below(from, at => @holds(at, value))
+}
+
+pub spec fn Array.holds(self, index: Int, value: Value) -> Bool {
+  identical(@value_at(index), value)
+}
+
+// A range has each element as many times as it did, with its gaps last, and the rest is as it was.
+pub spec fn Array.has_rearranged(self, before: Array, from: Int, to: Int) -> Bool {
+  @length() == before.length()
+    and (every at: Int {
+      from <= at < to or identical(@value_at(at), before.value_at(at))
+    })
+    and (every at in from + 1..to { @has(at - 1) or not @has(at) })
+    and every value: Value {
+      value is :gap or @times_in(from, to, value) == before.times_in(from, to, value)
+    }
+}
+
+pub spec fn Array.is_slice_of(self, source: Array, from: Int, to: Int) -> Bool {
+  @length() == to - from
+    and every at in 0..to - from { identical(@value_at(at), source.value_at(from + at)) }
+}
+
 pub spec fn Array.has_resized(self, before: Array, length: Int) -> Bool {
   @length() == length and every at: Int {
     identical(@value_at(at), if at >= length { :gap } else { before.value_at(at) })
@@ -585,6 +661,22 @@ pub spec fn Array.has_window_cell(self, index: Int) -> Bool {
 
 pub spec fn Array.outlier_total(self) -> Int {
   if @form is :holey(holey) { holey.outlier_total() } else { 0 }
+}
+
+// A range that has just what some cells do, and then gaps, has each value as many times.
+pub proof fn Array.counts_like(self, cells: Cells, from: Int, to: Int, value: Value) {
+  require value is not :gap, 0 <= from, from + cells.count() <= to <= index_limit
+  require every at in from..to { identical(@value_at(at), cells.get(at - from) else :gap) }
+  claim @times_in(from, to, value) == cells.times_below(cells.count(), value)
+
+  counting.counts_follow(
+    cells.count(),
+    from,
+    0,
+    at => @holds(at, value),
+    at => cells.holds(at, value),
+  )
+  count_stops_at(from + cells.count(), to, at => @holds(at, value))
 }
 
 // However an array was written to, it has at most 8 cells for each element that's in them, plus 64,

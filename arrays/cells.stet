@@ -3,7 +3,9 @@
 import ../engine/operators { is_equal }
 import ../value { Value }
 import ../word { float_of, value_of, word_of_float }
+import ./counting { count_below }
 import ./lists
+import ./next { is_first }
 import ./storage { Storage, narrowest_for }
 import ./tagged { StoredType, Tagged, resize_list }
 
@@ -57,6 +59,15 @@ pub spec fn Cells.can_hold(self, value: Value) -> Bool {
   value is not :gap and @storage().fits(value)
 }
 
+// How many of the first `end` cells have exactly this value.
+pub spec fn Cells.times_below(self, end: Int, value: Value) -> Int {
+  count_below(end, at => @holds(at, value))
+}
+
+pub spec fn Cells.holds(self, index: Int, value: Value) -> Bool {
+  0 <= index < @count() and identical(@get(index), some(value))
+}
+
 pub inline fn Cells.get(self, index: Int) -> Value? {
   match self {
     :bytes(items) => :int(try items.get(index))
@@ -79,6 +90,7 @@ pub inline fn Cells.prefetch(self, index: Int) {
 // Returns the first cell in a range whose value equals this one.
 pub simd fn Cells.find(self, from: Size, to: Size, wanted: Value) -> Int? {
   require from <= to <= @count()
+  claim is_first(at => is_equal(@get(at) else :gap, wanted), from, to, result)
 
   offset = match self {
     :bytes(_) | :ints(_) | :floats(_) if wanted is not (:int(_) | :float(_)) => none
@@ -204,6 +216,8 @@ pub fn Cells.widen_for(edit self, value: Value) {
 
 pub inline fn Cells.widen_to(edit self, storage: Storage) {
   require storage.covers(@storage())
+  claim @storage() == storage and @count() == (old self).count()
+  claim every at: Int { identical(@get(at), (old self).get(at)) }
 
   if storage != @storage() {
     @widen_for(if storage is :ints { :int(256) } else { :bool(true) })
@@ -235,6 +249,9 @@ pub fn Cells.resize(edit self, count: Size) {
 // contents that mean nothing.
 pub fn Cells.move_tail(edit self, from: Size, to: Size) {
   require from <= @count()
+  claim @storage() == (old self).storage() and @count() == (old self).count() - from + to
+  claim every at in 0..min(from, to) { identical(@get(at), (old self).get(at)) }
+  claim every at in to..@count() { identical(@get(at), (old self).get(at - to + from)) }
 
   match edit self {
     :bytes(items) => lists.move_tail(edit items, from, to, 0)
@@ -246,6 +263,9 @@ pub fn Cells.move_tail(edit self, from: Size, to: Size) {
 
 // These two overwrite the cells from `start` on with values that fit, and add more if they run out.
 pub inline fn Cells.put_each(edit self, start: Size, count: Size, value_at: fn(Int) -> Value) {
+  require start <= @count()
+  claim @has_put(old self, start, count, value_at)
+
   match edit self {
     :bytes(items) => lists.put_each(edit items, start, count, at => u8(int_word(value_at(at))))
     :floats(words) => lists.put_each(edit words, start, count, at => float_word(value_at(at)))
@@ -256,6 +276,9 @@ pub inline fn Cells.put_each(edit self, start: Size, count: Size, value_at: fn(I
 }
 
 pub inline fn Cells.put_copies(edit self, start: Size, count: Size, value: Stored) {
+  require start <= @count()
+  claim @has_put(old self, start, count, _ => value)
+
   match edit self {
     :bytes(items) => lists.put_copies(edit items, start, count, u8(int_word(value)))
     :floats(words) => lists.put_copies(edit words, start, count, float_word(value))
@@ -263,6 +286,23 @@ pub inline fn Cells.put_copies(edit self, start: Size, count: Size, value: Store
     :mixed(items) => lists.put_copies(edit items, start, count, value)
     :tagged(tagged) => tagged.put_copies(start, count, value)
   }
+}
+
+pub spec fn Cells.has_put(
+  self,
+  before: Cells,
+  start: Int,
+  count: Int,
+  value_at: fn(Int) -> Value,
+) -> Bool {
+  @storage() == before.storage()
+    and @count() == max(before.count(), start + count)
+    and every at: Int {
+      identical(
+        @get(at),
+        if start <= at < start + count { some(value_at(at - start)) } else { before.get(at) },
+      )
+    }
 }
 
 inline fn int_word(value: Value) -> Int {

@@ -88,3 +88,53 @@ pub proof fn elements_follow(gaps: Gaps, from: Int, end: Int) {
 
   if from < end { elements_follow(gaps, from, end - 1) }
 }
+
+// The cells from `from` to just before `to` were elements, and are now gaps.
+pub proof fn gaps_open(before: Gaps, after: Gaps, from: Int, to: Int, end: Int) {
+  require 0 <= from <= to, 0 <= end <= 1 << 62
+  require every at in 0..end {
+    if from <= at < to {
+      after.has(at) and not before.has(at)
+    } else {
+      after.has(at) == before.has(at)
+    }
+  }
+
+  claim count_filled(after, end) == count_filled(before, end) - (min(to, end) - min(from, end))
+
+  if end > 0 { gaps_open(before, after, from, to, end - 1) }
+}
+
+// Two stretches of indexes that pass their tests alike add the same to their counts.
+pub proof fn counts_follow(
+  size: Int,
+  a_from: Int,
+  b_from: Int,
+  a: fn(Int) -> Bool,
+  b: fn(Int) -> Bool,
+) {
+  require size >= 0,
+    a_from >= 0,
+    b_from >= 0,
+    a_from + size <= index_limit,
+    b_from + size <= index_limit
+  require every at in 0..size { a(a_from + at) == b(b_from + at) }
+  claim count_below(a_from + size, a) - count_below(a_from, a)
+    == count_below(b_from + size, b) - count_below(b_from, b)
+
+  if size > 0 { counts_follow(size - 1, a_from, b_from, a, b) }
+}
+
+pub proof fn counts_items<T: Exact>(
+  items: [T],
+  end: Int,
+  is_wanted: fn(T) -> Bool,
+  test: fn(Int) -> Bool,
+) {
+  require 0 <= end <= items.size,
+    end <= index_limit,
+    every at in 0..end { test(at) == is_wanted(items[at]) }
+  claim count_below(end, test) == items[..end].count(is_wanted)
+
+  if end > 0 { counts_items(items, end - 1, is_wanted, test) }
+}

@@ -83,7 +83,11 @@ pub fn Far.read_ints(self, indexes: [Int], edit out: [Int]) -> Size {
   @parts.table.elements.read_ints(indexes, edit out)
 }
 
-pub fn Far.values_in(self, from: Int, to: Int) -> Values? { @parts.window.values_in(from, to) }
+pub fn Far.values_in(self, from: Int, to: Int) -> Values? {
+  claim if result is some(values) { values.are_range(at => @value_at(at), from, to) }
+
+  @parts.window.values_in(from, to)
+}
 
 pub inline fn Far.try_replace(edit self, index: Int, value: Value) -> Bool {
   claim if result { (old self).has(index) and value is not :gap }

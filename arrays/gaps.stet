@@ -80,6 +80,8 @@ pub fn Gaps.has_none_in(self, from: Size, to: Size) -> Bool {
 // Returns the first gap in a range, or the range's end if it has none.
 pub fn Gaps.first_in(self, from: Size, to: Size) -> Size {
   require from <= to
+  claim from <= result <= to and (result == to or @has(result))
+  claim every at in from..result { not @has(at) }
 
   for number in from >> 6..min((to + 63) >> 6, @words.size) {
     if first_set(@words[number], from - number * 64) is some(bit) {
@@ -153,6 +155,9 @@ inline fn first_clear(word: u64, from: Int) -> Int? {
 
 // Returns the first bit, at or after this one, that is set.
 inline fn first_set(word: u64, from: Int) -> Int? {
+  claim if result is some(bit) { max(from, 0) <= bit < 64 and has_bit(word, bit) }
+  claim every at in 0..64 { not has_bit(word, at) or not from <= at < (result else 64) }
+
   set = word & bits_from(from)
   if set == 0 { none } else { set.trailing_zeros() }
 }

@@ -14,7 +14,7 @@ import ./cells { Cells }
 import ./counting { count_below, index_limit }
 import ./dense { Dense }
 import ./marks { Marks }
-import ./next { are_next, is_next }
+import ./next { are_next, is_first, is_next }
 import ./outliers { Element, Outliers }
 import ./runs { Piece, Run, Runs }
 import ./storage { Storage }
@@ -148,9 +148,15 @@ pub fn HoleyArray.list_indexes(edit self, from: Length, edit out: [Int]) -> Size
 
 // Returns the first element in a range that equals a value.
 pub fn HoleyArray.find(edit self, from: Length, to: Length, wanted: Value) -> Int? {
+  proved require wanted is not :gap
+  claim @is_same_as(old self) and is_first(at => is_equal(@value_at(at), wanted), from, to, result)
+
   if @dense.find(from, to, wanted) is some(index) { return index }
   var next = from
   while @outliers.first_in(next, to) is some(element) {
+    invariant @outliers.is_same_as(old @outliers) and next >= from
+    invariant every at in from..min(next, to) { not is_equal(@outliers.value_at(at), wanted) }
+
     if is_equal(element.value, wanted) { return element.index }
     next = element.index + 1
   }
@@ -159,14 +165,24 @@ pub fn HoleyArray.find(edit self, from: Length, to: Length, wanted: Value) -> In
 }
 
 pub fn HoleyArray.find_gap(self, from: Length, to: Length) -> Int? {
+  claim is_first(at => not @has(at), from, to, result)
+
   var next = from
   if @dense.at(from) is not :gap and @dense.run_in(from, to) is some((_, end)) { next = end }
-  while next < to and @outliers.get(next) is not :gap { next += 1 }
+  while next < to and @outliers.get(next) is not :gap {
+    invariant next >= from and every at in from..next { @has(at) }
+    invariant next >= to or not @dense.has(next)
+
+    next += 1
+  }
+
   if next < to { next } else { none }
 }
 
 // Returns the values in a range, if they're all in the cells or all in the window, with no gaps.
 pub fn HoleyArray.values_in(self, from: Length, to: Length) -> Values? {
+  claim if result is some(values) { values.are_range(at => @value_at(at), from, to) }
+
   if from < @dense.cell_count() {
     @dense.values_in(from, to)
   } else {
@@ -176,9 +192,17 @@ pub fn HoleyArray.values_in(self, from: Length, to: Length) -> Values? {
 
 // Adds the elements of a range to a piece, each with `shift` added to its index.
 pub fn HoleyArray.copy_range(edit self, from: Length, to: Length, shift: Int, edit piece: Piece) {
+  proved require piece.end() <= from + shift
+  claim @is_same_as(old self) and piece.has_added(old piece, at => @value_at(at), from, to, shift)
+
   @dense.copy_range(from, to, shift, edit piece)
   var next = from
   while @outliers.first_in(next, to) is some(element) {
+    spec done = max(next, min(to, @cell_count()))
+
+    invariant @outliers.is_same_as(old @outliers) and from <= next <= max(from, to)
+    invariant piece.has_added(old piece, at => (old self).value_at(at), from, done, shift)
+
     piece.add_one(element.index + shift, element.value)
     next = element.index + 1
   }

@@ -17,3 +17,9 @@ pub spec fn are_next(has: fn(Int) -> Bool, from: Int, listed: [Int], count: Int)
       and every at in after_last..listed[k] { not has(at) }
   }
 }
+
+// Whether `found` is the first index in a range that passes a test, or none if none does.
+pub spec fn is_first(test: fn(Int) -> Bool, from: Int, to: Int, found: Int?) -> Bool {
+  (found is none or (found is some(index) and from <= index < to and test(index)))
+    and every at in from..(found else to) { not test(at) }
+}

@@ -6,7 +6,7 @@ import ./counting { count_below, counts_agree, counts_differ_at, index_limit }
 import ./dense { Dense }
 import ./far { Far }
 import ./marks { Marks }
-import ./next { are_next, is_next }
+import ./next { are_next, is_first, is_next }
 import ./storage { Storage }
 import ./values { Values }
 
@@ -83,7 +83,11 @@ pub fn Outliers.read_ints(self, indexes: [Int], edit out: [Int]) -> Size {
   if @far is some(far) { far.read_ints(indexes, edit out) } else { 0 }
 }
 
-pub fn Outliers.values_in(self, from: Int, to: Int) -> Values? { (try @far).values_in(from, to) }
+pub fn Outliers.values_in(self, from: Int, to: Int) -> Values? {
+  claim if result is some(values) { values.are_range(at => @value_at(at), from, to) }
+
+  (try @far).values_in(from, to)
+}
 
 // The quick way to replace an element. It returns false, and changes nothing, if more is needed.
 pub inline fn Outliers.try_replace(edit self, index: Int, value: Value) -> Bool {
@@ -122,6 +126,9 @@ pub inline fn Outliers.first_from(edit self, index: Int) -> Element? {
 }
 
 pub inline fn Outliers.first_in(edit self, from: Int, to: Int) -> Element? {
+  claim @is_same_as(old self) and is_first(at => @has(at), from, to, result?.index)
+  claim if result is some(found) { identical(found.value, @value_at(found.index)) }
+
   if from >= to { return none }
   found = try @first_from(from)
   if found.index < to { found } else { none }
@@ -209,7 +216,32 @@ pub fn Outliers.put(edit self, index: Int, value: Value) {
 }
 
 pub fn Outliers.put_run(edit self, start: Int, values: Values) {
-  for position in 0..values.count() { @put(start + position, values.at(position)) }
+  proved require start >= 0, start + values.count() <= index_limit
+  claim every at: Int {
+    identical(
+      @value_at(at),
+      if start <= at < start + values.count() {
+        values.value_at(at - start)
+      } else {
+        (old self).value_at(at)
+      },
+    )
+  }
+
+  for position in 0..values.count() {
+    invariant every at: Int {
+      identical(
+        @value_at(at),
+        if start <= at < start + position {
+          values.value_at(at - start)
+        } else {
+          (old self).value_at(at)
+        },
+      )
+    }
+
+    @put(start + position, values.at(position))
+  }
 }
 
 pub fn Outliers.remove(edit self, index: Int) {
@@ -229,8 +261,18 @@ pub fn Outliers.remove(edit self, index: Int) {
 }
 
 pub fn Outliers.remove_range(edit self, from: Int, to: Int) {
+  claim every at: Int {
+    identical(@value_at(at), if from <= at < to { :gap } else { (old self).value_at(at) })
+  }
+
   if @far is some(far) and from <= far.first and far.last < to { @far = none }
-  while @first_in(from, to) is some(element) { @remove(element.index) }
+  while @first_in(from, to) is some(element) {
+    invariant every at: Int {
+      from <= at < to or identical(@value_at(at), (old self).value_at(at))
+    }
+
+    @remove(element.index)
+  }
 }
 
 // Removes the elements from an index on.

@@ -5,20 +5,56 @@ part of holey
 
 // Puts values at the start of a range, and gaps in the rest of it. The length grows to include it.
 pub fn HoleyArray.overwrite(edit self, from: Length, to: Length, values: Values) {
+  require values.count() <= to - from
+  proved require values.has_no_gaps()
+  claim @length == max(old @length, to)
+  claim every at: Int {
+    identical(
+      @value_at(at),
+      if from <= at < to { values.value_at(at - from) } else { (old self).value_at(at) },
+    )
+  }
+
   // Replacing an outlier can't change the layout, and is quicker than removing and adding it.
   var done = 0
-  while done < values.count() and @outliers.try_replace(from + done, values.at(done)) { done += 1 }
+  while done < values.count() and @outliers.try_replace(from + done, values.at(done)) {
+    invariant 0 <= done <= values.count() and are_in_order(@dense, @outliers, @length)
+    invariant every at: Int {
+      identical(
+        @value_at(at),
+        if from <= at < from + done { values.value_at(at - from) } else { (old self).value_at(at) },
+      )
+    }
+
+    done += 1
+  }
 
   var list = List<Run>()
   if done < values.count() {
     list.push(Run { start: from + done, end: from + values.count(), first: done })
   }
 
-  @put_runs(from + done, to, Runs { list, values }, max(@length, to))
+  runs = Runs { list, values }
+  proof {
+    if list.size > 0 { runs.reads_run(0) }
+    runs.reads_gaps_before(list.size)
+  }
+
+  @put_runs(from + done, to, runs, max(@length, to))
 }
 
 // Makes the indexes from `from` to just before `to` have the runs' elements, and gaps between them.
 pub fn HoleyArray.put_runs(edit self, from: Length, to: Length, runs: Runs, length: Length) {
+  proved require runs.lie_in(from, min(to, length)),
+    length >= @length or from <= length <= @length <= to
+  claim @length == length
+  claim every at: Int {
+    identical(
+      @value_at(at),
+      if from <= at < to { runs.value_at(at) } else { (old self).value_at(at) },
+    )
+  }
+
   @length = length
   @changes += runs.values.count()
   @outliers.remove_range(from, to)
@@ -33,6 +69,9 @@ pub fn HoleyArray.put_runs(edit self, from: Length, to: Length, runs: Runs, leng
     give_up_cells(edit @dense, edit @outliers)
   }
 
+  proof runs.reads_gaps_before(0)
+  proof runs.reads_gaps_before(near_count)
+  proof runs.reads_gaps_before(runs.list.size)
   put_far_runs(edit @outliers, runs, near_count)
   rebalance(edit @dense, edit @outliers)
 }
@@ -40,11 +79,24 @@ pub fn HoleyArray.put_runs(edit self, from: Length, to: Length, runs: Runs, leng
 // Returns the index below which runs and outliers get cells, or none if that would leave the cells
 // thin. It follows the thresholds as `set` would for each run in turn. The range has no outliers.
 fn cell_limit(dense: Dense, outliers: Outliers, from: Length, to: Length, runs: [Run]) -> Int? {
+  proved require are_apart(dense, outliers), every at in from..to { not outliers.has(at) }
+  proved require every run in runs { from <= run.start and run.end <= to }
+  claim if result is some(limit) {
+    limit >= dense.cell_count()
+      and ((every at: Int { at < limit or not outliers.has(at) })
+        or every at: Int { at >= limit or not outliers.has(at) })
+  }
+
   var end = if to < dense.cell_count() { dense.cell_count() } else { min(from, dense.cell_count()) }
   kept = dense.element_count() - dense.count_in(from, to)
   var count = kept, far_count = outliers.count()
   var first_far = outliers.first_index() else index_limit, last_far = outliers.last_index() else -1
   for number in 0..runs.size + 1 {
+    invariant last_far >= (outliers.last_index() else -1)
+    invariant if outliers.first_index() is some(first) and outliers.last_index() is some(last) {
+      end > last or (end <= first and first_far <= first)
+    }
+
     if far_count > 0 and would_join(end, last_far, far_count) {
       (end, count) = (last_far + 1, count + far_count)
       (far_count, first_far) = (0, index_limit)
@@ -77,6 +129,21 @@ fn prepare_cells(
   near_count: Size,
   is_joining: Bool,
 ) {
+  proved require are_apart(dense, outliers)
+  claim are_apart(dense, outliers)
+  claim every at: Int {
+    from <= at < to
+      or identical(value_among(dense, outliers, at), value_among(old dense, old outliers, at))
+  }
+
+  claim if is_joining {
+    (every at: Int { not outliers.has(at) })
+      and (dense.cell_count() <= (old dense).cell_count()
+        or (old outliers).has(dense.cell_count() - 1))
+  } else {
+    identical(outliers, old outliers) and dense.cell_count() <= (old dense).cell_count()
+  }
+
   is_emptied = to >= dense.cell_count() and (dense.first_from(0) else from) >= from
   storage = dense.storage().after_storing_all(
     each => runs.list[..near_count].all(run => runs.values_of(run).fit(each))
@@ -96,12 +163,47 @@ fn prepare_cells(
 // Gaps are opened last, since removing the last element would also drop the cells of any long gap
 // before it, only for a run to need them again.
 fn put_near_runs(edit dense: Dense, from: Length, to: Length, runs: Runs, near_count: Size) {
+  proved require runs.lie_in(from, to), near_count <= runs.list.size
+  claim every at: Int {
+    identical(
+      dense.value_at(at),
+      if not from <= at < to {
+        (old dense).value_at(at)
+      } else if at < runs.end_of(near_count) {
+        runs.value_at(at)
+      } else {
+        :gap
+      },
+    )
+  }
+
   for number in 0..near_count {
+    invariant every at: Int {
+      from <= at < to or identical(dense.value_at(at), (old dense).value_at(at))
+    }
+
+    invariant every at in from..runs.end_of(number) {
+      runs.value_at(at) is :gap or identical(dense.value_at(at), runs.value_at(at))
+    }
+
+    proof runs.reads_run(number)
+    proof runs.reads_gaps_before(number)
     dense.put_run(runs.list[number].start, runs.values_of(runs.list[number]))
   }
 
   var next = from
   for number in 0..near_count {
+    invariant next == max(from, runs.end_of(number))
+    invariant every at: Int {
+      from <= at < to or identical(dense.value_at(at), (old dense).value_at(at))
+    }
+
+    invariant every at in from..max(next, runs.end_of(near_count)) {
+      (at >= next and runs.value_at(at) is :gap) or identical(dense.value_at(at), runs.value_at(at))
+    }
+
+    proof runs.reads_run(number)
+    proof runs.reads_gaps_before(number)
     dense.remove_range(next, runs.list[number].start)
     next = runs.list[number].end
   }
@@ -110,7 +212,34 @@ fn put_near_runs(edit dense: Dense, from: Length, to: Length, runs: Runs, near_c
 }
 
 fn put_far_runs(edit outliers: Outliers, runs: Runs, near_count: Size) {
+  proved require runs.are_in_order(), near_count <= runs.list.size
+  claim every at: Int {
+    identical(
+      outliers.value_at(at),
+      if at >= runs.end_of(near_count) and runs.value_at(at) is not :gap {
+        runs.value_at(at)
+      } else {
+        (old outliers).value_at(at)
+      },
+    )
+  }
+
   for number in near_count..runs.list.size {
+    invariant every at: Int {
+      identical(
+        outliers.value_at(at),
+        if runs.end_of(near_count) <= at < runs.end_of(number) and runs.value_at(at) is not :gap {
+          runs.value_at(at)
+        } else {
+          (old outliers).value_at(at)
+        },
+      )
+    }
+
+    proof runs.reads_run(number)
+    proof runs.reads_gaps_before(number)
     outliers.put_run(runs.list[number].start, runs.values_of(runs.list[number]))
   }
+
+  proof runs.reads_gaps_before(runs.list.size)
 }

@@ -74,6 +74,22 @@ pub fn Short.make_fit(edit self, value: Value) {
 // Returns these elements with a range of them replaced, or none if that makes too many.
 pub fn Short.spliced(self, start: Size, end: Size, values: Values) -> Short? {
   require start <= end <= @count
+  spec after_values = start + values.count()
+
+  claim if result is some(spliced) {
+    spliced.count == @count - end + after_values and every at in 0..Int(spliced.count) {
+      identical(
+        spliced.get(at),
+        if at < start {
+          @get(at)
+        } else if at < after_values {
+          values.value_at(at - start)
+        } else {
+          @get(at - after_values + end)
+        },
+      )
+    }
+  }
 
   after = start + values.count()
   count = after + (@count - end)

@@ -17,6 +17,9 @@ pub type Values =
   | repeated(Stored, Size)
 
 pub inline fn Values.of(cells: Cells) -> Values {
+  claim result.count() == cells.count() and result.has_no_gaps()
+  claim every at: Int { identical(result.value_at(at), cells.get(at) else :gap) }
+
   match cells {
     :bytes(items) => :bytes(items)
     :floats(words) => :floats(words)
@@ -35,7 +38,29 @@ pub inline fn Values.count(self) -> Size {
   }
 }
 
+pub spec fn Values.value_at(self, position: Int) -> Value {
+  opaque
+
+  claim result is :gap or 0 <= position < @count()
+
+  if not 0 <= position < @count() { return :gap }
+  match self {
+    :bytes(items) => :int(items[position])
+    :floats(words) => :float(float_of(words[position]))
+    :ints(words) => :int(words[position])
+    :mixed(items) => items[position]
+    :tagged(types, words) => if position < types.size {
+      value_of(types[position], words[position])
+    } else {
+      :gap
+    }
+    :repeated(value, _) => value
+  }
+}
+
 pub inline fn Values.at(self, position: Int) -> Stored {
+  claim if 0 <= position < @count() { identical(result, @value_at(position)) }
+
   match self {
     :bytes(items) => :int(items[position])
     :floats(words) => :float(float_of(words[position]))
@@ -48,6 +73,8 @@ pub inline fn Values.at(self, position: Int) -> Stored {
 
 pub inline fn Values.part(self, from: Size, to: Size) -> Values {
   require from <= to <= @count()
+  claim result.count() == to - from
+  claim every at in 0..to - from { identical(result.value_at(at), @value_at(from + at)) }
 
   match self {
     :bytes(items) => :bytes(items[from..to])
@@ -90,6 +117,14 @@ simd fn Values.each_fits(self, storage: Storage) -> Bool {
 // Replaces a range of cells with these values, and moves the later ones up or down.
 pub inline fn Values.splice_into(self, edit cells: Cells, start: Size, end: Size) {
   require start <= end <= cells.count()
+  spec after_values = start + @count()
+
+  claim cells.count() == (old cells).count() - end + after_values
+  claim every at in 0..start { identical(cells.get(at), (old cells).get(at)) }
+  claim every at in start..after_values { identical(cells.get(at), some(@value_at(at - start))) }
+  claim every at in after_values..cells.count() {
+    identical(cells.get(at), (old cells).get(at - after_values + end))
+  }
 
   if not @fit(cells.storage()) {
     @convert(edit cells, is_emptied: end - start == cells.count())
@@ -101,6 +136,9 @@ pub inline fn Values.splice_into(self, edit cells: Cells, start: Size, end: Size
 }
 
 fn Values.convert(self, edit cells: Cells, is_emptied: Bool) {
+  claim if is_emptied { cells.count() == 0 } else { cells.count() == (old cells).count() }
+  claim is_emptied or every at: Int { identical(cells.get(at), (old cells).get(at)) }
+
   storage = cells.storage().after_storing_all(each => @fit(each), is_empty: is_emptied)
   if is_emptied { cells = Cells.new(storage) } else { cells.widen_to(storage) }
 }
@@ -108,6 +146,7 @@ fn Values.convert(self, edit cells: Cells, is_emptied: Bool) {
 // Overwrites the cells from `start` on, and adds more if they run out. The values have to fit them.
 pub simd fn Values.copy_to(self, edit cells: Cells, start: Size) {
   require start <= cells.count()
+  claim cells.has_put(old cells, start, @count(), at => @value_at(at))
 
   count = @count()
   if count == 0 { return }
@@ -120,8 +159,22 @@ pub simd fn Values.copy_to(self, edit cells: Cells, start: Size) {
       :floats(words) => cells.put_each(start, count, at => :float(float_of(words[at])))
       :ints(words) => cells.put_each(start, count, at => :int(words[at]))
       :mixed(items) => cells.put_each(start, count, at => items[at])
-      :tagged(types, words) => cells.put_each(start, count, at => value_of(types[at], words[at]))
+      :tagged(types, words) => {
+        kinds = types[..count]
+        cells.put_each(start, count, at => value_of(kinds[at], words[at]))
+      }
       :repeated(value, _) => cells.put_copies(start, count, value)
     }
   }
+}
+
+// Whether these are just what a range has, where it has no gaps.
+pub spec fn Values.are_range(self, source: fn(Int) -> Value, from: Int, to: Int) -> Bool {
+  @count() == to - from and every at in 0..@count() {
+    identical(@value_at(at), source(from + at)) and @value_at(at) is not :gap
+  }
+}
+
+pub spec fn Values.has_no_gaps(self) -> Bool {
+  every at in 0..@count() { @value_at(at) is not :gap }
 }

@@ -78,6 +78,8 @@ pub fn Window.read_ints(self, indexes: [Int], edit out: [Int]) -> Size {
 }
 
 pub fn Window.values_in(self, from: Int, to: Int) -> Values? {
+  claim if result is some(values) { values.are_range(at => @value_at(at), from, to) }
+
   @cells.values_in(from - @start, to - @start)
 }
 

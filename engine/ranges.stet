@@ -45,10 +45,29 @@ pub fn Range.fill(self, edit heap: Heap, value: Value) {
 }
 
 pub fn Range.sort(self, edit heap: Heap, texts: Texts) fails Fault {
+  spec before = (old heap).array_at(@array)
+
+  claim heap.has_changed_only(old heap, @array)
+  claim if fails {
+    heap.array_at(@array).is_same_as(before)
+  } else {
+    heap.array_at(@array)
+        .has_rearranged(before, min(@start, before.length()), min(@end, before.length()))
+      and heap.has_told_site(old heap, @array)
+  }
+
   (start, end) = @bounds(heap)
   var elements = heap.gather(@array, start, end)
   sorting.sort(edit elements, texts)
   heap.overwrite(@array, start, end, Values.of(elements))
+  prove every value: Value {
+    if value is not :gap {
+      heap.array_at(@array).times_in(start, end, value)
+        == elements.times_below(elements.count(), value)
+    }
+  } by {
+    heap.array_at(@array).counts_like(elements, start, end, value)
+  }
 }
 
 pub fn Range.splice(self, edit heap: Heap, source: ArrayId) fails Fault {
@@ -58,6 +77,15 @@ pub fn Range.splice(self, edit heap: Heap, source: ArrayId) fails Fault {
 
 // These two are splices whose second array is never put in the heap.
 pub fn Range.insert(self, edit heap: Heap, value: Value) fails Fault {
+  spec before = (old heap).array_at(@array)
+
+  claim fails == (@count_in(before) == 0 and before.length() == Int.max_value())
+  claim if fails { identical(heap, old heap) }
+  claim if succeeds {
+    @has_replaced(heap.array_at(@array), before, 1, _ => value)
+      and heap.has_changed_only(old heap, @array)
+  }
+
   (start, end) = @bounds_to_replace(heap, 1)
   if start == heap.array(@array).length() and heap.push(@array, value) { return }
   var source = Array.new(:mixed)
@@ -66,6 +94,9 @@ pub fn Range.insert(self, edit heap: Heap, value: Value) fails Fault {
 }
 
 pub fn Range.remove(self, edit heap: Heap) {
+  claim @has_replaced(heap.array_at(@array), (old heap).array_at(@array), 0, _ => :gap)
+  claim heap.has_changed_only(old heap, @array)
+
   (start, end) = @bounds(heap)
   heap.splice_array(@array, start, end, Array.new(:bytes))
 }
@@ -75,4 +106,27 @@ inline fn Range.bounds_to_replace(self, heap: Heap, count: Length) -> (Length, L
   (start, end) = @bounds(heap)
   if count - (end - start) > Int.max_value() - heap.array(@array).length() { fail Fault.overflow }
   (start, end)
+}
+
+// The claims above are in these terms.
+
+// How many of the range's indexes are below an array's length.
+spec fn Range.count_in(self, array: Array) -> Int {
+  min(@end, array.length()) - min(@start, array.length())
+}
+
+spec fn Range.has_replaced(
+  self,
+  after: Array,
+  before: Array,
+  count: Int,
+  value_at: fn(Int) -> Value,
+) -> Bool {
+  after.has_spliced(
+    before,
+    min(@start, before.length()),
+    min(@end, before.length()),
+    count,
+    value_at,
+  )
 }

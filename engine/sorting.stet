@@ -2,7 +2,9 @@
 
 import sorted/numbers
 
+import ../arrays/bulk { value_from }
 import ../arrays/cells { Cells, Stored }
+import ../arrays/counting { counts_items }
 import ../fault { Fault }
 import ../value { Value, type_of }
 import ../word { float_of, value_of }
@@ -11,6 +13,15 @@ import ./texts { Texts }
 
 // They have to be all numbers or all texts.
 pub fn sort(edit cells: Cells, texts: Texts) fails Fault {
+  claim cells.count() == (old cells).count() and is_permutation(listed(cells), listed(old cells))
+  claim every value: Value {
+    cells.times_below(cells.count(), value) == (old cells).times_below(cells.count(), value)
+  } by {
+    counts_listed(cells, value)
+    counts_listed(old cells, value)
+    permutation_count_of(listed(cells), listed(old cells), value)
+  }
+
   match edit cells {
     :bytes(items) => items.sort()
     :ints(words) => numbers.sort_ints(edit words)
@@ -28,6 +39,8 @@ pub fn sort(edit cells: Cells, texts: Texts) fails Fault {
 }
 
 fn sort_mixed(edit items: [Stored], texts: Texts) fails Fault {
+  claim is_permutation(items, old items)
+
   if items.all(item => item is :text(_)) {
     return items.sort_with((a, b) => contents_of(a, texts).bytes < contents_of(b, texts).bytes)
   }
@@ -58,4 +71,25 @@ inline fn is_nan(value: Value) -> Bool { value is :float(x) and x.is_nan() }
 inline fn rank_of_float(word: Int) -> Int {
   if float_of(word).is_nan() { return Int.max_value() }
   if word < 0 { -(word & Int.max_value()) } else { word }
+}
+
+spec fn listed(cells: Cells) -> [Value] {
+  match cells {
+    :bytes(items) => items.map(n => Value.int(n))
+    :ints(words) => words.map(n => value_from(:int, n))
+    :floats(words) => words.map(word => value_from(:float, word))
+    :mixed(items) => items
+    :tagged(tagged) => range_list(0, tagged.words.size).map(at => tagged.get(at) else :gap)
+  }
+}
+
+proof fn counts_listed(cells: Cells, value: Value) {
+  claim cells.times_below(cells.count(), value) == listed(cells).count_of(value)
+
+  counts_items(
+    listed(cells),
+    cells.count(),
+    item => identical(item, value),
+    at => cells.holds(at, value),
+  )
 }
