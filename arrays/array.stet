@@ -676,7 +676,6 @@ pub proof fn Array.counts_like(self, cells: Cells, from: Int, to: Int, value: Va
     at => @holds(at, value),
     at => cells.holds(at, value),
   )
-  count_stops_at(from + cells.count(), to, at => @holds(at, value))
 }
 
 // However an array was written to, it has at most 8 cells for each element that's in them, plus 64,

@@ -506,7 +506,6 @@ pub fn Dense.remove_range(edit self, from: Int, to: Int) {
   var next = from
   while @run_in(next, to) is some((start, end)) {
     invariant next >= from and (next == from or next <= to) and identical(@cells, old @cells)
-    invariant @cells.count() - @gap_count == count_filled(@gaps, @cells.count())
     invariant every at: Int { @gaps.has(at) == ((old @gaps).has(at) or from <= at < next) }
 
     spec before = @gaps

@@ -10,7 +10,7 @@ import ./additions { Additions }
 import ./array { Array }
 import ./bulk { Steps }
 import ./cells { Cells }
-import ./counting { count_stops_at, counts_follow, index_limit }
+import ./counting { count_below, count_stops_at, index_limit }
 import ./holey { Index, Length }
 import ./marks { Marks }
 import ./next { are_next, is_first, is_next }
@@ -173,12 +173,9 @@ pub fn Heap.gather(edit self, id: ArrayId, from: Length, to: Length) -> Cells {
   @slots[id.slot].array.copy_range(from, to, 0, edit piece)
   prove every value: Value {
     if value is not :gap {
-      counting.count_below(index_limit, at => piece.holds(at, value))
-        == array.times_in(from, to, value)
+      count_below(index_limit, at => piece.holds(at, value)) == array.times_in(from, to, value)
     }
   } by {
-    count_stops_at(0, from, at => piece.holds(at, value))
-    counts_follow(to - from, from, from, at => piece.holds(at, value), at => array.holds(at, value))
     count_stops_at(to, index_limit, at => piece.holds(at, value))
   }
 

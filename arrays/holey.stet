@@ -155,7 +155,6 @@ pub fn HoleyArray.find(edit self, from: Length, to: Length, wanted: Value) -> In
   var next = from
   while @outliers.first_in(next, to) is some(element) {
     invariant @outliers.is_same_as(old @outliers) and next >= from
-    invariant every at in from..min(next, to) { not is_equal(@outliers.value_at(at), wanted) }
 
     if is_equal(element.value, wanted) { return element.index }
     next = element.index + 1
@@ -169,12 +168,7 @@ pub fn HoleyArray.find_gap(self, from: Length, to: Length) -> Int? {
 
   var next = from
   if @dense.at(from) is not :gap and @dense.run_in(from, to) is some((_, end)) { next = end }
-  while next < to and @outliers.get(next) is not :gap {
-    invariant next >= from and every at in from..next { @has(at) }
-    invariant next >= to or not @dense.has(next)
-
-    next += 1
-  }
+  while next < to and @outliers.get(next) is not :gap { next += 1 }
 
   if next < to { next } else { none }
 }

@@ -34,13 +34,7 @@ pub fn HoleyArray.overwrite(edit self, from: Length, to: Length, values: Values)
     list.push(Run { start: from + done, end: from + values.count(), first: done })
   }
 
-  runs = Runs { list, values }
-  proof {
-    if list.size > 0 { runs.reads_run(0) }
-    runs.reads_gaps_before(list.size)
-  }
-
-  @put_runs(from + done, to, runs, max(@length, to))
+  @put_runs(from + done, to, Runs { list, values }, max(@length, to))
 }
 
 // Makes the indexes from `from` to just before `to` have the runs' elements, and gaps between them.
@@ -202,7 +196,6 @@ fn put_near_runs(edit dense: Dense, from: Length, to: Length, runs: Runs, near_c
       (at >= next and runs.value_at(at) is :gap) or identical(dense.value_at(at), runs.value_at(at))
     }
 
-    proof runs.reads_run(number)
     proof runs.reads_gaps_before(number)
     dense.remove_range(next, runs.list[number].start)
     next = runs.list[number].end
@@ -236,10 +229,6 @@ fn put_far_runs(edit outliers: Outliers, runs: Runs, near_count: Size) {
       )
     }
 
-    proof runs.reads_run(number)
-    proof runs.reads_gaps_before(number)
     outliers.put_run(runs.list[number].start, runs.values_of(runs.list[number]))
   }
-
-  proof runs.reads_gaps_before(runs.list.size)
 }
