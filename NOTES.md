@@ -24,7 +24,7 @@
 - A write that skips more than 64 indexes makes an array sparse, and so does having elements in fewer than one cell in 8 (past the first 64 cells). It turns dense again when its far elements would fill one cell in 4.
 - Far elements may get a window of cells when they would fill one cell in 8 of it, and give it up at one in 16. `layout` still counts them as outliers, and not as cells.
 - An array with elements never narrows by itself, so overwriting the one float among integers leaves it mixed.
-- A fill or a splice that replaces every element in an array's cells treats it as emptied, so filling all of `[1, 2]` with 0.5 gives floats, and not mixed. It keeps its storage if the new values fit that.
+- A fill or a splice widens the storage for the elements that it overwrites too, as a write does. So filling all of `[1, 2]` with 0.5 makes it mixed, and its site learns that.
 - The elements that an operation on a range stores or moves get cells by the same thresholds as writes in order of index, starting from the cells that the array had before.
 - Inserting a gap moves what follows up by one. A short form's bad range is reported like any other, so inserting at -1 gives the range -1..-1.
 - A site learns neither that its arrays go sparse nor the storage of their far elements, until those join the cells. That's why rule 6 speaks of cells.

@@ -214,14 +214,15 @@ pub fn Cells.widen_for(edit self, value: Value) {
   }
 }
 
-pub inline fn Cells.widen_to(edit self, storage: Storage) {
-  require storage.covers(@storage())
+// Only cells that are empty can take a storage that isn't wider.
+pub inline fn Cells.convert_to(edit self, storage: Storage) {
+  require @count() == 0 or storage.covers(@storage())
   claim @storage() == storage and @count() == (old self).count()
   claim every at: Int { identical(@get(at), (old self).get(at)) }
 
-  if storage != @storage() {
-    @widen_for(if storage is :ints { :int(256) } else { :bool(true) })
-  }
+  if storage == @storage() { return }
+  misfit: Value = if storage is :ints { :int(256) } else { :bool(true) }
+  if @count() == 0 { self = Cells.new(storage) } else { @widen_for(misfit) }
 }
 
 fn mixed_from(kind: StoredType, take words: List<Int>) -> Cells {

@@ -371,11 +371,11 @@ pub fn Dense.make_fit(edit self, value: Value) {
   @cells.make_fit(value)
 }
 
-pub fn Dense.widen_to(edit self, storage: Storage) {
+pub fn Dense.convert_to(edit self, storage: Storage) {
   claim @cell_count() == (old self).cell_count() and @element_count() == (old self).element_count()
   claim every at: Int { identical(@value_at(at), (old self).value_at(at)) }
 
-  @cells.widen_to(storage)
+  @cells.convert_to(storage)
 }
 
 // Stores an element, converting the storage and adding cells up to the index as needed.

@@ -56,7 +56,7 @@ pub fn HoleyArray.put_runs(edit self, from: Length, to: Length, runs: Runs, leng
   if cell_limit(@dense, @outliers, from, to, runs.list) is some(limit) {
     near_count = runs.list.partition_point(run => run.start < limit)
     is_joining = @outliers.first_index() is some(first) and first < limit
-    prepare_cells(edit @dense, edit @outliers, from, to, runs, near_count, is_joining)
+    prepare_cells(edit @dense, edit @outliers, runs, near_count, is_joining)
     put_near_runs(edit @dense, from, to, runs, near_count)
   } else {
     @dense.remove_range(from, to)
@@ -117,8 +117,6 @@ fn cell_limit(dense: Dense, outliers: Outliers, from: Length, to: Length, runs: 
 fn prepare_cells(
   edit dense: Dense,
   edit outliers: Outliers,
-  from: Length,
-  to: Length,
   runs: Runs,
   near_count: Size,
   is_joining: Bool,
@@ -126,8 +124,7 @@ fn prepare_cells(
   proved require are_apart(dense, outliers)
   claim are_apart(dense, outliers)
   claim every at: Int {
-    from <= at < to
-      or identical(value_among(dense, outliers, at), value_among(old dense, old outliers, at))
+    identical(value_among(dense, outliers, at), value_among(old dense, old outliers, at))
   }
 
   claim if is_joining {
@@ -138,18 +135,13 @@ fn prepare_cells(
     identical(outliers, old outliers) and dense.cell_count() <= (old dense).cell_count()
   }
 
-  is_emptied = to >= dense.cell_count() and (dense.first_from(0) else from) >= from
-  storage = dense.storage().after_storing_all(
-    each => runs.list[..near_count].all(run => runs.values_of(run).fit(each))
-      and (not is_joining or outliers.fit(each)),
-    is_empty: is_emptied,
+  dense.convert_to(
+    dense.storage().after_storing_all(
+      each => runs.list[..near_count].all(run => runs.values_of(run).fit(each))
+        and (not is_joining or outliers.fit(each)),
+      is_empty: dense.cell_count() == 0,
+    )
   )
-
-  if is_emptied and storage != dense.storage() {
-    dense = Dense.new(storage)
-  } else {
-    dense.widen_to(storage)
-  }
 
   if is_joining { replace(edit outliers, Outliers.new()).move_into(edit dense) }
 }

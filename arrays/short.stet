@@ -94,7 +94,7 @@ pub fn Short.spliced(self, start: Size, end: Size, values: Values) -> Short? {
   after = start + values.count()
   count = after + (@count - end)
   if count > short_capacity { return none }
-  storage = @storage.after_storing_all(each => values.fit(each), is_empty: end - start == @count)
+  storage = @storage.after_storing_all(each => values.fit(each), is_empty: @count == 0)
   Short.of(storage, count, at => {
     if at < start {
       @get(at)

@@ -126,21 +126,18 @@ pub inline fn Values.splice_into(self, edit cells: Cells, start: Size, end: Size
     identical(cells.get(at), (old cells).get(at - after_values + end))
   }
 
-  if not @fit(cells.storage()) {
-    @convert(edit cells, is_emptied: end - start == cells.count())
-  }
-
+  if not @fit(cells.storage()) { @make_fit(edit cells) }
   after = start + @count()
   if after != end and min(after, end) < cells.count() { cells.move_tail(end, after) }
   @copy_to(edit cells, start)
 }
 
-fn Values.convert(self, edit cells: Cells, is_emptied: Bool) {
-  claim if is_emptied { cells.count() == 0 } else { cells.count() == (old cells).count() }
-  claim is_emptied or every at: Int { identical(cells.get(at), (old cells).get(at)) }
+fn Values.make_fit(self, edit cells: Cells) {
+  claim cells.count() == (old cells).count()
+  claim every at: Int { identical(cells.get(at), (old cells).get(at)) }
 
-  storage = cells.storage().after_storing_all(each => @fit(each), is_empty: is_emptied)
-  if is_emptied { cells = Cells.new(storage) } else { cells.widen_to(storage) }
+  is_empty = cells.count() == 0
+  cells.convert_to(cells.storage().after_storing_all(each => @fit(each), is_empty))
 }
 
 // Overwrites the cells from `start` on, and adds more if they run out. The values have to fit them.

@@ -37,7 +37,6 @@ test "values replace a range of cells exactly, and widen them no further than ne
   expect cells.count() == expected.size
   for at, value in expected { expect is_same(cells.get(at) else :gap, value) }
   expect cells.storage() == [old_storage, :bytes, :floats, :ints, :mixed].first_where(storage => {
-    expected.all(value => storage.fits(value))
-      and (end - start == before.size or storage.covers(old_storage))
+    expected.all(value => storage.fits(value)) and (before.size == 0 or storage.covers(old_storage))
   })
 }

@@ -94,7 +94,7 @@ fn holds(storage: Storage, value: Value) -> Bool {
 }
 
 // Only the elements that have cells may change the storage, and the thresholds hold.
-fn expect_sound_layout(machine: Machine, array: Value, before: Storage) {
+fn expect_sound_layout(machine: Machine, array: Value, before: Layout) {
   Layout { storage, cell_count, outlier_count } = machine.layout(array)
   elements = machine.elements(array)
   in_cells = elements[..elements.size - outlier_count].map(element => element.value)
@@ -103,11 +103,15 @@ fn expect_sound_layout(machine: Machine, array: Value, before: Storage) {
     expect elements[elements.size - 1].index - cell_count >= 4 * outlier_count
   }
 
-  needed = [before, :bytes, :floats, :ints, :mixed].first_where(each => {
+  // Cells that have elements can only be widened, and the site may know that bytes won't do.
+  wider: Storage = if before.storage is :bytes { :ints } else { :mixed }
+  choices: List<Storage> = if before.cell_count == 0 { Storage.all.list() } else { [wider, :mixed] }
+  needed = ([before.storage].list() + choices).first_where(each => {
     in_cells.all(value => holds(each, value))
   })
 
-  expect storage == needed or (before is :floats and needed is some(:bytes) and storage is :ints)
+  expect storage == needed
+    or (before.storage is :floats and needed is some(:bytes) and storage is :ints)
 }
 
 fn Pair.operate(edit self, one: Int) {
@@ -115,13 +119,17 @@ fn Pair.operate(edit self, one: Int) {
   (a, b) = (@index(one), @index(one))
   (start, end) = (min(a, b), @pick([min(a, b), max(a, b), max(a, b)]))
   (from, to) = (min(start, length), min(end, length))
-  before = @machine.layout(array).storage
+  before = @machine.layout(array)
   conversions = @machine.sites()[one].conversions
   match @rng.below(6) {
     0 => {
       slice = @machine.slice(array, start, end)
       @expect_same(slice, @plain[one].slice(from, to))
-      expect_sound_layout(@machine, slice, :bytes)
+      expect_sound_layout(@machine, slice, Layout {
+        storage: :bytes,
+        cell_count: 0,
+        outlier_count: 0,
+      })
     }
     1 | 2 => {
       other = @rng.below(2)
@@ -162,7 +170,7 @@ fn Pair.operate(edit self, one: Int) {
   for each in 0..2 { @expect_same(@arrays[each], copy @plain[each]) }
   expect_sound_layout(@machine, array, before)
   (after, site) = (@machine.layout(array).storage, @machine.sites()[one])
-  expect site.conversions <= conversions + Int(after != before)
+  expect site.conversions <= conversions + Int(after != before.storage)
   expect after is :bytes | :floats or site.storage == after or site.storage == :mixed
 }
 

@@ -2,7 +2,7 @@
 
 import morph { Element, Layout, Machine, Site, Value }
 import morph/script {
-  Statement, array_of, assign, float, for_each, for_range, function, give_back, int, local,
+  Statement, array_of, assign, float, for_each, for_range, function, gap, give_back, int, local,
   new_array, when,
 }
 
@@ -90,13 +90,33 @@ test "a fill turns an array dense or sparse just where its loop would" {
   expect caller.machine.layout(xs) == caller.machine.layout(ys)
 }
 
-test "a fill that leaves no old element needn't hold their kind" {
-  var caller = either_caller()
-  (words, end, storage) =
-    each(("1 2", 2, "floats"), ("1 2 3 4", 5, "floats"), ("_ 2", 2, "floats"), ("1 2", 1, "mixed"))
-  xs = caller.array(words)
-  _ = caller.apply("fill", xs, 0, end, :float(0.5))
-  expect caller.machine.layout(xs).storage.name == storage
+test "later arrays from a site skip a conversion, even one that overwrote every element" {
+  (xs, end) = (local("xs"), int(9))
+  items = each([1, 2].map(n => int(n)), [1, 2, 3, 4].map(n => int(n)), [gap(), int(2)].list())
+  change = each(xs.fill(int(0), end, float(0.5)), xs.splice(int(0), end, array_of([float(0.5)])))
+  var machine =
+    Machine.new([function("main", [], [assign("xs", array_of(items)), change, give_back(xs)])])
+  for _ in 0..3 {
+    answer = machine.call("main")
+    expect machine.layout(answer).storage == :mixed
+  }
+
+  expect machine.sites()[0].storage == :mixed and machine.sites()[0].conversions == 1
+}
+
+test "an operation converts the cells once, for all the values that reach them" {
+  var machine = Machine.new([function("main", [], [give_back(array_of([int(1)]))])])
+  xs = machine.call("main")
+  second = machine.new_array([:int(1000), each(Value.gap, :int(0)), :float(0.5)])
+  if each(false, true) {
+    machine.splice(xs, 1, 1, second)
+  } else {
+    machine.set(xs, trillion, :int(1000))
+    machine.set(xs, trillion + 1, :float(0.5))
+    machine.splice(xs, 1, trillion, machine.new_array())
+  }
+
+  expect machine.sites()[0].storage == :mixed and machine.sites()[0].conversions == 1
 }
 
 test "splice replaces a range with a second array, and storage follows its values" {
