@@ -49,8 +49,11 @@ script.stet describes each call.
 | Arithmetic | `.plus`, `.minus`, `.times`, `.divided_by`, `.remainder` |
 | Conditions | `.equals`, `.is_less_than`, `.is_at_most`, `.is_greater_than`, `.is_at_least`, `.has_type`, `both`, `either`, `negated` |
 | Arrays | `new_array`, `array_of`, `.at`, `.set`, `.push`, `.pop`, `.length`, `.resize` |
+| Ranges of an array | `.slice`, `.splice`, `.insert`, `.remove`, `.fill`, `.find`, `.sort` |
 | Statements | `assign`, `evaluate`, `when`, `repeat_while`, `for_range`, `for_each`, `leave_loop` |
 | Functions | `function`, `call`, `give_back` |
+
+A range runs from a start to just before an end, so `xs.sort(int(0), xs.length())` sorts all of `xs`. Except in a fill, a start or an end past the length counts as the length. A negative start, or an end before the start, is the fault `:bad_range`. Each `.slice` is a creation site, and takes an optional label.
 
 A function may be nested 10,000 deep, and `Machine.new` refuses a deeper one with the mistake `:nested_too_deep`. A function's own statements are at depth 1, and every other statement or expression is one deeper than the one that directly holds it. Nothing limits a function's length, or the depth of calls as it runs.
 
@@ -61,10 +64,11 @@ morph.stet describes each of a `Machine`'s methods.
 |-|-|
 | Load and run | `new` fails with `InvalidProgram`, and `call` with `CallFailed` |
 | Work with arrays and texts | `new_array`, `get`, `set`, `length`, `elements`, `text`, `read_text` |
+| Work on a range of an array | `slice`, `splice`, `fill`, `find`, `sort` |
 | See what was stored and learned | `layout`, `sites` |
 | Manage memory | `keep`, `release`, `collect`, `array_count` |
 
-Arrays that nothing can reach are freed as others are created and as a script stores, though never by the host's own `get` or `set`. Using one afterward fails with `:unknown_array`. Don't pass an array or a text from one machine to another, which can't always tell. The machine isn't a sandbox: a script can run forever, or fill memory.
+Arrays that nothing can reach are freed as others are created and as a script stores, though never by the host's own `get`, `set`, `splice`, `fill`, `find` or `sort`. An array from `new_array` or `slice` is kept until you release it. Using one afterward fails with `:unknown_array`. Don't pass an array or a text from one machine to another, which can't always tell. The machine isn't a sandbox: a script can run forever, or fill memory.
 
 ## Speed
 Programs are compiled to register code. A loop that only calculates, reads, stores, tallies or creates arrays from literals is run in *batches* of up to 512 passes, one operation at a time. A pass that does anything else, such as a call, a pop or a fault, is run by itself. The answers are the same either way, and floats are added in the same order.
@@ -94,8 +98,21 @@ Programs are compiled to register code. A loop that only calculates, reads, stor
 | Create and drop an array of three | 43 |
 | Call a function | 25 |
 
+`stet build bench/ranges.stet -o tmp/ranges && tmp/ranges` times each operation on a range against its loop. For a million ints, on a machine about half as fast, that gave:
+
+| Work | Nanoseconds for each element | By a loop |
+|-|-|-|
+| Slice | 3.5 | 7 |
+| Splice onto the end | 4.5 | 5 |
+| Insert at the front, and remove it again | 1.7 | 60 |
+| Fill | 1.3 | 1.3 |
+| Find | 1 | 2 |
+| Sort, against a quicksort | 16 | 1,000 |
+
+Filling and appending mostly wait for memory, as their loops do. Each operation also has a fixed cost of some 50 to 100 ns, so a loop can be quicker for a range of fewer than about five elements.
+
 ## What's proved
-The proofs cover the arrays in every form, the heap that holds them, and these methods of `Machine`: `new_array`, `get`, `set`, `length`, `keep`, `release` and `collect`. They stop at the code that runs a script: that it makes the right calls is only tested. They're about calls that return, so that none panics or runs forever is only tested too.
+The proofs cover the arrays in every form, the heap that holds them, and these methods of `Machine`: `new_array`, `get`, `set`, `length`, `slice`, `splice`, `fill`, `find`, `sort`, `keep`, `release` and `collect`. They stop at the code that runs a script: that it makes the right calls is only tested. They're about calls that return, so that none panics or runs forever is only tested too.
 
 - **Reading back.** A write stores exactly the value and type that it's given, and every other index reads as it did, so a gap stays a gap and a zero stays a zero. That holds as the array is converted, gets gaps, goes sparse or turns dense. Pushing, popping and resizing change only what they should, and none of these changes another array.
 - **Distant writes.** A write that skips more than 64 indexes past the last element adds no cells, converts none, and doesn't stretch a window toward itself. One into the middle of a gap, over 64 past the last cell, adds at most 4 cells for each outlier. Whatever is done to it, an array has at most 8 cells for each element, plus 64, and its window at most 16 for each outlier. These count cells, and not bytes.
@@ -104,11 +121,15 @@ The proofs cover the arrays in every form, the heap that holds them, and these m
 - **Sites.** An array starts out belonging to the site that it's created for, and no store or collection changes that. When a change turns its cells into ints or mixed, that site's storage becomes at least that wide, and nothing narrows it again. A new empty array starts with its site's storage. So does one that a batch makes from values that fit that storage, with no conversion. Once a site has learned ints, no setting, pushing, popping or resizing takes one of its arrays back to bytes.
 - **Memory.** Creating an array leaves every other one as it was, apart from any collection that comes with it. A collection spares the roots that it's given, the kept arrays, and any array that's held by one which it spares, and changes none of them. `keep` and `release` count exactly. That a running script gives it all of its roots is only tested.
 - **The host's calls.** `new_array`, `get`, `set`, `length`, `keep` and `release` refuse just the values and indexes that aren't valid, and `release` also an array that isn't kept. A refused `new_array`, `set` or `keep` changes nothing.
+- **Ranges.** A slice, a splice or a fill puts every element at its index with its exact value and type, leaves every gap a gap, and gives the right length, in every form of array and when an array is spliced into itself. So do a script's insert and remove. A find gives the lowest index whose value is equal, or a gap if there's none, though the equality itself is only tested. A sort leaves its range with each element as many times as before, and the gaps last. Their order is only tested. A splice, a fill, a find or a sort changes nothing else in that array or any other, and frees none. A slice leaves its source and the kept arrays as they were. If a splice, a fill or a sort turns an array's cells into ints or mixed, its site learns that.
+- **Faults on ranges.** The host's `slice`, `splice`, `fill` and `find` refuse just the arrays, ranges and values that aren't valid, and `splice` also a length that would overflow. `sort` refuses a bad array or range too, but which elements it refuses is only tested. Any of the five that's refused leaves every array as it was.
 - **A batch's own reads and stores.** It finds a loop's next elements with none left out, and each lane that it reads gets exactly the element or length that it asks for. One statement's stores leave the elements that they would one lane at a time, provided that the statement's condition is a column of 0s and 1s. The additions that a tally makes in bulk give the sums that single ones would.
 
 ## What's only tested
 - The rest of batching: which loops are batched, their arithmetic and conditions, whether their statements can safely be reordered, and how far a batch moves its loop. Random loops, of up to several batches, are compared with the same machine run one instruction at a time, down to faults, layouts and what the sites learn. So are loops of any three of nine kinds of statement on one array, and loops that pass arrays from one variable to another.
 - The compiler, the interpreter and `Machine.call`. Random programs are compared with a plain interpreter that keeps its arrays in hash maps.
+- For operations on ranges: which fault comes first, the order that a sort gives, that storage is no wider than needed and is converted once, that a slice's site learns, and that arrays go sparse and turn dense at the thresholds. Random operations on arrays of every form are compared with the plain interpreter's.
+- That those operations cost the same however many gaps they span, that adding at the end costs only what's added, and that they keep up with their loops on 1,000 or a million elements. test/large.sh times those, and checks the peak memory of dropped slices.
 - The limit on nesting, with random nests of every kind of statement and expression on either side of it.
 - `elements`, `layout`, `sites`, `array_count` and texts.
 - That garbage of any form is freed in good time while arrays are being created or a script stores in them, even in a batched loop. test/large.sh checks the peak memory of rows that are filled and dropped.

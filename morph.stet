@@ -292,7 +292,8 @@ pub fn Machine.release(edit self, value: Value) fails Fault {
 }
 
 // Frees every array that can't be reached from a kept one. The machine also does that by itself, as
-// arrays are created and as a script stores in them, but never in the host's own `get` or `set`.
+// arrays are created and as a script stores in them, but never in the host's own `get` or `set`,
+// nor its `splice`, `fill`, `find` or `sort`.
 pub fn Machine.collect(edit self) {
   claim @heap.has_spared_reachable(old @heap, [])
 

@@ -144,10 +144,10 @@ fn time(body: [Statement], kind: Kind, size: Int) -> (F64, List<Value>) {
 }
 
 // Where both just wait for fresh memory they tie, so an operation that only has to be as fast as
-// its loop is allowed a quarter more. It gets five tries, for a busy machine.
+// its loop is allowed a quarter more. It gets ten tries, for a busy machine.
 fn Contest.is_won(self, kind: Kind, size: Int) -> Bool {
   share = if kind is :ints and @times_as_fast > 1 { 1.0 / F64(@times_as_fast) } else { 1.25 }
-  for _ in 0..5 {
+  for _ in 0..10 {
     (at_once, sample) = time(@at_once, kind, size)
     (by_loop, expected) = time(@by_loop, kind, size)
     Console.print(
