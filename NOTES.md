@@ -31,7 +31,7 @@
 - A site only moves one way along bytes, floats, ints, mixed. One that makes both integer and float arrays starts them as ints, and each float array switches for free at its first element.
 - An array's length is one more than the highest index that has been written, even with a gap, until it's resized or spliced. Reading past it gives a gap.
 - A script holds what its variables have until they're assigned again or their call returns, and what an expression or a loop has only until it's done with it.
-- Nothing limits a script's time, memory or depth of calls.
+- Nothing limits a script's time, memory or depth of calls. But a fill of over 2^56 elements, which no memory could hold, is the fault `:too_many_elements`. A smaller one that doesn't fit runs out of memory, as its loop would.
 - Rule 12 is on average. The first operation on a range among scattered elements puts their indexes in order, as a loop does, and one that makes an array sparse or dense, or removes the element after a long gap in its cells, pays once for those cells.
 - Removing or adding scattered elements at the front of an array slows down past some 30 million of them, which is where rule 8 stops.
 - Popping doesn't give an array's spare memory back. Resizing it to less than half does, as does removing over half of its cells at once, apart from a bit for each index if it has gaps, or had them until lately.

@@ -122,7 +122,7 @@ The proofs cover the arrays in every form, the heap that holds them, and these m
 - **Memory.** Creating an array leaves every other one as it was, apart from any collection that comes with it. A collection spares the roots that it's given, the kept arrays, and any array that's held by one which it spares, and changes none of them. `keep` and `release` count exactly. That a running script gives it all of its roots is only tested.
 - **The host's calls.** `new_array`, `get`, `set`, `length`, `keep` and `release` refuse just the values and indexes that aren't valid, and `release` also an array that isn't kept. A refused `new_array`, `set` or `keep` changes nothing.
 - **Ranges.** A slice, a splice or a fill puts every element at its index with its exact value and type, leaves every gap a gap, and gives the right length, in every form of array and when an array is spliced into itself. So do a script's insert and remove. A find gives the lowest index whose value is equal, or a gap if there's none, though the equality itself is only tested. A sort leaves its range with each element as many times as before, and the gaps last. Their order is only tested. A splice, a fill, a find or a sort changes nothing else in that array or any other, and frees none. A slice leaves its source and the kept arrays as they were. If a splice, a fill or a sort turns an array's cells into ints or mixed, its site learns that.
-- **Faults on ranges.** The host's `slice`, `splice`, `fill` and `find` refuse just the arrays, ranges and values that aren't valid, and `splice` also a length that would overflow. `sort` refuses a bad array or range too, but which elements it refuses is only tested. Any of the five that's refused leaves every array as it was.
+- **Faults on ranges.** The host's `slice`, `splice`, `fill` and `find` refuse just the arrays, ranges and values that aren't valid, `splice` also a length that would overflow, and `fill` over 2^56 elements. `sort` refuses a bad array or range too, but which elements it refuses is only tested. Any of the five that's refused leaves every array as it was.
 - **A batch's own reads and stores.** It finds a loop's next elements with none left out, and each lane that it reads gets exactly the element or length that it asks for. One statement's stores leave the elements that they would one lane at a time, provided that the statement's condition is a column of 0s and 1s. The additions that a tally makes in bulk give the sums that single ones would.
 
 ## What's only tested

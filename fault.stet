@@ -10,6 +10,7 @@ pub type Fault =
   | bad_index(Int)
   | bad_length(Int)
   | bad_range(Int, Int)  // The start and the end, as they were passed.
+  | too_many_elements(Int)
   | unknown_function
   | wrong_argument_count
   | unknown_text
@@ -26,6 +27,7 @@ Fault is Shown {
       :bad_index(index) => "{index} can't be an index"
       :bad_length(length) => "{length} can't be a length"
       :bad_range(start, end) => "{start}..{end} can't be a range"
+      :too_many_elements(count) => "no memory could hold {count} elements"
       :unknown_function => "the program has no such function"
       :wrong_argument_count => "it was given the wrong number of arguments"
       :unknown_text => "the text is from another machine"

@@ -221,7 +221,10 @@ pub fn Machine.splice(edit self, array: Value, start: Int, end: Int, source: Val
 }
 
 pub fn Machine.fill(edit self, array: Value, start: Int, end: Int, value: Value) fails Fault {
-  claim succeeds == ((old self).has_range(array, start, end) and (old self).knows(value))
+  claim succeeds
+    == ((old self).has_range(array, start, end)
+      and (old self).knows(value)
+      and (value is :gap or end - start <= 1 << 56))
   claim if fails { identical(self, old self) }
   claim if succeeds {
     @stored(array).has_overwritten((old self).stored(array), start, end, _ => value)

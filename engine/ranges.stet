@@ -39,9 +39,10 @@ pub fn Range.find(self, edit heap: Heap, wanted: Value) -> Value {
   if heap.find(@array, start, end, wanted) is some(index) { :int(index) } else { :gap }
 }
 
-pub fn Range.fill(self, edit heap: Heap, value: Value) {
-  values: Values = if value is :gap { :bytes([]) } else { :repeated(value, @end - @start) }
-  heap.overwrite(@array, @start, @end, values)
+pub fn Range.fill(self, edit heap: Heap, value: Value) fails Fault {
+  if value is :gap { return heap.overwrite(@array, @start, @end, :bytes([])) }
+  count = Size.of(@end - @start) else fail Fault.too_many_elements(@end - @start)
+  heap.overwrite(@array, @start, @end, :repeated(value, count))
 }
 
 pub fn Range.sort(self, edit heap: Heap, texts: Texts) fails Fault {

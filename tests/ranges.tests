@@ -80,6 +80,14 @@ test "a distant fill allocates nothing in between, and converts nothing" {
   expect caller.machine.length(xs) == Int.max_value()
 }
 
+test "a fill of more elements than any memory could hold is a fault" {
+  var caller = either_caller()
+  xs = caller.array("1 2 3")
+  end = each((1 << 56) + 2, Int.max_value())
+  expect caller.apply("fill", xs, 1, end, :int(0)) fails :too_many_elements(_)
+  expect caller.show(xs) == "1 2 3"
+}
+
 test "a fill turns an array dense or sparse just where its loop would" {
   var caller = either_caller()
   (xs, ys) = (caller.array("1 2 3"), caller.array("1 2 3"))
