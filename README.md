@@ -129,7 +129,7 @@ The proofs cover the arrays in every form, the heap that holds them, and these m
 - The rest of batching: which loops are batched, their arithmetic and conditions, whether their statements can safely be reordered, and how far a batch moves its loop. Random loops, of up to several batches, are compared with the same machine run one instruction at a time, down to faults, layouts and what the sites learn. So are loops of any three of nine kinds of statement on one array, and loops that pass arrays from one variable to another.
 - The compiler, the interpreter and `Machine.call`. Random programs are compared with a plain interpreter that keeps its arrays in hash maps.
 - For operations on ranges: which fault comes first, the order that a sort gives, that storage is no wider than needed and is converted once, that a slice's site learns, and that arrays go sparse and turn dense at the thresholds. Random operations on arrays of every form are compared with the plain interpreter's.
-- That those operations cost the same however many gaps they span, that adding at the end costs only what's added, and that they keep up with their loops on 1,000 or a million elements. test/large.sh times those, and checks the peak memory of dropped slices.
+- That those operations cost the same however many gaps they span, that adding at the end costs only what's added, and that they keep up with their loops on 1,000 or a million elements. test/large.sh times the first two and checks the peak memory of dropped slices, and slow/ranges.sh times the third.
 - The limit on nesting, with random nests of every kind of statement and expression on either side of it.
 - `elements`, `layout`, `sites`, `array_count` and texts.
 - That garbage of any form is freed in good time while arrays are being created or a script stores in them, even in a batched loop. test/large.sh checks the peak memory of rows that are filled and dropped.

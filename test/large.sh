@@ -10,7 +10,6 @@ stet build bench/rows.stet -o "$work/rows"
 stet build bench/ranges.stet -o "$work/ranges"
 "$work/bench" 1000000
 "$work/load"
-"$work/ranges"
 
 # Takes a limit in megabytes, and then one of those programs and its arguments.
 peaks_below() {
