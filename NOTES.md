@@ -1,24 +1,26 @@
 # Notes
 
 ## Open questions
-- May a long fill that starts over 64 past the last element give cells to the gap before it? The ticket says that a distant fill allocates nothing in between, and also that today's thresholds hold. For now it does just when its elements would fill one cell in 4, as the loop that it replaces does. So filling 100..1000 of an empty array makes it dense, and filling 1000..1100 doesn't.
+None.
 
 ## Rules that must always hold
 1. An element reads back with exactly the value and type that I stored, whatever happened to the array since.
 2. A gap is never mistaken for zero, nor zero for a gap.
 3. One write at a distant index never allocates the space in between. A write into the middle of a gap may be the one that gives cells to the far elements that were there already, when they would fill one cell in 4, or one in 8 of a window.
-4. A conversion during a loop never skips or repeats an element. A loop goes on by index, even if a pass moves elements.
+4. A conversion during a loop, forward or backward, never skips or repeats an element. A loop goes on by index, even if a pass moves elements.
 5. An array's storage is only widened when a value doesn't fit it, and no further than needed, except that remembering wins over narrowest: a mixed site's arrays start mixed for good, and an emptied float array takes ints, and not bytes, if its site has learned them.
 6. Once an array has been converted, later arrays from the same site don't pay for that conversion of their cells.
 7. An array that I can still reach is never freed.
 8. On average, a write costs about the same however long its array is.
 9. However deeply a program is nested, loading it gives me a machine or an error that I can catch.
-10. A loop's step costs about the same however many gaps it passes, in every form of array, wherever those gaps lie, and also when elements are put back among them.
+10. A loop's step costs about the same however many gaps it passes, in either direction, in every form of array, wherever those gaps lie, and also when elements are put back among them.
 11. Dropped arrays don't pile up as a script creates arrays or stores in them: memory peaks within a few times the most that I've held at once, plus a few megabytes. That includes dropped slices, and arrays that a fill or a splice overwrites. The host's own `get`, `set`, `splice`, `fill`, `find` and `sort` free nothing.
 12. Gaps are free: the time and memory of a slice, splice, fill, find or sort follow the elements that it examines, moves, stores or removes, however many gaps it spans. Adding at the end costs, on average, only what's added.
 13. In those five, every element arrives with its exact value and type, and every gap stays a gap. A sort neither loses nor invents an element.
 14. One of those five that faults leaves every array as it was.
 15. In those five, storage follows the values that arrive, and not the array that they came from. An array converts its cells at most once, and its site learns from that.
+16. A fill that starts over 64 past the last element turns an array dense just when its loop would, which is when the far elements would fill one cell in 4. So filling 100..1000 of an empty array makes it dense, and filling 1000..1100 doesn't.
+17. A backward loop that changes nothing sees exactly what a forward one sees, in the opposite order.
 
 ## Other rules
 - A write that skips more than 64 indexes makes an array sparse, and so does having elements in fewer than one cell in 8 (past the first 64 cells). It turns dense again when its far elements would fill one cell in 4.
@@ -30,6 +32,7 @@
 - A site learns neither that its arrays go sparse nor the storage of their far elements, until those join the cells. That's why rule 6 speaks of cells.
 - A site only moves one way along bytes, floats, ints, mixed. One that makes both integer and float arrays starts them as ints, and each float array switches for free at its first element.
 - An array's length is one more than the highest index that has been written, even with a gap, until it's resized or spliced. Reading past it gives a gap.
+- A backward loop starts at the element with the highest index, and each later pass takes the one that is then nearest below the last pass's index. So it sees what its body stores or moves below its place, never goes back for anything at or above it, and carries on from what's left if the array is cut short. The rest is as in a forward loop.
 - A script holds what its variables have until they're assigned again or their call returns, and what an expression or a loop has only until it's done with it.
 - Nothing limits a script's time, memory or depth of calls. But a fill of over 2^56 elements, which no memory could hold, is the fault `:too_many_elements`. A smaller one that doesn't fit runs out of memory, as its loop would.
 - Rule 12 is on average. The first operation on a range among scattered elements puts their indexes in order, as a loop does, and one that makes an array sparse or dense, or removes the element after a long gap in its cells, pays once for those cells.
