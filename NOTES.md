@@ -1,7 +1,7 @@
 # Notes
 
 ## Open questions
-None.
+- Should rule 16 also cover a fill that skips 64 indexes or fewer? Today such a fill counts all of its elements at once, so it can keep a thin array dense where its loop wouldn't. With one element at 64, filling 120..130 gives 130 cells, and its loop 10 outliers. It's left so, since existing scripts keep their layouts.
 
 ## Rules that must always hold
 1. An element reads back with exactly the value and type that I stored, whatever happened to the array since.
@@ -19,7 +19,7 @@ None.
 13. In those five, every element arrives with its exact value and type, and every gap stays a gap. A sort neither loses nor invents an element.
 14. One of those five that faults leaves every array as it was.
 15. In those five, storage follows the values that arrive, and not the array that they came from. An array converts its cells at most once, and its site learns from that.
-16. A fill that starts over 64 past the last element turns an array dense just when its loop would, which is when the far elements would fill one cell in 4. So filling 100..1000 of an empty array makes it dense, and filling 1000..1100 doesn't.
+16. A fill that skips more than 64 indexes past the last element turns an array dense just when its loop would, which is when the far elements would fill one cell in 4. So filling 100..1000 of an empty array makes it dense, and filling 1000..1100 doesn't.
 17. A backward loop that changes nothing sees exactly what a forward one sees, in the opposite order.
 
 ## Other rules

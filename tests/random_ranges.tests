@@ -182,3 +182,19 @@ test "operations on ranges agree with the plain version, in every form of array"
     if pair.rng.below(3) == 0 { pair.write_run(one) } else { pair.operate(one) }
   }
 }
+
+test "a distant fill leaves the layout that its loop would, whatever lies before it" (seed: u64) {
+  var rng = random.new(seed), machine = Machine.new([]), end = 0
+  (filled, looped) = (machine.new_array(), machine.new_array())
+  spacing = [1, 5, 20, 100][rng.below(4)]
+  for _ in 0..rng.below(60) {
+    end += 1 + rng.below(spacing)
+    for array in [filled, looped] { machine.set(array, end - 1, :int(1)) }
+  }
+
+  start = end + 65 + rng.below(200)
+  count = 1 + rng.below([100, 600][rng.below(2)])
+  machine.fill(filled, start, start + count, :int(1))
+  for index in start..start + count { machine.set(looped, index, :int(1)) }
+  expect machine.layout(filled) == machine.layout(looped)
+}

@@ -98,6 +98,14 @@ test "a fill turns an array dense or sparse just where its loop would" {
   expect caller.machine.layout(xs) == caller.machine.layout(ys)
 }
 
+test "a long fill gives cells to the gap before it only if it would fill one in 4" {
+  var caller = either_caller()
+  (start, end, cell_count) = each((100, 1000, 1000), (1000, 1100, 0))
+  xs = caller.array("")
+  _ = caller.apply("fill", xs, start, end, :int(1))
+  expect caller.machine.layout(xs).cell_count == cell_count
+}
+
 test "later arrays from a site skip a conversion, even one that overwrote every element" {
   (xs, end) = (local("xs"), int(9))
   items = each([1, 2].map(n => int(n)), [1, 2, 3, 4].map(n => int(n)), [gap(), int(2)].list())
