@@ -14,7 +14,7 @@ import ./counting {
 }
 import ./gaps { Gaps }
 import ./marks { Marks }
-import ./next { is_first }
+import ./next { is_first, is_previous }
 import ./runs { Piece }
 import ./storage { Storage, narrowest_for }
 import ./values { Values }
@@ -102,6 +102,15 @@ pub inline fn Dense.first_from(self, from: Size) -> Int? {
 
   index = @gaps.skip(from)
   if index < @cells.count() { index } else { none }
+}
+
+// Returns the last index before this one that has an element.
+pub inline fn Dense.last_before(self, end: Int) -> Int? {
+  require end >= 0
+  claim is_previous(at => @has(at), end, result)
+
+  after = @gaps.skip_back(min(end, @cells.count()))
+  if after > 0 { after - 1 } else { none }
 }
 
 // Returns the start and the end of the first run of elements in a range, which may reach past the

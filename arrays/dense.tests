@@ -38,3 +38,12 @@ test "once its last element is gone, it takes the narrowest storage for the next
   dense.put(0, :float(0.5))
   expect dense.storage() == :floats
 }
+
+test "a backward search passes gaps, and may start past the last cell" {
+  var dense = Dense.new(:bytes)
+  expect dense.last_before(Int.max_value()) is none
+  for index in [2, 3, 300] { dense.put(index, :int(0)) }
+  expect dense.last_before(each(301, Int.max_value())) == 300
+  expect dense.last_before(300) == 3 and dense.last_before(3) == 2
+  expect dense.last_before(2) is none and dense.last_before(0) is none
+}

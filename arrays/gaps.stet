@@ -110,6 +110,27 @@ fn Gaps.skip_words(self, first: Size) -> Int {
   number * 64 + (first_clear(word, 0) else panic("the word isn't full"))
 }
 
+// Returns where the run of gaps that ends just before this index starts.
+pub inline fn Gaps.skip_back(self, end: Size) -> Size {
+  claim result <= end and not @has(result - 1) and every at in result..end { @has(at) }
+
+  last = end - 1
+  if not @has(last) { return end }
+  if last_clear(@words[last >> 6], last & 63) is some(bit) { return (last >> 6) * 64 + bit + 1 }
+  @skip_words_back(last >> 6)
+}
+
+// Does the same from the start of a word.
+fn Gaps.skip_words_back(self, end: Size) -> Size {
+  require end <= @words.size
+  claim result <= end * 64 and not @has(result - 1) and every at in result..end * 64 { @has(at) }
+
+  first_full = if @full_words is some(full) { full.skip_back(end) } else { end }
+  if first_full == 0 { return 0 }
+  number = first_full - 1
+  number * 64 + (last_clear(@words[number], 63) else panic("the word isn't full")) + 1
+}
+
 fn note_full(edit full_words: Box<Gaps>?, number: Size) {
   claim every at: Int {
     lists(full_words, at) == (at == number or lists(old full_words, at))
@@ -151,6 +172,16 @@ inline fn first_clear(word: u64, from: Int) -> Int? {
 
   clear = ~word & bits_from(from)
   if clear == 0 { none } else { clear.trailing_zeros() }
+}
+
+// Returns the last bit, at or before this one, that isn't set.
+inline fn last_clear(word: u64, from: Int) -> Int? {
+  require 0 <= from < 64
+  claim if result is some(bit) { 0 <= bit <= from and not has_bit(word, bit) }
+  claim every at in 0..64 { has_bit(word, at) or not (result else -1) < at <= from }
+
+  clear = ~word & ~bits_from(from + 1)
+  if clear == 0 { none } else { 63 - clear.leading_zeros() }
 }
 
 // Returns the first bit, at or after this one, that is set.

@@ -19,7 +19,15 @@ test "a search passes runs of gaps of any length, as they're opened and filled" 
     filled = from + rng.below(to - from)
     expect gaps.remove(filled)
     expect gaps.skip(from) == filled and gaps.skip(filled + 1) == to
+    expect gaps.skip_back(to) == filled + 1 and gaps.skip_back(filled) == from
     expect gaps.add(filled)
-    expect gaps.skip(from) == to
+    expect gaps.skip(from) == to and gaps.skip_back(to) == from
   }
+}
+
+test "a backward search stops at the start, and at the edge of a word" {
+  var gaps = Gaps.new()
+  (from, to) = (each(0, 1, 63, 64), each(64, 65, 128, 4096, 4097))
+  gaps.add_range(from, to)
+  expect gaps.skip_back(to) == from and gaps.skip_back(to + 1) == to + 1 and gaps.skip_back(0) == 0
 }

@@ -8,6 +8,14 @@ pub spec fn is_next(has: fn(Int) -> Bool, from: Int, found: Int?) -> Bool {
   }
 }
 
+// Whether `found` is the last index before `end` that has an element, or none if none does.
+pub spec fn is_previous(has: fn(Int) -> Bool, end: Int, found: Int?) -> Bool {
+  match found {
+    some(index) => index < end and has(index) and every at in index + 1..end { not has(at) }
+    none => every at: Int { at >= end or not has(at) }
+  }
+}
+
 // Whether the first `count` that are listed are the next indexes that have elements.
 pub spec fn are_next(has: fn(Int) -> Bool, from: Int, listed: [Int], count: Int) -> Bool {
   0 <= count <= listed.size and every k in 0..count {
