@@ -8,7 +8,7 @@ import ./additions { Additions }
 import ./counting { count_below, index_limit }
 import ./dense { Dense }
 import ./marks { Marks }
-import ./next { are_next, is_next }
+import ./next { are_next, is_next, is_previous }
 import ./ordered_table { OrderedTable }
 import ./scattered { lookahead }
 import ./values { Values }
@@ -156,6 +156,15 @@ pub inline fn Far.first_from(edit self, from: Int) -> Int? {
   @parts.first_from(from)
 }
 
+// Returns the last index before this one that has an element.
+pub inline fn Far.last_before(edit self, end: Int) -> Int? {
+  claim @is_same_as(old self) and is_previous(at => @has(at), end, result)
+
+  if end > @last { return @last }
+  if end <= @first { return none }
+  @parts.last_before(end)
+}
+
 // Lists the indexes of the next few elements, and returns how many. It stops at the window's edges.
 pub fn Far.list_indexes(edit self, from: Int, edit out: [Int]) -> Size {
   claim @is_same_as(old self) and are_next(at => @has(at), from, out, result)
@@ -282,6 +291,17 @@ fn Parts.first_from(edit self, from: Int) -> Int? {
   found = @table.first_from(from)
   if from >= @window.first or @window.cell_count() == 0 { return found }
   min(found else @window.first, @window.first)
+}
+
+fn Parts.last_before(edit self, end: Int) -> Int? {
+  require end > 0
+  claim @is_same_as(old self) and identical(@window, old @window)
+  claim is_previous(at => @has(at), end, result)
+
+  if @window.covers(end - 1) { return @window.last_before(end) }
+  found = @table.last_before(end)
+  if end <= @window.first or @window.cell_count() == 0 { return found }
+  max(found else -1, @window.end() - 1)
 }
 
 // Returns the highest index that has an element, or -1.

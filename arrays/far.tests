@@ -38,6 +38,7 @@ test "the gaps before a window's first element aren't used or searched again" {
   far.put(billion, :int(7))
   expect far.parts.window.first == billion + 100 and far.parts.table.elements.count == 1
   expect far.get(billion) == :int(7) and far.first_from(billion + 1) == billion + 100
+  expect far.last_before(each(billion + 1, billion + 50, billion + 100)) == billion
 }
 
 test "outliers agree with a Map" (seed: u64) {
@@ -70,6 +71,14 @@ test "outliers agree with a Map" (seed: u64) {
     }
 
     expect far.first_from(from) is none
+
+    var end = Int.max_value()
+    for index in reverse indexes {
+      expect far.last_before(end) == index and far.last_before(index + 1) == index
+      end = index
+    }
+
+    expect far.last_before(end) is none
 
     var listed = List<Int>(), some_indexes = [0; 50]
     while listed.size < indexes.size {

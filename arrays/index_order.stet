@@ -58,7 +58,24 @@ pub inline fn IndexOrder.first_from(edit self, from: Int) -> Int? {
   @upcoming(0)
 }
 
-// Returns the index that's this many after the last one found, if it's in the same block.
+// The same for a backward loop, which nearly always wants the index before its last.
+pub inline fn IndexOrder.last_before(edit self, end: Int) -> Int? {
+  claim every at: Int { @has(at) == (old self).has(at) }
+  claim if result is some(found) { found < end and @has(found) }
+  claim every at: Int {
+    if at < end and @has(at) { result is some(found) and at <= found }
+  }
+
+  Position { block, offset } = @bookmark
+  is_at_end = @blocks.get(block) is some(indexes)
+    and 0 < offset < indexes.size
+    and indexes[offset - 1] < end <= indexes[offset]
+  @bookmark = try @position_before(if is_at_end { @bookmark } else { @position_of(end) })
+  @upcoming(0)
+}
+
+// Returns the index that's this many after the last one found, or before it if that's negative, if
+// it's in the same block.
 pub inline fn IndexOrder.upcoming(self, steps: Int) -> Int? {
   try (try @blocks.get(@bookmark.block)).get(@bookmark.offset + steps)
 }
@@ -133,6 +150,13 @@ fn IndexOrder.position_of(self, index: Int) -> Position {
   block = block_for(@blocks, index)
   indexes = @blocks.get(block) else return Position { block }
   Position { block, offset: indexes.partition_point(each => each < index) }
+}
+
+inline fn IndexOrder.position_before(self, position: Position) -> Position? {
+  Position { block, offset } = position
+  if offset > 0 { return Position { block, offset: offset - 1 } }
+  if block == 0 { return none }
+  Position { block: block - 1, offset: @blocks[block - 1].size - 1 }
 }
 
 fn block_for(blocks: [List<Int>], index: Int) -> Size {

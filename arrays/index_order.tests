@@ -20,5 +20,13 @@ test "indexes stay in order as blocks are split and dropped" (seed: u64) {
     }
 
     expect order.first_from(from) is none and order.last() == model.keys().max()
+
+    var end = rng.below(8 * block_size)
+    for index in reverse model.keys().filter(each => each < end).sorted() {
+      expect order.last_before(end) == index
+      end = index
+    }
+
+    expect order.last_before(end) is none
   }
 }

@@ -4,7 +4,7 @@ import ../value { Value }
 import ./additions { Additions }
 import ./counting { index_limit }
 import ./index_order { IndexOrder }
-import ./next { are_next, is_next }
+import ./next { are_next, is_next, is_previous }
 import ./scattered { Scattered }
 
 // How many elements ahead of a loop to start loading.
@@ -82,7 +82,7 @@ pub fn OrderedTable.remove(edit self, index: Int) {
   }
 }
 
-// These three edit only the bookkeeping that makes the next search quick.
+// These four edit only the bookkeeping that makes the next search quick.
 pub inline fn OrderedTable.first_from(edit self, from: Int) -> Int? {
   claim identical(@elements, old @elements) and is_next(at => @has(at), from, result)
 
@@ -92,6 +92,18 @@ pub inline fn OrderedTable.first_from(edit self, from: Int) -> Int? {
   edit order = @order else panic("it was just sorted")
   found = order.first_from(from)
   if order.upcoming(lookahead) is some(later) { @elements.prefetch(later) }
+  found
+}
+
+pub inline fn OrderedTable.last_before(edit self, end: Int) -> Int? {
+  claim identical(@elements, old @elements) and is_previous(at => @has(at), end, result)
+
+  proof @elements.counts_elements()
+  if @elements.count == 0 { return none }
+  @prepare_search()
+  edit order = @order else panic("it was just sorted")
+  found = order.last_before(end)
+  if order.upcoming(-lookahead) is some(later) { @elements.prefetch(later) }
   found
 }
 

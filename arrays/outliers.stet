@@ -6,7 +6,7 @@ import ./counting { count_below, counts_agree, counts_differ_at, index_limit }
 import ./dense { Dense }
 import ./far { Far }
 import ./marks { Marks }
-import ./next { are_next, is_first, is_next }
+import ./next { are_next, is_first, is_next, is_previous }
 import ./storage { Storage }
 import ./values { Values }
 
@@ -115,13 +115,22 @@ pub fn Outliers.add_words(edit self, additions: Additions) -> Size {
   if edit @far is some(far) { far.add_words(additions) } else { 0 }
 }
 
-// These three edit only the bookkeeping that makes the next search quick.
+// These four edit only the bookkeeping that makes the next search quick.
 pub inline fn Outliers.first_from(edit self, index: Int) -> Element? {
   claim @is_same_as(old self) and is_next(at => @has(at), index, result?.index)
   claim if result is some(found) { identical(found.value, @value_at(found.index)) }
 
   edit far = @far else return none
   found = try far.first_from(index)
+  Element { index: found, value: far.get(found) }
+}
+
+pub inline fn Outliers.last_before(edit self, end: Int) -> Element? {
+  claim @is_same_as(old self) and is_previous(at => @has(at), end, result?.index)
+  claim if result is some(found) { identical(found.value, @value_at(found.index)) }
+
+  edit far = @far else return none
+  found = try far.last_before(end)
   Element { index: found, value: far.get(found) }
 }
 

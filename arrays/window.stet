@@ -5,7 +5,7 @@ import ./additions { Additions }
 import ./counting { count_below, count_moves, index_limit }
 import ./dense { Dense }
 import ./marks { Marks }
-import ./next { are_next, is_next }
+import ./next { are_next, is_next, is_previous }
 import ./values { Values }
 
 // The first cell has the index `start`, and the first element the index `first`. The cells between
@@ -88,6 +88,13 @@ pub inline fn Window.first_from(self, from: Int) -> Int {
   claim is_next(at => @has(at), from, result)
 
   @start + (@cells.first_from(from - @start) else panic("the last cell has an element"))
+}
+
+pub inline fn Window.last_before(self, end: Int) -> Int {
+  proved require @covers(end - 1)
+  claim is_previous(at => @has(at), end, result)
+
+  @start + (@cells.last_before(end - @start) else panic("the first element is before the end"))
 }
 
 pub fn Window.list_indexes(self, from: Int, edit out: [Int]) -> Size {
