@@ -43,6 +43,7 @@ pub type Statement =
   | repeat_while(Expr, List<Statement>)
   | for_range(Text, Expr, Expr, List<Statement>)
   | for_each(Text, Text, Expr, List<Statement>)
+  | for_each_backward(Text, Text, Expr, List<Statement>)
   | leave_loop
   | evaluate(Expr)
   | set(Expr, Expr, Expr)
@@ -209,6 +210,17 @@ pub fn for_each(
   take body: List<Statement>,
 ) -> Statement {
   :for_each(index, item, array, body)
+}
+
+// Does the same from the highest index down: each later pass takes the element that is then nearest
+// below the last one's index. So a pass can remove its own element, and none is skipped.
+pub fn for_each_backward(
+  take index: Text,
+  take item: Text,
+  take array: Expr,
+  take body: List<Statement>,
+) -> Statement {
+  :for_each_backward(index, item, array, body)
 }
 
 // Ends the innermost loop.

@@ -14,7 +14,7 @@ import ./counting { count_below, count_stops_at, counts_agree, index_limit, none
 import ./gaps { Gaps }
 import ./holey { HoleyArray, Index, Length }
 import ./marks { Marks }
-import ./next { are_next, is_first, is_next }
+import ./next { are_next, is_first, is_next, is_previous }
 import ./outliers { Element }
 import ./runs { Piece }
 import ./short { Short, short_capacity }
@@ -107,6 +107,16 @@ pub inline fn Array.first_from(edit self, from: Length) -> Element? {
     }
     :holey(holey) => holey.first_from(from)
   }
+}
+
+// Returns the last element before an index, which may be past the array's length.
+pub inline fn Array.last_before(edit self, end: Length) -> Element? {
+  claim @is_same_as(old self) and is_previous(at => @has(at), end, result?.index)
+  claim if result is some(found) { identical(found.value, @value_at(found.index)) }
+
+  if edit @form is :holey(holey) { return holey.last_before(end) }
+  index = min(end, @cell_count()) - 1
+  if index >= 0 { Element { index, value: @get(index) } } else { none }
 }
 
 // Lists the indexes of the next few elements, and returns how many.

@@ -58,6 +58,7 @@ test "an array's form never shows" (seed: u64, start: Storage) {
     expect array.cell_count() == plain.cell_count()
     expect array.outlier_count() == plain.outlier_count()
     expect array.first_from(index)?.index == plain.first_from(index)?.index
+    expect array.last_before(index)?.index == plain.last_before(index)?.index
     expect array.elements().size == plain.elements().size
     expect plain.elements().all(element => is_same(array.get(element.index), element.value))
   }

@@ -13,7 +13,7 @@ import ./cells { Cells }
 import ./counting { count_below, count_stops_at, index_limit }
 import ./holey { Index, Length }
 import ./marks { Marks }
-import ./next { are_next, is_first, is_next }
+import ./next { are_next, is_first, is_next, is_previous }
 import ./outliers { Element }
 import ./runs { Piece }
 import ./scattered { lookahead }
@@ -144,6 +144,14 @@ pub inline fn Heap.first_from(edit self, id: ArrayId, from: Length) -> Element? 
   claim if result is some(found) { identical(found.value, @array_at(id).value_at(found.index)) }
 
   @slots[id.slot].array.first_from(from)
+}
+
+pub inline fn Heap.last_before(edit self, id: ArrayId, end: Length) -> Element? {
+  claim @has_only_read(old self, id)
+  claim is_previous(at => @array_at(id).has(at), end, result?.index)
+  claim if result is some(found) { identical(found.value, @array_at(id).value_at(found.index)) }
+
+  @slots[id.slot].array.last_before(end)
 }
 
 pub fn Heap.list_indexes(edit self, id: ArrayId, from: Length, edit out: [Int]) -> Size {

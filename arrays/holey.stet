@@ -14,7 +14,7 @@ import ./cells { Cells }
 import ./counting { count_below, index_limit }
 import ./dense { Dense }
 import ./marks { Marks }
-import ./next { are_next, is_first, is_next }
+import ./next { are_next, is_first, is_next, is_previous }
 import ./outliers { Element, Outliers }
 import ./runs { Piece, Run, Runs }
 import ./storage { Storage }
@@ -135,6 +135,16 @@ pub inline fn HoleyArray.first_from(edit self, from: Length) -> Element? {
 
   if from >= @dense.cell_count() { return @outliers.first_from(from) }
   index = @dense.first_from(from) else panic("the last cell has an element")
+  Element { index, value: @dense.at(index) }
+}
+
+// Returns the last element before an index.
+pub inline fn HoleyArray.last_before(edit self, end: Length) -> Element? {
+  claim @is_same_as(old self) and is_previous(at => @has(at), end, result?.index)
+  claim if result is some(found) { identical(found.value, @value_at(found.index)) }
+
+  if end > @dense.cell_count() and @outliers.last_before(end) is some(found) { return found }
+  index = try @dense.last_before(end)
   Element { index, value: @dense.at(index) }
 }
 

@@ -54,6 +54,8 @@ pub type Instruction =
   // Takes variables for an index and an item, an array, and the index to search from. If it finds
   // an element, it sets the variables, moves the search past it, and jumps to the loop's body.
   | next_element(Register, Register, Register, Register, Address)
+  // The same for a backward loop, with the index to search below.
+  | previous_element(Register, Register, Register, Register, Address)
 
 // A collection that's due comes before any of these. Even popping or resizing can take memory, by
 // letting outliers join the cells and convert them.
@@ -81,7 +83,8 @@ pub fn Instruction.set_target(edit self, target: Address) {
       | :jump_if_equal(_, _, _, address)
       | :jump_if_type(_, _, _, address)
       | :next_in_range(_, _, _, address)
-      | :next_element(_, _, _, _, address) => address = target
+      | :next_element(_, _, _, _, address)
+      | :previous_element(_, _, _, _, address) => address = target
     else => panic("only a jump has a target")
   }
 }

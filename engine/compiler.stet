@@ -120,6 +120,14 @@ fn Compiler.statement(edit self, statement: Statement) fails Mistake {
       start = @loop_body(statement, :elements(cursor, array), body)
       @close_loop(@emit_jump(:next_element(index, item, array, cursor, unknown)), start)
     }
+    :for_each_backward(index_name, item_name, source, body) => {
+      index = @layout.variable_to_assign(index_name)
+      item = @layout.variable_to_assign(item_name)
+      array = @temporary_with(source)
+      cursor = @temporary_with(:int(Int.max_value()))  // Every index is below this.
+      start = @loop_body(statement, none, body)
+      @close_loop(@emit_jump(:previous_element(index, item, array, cursor, unknown)), start)
+    }
     :leave_loop => {
       jump = @emit_jump(:jump(unknown))
       edit exits = @loop_exits.last() else fail Mistake.leave_outside_loop
@@ -131,9 +139,13 @@ fn Compiler.statement(edit self, statement: Statement) fails Mistake {
 }
 
 // A loop's test comes after its body, so that each pass takes only one jump. This emits a jump to
-// the test and then the body, and returns the body's address.
-fn Compiler.loop_body(edit self, statement: Statement, source: Source, body: [Statement]) -> Address
-    fails Mistake {
+// the test and then the body, and returns the body's address. A loop with no source isn't batched.
+fn Compiler.loop_body(
+  edit self,
+  statement: Statement,
+  source: Source?,
+  body: [Statement],
+) -> Address fails Mistake {
   to_test = @emit_jump(:jump(unknown))
   start = @next_address()
   first_site = u32(@code.sites.size)
@@ -141,7 +153,7 @@ fn Compiler.loop_body(edit self, statement: Statement, source: Source, body: [St
   @block(body)
   @land(to_test)
   sites = (first_site, u32(@code.sites.size))
-  if plan_loop(statement, source, sites, @layout, @texts) is some(plan) {
+  if source is some(passes) and plan_loop(statement, passes, sites, @layout, @texts) is some(plan) {
     @emit(:batch(u32(@code.plans.size)))
     @code.plans.push(plan)
   }

@@ -142,6 +142,13 @@ inline fn Interpreter.run_to_end(
           frame.next = body
         }
       }
+      :previous_element(index, item, array, cursor, body) => {
+        source = as_array(registers[array])
+        end = as_int(registers[cursor])
+        if (Walk { index, item, cursor }).step_back(source, end, edit registers, edit heap) {
+          frame.next = body
+        }
+      }
     }
   }
 }

@@ -20,7 +20,8 @@ fn statement_fits(statement: Statement, levels: Int) -> Bool {
       fits(a, left) and fits(b, left) and fits(c, left) and fits(d, left)
     :when(a, then, otherwise) =>
       fits(a, left) and block_fits(then, left) and block_fits(otherwise, left)
-    :repeat_while(a, body) | :for_each(_, _, a, body) => fits(a, left) and block_fits(body, left)
+    :repeat_while(a, body) | :for_each(_, _, a, body) | :for_each_backward(_, _, a, body) =>
+      fits(a, left) and block_fits(body, left)
     :for_range(_, a, b, body) => fits(a, left) and fits(b, left) and block_fits(body, left)
   }
 }

@@ -164,6 +164,14 @@ inline fn run_frame(
           continue
         }
       }
+      :previous_element(index, item, array, cursor, body) => {
+        :array(id) = registers[array] else break
+        :int(end) = registers[cursor] else break
+        if (Walk { index, item, cursor }).step_back(id, end, edit registers, edit heap) {
+          at = body
+          continue
+        }
+      }
     }
 
     at += 1

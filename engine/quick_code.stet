@@ -42,6 +42,7 @@ pub type Quick =
   | batch(u32)
   | next_in_range(Near, Near, Near, Address)
   | next_element(Near, Near, Near, Near, Address)
+  | previous_element(Near, Near, Near, Near, Address)
 
 type Positive = Int where it > 0
 
@@ -97,6 +98,8 @@ fn with_registers(instruction: Instruction) -> Quick? {
       :next_in_range(try near(variable), try near(counter), try near(end), body)
     :next_element(index, item, array, cursor, body) =>
       :next_element(try near(index), try near(item), try near(array), try near(cursor), body)
+    :previous_element(index, item, array, cursor, body) =>
+      :previous_element(try near(index), try near(item), try near(array), try near(cursor), body)
     :resize(_, _)
       | :slice(_, _, _, _, _)
       | :find(_, _, _, _, _)

@@ -3,7 +3,7 @@
 
 import ../arrays/heap { Heap }
 import ../arrays/holey { Length }
-import ../arrays/next { is_next }
+import ../arrays/next { is_next, is_previous }
 import ../value { ArrayId, Value }
 import ./code { Register }
 
@@ -34,5 +34,32 @@ pub inline fn Walk.step(
   registers[@index] = :int(element.index)
   registers[@item] = element.value
   registers[@cursor] = :int(element.index + 1)
+  true
+}
+
+// The same for a backward loop, whose cursor is the index to search below.
+pub inline fn Walk.step_back(
+  self,
+  id: ArrayId,
+  end: Length,
+  edit registers: [Value],
+  edit heap: Heap,
+) -> Bool {
+  spec array = (old heap).array_at(id)
+
+  claim heap.has_only_read(old heap, id)
+  claim if result {
+    registers[@cursor] is :int(index)
+      and is_previous(at => array.has(at), end, index)
+      and (@item == @cursor or identical(registers[@item], array.value_at(index)))
+      and (@index == @item or registers[@index] == :int(index))
+  } else {
+    is_previous(at => array.has(at), end, none)
+  }
+
+  element = heap.last_before(id, end) else return false
+  registers[@index] = :int(element.index)
+  registers[@item] = element.value
+  registers[@cursor] = :int(element.index)
   true
 }

@@ -2,8 +2,8 @@
 
 import morph { Machine }
 import morph/script {
-  Expr, Statement, array_of, assign, bool, both, call, either, evaluate, for_each, for_range,
-  function, give_back, int, local, negated, repeat_while, when,
+  Expr, Statement, array_of, assign, bool, both, call, either, evaluate, for_each,
+  for_each_backward, for_range, function, give_back, int, local, negated, repeat_while, when,
 }
 import random
 
@@ -66,8 +66,8 @@ test "an inner loop with very many variables loads" {
 // These three have every place where one part of a program can hold another.
 const one = int(1)
 const operand_places = 25
-const expression_places = 32
-const block_places = 5
+const expression_places = 33
+const block_places = 6
 
 fn as_operand(place: Int, take inner: Expr) -> Expr {
   match place {
@@ -132,6 +132,7 @@ fn in_statement(place: Int, take inner: Expr) -> Statement {
     28 => inner.sort(one, one)
     29 => one.sort(inner, one)
     30 => one.sort(one, inner)
+    31 => for_each_backward("i", "x", inner, [])
     else => one.resize(inner)
   }
 }
@@ -142,6 +143,7 @@ fn in_block(place: Int, take inner: Statement) -> Statement {
     1 => when(one, [], [evaluate(one), inner])
     2 => repeat_while(one, [inner])
     3 => for_range("i", one, one, [inner, evaluate(one)])
+    4 => for_each_backward("i", "x", one, [inner])
     else => for_each("i", "x", one, [inner])
   }
 }

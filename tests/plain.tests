@@ -62,6 +62,16 @@ fn PlainMachine.step(edit self, statement: Statement, edit variables: Variables)
         if after_pass(@run(body, edit variables)) is some(flow) { return flow }
       }
     }
+    :for_each_backward(index_name, item_name, source, body) => {
+      id = array_id(@value(source, variables))
+      var next = @arrays[id].elements.keys().max()
+      while next is some(index) {
+        variables[index_name] = :int(index)
+        variables[item_name] = @arrays[id].get(index)
+        if after_pass(@run(body, edit variables)) is some(flow) { return flow }
+        next = @arrays[id].elements.keys().filter(key => key < index).max()
+      }
+    }
     :set(array, index, item) => {
       parts = @values([array, index, item], variables)
       @arrays[array_id(parts[0])].set(integer(parts[1]), parts[2])
