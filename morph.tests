@@ -5,8 +5,8 @@ import random { Rng }
 
 import ./script {
   Arithmetic, Comparison, Expr, Statement, array_of, assign, both, either, float, for_each,
-  for_range, function, gap, give_back, int, leave_loop, local, negated, new_array, repeat_while,
-  when,
+  for_each_backward, for_range, function, gap, give_back, int, leave_loop, local, negated,
+  new_array, repeat_while, when,
 }
 
 // Leaves the machine to run each instruction by itself, in full.
@@ -184,8 +184,9 @@ fn Writer.any_loop(edit self) -> Statement {
   far = int(1000 + @extra)
   is_past_end =
     either(both(i.is_at_least(end), i.is_less_than(far)), i.is_at_least(int(1100 + @extra)))
-  match @rng.below(7) {
+  match @rng.below(8) {
     2 | 3 => for_each("i", "x", @array(), [when(is_past_end, [leave_loop()])] + body[1..])
+    4 => for_each_backward("i", "x", @array(), body[1..])
     0 => repeat_while(i.is_less_than(end), body + [assign("i", i.plus(int(1)))])
     1 => repeat_while(i.is_at_least(int(-400 - 2 * @extra)), [assign("i", i.minus(int(2)))] + body)
     else => for_range("i", int(@pick([0, 1, 1, -15])), int(@pick([5, 30, 60]) + @extra), body)

@@ -2,8 +2,8 @@
 
 import morph { Machine }
 import morph/script {
-  Statement, array_of, assign, call, evaluate, float, for_each, for_range, function, gap, give_back,
-  int, leave_loop, local, new_array, when,
+  Statement, array_of, assign, call, evaluate, float, for_each, for_each_backward, for_range,
+  function, gap, give_back, int, leave_loop, local, new_array, when,
 }
 
 import ./helpers { run }
@@ -37,13 +37,14 @@ test "the host's own get and set free nothing" {
 test "a loop's array isn't freed as its passes store, though no variable holds it" {
   set_time_limit(120s)
   literal = array_of([1, 2, 3].map(n => array_of([int(n)])))
+  body: List<Statement> = [
+    push_to_row(5_000_000),
+    assign("total", total.plus(local("x").at(int(0)))),
+  ]
   answer = run([
     assign("row", new_array()),
     assign("total", int(0)),
-    for_each("k", "x", literal, [
-      push_to_row(5_000_000),
-      assign("total", total.plus(local("x").at(int(0)))),
-    ]),
+    each(for_each("k", "x", literal, body), for_each_backward("k", "x", literal, body)),
     give_back(total),
   ])
 

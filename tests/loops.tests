@@ -1,9 +1,9 @@
 // A conversion during a loop never skips or repeats an element.
 
-import morph { Layout, Machine, Value }
+import morph { Layout, Machine, Storage, Value }
 import morph/script {
-  Statement, assign, bool, float, for_each, for_range, function, gap, give_back, int, local,
-  new_array, repeat_while, when,
+  Statement, assign, bool, float, for_each, for_each_backward, for_range, function, gap, give_back,
+  int, local, new_array, repeat_while, when,
 }
 
 const xs = local("xs")
@@ -12,13 +12,19 @@ data Walk { indexes: List<Value>, items: List<Value>, layout: Layout }
 
 // Fills xs with the bytes 0 to 99, runs `setup`, and then loops over xs. When the loop is at the
 // index `trigger`, it runs `change`.
-fn walk(setup: [Statement], trigger: Int, change: [Statement]) -> Walk {
+fn walk(setup: [Statement], trigger: Int, change: [Statement], is_backward: Bool = false) -> Walk {
   fill = for_range("n", int(0), int(100), [xs.push(local("n"))])
-  visit = for_each("index", "item", xs, [
+  body: List<Statement> = [
     local("indexes").push(local("index")),
     local("items").push(local("item")),
     when(local("index").equals(int(trigger)), copy change),
-  ])
+  ]
+
+  visit = if is_backward {
+    for_each_backward("index", "item", xs, body)
+  } else {
+    for_each("index", "item", xs, body)
+  }
 
   var machine =
     Machine.new([function("walk", ["xs", "indexes", "items"], [fill] + setup + [visit])])
@@ -73,6 +79,32 @@ test "a loop isn't moved by assigning to its variables" {
   expect seen.indexes == counting(0, 100)
 }
 
+test "a backward loop carries on through a conversion to ints or to mixed" {
+  (item, storage) = each((int(1000), Storage.ints), (float(0.5), Storage.mixed))
+  seen = walk([], each(99, 50, 0), [xs.set(int(99), item)], is_backward: true)
+  expect seen.items == counting(0, 100).reversed() and seen.layout.storage == storage
+}
+
+test "a backward loop carries on when its array gives up its cells" {
+  change = for_range("n", int(3), int(99), [xs.set(local("n"), gap())])
+  seen = walk([], 50, [change], is_backward: true)
+  expect seen.items == (counting(0, 3) + counting(50, 100)).reversed()
+  expect seen.layout.cell_count == 0
+}
+
+test "a backward loop that's among the outliers carries on when they turn dense" {
+  setup = [xs.set(int(300), int(300)), xs.set(int(301), int(301))]
+  change = for_range("n", int(100), int(300), [xs.set(local("n"), local("n"))])
+  seen = walk(setup, 301, [change], is_backward: true)
+  expect seen.items == counting(0, 302).reversed() and not seen.layout.is_sparse()
+}
+
+test "a backward loop starts at the highest index that there can be, and leaps the gap" {
+  highest = Int.max_value() - 1
+  seen = walk([xs.set(int(highest), int(7))], 0, [], is_backward: true)
+  expect seen.indexes == [Value.int(highest)] + counting(0, 100).reversed()
+}
+
 // The loops below are long enough for batches of 512 passes, and end on either side of their edges.
 
 // Runs a loop that pushes onto `seen`, and returns what it pushed.
@@ -110,4 +142,6 @@ test "a long loop crosses from cells to a table, into a window and out again" {
   indexes = parts.flat_map(((start, stride)) => List.filled_by(600, n => start + n * stride))
   expect seen_by(for_each("i", "x", xs, [note]), indexes)
     == indexes.sorted().map(index => Value.int(index))
+  expect seen_by(for_each_backward("i", "x", xs, [note]), indexes)
+    == indexes.sorted().reversed().map(index => Value.int(index))
 }

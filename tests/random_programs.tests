@@ -4,8 +4,8 @@ import morph { Machine, Value }
 import random { Rng }
 import morph/script {
   Arithmetic, Comparison, Expr, Function, Statement, Type, array_of, assign, bool, both, call,
-  either, evaluate, float, for_each, for_range, function, gap, give_back, int, leave_loop, local,
-  negated, repeat_while, text, when,
+  either, evaluate, float, for_each, for_each_backward, for_range, function, gap, give_back, int,
+  leave_loop, local, negated, repeat_while, text, when,
 }
 
 import ./plain { PlainArray, PlainMachine, PlainValue }
@@ -89,7 +89,7 @@ fn Writer.literal(edit self, depth: Int) -> Expr {
 }
 
 fn Writer.statement(edit self, depth: Int, is_in_loop: Bool) -> Statement {
-  match @rng.below(if depth > 0 { 16 } else { 10 }) {
+  match @rng.below(if depth > 0 { 18 } else { 10 }) {
     0 => assign("v", @any(2))
     1 => if @rng.below(4) == 0 { assign("ys", @literal(1)) } else { assign("j", @index()) }
     2 => if @rng.below(3) == 0 { @array().resize(@index()) } else { evaluate(@any(2)) }
@@ -102,6 +102,7 @@ fn Writer.statement(edit self, depth: Int, is_in_loop: Bool) -> Statement {
     12 => repeat_while(@condition(2), @loop_body(depth - 1))
     13 => for_range("i", int(0), @index(), @loop_body(depth - 1))
     14 | 15 => for_each("j", "v", @array(), @loop_body(depth - 1))
+    16 | 17 => for_each_backward("j", "v", @array(), @loop_body(depth - 1))
     else => @array().set(@index(), @any(1))
   }
 }
@@ -113,10 +114,13 @@ fn Writer.range_statement(edit self) -> Statement {
     1 => @array().splice(start, end, @literal(1))
     2 => @array().insert(start, @any(1))
     3 => @array().remove(start, end)
-    // In a loop, this could double an array's length with each pass.
-    4 => when(local("fuel").remainder(int(40)).equals(int(0)), [
-      @array().splice(start, end, @array()),
-    ])
+    // This could double an array's length with each pass of a loop, or each call of the helper.
+    4 => {
+      (target, source) = (@array(), @array())
+      is_due = local("fuel").remainder(int(40)).equals(int(0))
+      is_bounded = either(bool(@may_call), source.length().is_less_than(int(500)))
+      when(both(is_due, is_bounded), [target.splice(start, end, source)])
+    }
     5 => @array().sort(start, end)
     // A value's range is kept short, since it takes memory for each index.
     else => @array().fill(start, start.plus(int(@pick([-1, 0, 1, 2, 3, 5, 5, 40]))), @any(1))

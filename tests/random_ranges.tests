@@ -3,8 +3,9 @@
 
 import morph { Layout, Machine, Storage, Value }
 import random { Rng }
-import morph/script { function, give_back, new_array }
+import morph/script { Function, for_each, for_each_backward, function, give_back, local, new_array }
 
+import ../arrays/samples as array_samples { is_same }
 import ./plain { PlainArray, PlainValue }
 
 const samples: List<PlainValue> = [
@@ -30,10 +31,24 @@ data Pair { rng: Rng, machine: Machine, arrays: List<Value>, plain: List<PlainAr
 
 fn Pair.new(seed: u64) -> Pair {
   var rng = random.new(seed)
-  var machine = Machine.new(["a", "b"].map(name => function(name, [], [give_back(new_array())])))
+  makers = ["a", "b"].map(name => function(name, [], [give_back(new_array())]))
+  var machine = Machine.new(makers + [both_ways()])
   arrays: List<Value> = [machine.call("a"), machine.call("b")]
   usual = rng.below(samples.size - 2)
   Pair { rng, machine, arrays, plain: [PlainArray {}, PlainArray {}], usual }
+}
+
+// Loops over an array each way, and lists the index and the value of each pass.
+fn both_ways() -> Function {
+  (xs, i, x, up, down) = (local("xs"), local("i"), local("x"), local("up"), local("down"))
+  function(
+    "both_ways",
+    ["xs", "up", "down"],
+    [
+      for_each_backward("i", "x", xs, [down.push(x), down.push(i)]),
+      for_each("i", "x", xs, [up.push(i), up.push(x)]),
+    ],
+  )
 }
 
 fn Pair.pick<T: Copy + Owned>(edit self, choices: [T]) -> T { choices[@rng.below(choices.size)] }
@@ -180,6 +195,21 @@ test "operations on ranges agree with the plain version, in every form of array"
   for _ in 0..30 {
     one = pair.rng.below(2)
     if pair.rng.below(3) == 0 { pair.write_run(one) } else { pair.operate(one) }
+  }
+}
+
+test "a backward loop sees what a forward one does, in every form of array" (seed: u64) {
+  set_time_limit(120s)
+  var pair = Pair.new(seed)
+  for _ in 0..10 {
+    if pair.rng.below(3) > 0 { pair.write_run(0) } else { pair.operate(0) }
+    (array, up, down) = (pair.arrays[0], pair.machine.new_array(), pair.machine.new_array())
+    layout = pair.machine.layout(array)
+    _ = pair.machine.call("both_ways", [array, up, down])
+    forward = pair.machine.elements(up).map(element => element.value)
+    backward = pair.machine.elements(down).map(element => element.value)
+    expect backward.size == forward.size and pair.machine.layout(array) == layout
+    for at, value in backward.reversed() { expect is_same(value, forward[at]) }
   }
 }
 
