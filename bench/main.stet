@@ -3,8 +3,8 @@
 
 import morph { Machine }
 import morph/script {
-  Expr, Function, Statement, array_of, assign, call, float, for_each, for_range, function, gap,
-  give_back, int, leave_loop, local, new_array, repeat_while, when,
+  Expr, Function, Statement, array_of, assign, call, float, for_each, for_each_backward, for_range,
+  function, gap, give_back, int, leave_loop, local, new_array, repeat_while, when,
 }
 
 // The workloads' sums have to fit in an Int.
@@ -48,6 +48,13 @@ fn take_after(start: Expr) -> Statement {
   ])
 }
 
+// Takes the last element before the index `end`, and adds how far short of that it was.
+fn take_before(end: Expr) -> Statement {
+  for_each_backward("i", "x", xs, [
+    when(i.is_less_than(end), [add(end.minus(i)), xs.set(i, gap()), leave_loop()]),
+  ])
+}
+
 // Fills the indexes from `start` on, and then has as many rounds to empty them in.
 fn worklist(name: Str, size: Int, start: Expr, take round: List<Statement>) -> Workload {
   Workload {
@@ -60,21 +67,36 @@ fn worklist(name: Str, size: Int, start: Expr, take round: List<Statement>) -> W
 // Empties the first three quarters of an array, apart from a few elements that are spread evenly.
 // Each round puts one back somewhere among the gaps, loops across them all, and takes it out again.
 // There are as many steps as elements, so a longer array only gives each step more gaps to pass.
-fn crossing(form: Str, size: Int, spared: Int, index_of: fn(Expr) -> Expr) -> Workload {
+// For a backward loop, it's all mirrored.
+fn crossing(
+  form: Str,
+  size: Int,
+  spared: Int,
+  index_of: fn(Expr) -> Expr,
+  is_backward: Bool = false,
+) -> Workload {
   end = size - size / 4
   spacing = int(end / spared + 1)
-  returned = index_of(local("k").times(int(7919)).remainder(int(end)))
+  places = [i, local("k").times(int(7919)).remainder(int(end)), int(end)]
+  indexes = places.map(at => index_of(if is_backward { int(size - 1).minus(at) } else { at }))
+  (emptied, returned, goal) = (indexes[0], indexes[1], indexes[2])
+  cross = if is_backward {
+    for_each_backward("i", "x", xs, [when(i.is_at_most(goal), [leave_loop()])])
+  } else {
+    for_each("i", "x", xs, [when(i.is_at_least(goal), [leave_loop()])])
+  }
+
   Workload {
-    name: "cross_{form}_{spared}",
+    name: if is_backward { "back_{form}" } else { "cross_{form}_{spared}" },
     body: [
       each_index([xs.set(index_of(i), int(1))]),
       for_range("i", int(0), int(end), [
-        when(i.remainder(spacing).is_greater_than(int(0)), [xs.set(index_of(i), gap())]),
+        when(i.remainder(spacing).is_greater_than(int(0)), [xs.set(emptied, gap())]),
       ]),
       for_range("k", int(0), int(size / spared), [
         assign("was", xs.at(returned)),
         xs.set(returned, int(1)),
-        for_each("i", "x", xs, [when(i.is_at_least(index_of(int(end))), [leave_loop()])]),
+        cross,
         xs.set(returned, local("was")),
         add(int(1)),
       ]),
@@ -128,6 +150,7 @@ fn workloads(size: Int) -> List<Workload> {
   sum = size * (size - 1) / 2
   take_lowest = for_each("i", "x", xs, [add(i), xs.set(i, gap()), leave_loop()])
   billion = int(1_000_000_000)
+  last = int(size - 1)
   [
     Workload { name: "loop", body: [each_index([add(i)])], expected: sum },
     Workload {
@@ -181,6 +204,19 @@ fn workloads(size: Int) -> List<Workload> {
       body: [each_index([xs.set(n.minus(i), int(3))]), add_elements()],
       expected: 3 * size,
     },
+    Workload {
+      name: "back_sum",
+      body: [each_index([xs.push(i)]), for_each_backward("i", "x", xs, [add(local("x"))])],
+      expected: sum,
+    },
+    Workload {
+      name: "back_remove",
+      body: [
+        each_index([xs.push(i)]),
+        for_each_backward("i", "x", xs, [add(local("x")), xs.remove(i, i.plus(int(1)))]),
+      ],
+      expected: sum,
+    },
     // In these three, a write keeps opening the array's only gaps, and later ones fill them.
     Workload {
       name: "pairs",
@@ -231,6 +267,9 @@ fn workloads(size: Int) -> List<Workload> {
     worklist("take_again", size, int(0), [take_lowest, xs.set(int(0), int(1)), take_lowest]),
     worklist("take_second", size, int(0), [take_after(int(0))]),
     worklist("take_far", size, billion, [take_after(billion)]),
+    worklist("back_take", size, int(0), [take_before(last)]),
+    worklist("back_again", size, int(0), [xs.set(last, gap()), take_before(last), xs.set(last, i)]),
+    worklist("back_far", size, billion, [take_before(billion.plus(last))]),
     // A loop takes its steps one at a time among 2 elements, and in batches among 200.
     crossing("cells", size, 2, at => at),
     crossing("cells", size, 200, at => at),
@@ -238,6 +277,9 @@ fn workloads(size: Int) -> List<Workload> {
     crossing("window", size, 200, at => at.plus(far)),
     crossing("table", size, 2, at => at.times(int(1000))),
     crossing("table", size, 200, at => at.times(int(1000))),
+    crossing("cells", size, 2, at => at, is_backward: true),
+    crossing("window", size, 2, at => at.plus(far), is_backward: true),
+    crossing("table", size, 2, at => at.times(int(1000)), is_backward: true),
     spanning("cells", size, at => at),
     spanning("window", size, at => at.plus(far)),
     spanning("table", size, at => at.times(int(1000))),

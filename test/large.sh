@@ -73,7 +73,8 @@ for workload in ["pairs", "blocks", "put_back", "far_first", "stack", "queue", "
 
 # Nor may a loop's step cost more for passing more gaps.
 crossings = [f"cross_{form}_{spared}" for form in ["cells", "window", "table"] for spared in [2, 200]]
-for workload in ["take_first", "take_again", "take_second", "take_far"] + crossings:
+backward = [f"back_{name}" for name in ["take", "again", "far", "cells", "window", "table"]]
+for workload in ["take_first", "take_again", "take_second", "take_far"] + crossings + backward:
     if not is_within_5_times((100_000, workload), (2_000_000, workload)):
         sys.exit(f"{workload} takes over 5 times as long for each step that passes more gaps")
 
