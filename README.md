@@ -50,10 +50,16 @@ script.stet describes each call.
 | Conditions | `.equals`, `.is_less_than`, `.is_at_most`, `.is_greater_than`, `.is_at_least`, `.has_type`, `both`, `either`, `negated` |
 | Arrays | `new_array`, `array_of`, `.at`, `.set`, `.push`, `.pop`, `.length`, `.resize` |
 | Ranges of an array | `.slice`, `.splice`, `.insert`, `.remove`, `.fill`, `.find`, `.sort` |
-| Statements | `assign`, `evaluate`, `when`, `repeat_while`, `for_range`, `for_each`, `leave_loop` |
+| Statements | `assign`, `evaluate`, `when`, `repeat_while`, `for_range`, `for_each`, `for_each_backward`, `leave_loop` |
 | Functions | `function`, `call`, `give_back` |
 
 A range runs from a start to just before an end, so `xs.sort(int(0), xs.length())` sorts all of `xs`. Except in a fill, a start or an end past the length counts as the length. A negative start, or an end before the start, is the fault `:bad_range`. Each `.slice` is a creation site, and takes an optional label.
+
+`for_each_backward` takes what `for_each` does, and goes from the highest index down. Each later pass takes the element that is then nearest below the last one's index, so use it to remove elements as you loop:
+
+```stet
+for_each_backward("i", "x", xs, [when(x.is_less_than(int(0)), [xs.remove(i, i.plus(int(1)))])])
+```
 
 A function may be nested 10,000 deep, and `Machine.new` refuses a deeper one with the mistake `:nested_too_deep`. A function's own statements are at depth 1, and every other statement or expression is one deeper than the one that directly holds it. Nothing limits a function's length, or the depth of calls as it runs.
 
@@ -71,7 +77,7 @@ morph.stet describes each of a `Machine`'s methods.
 Arrays that nothing can reach are freed as others are created and as a script stores, though never by the host's own `get`, `set`, `splice`, `fill`, `find` or `sort`. An array from `new_array` or `slice` is kept until you release it. Using one afterward fails with `:unknown_array`. Don't pass an array or a text from one machine to another, which can't always tell. The machine isn't a sandbox: a script can run forever, or fill memory.
 
 ## Speed
-Programs are compiled to register code. A loop that only calculates, reads, stores, tallies or creates arrays from literals is run in *batches* of up to 512 passes, one operation at a time. A pass that does anything else, such as a call, a pop or a fault, is run by itself. The answers are the same either way, and floats are added in the same order.
+Programs are compiled to register code. A loop that only calculates, reads, stores, tallies or creates arrays from literals is run in *batches* of up to 512 passes, one operation at a time. A pass that does anything else, such as a call, a pop or a fault, is run by itself. The answers are the same either way, and floats are added in the same order. A backward loop always runs one pass at a time, so pushing ints and then summing them takes about three times as long with one.
 
 `stet build load/main.stet -o tmp/load && tmp/load` times whole scripts. On a small virtual machine, that gave:
 
@@ -116,7 +122,7 @@ The proofs cover the arrays in every form, the heap that holds them, and these m
 
 - **Reading back.** A write stores exactly the value and type that it's given, and every other index reads as it did, so a gap stays a gap and a zero stays a zero. That holds as the array is converted, gets gaps, goes sparse or turns dense. Pushing, popping and resizing change only what they should, and none of these changes another array.
 - **Distant writes.** A write that skips more than 64 indexes past the last element adds no cells, converts none, and doesn't stretch a window toward itself. One into the middle of a gap, over 64 past the last cell, adds at most 4 cells for each outlier. Whatever is done to it, an array has at most 8 cells for each element, plus 64, and its window at most 16 for each outlier. These count cells, and not bytes.
-- **Loops.** A loop's step finds the first element from its cursor on, with its exact value, and moves the cursor just past it. A loop of those steps visits no index twice, and misses no element that stays in the array, whatever its passes store and wherever (engine/proved.stet). That a compiled `for_each` is such a loop is only tested.
+- **Loops.** A loop's step finds the first element from its cursor on, with its exact value, and moves the cursor just past it. A loop of those steps visits no index twice, and misses no element that stays in the array, whatever its passes store and wherever (engine/proved.stet). A backward step finds the last element below its cursor, with its exact value, and moves the cursor to it. A loop of those visits no index twice and misses none in the same way, and if it changes nothing it sees a forward loop's indexes and values in the opposite order. That a compiled `for_each` or `for_each_backward` is such a loop is only tested.
 - **Widening.** Setting, pushing, popping or resizing only changes the storage of an array's cells if an element in them wouldn't fit the old one. The new one is the narrowest that holds the cells' elements from before and after, except that floats give way to ints, and not bytes, if the array's site has learned ints.
 - **Sites.** An array starts out belonging to the site that it's created for, and no store or collection changes that. When a change turns its cells into ints or mixed, that site's storage becomes at least that wide, and nothing narrows it again. A new empty array starts with its site's storage. So does one that a batch makes from values that fit that storage, with no conversion. Once a site has learned ints, no setting, pushing, popping or resizing takes one of its arrays back to bytes.
 - **Memory.** Creating an array leaves every other one as it was, apart from any collection that comes with it. A collection spares the roots that it's given, the kept arrays, and any array that's held by one which it spares, and changes none of them. `keep` and `release` count exactly. That a running script gives it all of its roots is only tested.
@@ -128,7 +134,7 @@ The proofs cover the arrays in every form, the heap that holds them, and these m
 ## What's only tested
 - The rest of batching: which loops are batched, their arithmetic and conditions, whether their statements can safely be reordered, and how far a batch moves its loop. Random loops, of up to several batches, are compared with the same machine run one instruction at a time, down to faults, layouts and what the sites learn. So are loops of any three of nine kinds of statement on one array, and loops that pass arrays from one variable to another.
 - The compiler, the interpreter and `Machine.call`. Random programs are compared with a plain interpreter that keeps its arrays in hash maps.
-- For operations on ranges: which fault comes first, the order that a sort gives, that storage is no wider than needed and is converted once, that a slice's site learns, and that arrays go sparse and turn dense at the thresholds. Random operations on arrays of every form are compared with the plain interpreter's.
+- For operations on ranges: which fault comes first, the order that a sort gives, that storage is no wider than needed and is converted once, that a slice's site learns, and that arrays go sparse and turn dense at the thresholds, which for a distant fill is just when its loop would. Random operations on arrays of every form are compared with the plain interpreter's.
 - That those operations cost the same however many gaps they span, that adding at the end costs only what's added, and that they keep up with their loops on 1,000 or a million elements. test/large.sh times the first two and checks the peak memory of dropped slices, and slow/ranges.sh times the third.
 - The limit on nesting, with random nests of every kind of statement and expression on either side of it.
 - `elements`, `layout`, `sites`, `array_count` and texts.
@@ -138,6 +144,6 @@ The proofs cover the arrays in every form, the heap that holds them, and these m
 - That a site's later arrays skip a conversion over their whole life, and that the hash table's storage is no wider than its values have needed.
 - That the hash table's memory is in proportion to its elements. test/large.sh checks peak memory on large arrays.
 - That a write costs about the same however long its array is. test/large.sh times seven patterns of writes at two lengths, and slow/scattered.sh an eighth.
-- That a loop's step costs about the same however many gaps it passes. test/large.sh times worklists, and loops across gaps in cells, a window and the hash table, at two lengths.
+- That a loop's step costs about the same however many gaps it passes. test/large.sh times worklists, and loops across gaps in cells, a window and the hash table, in both directions and at two lengths.
 
 Ids, indexes, types and integer overflow are checked as a script runs.

@@ -119,6 +119,8 @@ pub fn seen_both_ways(id: ArrayId, edit heap: Heap) -> (List<Element>, List<Elem
     invariant heap.array_at(id).is_same_as(array) and left >= 0
     invariant registers[2] is :int(next)
       and next == (if backward.size == 0 { Int.max_value() } else { forward[left].index })
+
+    // So far, it has retraced the forward loop's last passes.
     invariant every k in 0..backward.size { identical(backward[k], forward[forward.size - 1 - k]) }
 
     :int(index) = registers[0] else panic("the step set it")
