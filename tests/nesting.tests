@@ -43,6 +43,8 @@ test "loops and branches that are too deep are refused" {
   set_time_limit(120s)
   expect run([nested(9998, loop_around)]) == :int(0)
   expect refusal(nested(9999, loop_around)) == too_deep
+  expect run([nested(9997, inner => for_each_backward("i", "x", array_of([one]), [inner]))])
+    == :int(0)
   expect refusal(nested(300_000, inner => when(bool(true), [inner]))) == too_deep
 }
 
