@@ -118,18 +118,25 @@ Programs are compiled to register code. A loop that only calculates, reads, stor
 Filling and appending mostly wait for memory, as their loops do. Each operation also has a fixed cost of some 50 to 100 ns, so a loop can be quicker for a range of fewer than about five elements.
 
 ## What's proved
-The proofs cover the arrays in every form, the heap that holds them, and these methods of `Machine`: `new_array`, `get`, `set`, `length`, `slice`, `splice`, `fill`, `find`, `sort`, `keep`, `release` and `collect`. They stop at the code that runs a script: that it makes the right calls is only tested. They're about calls that return, so that none panics or runs forever is only tested too.
+The proofs cover the arrays in every form, the heap that holds them, and these methods of `Machine`: `new_array`, `get`, `set`, `length`, `slice`, `splice`, `fill`, `find`, `sort`, `keep`, `release` and `collect`. Three things are only tested throughout:
+- That a running script makes the right calls on its arrays, including the steps of its loops.
+- That no call panics or runs forever, and how much time and memory it takes.
+- That a batch adds cells and widens storage just as its single writes would. What's said below of a distant write, and of widening, is proved for one write at a time, and not for a batch or an operation on a range.
+
+These are the proved rules:
 
 - **Reading back.** A write stores exactly the value and type that it's given, and every other index reads as it did, so a gap stays a gap and a zero stays a zero. That holds as the array is converted, gets gaps, goes sparse or turns dense. Pushing, popping and resizing change only what they should, and none of these changes another array.
 - **Distant writes.** A write that skips more than 64 indexes past the last element adds no cells, converts none, and doesn't stretch a window toward itself. One into the middle of a gap, over 64 past the last cell, adds at most 4 cells for each outlier. Whatever is done to it, an array has at most 8 cells for each element, plus 64, and its window at most 16 for each outlier. These count cells, and not bytes.
-- **Loops.** A loop's step finds the first element from its cursor on, with its exact value, and moves the cursor just past it. A loop of those steps visits no index twice, and misses no element that stays in the array, whatever its passes store and wherever (engine/proved.stet). A backward step finds the last element below its cursor, with its exact value, and moves the cursor to it. A loop of those visits no index twice and misses none in the same way, and if it changes nothing it sees a forward loop's indexes and values in the opposite order. That a compiled `for_each` or `for_each_backward` is such a loop is only tested.
+- **Loops.** Each step of a loop finds the nearest element ahead, or behind in a backward loop, with its exact value. Whatever its passes `set`, in any array, a loop visits no index twice, and misses no element that stays at its index throughout. If it changes nothing, a backward loop sees a forward one's indexes and values in the opposite order (engine/proved.stet).
+- **Loops that move elements** still go on by index, but can miss an element or see it twice. A forward loop that removes its own element misses the next, and a backward loop that inserts below its place misses the one that moves up to it. Only each step of such a loop is proved.
 - **Widening.** Setting, pushing, popping or resizing only changes the storage of an array's cells if an element in them wouldn't fit the old one. The new one is the narrowest that holds the cells' elements from before and after, except that floats give way to ints, and not bytes, if the array's site has learned ints.
 - **Sites.** An array starts out belonging to the site that it's created for, and no store or collection changes that. When a change turns its cells into ints or mixed, that site's storage becomes at least that wide, and nothing narrows it again. A new empty array starts with its site's storage. So does one that a batch makes from values that fit that storage, with no conversion. Once a site has learned ints, no setting, pushing, popping or resizing takes one of its arrays back to bytes.
-- **Memory.** Creating an array leaves every other one as it was, apart from any collection that comes with it. A collection spares the roots that it's given, the kept arrays, and any array that's held by one which it spares, and changes none of them. `keep` and `release` count exactly. That a running script gives it all of its roots is only tested.
-- **The host's calls.** `new_array`, `get`, `set`, `length`, `keep` and `release` refuse just the values and indexes that aren't valid, and `release` also an array that isn't kept. A refused `new_array`, `set` or `keep` changes nothing.
-- **Ranges.** A slice, a splice or a fill puts every element at its index with its exact value and type, leaves every gap a gap, and gives the right length, in every form of array and when an array is spliced into itself. So do a script's insert and remove. A find gives the lowest index whose value is equal, or a gap if there's none, though the equality itself is only tested. A sort leaves its range with each element as many times as before, and the gaps last. Their order is only tested. A splice, a fill, a find or a sort changes nothing else in that array or any other, and frees none. A slice leaves its source and the kept arrays as they were. If a splice, a fill or a sort turns an array's cells into ints or mixed, its site learns that.
+- **Memory.** Creating an array leaves every other one as it was, apart from any collection that comes with it. A collection spares the kept arrays, those that it's told are in use, and any array that's held by one which it spares. It changes none of them. `keep` and `release` count exactly. That a running script tells it of every array in use is only tested.
+- **The host's calls.** `new_array`, `get`, `set`, `length`, `keep` and `release` refuse just the values and indexes that aren't valid, and `release` also an array that isn't kept. A refused `new_array`, `set` or `keep` changes nothing. An array or a text from another machine may pass as valid, here and in the calls on a range.
+- **Ranges.** A slice, a splice or a fill puts every element at its index with its exact value and type, leaves every gap a gap, and gives the right length, in every form of array and when an array is spliced into itself. So do a script's insert and remove. A splice, a fill, a find or a sort changes nothing else in that array or any other, and frees none. A slice leaves its source and the kept arrays as they were. If a splice, a fill or a sort turns an array's cells into ints or mixed, its site learns that.
+- **Finding and sorting.** A find gives the lowest index whose value is equal, or a gap if there's none. Which values count as equal is only tested. A sort leaves its range with each element as many times as before, and the gaps last. That the elements are in ascending order is only tested.
 - **Faults on ranges.** The host's `slice`, `splice`, `fill` and `find` refuse just the arrays, ranges and values that aren't valid, `splice` also a length that would overflow, and `fill` over 2^56 elements. `sort` refuses a bad array or range too, but which elements it refuses is only tested. Any of the five that's refused leaves every array as it was.
-- **A batch's own reads and stores.** It finds a loop's next elements with none left out, and each lane that it reads gets exactly the element or length that it asks for. One statement's stores leave the elements that they would one lane at a time, provided that the statement's condition is a column of 0s and 1s. The additions that a tally makes in bulk give the sums that single ones would.
+- **Batches.** A batch finds a loop's next elements with none left out, and reads exactly the elements and lengths that its passes ask for. One statement's stores leave the same elements as they would one pass at a time, given which of the passes make them. Adding to many elements at once, as in counting keys, gives the sums that single additions would.
 
 ## What's only tested
 - The rest of batching: which loops are batched, their arithmetic and conditions, whether their statements can safely be reordered, and how far a batch moves its loop. Random loops, of up to several batches, are compared with the same machine run one instruction at a time, down to faults, layouts and what the sites learn. So are loops of any three of nine kinds of statement on one array, and loops that pass arrays from one variable to another.
