@@ -33,3 +33,39 @@ The notes or the README allow each of these, but it could hurt a user.
 - **A value from another machine can be taken for one of this machine's, with no fault.** Two new machines each made one array. `b.set` with a's array then overwrote an element of b's. `b.read_text` of a's text "ay" gave b's "bee".
 - **One fill with a wrong end stops the host.** Filling 0..2^40 with 1 ended the process at once with "stopped: Memory". Only a fill of over 2^56 elements is a fault.
 - **Arrays that were emptied by popping keep all of their memory.** A script pushed a million ints onto each of 100 arrays in turn, popped them all, and kept the empty array. It peaked at 765 MB, though it never had more than 8 MB of elements.
+
+## 2027-01-07, at ad3755d
+A second look, at what the review above left out. I found no wrong value, lost element or panic. I found one bug in the cost of calls, and one in storage. The three bugs above are still open, and I didn't run them again.
+
+### What I tried
+I added the package to a new project, as README.md says, and its example printed what it should.
+- 60,000 random programs of eight calls each, run as written, with batching stopped, and by the tests' plain interpreter. They had collections in the middle of expressions, functions with over 256 constants, four arrays from one site, tallies, inner loops, overflows and indexes up to the largest. Values agreed in all three, and faults, layouts and sites in the first two.
+- 8,400 repeated cycles of two to five small operations, on twelve shapes of array with half a million elements, several of them right at a threshold. None kept paying for a change of form: the slowest cycle took 34 microseconds.
+- Sorting 2 million bytes, ints, floats or mixed numbers in nine patterns, with many ties. All came out in order, each in under a second.
+- Loading 100,000 statements inside 9,000 loops or branches, a chain of 5 million arrays, and dropping sparse slices and arrays that hold themselves. All were fine.
+
+### Bugs, worst first
+The times are from a program made by `stet build`.
+
+**1. Each call takes time and memory for all of the constants in its function, even those in a branch that it doesn't take.**
+- Input: a function that builds a lookup table on first use, where `entries` is the 65,536 integers from 1,000 up. A script calls it 5 million times with the same `xs`, and sums the answers.
+  ```stet
+  function("look", ["xs", "i"], [
+    when(xs.length().equals(int(0)), [xs.splice(int(0), int(0), array_of(entries))]),
+    give_back(xs.at(i)),
+  ])
+  ```
+- Right: under a second, since the literal is evaluated once. README.md gives 25 ns for a call, and says that nothing limits a function's length. With the literal moved to a function of its own, the same script takes 0.35 s.
+- Seen: the right sum after **111 seconds**.
+- Recursion pays in memory. A function that calls itself 100,000 deep, and has a literal of 1,000 different integers in its base case only, peaked at **868 MB**. With the literal moved out, it stayed under 15.
+
+**2. When two empty arrays come from a site that has learned floats, a batched loop can give one the wrong storage.** Its values are right.
+- Input: `make` gives back `new_array()`. Run `call("make").push(float(0.5))`, and then assign `xs` and `ys` each a `call("make")`. Then run `for_range("i", int(0), int(1000), [xs.push(i), ys.push(int(1))])`.
+- Right: `ys` is in bytes, by rule 5. It only holds 1s, and gets its first in pass 0, while the site doesn't learn ints until pass 256. It is in bytes if the body also has a call, which stops batching.
+- Seen: `ys` is in **ints**, at eight times the memory. With 100 million passes the process peaked at 1,529 MB, against 860.
+- It goes wrong the other way too. With the body `[when(i.is_at_least(int(300)), [ys.push(int(1))]), xs.push(i)]`, the site has learned ints before `ys` gets an element, so rule 5 asks for ints. Unbatched it's in ints, and batched it's in bytes.
+
+### For the owner to decide
+The notes allow both of these, but they could hurt a user.
+- **Two early writes can send nearly all of a gapless array to the hash table.** Store 1 at index 1,000 and at a billion, and then at each index from 0 to 19,999,999 in order. That left 1,000 cells and 19,999,001 outliers, and took 4.3 s and 336 MB. Without the two early writes it took 0.024 s and 21 MB. With only the one at a billion, it took 1.3 s and 21 MB.
+- **Resizing in steps keeps an array's memory, as popping does.** A script filled each of 100 arrays with a million ints, and cut it to six tenths of its length until 10 or fewer were left. It peaked at 763 MB. Cutting to four tenths each time, it stayed under 15. NOTES.md says that resizing to less than half gives memory back, which holds only if one resize does that.
