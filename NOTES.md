@@ -1,7 +1,7 @@
 # Notes
 
 ## Open questions
-- Should rule 16 also cover a fill that skips 64 indexes or fewer? Today such a fill counts all of its elements at once, so it can keep a thin array dense where its loop wouldn't. With one element at 64, filling 120..130 gives 130 cells, and its loop 10 outliers. It's left so, since existing scripts keep their layouts.
+None.
 
 ## Rules that must always hold
 1. An element reads back with exactly the value and type that I stored, whatever happened to the array since.
@@ -28,6 +28,7 @@
 - An array with elements never narrows by itself, so overwriting the one float among integers leaves it mixed.
 - A fill or a splice widens the storage for the elements that it overwrites too, as a write does. So filling all of `[1, 2]` with 0.5 makes it mixed, and its site learns that.
 - The elements that an operation on a range stores or moves get cells by the same thresholds as writes in order of index, starting from the cells that the array had before.
+- A fill that skips 64 indexes or fewer counts all of its elements at once, so it can keep a thin array dense where its loop wouldn't. With one element at 64, filling 120..130 gives 130 cells, and its loop 10 outliers.
 - Inserting a gap moves what follows up by one. A short form's bad range is reported like any other, so inserting at -1 gives the range -1..-1.
 - A site learns neither that its arrays go sparse nor the storage of their far elements, until those join the cells. That's why rule 6 speaks of cells.
 - A site only moves one way along bytes, floats, ints, mixed. One that makes both integer and float arrays starts them as ints, and each float array switches for free at its first element.
