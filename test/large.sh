@@ -8,6 +8,7 @@ stet build bench/main.stet -o "$work/bench"
 stet build load/main.stet -o "$work/load"
 stet build bench/rows.stet -o "$work/rows"
 stet build bench/ranges.stet -o "$work/ranges"
+stet build bench/costs.stet -o "$work/costs"
 "$work/bench" 1000000
 "$work/load"
 
@@ -51,6 +52,9 @@ peaks_below 80 rows released
 peaks_below 80 ranges script_slices
 peaks_below 80 ranges host_slices
 peaks_below 100 ranges gaps
+
+# A find doesn't pay for the elements past its match.
+"$work/costs" late_gap
 
 # The limits leave room for caches, and the best of three tries for a busy machine.
 python3 - "$work/bench" <<'PYTHON'
