@@ -25,6 +25,18 @@ fn ensure_within_a_second(what: Str, start: MonotonicTime) {
   ensure(taken < 1s, "{what} within a second, and it took {taken}")
 }
 
+// `time` takes whether to include something that should cost little or nothing. The limit leaves
+// room for caches, and the best of three tries for a busy machine.
+fn ensure_little_cost<E>(what: Str, time: fn(Bool) -> Duration fails E) {
+  limit = min(time(false), time(false)) * 4 + 2ms
+  var taken = time(true)
+  for _ in 0..2 {
+    if taken >= limit { taken = time(true) }
+  }
+
+  ensure(taken < limit, "{what} within {limit}, and it took {taken}")
+}
+
 // Finds each x in turn, and gives back how many there were and the index of the last.
 fn find_each() -> Function {
   function(
@@ -65,9 +77,45 @@ fn check_late_gap() {
   }
 }
 
+// Tries every storage in every form of array, with gaps in any place past the match.
+fn check_finds() {
+  size = 300_000
+  var machine = Machine.new([])
+  pairs: List<(Value, Value)> = [
+    (:int(97), :int(10)),
+    (:int(1000), :int(10)),
+    (:int(1000), :float(10.0)),
+    (:float(0.5), :float(1.5)),
+    (machine.text("word"), :int(10)),
+    (:int(97), :gap),
+  ]
+
+  // These give cells, a window and a hash table.
+  for (first, stride) in [(0, 1), (1 << 40, 1), (0, 1000)] {
+    for (usual, rare) in pairs {
+      array = machine.new_array()
+      for at in 0..size { machine.set(array, first + at * stride, usual) }
+      goal = first + 20 * stride
+      machine.set(array, goal, rare)
+      for gap_at in [size, size - 2, size / 2, 100] {
+        machine.set(array, first + gap_at * stride, :gap)
+        ensure_little_cost("finds of {rare} among {usual}, with a gap at {gap_at},", is_long => {
+          end = if is_long { machine.length(array) } else { goal + 1 }
+          start = Clock.monotonic()
+          for _ in 0..20_000 { _ = machine.find(array, first, end, rare) }
+          Clock.monotonic() - start
+        })
+      }
+
+      machine.release(array)
+    }
+  }
+}
+
 fn main() -> u8 {
   match Env.args() {
     [name] if name == "late_gap" => check_late_gap()
+    [name] if name == "finds" => check_finds()
     else => {
       Log.line("usage: costs CHECK")
       return 2

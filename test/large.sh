@@ -55,6 +55,7 @@ peaks_below 100 ranges gaps
 
 # A find doesn't pay for the elements past its match.
 "$work/costs" late_gap
+"$work/costs" finds
 
 # The limits leave room for caches, and the best of three tries for a busy machine.
 python3 - "$work/bench" <<'PYTHON'
