@@ -19,6 +19,9 @@ import ./runs { Piece }
 import ./storage { Storage, narrowest_for }
 import ./values { Values }
 
+// How many cells ahead a find looks for a gap, before it has examined any.
+const first_reach = 256
+
 // The last cell always has an element, and the contents of a gap's cell mean nothing.
 pub type Dense { cells: Cells, gaps: Gaps, gap_count: Int }
   claim every at: Int {
@@ -148,11 +151,18 @@ pub fn Dense.find(self, from: Int, to: Int, wanted: Value) -> Int? {
   proved require wanted is not :gap
   claim is_first(at => is_equal(@value_at(at), wanted), from, to, result)
 
-  var next = from
-  while @run_in(next, to) is some((start, end)) {
+  // A run of elements may end far past the match, so the search for its end only looks about as far
+  // ahead as the number of elements that have been examined.
+  limit = min(to, @cells.count())
+  var next = from, reach = first_reach
+  while next < limit {
     invariant next >= from and every at in from..next { not is_equal(@value_at(at), wanted) }
 
+    start = @gaps.skip(next)
+    if start >= limit { break }
+    end = @gaps.first_in(start, min(limit, start + reach))
     if @cells.find(start, end, wanted) is some(index) { return index }
+    reach += end - start
     next = end
   }
 
