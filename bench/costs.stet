@@ -2,10 +2,14 @@
 // run. Each one times itself, and test/large.sh watches its peak memory.
 
 import morph { Machine, Value }
-import morph/script { Function, array_of, assign, function, give_back, int, local, repeat_while }
+import morph/script {
+  Expr, Function, array_of, assign, call, for_range, function, give_back, int, local, new_array,
+  repeat_while, when,
+}
 
 const xs = local("xs")
 const x = local("x")
+const n = local("n")
 const i = local("i")
 const zero = int(0)
 const one = int(1)
@@ -112,10 +116,55 @@ fn check_finds() {
   }
 }
 
+fn integers(first: Int, count: Size) -> Expr {
+  array_of(List.filled_by(count, at => int(first + at)))
+}
+
+fn check_lookups() {
+  total = local("total")
+  fill = xs.splice(zero, zero, integers(1000, 65_536))
+  entry = call("look", [xs, i.remainder(int(65_536))])
+  var machine = Machine.new([
+    function("look", ["xs", "i"], [when(xs.length().equals(zero), [fill]), give_back(xs.at(i))]),
+    function(
+      "main",
+      [],
+      [
+        assign("xs", new_array()),
+        assign("total", zero),
+        for_range("i", zero, int(5_000_000), [assign("total", total.plus(entry))]),
+        give_back(total),
+      ],
+    ),
+  ])
+
+  start = Clock.monotonic()
+  answer = machine.call("main")
+  ensure_within_a_second("five million lookups", start)
+  ensure(answer == :int(168_391_808_096), "another sum than {answer}")
+}
+
+fn check_base_case() {
+  var machine = Machine.new([
+    function(
+      "depth",
+      ["n"],
+      [
+        when(n.equals(zero), [give_back(integers(1000, 1000).length())]),
+        give_back(one.plus(call("depth", [n.minus(one)]))),
+      ],
+    ),
+  ])
+
+  ensure(machine.call("depth", [:int(100_000)]) == :int(101_000), "a depth of 101,000")
+}
+
 fn main() -> u8 {
   match Env.args() {
     [name] if name == "late_gap" => check_late_gap()
     [name] if name == "finds" => check_finds()
+    [name] if name == "lookups" => check_lookups()
+    [name] if name == "base_case" => check_base_case()
     else => {
       Log.line("usage: costs CHECK")
       return 2

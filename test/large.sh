@@ -57,6 +57,10 @@ peaks_below 100 ranges gaps
 "$work/costs" late_gap
 "$work/costs" finds
 
+# Nor does a call pay for a branch that it doesn't take.
+peaks_below 40 costs base_case
+"$work/costs" lookups
+
 # The limits leave room for caches, and the best of three tries for a busy machine.
 python3 - "$work/bench" <<'PYTHON'
 import subprocess, sys
