@@ -3,8 +3,8 @@
 
 import morph { Machine, Value }
 import morph/script {
-  Expr, Function, array_of, assign, call, for_range, function, give_back, int, local, new_array,
-  repeat_while, when,
+  Expr, Function, Statement, array_of, assign, call, evaluate, float, for_range, function,
+  give_back, int, local, negated, new_array, repeat_while, text, when,
 }
 
 const xs = local("xs")
@@ -159,12 +159,69 @@ fn check_base_case() {
   ensure(machine.call("depth", [:int(100_000)]) == :int(101_000), "a depth of 101,000")
 }
 
+const bulk_size = 1000
+
+// Each kind of thing that a long stretch of code can have many of.
+fn bulks() -> List<(Text, List<Statement>)> {
+  numbers = List.filled_by(bulk_size, at => 1000 + at)
+  sums = numbers.map(number => n.plus(int(number)))
+  var nest = n
+  for _ in numbers { nest = n.plus(n).plus(nest) }
+  [
+    ("integers", [evaluate(integers(1000, bulk_size))]),
+    ("texts", [evaluate(array_of(numbers.map(number => text("{number}"))))]),
+    ("rows", [evaluate(array_of(numbers.map(number => array_of([float(F64(number))]))))]),
+    ("sums", [evaluate(array_of(sums))]),
+    ("pushes", numbers.map(number => n.push(int(number)))),
+    ("cases", numbers.map(number => when(n.equals(int(-number)), [give_back(int(number))]))),
+    ("variables", numbers.map(number => assign("v{number}", n))),
+    ("arguments", [evaluate(call("wide", List.filled(bulk_size, n.plus(n))))]),
+    ("operands", [evaluate(nest)]),
+  ]
+}
+
+// Each way for a function to pass over some code. It calls itself n deep, and gives back n.
+fn bypasses(bulk: [Statement]) -> List<List<Statement>> {
+  is_negative = n.is_less_than(zero)
+  rest: List<Statement> = [
+    when(n.equals(zero), [give_back(zero)]),
+    assign("x", call("depth", [n.minus(one)])),
+    give_back(x.plus(one)),
+  ]
+
+  [
+    [when(is_negative, bulk)] + rest,
+    [when(negated(is_negative), rest, bulk)],
+    rest + bulk,
+    [repeat_while(is_negative, bulk)] + rest,
+    [for_range("i", zero, one, [when(is_negative, bulk)] + rest)],
+    [when(is_negative, bulk), when(is_negative, bulk)] + rest,
+  ]
+}
+
+fn check_branches() {
+  wide = function("wide", List.filled_by(bulk_size, at => "v{at}"), [])
+  for (name, bulk) in bulks() {
+    for way, lean in bypasses([]) {
+      ensure_little_cost("calls that pass over {name} in way {way}", is_bulky => {
+        body = if is_bulky { bypasses(bulk)[way] } else { lean }
+        var machine = Machine.new([function("depth", ["n"], body), wide])
+        start = Clock.monotonic()
+        ensure(machine.call("depth", [:int(100_000)]) == :int(100_000), "the depth")
+        for _ in 0..100_000 { _ = machine.call("depth", [:int(1)]) }
+        Clock.monotonic() - start
+      })
+    }
+  }
+}
+
 fn main() -> u8 {
   match Env.args() {
     [name] if name == "late_gap" => check_late_gap()
     [name] if name == "finds" => check_finds()
     [name] if name == "lookups" => check_lookups()
     [name] if name == "base_case" => check_base_case()
+    [name] if name == "branches" => check_branches()
     else => {
       Log.line("usage: costs CHECK")
       return 2
