@@ -27,6 +27,8 @@ pub type Instruction =
   | set(Register, Register, Register)
   | push(Register, Register)
   | resize(Register, Register)
+  // Adds a constant to a literal's array. It takes no register, since a table may have thousands.
+  | push_constant(Register, Value)
   // In these, the array is followed by the start and the end of a range.
   | slice(Register, Register, Register, Register, u32)  // The number is the site's.
   | find(Register, Register, Register, Register, Register)
@@ -64,6 +66,7 @@ pub fn Instruction.may_take_memory(self) -> Bool {
     | :pop(_, _)
     | :set(_, _, _)
     | :push(_, _)
+    | :push_constant(_, _)
     | :resize(_, _)
     | :batch(_)
     | :slice(_, _, _, _, _)

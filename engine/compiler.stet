@@ -4,6 +4,7 @@ import ../batch/plan { Source }
 import ../batch/planner { plan_loop }
 import ../fault { InvalidProgram, Mistake, max_nesting }
 import ../script { Expr, Function, Statement }
+import ../value { Value }
 import ./code { Address, Code, Instruction, Register, Routine, SiteName }
 import ./frame_layout { FrameLayout }
 import ./nesting
@@ -211,14 +212,18 @@ fn Compiler.branch_on_pair(
 // Returns a register that will have the expression's value. A variable needs no copy, because no
 // expression can assign to it.
 fn Compiler.operand(edit self, expr: Expr) -> Register fails Mistake {
+  if @constant_value(expr) is some(value) { return @layout.constant(value) }
+  if expr is :local(name) { @layout.variable_to_read(name) } else { @temporary_with(expr) }
+}
+
+fn Compiler.constant_value(edit self, expr: Expr) -> Value? {
   match expr {
-    :gap => @layout.constant(:gap)
-    :bool(truth) => @layout.constant(:bool(truth))
-    :int(n) => @layout.constant(:int(n))
-    :float(x) => @layout.constant(:float(x))
-    :text(contents) => @layout.constant(:text(@texts.intern(contents)))
-    :local(name) => @layout.variable_to_read(name)
-    else => @temporary_with(expr)
+    :gap => :gap
+    :bool(truth) => :bool(truth)
+    :int(n) => :int(n)
+    :float(x) => :float(x)
+    :text(contents) => :text(@texts.intern(contents))
+    else => none
   }
 }
 
@@ -275,7 +280,12 @@ fn Compiler.array_into(edit self, to: Register, items: [Expr], label: Str) fails
   @layout.take_temporary()
   in_use = @layout.temporaries_in_use
   for item in items {
-    @emit(:push(array, @operand(item)))
+    if @constant_value(item) is some(value) {
+      @emit(:push_constant(array, value))
+    } else {
+      @emit(:push(array, @operand(item)))
+    }
+
     @layout.free_temporaries(in_use)
   }
 

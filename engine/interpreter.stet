@@ -78,6 +78,9 @@ inline fn Interpreter.run_to_end(
           fail Fault.bad_index(Int.max_value())
         }
       }
+      :push_constant(array, item) => {
+        if not heap.push(as_array(registers[array]), item) { panic("no literal is that long") }
+      }
       :resize(array, length) =>
         heap.resize(as_array(registers[array]), as_length(registers[length]))
       :slice(to, array, start, end, site) => {

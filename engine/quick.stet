@@ -102,6 +102,11 @@ inline fn run_frame(
         :array(id) = registers[array] else break
         if not heap.push(id, registers[item]) { break }
       }
+      :push_constant(array, item) => {
+        if heap.is_collection_due() { break }
+        :array(id) = registers[array] else break
+        if not heap.push(id, item) { break }
+      }
       :jump(target) => {
         at = target
         continue

@@ -29,6 +29,7 @@ pub type Quick =
   | pop(Near, Near)
   | set(Near, Near, Near)
   | push(Near, Near)
+  | push_constant(Near, Value)
   | call(Near, u32, u32)
   | give_back(Near)
   | jump(Address)
@@ -83,6 +84,7 @@ fn with_registers(instruction: Instruction) -> Quick? {
     :pop(to, array) => :pop(try near(to), try near(array))
     :set(array, index, item) => :set(try near(array), try near(index), try near(item))
     :push(array, item) => :push(try near(array), try near(item))
+    :push_constant(array, item) => :push_constant(try near(array), item)
     :call(to, number, first_argument) => :call(try near(to), number, first_argument)
     :give_back(answer) => :give_back(try near(answer))
     :jump(target) => :jump(target)
