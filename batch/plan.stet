@@ -91,3 +91,14 @@ pub data Plan {
   // The column whose last lane each variable is left with.
   results: List<(Register, Node)> = [],
 }
+
+// Lists the registers that a batch reads or changes, apart from its source's.
+pub fn Plan.registers(self) -> List<Register> {
+  var registers = @results.map(((variable, _)) => variable)
+  for step in @steps {
+    if step is :register(register) { registers.push(register) }
+  }
+
+  if @tally is some(tally) and tally.variable is some(variable) { registers.push(variable) }
+  registers
+}

@@ -2,6 +2,7 @@
 
 import ../batch/plan { Plan }
 import ../value { Type, Value }
+import ./pages { Page }
 import ./quick_code { Quick }
 
 // A position in the running function's frame.
@@ -41,6 +42,8 @@ pub type Instruction =
   // Takes the routine's number, and where the registers of its arguments start in Code.arguments.
   | call(Register, u32, u32)
   | give_back(Register)
+  // In a shared frame, this comes before a call first uses a variable or a temporary in the page.
+  | take_page(Page)
   | jump(Address)
   // These jump if the answer to their test is the Bool.
   | jump_if(Register, Bool, Address)
@@ -96,10 +99,13 @@ pub data Routine {
   name: Text,
   parameter_count: Size,
   start: Address,
-  // The registers at the start of a call. Parameters come first, and constants have their values,
-  // so no instruction has to load one.
+  // The registers that a call puts on the stack. Parameters come first, and constants have their
+  // values, so no instruction has to load one.
   frame: List<Value>,
-  // The registers that hold the parts of expressions and the state of loops.
+  // Where its registers start in `Code.shared_frames`, if it's large. Then `frame` only passes on
+  // the arguments.
+  home: Size?,
+  // The registers that hold the parts of expressions and the state of loops, in ascending order.
   temporaries: List<Register>,
 }
 
@@ -113,6 +119,8 @@ pub data Code {
   arguments: List<Register> = [],
   plans: List<Plan> = [],
   routines: List<Routine> = [],
+  // The registers of each large routine as a call starts, in whole pages.
+  shared_frames: List<Value> = [],
   routine_numbers: Map<Text, u32> = Map(),
   sites: List<SiteName> = [],
 }

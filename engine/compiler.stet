@@ -17,6 +17,9 @@ type Jumps = List<Address>
 // The target that a jump has until then.
 const unknown: Address = 0xffff_ffff
 
+// A function with more registers than this has a shared frame, as pages.stet describes.
+const max_copied_registers = 64
+
 type Compiler {
   code: Code,
   texts: Texts,
@@ -27,12 +30,20 @@ type Compiler {
   loop_exits: List<Jumps> = [],
 }
 
+// It takes compiling a function to count its registers, so a program with a large one is compiled
+// again.
 pub fn compile(functions: [Function]) -> (Code, Texts) fails InvalidProgram {
+  (code, texts) = compile_with(functions, List.filled(functions.size, false))
+  are_large = code.routines.map(routine => routine.frame.size > max_copied_registers)
+  if are_large.has(true) { compile_with(functions, are_large) } else { (code, texts) }
+}
+
+fn compile_with(functions: [Function], are_large: [Bool]) -> (Code, Texts) fails InvalidProgram {
   var compiler = Compiler {
     code: Code {},
     texts: Texts.new(),
     parameter_counts: functions.map(function => function.parameters.size),
-    layout: FrameLayout.new(),
+    layout: FrameLayout.new(none),
   }
 
   for number, function in functions {
@@ -43,8 +54,8 @@ pub fn compile(functions: [Function]) -> (Code, Texts) fails InvalidProgram {
     compiler.code.routine_numbers[function.name] = u32(number)
   }
 
-  for function in functions {
-    compiler.function(function) catch mistake {
+  for number, function in functions {
+    compiler.function(function, are_large[number]) catch mistake {
       fail InvalidProgram { function: function.name, mistake }
     }
   }
@@ -52,12 +63,13 @@ pub fn compile(functions: [Function]) -> (Code, Texts) fails InvalidProgram {
   (take compiler.code, take compiler.texts)
 }
 
-fn Compiler.function(edit self, function: Function) fails Mistake {
+fn Compiler.function(edit self, function: Function, is_large: Bool) fails Mistake {
   if not nesting.block_fits(function.body, max_nesting) { fail Mistake.nested_too_deep }
   @function_name = function.name
-  @layout = FrameLayout.new()
+  @layout = FrameLayout.new(if is_large { @code.shared_frames.size } else { none })
   for position, name in function.parameters {
     if @layout.variable_to_assign(name) != position { fail Mistake.duplicate_parameter(name) }
+    _ = @layout.page_to_take(u32(position))  // A call takes these as it starts.
   }
 
   start = @next_address()
@@ -65,23 +77,27 @@ fn Compiler.function(edit self, function: Function) fails Mistake {
   @statement(:give_back(:gap))
   if @layout.unassigned_name() is some(name) { fail Mistake.unknown_variable(name) }
   @code.quick.append(@code.instructions[start..].map(each => quick_form(each, @layout.frame)))
+  if is_large { @code.shared_frames.extend(@layout.frame) }
   @code.routines.push(Routine {
     name: function.name,
     parameter_count: function.parameters.size,
     start,
-    frame: @layout.frame,
+    frame: if is_large { List.filled(function.parameters.size, :gap) } else { @layout.frame },
+    home: @layout.home,
     temporaries: @layout.temporaries,
   })
 }
 
 fn Compiler.block(edit self, statements: [Statement]) fails Mistake {
+  page_count = @layout.pages.size
   for statement in statements { @statement(statement) }
+  @layout.forget_pages(page_count)
 }
 
 fn Compiler.statement(edit self, statement: Statement) fails Mistake {
   in_use = @layout.temporaries_in_use
   match statement {
-    :assign(name, value) => @evaluate_into(@layout.variable_to_assign(name), value)
+    :assign(name, value) => @evaluate_into(@variable(name), value)
     :give_back(value) => @emit(:give_back(@operand(value)))
     :evaluate(expr) => _ = @operand(expr)
     :set(array, index, item) => @emit(:set(@operand(array), @operand(index), @operand(item)))
@@ -107,23 +123,23 @@ fn Compiler.statement(edit self, statement: Statement) fails Mistake {
       @close_loop(@branch(condition, true), start)
     }
     :for_range(name, first, end, body) => {
-      variable = @layout.variable_to_assign(name)
+      variable = @variable(name)
       counter = @temporary_with(first)
       limit = @temporary_with(end)
       start = @loop_body(statement, :range(counter, limit), body)
       @close_loop(@emit_jump(:next_in_range(variable, counter, limit, unknown)), start)
     }
     :for_each(index_name, item_name, source, body) => {
-      index = @layout.variable_to_assign(index_name)
-      item = @layout.variable_to_assign(item_name)
+      index = @variable(index_name)
+      item = @variable(item_name)
       array = @temporary_with(source)
       cursor = @temporary_with(:int(0))
       start = @loop_body(statement, :elements(cursor, array), body)
       @close_loop(@emit_jump(:next_element(index, item, array, cursor, unknown)), start)
     }
     :for_each_backward(index_name, item_name, source, body) => {
-      index = @layout.variable_to_assign(index_name)
-      item = @layout.variable_to_assign(item_name)
+      index = @variable(index_name)
+      item = @variable(item_name)
       array = @temporary_with(source)
       cursor = @temporary_with(:int(Int.max_value()))  // Every index is below this.
       start = @loop_body(statement, none, body)
@@ -151,14 +167,19 @@ fn Compiler.loop_body(
   start = @next_address()
   first_site = u32(@code.sites.size)
   @loop_exits.push([])
-  @block(body)
-  @land(to_test)
+  page_count = @layout.pages.size
+  for inner in body { @statement(inner) }
+  body_end = @next_address()
   sites = (first_site, u32(@code.sites.size))
   if source is some(passes) and plan_loop(statement, passes, sites, @layout, @texts) is some(plan) {
+    for register in plan.registers() { _ = @use(register) }
     @emit(:batch(u32(@code.plans.size)))
     @code.plans.push(plan)
   }
 
+  // In a shared frame the first batch comes after a pass, so that a loop with none takes no pages.
+  @layout.forget_pages(page_count)
+  @aim(to_test, if @layout.home is none { body_end } else { @next_address() })
   start
 }
 
@@ -203,7 +224,9 @@ fn Compiler.branch_on_pair(
   wanted: Bool,
 ) -> Jumps fails Mistake {
   decided = @branch(first, decisive)
+  page_count = @layout.pages.size
   jumps = @branch(second, wanted)
+  @layout.forget_pages(page_count)
   if decisive == wanted { return decided + jumps }
   @land(decided)
   jumps
@@ -213,7 +236,7 @@ fn Compiler.branch_on_pair(
 // expression can assign to it.
 fn Compiler.operand(edit self, expr: Expr) -> Register fails Mistake {
   if @constant_value(expr) is some(value) { return @layout.constant(value) }
-  if expr is :local(name) { @layout.variable_to_read(name) } else { @temporary_with(expr) }
+  if expr is :local(name) { @use(@layout.variable_to_read(name)) } else { @temporary_with(expr) }
 }
 
 fn Compiler.constant_value(edit self, expr: Expr) -> Value? {
@@ -228,7 +251,7 @@ fn Compiler.constant_value(edit self, expr: Expr) -> Value? {
 }
 
 fn Compiler.temporary_with(edit self, expr: Expr) -> Register fails Mistake {
-  register = @layout.next_temporary()
+  register = @use(@layout.next_temporary())
   @evaluate_into(register, expr)
   @layout.take_temporary()
   register
@@ -274,7 +297,7 @@ fn Compiler.evaluate_into(edit self, to: Register, expr: Expr) fails Mistake {
 }
 
 fn Compiler.array_into(edit self, to: Register, items: [Expr], label: Str) fails Mistake {
-  array = if items.is_empty() { to } else { @layout.next_temporary() }
+  array = if items.is_empty() { to } else { @use(@layout.next_temporary()) }
   @emit(:new_array(array, @new_site(label)))
   if items.is_empty() { return }
   @layout.take_temporary()
@@ -306,6 +329,14 @@ fn Compiler.call_into(edit self, to: Register, name: Str, arguments: [Expr]) fai
   @layout.free_temporaries(in_use)  // The caller doesn't hold its arguments as it waits.
   @emit(:call(to, number, u32(@code.arguments.size)))
   @code.arguments.append(registers)
+}
+
+fn Compiler.variable(edit self, name: Str) -> Register { @use(@layout.variable_to_assign(name)) }
+
+// Every variable and temporary passes through here before an instruction names it.
+fn Compiler.use(edit self, register: Register) -> Register {
+  if @layout.page_to_take(register) is some(page) { @emit(:take_page(page)) }
+  register
 }
 
 fn Compiler.next_address(self) -> Address { u32(@code.instructions.size) }

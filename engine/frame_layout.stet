@@ -3,6 +3,7 @@
 import ../value { Type, Value, type_of }
 import ../word { word_of }
 import ./code { Register }
+import ./pages { Page, page_size }
 
 type Variable { register: Register, is_assigned: Bool }
 
@@ -13,13 +14,27 @@ pub type FrameLayout {
   // The first `temporaries_in_use` of these are taken.
   pub readonly temporaries: List<Register> = [],
   pub readonly temporaries_in_use: Size = 0,
+  pub readonly home: Size?,  // As in `Routine`.
+  next_constant: Size = 0,
+  next_variable: Size = 0,  // Or the next temporary.
+  // The pages that a call is sure to have taken by this point, in the order that it takes them.
+  pub readonly pages: List<Page> = [],
+  page_set: Set<Page> = Set(),
 }
 
-pub fn FrameLayout.new() -> FrameLayout { FrameLayout {} }
+pub fn FrameLayout.new(home: Size?) -> FrameLayout { FrameLayout { home } }
 
-fn FrameLayout.add_register(edit self, value: Value) -> Register {
-  @frame.push(value)
-  u32(@frame.size - 1)
+// In a shared frame, constants have pages of their own, which no call has to take.
+fn FrameLayout.add_register(edit self, value: Value, is_constant: Bool = false) -> Register {
+  edit next = if is_constant { @next_constant } else { @next_variable }
+  if @home is none or next % page_size == 0 {
+    next = @frame.size
+    @frame.grow_by(if @home is none { 1 } else { page_size }, :gap)
+  }
+
+  @frame[next] = value
+  next += 1
+  u32(next - 1)
 }
 
 pub fn FrameLayout.variable_to_read(edit self, name: Str) -> Register {
@@ -50,7 +65,7 @@ pub fn FrameLayout.unassigned_name(self) -> Text? {
 pub fn FrameLayout.constant(edit self, value: Value) -> Register {
   key = (type_of(value), word_of(value))
   if @constants.get(key) is some(register) { return register }
-  register = @add_register(value)
+  register = @add_register(value, is_constant: true)
   @constants[key] = register
   register
 }
@@ -65,3 +80,17 @@ pub fn FrameLayout.take_temporary(edit self) { @temporaries_in_use += 1 }
 
 // Frees the temporaries that were taken since `temporaries_in_use` had this value.
 pub fn FrameLayout.free_temporaries(edit self, in_use: Size) { @temporaries_in_use = in_use }
+
+// Notes that the code uses a register here, and returns its page if a call may not have that yet.
+pub fn FrameLayout.page_to_take(edit self, register: Register) -> Page? {
+  page = u32((try @home + register) / page_size)
+  if @page_set.has(page) { return none }
+  @page_set.add(page)
+  @pages.push(page)
+  page
+}
+
+// Forgets the pages after the first `count`, at the end of code that a call may skip.
+pub fn FrameLayout.forget_pages(edit self, count: Size) {
+  for page in @pages.split_off(count) { _ = @page_set.swap_remove(page) }
+}

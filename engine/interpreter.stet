@@ -15,7 +15,7 @@ import ./walk { Walk }
 pub type Interpreter { stack: Stack, runner: Runner }
 
 pub fn Interpreter.new(code: Code) -> Interpreter {
-  Interpreter { stack: Stack.new(), runner: Runner.new(code.plans.size) }
+  Interpreter { stack: Stack.new(code), runner: Runner.new(code.plans.size) }
 }
 
 pub fn Interpreter.run(
@@ -26,14 +26,13 @@ pub fn Interpreter.run(
   routine: u32,
   arguments: [Value],
 ) -> Value fails CallFailed {
-  var frame = @stack.open_frame(code, routine, 0)
-  @stack.registers[..arguments.size].copy_from(arguments)
+  var frame = @stack.start(code, routine, arguments)
   answer = @run_to_end(code, texts, edit heap, edit frame) catch fault {
-    @stack.clear()
+    @stack.clear(code)
     fail CallFailed { function: code.routines[frame.routine].name, fault }
   }
 
-  @stack.clear()
+  @stack.clear(code)
   answer
 }
 
@@ -52,8 +51,7 @@ inline fn Interpreter.run_to_end(
     instruction = code.instructions[frame.next]
     frame.next += 1
     if heap.is_collection_due() and instruction.may_take_memory() {
-      @stack.forget_spent_values(code, frame)
-      heap.collect(@stack.registers[..frame.end])
+      @stack.collect(code, frame, edit heap)
     }
 
     edit registers = @stack.registers[frame.base..]
@@ -113,6 +111,7 @@ inline fn Interpreter.run_to_end(
         frame =
           @stack.give_back(code, frame, value) else return @stack.registers[frame.base + value]
       }
+      :take_page(page) => @stack.take_page(code, page)
       :jump(target) => frame.next = target
       :jump_if(condition, wanted, target) => {
         if as_bool(registers[condition]) == wanted { frame.next = target }

@@ -29,12 +29,16 @@ pub fn run(
         frame = stack.call(code, frame, to, number, first_argument)
       }
       :give_back(answer) => frame = stack.give_back(code, frame, answer) else return frame
+      :take_page(page) => {
+        frame.next += 1
+        stack.take_page(code, page)
+      }
       else => return frame
     }
   }
 }
 
-// Returns the address of the first instruction that it couldn't run, or that leaves the frame.
+// Returns the address of the first instruction that it couldn't run, or that needs the stack.
 inline fn run_frame(
   code: [Quick],
   start: Address,
@@ -47,7 +51,7 @@ inline fn run_frame(
   var at = Int(start)
   loop {
     match code[at] {
-      :general | :call(_, _, _) | :give_back(_) => break
+      :general | :call(_, _, _) | :give_back(_) | :take_page(_) => break
       :move(to, from) => registers[to] = registers[from]
       :add(to, a, b) => registers[to] = operators.add(registers[a], registers[b]) catch _ { break }
       :subtract(to, a, b) => {

@@ -3,6 +3,7 @@
 
 import ../value { Type, Value }
 import ./code { Address, Instruction, Register }
+import ./pages { Page }
 
 // These only reach a frame's first registers, so that their numbers need no check.
 pub const near_count = 256
@@ -32,6 +33,7 @@ pub type Quick =
   | push_constant(Near, Value)
   | call(Near, u32, u32)
   | give_back(Near)
+  | take_page(Page)
   | jump(Address)
   | jump_if(Near, Bool, Address)
   | jump_if_less(Near, Near, Bool, Address)
@@ -87,6 +89,7 @@ fn with_registers(instruction: Instruction) -> Quick? {
     :push_constant(array, item) => :push_constant(try near(array), item)
     :call(to, number, first_argument) => :call(try near(to), number, first_argument)
     :give_back(answer) => :give_back(try near(answer))
+    :take_page(page) => :take_page(page)
     :jump(target) => :jump(target)
     :jump_if(condition, wanted, target) => :jump_if(try near(condition), wanted, target)
     :jump_if_less(a, b, wanted, target) => :jump_if_less(try near(a), try near(b), wanted, target)

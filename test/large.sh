@@ -59,7 +59,7 @@ peaks_below 100 ranges gaps
 
 # Nor does a call pay for a branch that it doesn't take.
 peaks_below 40 costs base_case
-peaks_below 40 costs branches
+peaks_below 60 costs branches  # One program takes under 30 MB, and the allocator keeps some more.
 "$work/costs" lookups
 
 # The limits leave room for caches, and the best of three tries for a busy machine.

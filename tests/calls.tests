@@ -1,4 +1,4 @@
-import morph { CallFailed, InvalidProgram, Machine }
+import morph { CallFailed, InvalidProgram, Machine, Value }
 import morph/script {
   array_of, assign, call, evaluate, for_each, for_range, function, give_back, int, local, new_array,
   when,
@@ -55,6 +55,21 @@ test "a function with hundreds of variables can call and be called" {
   ])
 
   expect machine.call(each("narrow", "wide"), [:int(4)]) == :int(10 + 4 * (count - 1))
+}
+
+test "a function with many parameters can pass them to itself in another order" {
+  count = each(8, 9, 40, 300)
+  names = List.filled_by(count, number => "p{number}")
+  rotated = List.filled_by(count, number => local(names[(number + 1) % count]))
+  var machine = Machine.new([
+    function("rotate", names + ["n"], [
+      when(n.equals(int(0)), [give_back(int(0))]),
+      give_back(call("rotate", rotated + [n.minus(int(1))]).times(int(10)).plus(local("p1"))),
+    ]),
+  ])
+
+  arguments = List.filled_by(count, number => Value.int(number)) + [:int(4)]
+  expect machine.call("rotate", arguments) == :int(4321)
 }
 
 test "a fault names the innermost function, and leaves the machine usable" {

@@ -195,6 +195,7 @@ test "what's held doesn't let more garbage pile up for the form that it's in" {
 }
 
 test "a row isn't held by an expression, a loop or a call that has finished with it" {
+  set_time_limit(120s)
   var sum = int(0), nest = evaluate(int(0))
   for _ in 0..row_count {
     sum = sum.plus(grow_next.length())
@@ -211,5 +212,8 @@ test "a row isn't held by an expression, a loop or a call that has finished with
     [stop, assign("row", gap()), evaluate(call("main", [rows, local("empty"), grow_next]))],
   ]
 
-  expect unfreed_rows(Growth { grow: [push_to_row(row_size)] }, each(bodies)) <= row_count / 4
+  // With these, the function's calls share its frame.
+  padding = List.filled_by(each(0, 100), n => assign("v{n}", gap()))
+  main = if each(false, true) { padding + each(bodies) } else { each(bodies) + padding }
+  expect unfreed_rows(Growth { grow: [push_to_row(row_size)] }, main) <= row_count / 4
 }

@@ -229,3 +229,88 @@ test "it still does with collections in the middle of its expressions and loops"
   set_time_limit(120s)
   expect_agreement(seed, true)
 }
+
+// These functions have too many variables to copy for each call. They call themselves and each
+// other, and each call only comes to some of its variables, in any order. The ones that are
+// used lie far apart in the frame.
+fn Writer.variable(edit self) -> Text { "v{5 * @rng.below(20)}" }
+
+fn Writer.wide_value(edit self, depth: Int) -> Expr {
+  match @rng.below(if depth > 0 { 9 } else { 4 }) {
+    0 => @pick([local("left"), int(@rng.below(1000))])
+    1 | 2 | 3 => local(@variable())
+    4 | 5 => array_of(List.filled_by(3, _ => @wide_value(depth - 1)))
+    6 => either(@wide_condition(depth - 1), @wide_condition(depth - 1))
+    7 if @may_churn and @rng.below(8) == 0 => call("churn", [@wide_value(depth - 1), junk])
+    else => call(@pick(["first", "second", "narrow"]), [
+      local("left").minus(int(1)),
+      local("xs"),
+      @wide_value(depth - 1),
+      junk,
+    ])
+  }
+}
+
+fn Writer.wide_condition(edit self, depth: Int) -> Expr {
+  @pick([@wide_value(depth).has_type(:gap), local("left").equals(int(@rng.below(3)))])
+}
+
+fn Writer.wide_statement(edit self, depth: Int) -> Statement {
+  (name, other) = (@variable(), @variable())
+  match @rng.below(if depth > 0 { 10 } else { 7 }) {
+    0 | 1 | 2 => assign(name, @wide_value(2))
+    3 | 4 => local("xs").push(@wide_value(2))
+    // This one is run in batches, and may only take its branch in one.
+    5 => for_range(name, int(0), int(@pick([0, 1, 20])), [
+      assign(@variable(), local(other)),
+      when(local(name).is_greater_than(int(9)), [local("xs").push(local(@variable()))]),
+    ])
+    6 if @rng.below(8) == 0 => @pick([give_back(local(name)), evaluate(local(name).length())])
+    7 | 8 => when(@wide_condition(1), @wide_block(depth - 1, 2), @wide_block(depth - 1, 1))
+    9 => for_range(name, int(0), int(@rng.below(3)), @wide_block(depth - 1, 2))
+    else => assign(name, local(other))
+  }
+}
+
+fn Writer.wide_block(edit self, depth: Int, size: Int) -> List<Statement> {
+  List.filled_by(size, _ => @wide_statement(depth))
+}
+
+fn Writer.wide_function(edit self, name: Str) -> Function {
+  var body: List<Statement> = [
+    when(bool(false), List.filled_by(100, number => assign("v{number}", gap()))),
+    when(local("left").equals(int(0)), [give_back(local("v0"))]),
+  ]
+
+  body.append(@wide_block(2, 5))
+  body.push(give_back(array_of(List.filled_by(4, _ => @wide_value(0)))))
+  function(name, ["left", "xs", "v0", "junk"], body)
+}
+
+test "each call of a large function has its own variables" (seed: u64) {
+  set_time_limit(120s)
+  var writer = Writer { rng: random.new(seed), may_call: true, may_churn: seed % 4 == 0 }
+  arguments = ["left", "xs", "v0", "junk"].map(name => local(name))
+  program: List<Function> = [
+    writer.wide_function("first"),
+    writer.wide_function("second"),
+    function("narrow", ["left", "xs", "v0", "junk"], [give_back(call("first", arguments))]),
+  ]
+
+  plain_program = program + [function("churn", ["v", "junk"], [give_back(local("v"))])]
+  var machine = Machine.new(program + [churn()])
+  var plain = PlainMachine { program: plain_program, arrays: [PlainArray {}] }
+  (xs, spare) = (machine.new_array(), machine.new_array())
+
+  // The later calls find the machine as the first left it, even if that faulted.
+  for name in ["first", "narrow", "second"] {
+    answer: Value? = machine.call(name, [:int(3), xs, :gap, spare]) catch _ { none }
+    expected: PlainValue? = plain.call(name, [:int(3), :array(0), :gap, :gap]) catch _ { none }
+    var paired = Map<Int, Value>()
+    expect_same(machine, xs, plain, :array(0), edit paired)
+    expect (answer is none) == (expected is none)
+    if answer is some(value) and expected is some(plain_value) {
+      expect_same(machine, value, plain, plain_value, edit paired)
+    }
+  }
+}
