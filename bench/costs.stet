@@ -215,6 +215,13 @@ fn check_branches() {
   }
 }
 
+fn check_dropped_rows(size: Size) {
+  assign_row = assign("xs", array_of(List.filled(size, float(0.0))))
+  body = [for_range("i", zero, int(2000), [assign_row]), give_back(xs.length())]
+  var machine = Machine.new([function("main", [], body)])
+  ensure(machine.call("main") == :int(size), "a row of {size}")
+}
+
 fn main() -> u8 {
   match Env.args() {
     [name] if name == "late_gap" => check_late_gap()
@@ -222,6 +229,8 @@ fn main() -> u8 {
     [name] if name == "lookups" => check_lookups()
     [name] if name == "base_case" => check_base_case()
     [name] if name == "branches" => check_branches()
+    [name] if name == "long_rows" => check_dropped_rows(100_000)
+    [name] if name == "short_rows" => check_dropped_rows(10_000)
     else => {
       Log.line("usage: costs CHECK")
       return 2

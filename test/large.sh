@@ -62,6 +62,10 @@ peaks_below 40 costs base_case
 peaks_below 60 costs branches  # One program takes under 30 MB, and the allocator keeps some more.
 "$work/costs" lookups
 
+# Dropped literals don't pile up.
+peaks_below 40 costs long_rows
+peaks_below 20 costs short_rows
+
 # The limits leave room for caches, and the best of three tries for a busy machine.
 python3 - "$work/bench" <<'PYTHON'
 import subprocess, sys
