@@ -217,3 +217,29 @@ test "a row isn't held by an expression, a loop or a call that has finished with
   main = if each(false, true) { padding + each(bodies) } else { each(bodies) + padding }
   expect unfreed_rows(Growth { grow: [push_to_row(row_size)] }, main) <= row_count / 4
 }
+
+test "dropped literals don't pile up, whatever they hold and however a loop drops them" {
+  set_time_limit(120s)
+  (count, size) = each((1, 4), (1, 200), (1, 2000), (20, 100))
+  items = match each(0..3) {
+    0 => List.filled(size, float(0.5))
+    1 => List.filled(size, i)
+    else => List.filled(size - 1, gap()) + [i]
+  }
+
+  literals = List.filled(count, array_of(items))
+  body: List<Statement> = match each(0..3) {
+    0 => literals.map(literal => assign("row", literal))
+    1 => [assign("row", array_of(literals))]
+    else => [local("rows").set(int(0), array_of(literals))]
+  }
+
+  main = [assign("rows", new_array()), for_range("i", int(0), local("passes"), body)]
+  var machine = Machine.new([function("main", ["passes"], main)])
+
+  // A call that ends just after a batch shows what that left behind.
+  for passes in [100, 500] {
+    _ = machine.call("main", [:int(passes)])
+    expect machine.array_count() * size <= 400_000
+  }
+}
