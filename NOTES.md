@@ -14,7 +14,7 @@ None.
 8. On average, a write costs about the same however long its array is.
 9. However deeply a program is nested, loading it gives me a machine or an error that I can catch.
 10. A loop's step costs about the same however many gaps it passes, in either direction, in every form of array, wherever those gaps lie, and also when elements are put back among them.
-11. Dropped arrays don't pile up as a script creates arrays or stores in them: memory peaks within a few times the most that I've held at once, plus a few megabytes. That includes dropped slices, and arrays that a fill or a splice overwrites. The host's own `get`, `set`, `splice`, `fill`, `find` and `sort` free nothing.
+11. Dropped arrays don't pile up as a script creates arrays or stores in them: memory peaks within a few times the most that I've held at once, plus a few megabytes. That includes dropped literals and slices, and arrays that a fill or a splice overwrites. The host's own `get`, `set`, `splice`, `fill`, `find` and `sort` free nothing.
 12. Gaps are free: the time and memory of a slice, splice, fill, find or sort follow the elements that it examines, moves, stores or removes, however many gaps it spans. A find examines none past its match. Adding at the end costs, on average, only what's added.
 13. In those five, every element arrives with its exact value and type, and every gap stays a gap. A sort neither loses nor invents an element.
 14. One of those five that faults leaves every array as it was.

@@ -22,6 +22,11 @@ const min_long_loop = 32
 // many each time up to this.
 const max_wait: u16 = 1023
 
+// Nothing is freed during a batch, so its literals may only take about this many words of memory.
+// Each has one for each item, and up to `literal_weight` more if its gaps make it sparse.
+const max_batch_weight = 1 << 17
+const literal_weight = 80
+
 pub data Backoff { wait: u16 = 0, last_wait: u16 = 0 }
 
 pub type Runner { columns: List<Column> = [], pub backoffs: List<Backoff> }
@@ -34,15 +39,16 @@ pub fn Runner.new(plan_count: Size) -> Runner {
 // does a collection, which comes before the loop's next store or batch.
 pub fn Runner.run(edit self, plans: [Plan], number: u32, edit registers: [Value], edit heap: Heap) {
   plan = plans[number]
+  most = max_lanes(plan)
   var done = 0
   loop {
-    asked = passes_left(plan, registers, heap)
+    asked = min(passes_left(plan, registers, heap), most)
     if asked < min_lanes and done == 0 { return @backoffs[number].lengthen() }
     if asked == 0 { break }
     count = @run_batch(plan, edit registers, edit heap, asked)
     done += count
     if done < max(min_lanes, asked / 4) { return @backoffs[number].lengthen() }
-    if count < lane_count or heap.is_collection_due() { break }
+    if count < most or heap.is_collection_due() { break }
   }
 
   @backoffs[number] = Backoff {}
@@ -51,6 +57,12 @@ pub fn Runner.run(edit self, plans: [Plan], number: u32, edit registers: [Value]
 fn Backoff.lengthen(edit self) {
   @last_wait = min(2 * @last_wait + 1, max_wait)
   @wait = @last_wait
+}
+
+fn max_lanes(plan: Plan) -> Lanes {
+  if plan.literals.is_empty() { return lane_count }
+  weight = plan.literals.sum(literal => literal_weight + literal.items.size)
+  min(max_batch_weight / weight, lane_count)
 }
 
 // Counts no more than a batch can hold.
