@@ -1,0 +1,47 @@
+// A fault doesn't wait for work that would have come after it. One that did would run these tests
+// out of time.
+
+import morph { Machine, Value }
+import morph/script { Expr, Statement, assign, for_range, function, int, local, when }
+
+const xs = local("xs")
+const ys = local("ys")
+const i = local("i")
+const j = local("j")
+const total = local("total")
+const trillion = int(1_000_000_000_000)
+
+fn sum_to(end: Expr) -> List<Statement> {
+  add = assign("total", total.plus(i.plus(j).remainder(int(7))))
+  [assign("total", int(0)), for_range("j", int(0), end, [add])]
+}
+
+// Runs a loop that has to fault, and returns the fault and what's left in xs and ys.
+fn outcome(pass: [Statement]) -> (Text, List<Value>, List<Value>) {
+  body = [for_range("i", int(0), int(1000), pass)]
+  var machine = Machine.new([function("main", ["xs", "ys"], body)])
+  arrays = [machine.new_array(), machine.new_array()]
+  _ = machine.call("main", arrays) catch failure {
+    left = arrays.map(array => machine.elements(array).map(element => element.value))
+    return ("{failure.fault}", left[0], left[1])
+  }
+
+  panic("it didn't fault")
+}
+
+test "a bad store faults before the inner loop that follows it" {
+  rest = sum_to(trillion) + [ys.set(i, total)]
+  expect outcome([xs.set(i.minus(int(1)), int(1))] + rest) == ("-1 can't be an index", [], [])
+  expect outcome([int(5).push(int(1))] + rest) == ("expected array but found int", [], [])
+}
+
+test "so does one in a later pass, which is the first to have a long inner loop" {
+  sum = each(
+    sum_to(int(3).plus(i.divided_by(int(3)).times(trillion))),
+    [when(i.is_less_than(int(3)), [assign("n", int(3))], [assign("n", trillion)])]
+      + sum_to(local("n")),
+  )
+
+  expect outcome([xs.set(int(2).minus(i), int(1))] + sum + [ys.set(i, total)])
+    == ("-1 can't be an index", [:int(1), :int(1), :int(1)], [:int(3), :int(6), :int(9)])
+}
