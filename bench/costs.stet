@@ -222,6 +222,46 @@ fn check_dropped_rows(size: Size) {
   ensure(machine.call("main") == :int(size), "a row of {size}")
 }
 
+// Each place in a pass for a fault to come, when i is `last`. The inner loops have n passes.
+fn faulting_passes(last: Int) -> List<List<Statement>> {
+  (j, total, left) = (local("j"), local("total"), int(last).minus(i))
+  sum = List.filled(1, assign("total", zero))
+    + [for_range("j", zero, n, [assign("total", total.plus(i.plus(j).remainder(int(7))))])]
+  store = xs.set(left.minus(one), one)
+  divisor = left.times(n).plus(n.divided_by(int(2))).minus(j)
+  [
+    [store] + sum,
+    sum + [store],
+    sum + [store] + sum,
+    sum + sum + [store],
+    [when(left.equals(zero), [one.push(one)])] + sum,
+    sum + [evaluate(one.divided_by(left))],
+    sum + [evaluate(int(Int.max_value() - last).plus(i).plus(one))],
+    [for_range("j", zero, n, [assign("total", one.divided_by(divisor))])],
+  ]
+}
+
+// A call in the body has a loop go one pass at a time, which does nothing ahead of a fault.
+fn check_faults() {
+  for last in [0, 1, 20, 300] {
+    for place, pass in faulting_passes(last) {
+      ensure_little_cost("a fault at place {place} of pass {last}", is_batched => {
+        body = if is_batched { pass } else { pass + [evaluate(call("nothing"))] }
+        var machine = Machine.new([
+          function("nothing", [], []),
+          function("main", ["xs", "n"], [for_range("i", zero, int(1000), body)]),
+        ])
+
+        arguments = [machine.new_array(), :int(20_000_000 / (last + 1))]
+        start = Clock.monotonic()
+        answer: Value? = machine.call("main", arguments) catch _ { none }
+        ensure(answer is none, "a fault")
+        Clock.monotonic() - start
+      })
+    }
+  }
+}
+
 fn main() -> u8 {
   match Env.args() {
     [name] if name == "late_gap" => check_late_gap()
@@ -229,6 +269,7 @@ fn main() -> u8 {
     [name] if name == "lookups" => check_lookups()
     [name] if name == "base_case" => check_base_case()
     [name] if name == "branches" => check_branches()
+    [name] if name == "faults" => check_faults()
     [name] if name == "long_rows" => check_dropped_rows(100_000)
     [name] if name == "short_rows" => check_dropped_rows(10_000)
     else => {

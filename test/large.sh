@@ -66,6 +66,9 @@ peaks_below 60 costs branches  # One program takes under 30 MB, and the allocato
 peaks_below 40 costs long_rows
 peaks_below 20 costs short_rows
 
+# A fault doesn't wait for work that would have come after it.
+"$work/costs" faults
+
 # The limits leave room for caches, and the best of three tries for a busy machine.
 python3 - "$work/bench" <<'PYTHON'
 import subprocess, sys
