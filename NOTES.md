@@ -22,6 +22,7 @@ None.
 16. A fill that skips more than 64 indexes past the last element turns an array dense just when its loop would, which is when the far elements would fill one cell in 4. So filling 100..1000 of an empty array makes it dense, and filling 1000..1100 doesn't.
 17. A backward loop that changes nothing sees exactly what a forward one sees, in the opposite order.
 18. A call's time and memory follow the code that it runs. What it skips, however long, costs it no more than about 600 bytes and the time to copy them.
+19. A fault never waits long for work that would have come after it: for a fraction of a second, or about as long as the host's call has already run.
 
 ## Other rules
 - A write that skips more than 64 indexes makes an array sparse, and so does having elements in fewer than one cell in 8 (past the first 64 cells). It turns dense again when its far elements would fill one cell in 4.

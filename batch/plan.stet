@@ -79,6 +79,8 @@ pub data InnerLoop {
   end_step: Node,
   // Each `carried` step, with the column that a pass leaves its variable with.
   carries: List<(Node, Node)>,
+  // Whether it can be run in batches by itself, which don't have to go lane by lane.
+  has_own_batches: Bool,
 }
 
 pub data Plan {

@@ -137,7 +137,7 @@ fn Planner.block(edit self, body: [Statement], mask: Mask) fails Unsuitable {
       :evaluate(expr) => _ = @column(expr)
       :for_range(name, start, end, inner) => {
         @add_targets(body[position..])
-        @inner_loop(name, @column(start), @column(end), inner)
+        @inner_loop(name, @column(start), @column(end), inner, @has_own_batches(statement))
       }
       :push(array, item) => @write(@column(array), none, @stored(item), mask)
       :set(array, index, item) => @write(@column(array), @column(index), @stored(item), mask)
@@ -159,8 +159,14 @@ fn Planner.add_targets(edit self, body: [Statement]) fails Unsuitable {
   }
 }
 
-fn Planner.inner_loop(edit self, name: Str, start: Node, end: Node, body: [Statement])
-    fails Unsuitable {
+fn Planner.inner_loop(
+  edit self,
+  name: Str,
+  start: Node,
+  end: Node,
+  body: [Statement],
+  has_own_batches: Bool,
+) fails Unsuitable {
   var carried = List<(Text, Node)>()
   for variable in assigned_names(body) {
     before = @known.get(variable) else continue
@@ -179,7 +185,20 @@ fn Planner.inner_loop(edit self, name: Str, start: Node, end: Node, body: [State
   // One carried column can't be copied from another, which may have been overwritten already.
   carries = carried.map(((variable, node)) => (node, @known.get(variable) else node))
   if carries.any(((_, next)) => next < first_step) { fail Unsuitable {} }
-  @plan.inner_loops.push(InnerLoop { start, end, first_step, end_step: @plan.steps.size, carries })
+  @plan.inner_loops.push(InnerLoop {
+    start,
+    end,
+    first_step,
+    end_step: @plan.steps.size,
+    carries,
+    has_own_batches,
+  })
+}
+
+// The plan is never run, so any registers will do for its source.
+fn Planner.has_own_batches(self, inner: Statement) -> Bool {
+  plan_loop(inner, :range(0, 0), (0, 0), @layout, @texts) is some(plan)
+    and not plan.steps.any(step => step is :running_remainder(_))
 }
 
 fn assigned_names(body: [Statement]) -> List<Text> {

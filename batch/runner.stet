@@ -4,6 +4,7 @@ import ../arrays/heap { Heap }
 import ../value { Value }
 import ../word { value_of }
 import ./arithmetic { calculate, running_remainder, running_total }
+import ./budget { Budget }
 import ./column { Column, Lanes, lane_count }
 import ./conditions { combine, compare, negate }
 import ./plan { InnerLoop, Node, Plan, Remainder, Step, Stepping, Total }
@@ -29,10 +30,10 @@ const literal_weight = 80
 
 pub data Backoff { wait: u16 = 0, last_wait: u16 = 0 }
 
-pub type Runner { columns: List<Column> = [], pub backoffs: List<Backoff> }
+pub type Runner { columns: List<Column> = [], pub backoffs: List<Backoff>, pub budget: Budget }
 
 pub fn Runner.new(plan_count: Size) -> Runner {
-  Runner { backoffs: List.filled(plan_count, Backoff {}) }
+  Runner { backoffs: List.filled(plan_count, Backoff {}), budget: Budget.new() }
 }
 
 // Runs the loop's next passes, until they run out or one of them needs the interpreter. So
@@ -45,10 +46,14 @@ pub fn Runner.run(edit self, plans: [Plan], number: u32, edit registers: [Value]
     asked = min(passes_left(plan, registers, heap), most)
     if asked < min_lanes and done == 0 { return @backoffs[number].lengthen() }
     if asked == 0 { break }
+    @budget.start_batch(plan.inner_loops.size)
     count = @run_batch(plan, edit registers, edit heap, asked)
+    @budget.end_batch(count)
+    if @budget.is_saving_up() { return }
+    allowed = min(asked, @budget.allowed)
     done += count
-    if done < max(min_lanes, asked / 4) { return @backoffs[number].lengthen() }
-    if count < most or heap.is_collection_due() { break }
+    if done < max(min_lanes, allowed / 4) { return @backoffs[number].lengthen() }
+    if count < allowed or asked < most or heap.is_collection_due() { break }
   }
 
   @backoffs[number] = Backoff {}
@@ -163,8 +168,10 @@ fn Runner.run_inner_loop(
   if start >= end { return 0 }
   passes = end.saturating_sub(start)
   is_long = passes >= min_long_loop
-  if is_long and asked < min(passes, lane_count / 4) { return 0 }
-  var count = asked
+  fewest = if is_long and inner.has_own_batches { min(passes, lane_count / 4) } else { min_lanes }
+  if asked < fewest { return 0 }
+  var count = @budget.start_loop(passes, inner.end_step - inner.first_step + 1, fewest, asked)
+  if count == 0 { return 0 }
   for pass in start..end {
     if pass > start {
       for (carried, next) in inner.carries {

@@ -1,6 +1,7 @@
 // Runs register code.
 
 import ../arrays/heap { Heap }
+import ../batch/budget { Budget }
 import ../batch/runner { Runner }
 import ../fault { CallFailed, Fault }
 import ../value { Value, type_of }
@@ -26,6 +27,7 @@ pub fn Interpreter.run(
   routine: u32,
   arguments: [Value],
 ) -> Value fails CallFailed {
+  @runner.budget = Budget.new()
   var frame = @stack.start(code, routine, arguments)
   answer = @run_to_end(code, texts, edit heap, edit frame) catch fault {
     @stack.clear(code)

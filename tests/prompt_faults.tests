@@ -1,7 +1,7 @@
 // A fault doesn't wait for work that would have come after it. One that did would run these tests
 // out of time.
 
-import morph { Machine, Value }
+import morph { CallFailed, Machine, Value }
 import morph/script { Expr, Statement, assign, for_range, function, int, local, when }
 
 const xs = local("xs")
@@ -44,4 +44,24 @@ test "so does one in a later pass, which is the first to have a long inner loop"
 
   expect outcome([xs.set(int(2).minus(i), int(1))] + sum + [ys.set(i, total)])
     == ("-1 can't be an index", [:int(1), :int(1), :int(1)], [:int(3), :int(6), :int(9)])
+}
+
+test "a loop whose batches have to grow still runs each of its passes once" {
+  set_time_limit(120s)
+  n = 40_000
+
+  // The first sum can be batched by itself, and the second only across the outer loop's passes.
+  term = each(j.plus(i), total.times(int(0)).plus(j).plus(i))
+  sum: List<Statement> = [
+    assign("total", int(0)),
+    for_range("j", int(0), int(n), [assign("total", total.plus(term))]),
+  ]
+
+  body = [for_range("i", int(0), int(500), sum + [ys.set(int(449).minus(i), total)])]
+  var machine = Machine.new([function("main", ["ys"], body)])
+  sums = machine.new_array()
+  expect machine.call("main", [sums]) fails CallFailed { fault: :bad_index(-1), .. }
+  for pass in 0..450 {
+    expect machine.get(sums, 449 - pass) == :int(n * (n - 1) / 2 + n * pass)
+  }
 }
