@@ -1,7 +1,7 @@
 import morph { CallFailed, Machine, Site }
 import morph/script {
-  array_of, assign, bool, evaluate, float, for_range, function, gap, give_back, int, local,
-  new_array,
+  array_of, assign, bool, call, evaluate, float, for_range, function, gap, give_back, int, local,
+  new_array, when,
 }
 
 import ./helpers { items_of, run, value_of }
@@ -95,6 +95,37 @@ test "a site's later arrays skip the conversion, even if they hold floats for a 
   for _ in 0..10 { _ = machine.call("reuse") }
   expect machine.sites() is [site] and site.storage == :ints
   expect machine.sites()[0].conversions == 1
+}
+
+test "an array in a loop gets the storage that its site had learned by its first element" {
+  (i, ys) = (local("i"), local("ys"))
+  is_late = each(false, true)
+  pass = if is_late {
+    [when(i.is_at_least(int(300)), [ys.push(int(1))]), xs.push(i)]
+  } else {
+    [xs.push(i), ys.push(int(1))]
+  }
+
+  var machine = Machine.new([
+    function("make", [], [give_back(new_array())]),
+    function(
+      "main",
+      [],
+      [
+        call("make").push(float(0.5)),
+        assign("xs", call("make")),
+        assign("ys", call("make")),
+        for_range("i", int(0), int(1000), pass),
+        give_back(array_of([xs, ys])),
+      ],
+    ),
+  ])
+
+  both = machine.call("main")
+  (first, second) = (machine.get(both, 0), machine.get(both, 1))
+  expect machine.layout(first).storage == :ints and machine.sites()[0].storage == :ints
+  expect machine.layout(second).storage == if is_late { :ints } else { :bytes }
+  expect machine.length(second) == if is_late { 700 } else { 1000 }
 }
 
 test "a script's garbage is freed as it runs, and what it still holds isn't" {
