@@ -4,7 +4,7 @@
 import random { Rng }
 
 import ./script {
-  Arithmetic, Comparison, Expr, Statement, array_of, assign, both, either, float, for_each,
+  Arithmetic, Comparison, Expr, Statement, array_of, assign, both, call, either, float, for_each,
   for_each_backward, for_range, function, gap, give_back, int, leave_loop, local, negated,
   new_array, repeat_while, when,
 }
@@ -540,4 +540,65 @@ test "a batch keeps reads and stores in order, whichever variables hold the arra
   setup =
     [assign("spare", array_of([int(0)]))] + ["a", "b", "c"].map(name => assign(name, local("ys")))
   for _ in 0..10 { expect is_same_either_way(setup, writer.alias_pass()) }
+}
+
+// In these loops, the arrays come from one site, so a store in one can teach it something that
+// changes the storage of another. Each starts in a form where its next few stores may convert it.
+fn Writer.sibling_setup(edit self, array: Expr) -> List<Statement> {
+  item = @pick([int(1), int(1), float(0.5), float(0.5), int(1000)])
+  far = array.set(int(@pick([70, 100, 300])), item)
+  match @rng.below(6) {
+    0 => [array.fill(int(0), int(@pick([1, 20, 100])), @pick([float(0.5), float(0.5), item]))]
+    1 => [far]
+    2 => [
+      array.fill(int(0), int(@pick([1, 30])), float(0.5)),
+      array.set(int(500), item),
+      array.fill(int(100), int(150), item),
+    ]
+    else => []
+  }
+}
+
+fn Writer.sibling_store(edit self, array: Expr) -> Statement {
+  i = local("i")
+  late = i.divided_by(int(@pick([20, 60]))).times(int(200))
+  item = @pick([int(1), int(1), late, late, int(1000), float(0.5), gap(), i.equals(i)])
+  key = @pick([i, i.plus(int(70)), int(119).minus(i), i.times(i).remainder(int(37))])
+  add = array.set(key, array.at(key).plus(@pick([int(1), int(100), float(0.5)])))
+  store = match @rng.below(7) {
+    0 | 1 => array.push(item)
+    2 | 3 => array.set(key, item)
+    4 => array.set(
+      i.times(int(@pick([1, 5]))).plus(int(@pick([0, 470]))).remainder(int(505)),
+      gap(),
+    )
+    5 => return when(array.at(key).has_type(:gap), [array.set(key, item)], [add])
+    else => return when(array.at(key).has_type(:gap), [array.set(key, int(1))], [add])
+  }
+
+  if @rng.below(2) == 0 { store } else { when(i.is_at_least(int(@pick([15, 50, 90]))), [store]) }
+}
+
+test "a batch gives arrays that share a site the storage that its passes would" (seed: u64) {
+  set_time_limit(120s)
+  var writer = Writer { rng: random.new(seed), extra: 0 }
+  names: List<Text> = ["a", "b", "c"]
+  for _ in 0..10 {
+    var body = [call("make").push(writer.pick([float(0.5), float(0.5), float(0.5), int(1)]))]
+      + names.map(name => assign(name, call("make")))
+    for name in names { body.append(writer.sibling_setup(local(name))) }
+    pass = names[..2 + writer.rng.below(2)].map(name => writer.sibling_store(local(name)))
+    body.push(for_range("i", int(0), int(120), pass))
+    body.push(give_back(array_of(names.map(name => local(name)))))
+    program = [
+      function("make", [], [give_back(new_array())]),
+      function("main", ["xs", "ys", "rows"], body),
+    ]
+
+    var machine = Machine.new(program), slow = Machine.new(program)
+    slow.slow_down()
+    expect outcome(edit machine, arguments(edit machine, [[], []], []))
+      == outcome(edit slow, arguments(edit slow, [[], []], []))
+    expect machine.sites() == slow.sites()
+  }
 }
