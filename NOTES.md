@@ -23,6 +23,7 @@ None.
 17. A backward loop that changes nothing sees exactly what a forward one sees, in the opposite order.
 18. A call's time and memory follow the code that it runs. What it skips, however long, costs it no more than about 600 bytes and the time to copy them.
 19. A fault never waits long for work that would have come after it: for a fraction of a second, or about as long as the host's call has already run.
+20. A loop gives the values, faults, layouts and sites that its passes would give one after another.
 
 ## Other rules
 - A write that skips more than 64 indexes makes an array sparse, and so does having elements in fewer than one cell in 8 (past the first 64 cells). It turns dense again when its far elements would fill one cell in 4.

@@ -443,6 +443,20 @@ fn Heap.change(edit self, id: ArrayId, apply: fn(edit Array)) {
   site.learn(slot.array.storage(), had_elements)
 }
 
+// Whether the storage that `change` leaves after stores of this type may depend on when the array's
+// site learns ints. It takes floats that have no cells, or that lose them and let outliers in.
+pub fn Heap.may_heed_site(self, id: ArrayId, kind: Type) -> Bool {
+  array = @array(id)
+  array.storage() is :floats
+    and (if kind is :gap {
+      array.outlier_count() > 0
+    } else {
+      kind is :int and array.cell_count() == 0
+    })
+    and @site_of(id) is some(site)
+    and not @sites[site].storage.covers(:ints)
+}
+
 // Stops an array from being freed until it has been released as many times as it was kept.
 pub fn Heap.keep(edit self, id: ArrayId) {
   claim @has_kept(old self, id, 1) and @times_kept(id) > 0

@@ -8,6 +8,7 @@ import ../value { ArrayId, Value }
 import ../word { array_of }
 import ./column { Column, Lanes }
 import ./plan { Plan, Tally }
+import ./writes
 
 // Returns how many lanes it ran. It's the first part of a batch to take effect, so it can still end
 // the batch. It only stops partway for a pass that will fault, after which no variable matters.
@@ -44,7 +45,8 @@ pub fn run(
   count
 }
 
-// Nothing else in the batch may read the array or change it, or create arrays at its site.
+// Nothing else in the batch may read the array or change it, or create arrays at its site, or
+// teach that site something that the array would heed.
 fn can_run(plan: Plan, tally: Tally, columns: [Column], heap: Heap, count: Lanes) -> Bool {
   arrays = columns[tally.array]
   target = arrays.words[0]
@@ -53,6 +55,7 @@ fn can_run(plan: Plan, tally: Tally, columns: [Column], heap: Heap, count: Lanes
     and columns[tally.index].kind is :int
     and columns[tally.amount].kind is :int | :float
     and plan.literals.all(literal => heap.site_of(array_of(target)) != literal.site)
+    and not writes.depends_on_sibling(plan, target, :int, columns, heap, count)
     and plan.writes.all(write => not columns[write.array].has_array(target, count))
     and not plan.steps.any(step => {
       step is :element(array, _) | :length(array) and columns[array].has_array(target, count)

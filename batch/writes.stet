@@ -4,7 +4,7 @@
 import ../arrays/bulk { Steps }
 import ../arrays/heap { Heap }
 import ../arrays/holey { Index }
-import ../value { ArrayId }
+import ../value { ArrayId, Type }
 import ../word { array_of, word_of }
 import ./column { Column, Lanes, lane_count }
 import ./plan { Literal, Node, Plan, Write }
@@ -144,13 +144,17 @@ fn first_lane(write: Write, columns: [Column], count: Lanes) -> Lanes {
 }
 
 // A write has to go to one array, which no other write changes, and mustn't fault or be read. Nor
-// may it teach a site that the batch creates arrays at.
+// may it teach a site that the batch creates arrays at, or depend on what another store teaches.
 fn is_safe(plan: Plan, number: Int, columns: [Column], heap: Heap, count: Lanes) -> Bool {
   write = plan.writes[number]
   arrays = columns[write.array]
   if arrays.kind is not :array or not arrays.is_constant() { return false }
   target = arrays.words[0]
   if plan.literals.any(literal => heap.site_of(array_of(target)) == literal.site) { return false }
+  if depends_on_sibling(plan, target, columns[write.item].kind, columns, heap, count) {
+    return false
+  }
+
   length = heap.array(array_of(target)).length()
   highest = match write.index {
     some(index) => highest_index(columns[index], count) else return false
@@ -179,6 +183,29 @@ fn is_safe(plan: Plan, number: Int, columns: [Column], heap: Heap, count: Lanes)
   }
 
   true
+}
+
+// Whether an array's storage may depend on how its stores fall among those in another array from
+// its site. A store that doesn't go to the same array in every lane will end the batch anyway.
+pub fn depends_on_sibling(
+  plan: Plan,
+  target: Int,
+  kind: Type,
+  columns: [Column],
+  heap: Heap,
+  count: Lanes,
+) -> Bool {
+  if not heap.may_heed_site(array_of(target), kind) { return false }
+  if plan.tally is some(tally) and is_sibling(columns[tally.array], target, heap) { return true }
+  plan.writes.any(write => {
+    is_sibling(columns[write.array], target, heap) and first_lane(write, columns, count) < count
+  })
+}
+
+fn is_sibling(arrays: Column, target: Int, heap: Heap) -> Bool {
+  arrays.kind is :array
+    and arrays.words[0] != target
+    and heap.site_of(array_of(arrays.words[0])) == heap.site_of(array_of(target))
 }
 
 // Returns none if any lane isn't an index.
