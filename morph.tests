@@ -579,26 +579,40 @@ fn Writer.sibling_store(edit self, array: Expr) -> Statement {
   if @rng.below(2) == 0 { store } else { when(i.is_at_least(int(@pick([15, 50, 90]))), [store]) }
 }
 
+const siblings: List<Text> = ["a", "b", "c"]
+
+// The site's first array gets `first`, and its next three are in a, b and c.
+fn expect_same_for_siblings(first: Expr, setup: [Statement], pass: [Statement]) {
+  start = [call("make").push(first)] + siblings.map(name => assign(name, call("make")))
+  finish = give_back(array_of(siblings.map(name => local(name))))
+  body = start + setup + [for_range("i", int(0), int(120), pass), finish]
+  program = [
+    function("make", [], [give_back(new_array())]),
+    function("main", ["xs", "ys", "rows"], body),
+  ]
+
+  var machine = Machine.new(program), slow = Machine.new(program)
+  slow.slow_down()
+  expect outcome(edit machine, arguments(edit machine, [[], []], []))
+    == outcome(edit slow, arguments(edit slow, [[], []], []))
+  expect machine.sites() == slow.sites()
+}
+
 test "a batch gives arrays that share a site the storage that its passes would" (seed: u64) {
   set_time_limit(120s)
   var writer = Writer { rng: random.new(seed), extra: 0 }
-  names: List<Text> = ["a", "b", "c"]
   for _ in 0..10 {
-    var body = [call("make").push(writer.pick([float(0.5), float(0.5), float(0.5), int(1)]))]
-      + names.map(name => assign(name, call("make")))
-    for name in names { body.append(writer.sibling_setup(local(name))) }
-    pass = names[..2 + writer.rng.below(2)].map(name => writer.sibling_store(local(name)))
-    body.push(for_range("i", int(0), int(120), pass))
-    body.push(give_back(array_of(names.map(name => local(name)))))
-    program = [
-      function("make", [], [give_back(new_array())]),
-      function("main", ["xs", "ys", "rows"], body),
-    ]
-
-    var machine = Machine.new(program), slow = Machine.new(program)
-    slow.slow_down()
-    expect outcome(edit machine, arguments(edit machine, [[], []], []))
-      == outcome(edit slow, arguments(edit slow, [[], []], []))
-    expect machine.sites() == slow.sites()
+    first = writer.pick([float(0.5), float(0.5), float(0.5), int(1)])
+    setup = siblings.flat_map(name => writer.sibling_setup(local(name)))
+    pass = siblings[..2 + writer.rng.below(2)].map(name => writer.sibling_store(local(name)))
+    expect_same_for_siblings(first, setup, pass)
   }
+}
+
+test "so it does when removing an array's floats lets its far integers in" {
+  (a, i) = (local("a"), local("i"))
+  setup = [a.push(float(0.5)), a.set(int(5000), int(1)), a.fill(int(101), int(150), int(1))]
+  remove = a.set(i.times(int(100)), gap())  // The integers join the cells in pass 50.
+  teach = when(i.is_at_least(int(each(20, 80))), [local("b").push(int(1000))])
+  expect_same_for_siblings(float(0.5), setup, each([remove, teach], [teach, remove]))
 }
