@@ -77,7 +77,9 @@ morph.stet describes each of a `Machine`'s methods.
 Arrays that nothing can reach are freed as others are created and as a script stores, though never by the host's own `get`, `set`, `splice`, `fill`, `find` or `sort`. An array from `new_array` or `slice` is kept until you release it. Using one afterward fails with `:unknown_array`. Don't pass an array or a text from one machine to another, which can't always tell. The machine isn't a sandbox: a script can run forever, or fill memory.
 
 ## Speed
-Programs are compiled to register code. A loop that only calculates, reads, stores, tallies or creates arrays from literals is run in *batches* of up to 512 passes, one operation at a time. A pass that does anything else, such as a call, a pop or a fault, is run by itself. The answers are the same either way, and floats are added in the same order. A backward loop always runs one pass at a time, so pushing ints and then summing them takes about three times as long with one.
+Programs are compiled to register code. A loop that only calculates, reads, stores, tallies or creates arrays from literals is run in *batches* of up to 512 passes, one operation at a time. A pass that does anything else, such as a call, a pop or a fault, is run by itself. The answers are the same either way, and floats are added in the same order. A batch has fewer passes if their literals would take over about a megabyte. If they have long inner loops, batches start small and grow, so that a fault doesn't wait long for the passes after it. A backward loop always runs one pass at a time, so pushing ints and then summing them takes about three times as long with one.
+
+A call pays only for the code that it runs, so a table or a long branch can stay in the function that seldom needs it. Past a function's first 256 or so variables and constants, not counting the constants in literals, code that isn't batched runs a few times as slowly.
 
 `stet build load/main.stet -o tmp/load && tmp/load` times whole scripts. On a small virtual machine, that gave:
 
@@ -139,13 +141,16 @@ These are the proved rules:
 - **Batches.** A batch finds a loop's next elements with none left out, and reads exactly the elements and lengths that its passes ask for. One statement's stores leave the same elements as they would one pass at a time, given which of the passes make them. Adding to many elements at once, as in counting keys, gives the sums that single additions would.
 
 ## What's only tested
-- The rest of batching: which loops are batched, their arithmetic and conditions, whether their statements can safely be reordered, and how far a batch moves its loop. Random loops, of up to several batches, are compared with the same machine run one instruction at a time, down to faults, layouts and what the sites learn. So are loops of any three of nine kinds of statement on one array, and loops that pass arrays from one variable to another.
-- The compiler, the interpreter and `Machine.call`. Random programs are compared with a plain interpreter that keeps its arrays in hash maps.
+- The rest of batching: which loops are batched, their arithmetic and conditions, whether their statements can safely be reordered, and how far a batch moves its loop. Random loops, of up to several batches, are compared with the same machine run one instruction at a time, down to faults, layouts and what the sites learn. So are loops of any three of nine kinds of statement on one array, loops that pass arrays from one variable to another, and loops on arrays that share a site.
+- That a fault doesn't wait long for later work. test/large.sh times faults before, in and after long inner loops, against the same loops run one pass at a time.
+- The compiler, the interpreter and `Machine.call`. Random programs are compared with a plain interpreter that keeps its arrays in hash maps. That includes large functions that call themselves and each other.
+- That a call doesn't pay for code that it skips. test/large.sh checks the time and memory of calls that skip nine kinds of long code, in six ways.
 - For operations on ranges: which fault comes first, the order that a sort gives, that storage is no wider than needed and is converted once, that a slice's site learns, and that arrays go sparse and turn dense at the thresholds, which for a distant fill is just when its loop would. Random operations on arrays of every form are compared with the plain interpreter's.
 - That those operations cost the same however many gaps they span, that adding at the end costs only what's added, and that they keep up with their loops on 1,000 or a million elements. test/large.sh times the first two and checks the peak memory of dropped slices, and slow/ranges.sh times the third.
+- That a find's time doesn't depend on what lies past its match. test/large.sh times that in every storage and form of array.
 - The limit on nesting, with random nests of every kind of statement and expression on either side of it.
 - `elements`, `layout`, `sites`, `array_count` and texts.
-- That garbage of any form is freed in good time while arrays are being created or a script stores in them, even in a batched loop. test/large.sh checks the peak memory of rows that are filled and dropped.
+- That garbage of any form is freed in good time while arrays are being created or a script stores in them, even in a batched loop. test/large.sh checks the peak memory of rows that are filled and dropped, and of dropped literals.
 - That a collection in the middle of a script spares what the script holds, and not what its expressions have finished with.
 - That a freed array's id never comes to stand for another.
 - That a site's later arrays skip a conversion over their whole life, and that the hash table's storage is no wider than its values have needed.
