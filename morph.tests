@@ -610,9 +610,14 @@ test "a batch gives arrays that share a site the storage that its passes would" 
 }
 
 test "so it does when removing an array's floats lets its far integers in" {
-  (a, i) = (local("a"), local("i"))
-  setup = [a.push(float(0.5)), a.set(int(5000), int(1)), a.fill(int(101), int(150), int(1))]
+  (a, b, i) = (local("a"), local("b"), local("i"))
+  setup = [
+    b.push(int(1)),
+    a.push(float(0.5)),
+    a.set(int(5000), int(1)),
+    a.fill(int(101), int(150), int(1)),
+  ]
   remove = a.set(i.times(int(100)), gap())  // The integers join the cells in pass 50.
-  teach = when(i.is_at_least(int(each(20, 80))), [local("b").push(int(1000))])
+  teach = when(i.is_at_least(int(each(20, 80))), [b.push(int(1000))])
   expect_same_for_siblings(float(0.5), setup, each([remove, teach], [teach, remove]))
 }
