@@ -21,7 +21,7 @@ None.
 15. In those five, storage follows the values that arrive, and not the array that they came from. An array converts its cells at most once, and its site learns from that.
 16. A fill that skips more than 64 indexes past the last element turns an array dense just when its loop would, which is when the far elements would fill one cell in 4. So filling 100..1000 of an empty array makes it dense, and filling 1000..1100 doesn't.
 17. A backward loop that changes nothing sees exactly what a forward one sees, in the opposite order.
-18. A call's time and memory follow the code that it runs. What it skips, however long, costs it no more than about 600 bytes and the time to copy them.
+18. A call's time and memory follow the code that it runs. What it skips, however long, adds no more than about 600 bytes to it, and the time to copy them. README.md says when the code that comes later in a long function runs more slowly.
 19. A fault never waits long for work that would have come after it: for a fraction of a second, or about as long as the host's call has already run.
 20. A loop gives the values, faults, layouts and sites that its passes would give one after another.
 
