@@ -95,6 +95,7 @@ fn Stack.leave_shared(edit self, code: Code, frame: Frame) -> Size {
 
 // Frees the arrays that neither the host nor a call in progress can reach.
 pub fn Stack.collect(edit self, code: Code, frame: Frame, edit heap: Heap) {
+  // The running call counts as a waiting one for this.
   @callers.push(Caller { routine: frame.routine, next: frame.next, to: 0 })
   @forget_spent_values(code)
   _ = @callers.pop()
