@@ -97,6 +97,20 @@ test "a site's later arrays skip the conversion, even if they hold floats for a 
   expect machine.sites()[0].conversions == 1
 }
 
+test "an array that's emptied of floats takes ints only if its site has learned them" {
+  var machine = Machine.new([
+    function("make", [], [give_back(new_array())]),
+    function("reuse", ["xs"], [xs.push(float(0.5)), evaluate(xs.pop()), xs.push(int(1))]),
+  ])
+
+  machine.set(machine.call("make"), 0, :int(1000))
+  (second, hosts) = (machine.call("make"), machine.new_array())
+  for array in [second, hosts] { _ = machine.call("reuse", [array]) }
+  expect machine.layout(second).storage == :ints and machine.layout(hosts).storage == :bytes
+  expect machine.sites()
+    == [Site { function: "make", label: "", storage: :ints, arrays_created: 2, conversions: 0 }]
+}
+
 test "an array in a loop gets the storage that its site had learned by its first element" {
   (i, ys) = (local("i"), local("ys"))
   is_late = each(false, true)

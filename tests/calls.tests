@@ -1,4 +1,4 @@
-import morph { CallFailed, InvalidProgram, Machine, Value }
+import morph { CallFailed, Element, InvalidProgram, Machine, Value }
 import morph/script {
   array_of, assign, call, evaluate, for_each, for_range, function, give_back, int, local, new_array,
   when,
@@ -81,6 +81,29 @@ test "a fault names the innermost function, and leaves the machine usable" {
   xs = machine.new_array()
   expect machine.call("outer", [xs, :int(0)]) fails CallFailed { function: "inner", .. }
   expect machine.call("outer", [xs, :int(2)]) == :int(3) and machine.length(xs) == 2
+}
+
+test "a fault deep in a recursion leaves nothing in the variables of later calls" {
+  count = each(3, 100, 300)
+  (x, xs) = (local("x"), local("xs"))
+  push_last = xs.push(local("v{count}"))
+  body = [push_last] + List.filled_by(count, number => assign("v{number + 1}", n)) + [
+    when(n.equals(int(0)), [give_back(int(1).divided_by(x))]),
+    evaluate(call("f", [n.minus(int(1)), x, xs])),
+    push_last,
+  ]
+
+  var machine = Machine.new([function("f", ["n", "x", "xs"], body)])
+  array = machine.new_array()
+  expect machine.call("f", [:int(2), :int(0), array]) fails CallFailed {
+    fault: :division_by_zero,
+    ..,
+  }
+
+  expect machine.length(array) == 3 and machine.elements(array).is_empty()
+  expect machine.call("f", [:int(2), :int(1), array]) == :gap and machine.length(array) == 8
+  expect machine.elements(array)
+    == [Element { index: 6, value: :int(1) }, Element { index: 7, value: :int(2) }]
 }
 
 test "an array that only a waiting caller's loop holds isn't freed" {

@@ -1,10 +1,10 @@
-import morph { CallFailed, InvalidProgram }
+import morph { CallFailed, InvalidProgram, Value }
 import morph/script {
-  Statement, assign, bool, both, either, float, for_range, gap, give_back, int, leave_loop, local,
-  negated, repeat_while, when,
+  Expr, Statement, array_of, assign, bool, both, either, float, for_range, gap, give_back, int,
+  leave_loop, local, negated, repeat_while, when,
 }
 
-import ./helpers { run, value_of }
+import ./helpers { items_of, run, value_of }
 
 fn add_to_total(name: Str) -> Statement { assign("total", local("total").plus(local(name))) }
 
@@ -68,6 +68,22 @@ test "a range is fixed when its loop starts" {
   ])
 
   expect total == :int(6)
+}
+
+// Gives how many passes a loop over the range makes, and what it leaves in its variable.
+fn passes_of(start: Expr, end: Expr) -> List<Value> {
+  items_of([
+    assign("total", int(0)),
+    for_range("i", start, end, [assign("total", local("total").plus(int(1)))]),
+    give_back(array_of([local("total"), local("i")])),
+  ])
+}
+
+test "a range may end at the largest integer or be empty, but has to be of integers" {
+  largest = Int.max_value()
+  expect passes_of(int(largest - 600), int(largest)) == [:int(600), :int(largest - 1)]
+  expect passes_of(int(5), int(2)) == [:int(0), :gap]
+  expect passes_of(int(0), float(3.0)) fails CallFailed { fault: :wrong_type(:int, :float), .. }
 }
 
 test "leave_loop ends only the innermost loop" {

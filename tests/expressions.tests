@@ -1,5 +1,7 @@
 import morph { CallFailed, InvalidProgram, Machine }
-import morph/script { assign, float, function, give_back, int, local, text }
+import morph/script {
+  Statement, assign, call, float, function, give_back, int, leave_loop, local, text,
+}
 
 import ./helpers { run, value_of }
 
@@ -58,4 +60,18 @@ test "a mistake with names is found when the program is loaded" {
     function: "f",
     mistake: :duplicate_function,
   }
+}
+
+fn refusal(take parameters: List<Text>, take body: List<Statement>) -> Text {
+  _ = Machine.new([function("f", parameters, body)]) catch failure { return "{failure}" }
+  panic("it was loaded")
+}
+
+// Each is also tried late in a function whose calls share its frame.
+test "a mistake is put in words" {
+  start = List.filled_by(each(0, 100), number => assign("v{number}", int(1)))
+  expect refusal(["a", "a"], start) == "f has two parameters named a"
+  expect refusal([], start + [give_back(local("x"))]) == "f reads x, and never assigns it"
+  expect refusal([], start + [give_back(call("g"))]) == "f calls g, which isn't in the program"
+  expect refusal([], start + [leave_loop()]) == "f has a leave_loop that isn't in a loop"
 }

@@ -16,6 +16,16 @@ test "the host's arrays take the narrowest storage too" {
   ]
 }
 
+test "overwriting its one float leaves an array mixed, though a slice of it is narrow" {
+  var machine = Machine.new([])
+  array = machine.new_array([:int(1), :float(0.5), :int(3), :int(4)])
+  machine.set(array, 1, :int(2))
+  expect machine.layout(array).storage == :mixed
+  slice = machine.slice(array, 0, 4)
+  expect machine.elements(slice).map(each => each.value) == [:int(1), :int(2), :int(3), :int(4)]
+  expect machine.layout(slice).storage == :bytes
+}
+
 test "a bad index or array is refused, and changes nothing" {
   var machine = Machine.new([])
   array = machine.new_array()

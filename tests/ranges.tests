@@ -106,6 +106,16 @@ test "a long fill gives cells to the gap before it only if it would fill one in 
   expect caller.machine.layout(xs).cell_count == cell_count
 }
 
+test "a short fill counts all of its elements at once, so it can stay dense where its loop can't" {
+  var caller = either_caller()
+  (xs, ys) = (caller.array(""), caller.array(""))
+  for array in [xs, ys] { caller.machine.set(array, 64, :int(1)) }
+  _ = caller.apply("fill", xs, 120, 130, :int(1))
+  for index in 120..130 { caller.machine.set(ys, index, :int(1)) }
+  expect caller.machine.layout(xs) == Layout { storage: :bytes, cell_count: 130, outlier_count: 0 }
+  expect caller.machine.layout(ys) == Layout { storage: :bytes, cell_count: 65, outlier_count: 10 }
+}
+
 test "later arrays from a site skip a conversion, even one that overwrote every element" {
   (xs, end) = (local("xs"), int(9))
   items = each([1, 2].map(n => int(n)), [1, 2, 3, 4].map(n => int(n)), [gap(), int(2)].list())
