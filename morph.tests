@@ -1,13 +1,12 @@
 // Runs random loops with batches and quick forms and without them, and compares all that a host can
 // see, down to faults, layouts and what the sites have learned.
 
-import random { Rng }
-
 import ./script {
   Arithmetic, Comparison, Expr, Statement, array_of, assign, both, call, either, float, for_each,
   for_each_backward, for_range, function, gap, give_back, int, leave_loop, local, negated,
   new_array, repeat_while, when,
 }
+import ./tests/dice { Dice }
 
 // Leaves the machine to run each instruction by itself, in full.
 fn Machine.slow_down(edit self) {
@@ -24,26 +23,27 @@ fn Machine.hasten_collection(edit self, weight: Int) {
 }
 
 // `extra` is added to the lengths of loops and arrays.
-type Writer { rng: Rng, extra: Int }
+type Writer { dice: Dice, extra: Int }
 
 // A pass for something rare to happen in. In a long loop, it may be at the edge of a batch.
 fn Writer.rare_pass(edit self, among: Int) -> Expr {
   int(
-    if @extra > 0 and @rng.below(2) == 0 { 510 + @rng.below(5) } else { @rng.below(among + @extra) }
+    if @extra > 0 and @dice.below(2) == 0 {
+      510 + @dice.below(5)
+    } else {
+      @dice.below(among + @extra)
+    }
   )
 }
 
-fn Writer.pick<T: Copy + Owned>(edit self, choices: [T]) -> T { choices[@rng.below(choices.size)] }
-fn Writer.name(edit self, choices: [Str]) -> Text { choices[@rng.below(choices.size)] }
-
 fn Writer.array(edit self) -> Expr {
-  if @rng.below(6) > 0 { return local(@name(["xs", "ys"])) }
-  local("rows").at(@pick([int(1), local("i").remainder(int(3))]))
+  if @dice.below(6) > 0 { return local(@dice.pick(["xs", "ys"])) }
+  local("rows").at(@dice.pick([int(1), local("i").remainder(int(3))]))
 }
 
 fn Writer.index(edit self) -> Expr {
   i = local("i")
-  @pick([
+  @dice.pick([
     i,
     i,
     i,
@@ -57,91 +57,93 @@ fn Writer.index(edit self) -> Expr {
 }
 
 fn Writer.number(edit self, depth: Int) -> Expr {
-  match @rng.below(if depth > 0 { 9 } else { 6 }) {
+  match @dice.below(if depth > 0 { 9 } else { 6 }) {
     4 => @array().at(@index())
-    5 => if @rng.below(3) == 0 { @array().length() } else { @array().at(local("i")) }
-    0 => int(@pick([1, 2, 3, 7, 20, -1, 255, 1 << 58]))
-    1 => @pick([local("step"), local("step"), float(0.1)])
+    5 => if @dice.below(3) == 0 { @array().length() } else { @array().at(local("i")) }
+    0 => int(@dice.pick([1, 2, 3, 7, 20, -1, 255, 1 << 58]))
+    1 => @dice.pick([local("step"), local("step"), float(0.1)])
     2 | 3 => local("i")
-    else => :arithmetic(@pick(Arithmetic.all), @number(depth - 1), @number(depth - 1))
+    else => :arithmetic(@dice.pick(Arithmetic.all), @number(depth - 1), @number(depth - 1))
   }
 }
 
-fn Writer.change(edit self, name: Str) -> Statement {
-  amount = @pick([@number(1), local("x")])
-  assign(name, @pick([
+fn Writer.change(edit self, take name: Text) -> Statement {
+  amount = @dice.pick([@number(1), local("x")])
+  assign(name, @dice.pick([
     local(name).plus(amount),
     amount.plus(local(name)),
     local(name).minus(amount),
   ]))
 }
 
-fn Writer.scramble(edit self, name: Str) -> Statement {
-  product = @pick([local(name), local(name).times(int(48_271)), @number(0).times(local(name))])
-  sum = @pick([product, product.plus(@number(0)), local("x").plus(product)])
-  assign(name, sum.remainder(@pick([int(97), int(2_147_483_647), local("step")])))
+fn Writer.scramble(edit self, take name: Text) -> Statement {
+  product = @dice.pick([local(name), local(name).times(int(48_271)), @number(0).times(local(name))])
+  sum = @dice.pick([product, product.plus(@number(0)), local("x").plus(product)])
+  assign(name, sum.remainder(@dice.pick([int(97), int(2_147_483_647), local("step")])))
 }
 
 fn Writer.condition(edit self, depth: Int) -> Expr {
-  match @rng.below(if depth > 0 { 8 } else { 5 }) {
+  match @dice.below(if depth > 0 { 8 } else { 5 }) {
     0 => local("i").equals(@rare_pass(40))
     1 => local("i").remainder(int(3)).equals(int(0))
-    2 => @pick([local("x").has_type(:int), local("x").has_type(:float), local("last")])
-    3 | 4 => :compare(@pick(Comparison.all), @number(1), @number(0))
+    2 => @dice.pick([local("x").has_type(:int), local("x").has_type(:float), local("last")])
+    3 | 4 => :compare(@dice.pick(Comparison.all), @number(1), @number(0))
     5 => negated(@condition(depth - 1))
     6 => both(@condition(depth - 1), @condition(depth - 1))
     else => either(@condition(depth - 1), @condition(depth - 1))
   }
 }
 
-fn Writer.target(edit self) -> Expr { @pick([@array(), local("out"), local("out")]) }
+fn Writer.target(edit self) -> Expr { @dice.pick([@array(), local("out"), local("out")]) }
 
-fn Writer.literal(edit self) -> Expr { array_of(List.filled_by(@rng.below(5), _ => @item())) }
+fn Writer.literal(edit self) -> Expr { array_of(List.filled_by(@dice.below(5), _ => @item())) }
 
 fn Writer.item(edit self) -> Expr {
-  if @rng.below(4) == 0 { return @literal() }
-  @pick([@number(1), @number(1), local("x"), local("total"), @condition(0), gap()])
+  if @dice.below(4) == 0 { return @literal() }
+  @dice.pick([@number(1), @number(1), local("x"), local("total"), @condition(0), gap()])
 }
 
 fn Writer.statement(edit self, depth: Int) -> Statement {
-  match @rng.below(if depth > 0 { 12 } else { 9 }) {
-    5 | 6 => @target().push(@pick([@item(), @item(), local("last")]))
+  match @dice.below(if depth > 0 { 12 } else { 9 }) {
+    5 | 6 => @target().push(@dice.pick([@item(), @item(), local("last")]))
     7 | 8 => @target().set(
-      @pick([@index(), local("i"), local("i").times(int(70))]),
-      @pick([@item(), @item(), @item(), local("step")]),
+      @dice.pick([@index(), local("i"), local("i").times(int(70))]),
+      @dice.pick([@item(), @item(), @item(), local("step")]),
     )
-    0 => assign(@name(["x", "last", "step"]), @number(2))
-    1 => assign("last", @pick([local("total"), local("other"), @condition(0), @literal()]))
-    2 => @scramble(@name(["total", "other"]))
-    3 | 4 => @change(@name(["total", "total", "other", "other", "x"]))
-    9 => when(local("i").equals(@rare_pass(60)), [@pick([leave_loop(), @statement(0)])])
+    0 => assign(@dice.pick(["x", "last", "step"]), @number(2))
+    1 => assign("last", @dice.pick([local("total"), local("other"), @condition(0), @literal()]))
+    2 => @scramble(@dice.pick(["total", "other"]))
+    3 | 4 => @change(@dice.pick(["total", "total", "other", "other", "x"]))
+    9 => when(local("i").equals(@rare_pass(60)), [@dice.pick([leave_loop(), @statement(0)])])
     else => when(@condition(1), @block(1, depth - 1), @block(0, depth - 1))
   }
 }
 
 fn Writer.block(edit self, at_least: Int, depth: Int) -> List<Statement> {
-  List.filled_by(at_least + @rng.below(2), _ => @statement(depth))
+  List.filled_by(at_least + @dice.below(2), _ => @statement(depth))
 }
 
 // Adds to an element in one of the usual ways, or in a way that only looks like one.
 fn Writer.tally(edit self) -> List<Statement> {
   i = local("i")
   array = @target()
-  key = @pick([i, local("x"), i.times(i)]).remainder(int(@pick([5, 37, 300])))
-  index = @pick([key, key, key.times(int(3)).plus(int(1000)), key.times(int(1 << 30)), @index()])
-  has_variable = @rng.below(2) == 0
+  key = @dice.pick([i, local("x"), i.times(i)]).remainder(int(@dice.pick([5, 37, 300])))
+  index =
+    @dice.pick([key, key, key.times(int(3)).plus(int(1000)), key.times(int(1 << 30)), @index()])
+  has_variable = @dice.below(2) == 0
   reads = if has_variable {
     [local("seen"), local("seen"), array.at(index)]
   } else {
     List.filled(3, array.at(index))
   }
 
-  amount = @pick([int(1), int(1), int(100), float(0.5), @number(1)])
-  seen = @pick(reads)
-  add = array.set(index, @pick([seen.plus(amount), seen.plus(amount), amount.plus(seen)]))
-  start = array.set(@pick([index, index, index, i]), @pick([int(0), int(0), amount, @item()]))
-  is_gap = @pick([@pick(reads).has_type(:gap), @pick(reads).equals(gap())])
-  additions: List<Statement> = match @rng.below(6) {
+  amount = @dice.pick([int(1), int(1), int(100), float(0.5), @number(1)])
+  seen = @dice.pick(reads)
+  add = array.set(index, @dice.pick([seen.plus(amount), seen.plus(amount), amount.plus(seen)]))
+  start =
+    array.set(@dice.pick([index, index, index, i]), @dice.pick([int(0), int(0), amount, @item()]))
+  is_gap = @dice.pick([@dice.pick(reads).has_type(:gap), @dice.pick(reads).equals(gap())])
+  additions: List<Statement> = match @dice.below(6) {
     0 => [add]
     1 => [when(negated(is_gap), [add], [start])]
     2 => [when(is_gap, [start]), add]
@@ -154,17 +156,18 @@ fn Writer.tally(edit self) -> List<Statement> {
 
 fn Writer.inner_loop(edit self) -> List<Statement> {
   k = local("k")
-  body = List.filled_by(1 + @rng.below(2), _ => {
+  body = List.filled_by(1 + @dice.below(2), _ => {
     row = local("rows").at(k.remainder(int(3)))
-    term = @pick([k, @array().at(k), row.at(local("i")), row.length(), local("last"), @number(1)])
-    name = @name(["total", "total", "last", "other", "k"])
-    assign(name, @pick([local(name).plus(term), local("total").minus(term.times(k)), term]))
+    term =
+      @dice.pick([k, @array().at(k), row.at(local("i")), row.length(), local("last"), @number(1)])
+    name = @dice.pick(["total", "total", "last", "other", "k"])
+    assign(name, @dice.pick([local(name).plus(term), local("total").minus(term.times(k)), term]))
   })
 
-  end = @pick([int(0), int(1), int(4), int(4), int(4), int(33), local("i").remainder(int(4))])
+  end = @dice.pick([int(0), int(1), int(4), int(4), int(4), int(33), local("i").remainder(int(4))])
   [
-    assign("total", @pick([int(0), float(0.0), local("i")])),
-    assign(@name(["last", "last", "other"]), @number(0)),
+    assign("total", @dice.pick([int(0), float(0.0), local("i")])),
+    assign(@dice.pick(["last", "last", "other"]), @number(0)),
     for_range("k", int(0), end, body),
     @target().push(local("total")),
   ]
@@ -172,33 +175,34 @@ fn Writer.inner_loop(edit self) -> List<Statement> {
 
 fn Writer.any_loop(edit self) -> Statement {
   i = local("i")
-  body = [assign("x", @number(1).plus(i))] + match @rng.below(4) {
+  body = [assign("x", @number(1).plus(i))] + match @dice.below(4) {
     0 => @block(0, 1) + @tally() + @block(0, 0)
     1 => @block(0, 0)
       + @inner_loop()
-      + (if @rng.below(4) == 0 { @inner_loop() } else { @block(0, 1) })
-    else => @block(1 + @rng.below(2), 2)
+      + (if @dice.below(4) == 0 { @inner_loop() } else { @block(0, 1) })
+    else => @block(1 + @dice.below(2), 2)
   }
 
   end = int(200 + @extra)
   far = int(1000 + @extra)
   is_past_end =
     either(both(i.is_at_least(end), i.is_less_than(far)), i.is_at_least(int(1100 + @extra)))
-  match @rng.below(8) {
+  match @dice.below(8) {
     2 | 3 => for_each("i", "x", @array(), [when(is_past_end, [leave_loop()])] + body[1..])
     4 => for_each_backward("i", "x", @array(), body[1..])
     0 => repeat_while(i.is_less_than(end), body + [assign("i", i.plus(int(1)))])
     1 => repeat_while(i.is_at_least(int(-400 - 2 * @extra)), [assign("i", i.minus(int(2)))] + body)
-    else => for_range("i", int(@pick([0, 1, 1, -15])), int(@pick([5, 30, 60]) + @extra), body)
+    else =>
+      for_range("i", int(@dice.pick([0, 1, 1, -15])), int(@dice.pick([5, 30, 60]) + @extra), body)
   }
 }
 
 const variables: List<Text> = ["i", "x", "step", "total", "other", "last", "seen", "k"]
 
 fn Writer.function(edit self) -> Function {
-  var body = variables.map(name => assign(name, @pick([int(0), int(1), int(3), float(0.5)])))
+  var body = variables.map(name => assign(name, @dice.pick([int(0), int(1), int(3), float(0.5)])))
   body.push(assign("out", new_array()))
-  if @rng.below(4) == 0 { body.push(local("out").resize(int(30))) }
+  if @dice.below(4) == 0 { body.push(local("out").resize(int(30))) }
   body.push(@any_loop())
   body.push(give_back(array_of(variables.map(name => local(name)) + [local("out")])))
   function("main", ["xs", "ys", "rows"], body)
@@ -206,16 +210,16 @@ fn Writer.function(edit self) -> Function {
 
 // Most arrays are all of one storage, and the rest have a few other values or gaps.
 fn Writer.items(edit self) -> List<Value> {
-  kind = @rng.below(4)
-  size = if @rng.below(4) == 0 { 3 } else { 130 + @extra }
+  kind = @dice.below(4)
+  size = if @dice.below(4) == 0 { 3 } else { 130 + @extra }
   var items = List.filled_by(size, n => match kind {
     0 => Value.float(F64(n) / 8.0)
     1 => :int(n * 1000 + 1)
     else => :int(n % 50 + 1)
   })
 
-  for _ in 0..@pick([0, 0, 1, 3]) {
-    items[@rng.below(items.size)] = @pick([Value.gap, :float(2.5), :float(2.5), :int(-3)])
+  for _ in 0..@dice.pick([0, 0, 1, 3]) {
+    items[@dice.below(items.size)] = @dice.pick([Value.gap, :float(2.5), :float(2.5), :int(-3)])
   }
 
   items
@@ -248,16 +252,20 @@ fn outcome(edit machine: Machine, arrays: [Value]) -> Text {
 }
 
 fn expect_same_either_way(seed: u64, extra: Int) {
-  var writer = Writer { rng: random.new(seed), extra }
+  var writer = Writer { dice: Dice.new(seed), extra }
   program = [writer.function()]
   lists = List.filled_by(3, _ => writer.items())
-  stride = writer.pick([1, 2, 50])
-  far_indexes = List.filled_by(writer.pick([0, 0, 30]), n => 1000 + extra + n * 11 % 30 * stride)
+  stride = writer.dice.pick([1, 2, 50])
+  far_indexes =
+    List.filled_by(writer.dice.pick([0, 0, 30]), n => 1000 + extra + n * 11 % 30 * stride)
   var machine = Machine.new(program), slow = Machine.new(program)
   slow.slow_down()
   arrays = arguments(edit machine, lists, far_indexes)
   slow_arrays = arguments(edit slow, lists, far_indexes)
-  if writer.rng.below(2) == 0 { machine.hasten_collection(writer.rng.below(300 + 8 * extra)) }
+  if writer.dice.below(2) == 0 {
+    machine.hasten_collection(writer.dice.below(300 + 8 * extra))
+  }
+
   for _ in 0..2 {
     expect outcome(edit machine, arrays) == outcome(edit slow, slow_arrays)
     expect machine.sites() == slow.sites()
@@ -487,45 +495,45 @@ test "a pass sees what the last one stored in an array that an inner loop left i
 }
 
 // In these loops, variables hold arrays, so it takes a run to tell which one a statement touches.
-fn Writer.alias(edit self) -> Expr { local(@name(["a", "b", "b", "c"])) }
+fn Writer.alias(edit self) -> Expr { local(@dice.pick(["a", "b", "b", "c"])) }
 
 fn Writer.alias_read(edit self, array: Expr) -> Statement {
-  item = @pick([array.at(int(0)), array.at(int(0)), array.at(local("i")), array.length()])
+  item = @dice.pick([array.at(int(0)), array.at(int(0)), array.at(local("i")), array.length()])
   assign("total", local("total").plus(item).remainder(int(1009)))
 }
 
 fn Writer.alias_store(edit self) -> Statement {
   (i, total, array) = (local("i"), local("total"), @alias())
-  store = @pick([
+  store = @dice.pick([
     array.set(int(0), total),
     array.set(int(0), total),
     array.set(i, total),
     array.push(total),
   ])
-  if @rng.below(4) == 0 { store } else { when(i.is_at_least(int(@pick([0, 20]))), [store]) }
+  if @dice.below(4) == 0 { store } else { when(i.is_at_least(int(@dice.pick([0, 20]))), [store]) }
 }
 
 // Passes an array along the variables, and reads from one somewhere in between.
 fn Writer.alias_moves(edit self, number: Expr) -> List<Statement> {
   row = local("rows").at(number.remainder(int(2)))
   var moves: List<Statement> = [assign("b", local("a")), assign("a", row)]
-  if @rng.below(4) == 0 { moves.insert(@rng.below(3), assign("c", @alias())) }
-  moves.insert(@rng.below(moves.size + 1), @alias_read(@pick([row, row, @alias()])))
+  if @dice.below(4) == 0 { moves.insert(@dice.below(3), assign("c", @alias())) }
+  moves.insert(@dice.below(moves.size + 1), @alias_read(@dice.pick([row, row, @alias()])))
   moves
 }
 
 fn Writer.alias_pass(edit self) -> List<Statement> {
   var body: List<Statement> = [assign("total", local("i"))]
-  for name in ["a"] + @pick([List<Text>(), [], ["b"], ["c"]]) {
-    body.push(assign(name, local(@name(["xs", "ys", "spare", "spare"]))))
+  for name in ["a"] + @dice.pick([List<Text>(), [], ["b"], ["c"]]) {
+    body.push(assign(name, local(@dice.pick(["xs", "ys", "spare", "spare"]))))
   }
 
-  for _ in 0..@pick([1, 1, 1, 2]) {
-    if @rng.below(8) == 0 { body.push(@alias_store()) }
-    if @rng.below(4) == 0 {
-      body.append(@alias_moves(@pick([local("i"), int(1)])))
+  for _ in 0..@dice.pick([1, 1, 1, 2]) {
+    if @dice.below(8) == 0 { body.push(@alias_store()) }
+    if @dice.below(4) == 0 {
+      body.append(@alias_moves(@dice.pick([local("i"), int(1)])))
     } else {
-      body.push(for_range("k", int(0), int(@pick([1, 2, 2, 3])), @alias_moves(local("k"))))
+      body.push(for_range("k", int(0), int(@dice.pick([1, 2, 2, 3])), @alias_moves(local("k"))))
     }
 
     body.push(@alias_store())
@@ -536,7 +544,7 @@ fn Writer.alias_pass(edit self) -> List<Statement> {
 
 test "a batch keeps reads and stores in order, whichever variables hold the arrays" (seed: u64) {
   set_time_limit(120s)
-  var writer = Writer { rng: random.new(seed), extra: 0 }
+  var writer = Writer { dice: Dice.new(seed), extra: 0 }
   setup =
     [assign("spare", array_of([int(0)]))] + ["a", "b", "c"].map(name => assign(name, local("ys")))
   for _ in 0..10 { expect is_same_either_way(setup, writer.alias_pass()) }
@@ -545,13 +553,15 @@ test "a batch keeps reads and stores in order, whichever variables hold the arra
 // In these loops, the arrays come from one site, so a store in one can teach it something that
 // changes the storage of another. Each starts in a form where its next few stores may convert it.
 fn Writer.sibling_setup(edit self, array: Expr) -> List<Statement> {
-  item = @pick([int(1), int(1), float(0.5), float(0.5), int(1000)])
-  far = array.set(int(@pick([70, 100, 300])), item)
-  match @rng.below(6) {
-    0 => [array.fill(int(0), int(@pick([1, 20, 100])), @pick([float(0.5), float(0.5), item]))]
+  item = @dice.pick([int(1), int(1), float(0.5), float(0.5), int(1000)])
+  far = array.set(int(@dice.pick([70, 100, 300])), item)
+  match @dice.below(6) {
+    0 => [
+      array.fill(int(0), int(@dice.pick([1, 20, 100])), @dice.pick([float(0.5), float(0.5), item])),
+    ]
     1 => [far]
     2 => [
-      array.fill(int(0), int(@pick([1, 30])), float(0.5)),
+      array.fill(int(0), int(@dice.pick([1, 30])), float(0.5)),
       array.set(int(500), item),
       array.fill(int(100), int(150), item),
     ]
@@ -561,22 +571,26 @@ fn Writer.sibling_setup(edit self, array: Expr) -> List<Statement> {
 
 fn Writer.sibling_store(edit self, array: Expr) -> Statement {
   i = local("i")
-  late = i.divided_by(int(@pick([20, 60]))).times(int(200))
-  item = @pick([int(1), int(1), late, late, int(1000), float(0.5), gap(), i.equals(i)])
-  key = @pick([i, i.plus(int(70)), int(119).minus(i), i.times(i).remainder(int(37))])
-  add = array.set(key, array.at(key).plus(@pick([int(1), int(100), float(0.5)])))
-  store = match @rng.below(7) {
+  late = i.divided_by(int(@dice.pick([20, 60]))).times(int(200))
+  item = @dice.pick([int(1), int(1), late, late, int(1000), float(0.5), gap(), i.equals(i)])
+  key = @dice.pick([i, i.plus(int(70)), int(119).minus(i), i.times(i).remainder(int(37))])
+  add = array.set(key, array.at(key).plus(@dice.pick([int(1), int(100), float(0.5)])))
+  store = match @dice.below(7) {
     0 | 1 => array.push(item)
     2 | 3 => array.set(key, item)
     4 => array.set(
-      i.times(int(@pick([1, 5]))).plus(int(@pick([0, 470]))).remainder(int(505)),
+      i.times(int(@dice.pick([1, 5]))).plus(int(@dice.pick([0, 470]))).remainder(int(505)),
       gap(),
     )
     5 => return when(array.at(key).has_type(:gap), [array.set(key, item)], [add])
     else => return when(array.at(key).has_type(:gap), [array.set(key, int(1))], [add])
   }
 
-  if @rng.below(2) == 0 { store } else { when(i.is_at_least(int(@pick([15, 50, 90]))), [store]) }
+  if @dice.below(2) == 0 {
+    store
+  } else {
+    when(i.is_at_least(int(@dice.pick([15, 50, 90]))), [store])
+  }
 }
 
 const siblings: List<Text> = ["a", "b", "c"]
@@ -600,11 +614,11 @@ fn expect_same_for_siblings(first: Expr, setup: [Statement], pass: [Statement]) 
 
 test "a batch gives arrays that share a site the storage that its passes would" (seed: u64) {
   set_time_limit(120s)
-  var writer = Writer { rng: random.new(seed), extra: 0 }
+  var writer = Writer { dice: Dice.new(seed), extra: 0 }
   for _ in 0..10 {
-    first = writer.pick([float(0.5), float(0.5), float(0.5), int(1)])
+    first = writer.dice.pick([float(0.5), float(0.5), float(0.5), int(1)])
     setup = siblings.flat_map(name => writer.sibling_setup(local(name)))
-    pass = siblings[..2 + writer.rng.below(2)].map(name => writer.sibling_store(local(name)))
+    pass = siblings[..2 + writer.dice.below(2)].map(name => writer.sibling_store(local(name)))
     expect_same_for_siblings(first, setup, pass)
   }
 }

@@ -1,49 +1,48 @@
 // Runs random programs on the machine and on its plain version, and compares all that they leave.
 
 import morph { Machine, Value }
-import random { Rng }
 import morph/script {
   Arithmetic, Comparison, Expr, Function, Statement, Type, array_of, assign, bool, both, call,
   either, evaluate, float, for_each, for_each_backward, for_range, function, gap, give_back, int,
   leave_loop, local, negated, repeat_while, text, when,
 }
 
+import ./dice { Dice }
 import ./plain { PlainArray, PlainMachine, PlainValue }
 
 // Programs mostly use each variable for one type, so that few of them stop early with a fault: xs
 // and ys are arrays, i and j are integers, and v is anything.
-type Writer { rng: Rng, may_call: Bool, may_churn: Bool }
+type Writer { dice: Dice, may_call: Bool, may_churn: Bool }
 
 // This array is only passed along, for `churn` to fill.
 const junk = local("junk")
 
-fn Writer.pick<T: Copy + Owned>(edit self, choices: [T]) -> T { choices[@rng.below(choices.size)] }
-fn Writer.array(edit self) -> Expr { local(@pick(["xs", "ys"])) }
+fn Writer.array(edit self) -> Expr { local(@dice.pick(["xs", "ys"])) }
 
 fn Writer.index(edit self) -> Expr {
-  match @rng.below(7) {
-    0 | 1 => int(@rng.below(6))
-    2 => int(@pick([70, 100, 1 << 40]))
+  match @dice.below(7) {
+    0 | 1 => int(@dice.below(6))
+    2 => int(@dice.pick([70, 100, 1 << 40]))
     3 => @array().length()
-    4 => local("i").times(int(@pick([1, 3, 70])))
-    else => local(@pick(["i", "j"]))
+    4 => local("i").times(int(@dice.pick([1, 3, 70])))
+    else => local(@dice.pick(["i", "j"]))
   }
 }
 
 // It's seldom a fault.
 fn Writer.range(edit self) -> (Expr, Expr) {
-  start = @pick([int(0), @index(), @index()])
-  (start, if @rng.below(30) == 0 { @index() } else { start.plus(@index()) })
+  start = @dice.pick([int(0), @index(), @index()])
+  (start, if @dice.below(30) == 0 { @index() } else { start.plus(@index()) })
 }
 
 fn Writer.number(edit self, depth: Int) -> Expr {
-  match @rng.below(if depth > 0 { 5 } else { 3 }) {
-    0 => int(@pick([1, 2, 255, 256, -1, (1 << 53) + 1]))
-    1 => float(@pick([0.0, -0.0, 0.5, 1.0]))
+  match @dice.below(if depth > 0 { 5 } else { 3 }) {
+    0 => int(@dice.pick([1, 2, 255, 256, -1, (1 << 53) + 1]))
+    1 => float(@dice.pick([0.0, -0.0, 0.5, 1.0]))
     2 => @index()
     3 => @index().remainder(int(7))
     else => :arithmetic(
-      @pick([Arithmetic.add, :subtract, :multiply, :divide]),
+      @dice.pick([Arithmetic.add, :subtract, :multiply, :divide]),
       @number(depth - 1),
       @number(depth - 1),
     )
@@ -51,11 +50,11 @@ fn Writer.number(edit self, depth: Int) -> Expr {
 }
 
 fn Writer.condition(edit self, depth: Int) -> Expr {
-  match @rng.below(if depth > 0 { 7 } else { 4 }) {
-    0 => bool(@rng.below(2) == 0)
-    1 => :compare(@pick(Comparison.all), @number(depth - 1), @number(depth - 1))
+  match @dice.below(if depth > 0 { 7 } else { 4 }) {
+    0 => bool(@dice.below(2) == 0)
+    1 => :compare(@dice.pick(Comparison.all), @number(depth - 1), @number(depth - 1))
     2 => @any(depth - 1).equals(@any(depth - 1))
-    3 => @any(depth - 1).has_type(@pick(Type.all))
+    3 => @any(depth - 1).has_type(@dice.pick(Type.all))
     4 => negated(@condition(depth - 1))
     5 => both(@condition(depth - 1), @condition(depth - 1))
     else => either(@condition(depth - 1), @condition(depth - 1))
@@ -63,10 +62,10 @@ fn Writer.condition(edit self, depth: Int) -> Expr {
 }
 
 fn Writer.any(edit self, depth: Int) -> Expr {
-  if @may_churn and @rng.below(6) == 0 { return call("churn", [@any(depth), junk]) }
-  match @rng.below(if depth > 0 { 14 } else { 8 }) {
-    0 => @pick([gap(), gap(), text("a"), text("b")])
-    1 => @pick([local("v"), local("v"), local("xs")])
+  if @may_churn and @dice.below(6) == 0 { return call("churn", [@any(depth), junk]) }
+  match @dice.below(if depth > 0 { 14 } else { 8 }) {
+    0 => @dice.pick([gap(), gap(), text("a"), text("b")])
+    1 => @dice.pick([local("v"), local("v"), local("xs")])
     2 => @array().at(@index())
     3 => @array().pop()
     8 => @condition(depth)
@@ -78,25 +77,25 @@ fn Writer.any(edit self, depth: Int) -> Expr {
     }
     12 => {
       (start, end) = @range()
-      @pick([@array(), @array(), @literal(depth - 1)]).slice(start, end)
+      @dice.pick([@array(), @array(), @literal(depth - 1)]).slice(start, end)
     }
     else => @number(depth)
   }
 }
 
 fn Writer.literal(edit self, depth: Int) -> Expr {
-  array_of(List.filled_by(@rng.below(4), _ => @any(depth)))
+  array_of(List.filled_by(@dice.below(4), _ => @any(depth)))
 }
 
 fn Writer.statement(edit self, depth: Int, is_in_loop: Bool) -> Statement {
-  match @rng.below(if depth > 0 { 18 } else { 10 }) {
+  match @dice.below(if depth > 0 { 18 } else { 10 }) {
     0 => assign("v", @any(2))
-    1 => if @rng.below(4) == 0 { assign("ys", @literal(1)) } else { assign("j", @index()) }
-    2 => if @rng.below(3) == 0 { @array().resize(@index()) } else { evaluate(@any(2)) }
+    1 => if @dice.below(4) == 0 { assign("ys", @literal(1)) } else { assign("j", @index()) }
+    2 => if @dice.below(3) == 0 { @array().resize(@index()) } else { evaluate(@any(2)) }
     3 if is_in_loop =>
-      when(@condition(1), [@pick([leave_loop(), leave_loop(), give_back(local("v"))])])
+      when(@condition(1), [@dice.pick([leave_loop(), leave_loop(), give_back(local("v"))])])
     4 | 5 => @array().push(@any(2))
-    6 if @rng.below(20) == 0 => @any(0).set(@any(0), @any(0))
+    6 if @dice.below(20) == 0 => @any(0).set(@any(0), @any(0))
     8 | 9 => @range_statement()
     10 | 11 => when(@condition(2), @block(depth - 1, is_in_loop), @block(depth - 1, is_in_loop))
     12 => repeat_while(@condition(2), @loop_body(depth - 1))
@@ -109,7 +108,7 @@ fn Writer.statement(edit self, depth: Int, is_in_loop: Bool) -> Statement {
 
 fn Writer.range_statement(edit self) -> Statement {
   (start, end) = @range()
-  match @rng.below(7) {
+  match @dice.below(7) {
     0 => @array().fill(start, end, gap())
     1 => @array().splice(start, end, @literal(1))
     2 => @array().insert(start, @any(1))
@@ -123,12 +122,12 @@ fn Writer.range_statement(edit self) -> Statement {
     }
     5 => @array().sort(start, end)
     // A value's range is kept short, since it takes memory for each index.
-    else => @array().fill(start, start.plus(int(@pick([-1, 0, 1, 2, 3, 5, 5, 40]))), @any(1))
+    else => @array().fill(start, start.plus(int(@dice.pick([-1, 0, 1, 2, 3, 5, 5, 40]))), @any(1))
   }
 }
 
 fn Writer.block(edit self, depth: Int, is_in_loop: Bool) -> List<Statement> {
-  List.filled_by(@rng.below(4), _ => @statement(depth, is_in_loop))
+  List.filled_by(@dice.below(4), _ => @statement(depth, is_in_loop))
 }
 
 // Each pass uses up some of the call's fuel, so that every loop ends.
@@ -196,7 +195,7 @@ fn churn() -> Function {
 }
 
 fn expect_agreement(seed: u64, may_churn: Bool) {
-  var writer = Writer { rng: random.new(seed), may_call: false, may_churn }
+  var writer = Writer { dice: Dice.new(seed), may_call: false, may_churn }
   helper = writer.function("helper", 3, 3)
   writer.may_call = true
   program: List<Function> = [helper, writer.function("main", 80, 10)]
@@ -233,16 +232,16 @@ test "it still does with collections in the middle of its expressions and loops"
 // These functions have too many variables to copy for each call. They call themselves and each
 // other, and each call only comes to some of its variables, in any order. The ones that are
 // used lie far apart in the frame.
-fn Writer.variable(edit self) -> Text { "v{5 * @rng.below(20)}" }
+fn Writer.variable(edit self) -> Text { "v{5 * @dice.below(20)}" }
 
 fn Writer.wide_value(edit self, depth: Int) -> Expr {
-  match @rng.below(if depth > 0 { 9 } else { 4 }) {
-    0 => @pick([local("left"), int(@rng.below(1000))])
+  match @dice.below(if depth > 0 { 9 } else { 4 }) {
+    0 => @dice.pick([local("left"), int(@dice.below(1000))])
     1 | 2 | 3 => local(@variable())
     4 | 5 => array_of(List.filled_by(3, _ => @wide_value(depth - 1)))
     6 => either(@wide_condition(depth - 1), @wide_condition(depth - 1))
-    7 if @may_churn and @rng.below(8) == 0 => call("churn", [@wide_value(depth - 1), junk])
-    else => call(@pick(["first", "second", "narrow"]), [
+    7 if @may_churn and @dice.below(8) == 0 => call("churn", [@wide_value(depth - 1), junk])
+    else => call(@dice.pick(["first", "second", "narrow"]), [
       local("left").minus(int(1)),
       local("xs"),
       @wide_value(depth - 1),
@@ -252,22 +251,22 @@ fn Writer.wide_value(edit self, depth: Int) -> Expr {
 }
 
 fn Writer.wide_condition(edit self, depth: Int) -> Expr {
-  @pick([@wide_value(depth).has_type(:gap), local("left").equals(int(@rng.below(3)))])
+  @dice.pick([@wide_value(depth).has_type(:gap), local("left").equals(int(@dice.below(3)))])
 }
 
 fn Writer.wide_statement(edit self, depth: Int) -> Statement {
   (name, other) = (@variable(), @variable())
-  match @rng.below(if depth > 0 { 10 } else { 7 }) {
+  match @dice.below(if depth > 0 { 10 } else { 7 }) {
     0 | 1 | 2 => assign(name, @wide_value(2))
     3 | 4 => local("xs").push(@wide_value(2))
     // This one is run in batches, and may only take its branch in one.
-    5 => for_range(name, int(0), int(@pick([0, 1, 20])), [
+    5 => for_range(name, int(0), int(@dice.pick([0, 1, 20])), [
       assign(@variable(), local(other)),
       when(local(name).is_greater_than(int(9)), [local("xs").push(local(@variable()))]),
     ])
-    6 if @rng.below(8) == 0 => @pick([give_back(local(name)), evaluate(local(name).length())])
+    6 if @dice.below(8) == 0 => @dice.pick([give_back(local(name)), evaluate(local(name).length())])
     7 | 8 => when(@wide_condition(1), @wide_block(depth - 1, 2), @wide_block(depth - 1, 1))
-    9 => for_range(name, int(0), int(@rng.below(3)), @wide_block(depth - 1, 2))
+    9 => for_range(name, int(0), int(@dice.below(3)), @wide_block(depth - 1, 2))
     else => assign(name, local(other))
   }
 }
@@ -289,7 +288,7 @@ fn Writer.wide_function(edit self, name: Str) -> Function {
 
 test "each call of a large function has its own variables" (seed: u64) {
   set_time_limit(120s)
-  var writer = Writer { rng: random.new(seed), may_call: true, may_churn: seed % 4 == 0 }
+  var writer = Writer { dice: Dice.new(seed), may_call: true, may_churn: seed % 4 == 0 }
   arguments = ["left", "xs", "v0", "junk"].map(name => local(name))
   program: List<Function> = [
     writer.wide_function("first"),

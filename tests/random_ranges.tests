@@ -2,10 +2,10 @@
 // programs seldom make arrays that are long enough to cross the thresholds.
 
 import morph { Layout, Machine, Storage, Value }
-import random { Rng }
 import morph/script { Function, for_each, for_each_backward, function, give_back, local, new_array }
 
 import ../arrays/samples as array_samples { is_same }
+import ./dice { Dice }
 import ./plain { PlainArray, PlainValue }
 
 const samples: List<PlainValue> = [
@@ -27,15 +27,15 @@ const samples: List<PlainValue> = [
 ]
 
 // Each of the two arrays starts out from a site of its own.
-data Pair { rng: Rng, machine: Machine, arrays: List<Value>, plain: List<PlainArray>, usual: Int }
+data Pair { dice: Dice, machine: Machine, arrays: List<Value>, plain: List<PlainArray>, usual: Int }
 
 fn Pair.new(seed: u64) -> Pair {
-  var rng = random.new(seed)
+  var dice = Dice.new(seed)
   makers = ["a", "b"].map(name => function(name, [], [give_back(new_array())]))
   var machine = Machine.new(makers + [both_ways()])
   arrays: List<Value> = [machine.call("a"), machine.call("b")]
-  usual = rng.below(samples.size - 2)
-  Pair { rng, machine, arrays, plain: [PlainArray {}, PlainArray {}], usual }
+  usual = dice.below(samples.size - 2)
+  Pair { dice, machine, arrays, plain: [PlainArray {}, PlainArray {}], usual }
 }
 
 // Loops over an array each way, and lists the index and the value of each pass.
@@ -51,10 +51,8 @@ fn both_ways() -> Function {
   )
 }
 
-fn Pair.pick<T: Copy + Owned>(edit self, choices: [T]) -> T { choices[@rng.below(choices.size)] }
-
 fn Pair.sample(edit self) -> PlainValue {
-  if @rng.below(8) == 0 { @pick(samples) } else { samples[@usual + @rng.below(2)] }
+  if @dice.below(8) == 0 { @dice.pick(samples) } else { samples[@usual + @dice.below(2)] }
 }
 
 fn Pair.real(edit self, value: PlainValue) -> Value {
@@ -70,15 +68,17 @@ fn Pair.real(edit self, value: PlainValue) -> Value {
 
 // It's often at an edge of the cells or of an element, or on either side of a threshold.
 fn Pair.index(edit self, one: Int) -> Int {
-  near = @rng.choice(@plain[one].elements.keys()) else 0
+  indexes = @plain[one].elements.keys()
+  near = if indexes.is_empty() { 0 } else { @dice.pick(indexes) }
   cell_count = @machine.layout(@arrays[one]).cell_count
-  @pick([0, near, near, cell_count, @plain[one].length]) + @pick([0, 0, 0, 1, 3, 64, 65, 300])
+  @dice.pick([0, near, near, cell_count, @plain[one].length])
+    + @dice.pick([0, 0, 0, 1, 3, 64, 65, 300])
 }
 
 fn Pair.write_run(edit self, one: Int) {
-  first = @pick([@index(one), @index(one), @index(one), 1 << 40])
-  (stride, value) = (@pick([1, 1, 1, 2, 5, 9, 70]), @pick([@sample(), @sample(), :gap]))
-  for n in 0..@pick([1, 3, 40, 120]) {
+  first = @dice.pick([@index(one), @index(one), @index(one), 1 << 40])
+  (stride, value) = (@dice.pick([1, 1, 1, 2, 5, 9, 70]), @dice.pick([@sample(), @sample(), :gap]))
+  for n in 0..@dice.pick([1, 3, 40, 120]) {
     real = @real(value)
     @machine.set(@arrays[one], first + n * stride, real)
     @plain[one].set(first + n * stride, value)
@@ -132,11 +132,11 @@ fn expect_sound_layout(machine: Machine, array: Value, before: Layout) {
 fn Pair.operate(edit self, one: Int) {
   (array, length) = (@arrays[one], @plain[one].length)
   (a, b) = (@index(one), @index(one))
-  (start, end) = (min(a, b), @pick([min(a, b), max(a, b), max(a, b)]))
+  (start, end) = (min(a, b), @dice.pick([min(a, b), max(a, b), max(a, b)]))
   (from, to) = (min(start, length), min(end, length))
   before = @machine.layout(array)
   conversions = @machine.sites()[one].conversions
-  match @rng.below(6) {
+  match @dice.below(6) {
     0 => {
       slice = @machine.slice(array, start, end)
       @expect_same(slice, @plain[one].slice(from, to))
@@ -147,20 +147,20 @@ fn Pair.operate(edit self, one: Int) {
       })
     }
     1 | 2 => {
-      other = @rng.below(2)
+      other = @dice.below(2)
       if @plain[other].elements.size > 500 { return }
       @machine.splice(array, start, end, @arrays[other])
       second = copy @plain[other]
       @plain[one].splice(from, to, second)
     }
     3 => {
-      value = if end - start > 500 or @rng.below(3) == 0 { PlainValue.gap } else { @sample() }
+      value = if end - start > 500 or @dice.below(3) == 0 { PlainValue.gap } else { @sample() }
       real = @real(value)
       @machine.fill(array, start, end, real)
       @plain[one].fill(start, end, value)
     }
     4 => {
-      wanted = @pick([@sample(), @sample(), :gap])
+      wanted = @dice.pick([@sample(), @sample(), :gap])
       (real, expected) = (@real(wanted), @real(@plain[one].find(from, to, wanted)))
       expect @machine.find(array, start, end, real) == expected
     }
@@ -193,8 +193,8 @@ test "operations on ranges agree with the plain version, in every form of array"
   set_time_limit(120s)
   var pair = Pair.new(seed)
   for _ in 0..30 {
-    one = pair.rng.below(2)
-    if pair.rng.below(3) == 0 { pair.write_run(one) } else { pair.operate(one) }
+    one = pair.dice.below(2)
+    if pair.dice.below(3) == 0 { pair.write_run(one) } else { pair.operate(one) }
   }
 }
 
@@ -202,7 +202,7 @@ test "a backward loop sees what a forward one does, in every form of array" (see
   set_time_limit(120s)
   var pair = Pair.new(seed)
   for _ in 0..10 {
-    if pair.rng.below(3) > 0 { pair.write_run(0) } else { pair.operate(0) }
+    if pair.dice.below(3) > 0 { pair.write_run(0) } else { pair.operate(0) }
     (array, up, down) = (pair.arrays[0], pair.machine.new_array(), pair.machine.new_array())
     layout = pair.machine.layout(array)
     _ = pair.machine.call("both_ways", [array, up, down])
@@ -214,16 +214,16 @@ test "a backward loop sees what a forward one does, in every form of array" (see
 }
 
 test "a distant fill leaves the layout that its loop would, whatever lies before it" (seed: u64) {
-  var rng = random.new(seed), machine = Machine.new([]), end = 0
+  var dice = Dice.new(seed), machine = Machine.new([]), end = 0
   (filled, looped) = (machine.new_array(), machine.new_array())
-  spacing = [1, 5, 20, 100][rng.below(4)]
-  for _ in 0..rng.below(60) {
-    end += 1 + rng.below(spacing)
+  spacing = dice.pick([1, 5, 20, 100])
+  for _ in 0..dice.below(60) {
+    end += 1 + dice.below(spacing)
     for array in [filled, looped] { machine.set(array, end - 1, :int(1)) }
   }
 
-  start = end + 65 + rng.below(200)
-  count = 1 + rng.below([100, 600][rng.below(2)])
+  start = end + 65 + dice.below(200)
+  count = 1 + dice.below(dice.pick([100, 600]))
   machine.fill(filled, start, start + count, :int(1))
   for index in start..start + count { machine.set(looped, index, :int(1)) }
   expect machine.layout(filled) == machine.layout(looped)
