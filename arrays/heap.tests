@@ -2,6 +2,8 @@ import random
 
 import ./samples { is_same, tricky_values }
 
+pub fn set_allowance(edit heap: Heap, weight: Int) { heap.allowance = weight }
+
 fn Heap.create_with(edit self, site: u32, values: [Value]) -> ArrayId {
   id = @create(site)
   for index, value in values { @set(id, index, value) }
