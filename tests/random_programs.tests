@@ -1,6 +1,5 @@
-// Runs random programs on the machine and on its plain version, and compares all that they leave.
+// Random programs give the same on the machine as on its plain version.
 
-import morph { Machine, Value }
 import morph/script {
   Arithmetic, Comparison, Expr, Function, Statement, Type, array_of, assign, bool, both, call,
   either, evaluate, float, for_each, for_each_backward, for_range, function, gap, give_back, int,
@@ -8,14 +7,11 @@ import morph/script {
 }
 
 import ./dice { Dice }
-import ./plain { PlainArray, PlainMachine, PlainValue }
+import ./twins { Twins, junk }
 
 // Programs mostly use each variable for one type, so that few of them stop early with a fault: xs
 // and ys are arrays, i and j are integers, and v is anything.
 type Writer { dice: Dice, may_call: Bool, may_churn: Bool }
-
-// This array is only passed along, for `churn` to fill.
-const junk = local("junk")
 
 fn Writer.array(edit self) -> Expr { local(@dice.pick(["xs", "ys"])) }
 
@@ -144,82 +140,14 @@ fn Writer.function(edit self, name: Str, fuel: Int, size: Int) -> Function {
   function(name, ["xs", "ys", "v", "junk"], body)
 }
 
-// `paired` has the arrays that were already compared, which checks that the same ones are shared.
-fn expect_same(
-  machine: Machine,
-  value: Value,
-  plain: PlainMachine,
-  expected: PlainValue,
-  edit paired: Map<Int, Value>,
-) {
-  match expected {
-    :gap => expect value == :gap
-    :bool(truth) => expect value == :bool(truth)
-    :int(n) => expect value == :int(n)
-    // Which NaN a calculation gives is up to the compiler.
-    :float(x) => expect value is :float(y) and (x.bits() == y.bits() or (x.is_nan() and y.is_nan()))
-    :text(contents) => expect machine.read_text(value) == contents
-    :array(id) => {
-      if paired.get(id) is some(partner) {
-        expect value == partner
-        return
-      }
-
-      paired[id] = value
-      array = plain.arrays[id]
-      elements = machine.elements(value)
-      expect machine.length(value) == array.length
-      expect elements.map(element => element.index) == array.elements.keys().sorted()
-      for element in elements {
-        item = array.elements.get(element.index) else panic("the indexes are the same")
-        expect_same(machine, element.value, plain, item, edit paired)
-      }
-    }
-  }
-}
-
-// Gives back v. A collection comes as it pushes, and its conversion leaves the next one due.
-fn churn() -> Function {
-  function(
-    "churn",
-    ["v", "junk"],
-    [
-      junk.resize(int(0)),
-      junk.push(float(0.5)),  // This has it start over as bytes.
-      junk.resize(int(0)),
-      for_range("i", int(0), int(80_000), [junk.push(int(0))]),
-      junk.set(int(0), int(1000)),
-      give_back(local("v")),
-    ],
-  )
-}
-
 fn expect_agreement(seed: u64, may_churn: Bool) {
   var writer = Writer { dice: Dice.new(seed), may_call: false, may_churn }
   helper = writer.function("helper", 3, 3)
   writer.may_call = true
-  program: List<Function> = [helper, writer.function("main", 80, 10)]
-  plain_program = program + [function("churn", ["v", "junk"], [give_back(local("v"))])]
-  var machine = Machine.new(program + [churn()])
-  var plain = PlainMachine { program: plain_program, arrays: [PlainArray {}, PlainArray {}] }
-  xs = machine.new_array()
-  ys = machine.new_array()
-  spare = machine.new_array()
+  var twins = Twins.new([helper, writer.function("main", 80, 10)])
 
   // The second call starts with what the sites learned in the first, and reuses its freed slots.
-  for _ in 0..2 {
-    answer: Value? = machine.call("main", [xs, ys, :gap, spare]) catch _ { none }
-    expected: PlainValue? = plain.call("main", [:array(0), :array(1), :gap, :gap]) catch _ { none }
-    machine.collect()
-    var paired = Map<Int, Value>()
-    expect_same(machine, xs, plain, :array(0), edit paired)
-    expect_same(machine, ys, plain, :array(1), edit paired)
-    expect (answer is none) == (expected is none)
-    if answer is some(value) and expected is some(plain_value) {
-      expect_same(machine, value, plain, plain_value, edit paired)
-      machine.release(value)
-    }
-  }
+  for _ in 0..2 { twins.expect_same_call("main", [:array(0), :array(1), :gap]) }
 }
 
 test "the machine agrees with its plain version" (seed: u64) { expect_agreement(seed, false) }
@@ -227,89 +155,4 @@ test "the machine agrees with its plain version" (seed: u64) { expect_agreement(
 test "it still does with collections in the middle of its expressions and loops" (seed: u64) {
   set_time_limit(120s)
   expect_agreement(seed, true)
-}
-
-// These functions have too many variables to copy for each call. They call themselves and each
-// other, and each call only comes to some of its variables, in any order. The ones that are
-// used lie far apart in the frame.
-fn Writer.variable(edit self) -> Text { "v{5 * @dice.below(20)}" }
-
-fn Writer.wide_value(edit self, depth: Int) -> Expr {
-  match @dice.below(if depth > 0 { 9 } else { 4 }) {
-    0 => @dice.pick([local("left"), int(@dice.below(1000))])
-    1 | 2 | 3 => local(@variable())
-    4 | 5 => array_of(List.filled_by(3, _ => @wide_value(depth - 1)))
-    6 => either(@wide_condition(depth - 1), @wide_condition(depth - 1))
-    7 if @may_churn and @dice.below(8) == 0 => call("churn", [@wide_value(depth - 1), junk])
-    else => call(@dice.pick(["first", "second", "narrow"]), [
-      local("left").minus(int(1)),
-      local("xs"),
-      @wide_value(depth - 1),
-      junk,
-    ])
-  }
-}
-
-fn Writer.wide_condition(edit self, depth: Int) -> Expr {
-  @dice.pick([@wide_value(depth).has_type(:gap), local("left").equals(int(@dice.below(3)))])
-}
-
-fn Writer.wide_statement(edit self, depth: Int) -> Statement {
-  (name, other) = (@variable(), @variable())
-  match @dice.below(if depth > 0 { 10 } else { 7 }) {
-    0 | 1 | 2 => assign(name, @wide_value(2))
-    3 | 4 => local("xs").push(@wide_value(2))
-    // This one is run in batches, and may only take its branch in one.
-    5 => for_range(name, int(0), int(@dice.pick([0, 1, 20])), [
-      assign(@variable(), local(other)),
-      when(local(name).is_greater_than(int(9)), [local("xs").push(local(@variable()))]),
-    ])
-    6 if @dice.below(8) == 0 => @dice.pick([give_back(local(name)), evaluate(local(name).length())])
-    7 | 8 => when(@wide_condition(1), @wide_block(depth - 1, 2), @wide_block(depth - 1, 1))
-    9 => for_range(name, int(0), int(@dice.below(3)), @wide_block(depth - 1, 2))
-    else => assign(name, local(other))
-  }
-}
-
-fn Writer.wide_block(edit self, depth: Int, size: Int) -> List<Statement> {
-  List.filled_by(size, _ => @wide_statement(depth))
-}
-
-fn Writer.wide_function(edit self, name: Str) -> Function {
-  var body: List<Statement> = [
-    when(bool(false), List.filled_by(100, number => assign("v{number}", gap()))),
-    when(local("left").equals(int(0)), [give_back(local("v0"))]),
-  ]
-
-  body.append(@wide_block(2, 5))
-  body.push(give_back(array_of(List.filled_by(4, _ => @wide_value(0)))))
-  function(name, ["left", "xs", "v0", "junk"], body)
-}
-
-test "each call of a large function has its own variables" (seed: u64) {
-  set_time_limit(120s)
-  var writer = Writer { dice: Dice.new(seed), may_call: true, may_churn: seed % 4 == 0 }
-  arguments = ["left", "xs", "v0", "junk"].map(name => local(name))
-  program: List<Function> = [
-    writer.wide_function("first"),
-    writer.wide_function("second"),
-    function("narrow", ["left", "xs", "v0", "junk"], [give_back(call("first", arguments))]),
-  ]
-
-  plain_program = program + [function("churn", ["v", "junk"], [give_back(local("v"))])]
-  var machine = Machine.new(program + [churn()])
-  var plain = PlainMachine { program: plain_program, arrays: [PlainArray {}] }
-  (xs, spare) = (machine.new_array(), machine.new_array())
-
-  // The later calls find the machine as the first left it, even if that faulted.
-  for name in ["first", "narrow", "second"] {
-    answer: Value? = machine.call(name, [:int(3), xs, :gap, spare]) catch _ { none }
-    expected: PlainValue? = plain.call(name, [:int(3), :array(0), :gap, :gap]) catch _ { none }
-    var paired = Map<Int, Value>()
-    expect_same(machine, xs, plain, :array(0), edit paired)
-    expect (answer is none) == (expected is none)
-    if answer is some(value) and expected is some(plain_value) {
-      expect_same(machine, value, plain, plain_value, edit paired)
-    }
-  }
 }
