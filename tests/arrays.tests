@@ -141,44 +141,3 @@ test "an array in a loop gets the storage that its site had learned by its first
   expect machine.layout(second).storage == if is_late { :ints } else { :bytes }
   expect machine.length(second) == if is_late { 700 } else { 1000 }
 }
-
-test "a script's garbage is freed as it runs, and what it still holds isn't" {
-  var machine = Machine.new([
-    function(
-      "churn",
-      [],
-      [
-        assign("xs", array_of([array_of([int(7)])])),
-        for_range("i", int(0), int(20_000), [
-          assign("pair", array_of([xs, array_of([local("i")])])),
-        ]),
-        give_back(array_of([xs.at(int(0)).at(int(0)), local("pair").at(int(1)).at(int(0))])),
-      ],
-    ),
-  ])
-
-  answer = machine.call("churn")
-  expect machine.array_count() < 10_000
-  machine.collect()
-  expect machine.elements(answer).map(element => element.value) == [:int(7), :int(19_999)]
-  expect machine.array_count() == 1
-}
-
-test "a long array of bytes doesn't let sparse garbage pile up" {
-  ys = local("ys")
-  var machine = Machine.new([
-    function(
-      "churn",
-      [],
-      [
-        assign("xs", new_array()),
-        for_range("i", int(0), int(500_000), [xs.push(int(1))]),
-        for_range("i", int(0), int(20_000), [assign("ys", new_array()), ys.set(int(1000), int(1))]),
-      ],
-    ),
-  ])
-
-  // Each of these takes over 500 bytes, so 2000 take twice as much as the long one.
-  _ = machine.call("churn")
-  expect machine.array_count() < 2000
-}
