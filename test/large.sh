@@ -6,9 +6,7 @@ work=$(mktemp -d)
 trap 'rm -rf "$work"' EXIT
 stet build bench/main.stet -o "$work/bench"
 stet build load/main.stet -o "$work/load"
-stet build bench/rows.stet -o "$work/rows"
 stet build bench/ranges.stet -o "$work/ranges"
-stet build bench/costs.stet -o "$work/costs"
 "$work/bench" 1000000
 "$work/load"
 
@@ -42,32 +40,10 @@ for form in empty cells gaps table window; do
   peaks_below 80 bench 20000000 "drop_$form"
 done
 
-# One row takes 8 MB, or 46 if it's spread out.
-peaks_below 80 rows pushed
-peaks_below 80 rows backward
-peaks_below 200 rows spread
-peaks_below 80 rows released
-
 # Each of these has an array of 8 MB.
 peaks_below 80 ranges script_slices
 peaks_below 80 ranges host_slices
 peaks_below 100 ranges gaps
-
-# A find doesn't pay for the elements past its match.
-"$work/costs" late_gap
-"$work/costs" finds
-
-# Nor does a call pay for a branch that it doesn't take.
-peaks_below 40 costs base_case
-peaks_below 60 costs branches  # One program takes under 30 MB, and the allocator keeps some more.
-"$work/costs" lookups
-
-# Dropped literals don't pile up.
-peaks_below 40 costs long_rows
-peaks_below 20 costs short_rows
-
-# A fault doesn't wait for work that would have come after it.
-"$work/costs" faults
 
 # The limits leave room for caches, and the best of three tries for a busy machine.
 python3 - "$work/bench" <<'PYTHON'

@@ -1,0 +1,17 @@
+// Checks the rules on time and memory, which only a built program shows. A job's topic names its
+// rule. Run this by run.py, which also watches the limits on memory.
+
+import ../bench/suite as suites
+import ./batches
+import ./calls
+import ./finds
+import ./garbage
+
+fn main() -> u8 {
+  suites.run((edit suite) => {
+    garbage.offer_checks(edit suite)
+    finds.offer_checks(edit suite)
+    calls.offer_checks(edit suite)
+    batches.offer_checks(edit suite)
+  })
+}
