@@ -6,8 +6,10 @@ import morph/script {
   int, local, new_array,
 }
 
+import ../bench/operations
 import ../bench/suite { Suite, ensure }
-import ../bench/words { add, i, k, total, x, xs, zero }
+import ../bench/words { add, each_index, far, i, k, n, total, x, xs, ys, zero }
+import ../bench/workload { Workload }
 
 const row_size = 1_000_000
 const row_sum = 500_999_500_000
@@ -17,6 +19,32 @@ const rows = local("rows")
 const item = i.plus(int(1000))
 
 pub fn offer_checks(edit suite: Suite) {
+  offer_small_arrays(edit suite)
+  offer_large_arrays(edit suite)
+}
+
+fn offer_small_arrays(edit suite: Suite) {
+  operations.drop_arrays(5_000_000).offer_within(edit suite, "garbage_is_freed/one_by_one", 30)
+
+  // Without pausing for collections, this would take 765 MB.
+  batched = operations.drop_arrays_in_batches(20_000_000)
+  batched.offer_within(edit suite, "garbage_is_freed/in_batches", 30)
+
+  // Whatever form garbage has, it takes no more than a few times the 20 MB that these hold.
+  forms: List<(Text, List<Statement>)> = [
+    ("empty", []),
+    ("cells", List.filled(4, ys.push(i))),
+    ("gaps", [ys.set(int(64), i)]),
+    ("hash_table", [ys.set(far, i)]),
+    ("window", List.filled_by(6, at => ys.set(far.plus(int(at * 7)), i))),
+  ]
+
+  for (form, stores) in forms {
+    litter(20_000_000, stores).offer_within(edit suite, "garbage_is_freed/{form}", 80)
+  }
+}
+
+fn offer_large_arrays(edit suite: Suite) {
   // One row takes 8 MB, or 46 if it's spread out.
   suite.job_within("garbage_is_freed/pushed_rows", 80, () => drop_rows(100, row.push(item)))
   suite.job_within("garbage_is_freed/rows_written_downward", 80, () => {
@@ -30,6 +58,12 @@ pub fn offer_checks(edit suite: Suite) {
   suite.job_within("garbage_is_freed/released_rows", 80, () => release_rows(100))
   suite.job_within("garbage_is_freed/long_literals", 40, () => drop_literals(100_000))
   suite.job_within("garbage_is_freed/short_literals", 20, () => drop_literals(10_000))
+}
+
+// Holds an array of bytes, while it makes a tenth as many small ones in ys and drops them.
+fn litter(size: Int, stores: [Statement]) -> Workload {
+  make = for_range("i", zero, n.divided_by(int(10)), [assign("ys", new_array())] + stores)
+  Workload.of(size, [each_index([xs.push(zero)]), make], 0)
 }
 
 fn fill(take store: Statement) -> Function {

@@ -6,10 +6,18 @@ import ./batches
 import ./calls
 import ./finds
 import ./garbage
+import ./loops
+import ./ranges
+import ./storage
+import ./writes
 
 fn main() -> u8 {
   suites.run((edit suite) => {
+    storage.offer_checks(edit suite)
     garbage.offer_checks(edit suite)
+    writes.offer_checks(edit suite)
+    loops.offer_checks(edit suite)
+    ranges.offer_checks(edit suite)
     finds.offer_checks(edit suite)
     calls.offer_checks(edit suite)
     batches.offer_checks(edit suite)
