@@ -33,7 +33,7 @@ pub fn Suite.job_within<E>(edit self, name: Str, megabytes: Int?, work: fn() fai
   Console.print(if megabytes is some(limit) { "{name} {limit}" } else { name })
 }
 
-pub type Missed { what: Text }
+pub data Missed { what: Text }
 
 pub Missed is Shown {
   fn text(self) -> Text { "expected {@what}" }

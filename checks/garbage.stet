@@ -2,14 +2,15 @@
 
 import morph { Machine }
 import morph/script {
-  Function, Statement, array_of, assign, call, float, for_each, for_range, function, gap, give_back,
-  int, local, new_array,
+  Function, Statement, array_of, assign, call, evaluate, float, for_each, for_range, function, gap,
+  give_back, int, local, new_array,
 }
 
 import ../bench/operations
 import ../bench/suite { Suite, ensure }
 import ../bench/words { add, each_index, far, i, k, n, total, x, xs, ys, zero }
 import ../bench/workload { Workload }
+import ./draws { draws }
 
 const row_size = 1_000_000
 const row_sum = 500_999_500_000
@@ -56,6 +57,8 @@ fn offer_large_arrays(edit suite: Suite) {
   })
 
   suite.job_within("garbage_is_freed/released_rows", 80, () => release_rows(100))
+  suite.job_within("garbage_is_freed/script_slices", 80, () => drop_slices(is_script: true))
+  suite.job_within("garbage_is_freed/host_slices", 80, () => drop_slices(is_script: false))
   suite.job_within("garbage_is_freed/long_literals", 40, () => drop_literals(100_000))
   suite.job_within("garbage_is_freed/short_literals", 20, () => drop_literals(10_000))
 }
@@ -110,4 +113,18 @@ fn drop_literals(size: Size) {
   body = [for_range("i", zero, int(2000), [assign_row]), give_back(xs.length())]
   var machine = Machine.new([function("main", [], body)])
   ensure(machine.call("main") == :int(size), "a row of {size}")
+}
+
+fn drop_slices(is_script: Bool) {
+  body = [for_range("k", zero, int(1000), [evaluate(xs.slice(zero, xs.length()))])]
+  var machine = Machine.new([function("main", ["xs"], body)])
+  array = draws(edit machine, :ints, row_size)
+  if is_script {
+    _ = machine.call("main", [array])
+  } else {
+    for _ in 0..1000 { machine.release(machine.slice(array, 0, row_size)) }
+  }
+
+  machine.sort(array, 0, row_size)
+  ensure(machine.get(array, 0) == :int(376), "the lowest draw first")
 }
