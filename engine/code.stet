@@ -95,16 +95,20 @@ pub fn Instruction.set_target(edit self, target: Address) {
   }
 }
 
+// Where a routine's registers are as it runs. Either way, parameters come first, and constants have
+// their values from the start, so no instruction has to load one.
+pub type FrameKind =
+  // Each call copies these onto the top of the stack.
+  | copied(List<Value>)
+  // Its calls share the registers from this one on in `Code.shared_frames`, as pages.stet
+  // describes.
+  | shared(Size)
+
 pub data Routine {
   name: Text,
   parameter_count: Size,
   start: Address,
-  // The registers that a call puts on the stack. Parameters come first, and constants have their
-  // values, so no instruction has to load one.
-  frame: List<Value>,
-  // Where its registers start in `Code.shared_frames`, if it's large. Then `frame` only passes on
-  // the arguments.
-  home: Size?,
+  frame: FrameKind,
   // The registers that hold the parts of expressions and the state of loops, in ascending order.
   temporaries: List<Register>,
 }
@@ -119,7 +123,7 @@ pub data Code {
   arguments: List<Register> = [],
   plans: List<Plan> = [],
   routines: List<Routine> = [],
-  // The registers of each large routine as a call starts, in whole pages.
+  // The registers of each shared frame as a call starts, in whole pages.
   shared_frames: List<Value> = [],
   routine_numbers: Map<Text, u32> = Map(),
   sites: List<SiteName> = [],

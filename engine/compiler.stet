@@ -34,7 +34,10 @@ type Compiler {
 // again.
 pub fn compile(functions: [Function]) -> (Code, Texts) fails InvalidProgram {
   (code, texts) = compile_with(functions, List.filled(functions.size, false))
-  are_large = code.routines.map(routine => routine.frame.size > max_copied_registers)
+  are_large = code.routines.map(routine => {
+    routine.frame is :copied(registers) and registers.size > max_copied_registers
+  })
+
   if are_large.has(true) { compile_with(functions, are_large) } else { (code, texts) }
 }
 
@@ -82,8 +85,7 @@ fn Compiler.function(edit self, function: Function, is_large: Bool) fails Mistak
     name: function.name,
     parameter_count: function.parameters.size,
     start,
-    frame: if is_large { List.filled(function.parameters.size, :gap) } else { @layout.frame },
-    home: @layout.home,
+    frame: if @layout.home is some(home) { :shared(home) } else { :copied(@layout.frame) },
     temporaries: @layout.temporaries,
   })
 }

@@ -50,8 +50,8 @@ pub inline fn Pages.take(
   registers[start..start + page_size].copy_from(fresh[start..start + page_size])
 }
 
-// Gives back the pages of the calls at this depth and deeper.
-pub fn Pages.give_back(edit self, depth: Depth, fresh: [Value], edit registers: [Value]) {
+// Returns to their lenders the pages of the calls at this depth and deeper.
+pub fn Pages.release(edit self, depth: Depth, fresh: [Value], edit registers: [Value]) {
   while @loans.last() is some(Loan { page, lender })
       and @holders[page] is some(holder)
       and holder >= depth {
