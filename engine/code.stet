@@ -128,3 +128,24 @@ pub data Code {
   routine_numbers: Map<Text, u32> = Map(),
   sites: List<SiteName> = [],
 }
+
+// How far the lists that grow while a routine is being compiled have come.
+pub type Extent { instructions: Size, arguments: Size, plans: Size, sites: Size }
+
+pub fn Code.extent(self) -> Extent {
+  Extent {
+    instructions: @instructions.size,
+    arguments: @arguments.size,
+    plans: @plans.size,
+    sites: @sites.size,
+  }
+}
+
+// Drops what has been added for a routine that wasn't finished.
+pub fn Code.cut_back(edit self, extent: Extent) {
+  @instructions.truncate(extent.instructions)
+  @temporaries_in_use.truncate(extent.instructions)
+  @arguments.truncate(extent.arguments)
+  @plans.truncate(extent.plans)
+  @sites.truncate(extent.sites)
+}

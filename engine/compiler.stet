@@ -6,7 +6,7 @@ import ../fault { InvalidProgram, Mistake, max_nesting }
 import ../script { Expr, Function, Statement }
 import ../value { Value }
 import ./code { Address, Code, Instruction, Register, Routine, SiteName }
-import ./frame_layout { FrameLayout }
+import ./frame_layout { FrameLayout, TooLargeToCopy }
 import ./nesting
 import ./quick_code { quick_form }
 import ./texts { Texts }
@@ -16,9 +16,6 @@ type Jumps = List<Address>
 
 // The target that a jump has until then.
 const unknown: Address = 0xffff_ffff
-
-// A function with more registers than this has a shared frame, as pages.stet describes.
-const max_copied_registers = 64
 
 type Compiler {
   code: Code,
@@ -30,23 +27,12 @@ type Compiler {
   loop_exits: List<Jumps> = [],
 }
 
-// It takes compiling a function to count its registers, so a program with a large one is compiled
-// again.
 pub fn compile(functions: [Function]) -> (Code, Texts) fails InvalidProgram {
-  (code, texts) = compile_with(functions, List.filled(functions.size, false))
-  are_large = code.routines.map(routine => {
-    routine.frame is :copied(registers) and registers.size > max_copied_registers
-  })
-
-  if are_large.has(true) { compile_with(functions, are_large) } else { (code, texts) }
-}
-
-fn compile_with(functions: [Function], are_large: [Bool]) -> (Code, Texts) fails InvalidProgram {
   var compiler = Compiler {
     code: Code {},
     texts: Texts.new(),
     parameter_counts: functions.map(function => function.parameters.size),
-    layout: FrameLayout.new(none),
+    layout: FrameLayout.copied(),
   }
 
   for number, function in functions {
@@ -57,8 +43,8 @@ fn compile_with(functions: [Function], are_large: [Bool]) -> (Code, Texts) fails
     compiler.code.routine_numbers[function.name] = u32(number)
   }
 
-  for number, function in functions {
-    compiler.function(function, are_large[number]) catch mistake {
+  for function in functions {
+    compiler.function(function) catch mistake {
       fail InvalidProgram { function: function.name, mistake }
     }
   }
@@ -66,10 +52,23 @@ fn compile_with(functions: [Function], are_large: [Bool]) -> (Code, Texts) fails
   (take compiler.code, take compiler.texts)
 }
 
-fn Compiler.function(edit self, function: Function, is_large: Bool) fails Mistake {
+// It takes compiling a function to count its registers. So each starts out with a copied frame, and
+// starts over with a shared one as soon as it has too many.
+fn Compiler.function(edit self, function: Function) fails Mistake {
   if not nesting.block_fits(function.body, max_nesting) { fail Mistake.nested_too_deep }
+  before = @code.extent()
+  @routine(function, FrameLayout.copied()) catch TooLargeToCopy(_) {
+    @code.cut_back(before)
+    @routine(function, FrameLayout.shared(@code.shared_frames.size)) catch TooLargeToCopy(_) {
+      panic("a shared frame has no limit")
+    }
+  }
+}
+
+fn Compiler.routine(edit self, function: Function, take layout: FrameLayout) {
   @function_name = function.name
-  @layout = FrameLayout.new(if is_large { @code.shared_frames.size } else { none })
+  @layout = layout
+  @loop_exits.clear()
   for position, name in function.parameters {
     if @layout.variable_to_assign(name) != position { fail Mistake.duplicate_parameter(name) }
     _ = @layout.page_to_take(u32(position))  // A call takes these as it starts.
@@ -79,24 +78,30 @@ fn Compiler.function(edit self, function: Function, is_large: Bool) fails Mistak
   @block(function.body)
   @statement(:give_back(:gap))
   if @layout.unassigned_name() is some(name) { fail Mistake.unknown_variable(name) }
-  @code.quick.append(@code.instructions[start..].map(each => quick_form(each, @layout.frame)))
-  if is_large { @code.shared_frames.extend(@layout.frame) }
+  @code.quick.append(@code.instructions[start..].map(each => quick_form(each, @layout.registers)))
+  frame = @layout.finish(edit @code.shared_frames)
   @code.routines.push(Routine {
     name: function.name,
     parameter_count: function.parameters.size,
     start,
-    frame: if @layout.home is some(home) { :shared(home) } else { :copied(@layout.frame) },
+    frame,
     temporaries: @layout.temporaries,
   })
 }
 
-fn Compiler.block(edit self, statements: [Statement]) fails Mistake {
-  page_count = @layout.pages.size
-  for statement in statements { @statement(statement) }
+// Emits code that a call may skip, so what comes after can't count on the pages that it takes.
+inline fn Compiler.skippable<R: Owned, E>(edit self, emit: fn(edit Compiler) -> R fails E) -> R {
+  page_count = @layout.pages_taken()
+  result = emit(edit self)
   @layout.forget_pages(page_count)
+  result
 }
 
-fn Compiler.statement(edit self, statement: Statement) fails Mistake {
+fn Compiler.block(edit self, statements: [Statement]) {
+  for statement in statements { @statement(statement) }
+}
+
+fn Compiler.statement(edit self, statement: Statement) {
   in_use = @layout.temporaries_in_use
   match statement {
     :assign(name, value) => @evaluate_into(@variable(name), value)
@@ -114,10 +119,10 @@ fn Compiler.statement(edit self, statement: Statement) fails Mistake {
       @emit(:fill(@operand(array), @operand(start), @operand(end), @operand(item)))
     :when(condition, then, otherwise) => {
       to_otherwise = @branch(condition, false)
-      @block(then)
+      @skippable((edit compiler) => compiler.block(then))
       to_end: Jumps = if otherwise.is_empty() { [] } else { @emit_jump(:jump(unknown)) }
       @land(to_otherwise)
-      @block(otherwise)
+      @skippable((edit compiler) => compiler.block(otherwise))
       @land(to_end)
     }
     :repeat_while(condition, body) => {
@@ -164,13 +169,26 @@ fn Compiler.loop_body(
   statement: Statement,
   source: Source?,
   body: [Statement],
-) -> Address fails Mistake {
+) -> Address {
   to_test = @emit_jump(:jump(unknown))
   start = @next_address()
-  first_site = u32(@code.sites.size)
   @loop_exits.push([])
-  page_count = @layout.pages.size
-  for inner in body { @statement(inner) }
+  body_end = @skippable((edit compiler) => compiler.body_and_batch(statement, source, body))
+
+  // In a shared frame the first batch comes after a pass, so that a loop with none takes no pages.
+  @aim(to_test, if @layout.is_shared() { @next_address() } else { body_end })
+  start
+}
+
+// Returns the address after the body, which is that of the instruction for any batches.
+inline fn Compiler.body_and_batch(
+  edit self,
+  statement: Statement,
+  source: Source?,
+  body: [Statement],
+) -> Address {
+  first_site = u32(@code.sites.size)
+  @block(body)
   body_end = @next_address()
   sites = (first_site, u32(@code.sites.size))
   if source is some(passes) and plan_loop(statement, passes, sites, @layout, @texts) is some(plan) {
@@ -179,10 +197,7 @@ fn Compiler.loop_body(
     @code.plans.push(plan)
   }
 
-  // In a shared frame the first batch comes after a pass, so that a loop with none takes no pages.
-  @layout.forget_pages(page_count)
-  @aim(to_test, if @layout.home is none { body_end } else { @next_address() })
-  start
+  body_end
 }
 
 fn Compiler.close_loop(edit self, repeats: Jumps, start: Address) {
@@ -192,7 +207,7 @@ fn Compiler.close_loop(edit self, repeats: Jumps, start: Address) {
 
 // Emits code that jumps if the condition is `wanted`, and otherwise carries on.
 // allow(may-not-terminate): within three calls, the recursion is on a part of the expression.
-fn Compiler.branch(edit self, condition: Expr, wanted: Bool) -> Jumps fails Mistake {
+fn Compiler.branch(edit self, condition: Expr, wanted: Bool) -> Jumps {
   in_use = @layout.temporaries_in_use
   jumps = match condition {
     :compare(comparison, left, right) => {
@@ -224,11 +239,9 @@ fn Compiler.branch_on_pair(
   second: Expr,
   decisive: Bool,
   wanted: Bool,
-) -> Jumps fails Mistake {
+) -> Jumps {
   decided = @branch(first, decisive)
-  page_count = @layout.pages.size
-  jumps = @branch(second, wanted)
-  @layout.forget_pages(page_count)
+  jumps = @skippable((edit compiler) => compiler.branch(second, wanted))
   if decisive == wanted { return decided + jumps }
   @land(decided)
   jumps
@@ -236,7 +249,7 @@ fn Compiler.branch_on_pair(
 
 // Returns a register that will have the expression's value. A variable needs no copy, because no
 // expression can assign to it.
-fn Compiler.operand(edit self, expr: Expr) -> Register fails Mistake {
+fn Compiler.operand(edit self, expr: Expr) -> Register {
   if @constant_value(expr) is some(value) { return @layout.constant(value) }
   if expr is :local(name) { @use(@layout.variable_to_read(name)) } else { @temporary_with(expr) }
 }
@@ -252,7 +265,7 @@ fn Compiler.constant_value(edit self, expr: Expr) -> Value? {
   }
 }
 
-fn Compiler.temporary_with(edit self, expr: Expr) -> Register fails Mistake {
+fn Compiler.temporary_with(edit self, expr: Expr) -> Register {
   register = @use(@layout.next_temporary())
   @evaluate_into(register, expr)
   @layout.take_temporary()
@@ -261,7 +274,7 @@ fn Compiler.temporary_with(edit self, expr: Expr) -> Register fails Mistake {
 
 // The expression may read the variable that `to` belongs to, or use it as a temporary for one of
 // its parts, so its value only goes there at the end.
-fn Compiler.evaluate_into(edit self, to: Register, expr: Expr) fails Mistake {
+fn Compiler.evaluate_into(edit self, to: Register, expr: Expr) {
   in_use = @layout.temporaries_in_use
   match expr {
     :gap | :bool(_) | :int(_) | :float(_) | :text(_) | :local(_) => @emit(:move(to, @operand(expr)))
@@ -298,7 +311,7 @@ fn Compiler.evaluate_into(edit self, to: Register, expr: Expr) fails Mistake {
   @layout.free_temporaries(in_use)
 }
 
-fn Compiler.array_into(edit self, to: Register, items: [Expr], label: Str) fails Mistake {
+fn Compiler.array_into(edit self, to: Register, items: [Expr], label: Str) {
   array = if items.is_empty() { to } else { @use(@layout.next_temporary()) }
   @emit(:new_array(array, @new_site(label)))
   if items.is_empty() { return }
@@ -322,7 +335,7 @@ fn Compiler.new_site(edit self, label: Str) -> u32 {
   u32(@code.sites.size - 1)
 }
 
-fn Compiler.call_into(edit self, to: Register, name: Str, arguments: [Expr]) fails Mistake {
+fn Compiler.call_into(edit self, to: Register, name: Str, arguments: [Expr]) {
   number = @code.routine_numbers.get(name) else fail Mistake.unknown_function(name)
   if arguments.size != @parameter_counts[number] { fail Mistake.wrong_argument_count(name) }
   in_use = @layout.temporaries_in_use

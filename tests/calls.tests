@@ -1,7 +1,7 @@
 import morph { CallFailed, Element, InvalidProgram, Machine, Value }
 import morph/script {
-  array_of, assign, call, evaluate, for_each, for_range, function, give_back, int, local, new_array,
-  when,
+  array_of, assign, call, evaluate, for_each, for_range, function, give_back, int, leave_loop,
+  local, new_array, when,
 }
 
 import ./helpers { run }
@@ -55,6 +55,26 @@ test "a function with hundreds of variables can call and be called" {
   ])
 
   expect machine.call(each("narrow", "wide"), [:int(4)]) == :int(10 + 4 * (count - 1))
+}
+
+test "a function that turns out to be large, anywhere in a loop, lists each of its sites once" {
+  count = each(55..65)
+  variables = List.filled_by(count, number => assign("v{number}", new_array("late")))
+  body = [
+    assign("xs", new_array("early")),
+    for_range("i", int(0), int(20), [local("xs").push(array_of([n], "batched"))]),
+    for_range("i", int(0), int(2), [when(local("i").equals(n), [leave_loop()])] + variables),
+    give_back(call("length", [local("xs")]).plus(local("i"))),
+  ]
+
+  var machine = Machine.new([
+    function("length", ["xs"], [give_back(array_of([local("xs")], "first").at(int(0)).length())]),
+    function("wide", ["n"], body),
+  ])
+
+  expect machine.call("wide", [:int(1)]) == :int(21)
+  counts = machine.sites().map(site => "{site.label} {site.arrays_created}")
+  expect counts.join(", ") == "first 1, early 1, batched 20" + ", late 1".repeat(count)
 }
 
 test "a function with many parameters can pass them to itself in another order" {
