@@ -1,34 +1,16 @@
-// Runs loops in batches, as their plans say.
+// Runs loops in batches, as their plans say. sizing.stet decides how many passes each one gets.
 
 import ../arrays/heap { Heap }
 import ../value { Value }
 import ../word { value_of }
 import ./arithmetic { calculate, running_remainder, running_total }
-import ./budget { Budget }
-import ./column { Column, Lanes, lane_count }
+import ./column { Column, Lanes }
 import ./conditions { combine, compare, negate }
 import ./plan { InnerLoop, Node, Plan, Remainder, Step, Stepping, Total }
 import ./reads { read_elements, read_indexes, read_lengths }
+import ./sizing { Backoff, Budget, Quota, min_lanes, min_long_loop, passes_left }
 import ./tally as tallies
 import ./writes
-
-// For fewer passes than this, the interpreter is quicker.
-const min_lanes = 12
-
-// An inner loop that's this long is better left to run batches of its own if they'd have many more
-// lanes, or if it reads from another array in each lane, since they could read along each array.
-const min_long_loop = 32
-
-// After an attempt that wasn't worth it, a loop waits for some passes before the next, and twice as
-// many each time up to this.
-const max_wait: u16 = 1023
-
-// Nothing is freed during a batch, so its literals may only take about this many words of memory.
-// Each has one for each item, and up to `literal_weight` more if its gaps make it sparse.
-const max_batch_weight = 1 << 17
-const literal_weight = 80
-
-pub data Backoff { wait: u16 = 0, last_wait: u16 = 0 }
 
 pub type Runner { columns: List<Column> = [], pub backoffs: List<Backoff>, pub budget: Budget }
 
@@ -40,52 +22,13 @@ pub fn Runner.new(plan_count: Size) -> Runner {
 // does a collection, which comes before the loop's next store or batch.
 pub fn Runner.run(edit self, plans: [Plan], number: u32, edit registers: [Value], edit heap: Heap) {
   plan = plans[number]
-  most = max_lanes(plan)
   var done = 0
   loop {
-    asked = min(passes_left(plan, registers, heap), most)
-    if asked < min_lanes and done == 0 { return @backoffs[number].lengthen() }
-    if asked == 0 { break }
-    @budget.start_batch(plan.inner_loops.size)
-    count = @run_batch(plan, edit registers, edit heap, asked)
-    @budget.end_batch(count)
-    if @budget.is_saving_up() { return }
-    allowed = min(asked, @budget.allowed)
-    done += count
-    if done < max(min_lanes, allowed / 4) { return @backoffs[number].lengthen() }
-    if count < allowed or asked < most or heap.is_collection_due() { break }
-  }
-
-  @backoffs[number] = Backoff {}
-}
-
-fn Backoff.lengthen(edit self) {
-  @last_wait = min(2 * @last_wait + 1, max_wait)
-  @wait = @last_wait
-}
-
-fn max_lanes(plan: Plan) -> Lanes {
-  if plan.literals.is_empty() { return lane_count }
-  weight = plan.literals.sum(literal => literal_weight + literal.items.size)
-  min(max_batch_weight / weight, lane_count)
-}
-
-// Counts no more than a batch can hold.
-fn passes_left(plan: Plan, registers: [Value], heap: Heap) -> Lanes {
-  match plan.source {
-    :range(counter, end) => {
-      :int(next) = registers[counter] else return 0
-      :int(limit) = registers[end] else return 0
-      limit.saturating_sub(next).clamp(0, lane_count)
-    }
-    :elements(cursor, array) => {
-      :int(next) = registers[cursor] else return 0
-      :array(id) = registers[array] else return 0
-      source = heap.array(id)
-      element_limit = max(source.cell_count() - next, 0) + source.outlier_count()
-      min(source.length() - next, element_limit).clamp(0, lane_count)
-    }
-    :endless => lane_count
+    var quota = Quota.new(plan, passes_left(plan, registers, heap), done)
+    kept = @run_batch(plan, edit quota, edit registers, edit heap)
+    done += kept
+    has_next = quota.settle(kept, done, edit @budget, edit @backoffs[number])
+    if not has_next or heap.is_collection_due() { return }
   }
 }
 
@@ -93,15 +36,20 @@ fn passes_left(plan: Plan, registers: [Value], heap: Heap) -> Lanes {
 fn Runner.run_batch(
   edit self,
   plan: Plan,
+  edit quota: Quota,
   edit registers: [Value],
   edit heap: Heap,
-  asked: Lanes,
 ) -> Lanes {
+  var count = quota.lanes, node = 0
+  if count == 0 { return 0 }
   used = plan.steps.size
   while @columns.size < used + writes.spare_count { @columns.push(Column {}) }
-  var count = asked, node = 0
   for inner in plan.inner_loops {
     count = @work_out_steps(plan, node, inner.first_step - 1, registers, edit heap, count)
+    if count == 0 { return 0 }
+    (start, end) = @bounds_of(inner) else return 0
+    quota.add_inner_loop(inner, end.saturating_sub(start))
+    count = quota.stake(@budget, count)
     if count > 0 {
       count = @run_inner_loop(plan, inner, registers, edit heap, count)
     }
@@ -135,6 +83,12 @@ fn Runner.run_batch(
   count
 }
 
+// Returns none unless every lane has the same range for an inner loop, and it isn't empty.
+fn Runner.bounds_of(self, inner: InnerLoop) -> (Int, Int)? {
+  (start, end) = (try @columns[inner.start].constant_int(), try @columns[inner.end].constant_int())
+  if start < end { (start, end) } else { none }
+}
+
 // These three return how many of the lanes the batch can still have.
 fn Runner.work_out_steps(
   edit self,
@@ -163,15 +117,9 @@ fn Runner.run_inner_loop(
   edit heap: Heap,
   asked: Lanes,
 ) -> Lanes {
-  start = @columns[inner.start].constant_int() else return 0
-  end = @columns[inner.end].constant_int() else return 0
-  if start >= end { return 0 }
-  passes = end.saturating_sub(start)
-  is_long = passes >= min_long_loop
-  fewest = if is_long and inner.has_own_batches { min(passes, lane_count / 4) } else { min_lanes }
-  if asked < fewest { return 0 }
-  var count = @budget.start_loop(passes, inner.end_step - inner.first_step + 1, fewest, asked)
-  if count == 0 { return 0 }
+  (start, end) = @bounds_of(inner) else panic("its passes were counted")
+  is_long = end.saturating_sub(start) >= min_long_loop
+  var count = asked
   for pass in start..end {
     if pass > start {
       for (carried, next) in inner.carries {

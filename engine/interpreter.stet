@@ -1,8 +1,8 @@
 // Runs register code.
 
 import ../arrays/heap { Heap }
-import ../batch/budget { Budget }
 import ../batch/runner { Runner }
+import ../batch/sizing { Budget }
 import ../fault { CallFailed, Fault }
 import ../value { Value, type_of }
 import ./code { Code }

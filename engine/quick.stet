@@ -3,7 +3,7 @@
 
 import ../arrays/heap { Heap }
 import ../arrays/holey { Index }
-import ../batch/runner { Backoff }
+import ../batch/sizing { Backoff }
 import ../value { Value, type_of }
 import ./code { Address, Code }
 import ./operators { is_at_most, is_equal, is_less }

@@ -1,0 +1,138 @@
+// Decides how many passes a batch gets, and when its loop tries another. It gets the least of:
+//
+// - the passes that its loop has left, up to a column's lanes.
+// - those whose literals fit in about a megabyte, since nothing is freed during a batch.
+// - those whose inner loops the budget can pay for. A batch runs an inner loop for all of its lanes
+//   before it knows whether an early one will fault. So it may only stake a few milliseconds on
+//   that, or as much work as the host's call has already done in such loops.
+//
+// If that's too few to be worth a batch, the interpreter runs the pass. So a loop with long passes
+// starts with one at a time, and its batches then grow. A batch's own steps may still end it early.
+
+import ../arrays/heap { Heap }
+import ../value { Value }
+import ./column { Lanes, lane_count }
+import ./plan { InnerLoop, Plan }
+
+// For fewer passes than this, the interpreter is quicker.
+pub const min_lanes = 12
+
+// An inner loop that's this long is better left to run batches of its own if they'd have many more
+// lanes, or if it reads from another array in each lane, since they could read along each array.
+pub const min_long_loop = 32
+
+// A literal takes a word of memory for each item, and up to `literal_weight` more if its gaps make
+// it sparse.
+const max_batch_weight = 1 << 17
+const literal_weight = 80
+
+// Work is counted in steps for one lane.
+const free_work = 1 << 24
+
+// The work that one of the host's calls has done in inner loops, less any that it has wasted.
+pub type Budget { earned: Int = 0 }
+
+pub fn Budget.new() -> Budget { Budget {} }
+
+// After an attempt that wasn't worth it, a loop waits for some passes before the next, and twice as
+// many each time up to `max_wait`.
+pub data Backoff { wait: u16 = 0, last_wait: u16 = 0 }
+
+const max_wait: u16 = 1023
+
+// What one batch may have.
+pub type Quota {
+  pub readonly lanes: Lanes,
+  passes_left: Lanes,
+  // The rest is about the inner loops whose lengths are known. This is their work in each lane.
+  pass_work: Int = 0,
+  fewest_lanes: Lanes = min_lanes,
+  // Their work in all of the lanes that were last allowed to start.
+  staked: Int = 0,
+  // Whether the batch is only waiting for the interpreter to earn its stake.
+  is_put_off: Bool = false,
+}
+
+// `done` counts the passes that batches have run since the interpreter's last.
+pub fn Quota.new(plan: Plan, passes_left: Lanes, done: Int) -> Quota {
+  lanes = min(passes_left, room_for_literals(plan))
+  Quota { lanes: if done + lanes < min_lanes { 0 } else { lanes }, passes_left }
+}
+
+// Counts no more than a batch can hold.
+pub fn passes_left(plan: Plan, registers: [Value], heap: Heap) -> Lanes {
+  match plan.source {
+    :range(counter, end) => {
+      :int(next) = registers[counter] else return 0
+      :int(limit) = registers[end] else return 0
+      limit.saturating_sub(next).clamp(0, lane_count)
+    }
+    :elements(cursor, array) => {
+      :int(next) = registers[cursor] else return 0
+      :array(id) = registers[array] else return 0
+      source = heap.array(id)
+      element_limit = max(source.cell_count() - next, 0) + source.outlier_count()
+      min(source.length() - next, element_limit).clamp(0, lane_count)
+    }
+    :endless => lane_count
+  }
+}
+
+fn room_for_literals(plan: Plan) -> Lanes {
+  if plan.literals.is_empty() { return lane_count }
+  weight = plan.literals.sum(literal => literal_weight + literal.items.size)
+  min(max_batch_weight / weight, lane_count)
+}
+
+pub fn Quota.add_inner_loop(edit self, inner: InnerLoop, passes: Int) {
+  require passes > 0
+
+  step_count = inner.end_step - inner.first_step + 1
+  @pass_work = @pass_work.saturating_add(passes.saturating_mul(step_count))
+  if inner.has_own_batches and passes >= min_long_loop {
+    @fewest_lanes = max(@fewest_lanes, min(passes, lane_count / 4))
+  }
+}
+
+// Returns how many of the batch's lanes may run the inner loops that have been added.
+pub fn Quota.stake(edit self, budget: Budget, lanes: Lanes) -> Lanes {
+  if lanes < @fewest_lanes { return 0 }
+  affordable = max(free_work, budget.earned) / @pass_work
+  if affordable < @fewest_lanes {
+    // It may try again after each pass, if getting this far costs about as little as a pass does.
+    @is_put_off = @staked / min_lanes <= @pass_work
+    return 0
+  }
+
+  @lanes = min(@lanes, affordable)
+  started = min(lanes, @lanes)
+  @staked = started * @pass_work
+  started
+}
+
+// Takes the passes that the batch kept, which `done` includes. Returns whether another should
+// follow at once.
+pub fn Quota.settle(
+  self,
+  kept: Lanes,
+  done: Int,
+  edit budget: Budget,
+  edit backoff: Backoff,
+) -> Bool {
+  if @is_put_off {
+    budget.earned = budget.earned.saturating_add(@pass_work)  // The interpreter runs the pass.
+    return false
+  }
+
+  useful = kept * @pass_work
+  wasted = @staked - useful
+  budget.earned = max(budget.earned.saturating_add(useful - wasted), 0)
+  if done < max(min_lanes, @lanes / 4) {
+    backoff.last_wait = min(2 * backoff.last_wait + 1, max_wait)
+    backoff.wait = backoff.last_wait
+    return false
+  }
+
+  backoff = Backoff {}
+  kept == @lanes and (kept < @passes_left or @passes_left == lane_count)
+}

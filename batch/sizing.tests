@@ -1,0 +1,70 @@
+fn inner_loop(step_count: Size) -> InnerLoop {
+  InnerLoop {
+    start: 0,
+    end: 0,
+    first_step: 1,
+    end_step: step_count,
+    carries: [],
+    has_own_batches: false,
+  }
+}
+
+fn full_quota() -> Quota { Quota.new(Plan { source: :endless }, lane_count, 0) }
+
+fn Quota.end_batch(self, kept: Lanes, edit budget: Budget) {
+  var backoff = Backoff {}
+  _ = @settle(kept, kept, edit budget, edit backoff)
+}
+
+test "batches that are kept whole let the next ones grow to their full size" {
+  loop_count = each(1..=3)
+  var budget = Budget.new(), sizes = List<Int>()
+  for _ in 0..19 {
+    var quota = full_quota()
+    for _ in 0..loop_count { quota.add_inner_loop(inner_loop(4), 1_000_000_000) }
+    count = quota.stake(budget, lane_count)
+    quota.end_batch(count, edit budget)
+    sizes.push(count)
+  }
+
+  expect sizes == List.filled(12, 0) + [12, 24, 48, 96, 192, 384, 512]
+}
+
+test "they also grow if a second inner loop's length is only known after the first" {
+  lengths = each([10, 1 << 30], [1 << 30, 1 << 30], [1 << 30, 10])
+  var budget = Budget.new(), count = 0
+  for _ in 0..25 {
+    var quota = full_quota()
+    count = lane_count
+    for passes in lengths {
+      quota.add_inner_loop(inner_loop(4), passes)
+      count = quota.stake(budget, count)
+      if count == 0 { break }
+    }
+
+    quota.end_batch(count, edit budget)
+  }
+
+  expect count == lane_count
+}
+
+data Attempt { passes: u32, loop_count: u8, kept: u8 }
+
+test "batches never start more than the free work or the work that was done" (
+  attempts: List<Attempt>,
+) {
+  var budget = Budget.new(), done = 0
+  for Attempt { passes, loop_count, kept } in attempts {
+    work = Int(passes) + 1
+    loops = Int(loop_count % 2) + 1
+    var quota = full_quota(), count = lane_count
+    for started in 1..=loops {
+      quota.add_inner_loop(inner_loop(1), work)
+      count = quota.stake(budget, count)
+      expect count * work * started <= max(free_work, done)
+    }
+
+    quota.end_batch(min(count, kept), edit budget)
+    done += loops * work * if count == 0 { 1 } else { min(count, kept) }
+  }
+}
