@@ -41,6 +41,11 @@ pub type Step =
   | need_bools(Node)
   | stop_at(Node, Bool)
 
+// Returns the column of the arrays whose elements or lengths a step reads, if it does.
+pub fn Step.array_read(self) -> Node? {
+  if self is :element(array, _) | :length(array) { array } else { none }
+}
+
 // A variable that each pass sets to `(variable * factor + amount) % modulus`.
 pub data Remainder { variable: Register, factor: Node, amount: Node, modulus: Node }
 
@@ -75,8 +80,15 @@ pub type IfGap<Item: Owned> = fault | store(Item) | store_zero | assign_zero
 pub data InnerLoop {
   start: Node,
   end: Node,
+  // The steps that those two come from, in an order that they can be worked out in.
+  bound_steps: List<Node>,
+  // The number of the inner loop before which they're known. That's the first, so that a batch
+  // starts none that it can't finish, unless they need what an earlier one leaves.
+  known_before: Size,
   first_step: Node,
   end_step: Node,
+  // The columns of the arrays whose elements or lengths it reads.
+  arrays_read: List<Node>,
   // Each `carried` step, with the column that a pass leaves its variable with.
   carries: List<(Node, Node)>,
   // Whether it can be run in batches by itself, which don't have to go lane by lane.

@@ -84,11 +84,15 @@ fn Planner.plan_passes(edit self, statement: Statement) fails Unsuitable {
 // those have to be settled before any column that a pass can move. And inner loops may be long, so
 // nothing after one should be likely to end the batch and waste it.
 fn Planner.suits_inner_loops(self) -> Bool {
-  first_moving =
-    @plan.steps.find_where(step => step is :carried(_) | :inner_loop(_)) else return true
+  first_moving = @first_moving() else return true
   @plan.tally is none
     and @plan.writes.all(write => write.array < first_moving)
     and not @plan.steps[first_moving..].any(step => step is :stop_at(_, _))
+}
+
+// The first column that an inner loop's passes change.
+fn Planner.first_moving(self) -> Node? {
+  @plan.steps.find_where(step => step is :carried(_) | :inner_loop(_))
 }
 
 // Gives one of the loop's own variables its column.
@@ -167,6 +171,10 @@ fn Planner.inner_loop(
   body: [Statement],
   has_own_batches: Bool,
 ) fails Unsuitable {
+  var sources = Set<Node>()
+  for bound in [start, end] { @add_sources(bound, edit sources) }
+  bound_steps = sources.keys()
+  is_early = bound_steps.all(node => @can_be_early(node))
   var carried = List<(Text, Node)>()
   for variable in assigned_names(body) {
     before = @known.get(variable) else continue
@@ -188,11 +196,34 @@ fn Planner.inner_loop(
   @plan.inner_loops.push(InnerLoop {
     start,
     end,
+    bound_steps,
+    known_before: if is_early { 0 } else { @plan.inner_loops.size },
     first_step,
     end_step: @plan.steps.size,
+    arrays_read: @plan.steps[first_step..].filter_map(step => step.array_read()),
     carries,
     has_own_batches,
   })
+}
+
+// Adds a step, after the arithmetic and the reads that it comes from.
+// allow(may-not-terminate): a step only reads earlier columns.
+fn Planner.add_sources(self, node: Node, edit sources: Set<Node>) {
+  if sources.has(node) { return }
+  step = @plan.steps[node]
+  if step is :arithmetic(_, a, _) | :element(a, _) | :length(a) { @add_sources(a, edit sources) }
+  if step is :arithmetic(_, _, b) | :element(_, b) { @add_sources(b, edit sources) }
+  sources.add(node)
+}
+
+// Whether a step can be worked out before any inner loop, if its sources can.
+fn Planner.can_be_early(self, node: Node) -> Bool {
+  node < (@first_moving() else @plan.steps.size)
+    or @plan.steps[node] is :constant(_, _)
+      | :register(_)
+      | :arithmetic(_, _, _)
+      | :element(_, _)
+      | :length(_)
 }
 
 // The plan is never run, so any registers will do for its source.

@@ -44,12 +44,13 @@ fn Runner.run_batch(
   if count == 0 { return 0 }
   used = plan.steps.size
   while @columns.size < used + writes.spare_count { @columns.push(Column {}) }
-  for inner in plan.inner_loops {
+  for number, inner in plan.inner_loops {
     count = @work_out_steps(plan, node, inner.first_step - 1, registers, edit heap, count)
-    if count == 0 { return 0 }
-    (start, end) = @bounds_of(inner) else return 0
-    quota.add_inner_loop(inner, end.saturating_sub(start))
-    count = quota.stake(@budget, count)
+    if count > 0 and inner.known_before == number {
+      if not @measure_loops(plan, number, edit quota, registers, edit heap, count) { return 0 }
+      count = quota.stake(@budget, count)
+    }
+
     if count > 0 {
       count = @run_inner_loop(plan, inner, registers, edit heap, count)
     }
@@ -83,8 +84,45 @@ fn Runner.run_batch(
   count
 }
 
+// Tells the quota the length of each inner loop that's known before this one starts. Returns false
+// if one of them can't be batched.
+inline fn Runner.measure_loops(
+  edit self,
+  plan: Plan,
+  number: Size,
+  edit quota: Quota,
+  registers: [Value],
+  edit heap: Heap,
+  count: Lanes,
+) -> Bool {
+  for inner in plan.inner_loops {
+    if inner.known_before != number { continue }
+    for node in inner.bound_steps {
+      is_ahead = node >= plan.inner_loops[number].first_step
+      if is_ahead and @work_out_steps(plan, node, node + 1, registers, edit heap, count) < count {
+        return false
+      }
+
+      // The pass may replace that element first, and the loop would then have another length.
+      if plan.steps[node] is :element(arrays, _) and @is_written(plan, arrays, count) {
+        return false
+      }
+    }
+
+    (start, end) = @bounds_of(inner) else return false
+    quota.add_inner_loop(inner, end.saturating_sub(start))
+  }
+
+  true
+}
+
+// Whether the batch may change an array that's in this column.
+inline fn Runner.is_written(self, plan: Plan, arrays: Node, count: Lanes) -> Bool {
+  plan.writes.any(write => @columns[arrays].has_array(@columns[write.array].words[0], count))
+}
+
 // Returns none unless every lane has the same range for an inner loop, and it isn't empty.
-fn Runner.bounds_of(self, inner: InnerLoop) -> (Int, Int)? {
+inline fn Runner.bounds_of(self, inner: InnerLoop) -> (Int, Int)? {
   (start, end) = (try @columns[inner.start].constant_int(), try @columns[inner.end].constant_int())
   if start < end { (start, end) } else { none }
 }
@@ -130,13 +168,9 @@ fn Runner.run_inner_loop(
     @columns[inner.first_step - 1].fill(:int(pass))
     count = @work_out_steps(plan, inner.first_step, inner.end_step, registers, edit heap, count)
     if count < min_lanes { return 0 }
-    for step in plan.steps[inner.first_step..inner.end_step] {
-      (:element(node, _) | :length(node)) = step else continue
-      arrays = @columns[node]
-      if is_long and not arrays.is_constant() { return 0 }
-      if plan.writes.any(write => arrays.has_array(@columns[write.array].words[0], count)) {
-        return 0
-      }
+    for arrays in inner.arrays_read {
+      if is_long and not @columns[arrays].is_constant() { return 0 }
+      if @is_written(plan, arrays, count) { return 0 }
     }
   }
 

@@ -2,8 +2,11 @@ fn inner_loop(step_count: Size) -> InnerLoop {
   InnerLoop {
     start: 0,
     end: 0,
+    bound_steps: [],
+    known_before: 0,
     first_step: 1,
     end_step: step_count,
+    arrays_read: [],
     carries: [],
     has_own_batches: false,
   }

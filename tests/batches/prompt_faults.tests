@@ -65,3 +65,33 @@ test "a loop whose batches have to grow still runs each of its passes once" {
     expect machine.get(sums, 449 - pass) == :int(n * (n - 1) / 2 + n * pass)
   }
 }
+
+test "so does one with two inner loops, wherever the second gets its length" {
+  set_time_limit(120s)
+  n = 40_000
+  term = total.times(int(0)).plus(j).plus(i)  // This keeps them from having batches of their own.
+  add = assign("total", total.plus(term))
+  end = each(int(n), local("half").times(int(2)), xs.length(), xs.at(int(n - 1)), j.plus(int(1)))
+  pass: List<Statement> = [
+    assign("total", int(0)),
+    for_range("j", int(0), int(n), [add]),
+    for_range("j", int(0), end, [add]),
+    ys.set(int(99).minus(i), total),
+  ]
+
+  start: List<Statement> = [assign("half", int(n / 2)), xs.set(int(n - 1), int(n))]
+  body = start + [for_range("i", int(0), int(500), pass)]
+  var machine = Machine.new([function("main", ["xs", "ys"], body)])
+  arrays = [machine.new_array(), machine.new_array()]
+  expect machine.call("main", arrays) fails CallFailed { fault: :bad_index(-1), .. }
+  for number in 0..100 {
+    expect machine.get(arrays[1], 99 - number) == :int(n * (n - 1) + 2 * n * number)
+  }
+}
+
+test "a batch doesn't go by a length that its pass replaces before the inner loop" {
+  earlier: List<Statement> = each([], sum_to(int(3)))
+  shortened = [xs.set(int(0), int(3))] + sum_to(xs.at(int(0))) + [xs.set(int(0), trillion)]
+  last = ys.set(int(500).minus(i), int(1))
+  expect outcome(earlier + shortened + [last]).0 == "-1 can't be an index"
+}
