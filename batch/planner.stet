@@ -82,11 +82,14 @@ fn Planner.plan_passes(edit self, statement: Statement) fails Unsuitable {
 
 // Each of an inner loop's passes checks its reads against the arrays that the batch will change, so
 // those have to be settled before any column that a pass can move. And inner loops may be long, so
-// nothing after one should be likely to end the batch and waste it.
+// nothing after one should be likely to end the batch and waste it, as two stores in one array
+// would.
 fn Planner.suits_inner_loops(self) -> Bool {
   first_moving = @first_moving() else return true
+  sure_targets = @plan.writes.filter(write => write.mask is none).map(write => write.array)
   @plan.tally is none
     and @plan.writes.all(write => write.array < first_moving)
+    and Set.of(sure_targets).size == sure_targets.size
     and not @plan.steps[first_moving..].any(step => step is :stop_at(_, _))
 }
 

@@ -128,7 +128,9 @@ pub fn Quota.settle(
   wasted = @staked - useful
   budget.earned = max(budget.earned.saturating_add(useful - wasted), 0)
   if done < max(min_lanes, @lanes / 4) {
-    backoff.last_wait = min(2 * backoff.last_wait + 1, max_wait)
+    // Inner loops that have batches of their own lose little by a long wait, and much by a retry.
+    is_costly = @fewest_lanes > min_lanes and wasted > free_work
+    backoff.last_wait = if is_costly { max_wait } else { min(2 * backoff.last_wait + 1, max_wait) }
     backoff.wait = backoff.last_wait
     return false
   }

@@ -51,6 +51,24 @@ test "they also grow if a second inner loop's length is only known after the fir
   expect count == lane_count
 }
 
+test "a loop whose batches always come to nothing doesn't keep saving up for them" {
+  inner = InnerLoop { ..inner_loop(4), has_own_batches: true }
+  var budget = Budget.new(), backoff = Backoff {}, wasted_lanes = 0
+  for _ in 0..10_000 {
+    if backoff.wait > 0 {
+      backoff.wait -= 1
+      continue
+    }
+
+    var quota = full_quota()
+    for _ in 0..2 { quota.add_inner_loop(inner, 1_000_000) }
+    wasted_lanes += quota.stake(budget, lane_count)
+    expect not quota.settle(0, 0, edit budget, edit backoff)
+  }
+
+  expect 0 < wasted_lanes < 10_000 / 8
+}
+
 data Attempt { passes: u32, loop_count: u8, kept: u8 }
 
 test "batches never start more than the free work or the work that was done" (
