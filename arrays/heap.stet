@@ -439,12 +439,15 @@ fn Heap.change(edit self, id: ArrayId, apply: fn(edit Array)) {
   edit site = @sites[slot.site]
 
   // An array that was emptied of floats starts over as bytes, which its site may know won't do.
-  if slot.array.storage() is :bytes and site.storage.covers(:ints) { slot.array.widen_to_ints() }
+  // This is the only way that a site affects an array once it's created, and `may_heed_site` has to
+  // foresee it, so change the two together.
+  if slot.array.storage() is :bytes and site.rules_out_bytes() { slot.array.widen_to_ints() }
   site.learn(slot.array.storage(), had_elements)
 }
 
-// Whether the storage that `change` leaves after stores of this type may depend on when the array's
-// site learns ints. It takes floats that have no cells, or that lose them and let outliers in.
+// Whether `change` may leave another storage after stores of this type, if the array's site learns
+// something first. Batches rely on it to reorder their stores. Only floats can go back to bytes:
+// those that have no cells, or that lose them and let outliers in.
 pub fn Heap.may_heed_site(self, id: ArrayId, kind: Type) -> Bool {
   array = @array(id)
   array.storage() is :floats
@@ -454,7 +457,7 @@ pub fn Heap.may_heed_site(self, id: ArrayId, kind: Type) -> Bool {
       kind is :int and array.cell_count() == 0
     })
     and @site_of(id) is some(site)
-    and not @sites[site].storage.covers(:ints)
+    and not @sites[site].rules_out_bytes()
 }
 
 // Stops an array from being freed until it has been released as many times as it was kept.

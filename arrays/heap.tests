@@ -1,5 +1,6 @@
 import random
 
+import ../value { type_of }
 import ./samples { is_same, tricky_values }
 
 pub fn set_allowance(edit heap: Heap, weight: Int) { heap.allowance = weight }
@@ -59,6 +60,35 @@ test "a site that fills one array at a time converts at most twice" (arrays: Lis
   }
 
   expect heap.sites[0].conversions <= 2
+}
+
+// Leaves an array with no cells, a few or many, and perhaps with outliers that could join them.
+fn Heap.create_in_each_form(edit self) -> ArrayId {
+  id = @create(0)
+  near = each(Value.int(1), :float(0.5))
+  @set(id, 0, near)
+  @resize(id, 0)
+  for index in 0..each(0, 1, 30) { @set(id, index, near) }
+  if each(false, true) {
+    @set(id, 5000, :int(1))
+    for index in 101..150 { @set(id, index, :int(1)) }
+  }
+
+  id
+}
+
+test "what a site learns changes no array's storage, except where may_heed_site says so" {
+  var heap = Heap.new(1)
+  id = heap.create_in_each_form()
+  value = each(Value.gap, :int(1), :int(1000), :float(0.5), :bool(true))
+  if heap.may_heed_site(id, type_of(value)) { return }
+  var taught = copy heap
+  taught.sites[0].learn(each(Storage.floats, :ints, :mixed), had_elements: false)
+  for index in List.filled_by(100, at => at) + [5000] {
+    heap.set(id, index, value)
+    taught.set(id, index, value)
+    expect heap.array(id).storage() == taught.array(id).storage()
+  }
 }
 
 // Fills a new array and empties it a few times, in several ways, with one kind of value each time.

@@ -21,6 +21,9 @@ pub fn Site.create(edit self) -> Storage {
   @storage
 }
 
+// Once this is true, it stays so.
+pub fn Site.rules_out_bytes(self) -> Bool { @storage.covers(:ints) }
+
 // Records that one of the site's arrays has changed to another storage.
 pub fn Site.learn(edit self, became: Storage, had_elements: Bool) {
   // Elements are only ever copied to ints or mixed, and the site forgets neither.

@@ -8,6 +8,7 @@ import ./column { Column, Lanes }
 import ./conditions { combine, compare, negate }
 import ./plan { InnerLoop, Node, Plan, Remainder, Step, Stepping, Total }
 import ./reads { read_elements, read_indexes, read_lengths }
+import ./safety { safe_lanes }
 import ./sizing { Backoff, Budget, Quota, min_lanes, min_long_loop, passes_left }
 import ./tally as tallies
 import ./writes
@@ -62,9 +63,9 @@ fn Runner.run_batch(
   count = @work_out_steps(plan, node, used, registers, edit heap, count)
   if count == 0 { return 0 }
 
-  count = writes.safe_lanes(plan, @columns, heap, count)
+  count = safe_lanes(plan, @columns, heap, count)
   if count > 0 and plan.tally is some(tally) {
-    count = tallies.run(plan, tally, edit @columns, edit registers, edit heap, count)
+    count = tallies.run(tally, edit @columns, edit registers, edit heap, count)
   }
 
   if count == 0 { return 0 }

@@ -7,20 +7,17 @@ import ../engine/operators
 import ../value { ArrayId, Value }
 import ../word { array_of }
 import ./column { Column, Lanes }
-import ./plan { Plan, Tally }
-import ./writes
+import ./plan { Tally }
 
 // Returns how many lanes it ran. It's the first part of a batch to take effect, so it can still end
 // the batch. It only stops partway for a pass that will fault, after which no variable matters.
 pub fn run(
-  plan: Plan,
   tally: Tally,
   edit columns: [Column],
   edit registers: [Value],
   edit heap: Heap,
   count: Lanes,
 ) -> Lanes {
-  if not can_run(plan, tally, columns, heap, count) { return 0 }
   id = array_of(columns[tally.array].words[0])
   first = if tally.if_gap is :store(item) { item } else { tally.amount }
   for node in [tally.index, tally.amount, first] { columns[node].write_out(count) }
@@ -43,23 +40,6 @@ pub fn run(
   }
 
   count
-}
-
-// Nothing else in the batch may read the array or change it, or create arrays at its site, or
-// teach that site something that the array would heed.
-fn can_run(plan: Plan, tally: Tally, columns: [Column], heap: Heap, count: Lanes) -> Bool {
-  arrays = columns[tally.array]
-  target = arrays.words[0]
-  arrays.kind is :array
-    and arrays.is_constant()
-    and columns[tally.index].kind is :int
-    and columns[tally.amount].kind is :int | :float
-    and plan.literals.all(literal => heap.site_of(array_of(target)) != literal.site)
-    and not writes.depends_on_sibling(plan, target, :int, columns, heap, count)
-    and plan.writes.all(write => not columns[write.array].has_array(target, count))
-    and not plan.steps.any(step => {
-      step is :element(array, _) | :length(array) and columns[array].has_array(target, count)
-    })
 }
 
 // Returns what the pass leaves in the tally's variable, or none if it would fault.

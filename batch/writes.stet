@@ -1,24 +1,12 @@
-// A batch's changes to arrays. They're made one statement at a time, and not one pass at a time,
-// after all of the batch's reads. So they may only be made where that order can't show.
+// A batch's changes to arrays, which are made one statement at a time. safety.stet says when they
+// may be.
 
 import ../arrays/bulk { Steps }
 import ../arrays/heap { Heap }
-import ../arrays/holey { Index }
-import ../value { ArrayId, Type }
+import ../value { ArrayId }
 import ../word { array_of, word_of }
-import ./column { Column, Lanes, lane_count }
-import ./plan { Literal, Node, Plan, Write }
-
-// Returns how many lanes can be run. The batch ends before the first write that isn't safe.
-pub fn safe_lanes(plan: Plan, columns: [Column], heap: Heap, asked: Lanes) -> Lanes {
-  var count = asked
-  for number, write in plan.writes {
-    first = first_lane(write, columns, count)
-    if first < count and not is_safe(plan, number, columns, heap, count) { count = first }
-  }
-
-  count
-}
+import ./column { Column, Lanes }
+import ./plan { Literal, Node, Write }
 
 // Creates an array for each lane, one after another, since its site may learn from each.
 pub fn create(
@@ -139,86 +127,6 @@ spec fn chosen_words(write: Write, columns: [Column], node: Node, count: Lanes) 
 }
 
 // Returns the first lane that makes the write, or `count` if none does.
-fn first_lane(write: Write, columns: [Column], count: Lanes) -> Lanes {
+pub fn first_lane(write: Write, columns: [Column], count: Lanes) -> Lanes {
   if write.mask is some(mask) { columns[mask].find(1, count) } else { 0 }
-}
-
-// A write has to go to one array, which no other write changes, and mustn't fault or be read. Nor
-// may it teach a site that the batch creates arrays at, or depend on what another store teaches.
-fn is_safe(plan: Plan, number: Int, columns: [Column], heap: Heap, count: Lanes) -> Bool {
-  write = plan.writes[number]
-  arrays = columns[write.array]
-  if arrays.kind is not :array or not arrays.is_constant() { return false }
-  target = arrays.words[0]
-  if plan.literals.any(literal => heap.site_of(array_of(target)) == literal.site) { return false }
-  if depends_on_sibling(plan, target, columns[write.item].kind, columns, heap, count) {
-    return false
-  }
-
-  length = heap.array(array_of(target)).length()
-  highest = match write.index {
-    some(index) => highest_index(columns[index], count) else return false
-    none => length.checked_add(lane_count) else return false
-  }
-
-  for other_number, other in plan.writes {
-    if other_number != number
-        and columns[other.array].has_array(target, count)
-        and first_lane(other, columns, count) < count {
-      return false
-    }
-  }
-
-  for node, step in plan.steps {
-    if step is :length(array) and columns[array].has_array(target, count) and highest >= length {
-      return false
-    }
-
-    // A pass may read an element and then replace it, if no other pass has the same index.
-    if step is :element(array, index) and columns[array].has_array(target, count) {
-      is_distinct = plan.steps[index] is :next_indexes(_, _) or (columns[index].stride else 0) != 0
-      has_own_index = write.index == index and is_distinct
-      if not has_own_index or node >= write.steps_before { return false }
-    }
-  }
-
-  true
-}
-
-// Whether an array's storage may depend on how its stores fall among those in another array from
-// its site. A store that doesn't go to the same array in every lane will end the batch anyway.
-pub fn depends_on_sibling(
-  plan: Plan,
-  target: Int,
-  kind: Type,
-  columns: [Column],
-  heap: Heap,
-  count: Lanes,
-) -> Bool {
-  if not heap.may_heed_site(array_of(target), kind) { return false }
-  if plan.tally is some(tally) and is_sibling(columns[tally.array], target, heap) { return true }
-  plan.writes.any(write => {
-    is_sibling(columns[write.array], target, heap) and first_lane(write, columns, count) < count
-  })
-}
-
-fn is_sibling(arrays: Column, target: Int, heap: Heap) -> Bool {
-  arrays.kind is :array
-    and arrays.words[0] != target
-    and heap.site_of(array_of(arrays.words[0])) == heap.site_of(array_of(target))
-}
-
-// Returns none if any lane isn't an index.
-simd fn highest_index(indexes: Column, count: Lanes) -> Index? {
-  if indexes.kind is not :int { return none }
-  var lowest = min(indexes.words[0], indexes.word(count - 1))
-  var highest = max(indexes.words[0], indexes.word(count - 1))
-  if indexes.stride is none {
-    for lane in 0..count {
-      lowest = min(lowest, indexes.words[lane])
-      highest = max(highest, indexes.words[lane])
-    }
-  }
-
-  if lowest < 0 { none } else { Index.of(highest) }
 }
