@@ -436,11 +436,10 @@ pub fn Array.widen_to_ints(edit self) {
   claim @cell_count() == (old self).cell_count() and @has_no_new_window_cells(old self, 0)
   claim every at: Int { identical(@value_at(at), (old self).value_at(at)) }
 
-  too_large: Value = :int(256)
   match edit @form {
-    :packed(cells) => cells.make_fit(too_large)
-    :short(short) => short.make_fit(too_large)
-    :holey(holey) => holey.make_fit(too_large)
+    :packed(cells) => cells.convert_to(:ints)
+    :short(short) => short.widen_to(:ints)
+    :holey(holey) => holey.convert_to(:ints)
   }
 }
 

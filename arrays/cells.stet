@@ -6,7 +6,7 @@ import ../word { float_of, value_of, word_of_float }
 import ./counting { count_below }
 import ./lists
 import ./next { is_first }
-import ./storage { Storage, narrowest_for }
+import ./storage { Storage }
 import ./tagged { StoredType, Tagged, resize_list }
 
 pub type Stored = Value where it is not :gap
@@ -194,23 +194,8 @@ pub inline fn Cells.make_fit(edit self, value: Value) {
   claim @count() == (old self).count()
   claim every at: Int { identical(@get(at), (old self).get(at)) }
 
-  if @storage().fits(value) { return }
-  if @count() == 0 { self = Cells.new(narrowest_for(value)) } else { @widen_for(value) }
-}
-
-// Converts the cells to a wider storage, if the value doesn't fit the one that they have.
-pub fn Cells.widen_for(edit self, value: Value) {
-  claim @storage() == (old self).storage().widened_for(value)
-  claim @count() == (old self).count()
-  claim every at: Int { identical(@get(at), (old self).get(at)) }
-
-  if @storage().fits(value) { return }
-  self = match edit self {
-    :bytes(items) if value is :int(_) => :ints(items.map(n => Int(n)))
-    :bytes(items) => mixed_from(:int, items.map(n => Int(n)))
-    :floats(words) => mixed_from(:float, words.take())
-    :ints(words) => mixed_from(:int, words.take())
-    :mixed(_) | :tagged(_) => return
+  if not @storage().fits(value) {
+    @convert_to(@storage().after_storing(value, is_empty: @count() == 0))
   }
 }
 
@@ -221,8 +206,21 @@ pub inline fn Cells.convert_to(edit self, storage: Storage) {
   claim every at: Int { identical(@get(at), (old self).get(at)) }
 
   if storage == @storage() { return }
-  misfit: Value = if storage is :ints { :int(256) } else { :bool(true) }
-  if @count() == 0 { self = Cells.new(storage) } else { @widen_for(misfit) }
+  if @count() == 0 { self = Cells.new(storage) } else { @widen_to(storage) }
+}
+
+fn Cells.widen_to(edit self, storage: Storage) {
+  proved require storage != @storage(), storage.covers(@storage())
+  claim @storage() == storage and @count() == (old self).count()
+  claim every at: Int { identical(@get(at), (old self).get(at)) }
+
+  self = match edit self {
+    :bytes(items) if storage is :ints => :ints(items.map(n => Int(n)))
+    :bytes(items) => mixed_from(:int, items.map(n => Int(n)))
+    :floats(words) => mixed_from(:float, words.take())
+    :ints(words) => mixed_from(:int, words.take())
+    :mixed(_) | :tagged(_) => return
+  }
 }
 
 fn mixed_from(kind: StoredType, take words: List<Int>) -> Cells {

@@ -6,7 +6,7 @@ test "any two values read back exactly after a conversion" {
   second = each(tricky_values)
   var cells = Cells.new(narrowest_for(first))
   expect cells.try_push(first)
-  cells.widen_for(second)
+  cells.make_fit(second)
   expect cells.try_push(second)
   expect cells.get(0) is some(a) and is_same(a, first)
   expect cells.get(1) is some(b) and is_same(b, second)
@@ -25,7 +25,7 @@ test "a long run turns mixed without losing a value, and can still be changed" {
   second = each(tricky_values)
   var cells = Cells.new(narrowest_for(first))
   for _ in 0..min_tagged_count { expect cells.try_push(first) }
-  cells.widen_for(:bool(true))
+  cells.convert_to(:mixed)
   expect cells is :tagged(_) and cells.storage() == :mixed
   expect cells.try_set(1, second) and cells.try_push(second) and not cells.try_push(:gap)
   expect cells.pop() is some(last) and is_same(last, second)

@@ -381,16 +381,8 @@ pub fn Dense.add_words(edit self, additions: Additions, start: Int, lowest: Int)
   count
 }
 
-// Converts the cells, if the value doesn't fit them.
-pub fn Dense.make_fit(edit self, value: Value) {
-  claim @storage() == (old self).storage().after_storing(value, is_empty: @cell_count() == 0)
-  claim @cell_count() == (old self).cell_count() and @element_count() == (old self).element_count()
-  claim every at: Int { identical(@value_at(at), (old self).value_at(at)) }
-
-  @cells.make_fit(value)
-}
-
 pub fn Dense.convert_to(edit self, storage: Storage) {
+  claim @storage() == storage
   claim @cell_count() == (old self).cell_count() and @element_count() == (old self).element_count()
   claim every at: Int { identical(@value_at(at), (old self).value_at(at)) }
 

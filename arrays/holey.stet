@@ -403,14 +403,14 @@ pub fn HoleyArray.resize(edit self, length: Length) {
   rebalance(edit @dense, edit @outliers)
 }
 
-// Converts the cells, if the value doesn't fit them.
-pub fn HoleyArray.make_fit(edit self, value: Value) {
-  claim @storage() == (old self).storage().after_storing(value, is_empty: @cell_count() == 0)
+// Converts the cells, and leaves the outliers as they are.
+pub fn HoleyArray.convert_to(edit self, storage: Storage) {
+  claim @storage() == storage
   claim @length == old @length and @cell_count() == (old self).cell_count()
   claim every at: Int { @has_window_cell(at) == (old self).has_window_cell(at) }
   claim every at: Int { identical(@value_at(at), (old self).value_at(at)) }
 
-  @dense.make_fit(value)
+  @dense.convert_to(storage)
 }
 
 // Returns the index after the last element, which is less than the length if gaps follow it.

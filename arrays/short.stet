@@ -71,6 +71,12 @@ pub fn Short.make_fit(edit self, value: Value) {
   @storage = @storage.after_storing(value, is_empty: @count == 0)
 }
 
+pub fn Short.widen_to(edit self, storage: Storage) {
+  require storage.covers(@storage)
+
+  @storage = storage
+}
+
 // Returns these elements with a range of them replaced, or none if that makes too many.
 pub fn Short.spliced(self, start: Size, end: Size, values: Values) -> Short? {
   require start <= end <= @count

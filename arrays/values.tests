@@ -12,7 +12,10 @@ fn any_cells(edit rng: Rng) -> Cells {
     expect cells.try_push(value)
   }
 
-  if rng.below(3) == 0 { cells.widen_for(rng.choice(tricky_values) else :gap) }
+  if rng.below(3) == 0 {
+    cells.convert_to(cells.storage().widened_for(rng.choice(tricky_values) else :gap))
+  }
+
   cells
 }
 
