@@ -322,10 +322,10 @@ pub fn Array.add_words(edit self, additions: Additions) -> Size {
   count
 }
 
-pub fn Array.try_fill(edit self, steps: Steps, value: Value) -> Bool {
-  claim if result { @has_filled(old self, steps, value) } else { @is_same_as(old self) }
+pub fn Array.try_replace_steps(edit self, steps: Steps, value: Value) -> Bool {
+  claim if result { @has_replaced_steps(old self, steps, value) } else { @is_same_as(old self) }
 
-  edit @form is :packed(cells) and bulk.try_fill(edit cells, steps, value)
+  edit @form is :packed(cells) and bulk.try_replace_steps(edit cells, steps, value)
 }
 
 // Stores a value, or removes the element if the value is a gap. Either way, the length grows to
@@ -551,7 +551,7 @@ pub spec fn Array.has_stored_each(
     }
 }
 
-pub spec fn Array.has_filled(self, before: Array, steps: Steps, value: Value) -> Bool {
+pub spec fn Array.has_replaced_steps(self, before: Array, steps: Steps, value: Value) -> Bool {
   @length() == before.length()
     and @storage() == before.storage()
     and (every step in 0..steps.count { 0 <= steps.at(step) < @length() })

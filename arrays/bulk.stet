@@ -128,7 +128,7 @@ pub spec fn Steps.has(self, index: Int) -> Bool {
 }
 
 // Stores a number at each of the indexes, or at none if any of them needs more than a plain store.
-pub fn try_fill(edit cells: Cells, steps: Steps, value: Value) -> Bool {
+pub fn try_replace_steps(edit cells: Cells, steps: Steps, value: Value) -> Bool {
   claim cells.storage() == (old cells).storage() and cells.count() == (old cells).count()
   claim if result {
     value is not :gap and every step in 0..steps.count { 0 <= steps.at(step) < cells.count() }
@@ -142,14 +142,14 @@ pub fn try_fill(edit cells: Cells, steps: Steps, value: Value) -> Bool {
   }
 
   match edit cells {
-    :bytes(items) if value is :int(n) and 0 <= n <= 255 => fill(edit items, steps, u8(n))
-    :ints(words) if value is :int(n) => fill(edit words, steps, n)
-    :floats(words) if value is :float(x) => fill(edit words, steps, word_of_float(x))
+    :bytes(items) if value is :int(n) and 0 <= n <= 255 => put_at_steps(edit items, steps, u8(n))
+    :ints(words) if value is :int(n) => put_at_steps(edit words, steps, n)
+    :floats(words) if value is :float(x) => put_at_steps(edit words, steps, word_of_float(x))
     else => false
   }
 }
 
-inline fn fill<T: Plain>(edit items: [T], steps: Steps, item: T) -> Bool {
+inline fn put_at_steps<T: Plain>(edit items: [T], steps: Steps, item: T) -> Bool {
   claim if result {
     every step in 0..steps.count { 0 <= steps.at(step) < items.size }
   }

@@ -7,7 +7,7 @@ import ./counting { count_below }
 import ./lists
 import ./next { is_first }
 import ./storage { Storage }
-import ./tagged { StoredType, Tagged, resize_list }
+import ./tagged { StoredType, Tagged }
 
 pub type Stored = Value where it is not :gap
 
@@ -237,9 +237,9 @@ pub fn Cells.resize(edit self, count: Size) {
   claim every at in 0..min(count, (old self).count()) { identical(@get(at), (old self).get(at)) }
 
   match edit self {
-    :bytes(items) => resize_list(edit items, count, 0)
-    :floats(words) | :ints(words) => resize_list(edit words, count, 0)
-    :mixed(items) => resize_list(edit items, count, :int(0))
+    :bytes(items) => lists.resize(edit items, count, 0)
+    :floats(words) | :ints(words) => lists.resize(edit words, count, 0)
+    :mixed(items) => lists.resize(edit items, count, :int(0))
     :tagged(tagged) => tagged.resize(count)
   }
 }

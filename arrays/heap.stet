@@ -239,7 +239,17 @@ pub fn Heap.resize(edit self, id: ArrayId, length: Length) {
   @change(id, (edit array) => array.resize(length))
 }
 
-// Puts values at the start of a range, and gaps in the rest of it.
+// Stores one value at each index of a range, or removes their elements if it's a gap.
+pub fn Heap.fill(edit self, id: ArrayId, from: Length, to: Length, value: Value) {
+  require from <= to, value is :gap or to - from <= 1 << 56
+  claim @array_at(id).has_overwritten((old self).array_at(id), from, to, _ => value)
+  claim @has_changed_only(old self, id) and @has_told_site(old self, id)
+
+  if value is :gap { return @overwrite(id, from, to, :bytes([])) }
+  @overwrite(id, from, to, :repeated(value, to - from))
+}
+
+// Puts values at the start of a range, and gaps in the rest of it, for a fill or a sort.
 pub fn Heap.overwrite(edit self, id: ArrayId, from: Length, to: Length, values: Values) {
   proved require values.has_no_gaps()
   require values.count() <= to - from
@@ -414,16 +424,17 @@ pub fn Heap.add_words(edit self, id: ArrayId, additions: Additions) -> Size {
   count
 }
 
-// Overwrites elements with one value, or returns false and changes nothing if more is needed.
-pub fn Heap.try_fill(edit self, id: ArrayId, steps: Steps, value: Value) -> Bool {
+// Replaces evenly spaced elements with one value, for a batch, or returns false and changes nothing
+// if more is needed.
+pub fn Heap.try_replace_steps(edit self, id: ArrayId, steps: Steps, value: Value) -> Bool {
   claim @has_changed_only(old self, id)
   claim if result {
-    @array_at(id).has_filled((old self).array_at(id), steps, value)
+    @array_at(id).has_replaced_steps((old self).array_at(id), steps, value)
   } else {
     @array_at(id).is_same_as((old self).array_at(id))
   }
 
-  @slots[id.slot].array.try_fill(steps, value)
+  @slots[id.slot].array.try_replace_steps(steps, value)
 }
 
 // Every change that might convert an array or give it gaps goes through here, so that its site

@@ -1,13 +1,19 @@
-// Changes a range of one of the lists that cells are kept in.
+// Changes the size or a range of one of the lists that cells are kept in.
 
-import ./tagged { resize_list }
+// Gives the spare memory back after a large cut.
+pub fn resize<T: Copy + Owned>(edit items: List<T>, size: Size, filler: T) {
+  if size > items.size { return items.grow_to(size, filler) }
+  is_large_cut = size < items.size / 2
+  items.truncate(size)
+  if is_large_cut { items.shrink_to_fit() }
+}
 
 // Moves the items from one index on, so that they start at another.
 pub inline fn move_tail<T: Plain>(edit items: List<T>, from: Size, to: Size, filler: T) {
   count = items.size - from
   items.grow_to(to + count, filler)
   items.copy_items(from, to, count)
-  resize_list(edit items, to + count, filler)
+  resize(edit items, to + count, filler)
 }
 
 // These three overwrite the items from `start` on, and add more if they run out.

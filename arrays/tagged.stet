@@ -50,8 +50,8 @@ pub fn Tagged.extend(edit self, kind: StoredType, words: [Int]) {
 pub inline fn Tagged.pop(edit self) -> Value? { value_of(try @types.pop(), try @words.pop()) }
 
 pub fn Tagged.resize(edit self, count: Size) {
-  resize_list(edit @types, count, :int)
-  resize_list(edit @words, count, 0)
+  lists.resize(edit @types, count, :int)
+  lists.resize(edit @words, count, 0)
 }
 
 pub fn Tagged.move_tail(edit self, from: Size, to: Size) {
@@ -67,12 +67,4 @@ pub inline fn Tagged.put_each(edit self, start: Size, count: Size, value_at: fn(
 pub fn Tagged.put_copies(edit self, start: Size, count: Size, value: Value) {
   lists.put_copies(edit @types, start, count, type_of(value))
   lists.put_copies(edit @words, start, count, word_of(value))
-}
-
-// Gives the spare memory back after a large cut.
-pub fn resize_list<T: Copy + Owned>(edit items: List<T>, size: Size, filler: T) {
-  if size > items.size { return items.grow_to(size, filler) }
-  is_large_cut = size < items.size / 2
-  items.truncate(size)
-  if is_large_cut { items.shrink_to_fit() }
 }

@@ -93,7 +93,7 @@ inline fn set_each(
   from = columns[index].words[0]
   if columns[index].stride is some(stride) and columns[item].is_constant() {
     steps = Steps { from, stride, count }
-    if heap.try_fill(id, steps, columns[item].at(0)) {
+    if heap.try_replace_steps(id, steps, columns[item].at(0)) {
       prove every lane in 0..count { indexes[lane] == steps.at(lane) }
 
       proof bulk.finds_stores(indexes, count)

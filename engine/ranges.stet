@@ -40,9 +40,9 @@ pub fn Range.find(self, edit heap: Heap, wanted: Value) -> Value {
 }
 
 pub fn Range.fill(self, edit heap: Heap, value: Value) fails Fault {
-  if value is :gap { return heap.overwrite(@array, @start, @end, :bytes([])) }
-  count = Size.of(@end - @start) else fail Fault.too_many_elements(@end - @start)
-  heap.overwrite(@array, @start, @end, :repeated(value, count))
+  count = @end - @start
+  if value is not :gap and Size.of(count) is none { fail Fault.too_many_elements(count) }
+  heap.fill(@array, @start, @end, value)
 }
 
 pub fn Range.sort(self, edit heap: Heap, texts: Texts) fails Fault {
