@@ -81,36 +81,72 @@ fn cell_limit(dense: Dense, outliers: Outliers, from: Length, to: Length, runs: 
         or every at: Int { at >= limit or not outliers.has(at) })
   }
 
-  var end = if to < dense.cell_count() { dense.cell_count() } else { min(from, dense.cell_count()) }
+  cell_count = dense.cell_count()
   kept = dense.element_count() - dense.count_in(from, to)
-  var count = kept, far_count = outliers.count()
-  var first_far = outliers.first_index() else index_limit, last_far = outliers.last_index() else -1
-  for number in 0..runs.size + 1 {
-    invariant last_far >= (outliers.last_index() else -1)
-    invariant if outliers.first_index() is some(first) and outliers.last_index() is some(last) {
-      end > last or (end <= first and first_far <= first)
-    }
-
-    if far_count > 0 and would_join(end, last_far, far_count) {
-      (end, count) = (last_far + 1, count + far_count)
-      (far_count, first_far) = (0, index_limit)
-    }
-
-    run = runs.get(number) else break
-    size = run.end - run.start
-    reach = max(end, dense.cell_count())
-    if run.start < reach
-        or (run.start < first_far
-          and run.start - reach <= max_skip
-          and not is_thin(run.end, count + size)) {
-      (end, count) = (max(end, run.end), count + size)
-    } else {
-      (first_far, last_far) = (min(first_far, run.start), max(last_far, run.end - 1))
-      far_count += size
-    }
+  var forecast = Forecast {
+    end: if to < cell_count { cell_count } else { min(from, cell_count) },
+    near_count: kept,
+    far: Span.of(outliers),
   }
 
-  if count > kept and is_thin(end, count) { none } else { max(end, dense.cell_count()) }
+  forecast.join_if_due()
+  for run in runs {
+    invariant forecast.keeps_together(outliers)
+
+    forecast.add(run, cell_count)
+    forecast.join_if_due()
+  }
+
+  Forecast { end, near_count, .. } = forecast
+  if near_count > kept and is_thin(end, near_count) { none } else { max(end, cell_count) }
+}
+
+// Where the elements would be if some runs had been written. `near_count` of them have cells, which
+// stop at `end`, and the rest are far.
+type Forecast { end: Int, near_count: Int, far: Span }
+
+// The lowest and the highest index of some elements, and how many there are.
+type Span { first: Int = index_limit, last: Int = -1, count: Int = 0 }
+
+fn Span.of(outliers: Outliers) -> Span {
+  first = outliers.first_index() else return Span {}
+  Span { first, last: outliers.last_index() else first, count: outliers.count() }
+}
+
+// `cell_count` is how many cells the array had to start with.
+inline fn Forecast.add(edit self, run: Run, cell_count: Size) {
+  size = run.end - run.start
+  reach = max(@end, cell_count)
+  gets_cells = run.start < reach
+    or (run.start < @far.first
+      and run.start - reach <= max_skip
+      and not is_thin(run.end, @near_count + size))
+
+  if gets_cells {
+    @end = max(@end, run.end)
+    @near_count += size
+  } else {
+    @far = Span {
+      first: min(@far.first, run.start),
+      last: max(@far.last, run.end - 1),
+      count: @far.count + size,
+    }
+  }
+}
+
+inline fn Forecast.join_if_due(edit self) {
+  if @far.count > 0 and would_join(@end, @far.last, @far.count) {
+    self = Forecast { end: @far.last + 1, near_count: @near_count + @far.count, far: Span {} }
+  }
+}
+
+// The outliers that the array started with have either all got cells, or are all still far.
+spec fn Forecast.keeps_together(self, outliers: Outliers) -> Bool {
+  if outliers.first_index() is some(first) and outliers.last_index() is some(last) {
+    @end > last or (@end <= first and @far.first <= first and @far.last >= last)
+  } else {
+    true
+  }
 }
 
 // Converts the cells for all that will arrive in them, and then lets the outliers join them.
