@@ -1,4 +1,4 @@
-// One or more outliers.
+// One or more outliers. outliers.stet shows how the types that keep them fit together.
 //
 // If they lie close together they get cells of their own, in a window that starts at the first of
 // them. Any that are outside the window go in a hash table.
@@ -18,11 +18,11 @@ import ./window { Window }
 const cells_per_joining_element = 8
 const max_cells_per_element = 16
 
-pub type Far { parts: Parts, pub readonly first: Int, pub readonly last: Int }
+pub type Far { parts: WindowAndTable, pub readonly first: Int, pub readonly last: Int }
   claim @parts.spans(@first, @last)
   claim @parts.window.cell_count() <= 16 * @parts.window.count()
 
-type Parts { window: Window, table: OrderedTable }
+type WindowAndTable { window: Window, table: OrderedTable }
   claim every at: Int { not (@window.covers(at) and @table.has(at)) }
 
 pub fn Far.of(index: Int, value: Value) -> Far {
@@ -35,7 +35,7 @@ pub fn Far.of(index: Int, value: Value) -> Far {
 
   var table = OrderedTable.new()
   table.put(index, value)
-  Far { parts: Parts { window: Window.new(), table }, first: index, last: index }
+  Far { parts: WindowAndTable { window: Window.new(), table }, first: index, last: index }
 }
 
 pub spec fn Far.value_at(self, index: Int) -> Value {
@@ -250,26 +250,26 @@ pub spec fn Far.is_same_as(self, before: Far) -> Bool {
   every at: Int { identical(@value_at(at), before.value_at(at)) }
 }
 
-spec fn Parts.value_at(self, index: Int) -> Value {
+spec fn WindowAndTable.value_at(self, index: Int) -> Value {
   if @window.covers(index) { @window.value_at(index) } else { @table.value_at(index) }
 }
 
-spec fn Parts.has(self, index: Int) -> Bool { @value_at(index) is not :gap }
+spec fn WindowAndTable.has(self, index: Int) -> Bool { @value_at(index) is not :gap }
 
-spec fn Parts.spans(self, first: Int, last: Int) -> Bool {
+spec fn WindowAndTable.spans(self, first: Int, last: Int) -> Bool {
   0 <= first <= last < index_limit
     and @has(first)
     and @has(last)
     and every at: Int { not @has(at) or first <= at <= last }
 }
 
-spec fn Parts.is_same_as(self, before: Parts) -> Bool {
+spec fn WindowAndTable.is_same_as(self, before: WindowAndTable) -> Bool {
   every at: Int { identical(@value_at(at), before.value_at(at)) }
 }
 
-fn Parts.count(self) -> Int { @window.count() + @table.elements.count }
+fn WindowAndTable.count(self) -> Int { @window.count() + @table.elements.count }
 
-proof fn Parts.counts_elements(self) {
+proof fn WindowAndTable.counts_elements(self) {
   claim @window.count() + @table.elements.count == count_below(index_limit, at => @has(at))
   claim @table.elements.count >= 0
 
@@ -277,13 +277,13 @@ proof fn Parts.counts_elements(self) {
   @table.elements.counts_elements()
 }
 
-inline fn Parts.get(self, index: Int) -> Value {
+inline fn WindowAndTable.get(self, index: Int) -> Value {
   claim identical(result, @value_at(index))
 
   if @window.covers(index) { @window.get(index) } else { @table.elements.get(index) }
 }
 
-fn Parts.first_from(edit self, from: Int) -> Int? {
+fn WindowAndTable.first_from(edit self, from: Int) -> Int? {
   claim @is_same_as(old self) and identical(@window, old @window)
   claim is_next(at => @has(at), from, result)
 
@@ -293,7 +293,7 @@ fn Parts.first_from(edit self, from: Int) -> Int? {
   min(found else @window.first, @window.first)
 }
 
-fn Parts.last_before(edit self, end: Int) -> Int? {
+fn WindowAndTable.last_before(edit self, end: Int) -> Int? {
   require end > 0
   claim @is_same_as(old self) and identical(@window, old @window)
   claim is_previous(at => @has(at), end, result)
@@ -305,7 +305,7 @@ fn Parts.last_before(edit self, end: Int) -> Int? {
 }
 
 // Returns the highest index that has an element, or -1.
-fn Parts.last(edit self) -> Int {
+fn WindowAndTable.last(edit self) -> Int {
   claim @is_same_as(old self) and identical(@window, old @window)
   claim (result == -1 or @has(result)) and every at: Int { not @has(at) or at <= result }
 
@@ -313,7 +313,7 @@ fn Parts.last(edit self) -> Int {
   if @window.cell_count() == 0 { in_table } else { max(in_table, @window.end() - 1) }
 }
 
-fn Parts.remove(edit self, index: Int) {
+fn WindowAndTable.remove(edit self, index: Int) {
   claim every at: Int { (old @window).has_cell(at) or not @window.has_cell(at) }
   claim every at: Int {
     identical(@value_at(at), if at == index { :gap } else { (old self).value_at(at) })
@@ -323,18 +323,18 @@ fn Parts.remove(edit self, index: Int) {
 }
 
 // It copies the old window too, so it waits until the table has a fair share of the elements.
-inline fn Parts.is_window_due(self, first: Int, last: Int) -> Bool {
+inline fn WindowAndTable.is_window_due(self, first: Int, last: Int) -> Bool {
   @table.elements.is_full()
     and @are_close_together(first, last)
     and @table.elements.count >= @count() / 2
 }
 
-fn Parts.are_close_together(self, first: Int, last: Int) -> Bool {
+fn WindowAndTable.are_close_together(self, first: Int, last: Int) -> Bool {
   last - first < @count() * cells_per_joining_element
 }
 
 // Puts all of the elements in a new window.
-fn Parts.gather(edit self, first: Int, last: Int) {
+fn WindowAndTable.gather(edit self, first: Int, last: Int) {
   proved require @spans(first, last)
   claim @is_same_as(old self) and @window.count() == (old self).count()
   claim @window.first == first
@@ -343,7 +343,7 @@ fn Parts.gather(edit self, first: Int, last: Int) {
 
   var cells = Dense.new(:bytes)
   @copy_into(edit cells, first, first, last)
-  self = Parts { window: Window.of(first, cells), table: OrderedTable.new() }
+  self = WindowAndTable { window: Window.of(first, cells), table: OrderedTable.new() }
   proof {
     (old self).counts_elements()
     @window.counts_elements()
@@ -351,7 +351,7 @@ fn Parts.gather(edit self, first: Int, last: Int) {
 }
 
 // Puts all of the elements in the table.
-fn Parts.scatter(edit self) {
+fn WindowAndTable.scatter(edit self) {
   claim @is_same_as(old self) and @window.cell_count() == 0
 
   window = replace(edit @window, Window.new())
@@ -370,7 +370,7 @@ fn Parts.scatter(edit self) {
 
 // The first cell has the index `start`. The first element goes first, since it may choose the
 // storage. The last then adds all of the cells.
-fn Parts.copy_into(self, edit dense: Dense, start: Int, first: Int, last: Int) {
+fn WindowAndTable.copy_into(self, edit dense: Dense, start: Int, first: Int, last: Int) {
   proved require @spans(first, last), start >= 0, first - start >= dense.cell_count()
   claim dense.cell_count() == last + 1 - start and dense.is_widened_as_needed(old dense)
   claim every at in 0..index_limit - start {
@@ -400,7 +400,7 @@ fn Parts.copy_into(self, edit dense: Dense, start: Int, first: Int, last: Int) {
   }
 }
 
-inline fn Parts.copy_one(
+inline fn WindowAndTable.copy_one(
   self,
   edit dense: Dense,
   start: Int,
@@ -421,7 +421,7 @@ inline fn Parts.copy_one(
 }
 
 // Whether the cells have what they had before, and some of these elements.
-spec fn Parts.is_partly_in(self, dense: Dense, start: Int, before: Dense) -> Bool {
+spec fn WindowAndTable.is_partly_in(self, dense: Dense, start: Int, before: Dense) -> Bool {
   start >= 0 and dense.is_widened_as_needed(before) and every at in 0..index_limit - start {
     identical(dense.value_at(at), before.value_at(at))
       or (at >= before.cell_count() and identical(dense.value_at(at), @value_at(start + at)))

@@ -1,4 +1,5 @@
 // A hash table of elements, whose order is only worked out when something needs it.
+// outliers.stet shows where this fits in.
 
 import ../value { Value }
 import ./additions { Additions }

@@ -1,4 +1,17 @@
 // The elements of a sparse array that lie too far out to be given cells.
+//
+// They pass through these types, each of which adds one thing to those below it:
+//
+//     Outliers            may have none, and then takes no memory (this file)
+//       Far               knows the first and last index, and when to make a window (far.stet)
+//         WindowAndTable  sends each index to one of these two (far.stet)
+//           Window        has cells for a stretch that lies close together (window.stet)
+//           OrderedTable  sorts the others' indexes when a loop needs them (ordered_table.stet)
+//             Scattered   grows the table, and keeps what a full bucket can't (scattered.stet)
+//               Table     has the buckets, their indexes and their values (table.stet)
+//
+// The documents call the last three "the hash table". holey.stet decides which elements are
+// outliers.
 
 import ../value { Value }
 import ./additions { Additions }

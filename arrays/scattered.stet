@@ -1,4 +1,4 @@
-// Elements whose indexes lie far apart, in a hash table.
+// Elements whose indexes lie far apart, in a hash table. outliers.stet shows where this fits in.
 //
 // If an index's bucket is full it goes in a sorted map, so no choice of indexes makes a lookup
 // slower than a search of a tree.

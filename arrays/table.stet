@@ -1,4 +1,5 @@
 // A hash table in which an index can only be in one bucket, of eight places.
+// outliers.stet shows where this fits in.
 
 import ../value { Value }
 import ./bucket { Bucket, bucket_size, emptied, never_used }

@@ -1,4 +1,4 @@
-// Cells for far elements that lie close together.
+// Cells for far elements that lie close together. outliers.stet shows where this fits in.
 
 import ../value { Value }
 import ./additions { Additions }
