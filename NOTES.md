@@ -29,6 +29,5 @@
 - Inserting a gap moves what follows up by one. A bad range in an insert or a remove is reported like any other, so inserting at -1 gives the range -1..-1.
 - A backward loop sees what its body stores or moves below its place, never goes back for anything at or above it, and carries on from what's left if the array is cut short.
 - A script holds what its variables have until they're assigned again or their call returns, and what an expression or a loop has only until it's done with it.
-- A fill of over 2^56 elements, which no memory could hold, is the fault `:too_many_elements`. A smaller one that doesn't fit runs out of memory, as its loop would.
 - The first loop or operation on a range among scattered elements pays to put their indexes in order. An operation that makes an array sparse or dense, or removes the element after a long gap in its cells, pays once for those cells.
 - An array gives its spare memory back only if a single resize or removal cuts over half of its cells. Even then it keeps a bit for each index if it has gaps, or had them until lately.

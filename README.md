@@ -1,8 +1,19 @@
 # morph
 
-A script machine whose arrays hold raw bytes, integers, floats or mixed values as needed, with each creation site learning which storage to start with. It's a package for Stet programs: you build a script by calls, load it, and call its functions.
+morph is a package for Stet programs that need to run small scripts on arrays. A script's array can hold any value at any index, but most arrays hold only small numbers. So the machine that runs the scripts keeps each array in the narrowest storage that fits, and converts it when another kind of value arrives.
 
-Add it with `stet add PATH/TO/THIS/FOLDER local/morph`, and then:
+Each place in a script that creates arrays is called a *site*. A site remembers what its arrays turned into, so its later ones skip the conversion.
+
+## Getting started
+Your program, the *host*, builds a script by calls, loads it into a `Machine`, and calls its functions. Make a project and add the package to it:
+
+```sh
+stet new squares tool empty
+cd squares
+stet add PATH/TO/THIS/FOLDER local/morph
+```
+
+Put this in src/main.stet, and run it with `stet run src/main.stet`:
 
 ```stet
 import local/morph { Machine }
@@ -26,11 +37,20 @@ fn main() {
   }
 }
 ```
-It prints `81 from bytes`, `9801 from ints`, and then `81 from ints`, because the site has learned.
 
-demo/main.stet is a longer tour. Build it with `stet build demo/main.stet -o tmp/demo`.
+It prints these lines. The third array would fit in bytes, but its site has learned from the second.
+
+```
+81 from bytes
+9801 from ints
+81 from ints
+```
+
+For a longer tour, run `stet run demo/main.stet` in this folder.
 
 ## How arrays are stored
+An array's elements are kept in *cells*, one for each index, which all have one of four storages:
+
 | Storage | Holds | Bytes for each element |
 |-|-|-|
 | bytes | Integers from 0 to 255 | 1 |
@@ -38,10 +58,14 @@ demo/main.stet is a longer tour. Build it with `stet build demo/main.stet -o tmp
 | floats | 64-bit floats | 8 |
 | mixed | Those, and bools, texts and arrays | 9 |
 
-An integer never turns into a float, so an array with both is mixed. Gaps are kept in a bit set, and don't widen the storage. The set has an index, so a loop passes a run of any length in a few steps. An array with huge gaps is *sparse*: the elements near its start keep their cells, and the far ones, its *outliers*, go in a hash table, or in a window of cells if they lie close together. NOTES.md has the thresholds. An array of up to three elements needs only its slot of 40 bytes.
+An integer never turns into a float, so an array with both is mixed. An array of up to three elements takes only 40 bytes in all.
+
+An index where nothing is stored is a *gap*, which is not the same as zero. Gaps don't widen the storage, and a loop passes a run of any length in a few steps.
+
+An array with huge gaps is *sparse*. The elements near its start keep their cells, and the far ones, its *outliers*, go in a hash table. If outliers lie close together, they get a stretch of cells of their own, which is called a *window*. An array with no outliers is *dense*. NOTES.md has the thresholds.
 
 ## Building a script
-script.stet describes each call.
+script.stet describes each of these calls.
 
 | For | Calls |
 |-|-|
@@ -53,17 +77,17 @@ script.stet describes each call.
 | Statements | `assign`, `evaluate`, `when`, `repeat_while`, `for_range`, `for_each`, `for_each_backward`, `leave_loop` |
 | Functions | `function`, `call`, `give_back` |
 
-A range runs from a start to just before an end, so `xs.sort(int(0), xs.length())` sorts all of `xs`. Except in a fill, a start or an end past the length counts as the length. A negative start, or an end before the start, is the fault `:bad_range`. Each `.slice` is a creation site, and takes an optional label.
+An array that's written out with `array_of` is a *literal*. Each `new_array`, `array_of` and `.slice` is a site, and takes an optional label. A mistake that stops a running script, such as a negative index, is a *fault*. Indexes, types and integer overflow are all checked as a script runs.
 
-`for_each_backward` takes what `for_each` does, and goes from the highest index down. Each later pass takes the element that is then nearest below the last one's index, so use it to remove elements as you loop:
+A range runs from a start to just before an end, so `xs.sort(int(0), xs.length())` sorts all of `xs`. Except in a fill, a start or an end past the length counts as the length. A negative start, or an end before the start, is the fault `:bad_range`.
+
+Each run of a loop's body is a *pass*. `for_each` visits an array's elements in order of index, and skips the gaps. `for_each_backward` starts at the highest index, and each later pass takes the element that is then nearest below the last one's index. So it can remove elements without missing any, though that can be slow in a long array, as [Limits](#limits) explains:
 
 ```stet
 for_each_backward("i", "x", xs, [when(x.is_less_than(int(0)), [xs.remove(i, i.plus(int(1)))])])
 ```
 
-A function may be nested 10,000 deep, and `Machine.new` refuses a deeper one with the mistake `:nested_too_deep`. A function's own statements are at depth 1, and every other statement or expression is one deeper than the one that directly holds it. Nothing limits a function's length, or the depth of calls as it runs.
-
-## Running it
+## Running a script
 morph.stet describes each of a `Machine`'s methods.
 
 | To | Calls |
@@ -74,14 +98,16 @@ morph.stet describes each of a `Machine`'s methods.
 | See what was stored and learned | `layout`, `sites` |
 | Manage memory | `keep`, `release`, `collect`, `array_count` |
 
-Arrays that nothing can reach are freed as others are created and as a script stores, though never by the host's own `get`, `set`, `splice`, `fill`, `find` or `sort`. An array from `new_array` or `slice` is kept until you release it. Using one afterward fails with `:unknown_array`. Don't pass an array or a text from one machine to another, which can't always tell. The machine isn't a sandbox: a script can run forever, or fill memory.
+A *collection* frees the arrays that nothing can reach. The machine collects by itself as arrays are created and as a script stores, though never in the host's own `get`, `set`, `splice`, `fill`, `find` or `sort`. An array that you get from `call`, `new_array` or `slice` is *kept*, which means that it isn't freed until you release it. Using one that has been freed fails with `:unknown_array`.
 
 ## Speed
-Programs are compiled to register code. A loop that only calculates, reads, stores, tallies or creates arrays from literals is run in *batches* of up to 512 passes, one operation at a time. A pass that does anything else, such as a call, a pop or a fault, is run by itself. The answers are the same either way, and floats are added in the same order. A batch has fewer passes if their literals would take over about a megabyte. If they have long inner loops, batches start small and grow, so that a fault doesn't wait long for the passes after it. A backward loop always runs one pass at a time, so pushing ints and then summing them takes about three times as long with one.
+A loop that only calculates, reads, stores, adds to elements or creates arrays from literals is run in *batches*. A batch does one operation at a time for up to 512 passes. A pass that does anything else, such as a call, a pop or a fault, is run by itself. The answers are the same either way, and floats are added in the same order.
 
-A call pays only for the code that it runs, so a table or a long branch can stay in the function that seldom needs it. Past a function's first 256 or so variables and constants, not counting the constants in literals, code that isn't batched runs a few times as slowly.
+A batch has fewer passes if their literals would take over about a megabyte. If the passes have one or more long inner loops, batches start small and grow, so that a fault doesn't wait long for the passes after it.
 
-`stet build load/main.stet -o tmp/load && tmp/load` times whole scripts. On a small virtual machine, that gave:
+A call pays only for the code that it runs, so a table or a long branch can stay in the function that seldom needs it.
+
+`stet build bench/main.stet -o tmp/bench && tmp/bench script` times whole scripts. On a small virtual machine, they took:
 
 | Script | Milliseconds | Peak MB |
 |-|-|-|
@@ -94,19 +120,19 @@ A call pays only for the code that it runs, so a table or a long branch can stay
 | Tally 3 million draws from a million keys that start at a billion | 31 | 6 |
 | Tally 3 million draws from a million keys spread up to a trillion | 154 | 30 |
 
-`stet build bench/main.stet -o tmp/bench && tmp/bench 5000000` times single operations:
+`tmp/bench operation` times single operations:
 
 | Work | Nanoseconds for each element |
 |-|-|
 | Push and then sum bytes | 2.5 |
 | The same for ints, floats or mixed values | 5 to 6.5 |
-| Fill an array backward, and sum it | 28 |
-| Fill an array in swapped pairs, and sum it | 28 |
+| Write an array from its last index down, and sum it | 28 |
+| Write an array in swapped pairs, and sum it | 28 |
 | Write to a million scattered indexes up to 2^52, and sum them | 125 |
 | Create and drop an array of three | 43 |
 | Call a function | 25 |
 
-`stet build bench/ranges.stet -o tmp/ranges && tmp/ranges` times each operation on a range against its loop. For a million ints, on a machine about half as fast, that gave:
+slow/checks.sh times each operation on a range against the loop that it replaces. For a million ints with no gaps, on a machine about half as fast, they took:
 
 | Work | Nanoseconds for each element | By a loop |
 |-|-|-|
@@ -117,45 +143,105 @@ A call pays only for the code that it runs, so a table or a long branch can stay
 | Find | 1 | 2 |
 | Sort, against a quicksort | 16 | 1,000 |
 
-Filling and appending mostly wait for memory, as their loops do. Each operation also has a fixed cost of some 50 to 100 ns, so a loop can be quicker for a range of fewer than about five elements.
+Filling and appending mostly wait for memory, as their loops do.
+
+## Limits
+These limit what you can safely do:
+
+- **The machine isn't a sandbox.** Nothing limits a script's time, memory or depth of calls. A fill of over 2^56 elements is the fault `:too_many_elements`, but a smaller one that doesn't fit runs out of memory, as its loop would.
+- **An array or a text belongs to one machine.** Don't pass it to another, which can't always tell.
+- **A function may be nested 10,000 deep,** and `Machine.new` refuses a deeper one with the mistake `:nested_too_deep`. A function's own statements are at depth 1, and every other statement or expression is one deeper than the one that directly holds it. Nothing limits a function's length.
+
+These take more time than you might expect:
+
+- **Each removal or insertion moves the rest of the array,** and that's much slower among gaps or outliers. Removing every other element of 100,000 in a backward loop took 0.3 seconds when they started at index 0, 104 seconds when they started at 1,000,000, and 165 when they were at the even indexes. So an operation on a range doesn't always keep up with its loop. To drop many elements, push the others onto a new array.
+- **An operation on a range has a fixed cost** of some 50 to 100 ns, so a loop can be quicker for fewer than about five elements.
+- **A backward loop isn't batched.** Pushing ints and then summing them takes two or three times as long with one.
+- **The later code of a very long function is slower.** Past its first 256 or so variables and constants, not counting the constants in literals, code that isn't batched takes a few times as long.
+- **The hash table slows down past some 30 million elements,** when they're removed or added at the front of the array.
+
+These take more memory:
+
+- **Popping an array, or shrinking it in small steps, keeps its memory.** It's only given back when a single resize or removal cuts over half of the cells.
+- **Early distant writes can keep an array sparse.** If you write at index 1,000 and at a billion, and then at each index in order from 0, nearly all of the array can end up in the hash table. With 20 million bytes, that took 4.3 seconds and 336 MB, against 0.024 seconds and 21 MB without the two early writes.
 
 ## What's proved
-The proofs cover the arrays in every form, the heap that holds them, and these methods of `Machine`: `new_array`, `get`, `set`, `length`, `slice`, `splice`, `fill`, `find`, `sort`, `keep`, `release` and `collect`. Three things are only tested throughout:
-- That a running script makes the right calls on its arrays, including the steps of its loops.
-- That no call panics or runs forever, and how much time and memory it takes.
-- That a batch adds cells and widens storage just as its single writes would. What's said below of a distant write, and of widening, is proved for one write at a time, and not for a batch or an operation on a range.
+`stet prove` shows that the rules below hold for every input. The proofs cover arrays in every form, the sites, collections, and these methods of `Machine`: `new_array`, `get`, `set`, `length`, `slice`, `splice`, `fill`, `find`, `sort`, `keep`, `release` and `collect`. They don't cover the code that runs a script, and they say nothing of time, of panics, or of whether a call ends.
 
-These are the proved rules:
+### Elements
+- A write stores exactly the value and type that it's given, and every other index reads as it did, so a gap stays a gap and a zero stays a zero. That holds as the array is converted, gets gaps, goes sparse or turns dense.
+- Pushing, popping and resizing change only what they should, and none of these changes another array.
 
-- **Reading back.** A write stores exactly the value and type that it's given, and every other index reads as it did, so a gap stays a gap and a zero stays a zero. That holds as the array is converted, gets gaps, goes sparse or turns dense. Pushing, popping and resizing change only what they should, and none of these changes another array.
-- **Distant writes.** A write that skips more than 64 indexes past the last element adds no cells, converts none, and doesn't stretch a window toward itself. One into the middle of a gap, over 64 past the last cell, adds at most 4 cells for each outlier. Whatever is done to it, an array has at most 8 cells for each element, plus 64, and its window at most 16 for each outlier. These count cells, and not bytes.
-- **Loops.** Each step of a loop finds the nearest element ahead, or behind in a backward loop, with its exact value. Whatever its passes `set`, in any array, a loop visits no index twice, and misses no element that stays at its index throughout. If it changes nothing, a backward loop sees a forward one's indexes and values in the opposite order (engine/proved.stet).
-- **Loops that move elements** still go on by index, but can miss an element or see it twice. A forward loop that removes its own element misses the next, and a backward loop that inserts below its place misses the one that moves up to it. Only each step of such a loop is proved.
-- **Widening.** Setting, pushing, popping or resizing only changes the storage of an array's cells if an element in them wouldn't fit the old one. The new one is the narrowest that holds the cells' elements from before and after, except that floats give way to ints, and not bytes, if the array's site has learned ints.
-- **Sites.** An array starts out belonging to the site that it's created for, and no store or collection changes that. When a change turns its cells into ints or mixed, that site's storage becomes at least that wide, and nothing narrows it again. A new empty array starts with its site's storage. So does one that a batch makes from values that fit that storage, with no conversion. Once a site has learned ints, no setting, pushing, popping or resizing takes one of its arrays back to bytes.
-- **Memory.** Creating an array leaves every other one as it was, apart from any collection that comes with it. A collection spares the kept arrays, those that it's told are in use, and any array that's held by one which it spares. It changes none of them. `keep` and `release` count exactly. That a running script tells it of every array in use is only tested.
-- **The host's calls.** `new_array`, `get`, `set`, `length`, `keep` and `release` refuse just the values and indexes that aren't valid, and `release` also an array that isn't kept. A refused `new_array`, `set` or `keep` changes nothing. An array or a text from another machine may pass as valid, here and in the calls on a range.
-- **Ranges.** A slice, a splice or a fill puts every element at its index with its exact value and type, leaves every gap a gap, and gives the right length, in every form of array and when an array is spliced into itself. So do a script's insert and remove. A splice, a fill, a find or a sort changes nothing else in that array or any other, and frees none. A slice leaves its source and the kept arrays as they were. If a splice, a fill or a sort turns an array's cells into ints or mixed, its site learns that.
-- **Finding and sorting.** A find gives the lowest index whose value is equal, or a gap if there's none. Which values count as equal is only tested. A sort leaves its range with each element as many times as before, and the gaps last. That the elements are in ascending order is only tested.
-- **Faults on ranges.** The host's `slice`, `splice`, `fill` and `find` refuse just the arrays, ranges and values that aren't valid, `splice` also a length that would overflow, and `fill` over 2^56 elements. `sort` refuses a bad array or range too, but which elements it refuses is only tested. Any of the five that's refused leaves every array as it was.
-- **Batches.** A batch finds a loop's next elements with none left out, and reads exactly the elements and lengths that its passes ask for. One statement's stores leave the same elements as they would one pass at a time, given which of the passes make them. Adding to many elements at once, as in counting keys, gives the sums that single additions would.
+### Storage and sites
+- Setting, pushing, popping or resizing only changes the storage of an array's cells if an element in them wouldn't fit the old one. The new one is the narrowest that holds the cells' elements from before and after, except that floats give way to ints, and not bytes, if the array's site has learned ints.
+- A write that skips more than 64 indexes past the last element adds no cells, converts none, and doesn't stretch a window toward itself. One into the middle of a gap, over 64 past the last cell, adds at most 4 cells for each outlier.
+- Whatever is done to it, an array has at most 8 cells for each element, plus 64, and its window has at most 16 for each outlier. These limits count cells, and not bytes.
+- An array belongs to the site that it's created for, and no store or collection changes that. When a write, a splice, a fill or a sort turns its cells into ints or mixed, that site's storage becomes at least that wide, and nothing narrows it again.
+- A new empty array starts with its site's storage. So does one that a batch makes from values that fit that storage, with no conversion. Once a site has learned ints, no setting, pushing, popping or resizing takes one of its arrays back to bytes.
+
+### Operations on a range
+- A slice, a splice or a fill puts every element at its index with its exact value and type, leaves every gap a gap, and gives the right length, even when an array is spliced into itself. So do a script's insert and remove.
+- A find gives the lowest index whose value is equal, or a gap if there's none. A sort leaves its range with each element as many times as before, and the gaps last.
+- A splice, a fill, a find or a sort changes nothing else in that array or any other, and frees none. A slice leaves its source and the kept arrays as they were.
+
+### Loops and batches
+- Each step of a loop finds the nearest element ahead, or behind in a backward loop, with its exact value.
+- Whatever its passes `set`, in any array, a loop visits no index twice, and misses no element that stays at its index throughout. If it changes nothing, a backward loop sees a forward one's indexes and values in the opposite order.
+- For a loop that moves elements, only each step is proved. It goes on by index, so it can miss an element or see it twice. A forward loop that removes its own element misses the next, and a backward loop that inserts below its place misses the one that moves up to it.
+- A batch finds a loop's next elements with none left out, and reads exactly the elements and lengths that its passes ask for.
+- One statement's stores in a batch leave the same elements as they would one pass at a time, given which of the passes make them. Adding to many elements at once, as in counting keys, gives the sums that single additions would.
+
+### Freeing arrays
+- A collection spares the kept arrays, those that it's told are in use, and any array that's held by one which it spares. It changes none of them.
+- Creating an array leaves every other one as it was, apart from any collection that comes with it. `keep` and `release` count exactly.
+
+### What the host is refused
+- `new_array`, `get`, `set`, `length`, `keep`, `release`, `slice`, `splice`, `fill` and `find` refuse just the arrays, values, indexes and ranges that aren't valid. Besides those, `release` refuses an array that isn't kept, `splice` a length that would overflow, and `fill` over 2^56 elements. An array or a text from another machine may pass as valid.
+- `sort` refuses a bad array or range too.
+- A refused `new_array`, `set` or `keep` changes nothing, and a refused operation on a range leaves every array as it was.
 
 ## What's only tested
-- The rest of batching: which loops are batched, their arithmetic and conditions, whether their statements can safely be reordered, and how far a batch moves its loop. Random loops, of up to several batches, are compared with the same machine run one instruction at a time, down to faults, layouts and what the sites learn. So are loops of any three of nine kinds of statement on one array, loops that pass arrays from one variable to another, and loops on arrays that share a site.
-- That a fault doesn't wait long for later work. test/large.sh times faults before, in and after long inner loops, against the same loops run one pass at a time.
-- The compiler, the interpreter and `Machine.call`. Random programs are compared with a plain interpreter that keeps its arrays in hash maps. That includes large functions that call themselves and each other.
-- That a call doesn't pay for code that it skips. test/large.sh checks the time and memory of calls that skip nine kinds of long code, in six ways.
-- For operations on ranges: which fault comes first, the order that a sort gives, that storage is no wider than needed and is converted once, that a slice's site learns, and that arrays go sparse and turn dense at the thresholds, which for a distant fill is just when its loop would. Random operations on arrays of every form are compared with the plain interpreter's.
-- That those operations cost the same however many gaps they span, that adding at the end costs only what's added, and that they keep up with their loops on 1,000 or a million elements. test/large.sh times the first two and checks the peak memory of dropped slices, and slow/ranges.sh times the third.
-- That a find's time doesn't depend on what lies past its match. test/large.sh times that in every storage and form of array.
-- The limit on nesting, with random nests of every kind of statement and expression on either side of it.
-- `elements`, `layout`, `sites`, `array_count` and texts.
-- That garbage of any form is freed in good time while arrays are being created or a script stores in them, even in a batched loop. test/large.sh checks the peak memory of rows that are filled and dropped, and of dropped literals.
-- That a collection in the middle of a script spares what the script holds, and not what its expressions have finished with.
-- That a freed array's id never comes to stand for another.
-- That a site's later arrays skip a conversion over their whole life, and that the hash table's storage is no wider than its values have needed.
-- That the hash table's memory is in proportion to its elements. test/large.sh checks peak memory on large arrays.
-- That a write costs about the same however long its array is. test/large.sh times seven patterns of writes at two lengths, and slow/scattered.sh an eighth.
-- That a loop's step costs about the same however many gaps it passes. test/large.sh times worklists, and loops across gaps in cells, a window and the hash table, in both directions and at two lengths.
+`stet test` runs the tests. Many of them compare the machine with a *plain version*, which is a simple interpreter that keeps its arrays in hash maps.
 
-Ids, indexes, types and integer overflow are checked as a script runs.
+### Running scripts
+- Loading and calling are only tested, including that a script makes the right calls on its arrays and takes the right steps in its loops. Random programs are compared with the plain version, and so are large functions that call themselves and each other.
+- The limit on nesting is tested with random nests of every kind of statement and expression on either side of it.
+- Texts and the methods `elements`, `layout`, `sites` and `array_count` are only tested, and so is that no call panics or runs forever.
+
+### Storage and sites
+- What's proved of widening and of distant writes is for one write at a time. Only tests show that batches and operations on a range widen no more than needed, and go sparse and turn dense at the thresholds.
+- Tests show that an operation on a range converts an array at most once, that a slice's site learns, and that a distant fill turns an array dense just when its loop would.
+- Tests show that a site's later arrays skip a conversion over their whole life, and that the hash table's storage is no wider than its values have needed.
+
+### Operations on a range
+- Which values a find counts as equal, the order that a sort gives, which elements a sort refuses, and which fault comes first are only tested. Random operations on arrays of every form are compared with the plain version's.
+
+### Batches
+- Which loops are batched, their arithmetic and conditions, whether their stores can safely be reordered, and how far a batch moves its loop are only tested.
+- The tests in tests/batches/ compare loops with the same machine run one instruction at a time, down to faults, layouts and what the sites learn. They try random loops, any three of nine kinds of statement on one array, loops that pass arrays from one variable to another, and loops on arrays that share a site.
+
+### Freeing arrays
+- Tests show that a collection in the middle of a script spares what the script holds, and not what its expressions have finished with.
+- They also show that dropped arrays of any form are freed in good time, even in a batched loop, and that a freed array is never mistaken for a later one.
+
+### Time and memory
+The checks in checks/ measure a built program. `stet test --scripts` runs them, apart from the few that slow/checks.sh does. To run the checks of one rule, give its name:
+
+```sh
+python3 checks/run.py checks/main.stet write_cost_is_steady
+```
+
+| Name | The rule that it checks | File |
+|-|-|-|
+| `storage_is_narrow` | An array takes about the memory that its storage needs. | storage.stet |
+| `gaps_take_no_memory` | A sparse array's memory follows its elements. | storage.stet |
+| `garbage_is_freed` | Dropped arrays, literals and slices don't pile up. | garbage.stet |
+| `write_cost_is_steady` | A write costs about the same however long its array is. One of its cases is slow. | writes.stet |
+| `loop_passes_gaps_freely` | A loop's step costs about the same however many gaps it passes. | loops.stet |
+| `range_spans_gaps_freely` | An operation on a range costs about the same however many gaps it spans. | ranges.stet |
+| `append_costs_what_is_added` | Adding at the end costs only what's added. | ranges.stet |
+| `range_keeps_up_with_its_loop` | On 1,000 or a million elements with no gaps, an operation on a range keeps up with its loop. This one is slow. | contests.stet |
+| `find_stops_at_its_match` | A find's time doesn't depend on what lies past its match. | finds.stet |
+| `skipped_code_is_free` | A call doesn't pay for code that it skips. | calls.stet |
+| `faults_are_prompt` | A fault doesn't wait long for work that would have come after it. | batches.stet |
+| `batches_grow` | A loop with long inner loops comes to run in large batches. | batches.stet |
