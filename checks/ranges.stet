@@ -18,7 +18,7 @@ pub fn offer_checks(edit suite: Suite) {
     })
   }
 
-  // The first has an array of 8 MB.
+  // The array that the gaps are opened in takes 8 MB.
   suite.job_within("range_spans_gaps_freely/a_trillion", 100, () => {
     open_and_close_gaps()
     ensure_within_a_second("a thousand rounds", () => span_trillions())
