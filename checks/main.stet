@@ -8,6 +8,7 @@ import ./finds
 import ./garbage
 import ./loops
 import ./ranges
+import ./running_totals
 import ./storage
 import ./writes
 
@@ -21,5 +22,6 @@ fn main() -> u8 {
     finds.offer_checks(edit suite)
     calls.offer_checks(edit suite)
     batches.offer_checks(edit suite)
+    running_totals.offer_checks(edit suite)
   })
 }

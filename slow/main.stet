@@ -2,11 +2,13 @@
 
 import ../bench/suite as suites
 import ../checks/contests
+import ../checks/running_totals
 import ../checks/writes
 
 fn main() -> u8 {
   suites.run((edit suite) => {
     writes.offer_slow_checks(edit suite)
     contests.offer_slow_checks(edit suite)
+    running_totals.offer_slow_checks(edit suite)
   })
 }
