@@ -17,6 +17,7 @@
 14. A fault never waits long for work that would have come after it: for a fraction of a second, or about as long as the host's call has already run.
 15. A call's time and memory follow the code that it runs. What it skips, however long, adds no more than about 600 bytes to it, and the time to copy them. README.md says when the code that comes later in a long function runs more slowly.
 16. However deeply a program is nested, loading it gives me a machine or an error that I can catch.
+17. A loop whose passes depend on each other through an array, as a running total's do, is about as fast without a useless call as with one, however many passes and inner loops it has. README.md lists the loops that can still be slower, because nothing shows in advance that their batches will be lost.
 
 ## Other rules
 - A write that skips more than 64 indexes makes an array sparse, and so does having elements in fewer than one cell in 8 (past the first 64 cells). It turns dense again when its far elements would fill one cell in 4.

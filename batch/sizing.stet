@@ -29,8 +29,12 @@ const literal_weight = 80
 // Work is counted in steps for one lane.
 const free_work = 1 << 24
 
-// The work that one of the host's calls has done in inner loops, less any that it has wasted.
-pub type Budget { earned: Int = 0 }
+pub type Budget {
+  // The work that one of the host's calls has done in inner loops, less any that it has wasted.
+  earned: Int = 0,
+  // How many passes its batches have started and not kept. Only the tests read this.
+  pub readonly lost_passes: Int = 0,
+}
 
 pub fn Budget.new() -> Budget { Budget {} }
 
@@ -47,7 +51,8 @@ pub type Quota {
   // The rest is about the inner loops whose lengths are known. This is their work in each lane.
   pass_work: Int = 0,
   fewest_lanes: Lanes = min_lanes,
-  // Their work in all of the lanes that were last allowed to start.
+  // The lanes that were last allowed to start them, and the work in all of those.
+  started: Lanes = 0,
   staked: Int = 0,
   // Whether the batch is only waiting for the interpreter to earn its stake.
   is_put_off: Bool = false,
@@ -105,9 +110,9 @@ pub fn Quota.stake(edit self, budget: Budget, lanes: Lanes) -> Lanes {
   }
 
   @lanes = min(@lanes, affordable)
-  started = min(lanes, @lanes)
-  @staked = started * @pass_work
-  started
+  @started = min(lanes, @lanes)
+  @staked = @started * @pass_work
+  @started
 }
 
 // Takes the passes that the batch kept, which `done` includes. Returns whether another should
@@ -124,6 +129,8 @@ pub fn Quota.settle(
     return false
   }
 
+  lost = max(@started - kept, 0)
+  budget.lost_passes += lost
   useful = kept * @pass_work
   wasted = @staked - useful
   budget.earned = max(budget.earned.saturating_add(useful - wasted), 0)

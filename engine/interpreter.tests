@@ -1,0 +1,3 @@
+import ../batch/sizing { Budget }
+
+pub fn budget_of(interpreter: Interpreter) -> Budget { interpreter.runner.budget }
