@@ -41,6 +41,25 @@ pub type Step =
   | need_bools(Node)
   | stop_at(Node, Bool)
 
+// A step is late if it needs what an inner loop works out. A batch works out all of the early ones
+// first, wherever they come in a pass.
+pub type Stage = early | late
+
+// Lists the columns that a step reads.
+pub fn Step.sources(self) -> List<Node> {
+  match self {
+    :constant(_, _) | :register(_) | :counter(_) | :next_indexes(_, _) => []
+    :literal(_) | :inner_loop(_) => []
+    :type_test(a, _) | :negated(a) | :length(a) | :carried(a) => [a]
+    :need_bools(a) | :stop_at(a, _) => [a]
+    :arithmetic(_, a, b) | :compare(_, a, b) | :element(a, b) => [a, b]
+    :both(a, b) | :either(a, b) => [a, b]
+    :running_total(Total { amount, mask: some(bools), .. }) => [amount, bools]
+    :running_total(Total { amount, .. }) | :stepping(Stepping { amount, .. }) => [amount]
+    :running_remainder(Remainder { factor, amount, modulus, .. }) => [factor, amount, modulus]
+  }
+}
+
 // Returns the column of the arrays whose elements or lengths a step reads, if it does.
 pub fn Step.array_read(self) -> Node? {
   if self is :element(array, _) | :length(array) { array } else { none }
@@ -80,7 +99,7 @@ pub type IfGap<Item: Owned> = fault | store(Item) | store_zero | assign_zero
 pub data InnerLoop {
   start: Node,
   end: Node,
-  // The steps that those two come from, in an order that they can be worked out in.
+  // The steps that those two come from.
   bound_steps: List<Node>,
   // The number of the inner loop before which they're known. That's the first, so that a batch
   // starts none that it can't finish, unless they need what an earlier one leaves.
@@ -98,6 +117,7 @@ pub data InnerLoop {
 pub data Plan {
   source: Source,
   steps: List<Step> = [],
+  stages: List<Stage> = [],  // One for each step.
   inner_loops: List<InnerLoop> = [],
   literals: List<Literal> = [],
   writes: List<Write> = [],
@@ -105,6 +125,8 @@ pub data Plan {
   // The column whose last lane each variable is left with.
   results: List<(Register, Node)> = [],
 }
+
+pub fn Plan.is_late(self, node: Node) -> Bool { @stages[node] is :late }
 
 // Lists the registers that a batch reads or changes, apart from its source's.
 pub fn Plan.registers(self) -> List<Register> {

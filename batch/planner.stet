@@ -85,17 +85,12 @@ fn Planner.plan_passes(edit self, statement: Statement) fails Unsuitable {
 // nothing after one should be likely to end the batch and waste it, as two stores in one array
 // would.
 fn Planner.suits_inner_loops(self) -> Bool {
-  first_moving = @first_moving() else return true
+  first_late = @plan.stages.find(:late) else return true
   sure_targets = @plan.writes.filter(write => write.mask is none).map(write => write.array)
   @plan.tally is none
-    and @plan.writes.all(write => write.array < first_moving)
+    and @plan.writes.all(write => write.array < first_late)
     and Set.of(sure_targets).size == sure_targets.size
-    and not @plan.steps[first_moving..].any(step => step is :stop_at(_, _))
-}
-
-// The first column that an inner loop's passes change.
-fn Planner.first_moving(self) -> Node? {
-  @plan.steps.find_where(step => step is :carried(_) | :inner_loop(_))
+    and not @plan.steps[first_late..].any(step => step is :stop_at(_, _))
 }
 
 // Gives one of the loop's own variables its column.
@@ -176,8 +171,7 @@ fn Planner.inner_loop(
 ) fails Unsuitable {
   var sources = Set<Node>()
   for bound in [start, end] { @add_sources(bound, edit sources) }
-  bound_steps = sources.keys()
-  is_early = bound_steps.all(node => @can_be_early(node))
+  is_late = @plan.is_late(start) or @plan.is_late(end)
   var carried = List<(Text, Node)>()
   for variable in assigned_names(body) {
     before = @known.get(variable) else continue
@@ -199,8 +193,8 @@ fn Planner.inner_loop(
   @plan.inner_loops.push(InnerLoop {
     start,
     end,
-    bound_steps,
-    known_before: if is_early { 0 } else { @plan.inner_loops.size },
+    bound_steps: sources.keys(),
+    known_before: if is_late { @plan.inner_loops.size } else { 0 },
     first_step,
     end_step: @plan.steps.size,
     arrays_read: @plan.steps[first_step..].filter_map(step => step.array_read()),
@@ -209,24 +203,12 @@ fn Planner.inner_loop(
   })
 }
 
-// Adds a step, after the arithmetic and the reads that it comes from.
+// Adds a step, and those that it comes from.
 // allow(may-not-terminate): a step only reads earlier columns.
 fn Planner.add_sources(self, node: Node, edit sources: Set<Node>) {
   if sources.has(node) { return }
-  step = @plan.steps[node]
-  if step is :arithmetic(_, a, _) | :element(a, _) | :length(a) { @add_sources(a, edit sources) }
-  if step is :arithmetic(_, _, b) | :element(_, b) { @add_sources(b, edit sources) }
   sources.add(node)
-}
-
-// Whether a step can be worked out before any inner loop, if its sources can.
-fn Planner.can_be_early(self, node: Node) -> Bool {
-  node < (@first_moving() else @plan.steps.size)
-    or @plan.steps[node] is :constant(_, _)
-      | :register(_)
-      | :arithmetic(_, _, _)
-      | :element(_, _)
-      | :length(_)
+  for source in @plan.steps[node].sources() { @add_sources(source, edit sources) }
 }
 
 // The plan is never run, so any registers will do for its source.
@@ -382,7 +364,9 @@ fn Planner.add(edit self, step: Step) -> Node fails Unsuitable {
 
 fn Planner.add_unshared(edit self, step: Step) -> Node fails Unsuitable {
   if @plan.steps.size == max_steps { fail Unsuitable {} }
+  is_late = step is :carried(_) | :inner_loop(_) or step.sources().any(node => @plan.is_late(node))
   @plan.steps.push(step)
+  @plan.stages.push(if is_late { :late } else { :early })
   @is_regular.push(match step {
     :constant(_, _)
       | :register(_)

@@ -6,7 +6,7 @@ import ../word { value_of }
 import ./arithmetic { calculate, running_remainder, running_total }
 import ./column { Column, Lanes }
 import ./conditions { combine, compare, negate }
-import ./plan { InnerLoop, Node, Plan, Remainder, Step, Stepping, Total }
+import ./plan { InnerLoop, Node, Plan, Remainder, Stage, Step, Stepping, Total }
 import ./reads { read_elements, read_indexes, read_lengths }
 import ./safety { safe_lanes }
 import ./sizing { Backoff, Budget, Quota, min_lanes, min_long_loop, passes_left }
@@ -45,10 +45,11 @@ fn Runner.run_batch(
   if count == 0 { return 0 }
   used = plan.steps.size
   while @columns.size < used + writes.spare_count { @columns.push(Column {}) }
+  count = @work_out_steps(plan, :early, 0, used, registers, edit heap, count)
   for number, inner in plan.inner_loops {
-    count = @work_out_steps(plan, node, inner.first_step - 1, registers, edit heap, count)
+    count = @work_out_steps(plan, :late, node, inner.first_step - 1, registers, edit heap, count)
     if count > 0 and inner.known_before == number {
-      if not @measure_loops(plan, number, edit quota, registers, edit heap, count) { return 0 }
+      if not @measure_loops(plan, number, edit quota, count) { return 0 }
       count = quota.stake(@budget, count)
     }
 
@@ -60,7 +61,7 @@ fn Runner.run_batch(
     node = inner.end_step
   }
 
-  count = @work_out_steps(plan, node, used, registers, edit heap, count)
+  count = @work_out_steps(plan, :late, node, used, registers, edit heap, count)
   if count == 0 { return 0 }
 
   count = safe_lanes(plan, @columns, heap, count)
@@ -92,18 +93,11 @@ inline fn Runner.measure_loops(
   plan: Plan,
   number: Size,
   edit quota: Quota,
-  registers: [Value],
-  edit heap: Heap,
   count: Lanes,
 ) -> Bool {
   for inner in plan.inner_loops {
     if inner.known_before != number { continue }
     for node in inner.bound_steps {
-      is_ahead = node >= plan.inner_loops[number].first_step
-      if is_ahead and @work_out_steps(plan, node, node + 1, registers, edit heap, count) < count {
-        return false
-      }
-
       // The pass may replace that element first, and the loop would then have another length.
       if plan.steps[node] is :element(arrays, _) and @is_written(plan, arrays, count) {
         return false
@@ -132,6 +126,7 @@ inline fn Runner.bounds_of(self, inner: InnerLoop) -> (Int, Int)? {
 fn Runner.work_out_steps(
   edit self,
   plan: Plan,
+  stage: Stage,
   first: Node,
   end: Node,
   registers: [Value],
@@ -140,9 +135,10 @@ fn Runner.work_out_steps(
 ) -> Lanes {
   var count = asked
   for node in first..end {
+    if count == 0 { break }
+    if plan.stages[node] != stage { continue }
     count =
       work_out(plan.steps[node], registers, edit heap, @columns[..node], edit @columns[node], count)
-    if count == 0 { break }
   }
 
   count
@@ -167,7 +163,8 @@ fn Runner.run_inner_loop(
     }
 
     @columns[inner.first_step - 1].fill(:int(pass))
-    count = @work_out_steps(plan, inner.first_step, inner.end_step, registers, edit heap, count)
+    count =
+      @work_out_steps(plan, :late, inner.first_step, inner.end_step, registers, edit heap, count)
     if count < min_lanes { return 0 }
     for arrays in inner.arrays_read {
       if is_long and not @columns[arrays].is_constant() { return 0 }
