@@ -7,7 +7,8 @@ import ./engine/interpreter { budget_of }
 // Lists the plan of each loop that may be run in batches.
 pub fn plans_of(machine: Machine) -> [Plan] { machine.code.plans }
 
-// Counts the passes whose inner loops a batch started for nothing, in the host's last call.
+// Counts the passes whose inner loops a batch started for nothing in the host's last call, less any
+// that one risked and kept.
 pub fn lost_passes(machine: Machine) -> Int { budget_of(machine.interpreter).lost_passes }
 
 // Leaves the machine to run each instruction by itself, in full.

@@ -25,7 +25,7 @@ pub fn Runner.run(edit self, plans: [Plan], number: u32, edit registers: [Value]
   plan = plans[number]
   var done = 0
   loop {
-    var quota = Quota.new(plan, passes_left(plan, registers, heap), done)
+    var quota = Quota.new(plan, passes_left(plan, registers, heap), done, @backoffs[number])
     kept = @run_batch(plan, edit quota, edit registers, edit heap)
     done += kept
     has_next = quota.settle(kept, done, edit @budget, edit @backoffs[number])
@@ -53,6 +53,7 @@ fn Runner.run_batch(
       count = quota.stake(@budget, count)
     }
 
+    if count > 0 and number == 0 { count = @look_ahead(plan, edit quota, heap, count) }
     if count > 0 {
       count = @run_inner_loop(plan, inner, registers, edit heap, count)
     }
@@ -64,7 +65,7 @@ fn Runner.run_batch(
   count = @work_out_steps(plan, :late, node, used, registers, edit heap, count)
   if count == 0 { return 0 }
 
-  count = safe_lanes(plan, @columns, heap, count)
+  count = safe_lanes(plan, @columns, heap, :all_known, count)
   if count > 0 and plan.tally is some(tally) {
     count = tallies.run(tally, edit @columns, edit registers, edit heap, count)
   }
@@ -111,6 +112,33 @@ inline fn Runner.measure_loops(
   true
 }
 
+// Returns how many lanes are worth starting the inner loops for, as far as the early columns show.
+fn Runner.look_ahead(self, plan: Plan, edit quota: Quota, heap: Heap, count: Lanes) -> Lanes {
+  for inner in plan.inner_loops {
+    is_long = inner.known_before == 0 and @is_long(inner)
+    for arrays in inner.arrays_read {
+      if plan.is_late(arrays) { continue }
+      if not @may_read(plan, arrays, is_long, count) { return quota.narrow(0, 0) }
+    }
+  }
+
+  sure = safe_lanes(plan, @columns, heap, :worst, count)
+  if sure == count { return count }
+
+  // An inner loop that hasn't been measured may want more lanes, after the earlier ones have run.
+  if plan.inner_loops.any(inner => inner.known_before > 0) { return quota.narrow(0, 0) }
+  quota.narrow(sure, safe_lanes(plan, @columns, heap, :best, count))
+}
+
+inline fn Runner.is_long(self, inner: InnerLoop) -> Bool {
+  @bounds_of(inner) is some((start, end)) and end.saturating_sub(start) >= min_long_loop
+}
+
+// Whether an inner loop may read the arrays that are in this column.
+inline fn Runner.may_read(self, plan: Plan, arrays: Node, is_long: Bool, count: Lanes) -> Bool {
+  (not is_long or @columns[arrays].is_constant()) and not @is_written(plan, arrays, count)
+}
+
 // Whether the batch may change an array that's in this column.
 inline fn Runner.is_written(self, plan: Plan, arrays: Node, count: Lanes) -> Bool {
   plan.writes.any(write => @columns[arrays].has_array(@columns[write.array].words[0], count))
@@ -153,7 +181,7 @@ fn Runner.run_inner_loop(
   asked: Lanes,
 ) -> Lanes {
   (start, end) = @bounds_of(inner) else panic("its passes were counted")
-  is_long = end.saturating_sub(start) >= min_long_loop
+  is_long = @is_long(inner)
   var count = asked
   for pass in start..end {
     if pass > start {
@@ -167,8 +195,7 @@ fn Runner.run_inner_loop(
       @work_out_steps(plan, :late, inner.first_step, inner.end_step, registers, edit heap, count)
     if count < min_lanes { return 0 }
     for arrays in inner.arrays_read {
-      if is_long and not @columns[arrays].is_constant() { return 0 }
-      if @is_written(plan, arrays, count) { return 0 }
+      if not @may_read(plan, arrays, is_long, count) { return 0 }
     }
   }
 

@@ -9,14 +9,25 @@ import ./column { Column, Lanes, lane_count }
 import ./plan { Node, Plan, Tally, Write }
 import ./writes { first_lane }
 
-// A batch whose columns have been worked out, and which hasn't taken effect yet.
-type Batch { plan: read Plan, columns: [Column], heap: read Heap, count: Lanes }
+// Only the answer for `all_known` lets a batch store. The other two are forecasts from its early
+// columns, so that it doesn't run inner loops for nothing. They take a late condition or index to
+// be the best or the worst that it could be, and a late item or array to be harmless.
+pub type Outlook = all_known | best | worst
+
+// A batch that hasn't taken effect yet.
+type Batch { plan: read Plan, columns: [Column], heap: read Heap, outlook: Outlook, count: Lanes }
 
 // Returns how many lanes can be run. The batch ends before the first store that isn't safe.
-pub fn safe_lanes(plan: Plan, columns: [Column], heap: Heap, asked: Lanes) -> Lanes {
-  var batch = Batch { plan, columns, heap, count: asked }
+pub fn safe_lanes(
+  plan: Plan,
+  columns: [Column],
+  heap: Heap,
+  outlook: Outlook,
+  asked: Lanes,
+) -> Lanes {
+  var batch = Batch { plan, columns, heap, outlook, count: asked }
   for write in plan.writes {
-    first = first_lane(write, columns, batch.count)
+    first = batch.first_lane_of(write)
     if first < batch.count and not batch.may_write(write) { batch.count = first }
   }
 
@@ -24,10 +35,27 @@ pub fn safe_lanes(plan: Plan, columns: [Column], heap: Heap, asked: Lanes) -> La
   batch.count
 }
 
+inline fn Batch.knows(self, node: Node) -> Bool {
+  @outlook is :all_known or not @plan.is_late(node)
+}
+
+inline fn Batch.first_lane_of(self, write: Write) -> Lanes {
+  if write.mask is some(mask) and not @knows(mask) {
+    return if @outlook is :worst { 0 } else { @count }
+  }
+
+  first_lane(write, @columns, @count)
+}
+
 // A write mustn't fault. Its pass may read the length if that stays the same, or read an element
 // and then replace it if no other pass has the same index.
 inline fn Batch.may_write(self, write: Write) -> Bool {
-  target = @sole_target(write.array, @columns[write.item].kind) else return false
+  kind: Type? = if @knows(write.item) { @columns[write.item].kind } else { none }
+  target = @sole_target(write.array, kind) else return false
+  if write.index is some(index) and not @knows(index) {
+    return @outlook is :best or @are_reads_harmless(target, _ => false)
+  }
+
   length = @heap.array(array_of(target)).length()
   highest = match write.index {
     some(index) => highest_index(@columns[index], @count) else return false
@@ -52,13 +80,14 @@ inline fn Batch.may_tally(self, tally: Tally) -> Bool {
 // Returns the word of the array that a store of this type goes to, if that's the same in every lane
 // and no other store changes it. Nor may the store teach a site that the batch creates arrays at,
 // or depend on what a store in another array teaches their site.
-inline fn Batch.sole_target(self, arrays: Node, kind: Type) -> Int? {
+inline fn Batch.sole_target(self, arrays: Node, kind: Type?) -> Int? {
   if @columns[arrays].kind is not :array or not @columns[arrays].is_constant() { return none }
   target = @columns[arrays].words[0]
   id = array_of(target)
   if @count_stores(other => other.has_array(target, @count)) > 1
       or @plan.literals.any(literal => @heap.site_of(id) == literal.site)
-      or (@heap.may_heed_site(id, kind)
+      or (kind is some(known)
+        and @heap.may_heed_site(id, known)
         and @count_stores(other => @is_sibling(other, target)) > 0) {
     return none
   }
@@ -69,7 +98,7 @@ inline fn Batch.sole_target(self, arrays: Node, kind: Type) -> Int? {
 // Counts the stores that some lane makes, and whose column of arrays passes a test.
 inline fn Batch.count_stores(self, test: fn(Column) -> Bool) -> Int {
   Int(@plan.tally is some(tally) and test(@columns[tally.array])) + @plan.writes.count(write => {
-    test(@columns[write.array]) and first_lane(write, @columns, @count) < @count
+    test(@columns[write.array]) and @first_lane_of(write) < @count
   })
 }
 
@@ -84,6 +113,7 @@ fn Batch.is_sibling(self, arrays: Column, target: Int) -> Bool {
 inline fn Batch.are_reads_harmless(self, target: Int, is_harmless: fn(Node) -> Bool) -> Bool {
   for node, step in @plan.steps {
     arrays = step.array_read() else continue
+    if not @knows(arrays) { continue }
     if @columns[arrays].has_array(target, @count) and not is_harmless(node) { return false }
   }
 

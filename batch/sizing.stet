@@ -5,6 +5,9 @@
 // - those whose inner loops the budget can pay for. A batch runs an inner loop for all of its lanes
 //   before it knows whether an early one will fault. So it may only stake a few milliseconds on
 //   that, or as much work as the host's call has already done in such loops.
+// - those before the first store that it can't make, as far as that shows before its inner loops
+//   have run. If it depends on what they work out, the batch may risk the lanes that its loop has
+//   credit for.
 //
 // If that's too few to be worth a batch, the interpreter runs the pass. So a loop with long passes
 // starts with one at a time, and its batches then grow. A batch's own steps may still end it early.
@@ -32,7 +35,8 @@ const free_work = 1 << 24
 pub type Budget {
   // The work that one of the host's calls has done in inner loops, less any that it has wasted.
   earned: Int = 0,
-  // How many passes its batches have started and not kept. Only the tests read this.
+  // How many passes its batches have started and not kept, less any that they risked and kept. Only
+  // the tests read this.
   pub readonly lost_passes: Int = 0,
 }
 
@@ -40,28 +44,40 @@ pub fn Budget.new() -> Budget { Budget {} }
 
 // After an attempt that wasn't worth it, a loop waits for some passes before the next, and twice as
 // many each time up to `max_wait`.
-pub data Backoff { wait: u16 = 0, last_wait: u16 = 0 }
+pub data Backoff {
+  wait: u16 = 0,
+  last_wait: u16 = 0,
+  // How many lanes it may risk. It gains one for each that it risks and keeps, and for each
+  // `wait_per_credit` passes that it waits, and it pays for each that it loses.
+  credit: Int = 0,
+}
 
 const max_wait: u16 = 1023
+const wait_per_credit = 16
+const max_credit = 4 * lane_count
 
 // What one batch may have.
 pub type Quota {
   pub readonly lanes: Lanes,
   passes_left: Lanes,
+  credit: Int,
   // The rest is about the inner loops whose lengths are known. This is their work in each lane.
   pass_work: Int = 0,
   fewest_lanes: Lanes = min_lanes,
   // The lanes that were last allowed to start them, and the work in all of those.
   started: Lanes = 0,
   staked: Int = 0,
+  // The lanes past these are at risk.
+  sure: Lanes = lane_count,
   // Whether the batch is only waiting for the interpreter to earn its stake.
   is_put_off: Bool = false,
 }
 
 // `done` counts the passes that batches have run since the interpreter's last.
-pub fn Quota.new(plan: Plan, passes_left: Lanes, done: Int) -> Quota {
+pub fn Quota.new(plan: Plan, passes_left: Lanes, done: Int, backoff: Backoff) -> Quota {
   lanes = min(passes_left, room_for_literals(plan))
-  Quota { lanes: if done + lanes < min_lanes { 0 } else { lanes }, passes_left }
+  credit = backoff.credit
+  Quota { lanes: if done + lanes < min_lanes { 0 } else { lanes }, passes_left, credit }
 }
 
 // Counts no more than a batch can hold.
@@ -115,6 +131,17 @@ pub fn Quota.stake(edit self, budget: Budget, lanes: Lanes) -> Lanes {
   @started
 }
 
+// Takes how many of the staked lanes may store at worst and at best, before any inner loop has
+// started. Returns how many should go on, and takes back the stake on the rest.
+pub fn Quota.narrow(edit self, sure: Lanes, possible: Lanes) -> Lanes {
+  lanes = max(sure, min(possible, @credit))
+  @sure = sure
+  @started = if lanes < @fewest_lanes { 0 } else { lanes }
+  @staked = @started * @pass_work
+  if 0 < @started < possible { @lanes = @started }  // If it keeps them all, a larger batch follows.
+  @started
+}
+
 // Takes the passes that the batch kept, which `done` includes. Returns whether another should
 // follow at once.
 pub fn Quota.settle(
@@ -124,13 +151,14 @@ pub fn Quota.settle(
   edit budget: Budget,
   edit backoff: Backoff,
 ) -> Bool {
+  lost = max(@started - kept, 0) - max(kept - @sure, 0)
+  budget.lost_passes += lost
+  backoff.add_credit(-lost)
   if @is_put_off {
     budget.earned = budget.earned.saturating_add(@pass_work)  // The interpreter runs the pass.
     return false
   }
 
-  lost = max(@started - kept, 0)
-  budget.lost_passes += lost
   useful = kept * @pass_work
   wasted = @staked - useful
   budget.earned = max(budget.earned.saturating_add(useful - wasted), 0)
@@ -139,9 +167,12 @@ pub fn Quota.settle(
     is_costly = @fewest_lanes > min_lanes and wasted > free_work
     backoff.last_wait = if is_costly { max_wait } else { min(2 * backoff.last_wait + 1, max_wait) }
     backoff.wait = backoff.last_wait
+    backoff.add_credit((backoff.wait + 1) / wait_per_credit)
     return false
   }
 
-  backoff = Backoff {}
+  backoff = Backoff { credit: backoff.credit }
   kept == @lanes and (kept < @passes_left or @passes_left == lane_count)
 }
+
+fn Backoff.add_credit(edit self, lanes: Int) { @credit = (@credit + lanes).clamp(0, max_credit) }

@@ -12,7 +12,9 @@ fn inner_loop(step_count: Size) -> InnerLoop {
   }
 }
 
-fn full_quota() -> Quota { Quota.new(Plan { source: :endless }, lane_count, 0) }
+fn full_quota() -> Quota {
+  Quota.new(Plan { source: :endless }, lane_count, 0, Backoff {})
+}
 
 fn Quota.end_batch(self, kept: Lanes, edit budget: Budget) {
   var backoff = Backoff {}
@@ -67,6 +69,29 @@ test "a loop whose batches always come to nothing doesn't keep saving up for the
   }
 
   expect 0 < wasted_lanes < 10_000 / 8
+}
+
+// Runs a loop whose stores may all be safe, or none. Returns the passes that its batches kept and
+// those that they lost.
+fn run_at_risk(pass_count: Int, are_safe: Bool) -> (Int, Int) {
+  var budget = Budget.new(), backoff = Backoff {}, passes = 0, batched = 0
+  while passes < pass_count {
+    var quota = Quota.new(Plan { source: :endless }, lane_count, 0, backoff)
+    quota.add_inner_loop(inner_loop(4), 100)
+    started = quota.narrow(0, quota.stake(budget, lane_count))
+    kept = if are_safe { started } else { 0 }
+    has_next = quota.settle(kept, kept, edit budget, edit backoff)
+    batched += kept
+    passes += kept + if has_next { 0 } else { 1 + backoff.wait }
+  }
+
+  (batched, budget.lost_passes)
+}
+
+test "a loop that risks its batches loses few passes, and soon runs them all if it keeps them" {
+  pass_count = each(24, 100, 300, 1000, 100_000)
+  expect run_at_risk(pass_count, are_safe: false).1 <= pass_count / 16
+  expect run_at_risk(pass_count, are_safe: true).0 >= pass_count - 256
 }
 
 data Attempt { passes: u32, loop_count: u8, kept: u8 }

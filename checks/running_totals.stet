@@ -18,16 +18,14 @@ const push_with_length = xs.push(t_plus_u.plus(xs.length()))
 pub fn offer_checks(edit suite: Suite) {
   suite.job("useless_call_gains_nothing/short_hashes", () => {
     pass = hashes() + [add_to_total]
-    Loop { pass, pass_count: 500, inner_count: 5000, second: 746, last: 503_325 }.check(
-      percent: 160
-    )
+    short = Loop { pass, pass_count: 500, inner_count: 5000, second: 746, last: 503_325 }
+    short.check(percent: 160)
   })
 
   suite.job("useless_call_gains_nothing/short_sums", () => {
     pass = sums() + [push_with_length]
-    Loop { pass, pass_count: 500, inner_count: 5000, second: 39_981, last: 40_508 }.check(
-      percent: 160
-    )
+    short = Loop { pass, pass_count: 500, inner_count: 5000, second: 39_981, last: 40_508 }
+    short.check(percent: 160)
   })
 
   suite.job("batches_grow/hashes", () => {

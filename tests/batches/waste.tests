@@ -17,7 +17,8 @@ const x = local("x")
 fn inner_loop(edit dice: Dice, term: Expr) -> Statement {
   hash = t.times(int(31)).plus(term).remainder(int(1009))
   next = dice.pick([hash, t.plus(term.remainder(int(7)))])
-  for_range("j", int(0), int(dice.pick([2, 5, 33])), [assign("t", next)])
+  end = dice.pick([int(2), int(5), int(33), j.plus(int(1))])
+  for_range("j", int(0), end, [assign("t", next)])
 }
 
 // Returns a read of xs, and a store that may change what a later pass reads.
@@ -46,7 +47,7 @@ fn dependent_loop(edit dice: Dice, pass_count: Int) -> List<Function> {
   is_stored = dice.pick([
     t.is_at_least(int(0)),
     t.remainder(int(3)).is_at_least(int(1)),
-    i.is_at_least(int(20)),
+    i.is_at_least(int(pass_count / 3)),
   ])
   pass.insert(place + 1 + dice.below(pass.size - place), dice.pick([
     store,
@@ -55,8 +56,12 @@ fn dependent_loop(edit dice: Dice, pass_count: Int) -> List<Function> {
   ]))
 
   // A conditional store is only batched if its array is used before the first inner loop.
-  start = [assign("t", i), assign("first", i), assign("x", dice.pick([i, xs.length()]))]
-  loop_on_i = for_range("i", int(0), int(pass_count), start[..] + pass)
+  program_for([assign("x", dice.pick([i, xs.length()]))] + pass, pass_count)
+}
+
+fn program_for(pass: List<Statement>, pass_count: Int) -> List<Function> {
+  start: List<Statement> = [assign("t", i), assign("first", i), assign("j", int(3))]
+  loop_on_i = for_range("i", int(0), int(pass_count), start + pass)
   [function("main", ["xs", "ys", "rows"], [assign("alias", xs), loop_on_i])]
 }
 
@@ -78,4 +83,31 @@ test "passes that depend on each other through an array are seldom run twice" (s
     expect run(program, items) <= pass_count / 16
     expect_same_either_way(program, Inputs { lists: [items, []] })
   }
+}
+
+test "a batch that risks a rare store gives the same answers" (seed: u64) {
+  set_time_limit(120s)
+  var dice = Dice.new(seed)
+  (seen, store) = dependence(edit dice, dice.pick([i, t]))
+  is_rare = t.plus(i.times(i)).remainder(int(dice.pick([23, 307]))).equals(int(0))
+  pass: List<Statement> = [
+    assign("x", xs.length()),
+    inner_loop(edit dice, j),
+    assign("x", seen),
+    when(is_rare, [store]),
+  ]
+
+  items = List.filled(1000, Value.int(1))
+  expect_same_either_way(program_for(pass, 1000), Inputs { lists: [items, []] })
+}
+
+test "no pass is lost to a long inner loop whose length is only known after the first" {
+  pass: List<Statement> = [
+    assign("x", xs.length()),
+    for_range("j", int(0), int(33), [assign("t", t.times(int(31)).remainder(int(1009)))]),
+    for_range("j", int(0), j.plus(int(1)), [assign("t", t.plus(each(j, xs.at(int(0)))))]),
+    when(i.is_at_least(int(20)), [xs.push(t.plus(x))]),
+  ]
+
+  expect run(program_for(pass, 200), [:int(1)]) == 0
 }
