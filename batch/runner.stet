@@ -41,28 +41,16 @@ fn Runner.run_batch(
   edit registers: [Value],
   edit heap: Heap,
 ) -> Lanes {
-  var count = quota.lanes, node = 0
+  var count = quota.lanes
   if count == 0 { return 0 }
   used = plan.steps.size
   while @columns.size < used + writes.spare_count { @columns.push(Column {}) }
-  count = @work_out_steps(plan, :early, 0, used, registers, edit heap, count)
-  for number, inner in plan.inner_loops {
-    count = @work_out_steps(plan, :late, node, inner.first_step - 1, registers, edit heap, count)
-    if count > 0 and inner.known_before == number {
-      if not @measure_loops(plan, number, edit quota, count) { return 0 }
-      count = quota.stake(@budget, count)
-    }
-
-    if count > 0 and number == 0 { count = @look_ahead(plan, edit quota, heap, count) }
-    if count > 0 {
-      count = @run_inner_loop(plan, inner, registers, edit heap, count)
-    }
-
-    if count == 0 { return 0 }
-    node = inner.end_step
+  count = if plan.inner_loops.is_empty() {
+    @work_out_steps(plan, 0, used, registers, edit heap, count)
+  } else {
+    @work_out_in_stages(plan, edit quota, registers, edit heap, count)
   }
 
-  count = @work_out_steps(plan, :late, node, used, registers, edit heap, count)
   if count == 0 { return 0 }
 
   count = safe_lanes(plan, @columns, heap, :all_known, count)
@@ -85,6 +73,36 @@ fn Runner.run_batch(
   }
 
   count
+}
+
+// Works out a plan that has inner loops. Returns how many lanes the batch can still have.
+fn Runner.work_out_in_stages(
+  edit self,
+  plan: Plan,
+  edit quota: Quota,
+  registers: [Value],
+  edit heap: Heap,
+  asked: Lanes,
+) -> Lanes {
+  var count = @work_out_stage(plan, :early, 0, plan.steps.size, registers, edit heap, asked)
+  var node = 0
+  for number, inner in plan.inner_loops {
+    count = @work_out_stage(plan, :late, node, inner.first_step - 1, registers, edit heap, count)
+    if count > 0 and inner.known_before == number {
+      if not @measure_loops(plan, number, edit quota, count) { return 0 }
+      count = quota.stake(@budget, count)
+    }
+
+    if count > 0 and number == 0 { count = @look_ahead(plan, edit quota, heap, count) }
+    if count > 0 {
+      count = @run_inner_loop(plan, inner, registers, edit heap, count)
+    }
+
+    if count == 0 { return 0 }
+    node = inner.end_step
+  }
+
+  @work_out_stage(plan, :late, node, plan.steps.size, registers, edit heap, count)
 }
 
 // Tells the quota the length of each inner loop that's known before this one starts. Returns false
@@ -150,8 +168,27 @@ inline fn Runner.bounds_of(self, inner: InnerLoop) -> (Int, Int)? {
   if start < end { (start, end) } else { none }
 }
 
-// These three return how many of the lanes the batch can still have.
+// These four return how many of the lanes the batch can still have.
 fn Runner.work_out_steps(
+  edit self,
+  plan: Plan,
+  first: Node,
+  end: Node,
+  registers: [Value],
+  edit heap: Heap,
+  asked: Lanes,
+) -> Lanes {
+  var count = asked
+  for node in first..end {
+    count =
+      work_out(plan.steps[node], registers, edit heap, @columns[..node], edit @columns[node], count)
+    if count == 0 { break }
+  }
+
+  count
+}
+
+fn Runner.work_out_stage(
   edit self,
   plan: Plan,
   stage: Stage,
@@ -163,10 +200,9 @@ fn Runner.work_out_steps(
 ) -> Lanes {
   var count = asked
   for node in first..end {
-    if count == 0 { break }
-    if plan.stages[node] != stage { continue }
-    count =
-      work_out(plan.steps[node], registers, edit heap, @columns[..node], edit @columns[node], count)
+    if count > 0 and plan.stages[node] == stage {
+      count = @work_out_steps(plan, node, node + 1, registers, edit heap, count)
+    }
   }
 
   count
@@ -191,8 +227,7 @@ fn Runner.run_inner_loop(
     }
 
     @columns[inner.first_step - 1].fill(:int(pass))
-    count =
-      @work_out_steps(plan, :late, inner.first_step, inner.end_step, registers, edit heap, count)
+    count = @work_out_steps(plan, inner.first_step, inner.end_step, registers, edit heap, count)
     if count < min_lanes { return 0 }
     for arrays in inner.arrays_read {
       if not @may_read(plan, arrays, is_long, count) { return 0 }

@@ -18,7 +18,7 @@ pub type Outlook = all_known | best | worst
 type Batch { plan: read Plan, columns: [Column], heap: read Heap, outlook: Outlook, count: Lanes }
 
 // Returns how many lanes can be run. The batch ends before the first store that isn't safe.
-pub fn safe_lanes(
+pub inline fn safe_lanes(
   plan: Plan,
   columns: [Column],
   heap: Heap,

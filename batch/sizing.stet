@@ -49,7 +49,7 @@ pub data Backoff {
   last_wait: u16 = 0,
   // How many lanes it may risk. It gains one for each that it risks and keeps, and for each
   // `wait_per_credit` passes that it waits, and it pays for each that it loses.
-  credit: Int = 0,
+  credit: u16 = 0,
 }
 
 const max_wait: u16 = 1023
@@ -60,7 +60,7 @@ const max_credit = 4 * lane_count
 pub type Quota {
   pub readonly lanes: Lanes,
   passes_left: Lanes,
-  credit: Int,
+  credit: u16,
   // The rest is about the inner loops whose lengths are known. This is their work in each lane.
   pass_work: Int = 0,
   fewest_lanes: Lanes = min_lanes,
@@ -74,7 +74,7 @@ pub type Quota {
 }
 
 // `done` counts the passes that batches have run since the interpreter's last.
-pub fn Quota.new(plan: Plan, passes_left: Lanes, done: Int, backoff: Backoff) -> Quota {
+pub inline fn Quota.new(plan: Plan, passes_left: Lanes, done: Int, backoff: Backoff) -> Quota {
   lanes = min(passes_left, room_for_literals(plan))
   credit = backoff.credit
   Quota { lanes: if done + lanes < min_lanes { 0 } else { lanes }, passes_left, credit }
@@ -151,9 +151,12 @@ pub fn Quota.settle(
   edit budget: Budget,
   edit backoff: Backoff,
 ) -> Bool {
-  lost = max(@started - kept, 0) - max(kept - @sure, 0)
-  budget.lost_passes += lost
-  backoff.add_credit(-lost)
+  if @started > 0 {
+    lost = @started - kept - max(kept - @sure, 0)
+    budget.lost_passes += lost
+    backoff.add_credit(-lost)
+  }
+
   if @is_put_off {
     budget.earned = budget.earned.saturating_add(@pass_work)  // The interpreter runs the pass.
     return false
@@ -171,8 +174,11 @@ pub fn Quota.settle(
     return false
   }
 
-  backoff = Backoff { credit: backoff.credit }
+  backoff.wait = 0
+  backoff.last_wait = 0
   kept == @lanes and (kept < @passes_left or @passes_left == lane_count)
 }
 
-fn Backoff.add_credit(edit self, lanes: Int) { @credit = (@credit + lanes).clamp(0, max_credit) }
+fn Backoff.add_credit(edit self, lanes: Int) {
+  @credit = u16((@credit + lanes).clamp(0, max_credit))
+}
