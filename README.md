@@ -105,6 +105,8 @@ A loop that only calculates, reads, stores, adds to elements or creates arrays f
 
 A batch has fewer passes if their literals would take over about a megabyte. If the passes have one or more long inner loops, batches start small and grow, so that a fault doesn't wait long for the passes after it.
 
+A loop whose passes depend on each other through an array, as a running total's do, runs one pass at a time. A batch looks for that before it starts any inner loop, so such a loop doesn't pay for the try. If it turns on a condition or an index that an inner loop works out, the loop runs its first 250 or so passes one at a time, or 2,000 if a long inner loop has batches of its own. It then tries small batches, which grow if they're kept.
+
 A call pays only for the code that it runs, so a table or a long branch can stay in the function that seldom needs it.
 
 `stet build bench/main.stet -o tmp/bench && tmp/bench script` times whole scripts. On a small virtual machine, they took:
@@ -157,6 +159,10 @@ These take more time than you might expect:
 - **Each removal or insertion moves the rest of the array,** and that's much slower among gaps or outliers. Removing every other element of 100,000 in a backward loop took 0.3 seconds when they started at index 0, 104 seconds when they started at 1,000,000, and 165 when they were at the even indexes. So an operation on a range doesn't always keep up with its loop. To drop many elements, push the others onto a new array.
 - **An operation on a range has a fixed cost** of some 50 to 100 ns, so a loop can be quicker for fewer than about five elements.
 - **A backward loop isn't batched.** Pushing ints and then summing them takes two or three times as long with one.
+- **A few loops are quicker with a call in each pass,** even to an empty function, since that rules out batches. In these, a batch only finds out after an inner loop that it can't be kept. With two long inner loops, they took about 1.5 times as long as with the call. With inner loops of 5,000 passes, they took 2.5 times as long over the first 500 passes, or 5 times if those loops were plain sums. Over 20,000 passes, that fell to between 1.1 and 1.4 times. They are the loops where what an inner loop works out:
+  - picks an array to read, which turns out to be one that the loop stores in,
+  - picks elements whose type changes from pass to pass, or
+  - gives the length of a later inner loop, unless that's the same in every pass and there are enough passes for a large batch.
 - **The later code of a very long function is slower.** Past its first 256 or so variables and constants, not counting the constants in literals, code that isn't batched takes a few times as long.
 - **The hash table slows down past some 30 million elements,** when they're removed or added at the front of the array.
 
@@ -219,6 +225,7 @@ These take more memory:
 ### Batches
 - Which loops are batched, their arithmetic and conditions, whether their stores can safely be reordered, and how far a batch moves its loop are only tested.
 - The tests in tests/batches/ compare loops with the same machine run one instruction at a time, down to faults, layouts and what the sites learn. They try random loops, any three of nine kinds of statement on one array, loops that pass arrays from one variable to another, and loops on arrays that share a site.
+- Random loops whose passes depend on each other through an array show that batches lose at most one pass in 16, beyond those that they gain.
 
 ### Freeing arrays
 - Tests show that a collection in the middle of a script spares what the script holds, and not what its expressions have finished with.
@@ -243,5 +250,6 @@ python3 checks/run.py checks/main.stet write_cost_is_steady
 | `range_keeps_up_with_its_loop` | On 1,000 or a million elements with no gaps, an operation on a range keeps up with its loop. This one is slow. | contests.stet |
 | `find_stops_at_its_match` | A find's time doesn't depend on what lies past its match. | finds.stet |
 | `skipped_code_is_free` | A call doesn't pay for code that it skips. | calls.stet |
-| `faults_are_prompt` | A fault doesn't wait long for work that would have come after it. | batches.stet |
-| `batches_grow` | A loop with long inner loops comes to run in large batches. | batches.stet |
+| `faults_are_prompt` | A fault doesn't wait long for work that would have come after it. | batches.stet, running_totals.stet |
+| `batches_grow` | A loop with long inner loops comes to run in large batches. | batches.stet, running_totals.stet |
+| `useless_call_gains_nothing` | A loop whose passes depend on each other through an array is about as fast without a call as with one. Three of its cases are slow. | running_totals.stet |

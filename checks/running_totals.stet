@@ -2,7 +2,9 @@
 // trying. Each is timed against itself with a call to an empty function, which rules out batches.
 
 import morph { Machine, Value }
-import morph/script { Expr, Statement, assign, call, evaluate, for_range, function, int, local }
+import morph/script {
+  Expr, Statement, assign, call, evaluate, for_range, function, int, local, when,
+}
 
 import ../bench/suite { Suite, ensure, ensure_little_cost, ensure_within_a_second, time }
 import ../bench/words { i, j, n, one, xs, zero }
@@ -31,6 +33,11 @@ pub fn offer_checks(edit suite: Suite) {
   suite.job("batches_grow/hashes", () => {
     pass = hashes() + [xs.push(t_plus_u)]
     Loop { pass, pass_count: 200, inner_count: 500_000, second: 909, last: 943 }.check(percent: 80)
+  })
+
+  suite.job("batches_grow/own_element", () => check_batched(xs.set(i, xs.at(i).plus(t_plus_u))))
+  suite.job("batches_grow/rare_store", () => {
+    check_batched(when(t_plus_u.is_less_than(zero), [push_with_length]))
   })
 
   suite.job("faults_are_prompt/hashes", () => check_fault())
@@ -72,10 +79,11 @@ fn inner_loop(name: Str, first: Expr, next: Expr) -> List<Statement> {
   [assign(name, first), for_range("j", zero, n, [assign(name, next)])]
 }
 
-fn load(pass: [Statement], pass_count: Int) -> Machine {
+fn load(pass: [Statement], pass_count: Int, has_no_call: Bool = true) -> Machine {
+  body = if has_no_call { pass } else { pass + [evaluate(call("nothing"))] }
   Machine.new([
     function("nothing", [], []),
-    function("main", ["xs", "n"], [for_range("i", zero, int(pass_count), pass)]),
+    function("main", ["xs", "n"], [for_range("i", zero, int(pass_count), body)]),
   ])
 }
 
@@ -84,8 +92,7 @@ fn Loop.check(self, percent: Int) {
 }
 
 fn Loop.run(self, has_no_call: Bool) -> Duration {
-  var machine =
-    load(if has_no_call { @pass } else { @pass + [evaluate(call("nothing"))] }, @pass_count)
+  var machine = load(@pass, @pass_count, has_no_call)
   array = machine.new_array([:int(0)])
   taken = time(() => { _ = machine.call("main", [array, :int(@inner_count)]) })
   ensure(machine.elements(array).size == @pass_count + 1, "an element for each pass")
@@ -93,6 +100,16 @@ fn Loop.run(self, has_no_call: Bool) -> Duration {
   expected = [0, @second, @last].map(number => Value.int(number))
   ensure(found == expected, "the elements {expected}, and not {found}")
   taken
+}
+
+// These passes read the array that they store in, and still don't depend on each other.
+fn check_batched(store: Statement) {
+  pass = [assign("x", xs.at(i))] + hashes() + [store]
+  ensure_little_cost("the loop without a call", has_no_call => {
+    var machine = load(pass, 5000, has_no_call)
+    array = machine.new_array(List.filled(5000, Value.int(0)))
+    time(() => { _ = machine.call("main", [array, :int(2000)]) })
+  }, percent: 70)
 }
 
 fn check_fault() {
