@@ -105,7 +105,7 @@ A loop that only calculates, reads, stores, adds to elements or creates arrays f
 
 A batch has fewer passes if their literals would take over about a megabyte. If the passes have one or more long inner loops, batches start small and grow, so that a fault doesn't wait long for the passes after it.
 
-A loop whose passes depend on each other through an array, as a running total's do, runs one pass at a time. A batch looks for that before it starts any inner loop, so such a loop doesn't pay for the try. If it turns on a condition or an index that an inner loop works out, the loop runs its first 250 or so passes one at a time, or 2,000 if a long inner loop has batches of its own. It then tries small batches, which grow if they're kept.
+A loop whose passes depend on each other through an array, as a running total's do, runs one pass at a time. A batch looks for that before it starts any inner loop, so such a loop doesn't pay for the try. But if an inner loop works out a store's condition or index, it may not show in advance whether later passes read what's stored. Such a loop runs its first 250 or so passes one at a time, or 2,000 if a long inner loop has batches of its own. It then tries small batches, which grow if they're kept, and add under a tenth to its time if they aren't.
 
 A call pays only for the code that it runs, so a table or a long branch can stay in the function that seldom needs it.
 
@@ -159,7 +159,7 @@ These take more time than you might expect:
 - **Each removal or insertion moves the rest of the array,** and that's much slower among gaps or outliers. Removing every other element of 100,000 in a backward loop took 0.3 seconds when they started at index 0, 104 seconds when they started at 1,000,000, and 165 when they were at the even indexes. So an operation on a range doesn't always keep up with its loop. To drop many elements, push the others onto a new array.
 - **An operation on a range has a fixed cost** of some 50 to 100 ns, so a loop can be quicker for fewer than about five elements.
 - **A backward loop isn't batched.** Pushing ints and then summing them takes two or three times as long with one.
-- **A few loops are quicker with a call in each pass,** even to an empty function, since that rules out batches. In these, a batch only finds out after an inner loop that it can't be kept. With two long inner loops, they took about 1.5 times as long as with the call. With inner loops of 5,000 passes, they took 2.5 times as long over the first 500 passes, or 5 times if those loops were plain sums. Over 20,000 passes, that fell to between 1.1 and 1.4 times. They are the loops where what an inner loop works out:
+- **A few loops are quicker with a call in each pass,** even to an empty function, since that rules out batches. In these, a batch only finds out after an inner loop that it can't be kept. With two long inner loops, they took about 1.5 times as long as with the call. With inner loops of 5,000 passes, they took 2.5 times as long over the first 500 passes, or 5 times if those loops were plain sums. Over 20,000 passes, that fell to between 1.1 and 1.4 times. The known ones are those where what an inner loop works out:
   - picks an array to read, which turns out to be one that the loop stores in,
   - picks elements whose type changes from pass to pass, or
   - gives the length of a later inner loop, unless that's the same in every pass and there are enough passes for a large batch.

@@ -1,5 +1,6 @@
 // A loop whose passes depend on each other through an array can't be batched, and doesn't pay for
 // trying. Each is timed against itself with a call to an empty function, which rules out batches.
+// Loops that look like them, but whose passes are independent, have to be batched all the same.
 
 import morph { Machine, Value }
 import morph/script {
